@@ -1,0 +1,126 @@
+// The level of an index across its changes of base, and how far it moves between two months.
+//
+// A level is an exact fraction, and a movement is rounded just once, at the end. That's why the
+// base in which the figures are stated can't make a difference to it.
+import big { Integer }
+import ./amounts { Figure, Percent, whole }
+
+// Says that `earlier` on one base is the same level as `later` on the base that replaced it.
+pub data Link { earlier: Figure = 100, later: Figure = 100 }
+
+// A movement that the page can work with. Only a mistyped figure could give a larger one.
+pub type Change = Percent where -100 <= it <= 1_000_000
+
+// How a clause rounds the index's movement. `step` is the smallest movement, in a Percent's units.
+pub table Rounding | places: Int | step: Int {
+  one_place        | 1           | 100_000
+  two_places       | 2           | 10_000
+  four_places      | 4           | 100
+  six_places       | 6           | 1
+}
+
+// A figure on the index's first base, as the fraction `over / under`.
+pub type Level { over: Integer, under: Integer }
+  claim @over.value() > 0 and @under.value() > 0
+
+// Takes a figure back through each of the links that lead to its base.
+pub fn Level.of(figure: Figure, links: [Link]) -> Level {
+  claim result.over.value() == figure.units * earlier_product(links)
+  claim result.under.value() == later_product(links)
+
+  var over = Integer.from_int(figure.units), under = Integer.from_int(1)
+  for at, link in links {
+    invariant over.value() == figure.units * earlier_product(links[..at])
+    invariant under.value() == later_product(links[..at])
+
+    over = over.mul_int(link.earlier.units)
+    under = under.mul_int(link.later.units)
+  }
+
+  Level { over, under }
+}
+
+spec fn earlier_product(links: [Link]) -> Int {
+  claim result > 0
+
+  last = links.last() else return 1
+  earlier_product(links[..links.size - 1]) * last.earlier.units
+}
+
+spec fn later_product(links: [Link]) -> Int {
+  claim result > 0
+
+  last = links.last() else return 1
+  later_product(links[..links.size - 1]) * last.later.units
+}
+
+// The percentage by which the index moved, with a half rounded away from zero. It's none if that's
+// too large to be a Change.
+pub fn change(from: Level, to: Level, rounding: Rounding) -> Change? {
+  spec units = movement(from, to, rounding)
+  claim (result is not none) == (-whole <= units <= 10_000 * whole)
+  claim if result is some(percent) { percent.units == units }
+
+  before = from.over.mul(to.under)
+  after = to.over.mul(from.under)
+  exact = after.sub(before).mul_int(whole)
+  divisor = before.mul_int(rounding.step)
+  steps = exact.div_rounded(divisor, :half_up) else panic("a level is more than 0")
+  proof rounded_is_nearest(steps.value(), exact.value(), divisor.value())
+
+  Change.of(Percent.units(try steps.mul_int(rounding.step).to_int()))
+}
+
+// `to / from - 1` to the nearest step, in a Percent's units.
+pub spec fn movement(from: Level, to: Level, rounding: Rounding) -> Int {
+  before = from.over.value() * to.under.value()
+  after = to.over.value() * from.under.value()
+  nearest((after - before) * whole, before * rounding.step) * rounding.step
+}
+
+// The whole number that's nearest to `n / d`.
+spec fn nearest(n: Int, d: Int) -> Int {
+  if d <= 0 { return 0 }
+  if n >= 0 { (2 * n + d) / (2 * d) } else { -((d - 2 * n) / (2 * d)) }
+}
+
+proof fn rounded_is_nearest(q: Int, n: Int, d: Int) {
+  require d > 0, big.is_rounded_quotient(q, n, d, :half_up)
+  claim q == nearest(n, d)
+}
+
+proof fn nearest_of_multiple(n: Int, d: Int, factor: Int) {
+  require d > 0, factor > 0
+  claim nearest(n * factor, d * factor) == nearest(n, d)
+}
+
+// Whether `restated` is `level` on another base, where every figure is `times / per` as large.
+pub spec fn is_rescaled(level: Level, restated: Level, times: Int, per: Int) -> Bool {
+  times > 0
+    and per > 0
+    and restated.over.value() * level.under.value() * per
+      == level.over.value() * restated.under.value() * times
+}
+
+// The index moves by just the same percentage, whichever base its figures are stated in.
+pub proof fn base_is_irrelevant(
+  from: Level,
+  to: Level,
+  new_from: Level,
+  new_to: Level,
+  times: Int,
+  per: Int,
+  rounding: Rounding,
+) {
+  require is_rescaled(from, new_from, times, per), is_rescaled(to, new_to, times, per)
+  claim movement(new_from, new_to, rounding) == movement(from, to, rounding)
+
+  before = from.over.value() * to.under.value()
+  after = to.over.value() * from.under.value()
+  new_before = new_from.over.value() * new_to.under.value()
+  new_after = new_to.over.value() * new_from.under.value()
+  prove new_after * before * (times * per) == after * new_before * (times * per)
+  prove new_after * before == after * new_before
+  nearest_of_multiple((after - before) * whole, before * rounding.step, new_before)
+  nearest_of_multiple((new_after - new_before) * whole, new_before * rounding.step, before)
+}
