@@ -1,0 +1,85 @@
+// A price index: its monthly figures, on each of the bases that it has been published in.
+import ./amounts { Figure }
+import ./level { Level, Link }
+import ./month { Month }
+
+// The figures on one base, such as "2015 = 100".
+pub data Series {
+  name: Text,
+  // This joins the series to the one before it. The first series has no use for it.
+  link: Link = Link {},
+  // The month that the link's two figures are for, unless they're something like a year's average.
+  link_month: Month? = none,
+  figures: Map<Month, Figure> = Map(),
+}
+
+// The series are in the order in which they were published.
+pub data Index { name: Text, series: List<Series> } where @series.size >= 1
+
+// A figure that was looked up. `base` is the position of its series, and `links` lead there from
+// the first series.
+pub data Reading { month: Month, figure: Figure, base: Size, links: List<Link> }
+
+pub fn Reading.level(self) -> Level { Level.of(@figure, @links) }
+
+pub fn Index.has(self, month: Month) -> Bool { @series.any(series => series.figures.has(month)) }
+
+// A month's figure as it was first published. An office that restates its history on a new base
+// rounds the figures again, so using those would move prices that had been settled.
+pub fn Index.published(self, month: Month) -> Reading? {
+  claim (result is not none) == @has(month)
+  claim if result is some(found) {
+    found.month == month
+      and found.base < @series.size
+      and @series[found.base].figures.get(month) == found.figure
+      and (every earlier in 0..found.base { not @series[earlier].figures.has(month) })
+      and found.links == @series[1..found.base + 1].map(series => series.link)
+  }
+
+  for base, series in @series {
+    if series.figures.get(month) is some(figure) {
+      return Reading { month, figure, base, links: @links_to(base) }
+    }
+  }
+
+  none
+}
+
+pub fn Index.links_to(self, base: Size) -> List<Link> {
+  @series[1..base + 1].map(series => series.link)
+}
+
+// The figure to use for a month. If it's missing, the latest one before it stands in.
+pub fn Index.reading(self, month: Month) -> Reading? {
+  claim if @has(month) { result == @published(month) }
+  claim if result is some(found) { found.month.count <= month.count and @has(found.month) }
+
+  if @has(month) { return @published(month) }
+  @published(try @latest_before(month))
+}
+
+fn Index.latest_before(self, month: Month) -> Month? {
+  claim if result is some(found) { found.count < month.count and @has(found) }
+  claim every other: Month {
+    if @has(other) and other.count < month.count {
+      result is some(found) and other.count <= found.count
+    }
+  }
+
+  @months().filter(known => known.count < month.count).max_by(known => known.count)
+}
+
+// Every month that has a figure, in no particular order. One that's on two bases is there twice.
+pub fn Index.months(self) -> List<Month> { @series.flat_map(series => series.figures.keys()) }
+
+// Starts a new base.
+pub fn Index.with_series(self, series: Series) -> Index {
+  Index { ..self, series: @series + [series] }
+}
+
+// A new base leaves each figure that the index had as it was, whatever is typed into it.
+pub proof fn new_base_keeps_figures(index: Index, series: Series, month: Month) {
+  require index.has(month)
+  claim index.with_series(series).has(month)
+  claim index.with_series(series).published(month) == index.published(month)
+}

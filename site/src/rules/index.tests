@@ -1,0 +1,34 @@
+import ./level
+
+// The old base has June and December of 2024. The new one restates June, badly, and adds a month.
+fn restarted() -> Index {
+  var old_base = Series { name: "2015 = 100" }
+  old_base.figures[Month.of(2024, 12)] = 125
+  old_base.figures[Month.of(2024, 6)] = 120
+
+  var new_base = Series { name: "Dec 2024 = 100", link: Link { earlier: 125, later: 100 } }
+  new_base.figures[Month.of(2024, 6)] = 97
+  new_base.figures[Month.of(2025, 6)] = 100.8
+
+  Index { name: "CPI", series: [old_base, new_base] }
+}
+
+fn reading(year: Int, number: Int) -> Reading {
+  restarted().reading(Month.of(year, number)) else panic("there's a figure by then")
+}
+
+test "a month that's on two bases has the figure that was published first" {
+  expect reading(2024, 6) == Reading { month: Month.of(2024, 6), figure: 120, base: 0, links: [] }
+}
+
+test "a movement is measured across the link" {
+  // 100.8 × 1.25 is 126, which is 5% more than 120.
+  expect level.change(reading(2024, 6).level(), reading(2025, 6).level(), :six_places) == 5
+}
+
+test "the latest earlier figure stands in for a missing one, and a later one never does" {
+  expect reading(2024, 11).month == Month.of(2024, 6)
+  expect reading(2025, 5).month == Month.of(2024, 12)
+  expect reading(2030, 1).month == Month.of(2025, 6)
+  expect restarted().reading(Month.of(2024, 5)) is none
+}
