@@ -1,0 +1,96 @@
+// A contract's indexation clause, and what it makes of one year's movement in the index.
+import ./amounts { Percent, Price, Money, whole }
+import ./level { Change, Rounding }
+import ./month { Month }
+
+pub const max_delay = 24
+
+pub type Delay = Int where 0 <= it <= max_delay, "must be from 0 to 24 months"
+pub type Floor = Percent where -100 <= it <= 100, "must be from -100 to 100"
+pub type Cap = Percent where 0 <= it <= 100, "must be from 0 to 100"
+
+// What becomes of the part of an increase that's above the cap.
+pub type Excess = lost | carried_one_year | carried_until_used
+
+pub data Clause {
+  index_id: Int,
+  // The month that the first anniversary is measured from, if the clause names one.
+  base_month: Month? = none,
+  // How many months before each anniversary the index is read.
+  delay: Delay = 0,
+  floor: Floor? = none,
+  cap: Cap? = none,
+  excess: Excess = :lost,
+  rounding: Rounding = :two_places,
+} where is_in_order(@floor, @cap), "can't have a floor that's above its cap"
+
+pub fn is_in_order(floor: Floor?, cap: Cap?) -> Bool {
+  if floor is some(least) and cap is some(most) { least <= most } else { true }
+}
+
+// How one anniversary's increase is made up, in percentage points.
+pub data Increase {
+  change: Percent,   // The index's own movement.
+  brought: Percent,  // What earlier years held back for this one.
+  applied: Percent,  // What the price goes up by.
+  top_up: Percent,   // What the floor added.
+  carried: Percent,  // What's held back for the next anniversary.
+  lost: Percent,     // What the cap took for good.
+}
+
+// Adds what was brought forward to the index's movement, and keeps the sum between the floor and
+// the cap.
+pub fn Clause.increase(self, change: Change, brought: Percent) -> Increase {
+  require brought >= 0
+
+  claim result.change == change and result.brought == brought
+  claim if @floor is some(floor) { result.applied >= floor }
+  claim if @cap is some(cap) { result.applied <= cap }
+
+  // Every point is accounted for, and only the floor adds any, and only the cap takes any away.
+  claim result.applied + result.carried + result.lost == change + brought + result.top_up
+  claim result.top_up >= 0 and result.carried >= 0 and result.lost >= 0
+  claim if result.top_up > 0 {
+    @floor == result.applied and result.carried + result.lost == 0
+  }
+
+  claim if result.carried + result.lost > 0 { @cap == result.applied }
+
+  // What's held back is kept for as long as the clause says, and no longer.
+  claim match @excess {
+    :lost => result.carried == 0
+    :carried_one_year => result.carried == max(change - result.applied, 0)
+    :carried_until_used => result.lost == 0
+  }
+
+  wanted: Percent = change + brought
+  floored = max(wanted, @floor else wanted)
+  applied = min(floored, @cap else floored)
+  held_back = floored - applied
+
+  carried: Percent = match @excess {
+    :lost => 0
+    :carried_one_year => max(change - applied, 0)
+    :carried_until_used => held_back
+  }
+
+  Increase {
+    change,
+    brought,
+    applied,
+    top_up: floored - wanted,
+    carried,
+    lost: held_back - carried,
+  }
+}
+
+// The price after an increase, to the nearest cent. It's none if that's too large to be a Price.
+pub fn raise(price: Price, rate: Percent) -> Price? {
+  require rate >= -100
+
+  spec exact = price.units * (whole + rate.units)
+  claim if result is some(raised) { -whole < 2 * (raised.units * whole - exact) <= whole }
+  claim if exact <= 100_000_000_000_000 * whole { result is not none }
+
+  Price.of(try Money(price).mul_div(whole + rate.units, whole, :half_up))
+}

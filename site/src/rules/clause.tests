@@ -1,0 +1,40 @@
+fn collar(excess: Excess) -> Clause { Clause { index_id: 1, floor: 1, cap: 4, excess } }
+
+// What's applied in each year, as the index moves by these percentages.
+fn applied(clause: Clause, changes: [Change]) -> List<Percent> {
+  var rates = List<Percent>(), brought: Percent = 0
+  for change in changes {
+    increase = clause.increase(change, brought)
+    rates.push(increase.applied)
+    brought = increase.carried
+  }
+
+  rates
+}
+
+test "an increase above the cap returns only as the clause says" {
+  changes: List<Change> = [9, 2, 2, 2, 2]
+  expect applied(collar(:lost), changes) == [4, 2, 2, 2, 2]
+  expect applied(collar(:carried_one_year), changes) == [4, 4, 2, 2, 2]
+  expect applied(collar(:carried_until_used), changes) == [4, 4, 4, 3, 2]
+}
+
+test "a one-year carry lapses if the next year has no room for it" {
+  expect applied(collar(:carried_one_year), [9, 5, 2, 2]) == [4, 4, 3, 2]
+  expect collar(:carried_one_year).increase(5, 5)
+    == Increase { change: 5, brought: 5, applied: 4, top_up: 0, carried: 1, lost: 5 }
+}
+
+test "a fall in the index uses up what was carried, before the floor is applied" {
+  expect applied(collar(:carried_until_used), [7, -5, 2]) == [4, 1, 2]
+}
+
+test "with no floor and no cap, the price follows the index both ways" {
+  expect applied(Clause { index_id: 1 }, [12.5, -3]) == [12.5, -3]
+}
+
+expect raise(1000, 2.35) == 1023.50
+expect raise(0.50, 1) == 0.51
+expect raise(0.49, 1) == 0.49
+expect raise(1000, -100) == 0
+expect raise(1_000_000_000_000, 1) is none
