@@ -1,0 +1,63 @@
+import ./amounts { Figure }
+import ./helpers { index_of, month }
+
+// It starts in April 2021 and reads the index two months back, so it goes by each February.
+fn lease(clause: Clause) -> Terms {
+  Terms { start: month("Apr 2021"), years: 4, price: 1000, clause: Clause { ..clause, delay: 2 } }
+}
+
+fn februaries(figures: [Figure?]) -> Index {
+  var dated = List<(Text, Figure)>()
+  for at, figure in figures {
+    if figure is some(known) { dated.push(("Feb {2021 + at}", known)) }
+  }
+
+  index_of(dated)
+}
+
+fn prices(terms: Terms, index: Index) -> List<Price> { schedule(terms, index).map(it => it.price) }
+
+fn provisional(terms: Terms, index: Index) -> List<Bool> {
+  schedule(terms, index).map(it => it.is_provisional)
+}
+
+const plain = Clause { index_id: 1 }
+
+test "each price is built on the one before" {
+  // The index moves by 10%, 1% and −2%.
+  index = februaries([100, 110, 111.1, 108.878])
+  expect prices(lease(plain), index) == [1100, 1111, 1088.78]
+  expect provisional(lease(plain), index) == [false, false, false]
+
+  capped = Clause { ..plain, floor: 0, cap: 5, excess: :carried_until_used }
+  expect prices(lease(capped), index) == [1050, 1102.50, 1102.50]
+}
+
+test "a named base month replaces only the first figure" {
+  index = index_of([("Oct 2020", 80), ("Feb 2021", 90), ("Feb 2022", 100), ("Feb 2023", 102)])
+  terms = lease(Clause { ..plain, base_month: month("Oct 2020") })
+  expect prices(terms, index)[..2] == [1250, 1275]
+}
+
+test "a missing figure makes its price provisional, and every later one" {
+  index = februaries([100, 110, none, 121])
+  expect provisional(lease(plain), index) == [false, true, true]
+
+  // The second year stands still, and the third catches up.
+  expect prices(lease(plain), index) == [1100, 1100, 1210]
+}
+
+test "a missing base figure makes every price provisional" {
+  index = februaries([none, 110, 121, 121])
+  expect provisional(lease(plain), index) == [true, true, true]
+  expect prices(lease(plain), index) == [1000, 1100, 1100]
+}
+
+test "a one-year contract has no anniversaries, and a long one has them all" {
+  expect prices(Terms { ..lease(plain), years: 1 }, februaries([100, 110])) == []
+  expect prices(Terms { ..lease(plain), years: 99 }, februaries([])).size == 98
+}
+
+test "the schedule stops where a figure is absurd" {
+  expect prices(lease(plain), februaries([0.001, 0.001, 9_000_000, 1])) == [1000]
+}
