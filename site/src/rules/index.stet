@@ -52,7 +52,15 @@ pub fn Index.links_to(self, base: Size) -> List<Link> {
 // The figure to use for a month. If it's missing, the latest one before it stands in.
 pub fn Index.reading(self, month: Month) -> Reading? {
   claim if @has(month) { result == @published(month) }
-  claim if result is some(found) { found.month.count <= month.count and @has(found.month) }
+  claim if result is some(found) {
+    found.month.count <= month.count and result == @published(found.month)
+  }
+
+  claim every other: Month {
+    if @has(other) and other.count <= month.count {
+      result is some(found) and other.count <= found.month.count
+    }
+  }
 
   if @has(month) { return @published(month) }
   @published(try @latest_before(month))

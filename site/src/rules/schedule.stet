@@ -107,16 +107,20 @@ pub fn schedule(terms: Terms, index: Index) -> List<Anniversary> {
 
 // Whether these are all of a contract's anniversaries.
 pub spec fn is_schedule(terms: Terms, index: Index, found: [Anniversary]) -> Bool {
-  next = review(terms, index, found.size + 1, year(terms, found, found.size))
   follow_on(terms, index, found)
     and found.size < terms.years
-    and (found.size == terms.years - 1 or next is none)
+    and (found.size == terms.years - 1 or gives_next(terms, index, found, found.size))
 }
 
 spec fn follow_on(terms: Terms, index: Index, found: [Anniversary]) -> Bool {
-  every at in 0..found.size {
-    review(terms, index, at + 1, year(terms, found, at)) == found[at]
-  }
+  every at in 0..found.size { gives_next(terms, index, found, at) }
+}
+
+// Whether what's at position `at`, or the lack of anything there, comes from the year before it.
+spec fn gives_next(terms: Terms, index: Index, found: [Anniversary], at: Size) -> Bool {
+  before = year(terms, found, at)
+  review(terms, index, at + 1, before) returns _
+    and review(terms, index, at + 1, before) == found.get(at)
 }
 
 spec fn charged(found: [Anniversary]) -> Int { found.sum(it => it.increase.applied.units) }

@@ -1,0 +1,133 @@
+// The proofs that restating an index never changes a price. None of this is part of the page.
+//
+// Each compares two schedules of one contract, which `schedule` has made from different indexes.
+import ./index { Index, Series, new_base_keeps_figures }
+import ./level
+import ./month { Month }
+import ./schedule { Anniversary, Terms, Year, is_schedule, review, year }
+
+// Whether `restated` has the same months as `index`, with each level `times / per` as large. The
+// two may be split into series quite differently.
+spec fn is_restatement(index: Index, restated: Index, times: Int, per: Int) -> Bool {
+  every month: Month {
+    restated.has(month) == index.has(month)
+      and if index.published(month) is some(was) and restated.published(month) is some(now) {
+        level.is_rescaled(was.level(), now.level(), times, per)
+      }
+  }
+}
+
+// The two may have read different figures, but nothing that came of them differs.
+spec fn has_same_outcome(a: Anniversary, b: Anniversary) -> Bool {
+  a.price == b.price and a.increase == b.increase and a.is_provisional == b.is_provisional
+}
+
+// Stating every figure on another base changes no price, whether it's final or provisional.
+pub proof fn restating_keeps_every_price(
+  terms: Terms,
+  index: Index,
+  restated: Index,
+  times: Int,
+  per: Int,
+  was: [Anniversary],
+  now: [Anniversary],
+  at: Size,
+) {
+  require is_restatement(index, restated, times, per)
+  require is_schedule(terms, index, was), is_schedule(terms, restated, now), at < was.size
+  claim at < now.size and has_same_outcome(was[at], now[at])
+
+  if at > 0 {
+    restating_keeps_every_price(terms, index, restated, times, per, was, now, at - 1)
+  }
+
+  prove at <= now.size and identical(year(terms, now, at), year(terms, was, at))
+  same_review(terms, index, restated, times, per, at + 1, year(terms, now, at))
+}
+
+proof fn same_review(
+  terms: Terms,
+  index: Index,
+  restated: Index,
+  times: Int,
+  per: Int,
+  number: Int,
+  before: Year,
+) {
+  require is_restatement(index, restated, times, per)
+  claim if review(terms, index, number, before) returns some(was)
+      and review(terms, restated, number, before) returns now {
+    now is some(found) and has_same_outcome(was, found)
+  }
+
+  same_change(
+    terms,
+    index,
+    restated,
+    times,
+    per,
+    terms.index_month(number - 1),
+    terms.index_month(number),
+  )
+}
+
+proof fn same_change(
+  terms: Terms,
+  index: Index,
+  restated: Index,
+  times: Int,
+  per: Int,
+  from: Month,
+  to: Month,
+) {
+  require is_restatement(index, restated, times, per)
+  claim schedule.change_between(restated.reading(from), restated.reading(to), terms.clause)
+    == schedule.change_between(index.reading(from), index.reading(to), terms.clause)
+
+  same_reading(index, restated, times, per, from)
+  same_reading(index, restated, times, per, to)
+  if index.reading(from) is some(a)
+      and index.reading(to) is some(b)
+      and restated.reading(from) is some(new_a)
+      and restated.reading(to) is some(new_b) {
+    level.base_is_irrelevant(
+      a.level(),
+      b.level(),
+      new_a.level(),
+      new_b.level(),
+      times,
+      per,
+      terms.clause.rounding,
+    )
+  }
+}
+
+proof fn same_reading(index: Index, restated: Index, times: Int, per: Int, month: Month) {
+  require is_restatement(index, restated, times, per)
+  claim (restated.reading(month) is none) == (index.reading(month) is none)
+  claim if index.reading(month) is some(was) and restated.reading(month) is some(now) {
+    level.is_rescaled(was.level(), now.level(), times, per)
+  }
+}
+
+// Starting a new base changes no final price, whatever its link is, and however the office has
+// rounded or revised the history that it restates.
+pub proof fn new_base_keeps_final_prices(
+  terms: Terms,
+  index: Index,
+  series: Series,
+  was: [Anniversary],
+  now: [Anniversary],
+  at: Size,
+) {
+  require is_schedule(terms, index, was), is_schedule(terms, index.with_series(series), now)
+  require at < was.size, not was[at].is_provisional
+  claim at < now.size and now[at] == was[at]
+
+  if at > 0 {
+    new_base_keeps_final_prices(terms, index, series, was, now, at - 1)
+  }
+
+  new_base_keeps_figures(index, series, terms.index_month(at))
+  new_base_keeps_figures(index, series, terms.index_month(at + 1))
+}

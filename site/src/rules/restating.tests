@@ -1,0 +1,65 @@
+// The proofs suppose that one index restates another. These tests build such pairs from figures.
+import ./amounts { Figure, Points }
+import ./clause { Clause, Excess }
+import ./level { Link, Rounding }
+import ./schedule { schedule }
+
+type Tenths = Int where 500 <= it <= 3000
+type Factor = Int where 1 <= it <= 40
+
+const start = Month.of(2000, 1)
+
+fn terms(excess: Excess, rounding: Rounding) -> Terms {
+  clause = Clause { index_id: 1, floor: 0, cap: 30, excess, rounding }
+  Terms { start, years: 8, price: 1234.56, clause }
+}
+
+fn figure(thousandths: Int) -> Figure { Points.units(thousandths) }
+
+// Has the Januaries from `first` up to `last`, each multiplied by `factor`.
+fn januaries(figures: [Tenths?], first: Int, last: Int, factor: Factor, link: Link) -> Series {
+  var series = Series { name: "", link }
+  for at, tenths in figures {
+    if tenths is some(known) and first <= at < last {
+      series.figures[start.plus(12 * at)] = figure(known * factor)
+    }
+  }
+
+  series
+}
+
+fn outcomes(terms: Terms, series: List<Series>) -> List<Year> {
+  found = schedule(terms, Index { name: "", series })
+  List.filled_by(found.size + 1, number => year(terms, found, number))
+}
+
+test "an index that's restarted twice gives the prices that it would have on one base" (
+  figures: [Tenths?; 8],
+  a: Factor,
+  b: Factor,
+  c: Factor,
+  excess: Excess,
+  rounding: Rounding,
+) {
+  unbroken = [januaries(figures, 0, 8, 1, Link {})]
+  restarted = [
+    januaries(figures, 0, 3, a, Link {}),
+    januaries(figures, 3, 5, b, Link { earlier: figure(a), later: figure(b) }),
+    januaries(figures, 5, 8, c, Link { earlier: figure(b), later: figure(c) }),
+  ]
+
+  expect outcomes(terms(excess, rounding), restarted) == outcomes(terms(excess, rounding), unbroken)
+}
+
+test "restated history changes nothing, however wrongly it's rounded or linked" (
+  figures: [Tenths; 8],
+  restated: [Tenths?; 8],
+  link: Link,
+  excess: Excess,
+) {
+  original = januaries(figures.map(it => some(it)), 0, 8, 1, Link {})
+  history = januaries(restated, 0, 8, 1, link)
+
+  lease = terms(excess, :six_places)
+  expect outcomes(lease, [original, history]) == outcomes(lease, [original])
+}
