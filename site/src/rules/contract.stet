@@ -1,0 +1,56 @@
+// A contract: its parties, its terms, and what has been billed under it.
+import ./amounts { Price }
+import ./billing { Invoices }
+import ./clause { Clause }
+import ./month { Month }
+import ./schedule { Terms }
+
+// How often it's invoiced. A price is always for one such period.
+pub table Period | months: Int | noun: Str   | label: Str {
+  month          | 1           | "month"     | "Monthly"
+  quarter        | 3           | "quarter"   | "Quarterly"
+  half_year      | 6           | "half year" | "Half-yearly"
+  year           | 12          | "year"      | "Yearly"
+}
+
+pub data Contract {
+  name: Text,
+  supplier: Text = "",
+  customer: Text = "",
+  period: Period,
+  terms: Terms,
+  // Another way to read the clause. It's only ever compared, and never sets a price.
+  other_reading: Clause? = none,
+  invoices: Invoices = Map(),
+}
+
+pub fn Contract.last_month(self) -> Month { @terms.month_of(@terms.years).plus(-1) }
+
+// The months in which an invoice is due, from `from` up to and including `to`.
+pub fn Contract.invoice_months(self, from: Month, to: Month) -> List<Month> {
+  due = List.filled_by(
+    @terms.years * 12 / @period.months,
+    n => @terms.start.plus(n * @period.months),
+  )
+  due.filter(month => from <= month <= to)
+}
+
+// Says that each invoice in these months was for `amount`, in place of whatever was recorded there.
+pub fn Contract.record(edit self, from: Month, to: Month, amount: Price) {
+  @forget(from, to)
+  for month in @invoice_months(from, to) { @invoices[month] = amount }
+}
+
+pub fn Contract.forget(edit self, from: Month, to: Month) {
+  @invoices.retain((month, _) => not (from <= month <= to))
+}
+
+// Makes the other reading the one that sets prices, and keeps the present one to compare with.
+pub fn Contract.swap_readings(edit self) {
+  other = @other_reading else return
+  @other_reading = replace(edit @terms.clause, other)
+}
+
+pub fn Contract.uses_index(self, id: Int) -> Bool {
+  @terms.clause.index_id == id or @other_reading?.index_id == id
+}
