@@ -1,0 +1,73 @@
+// A small book for the page tests, whose prices can be worked out by hand.
+//
+// The index moves by 10%, 2% and 3% to February 2024, the last of those across a change of base.
+// February 2025 is missing, and February 2026 is 4% above February 2024.
+import json
+import test_tabs { BrowserTab, css, open_blank_tab }
+import ./rules/book { Book }
+import ./rules/clause { Clause }
+import ./rules/contract { Contract }
+import ./rules/helpers { index_of, month }
+import ./rules/index { Series }
+import ./rules/level { Link }
+import ./rules/schedule { Terms }
+
+pub const storage_key = "price-index-grid"
+
+pub fn small_book() -> Book {
+  var new_base = Series {
+    name: "2023 = 100",
+    link: Link { earlier: 112.2, later: 100 },
+    link_month: month("Feb 2023"),
+  }
+
+  new_base.figures[month("Feb 2024")] = 103
+  new_base.figures[month("Feb 2026")] = 107.12
+
+  var book = Book {}
+  old_base = index_of([("Feb 2021", 100), ("Feb 2022", 110), ("Feb 2023", 112.2)])
+  _ = book.add_index(old_base.with_series(new_base))
+  _ = book.add_contract(lease())
+  _ = book.add_contract(support())
+  book
+}
+
+// Its prices are 1,000, 1,050, 1,102.50 and 1,157.63, and provisionally 1,169.21 from April 2025.
+// It was overbilled by 4 × 50, and then underbilled by 4 × 2.50 and 4 × 57.63.
+fn lease() -> Contract {
+  clause = Clause { index_id: 1, delay: 2, floor: 1, cap: 5, excess: :carried_until_used }
+  var contract = Contract {
+    name: "Lease",
+    supplier: "Landlord Ltd",
+    customer: "Tenant LLP",
+    period: :quarter,
+    terms: Terms { start: month("Apr 2021"), years: 8, price: 1000, clause },
+  }
+
+  contract.record(month("Apr 2021"), month("Jan 2022"), 1000)
+  contract.record(month("Apr 2022"), month("Apr 2025"), 1100)
+  contract
+}
+
+// Its prices are 500, 510 and 525.30, and it was overbilled by 30.
+fn support() -> Contract {
+  terms = Terms { start: month("Feb 2022"), years: 3, price: 500, clause: Clause { index_id: 1 } }
+  var contract = Contract { name: "Support", period: :year, terms }
+  contract.record(month("Feb 2023"), month("Feb 2023"), 540)
+  contract
+}
+
+pub fn open_book(book: Book) -> BrowserTab {
+  tab = open_blank_tab()
+  tab.store(:local, storage_key, json.encode(book))
+  tab.visit("/")
+  tab
+}
+
+// The prices along one contract's row of the grid.
+pub fn prices(tab: BrowserTab, id: Int) -> List<Text> {
+  tab.texts(css("[data-cell^='{id}-'] .amount"))
+}
+
+// The totals underbilled, overbilled and provisional.
+pub fn findings(tab: BrowserTab) -> List<Text> { tab.texts(css(".findings dd")) }

@@ -1,0 +1,32 @@
+// Small pieces that several views draw.
+import ../rules/billing { Totals }
+import ../rules/clause { Increase }
+import ../state { money }
+
+// What a contract's invoices come to, against its final prices.
+pub view Balance(totals: Totals) {
+  balance = totals.balance()
+
+  if balance > 0 {
+    <span class="verdict under">"{money(balance)} under"</span>
+  } else if balance < 0 {
+    <span class="verdict over">"{money(-balance)} over"</span>
+  } else if totals.under > 0 {
+    <span class="verdict">"Errors cancel out"</span>
+  } else if totals.provisional != 0 {
+    <span class="verdict muted">"Awaits a figure"</span>
+  } else {
+    <span class="verdict muted">"No errors found"</span>
+  }
+}
+
+// Says why an increase isn't just the index's own movement, if it isn't.
+pub view Limit(increase: Increase) {
+  if increase.top_up > 0 {
+    <span class="tag">"floor"</span>
+  } else if increase.applied < increase.change {
+    <span class="tag">"cap"</span>
+  } else if increase.applied > increase.change {
+    <span class="tag">"carry"</span>
+  }
+}

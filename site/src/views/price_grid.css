@@ -1,0 +1,29 @@
+.price-grid { display: grid; gap: 0.6rem; grid-template-columns: minmax(0, 1fr) }
+.price-grid :global(td.year) { padding: 2px }
+
+.contract, .price { display: grid; line-height: 1.35 }
+small { color: var(--muted-foreground); font-size: 0.75rem }
+
+.price {
+  width: 100%;
+  padding: 0.45rem 0.6rem;
+  border-radius: 4px;
+  font-variant-numeric: tabular-nums;
+  text-align: end;
+  justify-content: end;
+  justify-items: end;
+  gap: 0;
+}
+
+.under { background: var(--under-soft); color: var(--under) }
+.over { background: var(--over-soft); color: var(--over) }
+.under.over { background: linear-gradient(135deg, var(--under-soft) 50%, var(--over-soft) 50%) }
+.under small, .over small { color: inherit }
+.provisional { background: var(--hatch); color: var(--muted-foreground); font-style: italic }
+
+footer, .legend { display: flex; flex-wrap: wrap; align-items: center; gap: 0.4rem 1.25rem }
+footer { justify-content: space-between; margin: 0; padding: 0; color: var(--muted-foreground); font-size: 0.8rem }
+footer label { font-size: inherit; font-weight: normal }
+.legend { margin: 0; padding: 0; list-style: none }
+.legend li { display: flex; align-items: center; gap: 0.4rem; margin: 0 }
+.swatch { width: 1.1rem; height: 0.8rem; border: 1px solid currentColor; border-radius: 3px }

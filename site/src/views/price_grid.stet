@@ -1,0 +1,122 @@
+// The grid: a row for each contract, and a column for each calendar year.
+import fields
+import locale
+import extra/data_table
+import ../rules/amounts { Money, show_change }
+import ../rules/book { Audit }
+import ../state { Entry, money }
+import ./parts { Balance, Limit }
+
+// `position` is the contract's place in `state.entries`.
+data Row { id: Int, position: Int, name: Text, parties: Text, balance: Money }
+Row is fields.Fields
+
+var this_year = locale.local_date(Clock.now())?.year else 0
+
+pub view PriceGrid() {
+  var shows_later_years = false
+
+  live first_year = state.entries.map(it => it.contract.terms.start.year()).min() else 0
+  live last_year = state.entries.map(it => year_of_last_anniversary(it)).max() else -1
+  live horizon = max(@this_year, @first_year)
+  live last_shown = if @shows_later_years { @last_year } else { min(@last_year, @horizon) }
+  live columns = columns_for(@first_year, @last_shown)
+  live table = data_table.table(rows_of(state.entries), row => "{row.id}", @columns)
+
+  <section class="price-grid" aria-label="Prices">
+    <data_table.Table
+      table={@table}
+      label="Prices at each anniversary"
+      cards={false}
+      class="pin-first"
+    >
+      view cell(row, field) {
+        entry = state.entries.get(row.position) else return
+        match field {
+          "name" => <div class="contract">
+            <strong>{row.name}</strong><small>{row.parties}</small>
+          </div>
+          "balance" => <Balance totals={entry.audit.totals}/>
+          else => <YearCell
+            entry={entry}
+            number={(field.to_int() else 0) - entry.contract.terms.start.year()}
+          />
+        }
+      }
+    </data_table.Table>
+    if @table.page_count > 1 { <data_table.Footer table={@table}/> }
+    <footer>
+      <ul class="legend" aria-label="Key">
+        <li><span class="swatch under"></span>"Underbilled"</li>
+        <li><span class="swatch over"></span>"Overbilled"</li>
+        <li><span class="swatch provisional"></span>"Provisional: a figure is missing"</li>
+      </ul>
+      if @last_year > @horizon {
+        <label>
+          <input type="checkbox" role="switch" checked={edit @shows_later_years}/>
+          "Show later years"
+        </label>
+      }
+    </footer>
+  </section>
+}
+
+fn year_of_last_anniversary(entry: Entry) -> Int {
+  entry.contract.terms.start.year() + entry.contract.terms.years - 1
+}
+
+fn columns_for(first_year: Int, last_year: Int) -> List<data_table.Column> {
+  var columns = [data_table.column("name", "Contract")].list()
+  for year in first_year..=last_year {
+    columns.push(
+      data_table.column("{year}", "{year}", numeric: true, cell_class: "year", has_data: false)
+    )
+  }
+
+  columns + [data_table.column("balance", "Billing", cell_class: "balance")]
+}
+
+fn rows_of(entries: [Entry]) -> List<Row> {
+  List.filled_by(entries.size, position => {
+    Entry { id, contract, audit } = entries[position]
+    parties = "{contract.period.label}, from {contract.terms.start}"
+    Row { id, position, name: contract.name, parties, balance: audit.totals.balance() }
+  })
+}
+
+view YearCell(entry: Entry, number: Int) {
+  if not (0 <= number < entry.contract.terms.years) { return }
+
+  if entry.audit.year(number) is some(year) {
+    totals = entry.audit.totals_in(number)
+    <div
+      class="price"
+      data-cell="{entry.id}-{entry.contract.terms.month_of(number).year()}"
+      class.under={totals.under > 0}
+      class.over={totals.over > 0}
+      class.provisional={year.is_provisional}
+    >
+      <span class="amount">{money(year.price)}</span>
+      <Caption audit={entry.audit} number={number}/>
+      if totals.under > 0 { <span class="sr-only">"underbilled"</span> }
+      if totals.over > 0 { <span class="sr-only">"overbilled"</span> }
+    </div>
+  } else {
+    <div class="price danger">"Too large"<small>"Check the figures"</small></div>
+  }
+}
+
+view Caption(audit: Audit, number: Int) {
+  <small>
+    if audit.anniversaries.get(number - 1) is some(anniversary) {
+      if anniversary.is_provisional {
+        "provisional"
+      } else {
+        <Limit increase={anniversary.increase}/>
+        {show_change(anniversary.increase.applied)}
+      }
+    } else {
+      "start"
+    }
+  </small>
+}
