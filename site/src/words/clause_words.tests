@@ -1,0 +1,18 @@
+import ../rules/helpers { month }
+
+fn described(clause: Clause) -> Text {
+  describe(Terms { start: month("Apr 2021"), years: 5, price: 1, clause }, "CPI")
+}
+
+expect described(Clause { index_id: 1 })
+  == "On each anniversary the price follows the CPI for that month, starting from its figure for April 2021. There is no floor or cap."
+
+expect described(Clause { index_id: 1, delay: 4, floor: 1, cap: 4.5, excess: :carried_one_year })
+  == "On each anniversary the price follows the CPI of 4 months before, starting from its figure for December 2020. The change is at least 1% and at most 4.5%. An increase above the cap is carried over for one year."
+
+expect described(Clause { index_id: 1, delay: 1, base_month: month("Jun 2020"), cap: 3 }).ends_with(
+  "of 1 month before, starting from its figure for June 2020. The change is at most 3%, with no floor. An increase above the cap is lost."
+)
+
+expect described(Clause { index_id: 1, floor: 0 })
+  .ends_with("The change is at least 0%, with no cap.")

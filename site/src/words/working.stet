@@ -1,0 +1,114 @@
+// How an anniversary's price was reached, in steps that can be checked with a calculator.
+import ../rules/amounts { Currency, Percent, show_change, show_figure, show_percent, whole }
+import ../rules/book { Audit }
+import ../rules/clause { Increase }
+import ../rules/index { Index, Reading }
+import ../rules/month { Month }
+import ../rules/schedule { Anniversary }
+import ./clause_words { precision }
+
+pub data Step { label: Text, text: Text }
+
+pub fn working(audit: Audit, anniversary: Anniversary, currency: Currency) -> List<Step> {
+  Anniversary { from, to, increase, number, .. } = anniversary
+  (from_month, to_month) = (audit.terms.index_month(number - 1), audit.terms.index_month(number))
+
+  var steps: List<Step> = [
+    Step { label: "Earlier figure", text: lookup(from, from_month) },
+    Step { label: "Later figure", text: lookup(to, to_month) },
+  ]
+
+  if from is some(earlier) and to is some(later) {
+    steps.extend(links_between(audit.index, earlier, later))
+    result = "{show_change(increase.change)}, to {precision(audit.terms.clause.rounding)}"
+    steps.push(Step { label: "Index change", text: "{ratio(earlier, later)} − 1 = {result}." })
+  } else {
+    steps.push(Step { label: "Index change", text: "It is taken as 0% for now." })
+  }
+
+  steps.extend(adjustments(increase))
+  (before, after) = (currency.show(anniversary.price_before), currency.show(anniversary.price))
+  steps + [Step { label: "New price", text: "{before} × {factor(increase.applied)} = {after}." }]
+}
+
+fn lookup(reading: Reading?, wanted: Month) -> Text {
+  found = reading else return "{wanted.in_full()} is missing, and no earlier figure can stand in."
+  figure = "{show_figure(found.figure)} for {found.month.in_full()}"
+  if found.month == wanted {
+    "{figure}."
+  } else {
+    "{wanted.in_full()} is missing, so {figure} stands in."
+  }
+}
+
+fn links_between(index: Index, a: Reading, b: Reading) -> List<Step> {
+  var steps = List<Step>()
+  for base in min(a.base, b.base)..max(a.base, b.base) {
+    (replaced, restarted) = (index.series[base], index.series[base + 1])
+    new_figure = "{show_figure(restarted.link.later)} on the base “{restarted.name}”"
+    old_figure = "{show_figure(restarted.link.earlier)} on the base “{replaced.name}”"
+    steps.push(Step { label: "Link", text: "{new_figure} equals {old_figure}." })
+  }
+
+  steps
+}
+
+fn ratio(earlier: Reading, later: Reading) -> Text {
+  base = min(earlier.base, later.base)
+  "{on_base(later, base)} ÷ {on_base(earlier, base)}"
+}
+
+// The linked figure is left as a sum, since rounding it could change the answer.
+fn on_base(reading: Reading, base: Size) -> Text {
+  links =
+    reading.links[base..].map(link => " × {show_figure(link.earlier)} ÷ {show_figure(link.later)}")
+  figure = show_figure(reading.figure)
+  if links.is_empty() { figure } else { "({figure}{links.join("")})" }
+}
+
+fn adjustments(increase: Increase) -> List<Step> {
+  Increase { change, brought, applied, top_up, carried, lost } = increase
+
+  var steps = List<Step>()
+  if brought > 0 {
+    sum = "{show_percent(change)} + {show_percent(brought)} = {show_percent(change + brought)}"
+    steps.push(Step { label: "Carried in", text: "What the cap held back is added: {sum}." })
+  }
+
+  if top_up > 0 {
+    steps.push(Step { label: "Floor", text: "The floor raises that to {show_percent(applied)}." })
+  }
+
+  if carried + lost > 0 {
+    var text = "The cap limits that to {show_percent(applied)}."
+    if carried > 0 { text.add(" {show_percent(carried)} is carried over.") }
+    if lost > 0 { text.add(" {show_percent(lost)} is lost.") }
+    steps.push(Step { label: "Cap", text })
+  }
+
+  steps
+}
+
+// What a price is multiplied by, such as "1.025" for 2.5%.
+fn factor(rate: Percent) -> Text {
+  units = whole + rate.units
+  amounts.without_last_zeros("{units / whole}.{(units % whole).zero_pad(8)}")
+}
+
+// The months up to an anniversary whose missing figures keep its price provisional.
+pub fn missing_months(audit: Audit, number: Size) -> List<Month> {
+  List
+    .filled_by(number + 1, n => audit.terms.index_month(n))
+    .filter(month => not audit.index.has(month))
+}
+
+// Such as "June 2025 and June 2026".
+pub fn list_months(months: [Month]) -> Text {
+  match months.map(month => month.in_full()) {
+    [] => ""
+    [only] => only
+    [first, second] => "{first} and {second}"
+    [first, second, ..] =>
+      "{first}, {second} and {(months.size - 2).with_noun("later month", "later months")}"
+  }
+}

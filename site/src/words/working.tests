@@ -1,0 +1,58 @@
+import ../fixture { small_book }
+import ../rules/clause { Clause }
+import ../rules/helpers { month }
+
+fn lease_audit(change: fn(edit Clause)) -> Audit {
+  book = small_book()
+  var clause = copy book.contracts[1].terms.clause
+  change(edit clause)
+  book.audit(book.contracts[1], clause)
+}
+
+fn steps(audit: Audit, number: Int) -> List<Text> {
+  working(audit, audit.anniversaries[number - 1], :pound).map(step => "{step.label}: {step.text}")
+}
+
+test "the working shows a link, and what was carried in" {
+  expect steps(lease_audit(_ => {}), 3) == [
+    "Earlier figure: 112.2 for February 2023.",
+    "Later figure: 103.0 for February 2024.",
+    "Link: 100.0 on the base “2023 = 100” equals 112.2 on the base “2015 = 100”.",
+    "Index change: (103.0 × 112.2 ÷ 100.0) ÷ 112.2 − 1 = +3%, to 2 decimal places.",
+    "Carried in: What the cap held back is added: 3% + 2% = 5%.",
+    "New price: £1,102.50 × 1.05 = £1,157.63.",
+  ]
+}
+
+test "the working says what becomes of an increase above the cap" {
+  expect steps(lease_audit(_ => {}), 1)[3] == "Cap: The cap limits that to 5%. 5% is carried over."
+  expect steps(lease_audit(it => it.excess = :carried_one_year), 2)[4]
+    == "Cap: The cap limits that to 5%. 2% is lost."
+}
+
+test "the working names a figure that stands in, and the floor" {
+  expect steps(lease_audit(_ => {}), 4)[1..] == [
+    "Later figure: February 2025 is missing, so 103.0 for February 2024 stands in.",
+    "Index change: 103.0 ÷ 103.0 − 1 = 0%, to 2 decimal places.",
+    "Floor: The floor raises that to 1%.",
+    "New price: £1,157.63 × 1.01 = £1,169.21.",
+  ]
+}
+
+test "the working says when nothing can stand in" {
+  expect steps(lease_audit(it => it.base_month = month("Jan 2020")), 1)[..3] == [
+    "Earlier figure: January 2020 is missing, and no earlier figure can stand in.",
+    "Later figure: 110.0 for February 2022.",
+    "Index change: It is taken as 0% for now.",
+  ]
+}
+
+test "a provisional price waits for every missing figure before it" {
+  audit = lease_audit(_ => {})
+  expect missing_months(audit, 3) == []
+  expect list_months(missing_months(audit, 5)) == "February 2025"
+  expect list_months(missing_months(audit, 6)) == "February 2025 and February 2027"
+  expect list_months(missing_months(audit, 7)) == "February 2025, February 2027 and 1 later month"
+}
+
+expect factor(0) == "1" and factor(-2.5) == "0.975" and factor(0.000001) == "1.00000001"
