@@ -15,7 +15,7 @@
 }
 
 main.flow { max-width: 86rem; --gap: 1.25rem }
-main.flow section { border-top: 0; padding-top: 0; margin-top: 0 }
+main.flow section:not(.card) { border-top: 0; padding-top: 0; margin-top: 0 }
 .brand { font-family: var(--font-heading); font-size: 1.1rem; white-space: nowrap }
 
 .verdict { font-variant-numeric: tabular-nums; white-space: nowrap }
@@ -31,4 +31,19 @@ main.flow section { border-top: 0; padding-top: 0; margin-top: 0 }
   letter-spacing: 0.04em;
   text-transform: uppercase;
   vertical-align: 0.08em;
+}
+
+/* A clause's own words are set as they would be in the contract. */
+.clause {
+  max-width: 62rem;
+  padding-inline-start: 0.9rem;
+  border-inline-start: 3px solid var(--primary);
+  font: 1.05rem/1.5 var(--font-heading);
+}
+
+/* A table, with its explanation or its form at the side. */
+.beside { display: grid; grid-template-columns: minmax(0, 3fr) minmax(0, 2fr); gap: 1.5rem 2rem; align-items: start }
+
+@media (max-width: 64rem) {
+  .beside { grid-template-columns: minmax(0, 1fr) }
 }

@@ -71,3 +71,9 @@ pub fn prices(tab: BrowserTab, id: Int) -> List<Text> {
 
 // The totals underbilled, overbilled and provisional.
 pub fn findings(tab: BrowserTab) -> List<Text> { tab.texts(css(".findings dd")) }
+
+// Each row of a table, with bars between its cells.
+pub fn rows(tab: BrowserTab, table: Str) -> List<Text> {
+  width = tab.count(css("{table} thead th"))
+  tab.texts(css("{table} tbody td")).chunks(width).map(cells => cells.join(" | "))
+}

@@ -1,5 +1,7 @@
 // The first screen: what the audit found, and the grid.
+import ../selection
 import ../state { money }
+import ./contract_panel { ContractPanel }
 import ./price_grid { PriceGrid }
 
 pub view ContractsScreen() {
@@ -11,6 +13,7 @@ pub view ContractsScreen() {
     <Findings/>
   </div>
   <PriceGrid/>
+  if selection.entry is some(entry) { <ContractPanel key={entry.id} entry={entry}/> }
 }
 
 view Findings() {

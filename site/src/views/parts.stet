@@ -1,4 +1,5 @@
 // Small pieces that several views draw.
+import extra/data_table
 import ../rules/billing { Totals }
 import ../rules/clause { Increase }
 import ../state { money }
@@ -29,4 +30,12 @@ pub view Limit(increase: Increase) {
   } else if increase.applied > increase.change {
     <span class="tag">"carry"</span>
   }
+}
+
+// A table that's no longer than a contract is never split into pages.
+pub const all_rows = data_table.Query { page_size: 100 }
+
+// A column that the view fills in itself, and whose order is fixed.
+pub fn heading(field: Str, label: Str, numeric: Bool = true) -> data_table.Column {
+  data_table.column(field, label, numeric: numeric, has_data: false)
 }

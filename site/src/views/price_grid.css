@@ -2,6 +2,11 @@
 .price-grid :global(td.year) { padding: 2px }
 
 .contract, .price { display: grid; line-height: 1.35 }
+.contract { width: 100%; max-width: 16rem; gap: 0; padding-inline: 0.6rem; border-inline-start: 3px solid transparent; border-radius: 0; justify-content: start; justify-items: start; text-align: start }
+.contract strong { max-width: 100%; overflow: hidden; text-overflow: ellipsis }
+.contract[aria-current="true"] { border-color: var(--primary); color: var(--primary-text) }
+.price[aria-current="true"] { box-shadow: inset 0 0 0 2px var(--primary-text) }
+button.price:hover { box-shadow: inset 0 0 0 1px var(--primary-text) }
 small { color: var(--muted-foreground); font-size: 0.75rem }
 
 .price {

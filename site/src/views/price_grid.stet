@@ -4,11 +4,12 @@ import locale
 import extra/data_table
 import ../rules/amounts { Money, show_change }
 import ../rules/book { Audit }
+import ../selection
 import ../state { Entry, money }
 import ./parts { Balance, Limit }
 
 // `position` is the contract's place in `state.entries`.
-data Row { id: Int, position: Int, name: Text, parties: Text, balance: Money }
+data Row { id: Int, position: Int, name: Text, billed: Text, balance: Money }
 Row is fields.Fields
 
 var this_year = locale.local_date(Clock.now())?.year else 0
@@ -33,9 +34,15 @@ pub view PriceGrid() {
       view cell(row, field) {
         entry = state.entries.get(row.position) else return
         match field {
-          "name" => <div class="contract">
-            <strong>{row.name}</strong><small>{row.parties}</small>
-          </div>
+          "name" => <button
+            class="plain contract"
+            aria-label="Open {row.name}"
+            aria-current={selection.entry?.id == row.id}
+            on.click={selection.open_contract(row.id)}
+          >
+            <strong>{row.name}</strong>
+            <small>{row.billed}</small>
+          </button>
           "balance" => <Balance totals={entry.audit.totals}/>
           else => <YearCell
             entry={entry}
@@ -79,8 +86,8 @@ fn columns_for(first_year: Int, last_year: Int) -> List<data_table.Column> {
 fn rows_of(entries: [Entry]) -> List<Row> {
   List.filled_by(entries.size, position => {
     Entry { id, contract, audit } = entries[position]
-    parties = "{contract.period.label}, from {contract.terms.start}"
-    Row { id, position, name: contract.name, parties, balance: audit.totals.balance() }
+    billed = "{contract.period.label}, from {contract.terms.start}"
+    Row { id, position, name: contract.name, billed, balance: audit.totals.balance() }
   })
 }
 
@@ -89,8 +96,10 @@ view YearCell(entry: Entry, number: Int) {
 
   if entry.audit.year(number) is some(year) {
     totals = entry.audit.totals_in(number)
-    <div
-      class="price"
+    <button
+      class="plain price"
+      aria-current={selection.entry?.id == entry.id and selection.number == number}
+      on.click={selection.open_year(entry.id, number)}
       data-cell="{entry.id}-{entry.contract.terms.month_of(number).year()}"
       class.under={totals.under > 0}
       class.over={totals.over > 0}
@@ -100,7 +109,7 @@ view YearCell(entry: Entry, number: Int) {
       <Caption audit={entry.audit} number={number}/>
       if totals.under > 0 { <span class="sr-only">"underbilled"</span> }
       if totals.over > 0 { <span class="sr-only">"overbilled"</span> }
-    </div>
+    </button>
   } else {
     <div class="price danger">"Too large"<small>"Check the figures"</small></div>
   }

@@ -1,0 +1,39 @@
+// Which contract is open under the grid, and what's shown of it.
+import ./state { Entry }
+
+pub table Topic | label: Str {
+  prices        | "Prices"
+}
+
+var chosen_id: Int? = none
+var chosen_number: Int? = none
+pub var topic = Topic.prices
+
+// The first contract is open until another is chosen, and again if that one goes.
+pub live entry: Entry? =
+  state.entries.first_where(it => it.id == @chosen_id) else state.entries.first()
+
+// The anniversary whose working is shown, where 0 is the start.
+pub live number: Int = if @entry is some(open) {
+  number_in(open, @chosen_id, @chosen_number)
+} else {
+  0
+}
+
+// Until one is chosen, it's the first that was billed wrongly.
+fn number_in(open: Entry, id: Int?, wanted: Int?) -> Int {
+  if id == open.id and wanted is some(chosen) and open.audit.year(chosen) is not none {
+    return chosen
+  }
+
+  wrong = open.audit.invoices.first_where(it => not it.is_provisional and it.billed != it.due)
+  wrong?.number else min(1, open.audit.anniversaries.size)
+}
+
+pub fn open_contract(id: Int) { (@chosen_id, @chosen_number) = (id, none) }
+
+pub fn open_year(id: Int, anniversary: Int) {
+  (@chosen_id, @chosen_number, @topic) = (id, anniversary, :prices)
+}
+
+pub fn show(next: Topic) { @topic = next }

@@ -1,0 +1,40 @@
+// The contract that's open under the grid.
+import widgets/tabs
+import ../selection { Topic }
+import ../state { Entry, money }
+import ../words/clause_words
+import ./prices_tab { PricesTab }
+
+pub view ContractPanel(entry: Entry) {
+  contract = entry.contract
+
+  <section class="card contract-panel" id="contract" aria-label={contract.name}>
+    <header>
+      <div>
+        <h2>{contract.name}</h2>
+        <p class="muted summary">
+          if not contract.supplier.is_empty() and not contract.customer.is_empty() {
+            "{contract.supplier} bills {contract.customer}. "
+          }
+          "{money(contract.terms.price)} a {contract.period.noun} at the start, "
+          "from {contract.terms.start.in_full()} to {contract.last_month().in_full()}."
+        </p>
+      </div>
+    </header>
+    <p class="clause">{clause_words.describe(contract.terms, entry.audit.index.name)}</p>
+    <tabs.Tabs
+      id="topics"
+      aria-label="Topics"
+      items={Topic.all}
+      selected={selection.topic}
+      on.select={selection.show(value)}
+    >
+      view label(topic) { {topic.label} }
+    </tabs.Tabs>
+    <tabs.Panel id="topics">
+      match selection.topic {
+        :prices => <PricesTab entry={entry}/>
+      }
+    </tabs.Panel>
+  </section>
+}

@@ -1,0 +1,92 @@
+// A contract's anniversaries, beside the working for the one that's chosen.
+import fields
+import extra/data_table
+import ../rules/amounts { Percent, show_change, show_percent }
+import ../rules/book { Audit }
+import ../rules/schedule { Anniversary }
+import ../selection
+import ../state { Entry, money }
+import ../words/working { list_months, missing_months }
+import ./parts { Limit, all_rows, heading }
+
+data Row { number: Int }
+Row is fields.Fields
+
+pub view PricesTab(entry: Entry) {
+  live columns = [
+    heading("month", "From", numeric: false),
+    heading("change", "Index"),
+    heading("applied", "Applied"),
+    heading("carried", "Carried over"),
+    heading("lost", "Lost to cap"),
+    heading("price", "Price"),
+  ]
+  live rows = List.filled_by(entry.audit.anniversaries.size + 1, number => Row { number })
+  live table = data_table.table(@rows, row => "{row.number}", @columns, all_rows)
+
+  <div class="beside">
+    <data_table.Table table={@table} label="Anniversaries" cards={false} class="anniversaries">
+      view cell(row, field) {
+        anniversary = entry.audit.anniversaries.get(row.number - 1)
+        if field == "month" {
+          <button
+            class="plain row-link"
+            aria-current={row.number == selection.number}
+            on.click={selection.open_year(entry.id, row.number)}
+          >
+            "{entry.audit.terms.month_of(row.number)}"
+          </button>
+        } else if anniversary is some(found) {
+          <span class.estimate={found.is_provisional}>
+            <Figure anniversary={found} field={field}/>
+          </span>
+        } else if field == "price" {
+          {money(entry.audit.terms.price)}
+        }
+      }
+    </data_table.Table>
+    <Working audit={entry.audit} number={selection.number}/>
+  </div>
+}
+
+view Figure(anniversary: Anniversary, field: Str) {
+  increase = anniversary.increase
+
+  match field {
+    "change" => "{show_change(increase.change)}"
+    "applied" => {
+      <Limit increase={increase}/> {show_change(increase.applied)}
+    }
+    "carried" => "{unless_zero(increase.carried)}"
+    "lost" => "{unless_zero(increase.lost)}"
+    else => {
+      if anniversary.is_provisional { <span class="tag">"provisional"</span> }
+      {money(anniversary.price)}
+    }
+  }
+}
+
+fn unless_zero(rate: Percent) -> Text {
+  if rate == 0 { "–" } else { show_percent(rate) }
+}
+
+view Working(audit: Audit, number: Int) {
+  <aside class="working" aria-label="Working">
+    <h3>"The price from {audit.terms.month_of(number).in_full()}"</h3>
+    if audit.anniversaries.get(number - 1) is some(anniversary) {
+      if anniversary.is_provisional {
+        <p class="alert warning">
+          "It's provisional until the index has {list_months(missing_months(audit, number))}."
+        </p>
+      }
+      <dl>
+        for at, step in working.working(audit, anniversary, state.book.currency) key at {
+          <dt>{step.label}</dt>
+          <dd>{step.text}</dd>
+        }
+      </dl>
+    } else {
+      <p>"The contract sets it at {money(audit.terms.price)}, so the index plays no part."</p>
+    }
+  </aside>
+}
