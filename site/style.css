@@ -47,3 +47,15 @@ main.flow section:not(.card) { border-top: 0; padding-top: 0; margin-top: 0 }
 @media (max-width: 64rem) {
   .beside { grid-template-columns: minmax(0, 1fr) }
 }
+
+dialog.roomy { width: min(44rem, 100vw - 2rem); max-width: none }
+dialog .clause { font-size: 0.95rem }
+
+.fields { display: grid; grid-template-columns: repeat(4, minmax(0, 1fr)); gap: 0.75rem; align-items: start }
+.fields :is(input, select) { width: 100% }
+.span-2 { grid-column: span 2 }
+.span-4 { grid-column: 1 / -1 }
+
+@media (max-width: 40rem) {
+  .fields { grid-template-columns: repeat(2, minmax(0, 1fr)) }
+}

@@ -2,15 +2,56 @@
 // incorrectly.
 import icons { Icon }
 import site
+import widgets/shortcuts
+import widgets/toasts
+import widgets/tooltips
+import ./state
 import ./views/contracts_screen { ContractsScreen }
 
 const config = site.Config { base: "./" }
 
+type Command = undo | redo
+
+const commands = [
+  shortcuts.Command { id: Command.undo, label: "Undo", keys: "mod+z" },
+  shortcuts.Command { id: Command.redo, label: "Redo", keys: "mod+shift+z" },
+]
+
 view Page() {
-  <div class="shell">
+  var listener = shortcuts.Listener()
+
+  <div
+    class="shell"
+    on.keydown={match @listener.press(event, commands) else return {
+      :undo => state.undo()
+      :redo => state.redo()
+    }}
+  >
     <header>
       <span class="brand"><Icon name={icons.scale}/>"Price Index Grid"</span>
+      <div class="row tools">
+        <button
+          class="ghost icon"
+          aria-label="Undo"
+          data-tip="Undo"
+          disabled={not state.can_undo}
+          on.click={state.undo()}
+        >
+          <Icon name={icons.undo_2}/>
+        </button>
+        <button
+          class="ghost icon"
+          aria-label="Redo"
+          data-tip="Redo"
+          disabled={not state.can_redo}
+          on.click={state.redo()}
+        >
+          <Icon name={icons.redo_2}/>
+        </button>
+      </div>
     </header>
     <main class="flow"><ContractsScreen/></main>
+    <toasts.ToastList/>
+    <tooltips.Tooltips/>
   </div>
 }

@@ -1,5 +1,6 @@
 // The book, which is saved in the browser, and all that's worked out from it.
 import storage
+import extra/undo
 import ./example
 import ./rules/amounts { Money }
 import ./rules/book { Audit, Book }
@@ -7,9 +8,14 @@ import ./rules/contract { Contract }
 
 pub data Entry { key id: Int, contract: Contract, audit: Audit }
 
-live store = storage.slot("price-index-grid", example.book())
+var history = undo.History<Book>.new(max_steps: 100)
+
+// Undo would erase what another tab has done, so that tab's change ends the history.
+live store = storage.slot("price-index-grid", example.book(), on.outside_change: @history.clear())
 
 pub live book = @store.value
+pub live can_undo = @history.can_undo()
+pub live can_redo = @history.can_redo()
 pub live entries = audit_all(@book)
 
 fn audit_all(audited: Book) -> List<Entry> {
@@ -20,3 +26,28 @@ fn audit_all(audited: Book) -> List<Entry> {
 
 // Shows an amount in the book's currency.
 pub fn money(amount: Money) -> Text { @book.currency.show(amount) }
+
+// Every change goes through here, and is one step for Undo.
+pub fn change<R: Owned>(make_change: pure fn(edit Book) -> R) -> R {
+  before = copy @book
+  result = @store.change(make_change)
+  if @store.value != before { @history.record(before) }
+  result
+}
+
+// Does nothing if another tab has deleted the contract.
+pub fn change_contract(id: Int, make_change: pure fn(edit Contract)) {
+  change(changed => if edit changed.contracts.get(id) is some(contract) {
+    make_change(edit contract)
+  })
+}
+
+pub fn undo() {
+  var restored = copy @book
+  if @history.undo(edit restored) { @store.set(restored) }
+}
+
+pub fn redo() {
+  var restored = copy @book
+  if @history.redo(edit restored) { @store.set(restored) }
+}

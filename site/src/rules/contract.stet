@@ -1,5 +1,6 @@
 // A contract: its parties, its terms, and what has been billed under it.
 import ./amounts { Price }
+import ./index { Name }
 import ./billing { Invoices }
 import ./clause { Clause }
 import ./month { Month }
@@ -14,7 +15,7 @@ pub table Period | months: Int | noun: Str   | label: Str {
 }
 
 pub data Contract {
-  name: Text,
+  name: Name,
   supplier: Text = "",
   customer: Text = "",
   period: Period,

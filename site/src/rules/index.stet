@@ -3,6 +3,8 @@ import ./amounts { Figure }
 import ./level { Level, Link }
 import ./month { Month }
 
+pub type Name = Text where not it.is_blank(), "can't be blank"
+
 // The figures on one base, such as "2015 = 100".
 pub data Series {
   name: Text,

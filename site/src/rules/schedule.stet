@@ -23,6 +23,9 @@ pub fn Terms.index_month(self, number: Int) -> Month {
   @month_of(number).plus(-@clause.delay)
 }
 
+// A base month that's as late as the first anniversary's figure would measure the index backward.
+pub fn Terms.has_late_base(self) -> Bool { @index_month(0) >= @index_month(1) }
+
 // What one year of a contract hands on to the next.
 pub data Year { price: Price, carried: Percent, is_provisional: Bool }
 

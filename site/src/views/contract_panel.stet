@@ -1,11 +1,22 @@
 // The contract that's open under the grid.
+import icons { Icon }
 import widgets/tabs
+import widgets/toasts
+import ./contract_form { ContractForm }
 import ../selection { Topic }
 import ../state { Entry, money }
 import ../words/clause_words
 import ./prices_tab { PricesTab }
 
 pub view ContractPanel(entry: Entry) {
+  var is_editing = false
+
+  fn delete() {
+    id = entry.id
+    toasts.show("Deleted {entry.contract.name}. Undo brings it back.")
+    state.change(book => book.contracts.retain((other, _) => other != id))
+  }
+
   contract = entry.contract
 
   <section class="card contract-panel" id="contract" aria-label={contract.name}>
@@ -20,7 +31,14 @@ pub view ContractPanel(entry: Entry) {
           "from {contract.terms.start.in_full()} to {contract.last_month().in_full()}."
         </p>
       </div>
+      <div class="row">
+        <button on.click={@is_editing = true}><Icon name={icons.pencil}/>"Edit terms"</button>
+        <button class="ghost" on.click={delete()}><Icon name={icons.trash_2}/>"Delete"</button>
+      </div>
     </header>
+    if @is_editing {
+      <ContractForm id={entry.id} contract={contract} on.close={@is_editing = false}/>
+    }
     <p class="clause">{clause_words.describe(contract.terms, entry.audit.index.name)}</p>
     <tabs.Tabs
       id="topics"

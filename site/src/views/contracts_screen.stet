@@ -1,18 +1,37 @@
 // The first screen: what the audit found, and the grid.
+import icons { Icon }
 import ../selection
+import ./contract_form { ContractForm }
 import ../state { money }
 import ./contract_panel { ContractPanel }
 import ./price_grid { PriceGrid }
 
 pub view ContractsScreen() {
+  var is_adding = false
+
   <div class="overview">
     <hgroup>
       <h1>"Contracts"</h1>
       <p>"Each anniversary's price under its index clause, checked against what was billed."</p>
     </hgroup>
-    <Findings/>
+    if not state.entries.is_empty() { <Findings/> }
+    <button class="primary" on.click={@is_adding = true}>
+      <Icon name={icons.plus}/>"Add contract"
+    </button>
   </div>
-  <PriceGrid/>
+  if @is_adding {
+    <ContractForm id={none} contract={none} on.close={@is_adding = false}/>
+  }
+  if state.entries.is_empty() {
+    <div class="empty">
+      <h2>"No contracts yet"</h2>
+      <p>
+        "Add a contract with its index clause, and type the monthly figures under Index figures."
+      </p>
+    </div>
+  } else {
+    <PriceGrid/>
+  }
   if selection.entry is some(entry) { <ContractPanel key={entry.id} entry={entry}/> }
 }
 

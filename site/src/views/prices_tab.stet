@@ -27,7 +27,7 @@ pub view PricesTab(entry: Entry) {
   <div class="beside">
     <data_table.Table table={@table} label="Anniversaries" cards={false} class="anniversaries">
       view cell(row, field) {
-        anniversary = entry.audit.anniversaries.get(row.number - 1)
+        anniversary: read Anniversary? = entry.audit.anniversaries.get(row.number - 1)
         if field == "month" {
           <button
             class="plain row-link"

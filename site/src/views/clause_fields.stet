@@ -1,0 +1,63 @@
+// The fields of a clause, which a contract's form and a second reading's form share.
+import editing { Draft }
+import ../rules/amounts { Percent, without_last_zeros }
+import ../rules/clause { Clause, Excess }
+import ../rules/level { Rounding }
+import ../rules/month { Month }
+import ../state
+import ../words/clause_words
+
+pub const late_base =
+  "The base month has to be before the month that the first anniversary goes by."
+
+// `start` is the contract's first month, once that's known.
+pub view ClauseFields(edit clause: Draft<Clause>, start: Month?) {
+  live usual_base = start.map(month => "{month.plus(-(@clause.delay.value() else 0))}")
+
+  <div class="fields">
+    <label class="span-2">
+      "Index"
+      <select value={edit @clause.index_id}>
+        for id, index in state.book.indexes key id { <option value={id}>{index.name}</option> }
+      </select>
+    </label>
+    <label>
+      "Delay in months"
+      <input inputmode="numeric" required value={edit @clause.delay}/>
+    </label>
+    <label>
+      "Base month"
+      <input placeholder={@usual_base} value={edit @clause.base_month}/>
+    </label>
+    <small class="span-4 muted">
+      "The delay is how long before each anniversary the index is read. "
+      "The base month is where the first year's increase is measured from."
+    </small>
+    <label>"Floor %" <input placeholder="None" value={edit @clause.floor}/></label>
+    <label>"Cap %" <input inputmode="decimal" placeholder="None" value={edit @clause.cap}/></label>
+    <label class="span-2">
+      "An increase above the cap is"
+      <select disabled={@clause.cap.text().is_blank()} value={edit @clause.excess}>
+        for excess in Excess.all {
+          <option value={excess.name}>{clause_words.fate(excess)}</option>
+        }
+      </select>
+    </label>
+    <label class="span-2">
+      "Round the index's % change to"
+      <select value={edit @clause.rounding}>
+        for rounding in Rounding.all {
+          <option value={rounding.name}>{clause_words.precision(rounding)}</option>
+        }
+      </select>
+    </label>
+  </div>
+}
+
+// Shows a saved floor or cap as "4", and not as "4.000000".
+pub fn shorten_limits(edit draft: Draft<Clause>) {
+  if draft.floor.value() is some(floor) { editing.enter(edit draft.floor, short(floor)) }
+  if draft.cap.value() is some(cap) { editing.enter(edit draft.cap, short(cap)) }
+}
+
+fn short(rate: Percent) -> Text { without_last_zeros("{rate}") }

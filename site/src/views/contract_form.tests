@@ -1,0 +1,108 @@
+import test_tabs { BrowserTab, css, open_tab }
+import ../fixture { findings, open_book, prices, small_book }
+import ./clause_fields { late_base }
+
+with test_tabs
+
+fn begin_contract(tab: BrowserTab) {
+  tab.click("Add contract")
+  tab.type("Name", "Hosting")
+  tab.type("First month", "March 2021")
+  tab.type("Term in years", "4")
+  tab.type("Starting price", "18,500")
+  tab.type("Delay in months", "1")
+}
+
+test "a new contract gets its row, and is opened" {
+  tab = open_book(small_book())
+  begin_contract(tab)
+  tab.type("Cap %", "6")
+  tab.type("An increase above the cap is", "carried over for one year")
+  expect tab.texts(css("dialog .clause")) == [
+    "On each anniversary the price follows the CPI of 1 month before, starting from its figure "
+      + "for February 2021. The change is at most 6%, with no floor. An increase above the cap is "
+      + "carried over for one year.",
+  ]
+
+  // The increases are 6%, then 2% and the 4% that was held back, and then 3%.
+  tab.click("Save")
+  expect prices(tab, 3) == ["£18,500.00", "£19,610.00", "£20,786.60", "£21,410.20"]
+  expect tab.texts(css(".contract-panel h2")) == ["Hosting"]
+  expect tab.count(css("dialog")) == 0
+}
+
+test "a form that's left half filled adds nothing, and is blank the next time" {
+  tab = open_book(small_book())
+  begin_contract(tab)
+  tab.press("escape")
+  expect tab.count(css(".contract")) == 2
+  expect tab.is_disabled("Undo")
+
+  tab.click("Add contract")
+  expect tab.value("Name") == ""
+}
+
+test "terms that make no sense aren't saved" {
+  (field, text, message) = each(
+    ("First month", "Smarch 2021", "must be a month and a year"),
+    ("Term in years", "0", "must be from 1 to 99"),
+    ("Delay in months", "25", "must be from 0 to 24 months"),
+    ("Floor %", "7", "a floor that's above its cap"),
+    ("Base month", "Feb 2022", late_base),
+  )
+
+  tab = open_book(small_book())
+  begin_contract(tab)
+  tab.type("Cap %", "6")
+  tab.type(field, text)
+  tab.click("Save")
+  expect tab.has_text(css("dialog"), message)
+  expect tab.count(css(".contract")) == 2
+}
+
+test "changing the terms changes the prices, and keeps the invoices" {
+  tab = open_book(small_book())
+  tab.click("Edit terms")
+  expect [tab.value("Floor %"), tab.value("Cap %")] == ["1", "5"]
+  tab.type("Cap %", "")
+  tab.click("Save")
+
+  // 4 × 22 and 4 × 55.66 were underbilled, and the other contract's 30 is still overbilled.
+  expect prices(tab, 1)[..4] == ["£1,000.00", "£1,100.00", "£1,122.00", "£1,155.66"]
+  expect findings(tab)[..2] == ["£310.64", "£30.00"]
+
+  tab.reload()
+  expect prices(tab, 1)[1] == "£1,100.00"
+}
+
+test "a deleted contract comes back with Undo, and goes again with Redo" {
+  tab = open_book(small_book())
+  tab.click("Delete")
+  expect tab.texts(css(".contract strong")) == ["Support"]
+  expect tab.texts(css(".contract-panel h2")) == ["Support"]
+
+  tab.click("Undo")
+  expect tab.texts(css(".contract strong")) == ["Lease", "Support"]
+  expect findings(tab) == ["£240.52", "£230.00", "£69.21"]
+
+  tab.click("Redo")
+  tab.click("Delete")
+  expect tab.is_visible("No contracts yet")
+}
+
+test "two tabs that change one contract at once keep both changes" {
+  tab = open_book(small_book())
+  other = open_tab("/")
+  tab.click("Edit terms")
+  tab.type("Name", "Head lease")
+  other.click("Edit terms")
+  other.type("Starting price", "2000")
+  other.click("Save")
+
+  // The first press only points out what the other tab has changed.
+  tab.click("Save")
+  tab.click("Save")
+  expect other.texts(css(".contract-panel h2")) == ["Head lease"]
+  expect prices(other, 1)[0] == "£2,000.00"
+  expect other.is_disabled("Undo")
+}
