@@ -15,6 +15,7 @@
 }
 
 main.flow { max-width: 86rem; --gap: 1.25rem }
+.shell > header { padding-inline: max(2.5rem, (100% - 81rem) / 2) }
 main.flow section:not(.card) { border-top: 0; padding-top: 0; margin-top: 0 }
 .brand { font-family: var(--font-heading); font-size: 1.1rem; white-space: nowrap }
 
@@ -57,5 +58,6 @@ dialog .clause { font-size: 0.95rem }
 .span-4 { grid-column: 1 / -1 }
 
 @media (max-width: 40rem) {
+  .shell > header { padding-inline: 1rem }
   .fields { grid-template-columns: repeat(2, minmax(0, 1fr)) }
 }

@@ -1,12 +1,14 @@
 // A grid of contracts and anniversaries that applies inflation clauses, and finds what was billed
 // incorrectly.
 import icons { Icon }
+import router
 import site
 import widgets/shortcuts
 import widgets/toasts
 import widgets/tooltips
 import ./state
 import ./views/contracts_screen { ContractsScreen }
+import ./views/indexes_screen { IndexesScreen }
 
 const config = site.Config { base: "./" }
 
@@ -20,6 +22,9 @@ const commands = [
 view Page() {
   var listener = shortcuts.Listener()
 
+  // The screen is in the query and not the path, so that any host can serve the page as one file.
+  live shows_indexes = router.query("show") == "indexes"
+
   <div
     class="shell"
     on.keydown={match @listener.press(event, commands) else return {
@@ -29,6 +34,14 @@ view Page() {
   >
     <header>
       <span class="brand"><Icon name={icons.scale}/>"Price Index Grid"</span>
+      <nav>
+        <a href="?show=contracts" aria-current={if not @shows_indexes { "page" }}>
+          <Icon name={icons.table_2}/>"Contracts"
+        </a>
+        <a href="?show=indexes" aria-current={if @shows_indexes { "page" }}>
+          <Icon name={icons.trending_up}/>"Index figures"
+        </a>
+      </nav>
       <div class="row tools">
         <button
           class="ghost icon"
@@ -50,7 +63,9 @@ view Page() {
         </button>
       </div>
     </header>
-    <main class="flow"><ContractsScreen/></main>
+    <main class="flow">
+      if @shows_indexes { <IndexesScreen/> } else { <ContractsScreen/> }
+    </main>
     <toasts.ToastList/>
     <tooltips.Tooltips/>
   </div>

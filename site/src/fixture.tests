@@ -77,3 +77,10 @@ pub fn rows(tab: BrowserTab, table: Str) -> List<Text> {
   width = tab.count(css("{table} thead th"))
   tab.texts(css("{table} tbody td")).chunks(width).map(cells => cells.join(" | "))
 }
+
+// Types over a month's figure in the grid of one base, and presses Enter.
+pub fn type_figure(tab: BrowserTab, base: Str, month_name: Str, text: Str) {
+  tab.double_click(css("[aria-label='Base {base}'] [data-month='{month_name}']"))
+  tab.type(css(".figures input"), text)
+  tab.press("enter")
+}

@@ -5,6 +5,7 @@ import ./example
 import ./rules/amounts { Money }
 import ./rules/book { Audit, Book }
 import ./rules/contract { Contract }
+import ./rules/index { Index, Series }
 
 pub data Entry { key id: Int, contract: Contract, audit: Audit }
 
@@ -40,6 +41,14 @@ pub fn change_contract(id: Int, make_change: pure fn(edit Contract)) {
   change(changed => if edit changed.contracts.get(id) is some(contract) {
     make_change(edit contract)
   })
+}
+
+pub fn change_index(id: Int, make_change: pure fn(edit Index)) {
+  change(changed => if edit changed.indexes.get(id) is some(index) { make_change(edit index) })
+}
+
+pub fn change_series(id: Int, base: Size, make_change: pure fn(edit Series)) {
+  change_index(id, index => if base < index.series.size { make_change(edit index.series[base]) })
 }
 
 pub fn undo() {

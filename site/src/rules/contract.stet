@@ -52,6 +52,8 @@ pub fn Contract.swap_readings(edit self) {
   @other_reading = replace(edit @terms.clause, other)
 }
 
-pub fn Contract.uses_index(self, id: Int) -> Bool {
-  @terms.clause.index_id == id or @other_reading?.index_id == id
+pub fn Contract.readings(self) -> List<Clause> {
+  if @other_reading is some(other) { [@terms.clause, other] } else { [@terms.clause] }
 }
+
+pub fn Contract.uses_index(self, id: Int) -> Bool { @readings().any(it => it.index_id == id) }

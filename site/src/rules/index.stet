@@ -15,6 +15,11 @@ pub data Series {
   figures: Map<Month, Figure> = Map(),
 }
 
+// None clears the month.
+pub fn Series.enter(edit self, month: Month, figure: Figure?) {
+  if figure is some(typed) { @figures[month] = typed } else { _ = @figures.swap_remove(month) }
+}
+
 // The series are in the order in which they were published.
 pub data Index { name: Text, series: List<Series> } where @series.size >= 1
 
@@ -81,6 +86,17 @@ fn Index.latest_before(self, month: Month) -> Month? {
 
 // Every month that has a figure, in no particular order. One that's on two bases is there twice.
 pub fn Index.months(self) -> List<Month> { @series.flat_map(series => series.figures.keys()) }
+
+// The base that was in use in a month. Each takes over after its link month, or if it has none,
+// after the last figure on the bases before it.
+pub fn Index.base_for(self, month: Month) -> Size {
+  for base in reverse 1..@series.size {
+    last_before = @series[..base].flat_map(series => series.figures.keys()).max()
+    if (@series[base].link_month else last_before else return base) < month { return base }
+  }
+
+  0
+}
 
 // Starts a new base.
 pub fn Index.with_series(self, series: Series) -> Index {

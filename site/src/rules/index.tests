@@ -32,3 +32,11 @@ test "the latest earlier figure stands in for a missing one, and a later one nev
   expect reading(2030, 1).month == Month.of(2025, 6)
   expect restarted().reading(Month.of(2024, 5)) is none
 }
+
+test "a new base takes over after the old one's last figure, or else after its link month" {
+  var index = restarted()
+  expect [Month.of(2024, 12), Month.of(2025, 1)].map(month => index.base_for(month)) == [0, 1]
+
+  index.series[1].link_month = Month.of(2024, 6)
+  expect [Month.of(2024, 6), Month.of(2024, 7)].map(month => index.base_for(month)) == [0, 1]
+}

@@ -1,25 +1,23 @@
 // The grid: a row for each contract, and a column for each calendar year.
 import fields
-import locale
 import extra/data_table
 import ../rules/amounts { Money, show_change }
 import ../rules/book { Audit }
 import ../selection
 import ../state { Entry, money }
+import ../today
 import ./parts { Balance, Limit }
 
 // `position` is the contract's place in `state.entries`.
 data Row { id: Int, position: Int, name: Text, billed: Text, balance: Money }
 Row is fields.Fields
 
-var this_year = locale.local_date(Clock.now())?.year else 0
-
 pub view PriceGrid() {
   var shows_later_years = false
 
   live first_year = state.entries.map(it => it.contract.terms.start.year()).min() else 0
   live last_year = state.entries.map(it => year_of_last_anniversary(it)).max() else -1
-  live horizon = max(@this_year, @first_year)
+  live horizon = max(today.month.year(), @first_year)
   live last_shown = if @shows_later_years { @last_year } else { min(@last_year, @horizon) }
   live columns = columns_for(@first_year, @last_shown)
   live table = data_table.table(rows_of(state.entries), row => "{row.id}", @columns)

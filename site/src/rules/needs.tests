@@ -1,0 +1,16 @@
+import ../fixture { small_book }
+import ./helpers { month }
+
+test "a figure is overdue once its month is over" {
+  expect overdue(small_book(), 1, month("Feb 2025")) == []
+  expect overdue(small_book(), 1, month("Mar 2027")) == [month("Feb 2025"), month("Feb 2027")]
+}
+
+test "a second reading needs its own months, and a contract is named once" {
+  var book = small_book()
+  book.contracts[1].other_reading = Clause { index_id: 1, delay: 2, base_month: month("Apr 2021") }
+  found = readers(book, 1)
+  expect found[month("Apr 2021")] == ["Lease"]
+  expect found[month("Feb 2022")] == ["Lease", "Support"]
+  expect readers(book, 2).size == 0
+}

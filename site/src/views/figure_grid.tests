@@ -1,0 +1,73 @@
+import test_tabs { BrowserTab, css }
+import ../fixture { findings, open_book, prices, small_book, type_figure }
+
+with test_tabs
+
+fn open_figures() -> BrowserTab {
+  tab = open_book(small_book())
+  tab.click("Index figures")
+  tab
+}
+
+test "each base has its figures, and those that are missing are asked for" {
+  tab = open_figures()
+  expect tab.texts(css(".base h2")) == ["Base 2015 = 100", "Base 2023 = 100"]
+  expect tab.texts(css("[data-month^='Feb']"))
+    == ["100.0", "110.0", "112.2", "", "103.0", "needed", "107.12", "needed"]
+  expect tab.texts(css(".overdue li")) == ["February 2025, for Lease", "February 2027, for Lease"]
+}
+
+test "typing a missing figure makes the prices that were built on it final" {
+  tab = open_figures()
+  type_figure(tab, "2023 = 100", "Feb 2025", "105.06")
+  expect tab.texts(css(".overdue li")) == ["February 2027, for Lease"]
+
+  // The index rose by 2%, and then by 1.96%. April 2025's invoice is now 80.78 short.
+  tab.click("Contracts")
+  expect prices(tab, 1)[4..6] == ["£1,180.78", "£1,203.92"]
+  expect tab.texts(css(".price.provisional .amount")) == ["£1,215.96"]
+  expect findings(tab) == ["£321.30", "£230.00", "£0.00"]
+}
+
+test "a click on a grid that's partly out of the window stays on its cell" {
+  tab = open_figures()
+  tab.resize(1280, 620)
+  tab.click(css("[data-month='Feb 2025']"))
+  tab.press("7")
+  tab.press("enter")
+  expect tab.texts(css("[data-month^='Feb']"))[5..] == ["7.0", "107.12", "needed"]
+}
+
+test "clearing a figure makes every price from then on provisional" {
+  tab = open_figures()
+  tab.click(css("[data-month='Feb 2022']"))
+  tab.press("delete")
+  tab.click("Contracts")
+  expect tab.count(css("[data-cell^='1-'].provisional")) == 6
+  expect findings(tab)[..2] == ["£0.00", "£0.00"]
+}
+
+test "what isn't a figure is refused" {
+  tab = open_figures()
+  for text in ["0", "-3", "lots", "1.2345"].list() {
+    type_figure(tab, "2015 = 100", "Feb 2022", text)
+    tab.press("escape")
+  }
+
+  expect tab.texts(css("[data-month='Feb 2022']")) == ["110.0"]
+  expect tab.is_disabled("Undo")
+}
+
+test "a block from a spreadsheet is pasted in one step, into a year that has been added" {
+  tab = open_figures()
+  tab.click("Add 2020")
+  tab.click(css("[data-month='Nov 2020']"))
+  tab.paste(css("[aria-label='Base 2015 = 100'] [role='grid']"), "98.5\t99\n108\t109.25")
+  months = ["Nov 2020", "Dec 2020", "Nov 2021", "Dec 2021"].list()
+  expect months.flat_map(name => tab.texts(css("[data-month='{name}']")))
+    == ["98.5", "99.0", "108.0", "109.25"]
+
+  tab.click("Undo")
+  expect tab.texts(css("[data-month='Dec 2021']")) == [""]
+  expect tab.is_disabled("Undo")
+}

@@ -1,0 +1,8 @@
+.index-panel, .base { display: grid; grid-template-columns: minmax(0, 1fr) }
+.index-panel { gap: 1.5rem }
+.base { gap: 0.5rem }
+h2 { margin: 0; font: 600 1.15rem/1.3 var(--font-heading) }
+.overdue ul { margin: 0.25rem 0 0; padding-inline-start: 1.1rem }
+.overdue li { margin: 0 }
+.key { margin: 0; font-size: 0.8rem }
+.key strong { color: var(--primary-text) }
