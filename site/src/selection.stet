@@ -1,4 +1,4 @@
-// Which contract is open under the grid, and what's shown of it.
+// Which contract is open under the grid and what's shown of it, and which index is open.
 import ./state { Entry }
 
 pub table Topic | label: Str {
@@ -7,11 +7,15 @@ pub table Topic | label: Str {
 
 var chosen_id: Int? = none
 var chosen_number: Int? = none
+var chosen_index_id: Int? = none
 pub var topic = Topic.prices
 
 // The first contract is open until another is chosen, and again if that one goes.
 pub live entry: Entry? =
   state.entries.first_where(it => it.id == @chosen_id) else state.entries.first()
+
+pub live index_id: Int? = state.book.indexes.keys().first_where(id => id == @chosen_index_id)
+  else state.book.indexes.keys().first()
 
 // The anniversary whose working is shown, where 0 is the start.
 pub live number: Int = if @entry is some(open) {
@@ -37,3 +41,5 @@ pub fn open_year(id: Int, anniversary: Int) {
 }
 
 pub fn show(next: Topic) { @topic = next }
+
+pub fn open_index(id: Int) { @chosen_index_id = id }

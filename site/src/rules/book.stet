@@ -35,6 +35,14 @@ pub fn Book.add_index(edit self, take index: Index) -> Int {
   id
 }
 
+// Returns false, and leaves the index, if a contract goes by it.
+pub fn Book.remove_index(edit self, id: Int) -> Bool {
+  if @contracts.any((_, contract) => contract.uses_index(id)) { return false }
+
+  @indexes.retain((other, _) => other != id)
+  true
+}
+
 // An index that isn't there has no figures, so every price that needs it is provisional.
 pub fn Book.index(self, id: Int) -> Index {
   @indexes.get(id) else Index { name: "missing index", series: [Series { name: "" }] }

@@ -15,9 +15,13 @@ pub view ContractsScreen() {
       <p>"Each anniversary's price under its index clause, checked against what was billed."</p>
     </hgroup>
     if not state.entries.is_empty() { <Findings/> }
-    <button class="primary" on.click={@is_adding = true}>
-      <Icon name={icons.plus}/>"Add contract"
-    </button>
+    if state.book.indexes.size == 0 {
+      <a class="button primary" href="?show=indexes">"Begin with an index"</a>
+    } else {
+      <button class="primary" on.click={@is_adding = true}>
+        <Icon name={icons.plus}/>"Add contract"
+      </button>
+    }
   </div>
   if @is_adding {
     <ContractForm id={none} contract={none} on.close={@is_adding = false}/>
@@ -25,9 +29,7 @@ pub view ContractsScreen() {
   if state.entries.is_empty() {
     <div class="empty">
       <h2>"No contracts yet"</h2>
-      <p>
-        "Add a contract with its index clause, and type the monthly figures under Index figures."
-      </p>
+      <p>"Type an index's monthly figures, and then add each contract that goes by it."</p>
     </div>
   } else {
     <PriceGrid/>

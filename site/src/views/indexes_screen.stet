@@ -1,32 +1,60 @@
 // The second screen, where the monthly figures are typed.
+import icons { Icon }
 import widgets/tabs
+import widgets/toasts
+import ../selection
 import ../state
+import ./index_form { IndexForm }
 import ./index_panel { IndexPanel }
 
-var chosen_id: Int? = none
-
 pub view IndexesScreen() {
-  live ids = state.book.indexes.keys()
-  live open_id = @ids.first_where(id => id == @chosen_id) else @ids.first()
+  var is_adding = false, is_renaming = false
+
+  fn delete(id: Int) {
+    name = copy state.book.index(id).name
+    if state.change(book => book.remove_index(id)) {
+      toasts.show("Deleted {name}. Undo brings it back.")
+    } else {
+      toasts.show("{name} can't be deleted while a contract goes by it.", kind: :warning)
+    }
+  }
 
   <header>
     <hgroup>
       <h1>"Index figures"</h1>
       <p>"Type each month's figure as it was published, or paste a block from a spreadsheet."</p>
     </hgroup>
+    <div class="row">
+      if selection.index_id is some(id) {
+        <button class="ghost" on.click={@is_renaming = true}>
+          <Icon name={icons.pencil}/>"Rename"
+        </button>
+        <button class="ghost" on.click={delete(id)}><Icon name={icons.trash_2}/>"Delete"</button>
+      }
+      <button class="primary" on.click={@is_adding = true}>
+        <Icon name={icons.plus}/>"Add index"
+      </button>
+    </div>
   </header>
-  if @open_id is some(id) {
+  if @is_adding { <IndexForm id={none} on.close={@is_adding = false}/> }
+  if selection.index_id is some(id) {
+    if @is_renaming { <IndexForm id={id} on.close={@is_renaming = false}/> }
     <tabs.Tabs
       id="indexes"
       aria-label="Indexes"
-      items={@ids}
+      items={state.book.indexes.keys()}
       selected={id}
-      on.select={@chosen_id = value}
+      on.select={selection.open_index(value)}
     >
       view label(each_id) { {state.book.index(each_id).name} }
     </tabs.Tabs>
     <tabs.Panel id="indexes">
       <IndexPanel key={id} id={id} index={state.book.index(id)}/>
     </tabs.Panel>
+  } else {
+    <div class="empty">
+      <h2>"No indexes yet"</h2>
+      <p>"Add the index that your contracts name, and then type its monthly figures."</p>
+    </div>
   }
 }
