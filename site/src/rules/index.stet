@@ -98,6 +98,21 @@ pub fn Index.base_for(self, month: Month) -> Size {
   0
 }
 
+// Whether a base has a figure for a month that an older base has too.
+pub fn Index.restates(self, base: Size, month: Month) -> Bool {
+  @series[base].figures.has(month) and @published(month)?.base != base
+}
+
+// Whether a link disagrees with a figure that has been typed for its month, on either side of it.
+pub fn Index.has_doubtful_link(self, base: Size) -> Bool {
+  if base == 0 { return false }
+
+  (replaced, restarted) = (@series[base - 1], @series[base])
+  month = restarted.link_month else return false
+  (replaced.figures.get(month) is some(earlier) and earlier != restarted.link.earlier)
+    or (restarted.figures.get(month) is some(later) and later != restarted.link.later)
+}
+
 // Starts a new base.
 pub fn Index.with_series(self, series: Series) -> Index {
   Index { ..self, series: @series + [series] }

@@ -2,6 +2,7 @@
 :global(.figures .row-year) { color: var(--muted-foreground) }
 .figure { display: block; min-height: 1lh; font-variant-numeric: tabular-nums }
 .read { color: var(--primary-text); font-weight: 700 }
+.restated { color: var(--muted-foreground); font-weight: normal; text-decoration: line-through }
 .wanted { color: var(--under); font-style: italic; font-weight: normal }
 :global(td):has(> .wanted) { background: var(--under-soft) }
 

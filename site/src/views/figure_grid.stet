@@ -108,6 +108,7 @@ pub view FigureGrid(
           class="figure"
           data-month="{month}"
           class.read={readers.has(month)}
+          class.restated={index.restates(base, month)}
           class.wanted={wanted.has(month)}
         >
           if row.figure(month) is some(figure) {

@@ -1,12 +1,18 @@
 // One index: what it's missing, and a grid of figures for each of its bases.
+import icons { Icon }
+import widgets/toasts
+import ../rules/amounts { show_figure }
 import ../rules/index { Index }
 import ../rules/month { Month }
 import ../rules/needs
 import ../state
 import ../today
+import ./base_form { BaseForm }
 import ./figure_grid { FigureGrid }
 
 pub view IndexPanel(id: Int, index: Index) {
+  var edited_base: Size? = none
+
   live readers = needs.readers(state.book, id)
   live overdue = needs.overdue(state.book, id, today.month)
 
@@ -14,7 +20,7 @@ pub view IndexPanel(id: Int, index: Index) {
     if not @overdue.is_empty() { <Overdue months={@overdue} readers={@readers}/> }
     for base, series in index.series key base {
       <section class="base" aria-label="Base {series.name}">
-        <h2>"Base " {series.name}</h2>
+        <BaseHeading id={id} index={index} base={base} on.edit={@edited_base = base}/>
         <FigureGrid
           id={id}
           index={index}
@@ -24,10 +30,52 @@ pub view IndexPanel(id: Int, index: Index) {
         />
       </section>
     }
-    <p class="muted key">
-      "A figure in " <strong>"bold"</strong> " is one that a contract goes by."
-    </p>
+    <footer>
+      <button on.click={@edited_base = index.series.size}>
+        <Icon name={icons.link}/>"Restart on a new base"
+      </button>
+      <p class="muted key">
+        "A contract goes by each figure in " <strong>"bold"</strong> ". One that's "
+        <s>"struck out"</s> " restates a month that an older base has, so it changes no price."
+      </p>
+    </footer>
   </div>
+  if @edited_base is some(base) {
+    <BaseForm id={id} index={index} base={base} on.close={@edited_base = none}/>
+  }
+}
+
+view BaseHeading(id: Int, index: Index, base: Size, on.edit) {
+  fn remove() {
+    toasts.show("Removed the base and its figures. Undo brings them back.")
+    kept = max(base, 1)
+    state.change_index(id, saved => saved.series.truncate(kept))
+  }
+
+  series = index.series.get(base) else return
+
+  <header>
+    <h2>"Base {series.name}"</h2>
+    if base > 0 {
+      <p class="muted linking">
+        "{show_figure(series.link.later)} here equals {show_figure(series.link.earlier)} above"
+        if series.link_month is some(month) { ", in {month.in_full()}" }
+      </p>
+    }
+    <button class="ghost small end" aria-label="Edit {series.name}" on.click={on.edit()}>
+      "Edit"
+    </button>
+    if 0 < base == index.series.size - 1 {
+      <button class="ghost small" aria-label="Remove {series.name}" on.click={remove()}>
+        "Remove"
+      </button>
+    }
+  </header>
+  if index.has_doubtful_link(base) {
+    <p class="alert danger">
+      "This link doesn't match the figures typed for its month. Check both."
+    </p>
+  }
 }
 
 const most_listed = 6
