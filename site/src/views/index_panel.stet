@@ -9,6 +9,7 @@ import ../state
 import ../today
 import ./base_form { BaseForm }
 import ./figure_grid { FigureGrid }
+import ./paste_form { PasteForm }
 
 pub view IndexPanel(id: Int, index: Index) {
   var edited_base: Size? = none
@@ -46,6 +47,8 @@ pub view IndexPanel(id: Int, index: Index) {
 }
 
 view BaseHeading(id: Int, index: Index, base: Size, on.edit) {
+  var is_pasting = false
+
   fn remove() {
     toasts.show("Removed the base and its figures. Undo brings them back.")
     kept = max(base, 1)
@@ -62,15 +65,23 @@ view BaseHeading(id: Int, index: Index, base: Size, on.edit) {
         if series.link_month is some(month) { ", in {month.in_full()}" }
       </p>
     }
-    <button class="ghost small end" aria-label="Edit {series.name}" on.click={on.edit()}>
-      "Edit"
+    <button
+      class="ghost small end"
+      aria-label="Paste a list into {series.name}"
+      on.click={@is_pasting = true}
+    >
+      "Paste a list"
     </button>
+    <button class="ghost small" aria-label="Edit {series.name}" on.click={on.edit()}>"Edit"</button>
     if 0 < base == index.series.size - 1 {
       <button class="ghost small" aria-label="Remove {series.name}" on.click={remove()}>
         "Remove"
       </button>
     }
   </header>
+  if @is_pasting {
+    <PasteForm id={id} base={base} series={series} on.close={@is_pasting = false}/>
+  }
   if index.has_doubtful_link(base) {
     <p class="alert danger">
       "This link doesn't match the figures typed for its month. Check both."

@@ -1,0 +1,24 @@
+import ./helpers { month }
+
+test "a month and a figure are read however they're set apart" {
+  line = each("Mar 2021 109.4", "\"2021 MAR\",\"109.4\"", "2021-03-01\t109.4\r", "3/2021; 109.40")
+  expect read_line(line) == (month("Mar 2021"), 109.4)
+}
+
+test "a line that could be misread is skipped" {
+  line = each(
+    "2021,109.4",
+    "2021 Q1,109.4",
+    "Mar 2021",
+    "Mar 2021 109,4",
+    "2021-03 1,094.5",
+    "Mar 2021 0",
+  )
+  expect read_list(line) == FigureList { skipped: [line] }
+}
+
+test "a month that comes twice keeps its first figure" {
+  found = read_list("Date,Value\n\nMar 2021,109.4\nApr 2021,110\nMar 2021,99")
+  expect found.figures.values() == [109.4, 110]
+  expect found.skipped == ["Date,Value", "Mar 2021,99"]
+}
