@@ -23,6 +23,8 @@ main.flow section:not(.card) { border-top: 0; padding-top: 0; margin-top: 0 }
 .verdict.under { color: var(--under); font-weight: 600 }
 .verdict.over { color: var(--over); font-weight: 600 }
 
+.estimate { color: var(--muted-foreground); font-style: italic }
+
 .tag {
   margin-inline-end: 0.4em;
   padding: 0 0.35em;
@@ -44,6 +46,10 @@ main.flow section:not(.card) { border-top: 0; padding-top: 0; margin-top: 0 }
 
 /* A table, with its explanation or its form at the side. */
 .beside { display: grid; grid-template-columns: minmax(0, 3fr) minmax(0, 2fr); gap: 1.5rem 2rem; align-items: start }
+
+.margin { display: grid; gap: 0.75rem; max-width: none; padding: 1rem 1.25rem; border-radius: var(--radius); background: var(--muted) }
+.margin > * { margin: 0 }
+.margin > button { justify-self: start }
 
 @media (max-width: 64rem) {
   .beside { grid-template-columns: minmax(0, 1fr) }

@@ -3,6 +3,7 @@ import ./state { Entry }
 
 pub table Topic | label: Str {
   prices        | "Prices"
+  invoices      | "Invoices"
 }
 
 var chosen_id: Int? = none

@@ -46,6 +46,21 @@ pub fn Contract.forget(edit self, from: Month, to: Month) {
   @invoices.retain((month, _) => not (from <= month <= to))
 }
 
+// The invoices that have fallen due by `now`, and haven't been recorded.
+pub fn Contract.unrecorded(self, now: Month) -> List<Month> {
+  @invoice_months(@terms.start, now).filter(month => not @invoices.has(month))
+}
+
+// Invoices in months when none is due, as there are once the start or the period has been changed.
+pub fn Contract.strays(self) -> List<Month> {
+  due = Set.of(@invoice_months(@terms.start, @last_month()))
+  @invoices.keys().filter(month => not due.has(month)).sorted()
+}
+
+pub fn Contract.forget_strays(edit self) {
+  for month in @strays() { @forget(month, month) }
+}
+
 // Makes the other reading the one that sets prices, and keeps the present one to compare with.
 pub fn Contract.swap_readings(edit self) {
   other = @other_reading else return

@@ -2,10 +2,11 @@
 import icons { Icon }
 import widgets/tabs
 import widgets/toasts
-import ./contract_form { ContractForm }
 import ../selection { Topic }
 import ../state { Entry, money }
 import ../words/clause_words
+import ./billing_tab { BillingTab }
+import ./contract_form { ContractForm }
 import ./prices_tab { PricesTab }
 
 pub view ContractPanel(entry: Entry) {
@@ -52,6 +53,7 @@ pub view ContractPanel(entry: Entry) {
     <tabs.Panel id="topics">
       match selection.topic {
         :prices => <PricesTab entry={entry}/>
+        :invoices => <BillingTab entry={entry}/>
       }
     </tabs.Panel>
   </section>

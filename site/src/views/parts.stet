@@ -1,23 +1,38 @@
 // Small pieces that several views draw.
+import fields
 import extra/data_table
-import ../rules/billing { Totals }
+import ../rules/amounts { Money }
+import ../rules/book { Audit }
 import ../rules/clause { Increase }
-import ../state { money }
+import ../rules/schedule { max_years }
+import ../state
+import ../words/billing_words
 
 // What a contract's invoices come to, against its final prices.
-pub view Balance(totals: Totals) {
+pub view Balance(audit: Audit) {
+  totals = audit.totals
   balance = totals.balance()
 
-  if balance > 0 {
-    <span class="verdict under">"{money(balance)} under"</span>
-  } else if balance < 0 {
-    <span class="verdict over">"{money(-balance)} over"</span>
+  if audit.invoices.is_empty() {
+    <span class="verdict muted">"No invoices"</span>
+  } else if balance != 0 {
+    <Difference shortfall={balance}/>
   } else if totals.under > 0 {
     <span class="verdict">"Errors cancel out"</span>
-  } else if totals.provisional != 0 {
+  } else if audit.invoices.any(invoice => invoice.is_provisional) {
     <span class="verdict muted">"Awaits a figure"</span>
   } else {
     <span class="verdict muted">"No errors found"</span>
+  }
+}
+
+pub view Difference(shortfall: Money, is_provisional: Bool = false) {
+  words = billing_words.difference(shortfall, state.book.currency)
+
+  if is_provisional {
+    <span class="verdict estimate"><span class="tag">"provisional"</span>{words}</span>
+  } else {
+    <span class="verdict" class.under={shortfall > 0} class.over={shortfall < 0}>{words}</span>
   }
 }
 
@@ -32,8 +47,14 @@ pub view Limit(increase: Increase) {
   }
 }
 
+// A row of a table whose cells are all drawn from a list that the view has.
+pub data Position { at: Int }
+pub Position is fields.Fields
+
+pub fn positions(count: Size) -> List<Position> { List.filled_by(count, at => Position { at }) }
+
 // A table that's no longer than a contract is never split into pages.
-pub const all_rows = data_table.Query { page_size: 100 }
+pub const all_rows = data_table.Query { page_size: 12 * max_years }
 
 // A column that the view fills in itself, and whose order is fixed.
 pub fn heading(field: Str, label: Str, numeric: Bool = true) -> data_table.Column {

@@ -41,7 +41,7 @@ pub view PriceGrid() {
             <strong>{row.name}</strong>
             <small>{row.billed}</small>
           </button>
-          "balance" => <Balance totals={entry.audit.totals}/>
+          "balance" => <Balance audit={entry.audit}/>
           else => <YearCell
             entry={entry}
             number={(field.to_int() else 0) - entry.contract.terms.start.year()}

@@ -1,5 +1,4 @@
 // A contract's anniversaries, beside the working for the one that's chosen.
-import fields
 import extra/data_table
 import ../rules/amounts { Percent, show_change, show_percent }
 import ../rules/book { Audit }
@@ -7,10 +6,7 @@ import ../rules/schedule { Anniversary }
 import ../selection
 import ../state { Entry, money }
 import ../words/working { list_months, missing_months }
-import ./parts { Limit, all_rows, heading }
-
-data Row { number: Int }
-Row is fields.Fields
+import ./parts { Limit, all_rows, heading, positions }
 
 pub view PricesTab(entry: Entry) {
   live columns = [
@@ -21,20 +17,20 @@ pub view PricesTab(entry: Entry) {
     heading("lost", "Lost to cap"),
     heading("price", "Price"),
   ]
-  live rows = List.filled_by(entry.audit.anniversaries.size + 1, number => Row { number })
-  live table = data_table.table(@rows, row => "{row.number}", @columns, all_rows)
+  live rows = positions(entry.audit.anniversaries.size + 1)
+  live table = data_table.table(@rows, row => "{row.at}", @columns, all_rows)
 
   <div class="beside">
     <data_table.Table table={@table} label="Anniversaries" cards={false} class="anniversaries">
       view cell(row, field) {
-        anniversary: read Anniversary? = entry.audit.anniversaries.get(row.number - 1)
+        anniversary: read Anniversary? = entry.audit.anniversaries.get(row.at - 1)
         if field == "month" {
           <button
             class="plain row-link"
-            aria-current={row.number == selection.number}
-            on.click={selection.open_year(entry.id, row.number)}
+            aria-current={row.at == selection.number}
+            on.click={selection.open_year(entry.id, row.at)}
           >
-            "{entry.audit.terms.month_of(row.number)}"
+            "{entry.audit.terms.month_of(row.at)}"
           </button>
         } else if anniversary is some(found) {
           <span class.estimate={found.is_provisional}>
@@ -71,7 +67,7 @@ fn unless_zero(rate: Percent) -> Text {
 }
 
 view Working(audit: Audit, number: Int) {
-  <aside class="working" aria-label="Working">
+  <aside class="margin working" aria-label="Working">
     <h3>"The price from {audit.terms.month_of(number).in_full()}"</h3>
     if audit.anniversaries.get(number - 1) is some(anniversary) {
       if anniversary.is_provisional {

@@ -1,0 +1,84 @@
+import test_tabs { BrowserTab, css }
+import ../fixture { findings, open_book, rows, small_book }
+
+with test_tabs
+
+fn open_billing(name: Str) -> BrowserTab {
+  tab = open_book(small_book())
+  tab.click("Open {name}")
+  tab.click("Invoices")
+  tab
+}
+
+test "each run of invoices is set against its price" {
+  tab = open_billing("Lease")
+  expect rows(tab, ".invoices") == [
+    "Apr 2021 to Jan 2022 | 4 | £1,000.00 | £1,000.00 | correct | ",
+    "Apr 2022 to Jan 2023 | 4 | £1,100.00 | £1,050.00 | £200.00 over | ",
+    "Apr 2023 to Jan 2024 | 4 | £1,100.00 | £1,102.50 | £10.00 under | ",
+    "Apr 2024 to Jan 2025 | 4 | £1,100.00 | £1,157.63 | £230.52 under | ",
+    "Apr 2025 | 1 | £1,100.00 | £1,169.21 | provisional£69.21 under | ",
+  ]
+  expect tab.texts(css(".outcome")) == [
+    "On final prices, the customer owes £40.52. "
+      + "On provisional prices, the billing is £69.21 under, which isn't counted yet.",
+  ]
+  expect tab.has_text(css(".unrecorded"), "not counted: 7 invoices from Jul 2025.")
+}
+
+test "recording over some invoices replaces them, and moves on to the next" {
+  tab = open_billing("Lease")
+  tab.type("From", "May 2022")
+  tab.type("Up to", "Dec 2022")
+  tab.type("Each invoice was for", "1,050")
+  expect tab.is_visible("That's 2 invoices, and replaces 2 recorded before.")
+
+  // A second press finds the amount blank.
+  tab.click("Record")
+  tab.click("Record")
+  expect rows(tab, ".invoices")[1..4] == [
+    "Apr 2022 | 1 | £1,100.00 | £1,050.00 | £50.00 over | ",
+    "Jul 2022 to Oct 2022 | 2 | £1,050.00 | £1,050.00 | correct | ",
+    "Jan 2023 | 1 | £1,100.00 | £1,050.00 | £50.00 over | ",
+  ]
+  expect findings(tab) == ["£240.52", "£130.00", "£69.21"]
+  expect tab.value("From") == "Jan 2023"
+}
+
+test "nothing can be recorded where no invoice is due" {
+  (from, to) = each(("Mar 2022", ""), ("Feb 2025", ""), ("Feb 2024", "Feb 2023"))
+  tab = open_billing("Support")
+  tab.type("From", from)
+  tab.type("Up to", to)
+  tab.type("Each invoice was for", "500")
+  expect tab.is_visible(
+    "No invoice is due then. They're due each year from Feb 2022, until Jan 2025."
+  )
+  expect tab.is_disabled("Record")
+}
+
+test "a double click removes just one run" {
+  tab = open_billing("Lease")
+  tab.double_click("Remove Apr 2022 to Jan 2023")
+  expect findings(tab) == ["£240.52", "£30.00", "£69.21"]
+}
+
+test "a contract whose invoices have all been removed isn't called correct" {
+  tab = open_billing("Support")
+  expect tab.texts(css(".outcome")) == ["On final prices, the customer is owed £30.00."]
+  tab.click("Remove Feb 2023")
+  expect tab.is_visible("No invoices have been recorded.")
+  expect tab.texts(css(".price-grid .verdict")) == ["£40.52 under", "No invoices"]
+}
+
+test "invoices that a change of terms leaves out of step are pointed out" {
+  tab = open_billing("Lease")
+  tab.click("Edit terms")
+  tab.type("Invoiced", "Yearly")
+  tab.click("Save")
+  expect tab.has_text(css(".strays"), "12 invoices from Jul 2021.")
+
+  tab.click("Remove them")
+  expect tab.count(css(".strays")) == 0
+  expect findings(tab) == ["£60.13", "£80.00", "£69.21"]
+}

@@ -1,0 +1,53 @@
+// Records one invoice, or a run of them that were all for the same amount.
+import ../rules/amounts { Price }
+import ../rules/contract { Contract }
+import ../rules/month { Month }
+import ../state
+import ../today
+
+pub view InvoiceForm(id: Int, contract: Contract) {
+  var from = contract.unrecorded(today.month).first()
+  var to: Month? = none
+  var amount: Price? = none
+
+  live months = if @from is some(first) {
+    contract.invoice_months(first, @to else first)
+  } else {
+    []
+  }
+
+  fn record() {
+    (some(first), some(last), some(billed)) = (@months.first(), @months.last(), @amount) else return
+    state.change_contract(id, saved => saved.record(first, last, billed))
+    next = contract.invoice_months(last.plus(1), contract.last_month()).first()
+    (@from, @to, @amount) = (next, none, none)
+  }
+
+  <form class="margin" aria-label="Record invoices" on.submit={record()}>
+    <h3>"Record what was billed"</h3>
+    <div class="fields">
+      <label class="span-2">
+        "From" <input required placeholder="{contract.terms.start}" value={edit @from}/>
+      </label>
+      <label class="span-2">"Up to" <input placeholder="Just one invoice" value={edit @to}/></label>
+      <label class="span-2">
+        "Each invoice was for"
+        <input inputmode="decimal" required placeholder="0.00" value={edit @amount}/>
+      </label>
+    </div>
+    if @from is not none {
+      <p class="muted" role="status">{preview(contract, @months)}</p>
+    }
+    <button class="primary" disabled={@months.is_empty()}>"Record"</button>
+  </form>
+}
+
+fn preview(contract: Contract, months: [Month]) -> Text {
+  if months.is_empty() {
+    return "No invoice is due then. They're due each {contract.period.noun} from {contract.terms.start}, until {contract.last_month()}."
+  }
+
+  replaced = months.count(month => contract.invoices.has(month))
+  count = "That's {months.size.with_noun("invoice", "invoices")}"
+  if replaced == 0 { "{count}." } else { "{count}, and replaces {replaced} recorded before." }
+}
