@@ -33,7 +33,7 @@ pub fn Contract.invoice_months(self, from: Month, to: Month) -> List<Month> {
     @terms.years * 12 / @period.months,
     n => @terms.start.plus(n * @period.months),
   )
-  due.filter(month => from <= month <= to)
+  due.filter(month => from <= month <= to and month.can_be_saved())
 }
 
 // Says that each invoice in these months was for `amount`, in place of whatever was recorded there.

@@ -31,3 +31,10 @@ test "swapping the readings keeps both" {
   expect contract.terms.clause == other and contract.other_reading == quarterly().terms.clause
   expect contract.uses_index(1) and contract.uses_index(2) and not contract.uses_index(3)
 }
+
+test "no invoice is recorded in a year that couldn't be read back" {
+  var contract = quarterly()
+  contract.terms.start = month("Aug 2199")
+  contract.record(contract.terms.start, contract.last_month(), 100)
+  expect listed(contract) == ["Aug 2199 100.00", "Nov 2199 100.00"]
+}

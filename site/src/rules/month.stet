@@ -31,6 +31,9 @@ pub fn Month.year(self) -> Int { @count.floor_div(12) }
 
 pub fn Month.number(self) -> Int { @count.floor_mod(12) + 1 }
 
+// Months are saved as text, so one that couldn't be read back must never go into the book.
+pub fn Month.can_be_saved(self) -> Bool { first_year <= @year() <= last_year }
+
 pub fn Month.short_name(self) -> Text { month_names[@number() - 1].first_bytes(3) }
 
 // Such as "March 2021", for a letter.

@@ -1,0 +1,11 @@
+import ../fixture { small_book }
+
+test "each term that differs is named" {
+  book = small_book()
+  terms = book.contracts[1].terms
+  expect differences(book, terms, terms.clause) == "the terms are the same"
+  expect differences(book, terms, Clause { ..terms.clause, floor: none, cap: 4.5, excess: :lost })
+    == "there is no floor, and the cap is 4.5%, and an increase above the cap is lost"
+  expect differences(book, terms, Clause { ..terms.clause, delay: 1, rounding: :one_place })
+    == "the delay is 1 month, and the base month is March 2021, and the change is rounded to 1 decimal place"
+}
