@@ -4,6 +4,7 @@ import ./state { Entry }
 pub table Topic | label: Str {
   prices        | "Prices"
   invoices      | "Invoices"
+  readings      | "Two readings"
 }
 
 var chosen_id: Int? = none

@@ -5,8 +5,9 @@ import ./clause { Clause, Delay, Excess }
 import ./schedule { Terms }
 
 // How much more was due on the first reading than on the second, over the recorded invoices.
-// `unsettled` counts those that are left out, since one reading has no final price for them.
-pub data Stake { amount: Money = 0, unsettled: Int = 0 }
+// `compared` counts those after the first year, and `unsettled` those that are left out, since one
+// reading has no final price for them.
+pub data Stake { amount: Money = 0, compared: Int = 0, unsettled: Int = 0 }
 
 pub fn stake(first: Audit, second: Audit) -> Stake {
   var found = Stake {}
@@ -15,6 +16,7 @@ pub fn stake(first: Audit, second: Audit) -> Stake {
         and second.year(invoice.number) is some(year)
         and not year.is_provisional {
       found.amount += Money(invoice.due) - year.price
+      if invoice.number > 0 { found.compared += 1 }
     } else {
       found.unsettled += 1
     }

@@ -11,8 +11,9 @@ test "what's at stake is the difference over the invoices that have final prices
   clause = small_book().contracts[1].terms.clause
 
   // Without the carry-over, the prices are 1,050, 1,071 and 1,103.13.
-  expect stake_against(Clause { ..clause, excess: :lost }) == Stake { amount: 344, unsettled: 1 }
-  expect stake_against(clause) == Stake { amount: 0, unsettled: 1 }
+  expect stake_against(Clause { ..clause, excess: :lost })
+    == Stake { amount: 344, compared: 12, unsettled: 1 }
+  expect stake_against(clause) == Stake { amount: 0, compared: 12, unsettled: 1 }
 }
 
 test "a price that's provisional on just the second reading is left out too" {

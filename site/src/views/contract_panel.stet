@@ -8,6 +8,7 @@ import ../words/clause_words
 import ./billing_tab { BillingTab }
 import ./contract_form { ContractForm }
 import ./prices_tab { PricesTab }
+import ./readings_tab { ReadingsTab }
 
 pub view ContractPanel(entry: Entry) {
   var is_editing = false
@@ -54,6 +55,7 @@ pub view ContractPanel(entry: Entry) {
       match selection.topic {
         :prices => <PricesTab entry={entry}/>
         :invoices => <BillingTab entry={entry}/>
+        :readings => <ReadingsTab entry={entry}/>
       }
     </tabs.Panel>
   </section>

@@ -1,0 +1,45 @@
+// The dialog in which a second reading of a clause is written.
+import editing { Draft }
+import widgets/dialog
+import ../rules/clause { Clause }
+import ../rules/contract { Contract }
+import ../rules/schedule { Terms }
+import ../state
+import ../words/reading_words { differences }
+import ./clause_fields { ClauseFields, late_base, shorten_limits }
+
+pub view ReadingForm(contract: Contract, on.save: Clause, on.close) {
+  var draft = Draft<Clause>.blank().preset((edit new) => {
+    new.set(contract.other_reading else contract.terms.clause)
+    shorten_limits(edit new)
+  })
+
+  fn has_late_base(clause: Clause) -> Bool { Terms { ..contract.terms, clause }.has_late_base() }
+
+  fn save(entered: Clause) {
+    if has_late_base(entered) { return }
+
+    on.save(entered)
+    on.close()
+  }
+
+  <dialog.AlertDialog class="roomy" aria-label="The second reading" on.close={on.close()}>
+    <form edits={edit @draft} key="reading" on.submit={save(form)}>
+      <h2>"The second reading"</h2>
+      <ClauseFields clause={edit @draft} start={contract.terms.start}/>
+      if @draft.value() is some(clause) {
+        if has_late_base(clause) {
+          <p class="alert danger" role="alert">{late_base}</p>
+        } else {
+          <p class="clause">
+            "On this reading, {differences(state.book, contract.terms, clause)}."
+          </p>
+        }
+      }
+      <footer>
+        <button type="button" on.click={on.close()}>"Cancel"</button>
+        <button class="primary">"Compare"</button>
+      </footer>
+    </form>
+  </dialog.AlertDialog>
+}
