@@ -1,0 +1,172 @@
+// Drafts a notice of underbilling or overbilling, with all the working that leads to its sum.
+import time
+import ../rules/amounts { Currency, Money }
+import ../rules/billing { Checked, Run }
+import ../rules/book { Audit, Book }
+import ../rules/contract { Contract }
+import ../rules/month { Month }
+import ./clause_words { describe, precision }
+import ./letter { Letter, Paragraph, Section }
+import ./reading_words { differences }
+import ./working { list_months, missing_months }
+
+pub type Party = supplier | customer
+pub type Days = Int where 1 <= it <= 365, "must be from 1 to 365"
+
+// `client` is the party for whom the notice is sent.
+pub data Options { client: Party, date: time.Date, days: Days, answers_other_reading: Bool }
+
+// What every part of a notice is drawn from.
+type Facts { contract: Contract, audit: Audit, currency: Currency, options: Options }
+
+// It's none unless an invoice differs from a price that's final.
+pub fn draft(book: Book, contract: Contract, options: Options) -> Letter? {
+  audit = book.audit(contract, contract.terms.clause)
+  if audit.totals.under == 0 and audit.totals.over == 0 { return none }
+
+  facts = Facts { contract, audit, currency: book.currency, options }
+  sections = [
+    Section.of("Summary", [facts.introduction(), facts.finding()]),
+    Section.of("The index clause", facts.clause()),
+    Section { heading: "The prices", paragraphs: facts.prices() },
+    Section.of("The invoices", facts.invoices()),
+    Section.of("Provisional prices", facts.provisional()),
+    Section.of("Another reading", facts.other_reading(book)),
+    Section.of("What we ask", [facts.request()]),
+  ]
+
+  date = options.date
+  Letter {
+    title: "Notice of {facts.error()}",
+    head: [
+      "To: {facts.name(if options.client == :supplier { :customer } else { :supplier })}",
+      "On behalf of: {facts.name(options.client)}",
+      "Contract: {contract.name}",
+      "Date: {date.day} {Month.of(date.year, date.month).in_full()}",
+    ],
+    sections: sections.filter(section => not section.paragraphs.is_empty()),
+  }
+}
+
+fn Facts.money(self, amount: Money) -> Text { @currency.show(amount.abs()) }
+
+fn Facts.name(self, party: Party) -> Text {
+  given = if party == :supplier { @contract.supplier } else { @contract.customer }
+  if given.is_blank() { "[the {party.name}]" } else { given.trim() }
+}
+
+fn Facts.error(self) -> Text {
+  balance = @audit.totals.balance()
+  if balance > 0 { "underbilling" } else if balance < 0 { "overbilling" } else { "billing errors" }
+}
+
+// Such as "£12.00 underbilled".
+fn Facts.verdict(self, shortfall: Money) -> Text {
+  if shortfall == 0 { return "nothing owed either way" }
+  "{@money(shortfall)} {if shortfall > 0 { "underbilled" } else { "overbilled" }}"
+}
+
+fn Facts.settled(self) -> List<Checked> { @audit.invoices.filter(it => not it.is_provisional) }
+
+// Such as "the 4 invoices from April 2022 to January 2023".
+fn invoices_between(first: Month, last: Month, count: Int) -> Text {
+  if count == 1 { return "the invoice for {first.in_full()}" }
+  "the {count} invoices from {first.in_full()} to {last.in_full()}"
+}
+
+fn these(invoices: [Checked]) -> Text {
+  (some(first), some(last)) = (invoices.first(), invoices.last()) else return "no invoices"
+  invoices_between(first.month, last.month, invoices.size)
+}
+
+fn Facts.introduction(self) -> Text {
+  "We act for {@name(@options.client)}. Under the contract, {@name(:supplier)} invoices "
+    + "{@name(:customer)} each {@contract.period.noun}, at a price that follows an index."
+}
+
+fn Facts.finding(self) -> Text {
+  "We have checked {these(@settled())}, and find {@verdict(@audit.totals.balance())}. "
+    + "The working is set out below."
+}
+
+fn Facts.clause(self) -> List<Text> {
+  rounding = "The index's percentage change is rounded to {precision(@audit.terms.clause.rounding)}"
+  [describe(@audit.terms, @audit.index.name), "{rounding}, and each price to 2 decimal places."]
+}
+
+// Every price up to the last that an invoice was checked against, since each is built on the last.
+fn Facts.prices(self) -> List<Paragraph> {
+  var found: List<Paragraph> = [Paragraph { text: @price_from(0, @audit.terms.price) }]
+  for anniversary in @audit.anniversaries[..@settled().last()?.number else 0] {
+    found.push(Paragraph {
+      text: @price_from(anniversary.number, anniversary.price),
+      steps: working.working(@audit, anniversary, @currency),
+    })
+  }
+
+  found
+}
+
+fn Facts.price_from(self, number: Int, price: Money) -> Text {
+  from = @audit.terms.month_of(number).in_full()
+  "From {from}, the price is {@money(price)} a {@contract.period.noun}."
+}
+
+fn Facts.invoices(self) -> List<Text> {
+  totals = @audit.totals
+  sum = if totals.under > 0 and totals.over > 0 {
+    "{@verdict(totals.under)}, less {@verdict(-totals.over)}, leaves {@verdict(totals.balance())}."
+  } else {
+    "That comes to {@verdict(totals.balance())}."
+  }
+
+  billing.runs(@settled()).map(run => @run(run)) + [sum]
+}
+
+fn Facts.run(self, run: Run) -> Text {
+  Checked { month, billed, due, .. } = run.first
+  charged = "On {invoices_between(month, run.last_month, run.count)}, {@money(billed)} was billed"
+  if billed == due { return "{charged}, which is correct." }
+
+  sum = "{run.count} × {@money(run.first.shortfall())} = {@verdict(run.shortfall())}"
+  "{charged} where {@money(due)} was due: {sum}."
+}
+
+fn Facts.provisional(self) -> List<Text> {
+  waiting = @audit.invoices.filter(it => it.is_provisional)
+  last = waiting.last() else return []
+  missing = list_months(missing_months(@audit, last.number))
+  [
+    "This notice leaves out {these(waiting)}, since the price is provisional until we have the "
+      + "index for {missing}. The figures so far suggest {@verdict(@audit.totals.provisional)}.",
+  ]
+}
+
+fn Facts.other_reading(self, book: Book) -> List<Text> {
+  clause = @contract.other_reading else return []
+  if not @options.answers_other_reading { return [] }
+
+  other = book.audit(@contract, clause)
+  settled = other.invoices.filter(it => not it.is_provisional)
+  [
+    "It may be said that {differences(book, @audit.terms, clause)}. We do not accept that reading. "
+      + "On it, {these(settled)} would show {@verdict(other.totals.balance())}.",
+  ]
+}
+
+fn Facts.request(self) -> Text {
+  balance = @audit.totals.balance()
+  (sum, within) = (@money(balance), "within {@options.days.with_noun("day", "days")}")
+  if balance == 0 {
+    return "No payment is needed. Please confirm {within} that you agree."
+  }
+
+  asked = match (@options.client, balance > 0) {
+    (:supplier, true) => "Please pay {sum} {within}."
+    (:customer, false) => "Please repay or credit {sum} {within}."
+    (:supplier, false) => "Our client will repay or credit {sum} {within}. Please confirm which."
+    (:customer, true) => "Please send an invoice for {sum}, which our client will pay {within}."
+  }
+
+  "{asked} That sum leaves out any interest or tax. Our client's rights are reserved."
+}

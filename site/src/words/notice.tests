@@ -1,0 +1,81 @@
+import ../fixture { small_book }
+import ../rules/clause { Clause }
+import ../rules/helpers { month }
+
+fn text_of(book: Book, id: Int, client: Party) -> Text? {
+  date = time.Date.parse("2027-01-09") else panic("that's a date")
+  options = Options { client, date, days: 28, answers_other_reading: true }
+  (try draft(book, book.contracts[id], options)).plain_text()
+}
+
+fn lines_of(book: Book, id: Int, client: Party = :supplier) -> List<Text> {
+  (text_of(book, id, client) else "").lines().filter(line => line != "").map(line => Text(line))
+}
+
+test "a notice works from the index's figures to the sum that it asks for" {
+  expect lines_of(small_book(), 2, :customer) == [
+    "Notice of overbilling",
+    "To: [the supplier]",
+    "On behalf of: [the customer]",
+    "Contract: Support",
+    "Date: 9 January 2027",
+    "Summary",
+    "1. We act for [the customer]. Under the contract, [the supplier] invoices [the customer] each year, at a price that follows an index.",
+    "2. We have checked the invoice for February 2023, and find £30.00 overbilled. The working is set out below.",
+    "The index clause",
+    "3. On each anniversary the price follows the CPI for that month, starting from its figure for February 2022. There is no floor or cap.",
+    "4. The index's percentage change is rounded to 2 decimal places, and each price to 2 decimal places.",
+    "The prices",
+    "5. From February 2022, the price is £500.00 a year.",
+    "6. From February 2023, the price is £510.00 a year.",
+    "    Earlier figure: 110.0 for February 2022.",
+    "    Later figure: 112.2 for February 2023.",
+    "    Index change: 112.2 ÷ 110.0 − 1 = +2%, to 2 decimal places.",
+    "    New price: £500.00 × 1.02 = £510.00.",
+    "The invoices",
+    "7. On the invoice for February 2023, £540.00 was billed where £510.00 was due: 1 × £30.00 = £30.00 overbilled.",
+    "8. That comes to £30.00 overbilled.",
+    "What we ask",
+    "9. Please repay or credit £30.00 within 28 days. That sum leaves out any interest or tax. Our client's rights are reserved.",
+  ]
+}
+
+test "errors are set off against each other, and a provisional one isn't asked for" {
+  var book = small_book()
+  book.contracts[1].other_reading = Clause { ..book.contracts[1].terms.clause, excess: :lost }
+  lines = lines_of(book, 1)
+  expect lines[..3] == ["Notice of underbilling", "To: Tenant LLP", "On behalf of: Landlord Ltd"]
+  expect lines[lines.size - 12..] == [
+    "The invoices",
+    "9. On the 4 invoices from April 2021 to January 2022, £1,000.00 was billed, which is correct.",
+    "10. On the 4 invoices from April 2022 to January 2023, £1,100.00 was billed where £1,050.00 was due: 4 × £50.00 = £200.00 overbilled.",
+    "11. On the 4 invoices from April 2023 to January 2024, £1,100.00 was billed where £1,102.50 was due: 4 × £2.50 = £10.00 underbilled.",
+    "12. On the 4 invoices from April 2024 to January 2025, £1,100.00 was billed where £1,157.63 was due: 4 × £57.63 = £230.52 underbilled.",
+    "13. £240.52 underbilled, less £200.00 overbilled, leaves £40.52 underbilled.",
+    "Provisional prices",
+    "14. This notice leaves out the invoice for April 2025, since the price is provisional until we have the index for February 2025. The figures so far suggest £69.21 underbilled.",
+    "Another reading",
+    "15. It may be said that an increase above the cap is lost. We do not accept that reading. On it, the 16 invoices from April 2021 to January 2025 would show £303.48 overbilled.",
+    "What we ask",
+    "16. Please pay £40.52 within 28 days. That sum leaves out any interest or tax. Our client's rights are reserved.",
+  ]
+}
+
+test "a client who owes the money offers it" {
+  expect lines_of(small_book(), 1, :customer).last()?.contains("which our client will pay") == true
+  expect lines_of(small_book(), 2, :supplier).last()?.contains("Our client will repay") == true
+}
+
+test "errors that cancel out ask for no money" {
+  var book = small_book()
+  book.contracts[2].record(month("Feb 2022"), month("Feb 2022"), 470)
+  lines = lines_of(book, 2)
+  expect lines.first() == "Notice of billing errors"
+  expect lines.last() == "10. No payment is needed. Please confirm within 28 days that you agree."
+}
+
+test "there's no notice if the only difference is from a provisional price" {
+  var book = small_book()
+  book.indexes[1].series[0].enter(month("Feb 2023"), none)
+  expect text_of(book, 2, :customer) is none
+}
