@@ -5,6 +5,7 @@ pub table Topic | label: Str {
   prices        | "Prices"
   invoices      | "Invoices"
   readings      | "Two readings"
+  notice        | "Notice"
 }
 
 var chosen_id: Int? = none

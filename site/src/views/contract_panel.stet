@@ -7,6 +7,7 @@ import ../state { Entry, money }
 import ../words/clause_words
 import ./billing_tab { BillingTab }
 import ./contract_form { ContractForm }
+import ./notice_tab { NoticeTab }
 import ./prices_tab { PricesTab }
 import ./readings_tab { ReadingsTab }
 
@@ -56,6 +57,7 @@ pub view ContractPanel(entry: Entry) {
         :prices => <PricesTab entry={entry}/>
         :invoices => <BillingTab entry={entry}/>
         :readings => <ReadingsTab entry={entry}/>
+        :notice => <NoticeTab entry={entry}/>
       }
     </tabs.Panel>
   </section>

@@ -125,7 +125,9 @@ fn Facts.invoices(self) -> List<Text> {
 
 fn Facts.run(self, run: Run) -> Text {
   Checked { month, billed, due, .. } = run.first
-  charged = "On {invoices_between(month, run.last_month, run.count)}, {@money(billed)} was billed"
+  each_of = if run.count == 1 { "" } else { "each of " }
+  charged =
+    "On {each_of}{invoices_between(month, run.last_month, run.count)}, {@money(billed)} was billed"
   if billed == due { return "{charged}, which is correct." }
 
   sum = "{run.count} × {@money(run.first.shortfall())} = {@verdict(run.shortfall())}"
@@ -148,10 +150,14 @@ fn Facts.other_reading(self, book: Book) -> List<Text> {
 
   other = book.audit(@contract, clause)
   settled = other.invoices.filter(it => not it.is_provisional)
-  [
-    "It may be said that {differences(book, @audit.terms, clause)}. We do not accept that reading. "
-      + "On it, {these(settled)} would show {@verdict(other.totals.balance())}.",
-  ]
+  outcome = if settled.is_empty() {
+    "none of these prices would be final yet"
+  } else {
+    "{these(settled)} would show {@verdict(other.totals.balance())}"
+  }
+
+  reading = differences(book, @audit.terms, clause)
+  ["It may be said that {reading}. We do not accept that reading. On it, {outcome}."]
 }
 
 fn Facts.request(self) -> Text {

@@ -47,10 +47,10 @@ test "errors are set off against each other, and a provisional one isn't asked f
   expect lines[..3] == ["Notice of underbilling", "To: Tenant LLP", "On behalf of: Landlord Ltd"]
   expect lines[lines.size - 12..] == [
     "The invoices",
-    "9. On the 4 invoices from April 2021 to January 2022, £1,000.00 was billed, which is correct.",
-    "10. On the 4 invoices from April 2022 to January 2023, £1,100.00 was billed where £1,050.00 was due: 4 × £50.00 = £200.00 overbilled.",
-    "11. On the 4 invoices from April 2023 to January 2024, £1,100.00 was billed where £1,102.50 was due: 4 × £2.50 = £10.00 underbilled.",
-    "12. On the 4 invoices from April 2024 to January 2025, £1,100.00 was billed where £1,157.63 was due: 4 × £57.63 = £230.52 underbilled.",
+    "9. On each of the 4 invoices from April 2021 to January 2022, £1,000.00 was billed, which is correct.",
+    "10. On each of the 4 invoices from April 2022 to January 2023, £1,100.00 was billed where £1,050.00 was due: 4 × £50.00 = £200.00 overbilled.",
+    "11. On each of the 4 invoices from April 2023 to January 2024, £1,100.00 was billed where £1,102.50 was due: 4 × £2.50 = £10.00 underbilled.",
+    "12. On each of the 4 invoices from April 2024 to January 2025, £1,100.00 was billed where £1,157.63 was due: 4 × £57.63 = £230.52 underbilled.",
     "13. £240.52 underbilled, less £200.00 overbilled, leaves £40.52 underbilled.",
     "Provisional prices",
     "14. This notice leaves out the invoice for April 2025, since the price is provisional until we have the index for February 2025. The figures so far suggest £69.21 underbilled.",

@@ -1,0 +1,62 @@
+import test_tabs { BrowserTab, css }
+import ../fixture { open_book, small_book }
+
+with test_tabs
+
+fn open_notice(name: Str) -> BrowserTab {
+  tab = open_book(small_book())
+  tab.click("Open {name}")
+  tab.click("Notice")
+  tab
+}
+
+fn request(tab: BrowserTab) -> Text { tab.texts(css(".letter li")).last() else "" }
+
+test "the notice comes from whoever is out of pocket, until that's changed" {
+  tab = open_notice("Lease")
+  expect tab.texts(css(".letter .head span"))
+    == ["To: Tenant LLP", "On behalf of: Landlord Ltd", "Contract: Lease", "Date: 1 March 2027"]
+  expect request(tab).starts_with("Please pay £40.52 within 30 days.")
+
+  tab.type("We act for", "The customer or tenant")
+  tab.type("Days to respond", "14")
+  expect request(tab)
+    .starts_with("Please send an invoice for £40.52, which our client will pay within 14 days.")
+
+  tab.click("Open Support")
+  expect request(tab).starts_with("Please repay or credit £30.00 within 14 days.")
+}
+
+test "the second reading is mentioned only on request" {
+  tab = open_notice("Lease")
+  tab.click("Two readings")
+  tab.click(css(".doubts li:first-child button"))
+  tab.click("Notice")
+  expect not tab.is_visible("Another reading")
+  tab.click("Answer the second reading")
+  expect tab.is_visible("Another reading")
+}
+
+test "what's copied and downloaded has the paragraphs that are shown, with the same numbers" {
+  tab = open_notice("Support")
+  expect tab.attribute(css(".letter ol:last-of-type"), "start") == "9"
+  tab.click("Copy")
+  expect (tab.copied() else "").ends_with("9. {request(tab)}\n")
+  tab.click("Download")
+  expect tab.downloads().map(file => file.name) == ["Notice of overbilling.txt"]
+}
+
+test "a printout has the notice and nothing else" {
+  tab = open_notice("Support")
+  tab.set_printing(true)
+  expect tab.is_visible("Notice of overbilling")
+  expect not tab.is_visible("Copy") and not tab.is_visible("Open Lease")
+}
+
+test "there's no notice once the error has gone" {
+  tab = open_notice("Support")
+  tab.click("Invoices")
+  tab.click("Remove Feb 2023")
+  tab.click("Notice")
+  expect tab.is_visible("There's nothing to give notice of")
+}
