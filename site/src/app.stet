@@ -3,11 +3,13 @@
 import icons { Icon }
 import router
 import site
+import widgets/dialog
 import widgets/shortcuts
 import widgets/toasts
 import widgets/tooltips
 import ./state
 import ./views/contracts_screen { ContractsScreen }
+import ./views/file_tools { FileTools, Warnings }
 import ./views/indexes_screen { IndexesScreen }
 
 const config = site.Config { base: "./" }
@@ -61,11 +63,14 @@ view Page() {
         >
           <Icon name={icons.redo_2}/>
         </button>
+        <FileTools/>
       </div>
     </header>
     <main class="flow">
+      <Warnings/>
       if @shows_indexes { <IndexesScreen/> } else { <ContractsScreen/> }
     </main>
+    <dialog.ConfirmDialog/>
     <toasts.ToastList/>
     <tooltips.Tooltips/>
   </div>

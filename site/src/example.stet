@@ -43,6 +43,12 @@ pub fn book() -> Book {
   example
 }
 
+// Whether one of the made-up indexes is still there, where a real contract might go by it.
+pub fn is_in(other: Book) -> Bool {
+  names = book().indexes.values().map(index => index.name)
+  other.indexes.any((_, index) => names.has(index.name))
+}
+
 fn by_month(first_year: Int, years: [List<Figure>]) -> Map<Month, Figure> {
   var figures = Map<Month, Figure>()
   for row, year in years {
@@ -66,14 +72,14 @@ fn consumer_prices() -> Index {
 
   new_base.figures[link_month] = 100
 
-  Index { name: "Consumer Prices Index", series: [old_base, new_base] }
+  Index { name: "Example Consumer Index", series: [old_base, new_base] }
 }
 
 // This one has a figure that nobody has typed in.
 fn services_prices() -> Index {
   var figures = by_month(2022, services_from_2022)
   _ = figures.swap_remove(Month.of(2025, 6))
-  Index { name: "Services Prices Index", series: [Series { name: "2020 = 100", figures }] }
+  Index { name: "Example Services Index", series: [Series { name: "2020 = 100", figures }] }
 }
 
 // Records an amount for each year from the start, as billed up to the end of 2026.

@@ -15,6 +15,7 @@ var history = undo.History<Book>.new(max_steps: 100)
 live store = storage.slot("price-index-grid", example.book(), on.outside_change: @history.clear())
 
 pub live book = @store.value
+pub live is_unreadable = @store.is_unreadable
 pub live can_undo = @history.can_undo()
 pub live can_redo = @history.can_redo()
 pub live entries = audit_all(@book)

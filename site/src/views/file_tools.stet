@@ -1,0 +1,103 @@
+// The header's buttons for the book as a whole: open it, save it, and start again.
+import browser
+import icons { Icon }
+import json
+import uploads
+import widgets/dialog
+import widgets/menus
+import widgets/toasts
+import ../example
+import ../rules/amounts { Currency }
+import ../rules/book { Book }
+import ../state
+import ../words/spreadsheet
+
+pub view FileTools() {
+  <uploads.FileButton
+    class="ghost icon"
+    aria-label="Open a file"
+    data-tip="Open a file"
+    accept=".json"
+    multiple={false}
+    on.files={for file in value { open_file(file) }}
+  >
+    <Icon name={icons.folder_open}/>
+  </uploads.FileButton>
+  <menus.Menu class="ghost icon" aria-label="More">
+    view label() { <Icon name={icons.ellipsis}/> }
+    <menus.MenuItem
+      on.click={download("price-index-grid.json", json.pretty(json.encode(state.book)))}
+    >
+      "Save to a file"
+    </menus.MenuItem>
+    <menus.MenuItem on.click={download("prices.csv", spreadsheet.prices_csv(state.book))}>
+      "Export prices as CSV"
+    </menus.MenuItem>
+    <menus.Submenu>
+      view label() { "Currency" }
+      for currency in Currency.all {
+        <menus.RadioItem
+          checked={currency == state.book.currency}
+          on.click={set_currency(currency)}
+        >
+          {currency.label}
+        </menus.RadioItem>
+      }
+    </menus.Submenu>
+    <menus.MenuItem on.click={await replace_book(Book {})}>"Start empty"</menus.MenuItem>
+    <menus.MenuItem on.click={await replace_book(example.book())}>
+      "Load the example"
+    </menus.MenuItem>
+  </menus.Menu>
+}
+
+// Says when what's shown isn't the person's own.
+pub view Warnings() {
+  if state.is_unreadable {
+    <p class="alert danger" role="alert">
+      "What was saved in this browser can't be read, so the example is shown in its place."
+    </p>
+  }
+  if example.is_in(state.book) {
+    <p class="example-note">
+      "The example's parties and index figures are made up. "
+      <button class="link" on.click={await replace_book(Book {})}>"Start with your own"</button>
+    </p>
+  }
+}
+
+fn download(name: Str, text: Text) { Files.download(File([text], name)) }
+
+fn set_currency(currency: Currency) { state.change(book => book.currency = currency) }
+
+action open_file(file: File) {
+  queue if running
+
+  text = await Files.read_text(file) else ""
+  opened = json.decode_strict<Book>(text) catch e {
+    toasts.show(
+      "That file wasn't opened, since it isn't one that this page saves: {e}",
+      kind: :error,
+    )
+    return
+  }
+
+  await replace_book(opened)
+}
+
+// Undo doesn't outlast a reload, so this asks before any work of the person's own is replaced.
+fn replace_book(next: Book) {
+  if state.book != example.book() and state.book != Book {} {
+    detail = "Your contracts and index figures will go. To keep them, first save them to a file."
+    if not await dialog.confirm(
+      "Replace everything?",
+      detail: detail,
+      accept: "Replace",
+      is_destructive: true,
+    ) {
+      return
+    }
+  }
+
+  state.change(book => book = next)
+}

@@ -1,0 +1,45 @@
+// Every price in the book, as CSV for a spreadsheet.
+import csv
+import ../rules/amounts { Percent, without_last_zeros }
+import ../rules/book { Audit, Book }
+
+const headings: List<Text> = [
+  "Contract", "From", "Index %", "Applied %", "Carried over %", "Price", "Status", "Underbilled",
+  "Overbilled",
+]
+
+// Excel needs this to show letters that aren't ASCII.
+const byte_order_mark = "\u{feff}"
+
+pub fn prices_csv(book: Book) -> Text {
+  var sheet = csv.Writer.for_people(',', [:words])
+  sheet.write_row(headings)
+  for _, contract in book.contracts {
+    audit = book.audit(contract, contract.terms.clause)
+    for number in 0..=audit.anniversaries.size {
+      sheet.write_row(row(contract.name, audit, number))
+    }
+  }
+
+  byte_order_mark + sheet.take_text()
+}
+
+fn row(name: Str, audit: Audit, number: Size) -> List<Text> {
+  year = audit.year(number) else panic("the number is an anniversary's")
+  month = audit.terms.month_of(number)
+  totals = audit.totals_in(number)
+  increase = audit.anniversaries.get(number - 1)?.increase
+  [
+    name,
+    "{month.year()}-{month.number().zero_pad(2)}",
+    plain(increase?.change),
+    plain(increase?.applied),
+    plain(increase?.carried),
+    "{year.price}",
+    if year.is_provisional { "provisional" } else { "final" },
+    "{totals.under}",
+    "{totals.over}",
+  ]
+}
+
+fn plain(rate: Percent?) -> Text { without_last_zeros("{rate else return ""}") }
