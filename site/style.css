@@ -11,6 +11,7 @@
   --under-soft: light-dark(#fdeed3, #42300f);
   --over: light-dark(#2746a8, #a5bcff);
   --over-soft: light-dark(#e2e9fd, #1f2a4d);
+  --second: light-dark(#c2365f, #ff93b0);
   --hatch: repeating-linear-gradient(135deg, var(--secondary) 0 4px, transparent 4px 9px);
 }
 

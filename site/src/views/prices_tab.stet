@@ -1,11 +1,13 @@
 // A contract's anniversaries, beside the working for the one that's chosen.
 import extra/data_table
+import ../charts/lines
 import ../rules/amounts { Percent, show_change, show_percent }
 import ../rules/book { Audit }
 import ../rules/schedule { Anniversary }
 import ../selection
 import ../state { Entry, money }
 import ../words/working { list_months, missing_months }
+import ./chart { Chart }
 import ./parts { Limit, all_rows, heading, positions }
 
 pub view PricesTab(entry: Entry) {
@@ -41,7 +43,13 @@ pub view PricesTab(entry: Entry) {
         }
       }
     </data_table.Table>
-    <Working audit={entry.audit} number={selection.number}/>
+    <div class="stack">
+      <Working audit={entry.audit} number={selection.number}/>
+      <Chart
+        label="The price due and the amount billed, over the term"
+        lines={lines.due(entry.audit, "Due") + [lines.billed(entry.contract, entry.audit)]}
+      />
+    </div>
   </div>
 }
 

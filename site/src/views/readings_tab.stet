@@ -1,11 +1,13 @@
 // Two readings of a contract's clause, side by side.
 import extra/data_table
+import ../charts/lines
 import ../rules/amounts { Money }
 import ../rules/book { Audit }
 import ../rules/clause { Clause }
 import ../rules/readings { likely_readings, stake }
 import ../state { Entry, money }
 import ../words/reading_words { differences, effect }
+import ./chart { Chart }
 import ./parts { Balance, all_rows, heading, positions }
 import ./reading_form { ReadingForm }
 
@@ -20,21 +22,27 @@ pub view ReadingsTab(entry: Entry) {
     other = state.book.audit(entry.contract, clause)
     <div class="beside">
       <Comparison first={entry.audit} second={other}/>
-      <aside class="margin" aria-label="What turns on it">
-        <h3>"What turns on it"</h3>
-        <p class="differences">
-          "On the second reading, {differences(state.book, entry.audit.terms, clause)}."
-        </p>
-        <Outcome first={entry.audit} second={other}/>
-        <div class="row">
-          <button on.click={@is_editing = true}>"Change it"</button>
-          <button on.click={state.change_contract(entry.id, saved => saved.swap_readings())}>
-            "Swap the readings"
-          </button>
-          <button class="ghost" on.click={compare_with(none)}>"Drop it"</button>
-        </div>
-        <small class="muted">"The grid and the notice go by the first reading."</small>
-      </aside>
+      <div class="stack">
+        <aside class="margin" aria-label="What turns on it">
+          <h3>"What turns on it"</h3>
+          <p class="differences">
+            "On the second reading, {differences(state.book, entry.audit.terms, clause)}."
+          </p>
+          <Outcome first={entry.audit} second={other}/>
+          <div class="row">
+            <button on.click={@is_editing = true}>"Change it"</button>
+            <button on.click={state.change_contract(entry.id, saved => saved.swap_readings())}>
+              "Swap the readings"
+            </button>
+            <button class="ghost" on.click={compare_with(none)}>"Drop it"</button>
+          </div>
+          <small class="muted">"The grid and the notice go by the first reading."</small>
+        </aside>
+        <Chart
+          label="The price on each reading"
+          lines={lines.due(entry.audit, "First reading") + lines.alternative(other)}
+        />
+      </div>
     </div>
   } else {
     <div class="stack">
