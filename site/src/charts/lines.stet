@@ -1,8 +1,9 @@
 // The lines that the charts draw.
-import ../rules/amounts { Money }
+import ../rules/amounts { Money, Points }
 import ../rules/book { Audit }
 import ../rules/contract { Contract }
-import ./plot { Line, Style }
+import ../rules/index { Index, Reading }
+import ./plot { Line, Point, Style }
 
 fn money_value(amount: Money) -> F64 { F64(amount.units) / 100 }
 
@@ -43,4 +44,32 @@ pub fn billed(contract: Contract, audit: Audit) -> Line {
   }
 
   line
+}
+
+fn figure_value(figure: Points) -> F64 { F64(figure.units) / 1000 }
+
+// The index on its first base, and then the figures of any later bases as they were typed.
+pub fn of_index(index: Index) -> List<Line> {
+  var linked = Line { label: "On the base {index.series[0].name}", style: :main, strokes: [] }
+  for month in Set.of(index.months()).keys().sorted() {
+    linked.add_month(month, on_first_base(index.published(month) else continue))
+  }
+
+  var typed = Line { label: "As published on a later base", style: :other, strokes: [] }
+  for series in index.series[1..] {
+    for month in series.figures.keys().sorted() {
+      typed.add_month(month, figure_value(series.figures[month]))
+    }
+  }
+
+  [linked, typed]
+}
+
+fn on_first_base(reading: Reading) -> F64 {
+  var value = figure_value(reading.figure)
+  for link in reading.links {
+    value *= figure_value(link.earlier) / figure_value(link.later)
+  }
+
+  value
 }

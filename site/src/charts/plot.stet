@@ -33,7 +33,7 @@ pub fn Frame.around(lines: [Line], width: F64, height: F64) -> Frame? {
   least = (try points.min_by(point => point.value)).value
   most = (try points.max_by(point => point.value)).value
 
-  step = round_step(max(most - least, most / 50) / 4)
+  step = round_step(max(most - least, most / 50) / 5)
   low = (least / step).floor() * step
   high = max((most / step).ceil() * step, low + step)
   Frame { width, height, first, last, low, high, step }
@@ -87,5 +87,15 @@ pub fn Line.add_step(edit self, from: Month, until: Month, value: F64) {
     @strokes[@strokes.size - 1].extend(ends)
   } else {
     @strokes.push(ends)
+  }
+}
+
+// Adds a month's value, and leaves a gap if the month before it has none.
+pub fn Line.add_month(edit self, month: Month, value: F64) {
+  point = Point { month, value }
+  if @strokes.last()?.last()?.month == month.plus(-1) {
+    @strokes[@strokes.size - 1].push(point)
+  } else {
+    @strokes.push([point])
   }
 }

@@ -38,3 +38,12 @@ test "the chart of two readings has a line for each" {
   expect heights(tab, "main") == [900, 945, 992, 1042]
   expect heights(tab, "other") == [900, 945, 964, 993]
 }
+
+test "an index's chart carries on across a change of base" {
+  tab = open_book(small_book())
+  tab.click("Index figures")
+
+  // 103 and 107.12 on the new base are 115.566 and 120.189 on the old.
+  expect heights(tab, "main") == [100, 110, 112, 116, 120]
+  expect heights(tab, "other") == [103, 107]
+}

@@ -10,3 +10,6 @@ p { margin: 0 }
 .overdue li { margin: 0 }
 .key { max-width: none; font-size: 0.8rem }
 .key strong { color: var(--primary-text) }
+
+/* It's as tall as the chart, so that the grid stays put when the first figure is typed. */
+.unplotted { max-width: 52rem; aspect-ratio: 740 / 243; align-content: center }

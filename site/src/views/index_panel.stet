@@ -1,6 +1,7 @@
 // One index: what it's missing, and a grid of figures for each of its bases.
 import icons { Icon }
 import widgets/toasts
+import ../charts/lines
 import ../rules/amounts { show_figure }
 import ../rules/index { Index }
 import ../rules/month { Month }
@@ -8,6 +9,7 @@ import ../rules/needs
 import ../state
 import ../today
 import ./base_form { BaseForm }
+import ./chart { Chart }
 import ./figure_grid { FigureGrid }
 import ./paste_form { PasteForm }
 
@@ -18,7 +20,24 @@ pub view IndexPanel(id: Int, index: Index) {
   live overdue = needs.overdue(state.book, id, today.month)
 
   <div class="index-panel">
-    if not @overdue.is_empty() { <Overdue months={@overdue} readers={@readers}/> }
+    <div class="beside">
+      if index.months().is_empty() {
+        <p class="empty unplotted">
+          "The index is drawn here as you type, so that a slip stands out."
+        </p>
+      } else {
+        <Chart
+          label="The index, linked across its bases"
+          lines={lines.of_index(index)}
+          width={740}
+        />
+      }
+      if not @overdue.is_empty() {
+        <Overdue months={@overdue} readers={@readers}/>
+      } else if @readers.size > 0 {
+        <p class="alert success">"Every figure that the contracts have needed so far is here."</p>
+      }
+    </div>
     for base, series in index.series key base {
       <section class="base" aria-label="Base {series.name}">
         <BaseHeading id={id} index={index} base={base} on.edit={@edited_base = base}/>
