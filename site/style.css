@@ -66,5 +66,10 @@ dialog .clause { font-size: 0.95rem }
 
 @media (max-width: 40rem) {
   .shell > header { padding-inline: 1rem }
+  td .tag { display: block; width: fit-content; margin-inline: auto 0 }
+  td .price .tag { display: inline; margin-inline: 0 0.4em }
   .fields { grid-template-columns: repeat(2, minmax(0, 1fr)) }
 }
+
+/* What's scrolled to stays clear of the phone's bar. */
+#clause, #working { scroll-margin-block: 5rem }

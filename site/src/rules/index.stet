@@ -114,7 +114,7 @@ pub fn Index.has_doubtful_link(self, base: Size) -> Bool {
 }
 
 // Starts a new base.
-pub fn Index.with_series(self, series: Series) -> Index {
+pub fn Index.with_series(take self, series: Series) -> Index {
   Index { ..self, series: @series + [series] }
 }
 

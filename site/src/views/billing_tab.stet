@@ -36,7 +36,6 @@ pub view BillingTab(entry: Entry) {
         table={@table}
         label="Invoices"
         empty="No invoices have been recorded."
-        cards={false}
         class="invoices"
       >
         view cell(row, field) {

@@ -13,3 +13,9 @@ text { fill: var(--muted-foreground); font-size: 11px; font-variant-numeric: tab
 figcaption { display: flex; flex-wrap: wrap; justify-content: center; gap: 0.25rem 1.25rem; margin: 0; color: var(--muted-foreground); font-size: 0.8rem }
 figcaption span { display: flex; align-items: center; gap: 0.35rem }
 figcaption svg { width: 24px; height: 8px }
+
+/* The chart shrinks on a phone, so its labels are made larger to match. */
+@media (max-width: 40rem) {
+  text { font-size: 15px }
+  .broad text { font-size: 21px }
+}

@@ -1,14 +1,15 @@
 // A line chart of values against months.
 import ../charts/plot { Frame, Line }
 
+const usual_width = 480.0
 const height = 220.0
 
 // `width` is in the chart's own units, and should be near its usual width in pixels.
-pub view Chart(label: Str, lines: [Line], width: F64 = 480) {
+pub view Chart(label: Str, lines: [Line], width: F64 = usual_width) {
   frame = Frame.around(lines, width, height) else return
   drawn = lines.filter(line => not line.strokes.is_empty())
 
-  <figure class="chart">
+  <figure class="chart" class.broad={width > usual_width}>
     <svg viewBox="0 0 {width} {height}" role="img" aria-label={label}>
       for at, level in frame.levels() key at {
         <line

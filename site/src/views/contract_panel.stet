@@ -22,7 +22,7 @@ pub view ContractPanel(entry: Entry) {
 
   contract = entry.contract
 
-  <section class="card contract-panel" id="contract" aria-label={contract.name}>
+  <section class="card contract-panel" aria-label={contract.name}>
     <header>
       <div>
         <h2>{contract.name}</h2>
@@ -42,7 +42,9 @@ pub view ContractPanel(entry: Entry) {
     if @is_editing {
       <ContractForm id={entry.id} contract={contract} on.close={@is_editing = false}/>
     }
-    <p class="clause">{clause_words.describe(contract.terms, entry.audit.index.name)}</p>
+    <p class="clause" id="clause">
+      {clause_words.describe(contract.terms, entry.audit.index.name)}
+    </p>
     <tabs.Tabs
       id="topics"
       aria-label="Topics"

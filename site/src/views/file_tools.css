@@ -1,1 +1,9 @@
-.example-note { max-width: none; margin: -1rem 0 0; color: var(--muted-foreground); font-size: 0.85rem }
+.example-note {
+  max-width: none;
+  margin: -0.75rem 0 1.25rem;
+  padding: 0.45rem 0.9rem;
+  border-radius: var(--radius);
+  background: var(--muted);
+  color: var(--muted-foreground);
+  font-size: 0.85rem;
+}

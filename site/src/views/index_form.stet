@@ -21,6 +21,7 @@ pub view IndexForm(id: Int?, on.close) {
   name = id.map(known => state.book.index(known).name) else ""
 
   <dialog.AlertDialog aria-label={title} on.close={on.close()}>
+    // allow(unchecked-edit): a new name is meant to replace whichever is there, and nothing else.
     <form on.submit={if id is some(known) { rename(known, form) } else { add(form) }}>
       <h2>{title}</h2>
       <label>

@@ -19,6 +19,10 @@ dt { color: #57534e; font-style: italic }
 
 .options { position: sticky; top: 5rem }
 
+@media (max-width: 64rem) {
+  .options { position: static; order: -1 }
+}
+
 /* While a notice is open, it's all that's printed. */
 @media print {
   :global(body:has(.letter) :not(:has(.letter), .letter, .letter *)) { display: none !important }

@@ -36,10 +36,14 @@ pub view PriceGrid() {
             class="plain contract"
             aria-label="Open {row.name}"
             aria-current={selection.entry?.id == row.id}
-            on.click={selection.open_contract(row.id)}
+            on.click={
+              selection.open_contract(row.id)
+              Window.scroll_into_view("clause")
+            }
           >
             <strong>{row.name}</strong>
-            <small>{row.billed}</small>
+            <small class="wide-only">{row.billed}</small>
+            <small class="narrow-only"><Balance audit={entry.audit}/></small>
           </button>
           "balance" => <Balance audit={entry.audit}/>
           else => <YearCell
@@ -97,7 +101,10 @@ view YearCell(entry: Entry, number: Int) {
     <button
       class="plain price"
       aria-current={selection.entry?.id == entry.id and selection.number == number}
-      on.click={selection.open_year(entry.id, number)}
+      on.click={
+        selection.open_year(entry.id, number)
+        Window.scroll_into_view("working")
+      }
       data-cell="{entry.id}-{entry.contract.terms.month_of(number).year()}"
       class.under={totals.under > 0}
       class.over={totals.over > 0}

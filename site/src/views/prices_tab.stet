@@ -75,7 +75,7 @@ fn unless_zero(rate: Percent) -> Text {
 }
 
 view Working(audit: Audit, number: Int) {
-  <aside class="margin working" aria-label="Working">
+  <aside class="margin working" id="working" aria-label="Working">
     <h3>"The price from {audit.terms.month_of(number).in_full()}"</h3>
     if audit.anniversaries.get(number - 1) is some(anniversary) {
       if anniversary.is_provisional {

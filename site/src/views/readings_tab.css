@@ -21,3 +21,7 @@ small { display: block }
 }
 .doubts button:hover { border-color: var(--primary-text) }
 .doubts strong { color: var(--primary-text); font: 600 1.2rem var(--font-heading) }
+
+@media (max-width: 40rem) {
+  :global(.comparison tr > :last-child) { display: none }
+}

@@ -1,0 +1,42 @@
+import test_tabs { css, open_tab }
+import ./fixture { findings, open_book, small_book }
+
+with test_tabs
+
+test "each screen has its own address, and Back returns" {
+  tab = open_tab("/?show=indexes")
+  expect tab.texts(css("h1")) == ["Index figures"]
+  tab.click("Contracts")
+  expect tab.texts(css("h1")) == ["Contracts"]
+  tab.back()
+  expect tab.texts(css("h1")) == ["Index figures"]
+}
+
+test "the keys undo a change even when the button that made it has gone" {
+  tab = open_book(small_book())
+  tab.click("Delete")
+  tab.press("ctrl+z")
+  expect findings(tab) == ["£240.52", "£230.00", "£69.21"]
+}
+
+test "every screen fits a phone" {
+  set_time_limit(120s)
+
+  tab = open_tab("/")
+  tab.resize(360, 740)
+  for screen in ["Prices", "Invoices", "Two readings", "Notice", "Index figures"].list() {
+    tab.click(screen)
+    expect not tab.overflows_horizontally(css("html"))
+  }
+}
+
+test "nothing that's done at random breaks the page" {
+  set_time_limit(120s)
+
+  // After a reload, the page holds its scroll position until a person scrolls. A random step's own
+  // scrolling doesn't count as that, so the window is tall enough not to need any.
+  tab = open_book(small_book())
+  tab.resize(1280, 3000)
+  tab.visit(each("/", "/?show=indexes"))
+  tab.run_random_steps(60)
+}
