@@ -17,6 +17,23 @@ test "each base has its figures, and those that are missing are asked for" {
   expect tab.texts(css(".overdue li")) == ["February 2025, for Lease", "February 2027, for Lease"]
 }
 
+test "many contracts that wait for one figure are counted, and not listed" {
+  var book = small_book()
+  for _ in 0..2 { _ = book.add_contract(book.contracts[1]) }
+
+  tab = open_book(book)
+  tab.click("Index figures")
+  expect tab.texts(css(".overdue li")).first() == "February 2025, for 3 contracts"
+}
+
+test "Tab keeps a figure, and moves on to the next month" {
+  tab = open_figures()
+  tab.click(css("[data-month='Mar 2021']"))
+  for key in ["7", "tab", "8", "tab"].list() { tab.press(key) }
+
+  expect tab.texts(css("[data-month$='2021']"))[1..5] == ["100.0", "7.0", "8.0", ""]
+}
+
 test "typing a missing figure makes the prices that were built on it final" {
   tab = open_figures()
   type_figure(tab, "2023 = 100", "Feb 2025", "105.06")

@@ -116,10 +116,14 @@ view Overdue(months: [Month], readers: Map<Month, List<Text>>) {
       <strong>"Some prices are provisional until these figures are typed in"</strong>
       <ul>
         for month in months[..min(months.size, most_listed)] key month.count {
-          <li>"{month.in_full()}, for {readers[month].join(", ")}"</li>
+          <li>"{month.in_full()}, for {naming(readers[month])}"</li>
         }
         if months.size > most_listed { <li>"and {months.size - most_listed} more"</li> }
       </ul>
     </div>
   </div>
+}
+
+fn naming(contracts: [Text]) -> Text {
+  if contracts.size <= 2 { contracts.join(" and ") } else { "{contracts.size} contracts" }
 }

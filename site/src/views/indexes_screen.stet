@@ -22,7 +22,9 @@ pub view IndexesScreen() {
   <header>
     <hgroup>
       <h1>"Index figures"</h1>
-      <p>"Type each month's figure as it was published, or paste a block from a spreadsheet."</p>
+      <p>
+        "Type each month's figure as it was published and press Tab, or paste from a spreadsheet."
+      </p>
     </hgroup>
     <div class="row">
       if selection.index_id is some(id) {
