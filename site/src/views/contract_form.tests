@@ -106,3 +106,13 @@ test "two tabs that change one contract at once keep both changes" {
   expect prices(other, 1)[0] == "£2,000.00"
   expect other.is_disabled("Undo")
 }
+
+test "a saved contract can't be given a late base month either" {
+  tab = open_book(small_book())
+  tab.click("Edit terms")
+  tab.type("Base month", "Feb 2022")
+  tab.click("Save")
+  expect tab.has_text(css("dialog"), late_base)
+  tab.click("Cancel")
+  expect tab.is_disabled("Undo")
+}

@@ -88,3 +88,10 @@ test "a block from a spreadsheet is pasted in one step, into a year that has bee
   expect tab.texts(css("[data-month='Dec 2021']")) == [""]
   expect tab.is_disabled("Undo")
 }
+
+test "only the figures that a contract goes by are in bold" {
+  tab = open_figures()
+  type_figure(tab, "2015 = 100", "Jan 2022", "109")
+  expect tab.texts(css(".read:not(.wanted)")).filter(text => text != "")
+    == ["100.0", "110.0", "112.2", "103.0", "107.12"]
+}

@@ -45,3 +45,14 @@ test "an absurd figure gives no price" {
   expect prices(tab, 1) == ["£1,000.00"]
   expect tab.count(css(".price.danger")) == 6
 }
+
+test "errors that cancel out, and provisional ones, aren't called correct" {
+  var book = small_book()
+  book.contracts[1].forget(month("Apr 2021"), month("Jan 2025"))
+  book.contracts[1].record(month("Apr 2025"), month("Apr 2025"), 1200)
+  book.contracts[2].record(month("Feb 2022"), month("Feb 2022"), 470)
+  tab = open_book(book)
+  expect tab.texts(css(".price-grid .verdict")) == ["Awaits a figure", "Errors cancel out"]
+  expect findings(tab) == ["£30.00", "£30.00", "£30.79"]
+  expect tab.is_visible("Provisionally overbilled")
+}

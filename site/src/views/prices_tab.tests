@@ -38,3 +38,13 @@ test "a price that's built on a provisional one says which figure it's waiting f
   tab.click(css("[data-cell='1-2026']"))
   expect tab.is_visible("It's provisional until the index has February 2025.")
 }
+
+test "what a cap takes for good is shown apart from what it carries over" {
+  var book = small_book()
+  book.contracts[1].terms.clause.excess = :carried_one_year
+  expect rows(open_book(book), ".anniversaries")[1..4] == [
+    "Apr 2022 | +10% | cap+5% | 5% | – | £1,050.00",
+    "Apr 2023 | +2% | carry+5% | – | 2% | £1,102.50",
+    "Apr 2024 | +3% | +3% | – | – | £1,135.58",
+  ]
+}

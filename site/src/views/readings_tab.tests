@@ -69,3 +69,10 @@ test "a reading can be written by hand, and a change that's canceled leaves it" 
   tab.click("Cancel")
   expect tab.texts(css(".differences")) == ["On the second reading, the cap is 8%."]
 }
+
+test "a difference is provisional if either price is" {
+  tab = open_readings()
+  tab.click(css(".doubts button", showing: "the base month is April 2021"))
+  expect rows(tab, ".comparison")[1] == "Apr 2022 | £1,050.00 | provisional£1,050.00 | –"
+  expect tab.count(css(".comparison td:last-child .estimate")) == 7
+}
