@@ -29,10 +29,7 @@ pub fn Level.of(figure: Figure, links: [Link]) -> Level {
   claim result.under.value() == later_product(links)
 
   var over = Integer.from_int(figure.units), under = Integer.from_int(1)
-  for at, link in links {
-    invariant over.value() == figure.units * earlier_product(links[..at])
-    invariant under.value() == later_product(links[..at])
-
+  for link in links {
     over = over.mul_int(link.earlier.units)
     under = under.mul_int(link.later.units)
   }

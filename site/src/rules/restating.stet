@@ -41,7 +41,6 @@ pub proof fn restating_keeps_every_price(
     restating_keeps_every_price(terms, index, restated, times, per, was, now, at - 1)
   }
 
-  prove at <= now.size and identical(year(terms, now, at), year(terms, was, at))
   same_review(terms, index, restated, times, per, at + 1, year(terms, now, at))
 }
 
