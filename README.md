@@ -41,6 +41,7 @@ It's also proved that the change between two linked figures is rounded correctly
 ## What's only tested
 
 - That each anniversary passes the right two figures, percentage and earlier price to those calculations.
+- The one-line helpers that the claims share with the code, `Index.has` and `Reading.level`.
 - The comparison of two readings, the words of the working and the notice, and the sum that the notice asks for.
 - Reading typed and pasted text, saving, Undo, two tabs at once, the CSV, the charts, and all that the page shows. Page tests read the figures back, and compare them with answers that were worked out by hand.
 

@@ -1,5 +1,6 @@
 :global(.figures) { max-height: 70vh }
 :global(.figures .row-year) { color: var(--muted-foreground) }
+:global(.figures td) { border-inline-end: 1px solid var(--border) }
 .figure { display: block; min-height: 1lh; font-variant-numeric: tabular-nums }
 .read { color: var(--primary-text); font-weight: 700 }
 .restated { color: var(--muted-foreground); font-weight: normal; text-decoration: line-through }

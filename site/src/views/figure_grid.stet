@@ -49,7 +49,7 @@ fn columns() -> List<data_table.Column> {
       month_fields[at],
       Month.of(0, at + 1).short_name(),
       sortable: false,
-      width: 88,
+      width: 76,
     )
   })
 
@@ -62,6 +62,9 @@ fn usual_years(index: Index, base: Size, wanted: [Month], now: Month) -> (Int, I
   var months = series.figures.keys() + wanted
   if series.link_month is some(month) { months.push(month) }
   if base == index.series.size - 1 { months.push(now) }
+
+  // A new index starts with a few years to type in.
+  if base == 0 and index.months().is_empty() { months.push(now.plus(-12 * 5)) }
   ((months.min() else now).year(), (months.max() else now).year())
 }
 

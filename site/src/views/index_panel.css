@@ -12,4 +12,4 @@ p { margin: 0 }
 .key strong { color: var(--primary-text) }
 
 /* It's as tall as the chart, so that the grid stays put when the first figure is typed. */
-.unplotted { max-width: 52rem; aspect-ratio: 740 / 243; align-content: center }
+.unplotted { max-width: 52rem; aspect-ratio: 740 / 243; align-content: center; border-radius: var(--radius); background: var(--muted) }

@@ -12,6 +12,7 @@ test "an empty book leads from an index to its first price" {
   tab.type("Name", "RPI")
   tab.type("Base", "1987 = 100")
   tab.click("Save")
+  expect tab.texts(css("td.row-year")) == ["2022", "2023", "2024", "2025", "2026", "2027"]
   type_figure(tab, "1987 = 100", "Jan 2027", "412")
 
   tab.click("Contracts")

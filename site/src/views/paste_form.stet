@@ -26,7 +26,6 @@ pub view PasteForm(id: Int, base: Size, series: Series, on.close) {
         "A month and its figure on each line"
         <textarea
           autofocus
-          rows="10"
           placeholder={"Mar 2021  109.4\n2021 APR, 110.3\n2021-05  110.9"}
           value={edit @text}
         ></textarea>
