@@ -57,6 +57,25 @@ fn support() -> Contract {
   contract
 }
 
+// Its one contract has no delay, and a second reading whose base month is December 2020. That's too
+// late if the contract starts before 2020.
+pub fn book_with_second_base(start: Str) -> Book {
+  clause = Clause { index_id: 1 }
+  var contract = Contract {
+    name: "Storage",
+    period: :year,
+    terms: Terms { start: month(start), years: 2, price: 100, clause },
+    other_reading: Clause { ..clause, base_month: month("Dec 2020") },
+  }
+
+  contract.record(contract.terms.start, contract.last_month(), 100)
+
+  var book = Book {}
+  _ = book.add_index(index_of([("Jun 2019", 100), ("Jun 2020", 104), ("Dec 2020", 130)]))
+  _ = book.add_contract(contract)
+  book
+}
+
 pub fn open_book(book: Book) -> BrowserTab {
   tab = open_blank_tab()
   tab.store(:local, storage_key, json.encode(book))

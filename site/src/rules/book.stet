@@ -58,7 +58,7 @@ pub data Audit {
 }
 
 pub fn Book.audit(self, contract: Contract, clause: Clause) -> Audit {
-  terms = Terms { ..contract.terms, clause }
+  terms = contract.terms_on(clause)
   index = @index(clause.index_id)
   anniversaries = schedule.schedule(terms, index)
   invoices = billing.check_all(terms, anniversaries, contract.invoices)

@@ -61,6 +61,16 @@ pub fn Contract.forget_strays(edit self) {
   for month in @strays() { @forget(month, month) }
 }
 
+// The terms as they would be on some reading of the clause.
+pub fn Contract.terms_on(self, clause: Clause) -> Terms { Terms { ..@terms, clause } }
+
+// Whether either reading's base month is too late.
+pub fn Contract.has_late_base(self) -> Bool { @terms.has_late_base() or @has_late_second_base() }
+
+pub fn Contract.has_late_second_base(self) -> Bool {
+  @other_reading is some(other) and @terms_on(other).has_late_base()
+}
+
 // Makes the other reading the one that sets prices, and keeps the present one to compare with.
 pub fn Contract.swap_readings(edit self) {
   other = @other_reading else return

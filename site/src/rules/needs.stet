@@ -3,7 +3,6 @@ import ./book { Book }
 import ./clause { Clause }
 import ./contract { Contract }
 import ./month { Month }
-import ./schedule { Terms }
 
 // The names of the contracts that read the index in each month, on either reading of their clause.
 pub fn readers(book: Book, index_id: Int) -> Map<Month, List<Text>> {
@@ -22,7 +21,7 @@ fn months_read(contract: Contract, index_id: Int) -> Set<Month> {
   for clause in contract.readings() {
     if clause.index_id != index_id { continue }
 
-    terms = Terms { ..contract.terms, clause }
+    terms = contract.terms_on(clause)
     for number in 0..terms.years { _ = months.add(terms.index_month(number)) }
   }
 

@@ -10,6 +10,9 @@ import ../words/clause_words
 pub const late_base =
   "The base month has to be before the month that the first anniversary goes by."
 
+pub const late_second_base =
+  "That would leave the second reading's base month too late. Change or drop that reading first."
+
 // `start` is the contract's first month, once that's known.
 pub view ClauseFields(edit clause: Draft<Clause>, start: Month?) {
   live usual_base = start.map(month => "{month.plus(-(@clause.delay.value() else 0))}")

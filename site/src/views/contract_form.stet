@@ -7,7 +7,7 @@ import ../rules/contract { Contract, Period }
 import ../selection
 import ../state
 import ../words/clause_words
-import ./clause_fields { ClauseFields, late_base, shorten_limits }
+import ./clause_fields { ClauseFields, late_base, late_second_base, shorten_limits }
 
 // `id` and `contract` are none for a new contract.
 pub view ContractForm(id: Int?, contract: read Contract?, on.close) {
@@ -21,7 +21,7 @@ pub view ContractForm(id: Int?, contract: read Contract?, on.close) {
   })
 
   fn add(entered: Contract) {
-    if entered.terms.has_late_base() { return }
+    if entered.has_late_base() { return }
 
     selection.open_contract(state.change(book => book.add_contract(entered)))
     on.close()
@@ -30,7 +30,7 @@ pub view ContractForm(id: Int?, contract: read Contract?, on.close) {
   // Taking an Edit makes the form ask first if another tab has changed the same field.
   fn save(known: Int, edited: calls.Edit<Contract>) {
     entered = form_state.typed(edited)
-    if entered.terms.has_late_base() { return }
+    if entered.has_late_base() { return }
 
     state.change_contract(known, saved => saved = entered)
     on.close()
@@ -71,6 +71,8 @@ pub view ContractForm(id: Int?, contract: read Contract?, on.close) {
       if @draft.terms.value() is some(terms) {
         if terms.has_late_base() {
           <p class="alert danger" role="alert">{late_base}</p>
+        } else if @draft.value() is some(entered) and entered.has_late_second_base() {
+          <p class="alert danger" role="alert">{late_second_base}</p>
         } else {
           <p class="clause">
             {clause_words.describe(terms, state.book.index(terms.clause.index_id).name)}

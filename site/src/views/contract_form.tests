@@ -1,6 +1,6 @@
 import test_tabs { BrowserTab, css, open_tab }
-import ../fixture { findings, open_book, prices, small_book }
-import ./clause_fields { late_base }
+import ../fixture { book_with_second_base, findings, open_book, prices, small_book }
+import ./clause_fields { late_base, late_second_base }
 
 with test_tabs
 
@@ -115,4 +115,17 @@ test "a saved contract can't be given a late base month either" {
   expect tab.has_text(css("dialog"), late_base)
   tab.click("Cancel")
   expect tab.is_disabled("Undo")
+}
+
+test "new terms can't leave the second reading with a late base month" {
+  tab = open_book(book_with_second_base("Mar 2020"))
+  tab.click("Edit terms")
+  tab.type("First month", each("Jun 2019", "Dec 2019"))
+  tab.click("Save")
+  expect tab.has_text(css("dialog"), late_second_base)
+  expect tab.is_disabled("Undo")
+
+  tab.type("First month", "Jan 2020")
+  tab.click("Save")
+  expect tab.has_text(css(".summary"), "from January 2020")
 }

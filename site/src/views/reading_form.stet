@@ -3,7 +3,6 @@ import editing { Draft }
 import widgets/dialog
 import ../rules/clause { Clause }
 import ../rules/contract { Contract }
-import ../rules/schedule { Terms }
 import ../state
 import ../words/reading_words { differences }
 import ./clause_fields { ClauseFields, late_base, shorten_limits }
@@ -14,7 +13,7 @@ pub view ReadingForm(contract: Contract, on.save: Clause, on.close) {
     shorten_limits(edit new)
   })
 
-  fn has_late_base(clause: Clause) -> Bool { Terms { ..contract.terms, clause }.has_late_base() }
+  fn has_late_base(clause: Clause) -> Bool { contract.terms_on(clause).has_late_base() }
 
   fn save(entered: Clause) {
     if has_late_base(entered) { return }
