@@ -70,19 +70,29 @@ fn download(name: Str, text: Text) { Files.download(File([text], name)) }
 
 fn set_currency(currency: Currency) { state.change(book => book.currency = currency) }
 
+// A book that has been read from a file, and hasn't yet been taken or turned down.
+var opened: Book? = none
+
 action open_file(file: File) {
   queue if running
 
   text = await Files.read_text(file) else ""
-  opened = json.decode_strict<Book>(text) catch e {
+  @opened = json.decode_strict<Book>(text) catch e {
     toasts.show(
       "That file wasn't opened, since it isn't one that this page saves: {e}",
       kind: :error,
     )
     return
   }
+}
 
-  await replace_book(opened)
+// The file field is replaced as soon as it has given its file, which declines any question that its
+// own handler is asking. So the question comes from here.
+task take_opened {
+  restart on @opened
+
+  await replace_book(@opened else return)
+  @opened = none
 }
 
 // Undo doesn't outlast a reload, so this asks before any work of the person's own is replaced.

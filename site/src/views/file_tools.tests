@@ -83,3 +83,15 @@ test "saved text that can't be read is pointed out, and isn't thrown away" {
   tab.click("Start with your own")
   expect tab.stored(:local, "{storage_key}.unread") == "damaged"
 }
+
+test "a file replaces the person's own work only after a question" {
+  saved = json.encode(Book { ..small_book(), currency: :euro })
+  tab = open_book(small_book())
+  open_saved(tab, saved.bytes)
+  tab.click("Cancel")
+  expect findings(tab)[0] == "£240.52"
+
+  open_saved(tab, saved.bytes)
+  tab.click("Replace")
+  expect findings(tab)[0] == "€240.52"
+}
