@@ -43,6 +43,11 @@ pub fn Book.remove_index(edit self, id: Int) -> Bool {
   true
 }
 
+// The names of the contracts whose base month is too late, on either reading.
+pub fn Book.late_bases(self) -> List<Text> {
+  @contracts.values().filter(contract => contract.has_late_base()).map(contract => contract.name)
+}
+
 // An index that isn't there has no figures, so every price that needs it is provisional.
 pub fn Book.index(self, id: Int) -> Index {
   @indexes.get(id) else Index { name: "missing index", series: [Series { name: "" }] }
@@ -70,6 +75,9 @@ pub fn Audit.year(self, number: Int) -> Year? {
   if not (0 <= number <= @anniversaries.size) { return none }
   schedule.year(@terms, @anniversaries, number)
 }
+
+// Whether some years of the term have no price, so that their invoices haven't been checked.
+pub fn Audit.is_cut_short(self) -> Bool { @anniversaries.size < @terms.years - 1 }
 
 // The totals of just that year's invoices.
 pub fn Audit.totals_in(self, number: Int) -> Totals {

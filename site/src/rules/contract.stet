@@ -72,7 +72,10 @@ pub fn Contract.has_late_second_base(self) -> Bool {
 }
 
 // Makes the other reading the one that sets prices, and keeps the present one to compare with.
+// One whose base month is too late stays second.
 pub fn Contract.swap_readings(edit self) {
+  if @has_late_second_base() { return }
+
   other = @other_reading else return
   @other_reading = replace(edit @terms.clause, other)
 }

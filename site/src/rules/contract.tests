@@ -32,6 +32,13 @@ test "swapping the readings keeps both" {
   expect contract.uses_index(1) and contract.uses_index(2) and not contract.uses_index(3)
 }
 
+test "a reading whose base month is too late is never swapped in" {
+  late = Clause { index_id: 1, base_month: month("Feb 2022") }
+  var contract = Contract { ..quarterly(), other_reading: late }
+  contract.swap_readings()
+  expect contract.terms == quarterly().terms and contract.other_reading == late
+}
+
 test "no invoice is recorded in a year that couldn't be read back" {
   var contract = quarterly()
   contract.terms.start = month("Aug 2199")

@@ -50,9 +50,12 @@ pub fn year(terms: Terms, anniversaries: [Anniversary], number: Size) -> Year {
   Year { price, carried: increase.carried, is_provisional }
 }
 
-// Works out one anniversary from the year before it. It's none if a number is absurdly large.
+// Works out one anniversary from the year before it. It's none if a number is absurdly large, or if
+// the base month is too late. The forms refuse such a month, but a saved book may have one.
 pub fn review(terms: Terms, index: Index, number: Int, before: Year) -> Anniversary? {
   (from_month, to_month) = (terms.index_month(number - 1), terms.index_month(number))
+  if from_month >= to_month { return none }
+
   (from, to) = (index.reading(from_month), index.reading(to_month))
   increase = terms.clause.increase(try change_between(from, to, terms.clause), before.carried)
 
@@ -77,6 +80,11 @@ pub fn change_between(from: Reading?, to: Reading?, clause: Clause) -> Change? {
 // has no answer for.
 pub fn schedule(terms: Terms, index: Index) -> List<Anniversary> {
   claim is_schedule(terms, index, result)
+
+  // The index is never measured backward, whatever has been typed or saved.
+  claim every at in 0..result.size {
+    terms.index_month(at).count < terms.index_month(at + 1).count
+  }
 
   // A price is provisional just when a figure is missing for it, or for any price before it.
   claim every at, anniversary in result {

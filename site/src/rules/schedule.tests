@@ -39,6 +39,12 @@ test "a named base month replaces only the first figure" {
   expect prices(terms, index)[..2] == [1250, 1275]
 }
 
+test "a base month gives prices only if it's before the first anniversary's month" {
+  (base, count) = each(("Jan 2022", 3), ("Feb 2022", 0), ("Feb 2023", 0))
+  terms = lease(Clause { ..plain, base_month: month(base) })
+  expect prices(terms, februaries([100, 110, 121, 121])).size == count
+}
+
 test "a missing figure makes its price provisional, and every later one" {
   index = februaries([100, 110, none, 121])
   expect provisional(lease(plain), index) == [false, true, true]

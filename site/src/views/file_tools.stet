@@ -11,6 +11,7 @@ import ../rules/amounts { Currency }
 import ../rules/book { Book }
 import ../state
 import ../words/spreadsheet
+import ./clause_fields { late_base }
 
 pub view FileTools() {
   <uploads.FileButton
@@ -51,12 +52,15 @@ pub view FileTools() {
   </menus.Menu>
 }
 
-// Says when what's shown isn't the person's own.
+// Says when what's shown isn't the person's own, or needs correcting.
 pub view Warnings() {
   if state.is_unreadable {
     <p class="alert danger" role="alert">
       "What was saved in this browser can't be read, so the example is shown in its place."
     </p>
+  }
+  if late_base_warning(state.book) is some(warning) {
+    <p class="alert danger" role="alert">{warning}</p>
   }
   if example.is_in(state.book) {
     <p class="example-note">
@@ -64,6 +68,14 @@ pub view Warnings() {
       <button class="link" on.click={await replace_book(Book {})}>"Start with your own"</button>
     </p>
   }
+}
+
+fn late_base_warning(book: Book) -> Text? {
+  names = book.late_bases()
+  if names.is_empty() { return none }
+
+  "A reading of {names.join(", and of ")} has a base month that's too late, so it gives no price "
+    + "after the first year. {late_base}"
 }
 
 fn download(name: Str, text: Text) { Files.download(File([text], name)) }
@@ -91,8 +103,15 @@ action open_file(file: File) {
 task take_opened {
   restart on @opened
 
-  await replace_book(@opened else return)
+  next = copy (@opened else return)
+  if await may_open(next) { await replace_book(next) }
   @opened = none
+}
+
+// The page once saved late base months itself, so to refuse one outright could lose someone's work.
+fn may_open(book: Book) -> Bool {
+  warning = late_base_warning(book) else return true
+  await dialog.confirm("That file needs correcting", detail: warning, accept: "Open it to correct")
 }
 
 // Undo doesn't outlast a reload, so this asks before any work of the person's own is replaced.

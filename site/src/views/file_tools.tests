@@ -1,5 +1,7 @@
 import test_tabs { BrowserTab, css, open_blank_tab, open_tab }
-import ../fixture { findings, open_book, small_book, storage_key }
+import ../fixture {
+  book_with_second_base, findings, open_book, prices, rows, small_book, storage_key,
+}
 
 with test_tabs
 
@@ -94,4 +96,52 @@ test "a file replaces the person's own work only after a question" {
   open_saved(tab, saved.bytes)
   tab.click("Replace")
   expect findings(tab)[0] == "€240.52"
+}
+
+// What the page could once be brought to save: the first change runs from Dec 2020 to Jun 2020.
+fn backward_book() -> Book {
+  var book = book_with_second_base("Jun 2019")
+  edit contract = book.contracts[1]
+  contract.other_reading = replace(edit contract.terms.clause, contract.readings()[1])
+  book
+}
+
+test "a file with a late base month on either reading is only opened to be corrected" {
+  saved = json.encode(each(backward_book(), book_with_second_base("Jun 2019")))
+  tab = open_book(small_book())
+  open_saved(tab, saved.bytes)
+  expect tab.has_text(css("dialog"), "A reading of Storage has a base month that's too late")
+  tab.click("Cancel")
+  expect tab.is_disabled("Undo")
+
+  open_saved(tab, saved.bytes)
+  tab.click("Open it to correct")
+  tab.click("Replace")
+  expect tab.has_text(css("[role='alert'].danger"), "A reading of Storage")
+}
+
+test "a late base month that's in the browser gives no price, until it's corrected" {
+  tab = open_book(backward_book())
+  expect tab.has_text(css("[role='alert'].danger"), "A reading of Storage")
+  expect prices(tab, 1) == ["£100.00"]
+  expect tab.texts(css(".price.danger small")) == ["Check the base month"]
+  expect tab.texts(css(".price-grid .verdict")) == ["Prices are missing"]
+  expect findings(tab) == ["£0.00", "£0.00", "£0.00"]
+
+  tab.click("Edit terms")
+  tab.type("Base month", "")
+  tab.click("Save")
+  expect prices(tab, 1) == ["£100.00", "£104.00"]
+  expect tab.count(css("[role='alert'].danger")) == 0
+}
+
+test "a second reading that was saved with a late base month gives no price, and stays second" {
+  tab = open_book(book_with_second_base("Jun 2019"))
+  tab.click("Two readings")
+  expect rows(tab, ".comparison")[1] == "Jun 2020 | £104.00 | No price | "
+  expect tab.texts(css(".stakes strong")) == ["not yet known"]
+  expect tab.is_disabled("Swap the readings")
+
+  tab.click("Drop it")
+  expect tab.count(css("[role='alert'].danger")) == 0
 }

@@ -13,10 +13,12 @@ pub view Balance(audit: Audit) {
   totals = audit.totals
   balance = totals.balance()
 
-  if audit.invoices.is_empty() {
-    <span class="verdict muted">"No invoices"</span>
-  } else if balance != 0 {
+  if balance != 0 {
     <Difference shortfall={balance}/>
+  } else if audit.is_cut_short() {
+    <span class="verdict">"Prices are missing"</span>
+  } else if audit.invoices.is_empty() {
+    <span class="verdict muted">"No invoices"</span>
   } else if totals.under > 0 {
     <span class="verdict">"Errors cancel out"</span>
   } else if audit.invoices.any(invoice => invoice.is_provisional) {

@@ -115,6 +115,8 @@ view YearCell(entry: Entry, number: Int) {
       if totals.under > 0 { <span class="sr-only">"underbilled"</span> }
       if totals.over > 0 { <span class="sr-only">"overbilled"</span> }
     </button>
+  } else if entry.contract.terms.has_late_base() {
+    <div class="price danger">"No price"<small>"Check the base month"</small></div>
   } else {
     <div class="price danger">"Too large"<small>"Check the figures"</small></div>
   }

@@ -44,6 +44,7 @@ test "an absurd figure gives no price" {
   tab = open_book(book)
   expect prices(tab, 1) == ["£1,000.00"]
   expect tab.count(css(".price.danger")) == 6
+  expect tab.texts(css(".price-grid .verdict"))[0] == "Prices are missing"
 }
 
 test "errors that cancel out, and provisional ones, aren't called correct" {

@@ -31,7 +31,10 @@ pub view ReadingsTab(entry: Entry) {
           <Outcome first={entry.audit} second={other}/>
           <div class="row">
             <button on.click={@is_editing = true}>"Change it"</button>
-            <button on.click={state.change_contract(entry.id, saved => saved.swap_readings())}>
+            <button
+              disabled={entry.contract.has_late_second_base()}
+              on.click={state.change_contract(entry.id, saved => saved.swap_readings())}
+            >
               "Swap the readings"
             </button>
             <button class="ghost" on.click={compare_with(none)}>"Drop it"</button>
@@ -127,6 +130,8 @@ view PriceOn(audit: Audit, number: Int) {
       if year.is_provisional { <span class="tag">"provisional"</span> }
       {money(year.price)}
     </span>
+  } else if audit.terms.has_late_base() {
+    "No price"
   } else {
     "Too large"
   }
