@@ -15,8 +15,10 @@ pub data Series {
   figures: Map<Month, Figure> = Map(),
 }
 
-// None clears the month.
+// None clears the month. A month that couldn't be read back is left out, or the book would be lost.
 pub fn Series.enter(edit self, month: Month, figure: Figure?) {
+  if not month.can_be_saved() { return }
+
   if figure is some(typed) { @figures[month] = typed } else { _ = @figures.swap_remove(month) }
 }
 

@@ -40,3 +40,10 @@ test "a new base takes over after the old one's last figure, or else after its l
   index.series[1].link_month = Month.of(2024, 6)
   expect [Month.of(2024, 6), Month.of(2024, 7)].map(month => index.base_for(month)) == [0, 1]
 }
+
+test "no figure is entered in a year that couldn't be read back" {
+  var series = Series { name: "" }
+  for year in [1899, 1900, 2199, 2200] { series.enter(Month.of(year, 6), 100) }
+
+  expect series.figures.keys().map(month => month.year()) == [1900, 2199]
+}

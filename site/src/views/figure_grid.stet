@@ -65,7 +65,9 @@ fn usual_years(index: Index, base: Size, wanted: [Month], now: Month) -> (Int, I
 
   // A new index starts with a few years to type in.
   if base == 0 and index.months().is_empty() { months.push(now.plus(-12 * 5)) }
-  ((months.min() else now).year(), (months.max() else now).year())
+
+  // A delay can reach back before the first year that can be saved.
+  (max((months.min() else now).year(), first_year), (months.max() else now).year())
 }
 
 // `wanted` has the missing months that belong on this base.

@@ -1,5 +1,6 @@
 import test_tabs { BrowserTab, css }
 import ../fixture { findings, open_book, prices, small_book, type_figure }
+import ../rules/helpers { month }
 
 with test_tabs
 
@@ -94,4 +95,17 @@ test "only the figures that a contract goes by are in bold" {
   type_figure(tab, "2015 = 100", "Jan 2022", "109")
   expect tab.texts(css(".read:not(.wanted)")).filter(text => text != "")
     == ["100.0", "110.0", "112.2", "103.0", "107.12"]
+}
+
+test "a delay that reaches back before 1900 can't make the book unreadable" {
+  var book = small_book()
+  book.contracts[1].terms.start = month("Jan 1900")
+  tab = open_book(book)
+  tab.click("Index figures")
+  expect tab.texts(css("td.row-year")).first() == "1900"
+  expect tab.is_disabled("Add 1899")
+
+  type_figure(tab, "2015 = 100", "Jan 1900", "9")
+  tab.reload()
+  expect tab.count(css("[role='alert'].danger")) == 0
 }
