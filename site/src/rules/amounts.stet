@@ -10,6 +10,7 @@ pub type Percent = Decimal(6)
 
 // How many of a Percent's units make 100%.
 pub const whole = 100_000_000
+claim Percent(100).units == whole
 
 pub type Points = Decimal(3)
 

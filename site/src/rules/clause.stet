@@ -44,6 +44,7 @@ pub fn Clause.increase(self, change: Change, brought: Percent) -> Increase {
   require brought >= 0
 
   claim result.change == change and result.brought == brought
+  claim result.applied.units == bounded(self, change.units + brought.units)
   claim if @floor is some(floor) { result.applied >= floor }
   claim if @cap is some(cap) { result.applied <= cap }
 
@@ -84,12 +85,25 @@ pub fn Clause.increase(self, change: Change, brought: Percent) -> Increase {
   }
 }
 
+// A percentage kept between the clause's floor and its cap, in a Percent's units.
+pub spec fn bounded(clause: Clause, wanted: Int) -> Int {
+  if clause.floor is some(floor) and wanted < floor.units { return floor.units }
+  if clause.cap is some(cap) and wanted > cap.units { return cap.units }
+  wanted
+}
+
+// Whether `raised` is the nearest cent to `price` with `rate` added. Half a cent goes up.
+pub spec fn is_raised(price: Price, rate: Percent, raised: Price) -> Bool {
+  exact = price.units * (whole + rate.units)
+  -whole < 2 * (raised.units * whole - exact) <= whole
+}
+
 // The price after an increase, to the nearest cent. It's none if that's too large to be a Price.
 pub fn raise(price: Price, rate: Percent) -> Price? {
   require rate >= -100
 
   spec exact = price.units * (whole + rate.units)
-  claim if result is some(raised) { -whole < 2 * (raised.units * whole - exact) <= whole }
+  claim if result is some(raised) { is_raised(price, rate, raised) }
   claim if exact <= 100_000_000_000_000 * whole { result is not none }
 
   Price.of(try Money(price).mul_div(whole + rate.units, whole, :half_up))

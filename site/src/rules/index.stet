@@ -29,9 +29,17 @@ pub data Index { name: Text, series: List<Series> } where @series.size >= 1
 // the first series.
 pub data Reading { month: Month, figure: Figure, base: Size, links: List<Link> }
 
-pub fn Reading.level(self) -> Level { Level.of(@figure, @links) }
+pub fn Reading.level(self) -> Level {
+  claim level.is_linked(result, @figure, @links)
 
-pub fn Index.has(self, month: Month) -> Bool { @series.any(series => series.figures.has(month)) }
+  Level.of(@figure, @links)
+}
+
+pub fn Index.has(self, month: Month) -> Bool {
+  claim result == any base in 0..@series.size { @series[base].figures.get(month) is not none }
+
+  @series.any(series => series.figures.has(month))
+}
 
 // A month's figure as it was first published. An office that restates its history on a new base
 // rounds the figures again, so using those would move prices that had been settled.

@@ -19,14 +19,16 @@ pub table Rounding | places: Int | step: Int {
   six_places       | 6           | 1
 }
 
+// The places that a notice names are the ones that the change is rounded to.
+claim every rounding: Rounding { rounding.step * 10.pow(rounding.places) * 100 == whole }
+
 // A figure on the index's first base, as the fraction `over / under`.
 pub type Level { over: Integer, under: Integer }
   claim @over.value() > 0 and @under.value() > 0
 
 // Takes a figure back through each of the links that lead to its base.
 pub fn Level.of(figure: Figure, links: [Link]) -> Level {
-  claim result.over.value() == figure.units * earlier_product(links)
-  claim result.under.value() == later_product(links)
+  claim is_linked(result, figure, links)
 
   var over = Integer.from_int(figure.units), under = Integer.from_int(1)
   for link in links {
@@ -35,6 +37,12 @@ pub fn Level.of(figure: Figure, links: [Link]) -> Level {
   }
 
   Level { over, under }
+}
+
+// Whether `level` is `figure`, multiplied by `earlier / later` for each link.
+pub spec fn is_linked(level: Level, figure: Figure, links: [Link]) -> Bool {
+  level.over.value() == figure.units * earlier_product(links)
+    and level.under.value() == later_product(links)
 }
 
 spec fn earlier_product(links: [Link]) -> Int {
@@ -55,7 +63,7 @@ spec fn later_product(links: [Link]) -> Int {
 // too large to be a Change.
 pub fn change(from: Level, to: Level, rounding: Rounding) -> Change? {
   spec units = movement(from, to, rounding)
-  claim (result is not none) == (-whole <= units <= 10_000 * whole)
+  claim (result is not none) == (units <= 10_000 * whole)
   claim if result is some(percent) { percent.units == units }
 
   before = from.over.mul(to.under)
@@ -64,6 +72,7 @@ pub fn change(from: Level, to: Level, rounding: Rounding) -> Change? {
   divisor = before.mul_int(rounding.step)
   steps = exact.div_rounded(divisor, :half_up) else panic("a level is more than 0")
   proof rounded_is_nearest(steps.value(), exact.value(), divisor.value())
+  proof nearest_at_least(exact.value(), divisor.value(), -whole / rounding.step)
 
   Change.of(Percent.units(try steps.mul_int(rounding.step).to_int()))
 }
@@ -84,6 +93,11 @@ spec fn nearest(n: Int, d: Int) -> Int {
 proof fn rounded_is_nearest(q: Int, n: Int, d: Int) {
   require d > 0, big.is_rounded_quotient(q, n, d, :half_up)
   claim q == nearest(n, d)
+}
+
+proof fn nearest_at_least(n: Int, d: Int, least: Int) {
+  require d > 0, n >= least * d
+  claim nearest(n, d) >= least
 }
 
 proof fn nearest_of_multiple(n: Int, d: Int, factor: Int) {

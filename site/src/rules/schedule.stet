@@ -1,8 +1,8 @@
 // The price at each of a contract's anniversaries.
-import ./amounts { Percent, Price }
-import ./clause { Clause, Increase }
+import ./amounts { Percent, Price, whole }
+import ./clause { Clause, Increase, is_raised }
 import ./index { Index, Reading }
-import ./level { Change }
+import ./level { Change, Rounding }
 import ./month { Month }
 
 pub const max_years = 99
@@ -13,18 +13,30 @@ pub type Years = Int where 1 <= it <= max_years, "must be from 1 to 99"
 pub data Terms { start: Month, years: Years, price: Price, clause: Clause }
 
 // The month of an anniversary. Number 0 is the start.
-pub fn Terms.month_of(self, number: Int) -> Month { @start.plus(12 * number) }
+pub fn Terms.month_of(self, number: Int) -> Month {
+  claim result.count == @start.count + 12 * number
+
+  @start.plus(12 * number)
+}
 
 // The month whose index figure an anniversary goes by. Number 0 has the base month.
 pub fn Terms.index_month(self, number: Int) -> Month {
   claim if number >= 1 { result.count == @start.count + 12 * number - @clause.delay }
+  claim if number == 0 {
+    result.count == (@clause.base_month?.count else (@start.count - @clause.delay))
+  }
 
   if number == 0 and @clause.base_month is some(base_month) { return base_month }
   @month_of(number).plus(-@clause.delay)
 }
 
 // A base month that's as late as the first anniversary's figure would measure the index backward.
-pub fn Terms.has_late_base(self) -> Bool { @index_month(0) >= @index_month(1) }
+pub fn Terms.has_late_base(self) -> Bool {
+  claim result
+    == (@clause.base_month is some(base) and base.count >= @start.count + 12 - @clause.delay)
+
+  @index_month(0) >= @index_month(1)
+}
 
 // What one year of a contract hands on to the next.
 pub data Year { price: Price, carried: Percent, is_provisional: Bool }
@@ -42,6 +54,14 @@ pub data Anniversary {
 
 // The year that begins at anniversary `number`, given the anniversaries up to that one.
 pub fn year(terms: Terms, anniversaries: [Anniversary], number: Size) -> Year {
+  claim if number == 0 {
+    result.price == terms.price and result.carried == 0 and not result.is_provisional
+  } else {
+    result.price == anniversaries[number - 1].price
+      and result.carried == anniversaries[number - 1].increase.carried
+      and result.is_provisional == anniversaries[number - 1].is_provisional
+  }
+
   if number == 0 {
     return Year { price: terms.price, carried: 0, is_provisional: false }
   }
@@ -53,6 +73,26 @@ pub fn year(terms: Terms, anniversaries: [Anniversary], number: Size) -> Year {
 // Works out one anniversary from the year before it. It's none if a number is absurdly large, or if
 // the base month is too late. The forms refuse such a month, but a saved book may have one.
 pub fn review(terms: Terms, index: Index, number: Int, before: Year) -> Anniversary? {
+  spec earlier = terms.index_month(number - 1)
+  spec later = terms.index_month(number)
+  spec moved = index_change(index, earlier, later, terms.clause.rounding)
+
+  claim if result is some(found) {
+    found.number == number
+      and found.from == index.reading(earlier)
+      and found.to == index.reading(later)
+      and found.increase.change.units == moved
+      and found.increase == terms.clause.increase(found.increase.change, before.carried)
+      and found.price_before == before.price
+      and is_raised(before.price, found.increase.applied, found.price)
+  }
+
+  // There's an answer unless the change is over a million percent, or the price over a trillion.
+  claim if result is none and earlier.count < later.count and moved <= 10_000 * whole {
+    before.price.units * (whole + clause.bounded(terms.clause, moved + before.carried.units))
+      > 100_000_000_000_000 * whole
+  }
+
   (from_month, to_month) = (terms.index_month(number - 1), terms.index_month(number))
   if from_month >= to_month { return none }
 
@@ -76,10 +116,57 @@ pub fn change_between(from: Reading?, to: Reading?, clause: Clause) -> Change? {
   level.change(earlier.level(), later.level(), clause.rounding)
 }
 
+// How far the index moved between two months, in a Percent's units.
+pub spec fn index_change(index: Index, earlier: Month, later: Month, rounding: Rounding) -> Int {
+  (some(from), some(to)) = (index.reading(earlier), index.reading(later)) else return 0
+  level.movement(from.level(), to.level(), rounding)
+}
+
 // Every anniversary within the contract's term. The list stops short only at one that `review`
 // has no answer for.
 pub fn schedule(terms: Terms, index: Index) -> List<Anniversary> {
   claim is_schedule(terms, index, result)
+
+  // Each change is measured between the clause's two months for that anniversary.
+  claim every at, anniversary in result {
+    anniversary.number == at + 1
+      and anniversary.increase.change.units == index_change(
+        index,
+        terms.index_month(at),
+        terms.index_month(at + 1),
+        terms.clause.rounding,
+      )
+  }
+
+  // What's applied is that change and what was carried in, between the floor and the cap.
+  claim every anniversary in result {
+    Increase { change, brought, applied, .. } = anniversary.increase
+    applied.units == clause.bounded(terms.clause, change.units + brought.units)
+  }
+
+  // Each price is the last one, raised by just what was applied.
+  claim every at, anniversary in result {
+    anniversary.price_before == (if at == 0 { terms.price } else { result[at - 1].price })
+      and is_raised(anniversary.price_before, anniversary.increase.applied, anniversary.price)
+  }
+
+  // No price ever rises by more than the cap, or by less than the floor, but for half a cent.
+  claim if terms.clause.cap is some(cap) {
+    every anniversary in result { rises_at_most(anniversary, cap.units) }
+  }
+
+  claim if terms.clause.floor is some(floor) {
+    every anniversary in result { rises_at_least(anniversary, floor.units) }
+  }
+
+  // If what's above the cap is lost, it can't come back through the price either: none rises by
+  // more than the index did that year, unless the floor says so.
+  claim if terms.clause.excess == :lost {
+    every anniversary in result {
+      change = anniversary.increase.change.units
+      rises_at_most(anniversary, max(change, terms.clause.floor?.units else change))
+    }
+  }
 
   // The index is never measured backward, whatever has been typed or saved.
   claim every at in 0..result.size {
@@ -138,4 +225,14 @@ spec fn charged(found: [Anniversary]) -> Int { found.sum(it => it.increase.appli
 
 spec fn earned(found: [Anniversary]) -> Int {
   found.sum(it => it.increase.change.units + it.increase.top_up.units)
+}
+
+spec fn rises_at_most(anniversary: Anniversary, rate: Int) -> Bool {
+  rise = anniversary.price.units - anniversary.price_before.units
+  2 * rise * whole <= 2 * anniversary.price_before.units * rate + whole
+}
+
+spec fn rises_at_least(anniversary: Anniversary, rate: Int) -> Bool {
+  rise = anniversary.price.units - anniversary.price_before.units
+  2 * rise * whole >= 2 * anniversary.price_before.units * rate - whole
 }
