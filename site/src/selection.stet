@@ -1,5 +1,6 @@
 // Which contract is open under the grid and what's shown of it, and which index is open.
-import ./state { Entry }
+import ./rules/book { Entry }
+import ./state
 
 pub table Topic | label: Str {
   prices        | "Prices"

@@ -3,11 +3,9 @@ import storage
 import extra/undo
 import ./example
 import ./rules/amounts { Money }
-import ./rules/book { Audit, Book }
+import ./rules/book { Book }
 import ./rules/contract { Contract }
 import ./rules/index { Index, Series }
-
-pub data Entry { key id: Int, contract: Contract, audit: Audit }
 
 var history = undo.History<Book>.new(max_steps: 100)
 
@@ -18,13 +16,7 @@ pub live book = @store.value
 pub live is_unreadable = @store.is_unreadable
 pub live can_undo = @history.can_undo()
 pub live can_redo = @history.can_redo()
-pub live entries = audit_all(@book)
-
-fn audit_all(audited: Book) -> List<Entry> {
-  audited.contracts.map((id, contract) => {
-    Entry { id, contract, audit: audited.audit(contract, contract.terms.clause) }
-  })
-}
+pub live entries = @book.entries()
 
 // Shows an amount in the book's currency.
 pub fn money(amount: Money) -> Text { @book.currency.show(amount) }

@@ -21,7 +21,11 @@ pub data Totals {
 }
 
 // What the customer owes, or is owed if it's negative.
-pub fn Totals.balance(self) -> Money { @under - @over }
+pub fn Totals.balance(self) -> Money {
+  claim result.units == @under.units - @over.units
+
+  @under - @over
+}
 
 // Checks an invoice against the price that was in force. It's none if there's no price for its
 // month.
@@ -57,7 +61,22 @@ pub fn check_all(terms: Terms, anniversaries: [Anniversary], invoices: Invoices)
   claim result.size == invoices.keys()
     .count(month => check(terms, anniversaries, month, invoices[month]) is not none)
 
+  // None is counted twice, and none is left out.
+  claim every later in 0..result.size {
+    every earlier in 0..later { result[earlier].month.count < result[later].month.count }
+  }
+
+  claim every month, _ in invoices {
+    if 0 <= month.count - terms.start.count < 12 * (anniversaries.size + 1) {
+      any found in result { found.month == month }
+    }
+  }
+
   months = invoices.keys().sorted_by(month => month.count)
+  prove every later in 0..months.size {
+    every earlier in 0..later { months[earlier].count < months[later].count }
+  }
+
   months.filter_map(month => check(terms, anniversaries, month, invoices[month]))
 }
 

@@ -5,6 +5,7 @@ import ./billing { Checked, Totals }
 import ./clause { Clause }
 import ./contract { Contract }
 import ./index { Index, Series }
+import ./month { Month }
 import ./schedule { Anniversary, Terms, Year }
 
 pub data Book {
@@ -50,6 +51,12 @@ pub fn Book.late_bases(self) -> List<Text> {
 
 // An index that isn't there has no figures, so every price that needs it is provisional.
 pub fn Book.index(self, id: Int) -> Index {
+  claim if @indexes.has(id) {
+    identical(result, @indexes[id])
+  } else {
+    every month: Month { not result.has(month) }
+  }
+
   @indexes.get(id) else Index { name: "missing index", series: [Series { name: "" }] }
 }
 
@@ -63,6 +70,8 @@ pub data Audit {
 }
 
 pub fn Book.audit(self, contract: Contract, clause: Clause) -> Audit {
+  claim is_audit(self, contract, clause, result)
+
   terms = contract.terms_on(clause)
   index = @index(clause.index_id)
   anniversaries = schedule.schedule(terms, index)
@@ -70,8 +79,37 @@ pub fn Book.audit(self, contract: Contract, clause: Clause) -> Audit {
   Audit { terms, index, anniversaries, invoices, totals: billing.totals(invoices) }
 }
 
+// Whether an audit goes by this reading, that reading's index, and this contract's invoices.
+pub spec fn is_audit(book: Book, contract: Contract, clause: Clause, audit: Audit) -> Bool {
+  Terms { start, years, price, .. } = contract.terms
+  audit.terms == Terms { start, years, price, clause }
+    and identical(audit.index, book.index(clause.index_id))
+    and audit.anniversaries == schedule.schedule(audit.terms, audit.index)
+    and audit.invoices == billing.check_all(audit.terms, audit.anniversaries, contract.invoices)
+    and audit.totals == billing.totals(audit.invoices)
+}
+
+// A contract as the page shows it.
+pub data Entry { key id: Int, contract: Contract, audit: Audit }
+
+// Every contract in its order, audited on its first reading.
+pub fn Book.entries(self) -> List<Entry> {
+  claim result.map(entry => entry.id) == @contracts.keys()
+  claim every entry in result {
+    identical(entry.contract, @contracts[entry.id])
+      and is_audit(self, entry.contract, entry.contract.terms.clause, entry.audit)
+  }
+
+  @contracts.map((id, contract) => {
+    Entry { id, contract, audit: @audit(contract, contract.terms.clause) }
+  })
+}
+
 // The year that begins at an anniversary, or none if that has no price.
 pub fn Audit.year(self, number: Int) -> Year? {
+  claim (result is not none) == (0 <= number <= @anniversaries.size)
+  claim if result is some(year) { year == schedule.year(@terms, @anniversaries, number) }
+
   if not (0 <= number <= @anniversaries.size) { return none }
   schedule.year(@terms, @anniversaries, number)
 }

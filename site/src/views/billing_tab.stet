@@ -2,8 +2,9 @@
 import icons { Icon }
 import extra/data_table
 import ../rules/billing { Run, Totals }
+import ../rules/book { Entry }
 import ../rules/contract { Contract }
-import ../state { Entry, money }
+import ../state { money }
 import ../today
 import ../words/billing_words { span }
 import ./invoice_form { InvoiceForm }

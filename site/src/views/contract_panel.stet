@@ -2,8 +2,9 @@
 import icons { Icon }
 import widgets/tabs
 import widgets/toasts
+import ../rules/book { Entry }
 import ../selection { Topic }
-import ../state { Entry, money }
+import ../state { money }
 import ../words/clause_words
 import ./billing_tab { BillingTab }
 import ./contract_form { ContractForm }

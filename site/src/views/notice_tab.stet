@@ -2,7 +2,8 @@
 import browser
 import icons { Icon }
 import widgets/toasts
-import ../state { Entry }
+import ../rules/book { Entry }
+import ../state
 import ../today
 import ../words/letter { Letter }
 import ../words/notice { Days, Options, Party }

@@ -2,9 +2,9 @@
 import fields
 import extra/data_table
 import ../rules/amounts { Money, show_change }
-import ../rules/book { Audit }
+import ../rules/book { Audit, Entry }
 import ../selection
-import ../state { Entry, money }
+import ../state { money }
 import ../today
 import ./parts { Balance, Limit }
 

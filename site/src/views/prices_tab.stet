@@ -2,10 +2,10 @@
 import extra/data_table
 import ../charts/lines
 import ../rules/amounts { Percent, show_change, show_percent }
-import ../rules/book { Audit }
+import ../rules/book { Audit, Entry }
 import ../rules/schedule { Anniversary }
 import ../selection
-import ../state { Entry, money }
+import ../state { money }
 import ../words/working { list_months, missing_months }
 import ./chart { Chart }
 import ./parts { Limit, all_rows, heading, positions }

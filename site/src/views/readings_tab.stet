@@ -2,10 +2,10 @@
 import extra/data_table
 import ../charts/lines
 import ../rules/amounts { Money }
-import ../rules/book { Audit }
+import ../rules/book { Audit, Entry }
 import ../rules/clause { Clause }
 import ../rules/readings { likely_readings, stake }
-import ../state { Entry, money }
+import ../state { money }
 import ../words/reading_words { differences, effect }
 import ./chart { Chart }
 import ./parts { Balance, all_rows, heading, positions }
