@@ -44,11 +44,38 @@ pub fn check(terms: Terms, anniversaries: [Anniversary], month: Month, billed: P
       }
   }
 
+  claim owed_on(terms, anniversaries, month, billed)
+    == if result is some(checked) { final_shortfall(checked) } else { 0 }
+
   number = (month.count - terms.start.count).floor_div(12)
   if not (0 <= number <= anniversaries.size) { return none }
 
   Year { price, is_provisional, .. } = schedule.year(terms, anniversaries, number)
   Checked { month, billed, number, due: price, is_provisional }
+}
+
+// The price that's in force in a month, unless that's provisional or there isn't one.
+pub spec fn final_price(terms: Terms, anniversaries: [Anniversary], month: Month) -> Price? {
+  elapsed = month.count - terms.start.count
+  if elapsed < 0 { return none }
+  if elapsed < 12 { return terms.price }
+
+  anniversary = try anniversaries.get(elapsed / 12 - 1)
+  if anniversary.is_provisional { none } else { anniversary.price }
+}
+
+// What was due less what was billed, in cents, over just the invoices that have a final price.
+pub spec fn owed(terms: Terms, anniversaries: [Anniversary], invoices: Invoices) -> Int {
+  invoices.keys().sum(month => owed_on(terms, anniversaries, month, invoices[month]))
+}
+
+spec fn owed_on(terms: Terms, anniversaries: [Anniversary], month: Month, billed: Price) -> Int {
+  due = final_price(terms, anniversaries, month) else return 0
+  due.units - billed.units
+}
+
+spec fn final_shortfall(invoice: Checked) -> Int {
+  if invoice.is_provisional { 0 } else { invoice.due.units - invoice.billed.units }
 }
 
 // Every invoice that has a price to be checked against, oldest first.
@@ -72,12 +99,33 @@ pub fn check_all(terms: Terms, anniversaries: [Anniversary], invoices: Invoices)
     }
   }
 
+  claim result.sum(final_shortfall) == owed(terms, anniversaries, invoices)
+
   months = invoices.keys().sorted_by(month => month.count)
   prove every later in 0..months.size {
     every earlier in 0..later { months[earlier].count < months[later].count }
   }
 
-  months.filter_map(month => check(terms, anniversaries, month, invoices[month]))
+  var checked = List<Checked>()
+  for at, month in months {
+    invariant checked.sum(final_shortfall)
+      == months[..at].sum(it => owed_on(terms, anniversaries, it, invoices[it]))
+    invariant checked.size
+      == months[..at].count(it => check(terms, anniversaries, it, invoices[it]) is not none)
+    invariant every done in months[..at] {
+      if 0 <= done.count - terms.start.count < 12 * (anniversaries.size + 1) {
+        any found in checked { found.month == done }
+      }
+    }
+
+    invariant every found in checked {
+      every later in at..months.size { found.month.count < months[later].count }
+    }
+
+    if check(terms, anniversaries, month, invoices[month]) is some(found) { checked.push(found) }
+  }
+
+  checked
 }
 
 pub fn totals(invoices: [Checked]) -> Totals {
@@ -96,10 +144,11 @@ pub fn totals(invoices: [Checked]) -> Totals {
   claim result.provisional.units
     == invoices.sum(it => if it.is_provisional { it.due.units - it.billed.units } else { 0 })
 
-  // Nobody is asked for money if every final price was billed exactly.
-  claim if every it in invoices { it.is_provisional or it.billed == it.due } {
-    result.under == 0 and result.over == 0
-  }
+  claim result.under.units - result.over.units == invoices.sum(final_shortfall)
+
+  // Nobody is asked for money if every final price was billed exactly, and no error goes unseen.
+  claim (result.under == 0 and result.over == 0)
+    == every it in invoices { it.is_provisional or it.billed == it.due }
 
   var sums = Totals {}
   for invoice in invoices {

@@ -71,6 +71,8 @@ pub data Audit {
 
 pub fn Book.audit(self, contract: Contract, clause: Clause) -> Audit {
   claim is_audit(self, contract, clause, result)
+  claim result.totals.under.units - result.totals.over.units
+    == billing.owed(result.terms, result.anniversaries, contract.invoices)
 
   terms = contract.terms_on(clause)
   index = @index(clause.index_id)

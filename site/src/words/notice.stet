@@ -21,6 +21,17 @@ type Facts { contract: Contract, audit: Audit, currency: Currency, options: Opti
 
 // It's none unless an invoice differs from a price that's final.
 pub fn draft(book: Book, contract: Contract, options: Options) -> Letter? {
+  spec found = book.audit(contract, contract.terms.clause)
+  claim (result is none) == every it in found.invoices { it.is_provisional or it.billed == it.due }
+
+  // It ends by asking for what's owed on final prices, on the first reading, from whoever owes it.
+  claim if result is some(letter) {
+    balance = found.totals.balance()
+    balance.units == billing.owed(contract.terms, found.anniversaries, contract.invoices)
+      and letter.sections.last()?.paragraphs.last() is some(request)
+      and asks_for(request.text, balance, book.currency, options.client)
+  }
+
   audit = book.audit(contract, contract.terms.clause)
   if audit.totals.under == 0 and audit.totals.over == 0 { return none }
 
@@ -45,6 +56,20 @@ pub fn draft(book: Book, contract: Contract, options: Options) -> Letter? {
       "Date: {date.day} {Month.of(date.year, date.month).in_full()}",
     ],
     sections: sections.filter(section => not section.paragraphs.is_empty()),
+  }
+}
+
+// Whether a paragraph has the customer pay `balance`, or the supplier repay it if it's negative.
+spec fn asks_for(text: Str, balance: Money, currency: Currency, client: Party) -> Bool {
+  if balance == 0 { return text.starts_with("No payment is needed.") }
+
+  payer: Party = if balance > 0 { :customer } else { :supplier }
+  sum = currency.show(balance.abs())
+  match (payer, client) {
+    (:customer, :supplier) => text.starts_with("Please pay {sum} ")
+    (:customer, :customer) => text.starts_with("Please send an invoice for {sum}, ")
+    (:supplier, :customer) => text.starts_with("Please repay or credit {sum} ")
+    (:supplier, :supplier) => text.starts_with("Our client will repay or credit {sum} ")
   }
 }
 
@@ -161,6 +186,8 @@ fn Facts.other_reading(self, book: Book) -> List<Text> {
 }
 
 fn Facts.request(self) -> Text {
+  claim asks_for(result, @audit.totals.balance(), @currency, @options.client)
+
   balance = @audit.totals.balance()
   (sum, within) = (@money(balance), "within {@options.days.with_noun("day", "days")}")
   if balance == 0 {
