@@ -1,7 +1,10 @@
 // Compares two readings of an unclear clause.
 import ./amounts { Money }
-import ./book { Audit }
+import ./billing { final_price }
+import ./book { Audit, Book, is_audit }
 import ./clause { Clause, Delay, Excess }
+import ./contract { Contract }
+import ./month { Month }
 import ./schedule { Terms }
 
 // How much more was due on the first reading than on the second, over the recorded invoices.
@@ -10,6 +13,14 @@ import ./schedule { Terms }
 pub data Stake { amount: Money = 0, compared: Int = 0, unsettled: Int = 0 }
 
 pub fn stake(first: Audit, second: Audit) -> Stake {
+  claim if are_of_one_contract(first, second) {
+    result.amount.units == first.invoices.sum(it => gap(first, second, it.month) else 0)
+      and result.unsettled == first.invoices.count(it => gap(first, second, it.month) is none)
+      and result.compared == first.invoices.count(it => {
+        gap(first, second, it.month) is not none and it.month.count >= first.terms.start.count + 12
+      })
+  }
+
   var found = Stake {}
   for invoice in first.invoices {
     if not invoice.is_provisional
@@ -25,8 +36,33 @@ pub fn stake(first: Audit, second: Audit) -> Stake {
   found
 }
 
+// How many cents more are due in a month on the first reading. It's none unless both are final.
+spec fn gap(first: Audit, second: Audit, month: Month) -> Int? {
+  on_first = try final_price(first.terms, first.anniversaries, month)
+  on_second = try final_price(second.terms, second.anniversaries, month)
+  on_first.units - on_second.units
+}
+
+// All that `stake` needs to know of its two audits.
+spec fn are_of_one_contract(first: Audit, second: Audit) -> Bool {
+  first.terms.start == second.terms.start and every it in first.invoices {
+    it.number == (it.month.count - first.terms.start.count).floor_div(12)
+      and final_price(first.terms, first.anniversaries, it.month)
+        == if it.is_provisional { none } else { some(it.due) }
+  }
+}
+
+// The claim of `stake` covers any two readings of any contract.
+pub proof fn any_readings_compare(book: Book, contract: Contract, first: Audit, second: Audit) {
+  require is_audit(book, contract, first.terms.clause, first)
+  require is_audit(book, contract, second.terms.clause, second)
+  claim are_of_one_contract(first, second)
+}
+
 // The usual points of dispute, each as a clause that differs from this one in a single term.
 pub fn likely_readings(terms: Terms) -> List<Clause> {
+  claim every other in result { not Terms { ..terms, clause: other }.has_late_base() }
+
   clause = terms.clause
 
   var found = List<Clause>()

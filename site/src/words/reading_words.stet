@@ -40,6 +40,14 @@ fn limit(name: Str, rate: Percent?) -> Text {
 
 // What the second reading would have charged, against the first.
 pub fn effect(stake: Stake, currency: Currency) -> Text {
+  claim if stake.compared > 0 and stake.amount > 0 {
+    result == "{currency.show(stake.amount)} less"
+  }
+
+  claim if stake.compared > 0 and stake.amount < 0 {
+    result == "{currency.show(-stake.amount)} more"
+  }
+
   if stake.compared == 0 { return "not yet known" }
   if stake.amount == 0 { return "no difference" }
   "{currency.show(stake.amount.abs())} {if stake.amount > 0 { "less" } else { "more" }}"
