@@ -59,6 +59,32 @@ spec fn later_product(links: [Link]) -> Int {
   later_product(links[..links.size - 1]) * last.later.units
 }
 
+// Whether each link's two figures are worth the same, if a point on base number n is worth
+// `worth[n]` of some common unit.
+pub spec fn links_agree(links: [Link], worth: [Int]) -> Bool {
+  links.size < worth.size and (every point in worth { point > 0 }) and every at, link in links {
+    link.earlier.units * worth[at] == link.later.units * worth[at + 1]
+  }
+}
+
+// Linking a figure back to the first base doesn't change what it's worth.
+pub proof fn linking_keeps_worth(level: Level, figure: Figure, links: [Link], worth: [Int]) {
+  require is_linked(level, figure, links), links_agree(links, worth)
+  claim level.over.value() * worth[0] == figure.units * worth[links.size] * level.under.value()
+
+  products_agree(links, worth)
+}
+
+proof fn products_agree(links: [Link], worth: [Int]) {
+  require links_agree(links, worth)
+  claim earlier_product(links) * worth[0] == later_product(links) * worth[links.size]
+
+  if links.last() is some(last) {
+    products_agree(links[..links.size - 1], worth)
+    prove last.earlier.units * worth[links.size - 1] == last.later.units * worth[links.size]
+  }
+}
+
 // The percentage by which the index moved, with a half rounded away from zero. It's none if that's
 // too large to be a Change.
 pub fn change(from: Level, to: Level, rounding: Rounding) -> Change? {

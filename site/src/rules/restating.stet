@@ -6,14 +6,104 @@ import ./level
 import ./month { Month }
 import ./schedule { Anniversary, Terms, Year, is_schedule, review, year }
 
+// Whether `restated` has the figures and links of `index`, in exact proportion. Each of the two
+// lists says what a point on each of that index's bases is worth, in a unit that they share. The
+// two may have different numbers of bases, and change from one to the next in different months.
+spec fn is_in_proportion(index: Index, worth: [Int], restated: Index, new_worth: [Int]) -> Bool {
+  level.links_agree(index.series[1..].map(series => series.link), worth)
+    and level.links_agree(restated.series[1..].map(series => series.link), new_worth)
+    and every month: Month {
+      restated.has(month) == index.has(month)
+        and if index.published(month) is some(was) and restated.published(month) is some(now) {
+          was.figure.units * worth[was.base] == now.figure.units * new_worth[now.base]
+        }
+    }
+}
+
+// Restating the figures and the links in proportion changes no price, whether final or provisional.
+pub proof fn restating_figures_keeps_every_price(
+  terms: Terms,
+  index: Index,
+  worth: [Int],
+  restated: Index,
+  new_worth: [Int],
+  was: [Anniversary],
+  now: [Anniversary],
+) {
+  require is_in_proportion(index, worth, restated, new_worth)
+  require is_schedule(terms, index, was), is_schedule(terms, restated, now)
+  claim now.size == was.size and every at in 0..was.size { has_same_outcome(was[at], now[at]) }
+
+  levels_are_in_proportion(index, worth, restated, new_worth)
+  prove every at in 0..was.size { at < now.size and has_same_outcome(was[at], now[at]) } by {
+    restating_keeps_every_price(terms, index, restated, worth[0], new_worth[0], was, now, at)
+  }
+
+  // The other way round shows that no price is gained either.
+  levels_are_in_proportion(restated, new_worth, index, worth)
+  if now.size > 0 {
+    restating_keeps_every_price(
+      terms,
+      restated,
+      index,
+      new_worth[0],
+      worth[0],
+      now,
+      was,
+      now.size - 1,
+    )
+  }
+}
+
+proof fn levels_are_in_proportion(index: Index, worth: [Int], restated: Index, new_worth: [Int]) {
+  require is_in_proportion(index, worth, restated, new_worth)
+  claim is_restatement(index, restated, worth[0], new_worth[0])
+
+  prove every month: Month {
+    has_rescaled_level(index, restated, worth[0], new_worth[0], month)
+  } by {
+    level_is_in_proportion(index, worth, restated, new_worth, month)
+  }
+}
+
+proof fn level_is_in_proportion(
+  index: Index,
+  worth: [Int],
+  restated: Index,
+  new_worth: [Int],
+  month: Month,
+) {
+  require is_in_proportion(index, worth, restated, new_worth)
+  claim has_rescaled_level(index, restated, worth[0], new_worth[0], month)
+
+  if index.published(month) is some(was)
+      and restated.published(month) is some(now)
+      and was.level() returns old_level
+      and now.level() returns new_level {
+    level.linking_keeps_worth(old_level, was.figure, was.links, worth)
+    level.linking_keeps_worth(new_level, now.figure, now.links, new_worth)
+  }
+}
+
 // Whether `restated` has the same months as `index`, with each level `times / per` as large. The
 // two may be split into series quite differently.
 spec fn is_restatement(index: Index, restated: Index, times: Int, per: Int) -> Bool {
   every month: Month {
     restated.has(month) == index.has(month)
-      and if index.published(month) is some(was) and restated.published(month) is some(now) {
-        level.is_rescaled(was.level(), now.level(), times, per)
-      }
+      and has_rescaled_level(index, restated, times, per, month)
+  }
+}
+
+spec fn has_rescaled_level(
+  index: Index,
+  restated: Index,
+  times: Int,
+  per: Int,
+  month: Month,
+) -> Bool {
+  (some(was), some(now)) = (index.published(month), restated.published(month)) else return true
+  if was.level() returns old_level and now.level() returns new_level {
+    level.is_rescaled(old_level, new_level, times, per)
   }
 }
 

@@ -48,6 +48,13 @@ test "an index that's restarted twice gives the prices that it would have on one
     januaries(figures, 5, 8, c, Link { earlier: figure(b), later: figure(c) }),
   ]
 
+  // The proof's condition is one that real figures can meet.
+  claim is_in_proportion(
+    Index { name: "", series: unbroken },
+    [a * b * c],
+    Index { name: "", series: restarted },
+    [b * c, a * c, a * b],
+  )
   expect outcomes(terms(excess, rounding), restarted) == outcomes(terms(excess, rounding), unbroken)
 }
 
