@@ -24,6 +24,8 @@ fn unused_id(ids: [Int]) -> Int {
 
 // Returns the new contract's id.
 pub fn Book.add_contract(edit self, take contract: Contract) -> Int {
+  claim every id, kept in old @contracts { identical(@contracts.get(id), some(kept)) }
+
   id = unused_id(@contracts.keys())
   @contracts[id] = contract
   id
@@ -31,6 +33,8 @@ pub fn Book.add_contract(edit self, take contract: Contract) -> Int {
 
 // Returns the new index's id.
 pub fn Book.add_index(edit self, take index: Index) -> Int {
+  claim every id, kept in old @indexes { identical(@indexes.get(id), some(kept)) }
+
   id = unused_id(@indexes.keys())
   @indexes[id] = index
   id
@@ -38,6 +42,14 @@ pub fn Book.add_index(edit self, take index: Index) -> Int {
 
 // Returns false, and leaves the index, if a contract goes by it.
 pub fn Book.remove_index(edit self, id: Int) -> Bool {
+  claim result == every _, contract in @contracts {
+    contract.terms.clause.index_id != id and contract.other_reading?.index_id != id
+  }
+
+  claim every other, kept in old @indexes {
+    identical(@indexes.get(other), if result and other == id { none } else { some(kept) })
+  }
+
   if @contracts.any((_, contract) => contract.uses_index(id)) { return false }
 
   @indexes.retain((other, _) => other != id)

@@ -65,7 +65,11 @@ pub fn Contract.forget_strays(edit self) {
 pub fn Contract.terms_on(self, clause: Clause) -> Terms { Terms { ..@terms, clause } }
 
 // Whether either reading's base month is too late.
-pub fn Contract.has_late_base(self) -> Bool { @terms.has_late_base() or @has_late_second_base() }
+pub fn Contract.has_late_base(self) -> Bool {
+  claim result == any clause in @readings() { @terms_on(clause).has_late_base() }
+
+  @terms.has_late_base() or @has_late_second_base()
+}
 
 pub fn Contract.has_late_second_base(self) -> Bool {
   @other_reading is some(other) and @terms_on(other).has_late_base()
@@ -74,6 +78,14 @@ pub fn Contract.has_late_second_base(self) -> Bool {
 // Makes the other reading the one that sets prices, and keeps the present one to compare with.
 // One whose base month is too late stays second.
 pub fn Contract.swap_readings(edit self) {
+  claim if old @other_reading is some(other) and not (old self).has_late_second_base() {
+    @terms == (old self).terms_on(other) and @other_reading == old @terms.clause
+  } else {
+    identical(self, old self)
+  }
+
+  claim identical(@invoices, old @invoices)
+
   if @has_late_second_base() { return }
 
   other = @other_reading else return

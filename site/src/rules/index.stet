@@ -17,9 +17,19 @@ pub data Series {
 
 // None clears the month. A month that couldn't be read back is left out, or the book would be lost.
 pub fn Series.enter(edit self, month: Month, figure: Figure?) {
+  claim is_entered(old self, self, month)
+  claim if month.can_be_saved() { @figures.get(month) == figure } else { identical(self, old self) }
+
   if not month.can_be_saved() { return }
 
   if figure is some(typed) { @figures[month] = typed } else { _ = @figures.swap_remove(month) }
+}
+
+// Whether a series has the link and the figures that it had, except perhaps in one month.
+pub spec fn is_entered(was: Series, now: Series, month: Month) -> Bool {
+  now.link == was.link and every other: Month {
+    other == month or now.figures.get(other) == was.figures.get(other)
+  }
 }
 
 // The series are in the order in which they were published.
@@ -133,4 +143,35 @@ pub proof fn new_base_keeps_figures(index: Index, series: Series, month: Month) 
   require index.has(month)
   claim index.with_series(series).has(month)
   claim index.with_series(series).published(month) == index.published(month)
+}
+
+// Whether `typed` is `index` with one month's figure entered on one base.
+pub spec fn is_typed_in(index: Index, typed: Index, base: Size, month: Month) -> Bool {
+  base < index.series.size
+    and typed.series.size == index.series.size
+    and is_entered(index.series[base], typed.series[base], month)
+    and every other in 0..index.series.size {
+      other == base or identical(typed.series[other], index.series[other])
+    }
+}
+
+// Whether to type a figure there would correct the one that prices go by.
+pub spec fn is_correction(index: Index, base: Size, month: Month) -> Bool {
+  index.has(month) and every older in 0..min(base, index.series.size) {
+    not index.series[older].figures.has(month)
+  }
+}
+
+// Typing anything but a correction leaves each figure that the index had as it was.
+pub proof fn typing_keeps_figures(
+  index: Index,
+  typed: Index,
+  base: Size,
+  month: Month,
+  kept: Month,
+) {
+  require is_typed_in(index, typed, base, month), not is_correction(index, base, month)
+  require index.has(kept)
+  claim typed.has(kept)
+  claim typed.published(kept) == index.published(kept)
 }

@@ -1,7 +1,9 @@
 // The proofs that restating an index never changes a price. None of this is part of the page.
 //
 // Each compares two schedules of one contract, which `schedule` has made from different indexes.
-import ./index { Index, Series, new_base_keeps_figures }
+import ./index {
+  Index, Series, is_correction, is_typed_in, new_base_keeps_figures, typing_keeps_figures,
+}
 import ./level
 import ./month { Month }
 import ./schedule { Anniversary, Terms, Year, is_schedule, review, year }
@@ -219,4 +221,29 @@ pub proof fn new_base_keeps_final_prices(
 
   new_base_keeps_figures(index, series, terms.index_month(at))
   new_base_keeps_figures(index, series, terms.index_month(at + 1))
+}
+
+// Nor does a figure that's typed afterward, whether it restates a month that an older base has, or
+// supplies one that was missing.
+pub proof fn typing_keeps_final_prices(
+  terms: Terms,
+  index: Index,
+  typed: Index,
+  base: Size,
+  month: Month,
+  was: [Anniversary],
+  now: [Anniversary],
+  at: Size,
+) {
+  require is_typed_in(index, typed, base, month), not is_correction(index, base, month)
+  require is_schedule(terms, index, was), is_schedule(terms, typed, now)
+  require at < was.size, not was[at].is_provisional
+  claim at < now.size and now[at] == was[at]
+
+  if at > 0 {
+    typing_keeps_final_prices(terms, index, typed, base, month, was, now, at - 1)
+  }
+
+  typing_keeps_figures(index, typed, base, month, terms.index_month(at))
+  typing_keeps_figures(index, typed, base, month, terms.index_month(at + 1))
 }
