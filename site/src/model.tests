@@ -1,0 +1,223 @@
+// A slow, plain model of README.md's rules, which shares no arithmetic with the page. Generated
+// books go through both, as far as the sums that are printed in the notice and the CSV.
+import csv
+import random
+import time
+import ./rules/amounts { Money, Percent, Points }
+import ./rules/book { Book }
+import ./rules/clause { Clause, Excess }
+import ./rules/contract { Contract, Period }
+import ./rules/index { Index, Series }
+import ./rules/level { Link, Rounding }
+import ./rules/month { Month }
+import ./rules/readings { Stake }
+import ./rules/schedule { Terms }
+import ./words/notice { Options }
+import ./words/spreadsheet
+
+const years = 5
+const percent = 1_000_000
+
+// The latest figure up to a month, as a fraction on the first base, and whether it's that month's.
+fn level_at(index: Index, wanted: Int) -> (i128, i128, Bool)? {
+  for count in reverse 2018 * 12..=wanted {
+    var over: i128 = 1, under: i128 = 1
+    for base, series in index.series {
+      if base > 0 {
+        over *= series.link.earlier.units
+        under *= series.link.later.units
+      }
+
+      if series.figures.get(Month { count }) is some(figure) {
+        return (over * figure.units, under, count == wanted)
+      }
+    }
+  }
+
+  none
+}
+
+fn rounded(over: i128, under: i128) -> Int {
+  if over < 0 { return -rounded(-over, under) }
+  Int(over / under) + if 2 * (over % under) >= under { 1 } else { 0 }
+}
+
+// Each year's price in cents, and whether it's final.
+fn prices_on(made: Book, terms: Terms, clause: Clause) -> List<(Int, Bool)> {
+  index = made.indexes[clause.index_id]
+  step = 10.pow(6 - clause.rounding.places)
+
+  var price = terms.price.units, is_final = true, held = 0
+  var prices: List<(Int, Bool)> = [(price, true)]
+  var from = level_at(index, clause.base_month?.count else (terms.start.count - clause.delay))
+  for number in 1..years {
+    to = level_at(index, terms.start.count + 12 * number - clause.delay)
+    var change = 0
+    if from is some((a, b, has_from)) and to is some((c, d, has_to)) {
+      change = rounded((c * b - a * d) * 100 * percent, a * d * step) * step
+      is_final = is_final and has_from and has_to
+    } else {
+      is_final = false
+    }
+
+    cap = clause.cap?.units else (Int.max_value() / 2)
+    applied = (change + held).clamp(clause.floor?.units else (-100 * percent), cap)
+    held = match clause.excess {
+      :lost => 0
+      :carried_one_year => max(change - cap, 0)
+      :carried_until_used => max(change + held - cap, 0)
+    }
+
+    price = rounded(i128(price) * (100 * percent + applied), 100 * percent)
+    prices.push((price, is_final))
+    from = to
+  }
+
+  prices
+}
+
+// The year of each invoice that's within the term, and the cents that it was for.
+fn billed_by_year(contract: Contract) -> List<(Int, Int)> {
+  var found = List<(Int, Int)>()
+  for offset in 0..12 * years {
+    month = Month { count: contract.terms.start.count + offset }
+    if contract.invoices.get(month) is some(billed) { found.push((offset / 12, billed.units)) }
+  }
+
+  found
+}
+
+// How short each invoice with a final price was.
+fn shortfalls(billed: [(Int, Int)], prices: [(Int, Bool)]) -> List<Int> {
+  billed.filter(it => prices[it.0].1).map(it => prices[it.0].0 - it.1)
+}
+
+fn plain(cents: Int) -> Text { "{cents / 100}.{(cents % 100).zero_pad(2)}" }
+
+fn verdict(cents: Int) -> Text {
+  if cents == 0 { return "nothing owed either way" }
+  "£{plain(cents.abs())} {if cents > 0 { "underbilled" } else { "overbilled" }}"
+}
+
+// It wanders up and down from 2018, has a few gaps, and restates a year when it changes base.
+fn any_index(edit rng: random.Rng) -> Index {
+  link = Link { earlier: Points.units(90_000 + rng.below(60_000)), later: 100 }
+  var series: List<Series> = [Series { name: "old" }, Series { name: "new", link }]
+  var figure = 100_000
+  restart = rng.below(100)
+  for offset in 0..100 {
+    figure += rng.below(3000) - 1000
+    month = Month.of(2018, 1).plus(offset)
+    if offset < restart and rng.below(12) > 0 { series[0].figures[month] = Points.units(figure) }
+    if offset >= restart - 12 and rng.below(12) > 0 {
+      series[1].figures[month] = Points.units(figure * 100_000 / link.earlier.units)
+    }
+  }
+
+  Index { name: "Any", series }
+}
+
+fn any_clause(edit rng: random.Rng, start: Month) -> Clause {
+  delay = rng.below(25)
+  Clause {
+    index_id: 1 + rng.below(2),
+    base_month: if rng.below(2) == 0 { start.plus(11 - delay - rng.below(24)) } else { none },
+    delay,
+    floor: if rng.below(2) == 0 {
+      Percent.units(rng.below(6 * percent) - 2 * percent)
+    } else {
+      none
+    },
+    cap: if rng.below(4) > 0 { Percent.units(4 * percent + rng.below(5 * percent)) } else { none },
+    excess: Excess.all[rng.below(3)],
+    rounding: Rounding.all[rng.below(4)],
+  }
+}
+
+// It has two indexes, and two contracts that each have two readings.
+fn any_book(seed: u32) -> Book {
+  var rng = random.new(seed), made = Book {}
+  for _ in 0..2 { _ = made.add_index(any_index(edit rng)) }
+
+  for _ in 0..2 {
+    start = Month.of(2020, 1 + rng.below(12))
+    cents = 1000 + rng.below(500_000)
+    var contract = Contract {
+      name: "Any",
+      period: Period.all[rng.below(4)],
+      terms: Terms { start, years, price: Money.units(cents), clause: any_clause(edit rng, start) },
+      other_reading: any_clause(edit rng, start),
+    }
+
+    // They're recorded in no order, and some are outside the term.
+    for _ in 0..rng.below(20) {
+      billed = if rng.below(2) == 0 { cents } else { cents + rng.below(cents / 3) }
+      contract.invoices[start.plus(rng.below(12 * years + 6) - 3)] = Money.units(billed)
+    }
+
+    _ = made.add_contract(contract)
+  }
+
+  made
+}
+
+test "the CSV has the model's prices, and each year's errors" (seed: u32) {
+  made = any_book(seed)
+
+  var expected = List<Text>()
+  for _, contract in made.contracts {
+    prices = prices_on(made, contract.terms, contract.terms.clause)
+    for number, (price, is_final) in prices {
+      errors = shortfalls(billed_by_year(contract).filter(it => it.0 == number), prices)
+      (under, over) = (errors.sum(it => max(it, 0)), errors.sum(it => max(-it, 0)))
+      status = if is_final { "final" } else { "provisional" }
+      expected.push("{plain(price)},{status},{plain(under)},{plain(over)}")
+    }
+  }
+
+  rows = csv.rows(spreadsheet.prices_csv(made), ',')
+  expect rows[1..].map(row => row[5..].join(",")) == expected
+}
+
+test "the sum at stake is the model's" (seed: u32) {
+  made = any_book(seed)
+  for entry in made.entries() {
+    other = entry.contract.readings()[1]
+    first = prices_on(made, entry.contract.terms, entry.contract.terms.clause)
+    second = prices_on(made, entry.contract.terms, other)
+    numbers = billed_by_year(entry.contract).map(it => it.0)
+    settled = numbers.filter(number => first[number].1 and second[number].1)
+    expect readings.stake(entry.audit, made.audit(entry.contract, other)) == Stake {
+      amount: Money.units(settled.sum(number => first[number].0 - second[number].0)),
+      compared: settled.count(number => number > 0),
+      unsettled: numbers.size - settled.size,
+    }
+  }
+}
+
+test "each total that a notice gives is the model's" (seed: u32) {
+  made = any_book(seed)
+  date = time.date(Clock.now())
+  options = Options { client: :supplier, date, days: 30, answers_other_reading: true }
+  for _, contract in made.contracts {
+    billed = billed_by_year(contract)
+    prices = prices_on(made, contract.terms, contract.terms.clause)
+    errors = shortfalls(billed, prices)
+    letter = notice.draft(made, contract, options)
+    expect (letter is none) == errors.all(it => it == 0)
+
+    text = (letter else continue).plain_text().replace(",", "")
+    owed = errors.sum()
+    expect text.contains("and find {verdict(owed)}.")
+    expect text.contains("That comes to {verdict(owed)}.")
+      or text.contains("leaves {verdict(owed)}.")
+    expect text.contains("Please pay £{plain(owed.abs())} within") == (owed > 0)
+    expect text.contains("will repay or credit £{plain(owed.abs())} within") == (owed < 0)
+
+    waiting = billed.filter(it => not prices[it.0].1).map(it => prices[it.0].0 - it.1)
+    expect text.contains("so far suggest {verdict(waiting.sum())}.") == (waiting.size > 0)
+
+    on_other = shortfalls(billed, prices_on(made, contract.terms, contract.readings()[1]))
+    expect text.contains("would show {verdict(on_other.sum())}.") == (on_other.size > 0)
+  }
+}
