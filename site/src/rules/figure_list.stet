@@ -19,8 +19,23 @@ pub fn read_list(text: Str) -> FigureList {
 }
 
 fn read_line(line: Str) -> (Month, Figure)? {
+  if has_comma_in_last_cell(line) { return none }
+
   spaced = line.replace("\"", " ").replace(",", " ").replace(";", " ")
   words = spaced.words().list()
   figure = try Figure.of(try Points.read(try words.last()))
   (try Month.read(words[..words.size - 1].join(" ")), figure)
+}
+
+// Where tabs, semicolons or quotes mark off the cells, a comma in the last is part of its number.
+// To split there would read a year's average of "1,194.5" as 194.5 for January.
+fn has_comma_in_last_cell(line: Str) -> Bool {
+  cells = line.trim().replace(";", "\t")
+  (_, last) = if cells.strip_suffix("\"") is some(open) {
+    open.cut_last('"')
+  } else {
+    cells.cut_last('\t')
+  }
+
+  last?.has(',') == true
 }

@@ -22,3 +22,8 @@ test "a month that comes twice keeps its first figure" {
   expect found.figures.values() == [109.4, 110]
   expect found.skipped == ["Date,Value", "Mar 2021,99"]
 }
+
+test "a comma inside a year's average doesn't make it a month's figure" {
+  line = each("2021\t1,194.5", "\"2021\",\"1,194.5\"", "2021;9,4")
+  expect read_list(line) == FigureList { skipped: [line] }
+}
