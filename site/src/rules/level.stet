@@ -79,10 +79,7 @@ proof fn products_agree(links: [Link], worth: [Int]) {
   require links_agree(links, worth)
   claim earlier_product(links) * worth[0] == later_product(links) * worth[links.size]
 
-  if links.last() is some(last) {
-    products_agree(links[..links.size - 1], worth)
-    prove last.earlier.units * worth[links.size - 1] == last.later.units * worth[links.size]
-  }
+  if links.size > 0 { products_agree(links[..links.size - 1], worth) }
 }
 
 // The percentage by which the index moved, with a half rounded away from zero. It's none if that's
