@@ -129,3 +129,23 @@ test "new terms can't leave the second reading with a late base month" {
   tab.click("Save")
   expect tab.has_text(css(".summary"), "from January 2020")
 }
+
+test "two tabs can't make a base month late between them" {
+  var book = book_with_second_base("Mar 2020")
+  book.contracts[1].other_reading = none
+  tab = open_book(book)
+  tab.click("Edit terms")
+  tab.type("First month", "Jun 2019")
+
+  other = open_tab("/")
+  other.click("Two readings")
+  other.click("Write another reading")
+  other.type("Base month", "Dec 2020")
+  other.click("Compare")
+
+  // The first press may only point out what the other tab has changed.
+  tab.click("Save")
+  tab.click("Save")
+  expect tab.has_text(css("dialog"), late_second_base)
+  expect other.has_text(css(".summary"), "from March 2020")
+}
