@@ -21,29 +21,43 @@ The header has Undo, and saves or opens everything as a file.
 
 ## The rules, and what's proved
 
-The proofs are about the calculation in site/src/rules. Most say nothing of a call that panics, as one would if a number overflowed.
+The proofs run from a book's figures, terms and invoices to the sum that a notice asks for. They don't cover how those are typed in, or what the page draws. Most say nothing of a call that panics, as one would if a number overflowed. No rule is left to a check at run time, apart from the limits on what can be typed or opened.
 
 **Restating an index on a new base never changes a price.**
-- If every figure is restated in exact proportion, on any number of bases, every price stays the same, whether it's final or provisional.
-- Adding a new base changes no final price, whatever its link is and however the history on it was rounded. A provisional price can change, since the new base may bring a missing figure.
+- If the figures and links are restated in exact proportion, on any number of bases, every price stays the same, whether it's final or provisional. Figures that are rounded again and typed over the old ones aren't in exact proportion, and can change a price.
+- Adding a new base changes no final price, whatever its link is and however the history on it was rounded. Nor does typing a figure that was missing, or one for a month that an older base has. A provisional price can change, since that may bring its missing figure.
 
 **An increase held back by a cap returns later only if the contract says so.**
 - Each anniversary receives just what the one before it carried over. That's nothing if the clause says it's lost, only that year's own excess if it carries for one year, and all that's held back if it carries until it's used.
 - The percentage applied is the index's change plus what was carried in, kept between the floor and the cap.
 - The percentages applied never add up to more than the index and the floor gave.
+- To within half a cent, no price rises by more than the cap or by less than the floor. If the excess is lost, none rises by more than that year's change in the index, unless the floor requires it.
 
 **A missing figure makes the price provisional, along with every later price built on it.**
 - A price is provisional exactly when a figure is missing for it, or for an earlier price of that contract.
-- An invoice is checked against the price for its own year. A difference from a provisional price is never counted as underbilled or overbilled.
+- A difference from a provisional price is never counted as underbilled or overbilled, asked for in a notice, or counted as at stake between two readings.
 
-It's also proved that the change between two linked figures is rounded correctly, and that a price is raised to the nearest cent.
+**Each price follows its clause.**
+- The change is measured between the clause's two months for that anniversary, across any links, and is rounded once to the clause's places. The price is the last one raised by the percentage applied, to the nearest cent.
+- The index is never measured backward. The prices stop short of the term only at a base month that's too late, or a number that's too large.
+- A reading is worked out from its own clause, its own index and that contract's invoices. The list that the grid is drawn from has every contract, on its first reading.
+
+**The sums that go out are the right ones.**
+- Each recorded invoice that has a price is checked once, against the price for its own year.
+- A notice is drafted exactly when an invoice differs from a final price on the first reading. Its last paragraph has the side that owes pay what was due less what was billed, over the invoices with final prices.
+- The sum at stake between two readings is the difference in price, over the invoices whose price is final on both. It's called "less" or "more" the right way round.
+
+It's also proved that adding a contract or an index overwrites none, that an index can't be deleted while either reading of a contract goes by it, and that a swap keeps both readings and the invoices.
 
 ## What's only tested
 
-- That each anniversary passes the right two figures, percentage and earlier price to those calculations.
-- The one-line helpers that the claims share with the code, `Index.has` and `Reading.level`.
-- The comparison of two readings, the words of the working and the notice, and the sum that the notice asks for.
-- Reading typed and pasted text, saving, Undo, two tabs at once, the CSV, the charts, and all that the page shows. Page tests read the figures back, and compare them with answers that were worked out by hand.
+- How an amount is written out, as in "£1,250.00". The claims about the notice use the same function as the code.
+- The rest of the notice: its summary, its working, its invoice lines, and the sums that it gives for provisional prices and for a second reading.
+- Each year's totals in the grid and the CSV, the totals over all the contracts, and which second readings are suggested.
+- That the forms refuse a late base month on either reading, and that a file with one is only opened on request. If one does get in, it's proved to give no price after the first year.
+- Recording invoices, reading typed and pasted text, saving, Undo, two tabs at once, the charts, and all that the page shows, including that each view passes the right contract and reading to the calculation.
+
+site/src/model.tests compares generated books with a plain model, as far as the totals that are printed in the notice and the CSV. Page tests read the figures back, and compare them with answers that were worked out by hand.
 
 ## Where the brief is silent
 
@@ -51,6 +65,7 @@ A contract that says otherwise on one of these points will get the wrong price.
 
 - Each price is the last one, raised by the index's change since the last anniversary's month. It isn't worked afresh from the starting price.
 - With no base month, the first change is measured from the start less the delay.
+- A base month has to be before the month that the first anniversary goes by, on both readings. A saved book that breaks this is kept, so that no work is lost. The page names the contract, and that reading gives no price after the first year until it's corrected.
 - The change is rounded once, to the places that the clause gives, with a half going away from zero. Each price is rounded to the cent.
 - What's carried over is in percentage points, and isn't compounded. It's added to the next change before the floor and the cap apply, so a fall in the index uses it up. What a floor adds is never taken back.
 - Where a month has a figure on two bases, the older base's is used. Typing over a figure or a link is a correction, and does change prices.
