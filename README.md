@@ -21,7 +21,7 @@ The header has Undo, and saves or opens everything as a file.
 
 ## The rules, and what's proved
 
-The proofs run from a book's figures, terms and invoices to the sum that a notice asks for. They don't cover how those are typed in, or what the page draws. Most say nothing of a call that panics, as one would if a number overflowed. No rule is left to a check at run time, apart from the limits on what can be typed or opened.
+The proofs run from a book's figures, terms and invoices to the sum that a notice asks for. They don't cover how those are typed in, or what the page draws. Most say nothing of a call that panics, as one would if a number overflowed. The limits on what can be typed or opened are checked at run time.
 
 **Restating an index on a new base never changes a price.**
 - If the figures and links are restated in exact proportion, on any number of bases, every price stays the same, whether it's final or provisional. Figures that are rounded again and typed over the old ones aren't in exact proportion, and can change a price.
@@ -39,7 +39,7 @@ The proofs run from a book's figures, terms and invoices to the sum that a notic
 
 **Each price follows its clause.**
 - The change is measured between the clause's two months for that anniversary, across any links, and is rounded once to the clause's places. The price is the last one raised by the percentage applied, to the nearest cent.
-- The index is never measured backward. The prices stop short of the term only at a base month that's too late, or a number that's too large.
+- The index is never measured backward: the order of the two months is checked at every anniversary. The prices stop short of the term only at a base month that's too late, or a number that's too large.
 - A reading is worked out from its own clause, its own index and that contract's invoices. The list that the grid is drawn from has every contract, on its first reading.
 
 **The sums that go out are the right ones.**
