@@ -1,6 +1,6 @@
 // The price at each of a contract's anniversaries.
 import ./amounts { Percent, Price, whole }
-import ./clause { Clause, Increase, is_raised }
+import ./clause { Clause, Increase, bounded, is_raised }
 import ./index { Index, Reading }
 import ./level { Change, Rounding }
 import ./month { Month }
@@ -89,7 +89,7 @@ pub fn review(terms: Terms, index: Index, number: Int, before: Year) -> Annivers
 
   // There's an answer unless the change is over a million percent, or the price over a trillion.
   claim if result is none and earlier.count < later.count and moved <= 10_000 * whole {
-    before.price.units * (whole + clause.bounded(terms.clause, moved + before.carried.units))
+    before.price.units * (whole + bounded(terms.clause, moved + before.carried.units))
       > 100_000_000_000_000 * whole
   }
 
@@ -141,7 +141,7 @@ pub fn schedule(terms: Terms, index: Index) -> List<Anniversary> {
   // What's applied is that change and what was carried in, between the floor and the cap.
   claim every anniversary in result {
     Increase { change, brought, applied, .. } = anniversary.increase
-    applied.units == clause.bounded(terms.clause, change.units + brought.units)
+    applied.units == bounded(terms.clause, change.units + brought.units)
   }
 
   // Each price is the last one, raised by just what was applied.
@@ -161,12 +161,7 @@ pub fn schedule(terms: Terms, index: Index) -> List<Anniversary> {
 
   // If what's above the cap is lost, it can't come back through the price either: none rises by
   // more than the index did that year, unless the floor says so.
-  claim if terms.clause.excess == :lost {
-    every anniversary in result {
-      change = anniversary.increase.change.units
-      rises_at_most(anniversary, max(change, terms.clause.floor?.units else change))
-    }
-  }
+  claim every anniversary in result { keeps_lost_excess_out(terms.clause, anniversary) }
 
   // The index is never measured backward, whatever has been typed or saved.
   claim every at in 0..result.size {
@@ -198,6 +193,11 @@ pub fn schedule(terms: Terms, index: Index) -> List<Anniversary> {
     invariant charged(found) + year(terms, found, found.size).carried.units <= earned(found)
 
     found.push(review(terms, index, number, year(terms, found, number - 1)) else break)
+  }
+
+  // The search for this is long without the lemma.
+  prove every anniversary in found { keeps_lost_excess_out(terms.clause, anniversary) } by {
+    lost_excess_stays_out(terms.clause, anniversary)
   }
 
   found
@@ -235,4 +235,20 @@ spec fn rises_at_most(anniversary: Anniversary, rate: Int) -> Bool {
 spec fn rises_at_least(anniversary: Anniversary, rate: Int) -> Bool {
   rise = anniversary.price.units - anniversary.price_before.units
   2 * rise * whole >= 2 * anniversary.price_before.units * rate - whole
+}
+
+spec fn keeps_lost_excess_out(clause: Clause, anniversary: Anniversary) -> Bool {
+  change = anniversary.increase.change.units
+  if clause.excess == :lost {
+    rises_at_most(anniversary, max(change, clause.floor?.units else change))
+  }
+}
+
+proof fn lost_excess_stays_out(clause: Clause, anniversary: Anniversary) {
+  require is_raised(anniversary.price_before, anniversary.increase.applied, anniversary.price)
+  require if clause.excess == :lost {
+    anniversary.increase.applied.units == bounded(clause, anniversary.increase.change.units)
+  }
+
+  claim keeps_lost_excess_out(clause, anniversary)
 }
