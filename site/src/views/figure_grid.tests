@@ -35,6 +35,14 @@ test "Tab keeps a figure, and moves on to the next month" {
   expect tab.texts(css("[data-month$='2021']"))[1..5] == ["100.0", "7.0", "8.0", ""]
 }
 
+test "Tab goes on from December to the next January" {
+  tab = open_figures()
+  tab.click(css("[data-month='Dec 2021']"))
+  for key in ["7", "tab", "8", "tab"].list() { tab.press(key) }
+
+  expect tab.texts(css("[data-month='Dec 2021'], [data-month='Jan 2022']")) == ["7.0", "8.0"]
+}
+
 test "typing a missing figure makes the prices that were built on it final" {
   tab = open_figures()
   type_figure(tab, "2023 = 100", "Feb 2025", "105.06")
