@@ -83,6 +83,10 @@ pub fn open_book(book: Book) -> BrowserTab {
   tab
 }
 
+pub fn saved_book(tab: BrowserTab) -> Book? {
+  json.try_decode<Book>(try tab.stored(:local, storage_key))
+}
+
 // The prices along one contract's row of the grid.
 pub fn prices(tab: BrowserTab, id: Int) -> List<Text> {
   tab.texts(css("[data-cell^='{id}-'] .amount"))

@@ -1,5 +1,6 @@
 import test_tabs { BrowserTab, css }
-import ../fixture { findings, open_book, prices, small_book, type_figure }
+import ../fixture { findings, open_book, prices, saved_book, small_book, type_figure }
+import ../rules/amounts { Points }
 import ../rules/helpers { month }
 
 with test_tabs
@@ -41,6 +42,23 @@ test "Tab goes on from December to the next January" {
   for key in ["7", "tab", "8", "tab"].list() { tab.press(key) }
 
   expect tab.texts(css("[data-month='Dec 2021'], [data-month='Jan 2022']")) == ["7.0", "8.0"]
+}
+
+test "figures that are typed one after another are all kept, each in its own month" {
+  // The first base's rows end with 2023.
+  (key, months_on) = each(("tab", 1), ("enter", 12))
+  start = month(each("Mar 2022", "Nov 2022", "Dec 2022", "Nov 2023"))
+  tab = open_figures()
+  tab.click(css("[aria-label='Base 2015 = 100'] [data-month='{start}']"))
+
+  var expected = small_book()
+  for at in 0..3 {
+    tab.press("{at + 1}")
+    tab.press(key)
+    expected.indexes[1].series[0].enter(start.plus(at * months_on), Points.units(1000 * (at + 1)))
+  }
+
+  expect saved_book(tab) == expected
 }
 
 test "typing a missing figure makes the prices that were built on it final" {
