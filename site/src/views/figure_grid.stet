@@ -2,6 +2,7 @@
 import fields
 import icons { Icon }
 import extra/data_table
+import extra/data_table/cells { Cell }
 import extra/data_table/grid
 import ../rules/amounts { Figure, show_figure }
 import ../rules/index { Index, Series }
@@ -99,6 +100,22 @@ pub view FigureGrid(
     })
   }
 
+  // Left to itself, the grid stops at its edges, where the next figure would replace the last. So
+  // Tab goes on from December to January, and there's always a year to go on to.
+  fn go_on(event: KeyEvent, edited: grid.Editing<YearRow>) {
+    ends_year = event.key == "Tab" and edited.column.field == "dec"
+    if event.shift or not (ends_year or event.key == "Enter") { return }
+
+    event.stop_propagation()
+    @cursor.press_in_editor(event)
+    next_year = edited.record.year + 1
+    if @cursor.editing is not none or next_year > last_year { return }
+
+    @kept.1 = max(@last, next_year)
+    column = if ends_year { 1 } else { @cursor.cell?.column else return }
+    @cursor.go_to(Cell { line: next_year - @first, column })
+  }
+
   name = index.series[base].name
 
   <grid.Grid
@@ -125,6 +142,11 @@ pub view FigureGrid(
       } else {
         "{row.year}"
       }
+    }
+    view editor(editing) {
+      <div on.keydown={go_on(event, editing)}>
+        <grid.Editor cursor={@cursor} editing={editing}/>
+      </div>
     }
   </grid.Grid>
   <div class="row more-years">

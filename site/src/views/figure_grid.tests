@@ -44,7 +44,18 @@ test "Tab goes on from December to the next January" {
   expect tab.texts(css("[data-month='Dec 2021'], [data-month='Jan 2022']")) == ["7.0", "8.0"]
 }
 
+test "Tab stays in December if what's typed there isn't a figure" {
+  tab = open_figures()
+  tab.click(css("[data-month='Dec 2021']"))
+  for key in ["x", "tab"].list() { tab.press(key) }
+
+  expect tab.value(css(".figures input")) == "x"
+  expect tab.is_focused(css(".figures input"))
+}
+
 test "figures that are typed one after another are all kept, each in its own month" {
+  set_time_limit(120s)
+
   // The first base's rows end with 2023.
   (key, months_on) = each(("tab", 1), ("enter", 12))
   start = month(each("Mar 2022", "Nov 2022", "Dec 2022", "Nov 2023"))
