@@ -127,6 +127,18 @@ test "a block from a spreadsheet is pasted in one step, into a year that has bee
   expect tab.is_disabled("Undo")
 }
 
+fn paste_at_year(tab: BrowserTab, year: Str, text: Str) {
+  tab.click(css("[aria-label='Base 2015 = 100'] td.row-year", text: year))
+  tab.paste(css("[aria-label='Base 2015 = 100'] [role='grid']"), text)
+}
+
+test "a table that's pasted with its years doesn't go into other years" {
+  tab = open_figures()
+  paste_at_year(tab, "2021", "2019\t90\t91\n2020\t95\t96")
+  expect tab.texts(css("[data-month='Feb 2021']")) == ["100.0"]
+  expect tab.has_text(css("[aria-label='Base 2015 = 100']"), "must be the year of its row")
+}
+
 test "only the figures that a contract goes by are in bold" {
   tab = open_figures()
   type_figure(tab, "2015 = 100", "Jan 2022", "109")
