@@ -139,6 +139,20 @@ test "a table that's pasted with its years doesn't go into other years" {
   expect tab.has_text(css("[aria-label='Base 2015 = 100']"), "must be the year of its row")
 }
 
+test "what's pasted over the years is taken only if every row has its own year" {
+  (first, second) = (each("2021", "2020", "99.5", ""), each("2022", "2023"))
+  tab = open_figures()
+  paste_at_year(tab, "2021", "{first}\t90\n{second}\t95")
+
+  var expected = small_book()
+  if (first, second) == ("2021", "2022") {
+    expected.indexes[1].series[0].enter(month("Jan 2021"), 90)
+    expected.indexes[1].series[0].enter(month("Jan 2022"), 95)
+  }
+
+  expect saved_book(tab) == expected
+}
+
 test "only the figures that a contract goes by are in bold" {
   tab = open_figures()
   type_figure(tab, "2015 = 100", "Jan 2022", "109")
