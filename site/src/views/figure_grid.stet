@@ -10,8 +10,11 @@ import ../rules/month { Month, first_year, last_year }
 import ../state
 import ../today
 
+// `year_cell` is the first column. A grid passes over a cell that can't be edited, so this one can
+// be, and a paste with the wrong year there is refused as a whole.
 data YearRow {
   year: Int,
+  year_cell: Int,
   jan: Figure?,
   feb: Figure?,
   mar: Figure?,
@@ -24,7 +27,7 @@ data YearRow {
   oct: Figure?,
   nov: Figure?,
   dec: Figure?,
-}
+} where @year_cell == @year, "the first cell must be the year of its row."
 
 YearRow is fields.Fields
 
@@ -35,7 +38,7 @@ const month_fields: List<Text> = [
 fn YearRow.of(series: Series, year: Int) -> YearRow {
   [jan, feb, mar, apr, may, jun, jul, aug, sep, oct, nov, dec] =
     List.filled_by(12, at => series.figures.get(Month.of(year, at + 1))) else panic("12 months")
-  YearRow { year, jan, feb, mar, apr, may, jun, jul, aug, sep, oct, nov, dec }
+  YearRow { year, year_cell: year, jan, feb, mar, apr, may, jun, jul, aug, sep, oct, nov, dec }
 }
 
 fn YearRow.month(self, field: Str) -> Month? { Month.of(@year, (try month_fields.find(field)) + 1) }
@@ -54,7 +57,8 @@ fn columns() -> List<data_table.Column> {
     )
   })
 
-  [data_table.column("year", "Year", sortable: false, width: 72, cell_class: "row-year")] + months
+  [data_table.column("year_cell", "Year", sortable: false, width: 72, cell_class: "row-year")]
+    + months
 }
 
 // A base's rows cover its figures, its link and what it's missing. The newest reaches the present.
@@ -87,7 +91,7 @@ pub view FigureGrid(
   live last = max(@kept.1, @usual.1)
   live rows = List.filled_by(@last - @first + 1, at => YearRow.of(index.series[base], @first + at))
   live table = data_table.table(@rows, row => "{row.year}", columns(), is_paged: false)
-  live cursor = grid.cursor(@table, can_edit: (_, field) => field != "year", on.edit: save(value))
+  live cursor = grid.cursor(@table, can_edit: (_, _) => true, on.edit: save(value))
 
   fn save(edits: [grid.Edit<YearRow>]) {
     @kept = (@first, @last)

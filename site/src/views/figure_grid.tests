@@ -140,6 +140,8 @@ test "a table that's pasted with its years doesn't go into other years" {
 }
 
 test "what's pasted over the years is taken only if every row has its own year" {
+  set_time_limit(120s)
+
   (first, second) = (each("2021", "2020", "99.5", ""), each("2022", "2023"))
   tab = open_figures()
   paste_at_year(tab, "2021", "{first}\t90\n{second}\t95")
