@@ -1,5 +1,6 @@
 import test_tabs { css, open_tab }
-import ./fixture { findings, open_book, small_book }
+import ./fixture { findings, open_book, saved_book, small_book }
+import ./rules/index { Index, Series }
 
 with test_tabs
 
@@ -17,6 +18,34 @@ test "the keys undo a change even when the button that made it has gone" {
   tab.click("Delete")
   tab.press("ctrl+z")
   expect findings(tab) == ["£240.52", "£230.00", "£69.21"]
+}
+
+test "a double click on anything that removes is just one step for Undo" {
+  set_time_limit(120s)
+
+  // Each has another of its kind to take its place.
+  var book = small_book()
+  book.indexes[1] = book.index(1).with_series(Series { name: "2026 = 100" })
+  for name in ["Wages", "Fuel"].list() { _ = book.add_index(Index { ..book.index(1), name }) }
+  for _, edit contract in book.contracts {
+    contract.terms.clause.index_id = 3
+    contract.other_reading = contract.terms.clause
+  }
+
+  (screen, button) = each(
+    ("Prices", "Delete"),
+    ("Invoices", "Remove Apr 2021 to Jan 2022"),
+    ("Two readings", "Drop it"),
+    ("Index figures", "Remove 2026 = 100"),
+    ("Index figures", "Delete"),
+  )
+
+  tab = open_book(book)
+  tab.click(screen)
+  tab.double_click(button)
+  expect saved_book(tab) != book
+  tab.click("Undo")
+  expect saved_book(tab) == book
 }
 
 test "every screen fits a phone" {
