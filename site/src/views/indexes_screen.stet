@@ -8,16 +8,7 @@ import ./index_form { IndexForm }
 import ./index_panel { IndexPanel }
 
 pub view IndexesScreen() {
-  var is_adding = false, is_renaming = false
-
-  fn delete(id: Int) {
-    name = copy state.book.index(id).name
-    if state.change(book => book.remove_index(id)) {
-      toasts.show("Deleted {name}. Undo brings it back.")
-    } else {
-      toasts.show("{name} can't be deleted while a contract goes by it.", kind: :warning)
-    }
-  }
+  var is_adding = false
 
   <header>
     <hgroup>
@@ -27,12 +18,7 @@ pub view IndexesScreen() {
       </p>
     </hgroup>
     <div class="row">
-      if selection.index_id is some(id) {
-        <button class="ghost" on.click={@is_renaming = true}>
-          <Icon name={icons.pencil}/>"Rename"
-        </button>
-        <button class="ghost" on.click={delete(id)}><Icon name={icons.trash_2}/>"Delete"</button>
-      }
+      if selection.index_id is some(id) { <IndexTools key={id} id={id}/> }
       <button class="primary" on.click={@is_adding = true}>
         <Icon name={icons.plus}/>"Add index"
       </button>
@@ -40,7 +26,6 @@ pub view IndexesScreen() {
   </header>
   if @is_adding { <IndexForm id={none} on.close={@is_adding = false}/> }
   if selection.index_id is some(id) {
-    if @is_renaming { <IndexForm id={id} on.close={@is_renaming = false}/> }
     <tabs.Tabs
       id="indexes"
       aria-label="Indexes"
@@ -59,4 +44,24 @@ pub view IndexesScreen() {
       <p>"Add the index that your contracts name, and then type its monthly figures."</p>
     </div>
   }
+}
+
+// Each index has its own, so that a second click or an open dialog can't reach the next one.
+view IndexTools(id: Int) {
+  var is_renaming = false
+
+  fn delete() {
+    (deleted, name) = (id, copy state.book.index(id).name)
+    if state.change(book => book.remove_index(deleted)) {
+      toasts.show("Deleted {name}. Undo brings it back.")
+    } else {
+      toasts.show("{name} can't be deleted while a contract goes by it.", kind: :warning)
+    }
+  }
+
+  <button class="ghost" on.click={@is_renaming = true}>
+    <Icon name={icons.pencil}/>"Rename"
+  </button>
+  <button class="ghost" on.click={delete()}><Icon name={icons.trash_2}/>"Delete"</button>
+  if @is_renaming { <IndexForm id={id} on.close={@is_renaming = false}/> }
 }
