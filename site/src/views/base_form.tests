@@ -1,4 +1,4 @@
-import test_tabs { BrowserTab, css }
+import test_tabs { BrowserTab, css, open_tab }
 import ../fixture { findings, open_book, prices, small_book, type_figure }
 
 with test_tabs
@@ -73,4 +73,23 @@ test "the first base can be renamed, and only the newest removed" {
   tab.click("Remove Feb 2026 = 100")
   expect tab.texts(css(".base h2")) == ["Base 2010 = 100", "Base 2023 = 100"]
   expect tab.texts(css("[data-month='Feb 2021']")) == ["100.0"]
+}
+
+test "a new base doesn't replace one that another tab has added meanwhile" {
+  tab = open_book(small_book())
+  tab.click("Index figures")
+  tab.click("Restart on a new base")
+  tab.type("Name of the base", "Mine")
+  tab.type("On the old base", "120")
+
+  other = open_tab("/?show=indexes")
+  other.click("Restart on a new base")
+  other.type("Name of the base", "Theirs")
+  other.type("On the old base", "130")
+  other.click("Save")
+
+  tab.click("Save")
+  expect other.texts(css(".base h2"))[2..] == ["Base Theirs"]
+  expect other.texts(css(".linking"))[1] == "100.0 here equals 130.0 above"
+  expect tab.has_text(css("dialog"), "Another tab has changed")
 }
