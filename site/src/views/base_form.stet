@@ -4,6 +4,11 @@ import ../rules/amounts { Figure }
 import ../rules/index { Index, Series }
 import ../rules/level { Link }
 import ../state
+import ./parts { OutOfDate }
+
+fn without_figures(index: Index) -> List<Series> {
+  index.series.map(series => Series { ..series, figures: Map() })
+}
 
 // A `base` that's one past the index's last is a new one.
 pub view BaseForm(id: Int, index: Index, base: Size, on.close) {
@@ -11,6 +16,9 @@ pub view BaseForm(id: Int, index: Index, base: Size, on.close) {
   var link_month = index.series.get(base)?.link_month
   var earlier: Figure? = index.series.get(base)?.link.earlier
   var later: Figure? = index.series.get(base)?.link.later else 100
+  var bases_at_first = without_figures(index)
+
+  live is_out_of_date = without_figures(index) != @bases_at_first
 
   fn look_up_earlier() {
     month = @link_month else return
@@ -18,6 +26,8 @@ pub view BaseForm(id: Int, index: Index, base: Size, on.close) {
   }
 
   fn save() {
+    if @is_out_of_date { return }
+
     link = Link { earlier: @earlier else return, later: @later else return }
     entered = Series { name: @name.trim(), link, link_month: @link_month }
     if base < index.series.size {
@@ -55,6 +65,7 @@ pub view BaseForm(id: Int, index: Index, base: Size, on.close) {
           </label>
         </div>
       }
+      if @is_out_of_date { <OutOfDate what="this index's bases"/> }
       <footer>
         <button type="button" on.click={on.close()}>"Cancel"</button>
         <button class="primary">"Save"</button>

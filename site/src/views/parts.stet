@@ -49,6 +49,13 @@ pub view Limit(increase: Increase) {
   }
 }
 
+// Says why a dialog won't save.
+pub view OutOfDate(what: Str) {
+  <p class="alert danger" role="alert">
+    "Another tab has changed {what}, so this can't be saved. Cancel, and look at them again."
+  </p>
+}
+
 // A row of a table whose cells are all drawn from a list that the view has.
 pub data Position { at: Int }
 pub Position is fields.Fields

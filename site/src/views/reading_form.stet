@@ -6,6 +6,7 @@ import ../rules/contract { Contract }
 import ../state
 import ../words/reading_words { differences }
 import ./clause_fields { ClauseFields, late_base, shorten_limits }
+import ./parts { OutOfDate }
 
 pub view ReadingForm(contract: Contract, on.save: Clause, on.close) {
   var draft = Draft<Clause>.blank().preset((edit new) => {
@@ -13,10 +14,14 @@ pub view ReadingForm(contract: Contract, on.save: Clause, on.close) {
     shorten_limits(edit new)
   })
 
+  var readings_at_first = contract.readings()
+
+  live is_out_of_date = contract.readings() != @readings_at_first
+
   fn has_late_base(clause: Clause) -> Bool { contract.terms_on(clause).has_late_base() }
 
   fn save(entered: Clause) {
-    if has_late_base(entered) { return }
+    if @is_out_of_date or has_late_base(entered) { return }
 
     on.save(entered)
     on.close()
@@ -26,7 +31,9 @@ pub view ReadingForm(contract: Contract, on.save: Clause, on.close) {
     <form edits={edit @draft} key="reading" on.submit={save(form)}>
       <h2>"The second reading"</h2>
       <ClauseFields clause={edit @draft} start={contract.terms.start}/>
-      if @draft.value() is some(clause) {
+      if @is_out_of_date {
+        <OutOfDate what="this contract's readings"/>
+      } else if @draft.value() is some(clause) {
         if has_late_base(clause) {
           <p class="alert danger" role="alert">{late_base}</p>
         } else {
