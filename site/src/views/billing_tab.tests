@@ -82,3 +82,17 @@ test "invoices that a change of terms leaves out of step are pointed out" {
   expect tab.count(css(".strays")) == 0
   expect findings(tab) == ["£60.13", "£80.00", "£69.21"]
 }
+
+test "recording replaces only the invoices that it says it will" {
+  var book = small_book()
+  book.contracts[1].period = :year
+  tab = open_book(book)
+  tab.click("Invoices")
+  tab.type("From", "Apr 2021")
+  tab.type("Up to", "Apr 2023")
+  tab.type("Each invoice was for", "4,000")
+  expect tab.is_visible("That's 3 invoices, and replaces 3 recorded before.")
+
+  tab.click("Record")
+  expect tab.has_text(css(".strays"), "12 invoices from Jul 2021.")
+}
