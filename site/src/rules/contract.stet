@@ -38,6 +38,12 @@ pub fn Contract.invoice_months(self, from: Month, to: Month) -> List<Month> {
 
 // Says that each invoice in these months was for `amount`, in place of whatever was recorded there.
 pub fn Contract.record(edit self, from: Month, to: Month, amount: Price) {
+  // It touches just the months that the form counts.
+  spec months = (old self).invoice_months(from, to)
+  claim every month: Month {
+    @invoices.get(month) == if months.has(month) { amount } else { (old @invoices).get(month) }
+  }
+
   @forget(from, to)
   for month in @invoice_months(from, to) { @invoices[month] = amount }
 }
