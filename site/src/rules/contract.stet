@@ -36,7 +36,7 @@ pub fn Contract.invoice_months(self, from: Month, to: Month) -> List<Month> {
   due.filter(month => from <= month <= to and month.can_be_saved())
 }
 
-// Says that each invoice in these months was for `amount`, in place of whatever was recorded there.
+// Says that each invoice that's due in these months was for `amount`.
 pub fn Contract.record(edit self, from: Month, to: Month, amount: Price) {
   // It touches just the months that the form counts.
   spec months = (old self).invoice_months(from, to)
@@ -44,7 +44,6 @@ pub fn Contract.record(edit self, from: Month, to: Month, amount: Price) {
     @invoices.get(month) == if months.has(month) { amount } else { (old @invoices).get(month) }
   }
 
-  @forget(from, to)
   for month in @invoice_months(from, to) { @invoices[month] = amount }
 }
 
