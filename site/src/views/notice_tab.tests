@@ -60,3 +60,17 @@ test "there's no notice once the error has gone" {
   tab.click("Notice")
   expect tab.is_visible("There's nothing to give notice of")
 }
+
+test "there's no notice or verdict while invoices are in months when none is due" {
+  // The same rent, now said to be yearly. Each quarter's invoice would be set against a year's
+  // rent.
+  tab = open_notice("Lease")
+  tab.click("Edit terms")
+  tab.type("Invoiced", "Yearly")
+  tab.type("Starting price", "4,000")
+  tab.click("Save")
+  expect tab.texts(css(".letter li")).last() is none
+  expect tab.is_visible("Some invoices can't be checked")
+  expect tab.texts(css(".price-grid .verdict")) == ["Check the invoices", "£30.00 over"]
+  expect tab.has_text(css(".unchecked"), "The totals for Lease can't be relied on")
+}

@@ -47,6 +47,17 @@ test "an absurd figure gives no price" {
   expect tab.texts(css(".price-grid .verdict"))[0] == "Prices are missing"
 }
 
+test "a contract gets no verdict from just some of its invoices" {
+  var shortened = small_book(), mistyped = small_book()
+  shortened.contracts[1].terms.years = 1
+  mistyped.indexes[1].series[0].figures[month("Feb 2023")] = 1_122_000
+
+  (book, verdict) = each((shortened, "Check the invoices"), (mistyped, "Prices are missing"))
+  tab = open_book(book)
+  expect tab.texts(css(".price-grid .verdict"))[0] == verdict
+  expect tab.has_text(css(".unchecked"), "The totals for Lease")
+}
+
 test "errors that cancel out, and provisional ones, aren't called correct" {
   var book = small_book()
   book.contracts[1].forget(month("Apr 2021"), month("Jan 2025"))
