@@ -24,6 +24,9 @@ pub fn draft(book: Book, contract: Contract, options: Options) -> Letter? {
   spec found = book.audit(contract, contract.terms.clause)
   claim (result is none) == every it in found.invoices { it.is_provisional or it.billed == it.due }
 
+  // It never says that a price was due in a month when none is, or passes over an invoice.
+  claim if result is not none { fits_prices(contract, found) }
+
   // It ends by asking for what's owed on final prices, on the first reading, from whoever owes it.
   claim if result is some(letter) {
     balance = found.totals.balance()
@@ -56,6 +59,14 @@ pub fn draft(book: Book, contract: Contract, options: Options) -> Letter? {
       "Date: {date.day} {Month.of(date.year, date.month).in_full()}",
     ],
     sections: sections.filter(section => not section.paragraphs.is_empty()),
+  }
+}
+
+// Whether each recorded invoice begins one of the contract's periods, in a year that has a price.
+spec fn fits_prices(contract: Contract, audit: Audit) -> Bool {
+  every month, _ in contract.invoices {
+    elapsed = month.count - contract.terms.start.count
+    0 <= elapsed < 12 * (audit.anniversaries.size + 1) and elapsed % contract.period.months == 0
   }
 }
 
