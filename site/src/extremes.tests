@@ -68,6 +68,9 @@ test "a notice never asks for anything from a year at or after a missing figure"
     owed += (Money(due) - (entered.billed[number] else due)) * 12
   }
 
+  // There's no notice if an invoice is for a price that's too large to work out.
+  if entered.billed[audit.anniversaries.size + 1..].any(amount => amount is not none) { owed = 0 }
+
   options = Options {
     client: :supplier,
     date: time.date(Clock.now()),

@@ -195,16 +195,30 @@ test "the sum at stake is the model's" (seed: u32) {
   }
 }
 
+fn has_stray(contract: Contract) -> Bool {
+  due = List.filled_by(12 * years / contract.period.months, n => n * contract.period.months)
+  contract.invoices.any((month, _) => not due.has(month.count - contract.terms.start.count))
+}
+
+// The same invoices within the term, on a contract under which each of them was due.
+fn as_monthly(take contract: Contract) -> Contract {
+  start = contract.terms.start.count
+  contract.period = :month
+  contract.invoices.retain((month, _) => start <= month.count < start + 12 * years)
+  contract
+}
+
 test "each total that a notice gives is the model's" (seed: u32) {
   made = any_book(seed)
   date = time.date(Clock.now())
   options = Options { client: :supplier, date, days: 30, answers_other_reading: true }
-  for _, contract in made.contracts {
+  contracts = made.contracts.values()
+  for contract in contracts + contracts.map(it => as_monthly(it)) {
     billed = billed_by_year(contract)
     prices = prices_on(made, contract.terms, contract.terms.clause)
     errors = shortfalls(billed, prices)
     letter = notice.draft(made, contract, options)
-    expect (letter is none) == errors.all(it => it == 0)
+    expect (letter is none) == (has_stray(contract) or errors.all(it => it == 0))
 
     text = (letter else continue).plain_text().replace(",", "")
     owed = errors.sum()

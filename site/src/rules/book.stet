@@ -131,6 +131,12 @@ pub fn Audit.year(self, number: Int) -> Year? {
 // Whether some years of the term have no price, so that their invoices haven't been checked.
 pub fn Audit.is_cut_short(self) -> Bool { @anniversaries.size < @terms.years - 1 }
 
+// Whether each of the contract's invoices was due, and has a price. If not, the totals are wrong.
+pub fn Audit.accounts_for(self, contract: Contract) -> Bool {
+  priced_until = @terms.month_of(@anniversaries.size + 1)
+  contract.invoices.all((month, _) => contract.is_due(month) and month.count < priced_until.count)
+}
+
 // The totals of just that year's invoices.
 pub fn Audit.totals_in(self, number: Int) -> Totals {
   billing.totals(@invoices.filter(invoice => invoice.number == number))

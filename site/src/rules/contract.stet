@@ -56,10 +56,15 @@ pub fn Contract.unrecorded(self, now: Month) -> List<Month> {
   @invoice_months(@terms.start, now).filter(month => not @invoices.has(month))
 }
 
+// Whether one of the term's periods begins in this month.
+pub fn Contract.is_due(self, month: Month) -> Bool {
+  elapsed = month.count - @terms.start.count
+  0 <= elapsed < 12 * @terms.years and elapsed % @period.months == 0
+}
+
 // Invoices in months when none is due, as there are once the start or the period has been changed.
 pub fn Contract.strays(self) -> List<Month> {
-  due = Set.of(@invoice_months(@terms.start, @last_month()))
-  @invoices.keys().filter(month => not due.has(month)).sorted()
+  @invoices.keys().filter(month => not @is_due(month)).sorted()
 }
 
 pub fn Contract.forget_strays(edit self) {

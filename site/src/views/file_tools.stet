@@ -54,6 +54,9 @@ pub view FileTools() {
 
 // Says when what's shown isn't the person's own, or needs correcting.
 pub view Warnings() {
+  live unchecked =
+    state.entries.filter(it => not it.audit.accounts_for(it.contract)).map(it => it.contract.name)
+
   if state.is_unreadable {
     <p class="alert danger" role="alert">
       "What was saved in this browser can't be read, so the example is shown in its place."
@@ -61,6 +64,12 @@ pub view Warnings() {
   }
   if late_base_warning(state.book) is some(warning) {
     <p class="alert danger" role="alert">{warning}</p>
+  }
+  if not @unchecked.is_empty() {
+    <p class="alert warning unchecked" role="alert">
+      "The totals for {@unchecked.join(", and for ")} can't be relied on, since some invoices are "
+      "in months when none is due, or have no price."
+    </p>
   }
   if example.is_in(state.book) {
     <p class="example-note">

@@ -44,11 +44,6 @@ pub view NoticeTab(entry: Entry) {
             "Answer the second reading"
           </label>
         }
-        if not entry.contract.strays().is_empty() {
-          <p class="alert warning">
-            "Some invoices are in months when none is due. Check them first."
-          </p>
-        }
         <div class="row">
           <button class="primary" on.click={copy_text(draft.plain_text())}>
             <Icon name={icons.clipboard}/>"Copy"
@@ -62,6 +57,11 @@ pub view NoticeTab(entry: Entry) {
           "It's a draft. Check it against the contract's own words, its rules for notices, and any time limit on claims."
         </small>
       </aside>
+    </div>
+  } else if not entry.audit.accounts_for(entry.contract) {
+    <div class="empty">
+      <h3>"Some invoices can't be checked"</h3>
+      <p>"A notice waits until each is in a month when one is due, and has a price."</p>
     </div>
   } else {
     <div class="empty">

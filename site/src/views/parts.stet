@@ -4,16 +4,19 @@ import extra/data_table
 import ../rules/amounts { Money }
 import ../rules/book { Audit }
 import ../rules/clause { Increase }
+import ../rules/contract { Contract }
 import ../rules/schedule { max_years }
 import ../state
 import ../words/billing_words
 
 // What a contract's invoices come to, against its final prices.
-pub view Balance(audit: Audit) {
+pub view Balance(contract: Contract, audit: Audit) {
   totals = audit.totals
   balance = totals.balance()
 
-  if balance != 0 {
+  if not contract.strays().is_empty() {
+    <span class="verdict">"Check the invoices"</span>
+  } else if balance != 0 and audit.accounts_for(contract) {
     <Difference shortfall={balance}/>
   } else if audit.is_cut_short() {
     <span class="verdict">"Prices are missing"</span>

@@ -43,9 +43,11 @@ pub view PriceGrid() {
           >
             <strong>{row.name}</strong>
             <small class="wide-only">{row.billed}</small>
-            <small class="narrow-only"><Balance audit={entry.audit}/></small>
+            <small class="narrow-only">
+              <Balance contract={entry.contract} audit={entry.audit}/>
+            </small>
           </button>
-          "balance" => <Balance audit={entry.audit}/>
+          "balance" => <Balance contract={entry.contract} audit={entry.audit}/>
           else => <YearCell
             entry={entry}
             number={(field.to_int() else 0) - entry.contract.terms.start.year()}

@@ -4,6 +4,7 @@ import ../charts/lines
 import ../rules/amounts { Money }
 import ../rules/book { Audit, Entry }
 import ../rules/clause { Clause }
+import ../rules/contract { Contract }
 import ../rules/readings { likely_readings, stake }
 import ../state { money }
 import ../words/reading_words { differences, effect }
@@ -28,7 +29,7 @@ pub view ReadingsTab(entry: Entry) {
           <p class="differences">
             "On the second reading, {differences(state.book, entry.audit.terms, clause)}."
           </p>
-          <Outcome first={entry.audit} second={other}/>
+          <Outcome contract={entry.contract} first={entry.audit} second={other}/>
           <div class="row">
             <button on.click={@is_editing = true}>"Change it"</button>
             <button
@@ -87,10 +88,10 @@ view Effect(first: Audit, second: Audit) {
   </div>
 }
 
-view Outcome(first: Audit, second: Audit) {
+view Outcome(contract: Contract, first: Audit, second: Audit) {
   <dl class="stakes">
-    <dt>"Billing on the first reading"</dt><dd><Balance audit={first}/></dd>
-    <dt>"Billing on the second reading"</dt><dd><Balance audit={second}/></dd>
+    <dt>"Billing on the first reading"</dt><dd><Balance contract={contract} audit={first}/></dd>
+    <dt>"Billing on the second reading"</dt><dd><Balance contract={contract} audit={second}/></dd>
     <dt>"The second against the first, so far"</dt><dd><Effect first={first} second={second}/></dd>
   </dl>
 }

@@ -19,10 +19,11 @@ pub data Options { client: Party, date: time.Date, days: Days, answers_other_rea
 // What every part of a notice is drawn from.
 type Facts { contract: Contract, audit: Audit, currency: Currency, options: Options }
 
-// It's none unless an invoice differs from a price that's final.
+// It's none unless every invoice can be checked, and one differs from a price that's final.
 pub fn draft(book: Book, contract: Contract, options: Options) -> Letter? {
   spec found = book.audit(contract, contract.terms.clause)
-  claim (result is none) == every it in found.invoices { it.is_provisional or it.billed == it.due }
+  spec is_correct = every it in found.invoices { it.is_provisional or it.billed == it.due }
+  claim if fits_prices(contract, found) { (result is none) == is_correct }
 
   // It never says that a price was due in a month when none is, or passes over an invoice.
   claim if result is not none { fits_prices(contract, found) }
@@ -36,6 +37,7 @@ pub fn draft(book: Book, contract: Contract, options: Options) -> Letter? {
   }
 
   audit = book.audit(contract, contract.terms.clause)
+  if not audit.accounts_for(contract) { return none }
   if audit.totals.under == 0 and audit.totals.over == 0 { return none }
 
   facts = Facts { contract, audit, currency: book.currency, options }
