@@ -27,3 +27,8 @@ test "a comma inside a year's average doesn't make it a month's figure" {
   line = each("2021\t1,194.5", "\"2021\",\"1,194.5\"", "2021;9,4")
   expect read_list(line) == FigureList { skipped: [line] }
 }
+
+test "nor does one in a line that's spaced or ended in another way" {
+  line = each("2021 1,194.5", "2021, 1,194.5", "2021\t1 194.5", "2021;1,194.5;")
+  expect read_list(line) == FigureList { skipped: [line] }
+}
