@@ -19,23 +19,25 @@ pub fn read_list(text: Str) -> FigureList {
 }
 
 fn read_line(line: Str) -> (Month, Figure)? {
-  if has_comma_in_last_cell(line) { return none }
-
   spaced = line.replace("\"", " ").replace(",", " ").replace(";", " ")
   words = spaced.words().list()
+  if may_end_in_one_number(line, words) { return none }
+
   figure = try Figure.of(try Points.read(try words.last()))
   (try Month.read(words[..words.size - 1].join(" ")), figure)
 }
 
-// Where tabs, semicolons or quotes mark off the cells, a comma in the last is part of its number.
-// To split there would read a year's average of "1,194.5" as 194.5 for January.
-fn has_comma_in_last_cell(line: Str) -> Bool {
-  cells = line.trim().replace(";", "\t")
-  (_, last) = if cells.strip_suffix("\"") is some(open) {
-    open.cut_last('"')
-  } else {
-    cells.cut_last('\t')
-  }
+// To split a year's average of "1,194.5" or "1 194.5" would give 194.5 for January. So a comma or a
+// space between two numbers only parts them if it parts the line's first two words as well, or if
+// it comes after a month's year, as in "Mar 2021,109.4".
+fn may_end_in_one_number(line: Str, words: [Str]) -> Bool {
+  [first, middle, last] = words else return false
+  if middle.to_int() is none { return false }
 
-  last?.has(',') == true
+  [",", " "].any(mark => {
+    ending = "{middle}{mark}{last}"
+    line.contains(ending)
+      and not line.contains("{first}{mark}{ending}")
+      and not (middle.size == 4 and line.contains(" {ending}"))
+  })
 }
