@@ -1,4 +1,4 @@
-import test_tabs { BrowserTab, css }
+import test_tabs { BrowserTab, css, wait }
 import ../fixture { open_book, small_book }
 
 with test_tabs
@@ -73,4 +73,10 @@ test "there's no notice or verdict while invoices are in months when none is due
   expect tab.is_visible("Some invoices can't be checked")
   expect tab.texts(css(".price-grid .verdict")) == ["Check the invoices", "£30.00 over"]
   expect tab.has_text(css(".unchecked"), "The totals for Lease can't be relied on")
+}
+
+test "a notice has today's date, though the page was opened days ago" {
+  tab = open_notice("Support")
+  wait(72h)
+  expect tab.texts(css(".letter .head span")).last() == "Date: 4 March 2027"
 }
