@@ -1,5 +1,6 @@
-import test_tabs { css, open_tab }
+import test_tabs { css, open_tab, wait }
 import ./fixture { findings, open_book, saved_book, small_book }
+import ./rules/clause { Clause }
 import ./rules/index { Index, Series }
 
 with test_tabs
@@ -46,6 +47,26 @@ test "a double click on anything that removes is just one step for Undo" {
   expect saved_book(tab) != book
   tab.click("Undo")
   expect saved_book(tab) == book
+}
+
+test "a page that's been open since last month shows what a fresh one does" {
+  set_time_limit(120s)
+
+  // In April, the lease has another invoice due, and March's figure is overdue.
+  var book = small_book()
+  book.contracts[1].other_reading = Clause { index_id: 1, delay: 1 }
+  screen = each("Invoices", "Notice", "Index figures")
+
+  tab = open_book(book)
+  tab.click(screen)
+  in_march = tab.screen()
+  wait(24h * 31)
+  in_april = tab.screen()
+  expect in_april != in_march
+
+  tab.reload()
+  tab.click(screen)
+  expect tab.screen() == in_april
 }
 
 test "every screen fits a phone" {
