@@ -1,4 +1,4 @@
-import test_tabs { css, open_tab, wait }
+import test_tabs { css, open_blank_tab, open_tab, wait }
 import ./fixture { findings, open_book, saved_book, small_book }
 import ./rules/clause { Clause }
 import ./rules/index { Index, Series }
@@ -57,10 +57,14 @@ test "a page that's been open since last month shows what a fresh one does" {
   book.contracts[1].other_reading = Clause { index_id: 1, delay: 1 }
   screen = each("Invoices", "Notice", "Index figures")
 
+  // The browser's clock starts on 1 March, with its first tab.
+  _ = open_blank_tab()
+  wait(24h * 30)
+
   tab = open_book(book)
   tab.click(screen)
   in_march = tab.screen()
-  wait(24h * 31)
+  wait(24h)
   in_april = tab.screen()
   expect in_april != in_march
 
