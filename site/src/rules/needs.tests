@@ -1,5 +1,6 @@
 import ../fixture { small_book }
 import ./helpers { month }
+import ./schedule { Terms }
 
 test "a figure is overdue once its month is over" {
   expect overdue(small_book(), 1, month("Feb 2025")) == []
@@ -13,4 +14,10 @@ test "a second reading needs its own months, and a contract is named once" {
   expect found[month("Apr 2021")] == ["Lease"]
   expect found[month("Feb 2022")] == ["Lease", "Support"]
   expect readers(book, 2).size == 0
+}
+
+test "a contract with no anniversary waits for no figure" {
+  var book = small_book()
+  book.contracts[2].terms = Terms { ..book.contracts[2].terms, start: month("Mar 2022"), years: 1 }
+  expect overdue(book, 1, month("Feb 2025")) == []
 }
