@@ -21,3 +21,15 @@ test "a contract with no anniversary waits for no figure" {
   book.contracts[2].terms = Terms { ..book.contracts[2].terms, start: month("Mar 2022"), years: 1 }
   expect overdue(book, 1, month("Feb 2025")) == []
 }
+
+test "a figure is asked for just when a price is provisional" {
+  var book = small_book()
+  _ = book.contracts.swap_remove(1)
+  edit terms = book.contracts[2].terms
+  terms.start = month(each("Feb 2020", "Feb 2021", "Mar 2021", "Feb 2024"))
+  terms.years = each(1..=6)
+  terms.clause.delay = each(0, 1, 12)
+
+  is_waiting = book.entries()[0].audit.anniversaries.any(it => it.is_provisional)
+  expect overdue(book, 1, month("Jan 2040")).is_empty() == not is_waiting
+}
