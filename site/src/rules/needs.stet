@@ -18,6 +18,8 @@ pub fn readers(book: Book, index_id: Int) -> Map<Month, List<Text>> {
 
 fn months_read(contract: Contract, index_id: Int) -> Set<Month> {
   var months = Set<Month>()
+  if contract.terms.years == 1 { return months }  // It has no anniversary.
+
   for clause in contract.readings() {
     if clause.index_id != index_id { continue }
 
