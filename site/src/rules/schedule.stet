@@ -184,7 +184,7 @@ pub fn schedule(terms: Terms, index: Index) -> List<Anniversary> {
     every anniversary in result { anniversary.increase.brought == 0 }
   }
 
-  // No increase is charged twice, so a customer never pays more than the index and the floor gave.
+  // No percentage point is charged twice. One that's carried is charged on a higher price, though.
   claim charged(result) <= earned(result)
 
   var found = List<Anniversary>()
