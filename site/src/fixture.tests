@@ -4,6 +4,7 @@
 // February 2025 is missing, and February 2026 is 4% above February 2024.
 import json
 import test_tabs { BrowserTab, css, open_blank_tab }
+import ./rules/amounts { Price }
 import ./rules/book { Book }
 import ./rules/clause { Clause }
 import ./rules/contract { Contract }
@@ -74,6 +75,34 @@ pub fn book_with_second_base(start: Str) -> Book {
   _ = book.add_index(index_of([("Jun 2019", 100), ("Jun 2020", 104), ("Dec 2020", 130)]))
   _ = book.add_contract(contract)
   book
+}
+
+// Its index has the same figures as the small book's, but for each January from 2021 to 2024.
+pub fn january_book(contracts: [Contract]) -> Book {
+  var new_base = Series {
+    name: "2023 = 100",
+    link: Link { earlier: 112.2, later: 100 },
+    link_month: month("Jan 2023"),
+  }
+
+  new_base.figures[month("Jan 2024")] = 103
+
+  var book = Book {}
+  old_base = index_of([("Jan 2021", 100), ("Jan 2022", 110), ("Jan 2023", 112.2)])
+  _ = book.add_index(old_base.with_series(new_base))
+  for contract in contracts { _ = book.add_contract(contract) }
+
+  book
+}
+
+// A contract for that book, with twelve invoices in each year that's given. Its prices are 1,000,
+// 1,100, 1,122 and 1,155.66, and provisionally 1,155.66 again in 2025.
+pub fn monthly(name: Str, billed: [(Int, Price)]) -> Contract {
+  terms = Terms { start: month("Jan 2021"), years: 5, price: 1000, clause: Clause { index_id: 1 } }
+  var contract = Contract { name, period: :month, terms }
+  for (year, amount) in billed { contract.record(month("Jan {year}"), month("Dec {year}"), amount) }
+
+  contract
 }
 
 pub fn open_book(book: Book) -> BrowserTab {
