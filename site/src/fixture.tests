@@ -124,6 +124,13 @@ pub fn prices(tab: BrowserTab, id: Int) -> List<Text> {
 // The totals underbilled, overbilled and provisional.
 pub fn findings(tab: BrowserTab) -> List<Text> { tab.texts(css(".findings dd")) }
 
+// The lines of a freshly exported CSV.
+pub fn csv_lines(tab: BrowserTab) -> List<Text> {
+  tab.click("More")
+  tab.click("Export prices as CSV")
+  (tab.downloads().last()?.text() else "").lines().map(line => Text(line))
+}
+
 // Each row of a table, with bars between its cells.
 pub fn rows(tab: BrowserTab, table: Str) -> List<Text> {
   width = tab.count(css("{table} thead th"))
