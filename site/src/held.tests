@@ -1,6 +1,9 @@
 // A held reading keeps its prices, and gives no verdict and no sum anywhere.
 import test_tabs { BrowserTab, css }
 import ./fixture { csv_lines, findings, january_book, monthly, open_book, prices }
+import ./rules/book { Book }
+import ./rules/clause { Clause }
+import ./rules/helpers { month }
 
 with test_tabs
 
@@ -57,4 +60,65 @@ test "invoices in months when none is due keep a contract out of the totals and 
 
   tab.click("Undo")
   expect findings(tab) == ["£720.00", "£0.00", "£0.00"]
+}
+
+type Slip = link | figure_on_new_base | period | short_term | absurd_figure | late_base
+
+// It was overbilled in 2021, and underbilled in 2022, in 2024 and provisionally in 2025.
+fn misbilled() -> Book {
+  january_book([monthly("A", [(2021, 1007), (2022, 1007), (2024, 1007), (2025, 1007)])])
+}
+
+fn with_slip(take book: Book, slip: Slip) -> Book {
+  match slip {
+    :link => book.indexes[1].series[1].link.earlier = 121.2
+    :figure_on_new_base => book.indexes[1].series[1].enter(month("Jan 2023"), 101)
+    :period => book.contracts[1].period = :quarter
+    :short_term => book.contracts[1].terms.years = 4
+    :absurd_figure => book.indexes[1].series[1].enter(month("Jan 2024"), 10_000_000)
+    :late_base => book.contracts[1].terms.clause.base_month = month("Jan 2022")
+  }
+
+  book
+}
+
+// Each amount on the screen that isn't nothing, a price, an invoice or a gap between two prices.
+fn sums_shown(tab: BrowserTab) -> List<Text> {
+  known = tab.texts(css(".amount, .comparison td")).flat_map(amounts_in) + ["0.00", "1,007.00"]
+  amounts_in(tab.screen()).filter(amount => not known.has(amount))
+}
+
+fn amounts_in(text: Text) -> List<Text> {
+  text.split_text("£").list()[1..].map(rest => Text(rest[..(rest.find('.') else 0) + 3]))
+}
+
+test "whatever holds a contract, no screen has a sum or a verdict for it" {
+  set_time_limit(120s)
+
+  var book = misbilled()
+  book.contracts[1].other_reading = Clause { index_id: 1, cap: 5 }
+  tab = open_book(with_slip(book, each(Slip.all)))
+  for screen in ["Prices", "Invoices", "Two readings", "Notice"].list() {
+    tab.click(screen)
+
+    // The second reading's own sum is the one that may be left.
+    own = tab.texts(css(".stakes dd:nth-of-type(2)")).flat_map(amounts_in)
+    expect sums_shown(tab) == own
+    expect tab.count(css(".price.under, .price.over, .invoices .verdict, .letter")) == 0
+  }
+
+  tab.click("Two readings")
+  tab.click("Drop it")
+  expect sums_shown(tab) == []
+  expect Set.of(tab.texts(css(".doubts strong"))).keys() == ["not yet known"]
+  expect tab.has_text(css("[role='alert'].held"), "The totals leave out A, since")
+}
+
+test "without a slip, each of those screens has sums" {
+  tab = open_book(misbilled())
+  tab.click("Invoices")
+  expect sums_shown(tab).has("2,899.92")
+  expect tab.count(css(".price.under, .price.over, .invoices .verdict")) == 7
+  tab.click("Notice")
+  expect tab.count(css(".letter")) == 1
 }

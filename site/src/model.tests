@@ -3,7 +3,7 @@
 import csv
 import random
 import time
-import ./rules/amounts { Money, Percent, Points }
+import ./rules/amounts { Figure, Money, Percent, Points }
 import ./rules/book { Book }
 import ./rules/clause { Clause, Excess }
 import ./rules/contract { Contract, Period }
@@ -92,6 +92,41 @@ fn shortfalls(billed: [(Int, Int)], prices: [(Int, Bool)]) -> List<Int> {
   billed.filter(it => prices[it.0].1).map(it => prices[it.0].0 - it.1)
 }
 
+fn has_stray(contract: Contract) -> Bool {
+  due = List.filled_by(12 * years / contract.period.months, n => n * contract.period.months)
+  contract.invoices.any((month, _) => not due.has(month.count - contract.terms.start.count))
+}
+
+// The base of the latest figure up to a month.
+fn base_at(index: Index, wanted: Int) -> Int? {
+  for count in reverse 2018 * 12..=wanted {
+    if index.series.find_where(it => it.figures.has(Month { count })) is some(base) { return base }
+  }
+
+  none
+}
+
+// Every generated year has a price, and every generated index has just one link.
+fn is_held(made: Book, contract: Contract, clause: Clause) -> Bool {
+  if has_stray(contract) { return true }
+
+  index = made.indexes[clause.index_id]
+  link = index.series[1].link
+  month = index.series[1].link_month else return false
+  typed = index.series.map(series => series.figures.get(month))
+  if (typed[0] else link.earlier, typed[1] else link.later) == (link.earlier, link.later) {
+    return false
+  }
+
+  start = contract.terms.start.count - clause.delay
+  var bases = [base_at(index, clause.base_month?.count else start)].list()
+  for number in 1..=(billed_by_year(contract).last()?.0 else 0) {
+    bases.push(base_at(index, start + 12 * number))
+  }
+
+  bases.has(0) and bases.has(1)
+}
+
 fn plain(cents: Int) -> Text { "{cents / 100}.{(cents % 100).zero_pad(2)}" }
 
 fn verdict(cents: Int) -> Text {
@@ -111,6 +146,16 @@ fn any_index(edit rng: random.Rng) -> Index {
     if offset < restart and rng.below(12) > 0 { series[0].figures[month] = Points.units(figure) }
     if offset >= restart - 12 and rng.below(12) > 0 {
       series[1].figures[month] = Points.units(figure * 100_000 / link.earlier.units)
+    }
+  }
+
+  // Each side of the link's month may have no figure, the link's own, or a slightly different one.
+  if rng.below(4) > 0 {
+    month = Month.of(2018, 1).plus(restart)
+    series[1].link_month = month
+    for base, linked in [link.earlier, link.later] {
+      typed: [Figure?; 3] = [none, linked, Points.units(linked.units + 100)]
+      series[base].enter(month, typed[rng.below(3)])
     }
   }
 
@@ -134,7 +179,16 @@ fn any_clause(edit rng: random.Rng, start: Month) -> Clause {
   }
 }
 
-// It has two indexes, and two contracts that each have two readings.
+// The same invoices within the term, on a contract under which each of them was due.
+fn as_monthly(take contract: Contract) -> Contract {
+  start = contract.terms.start.count
+  contract.period = :month
+  contract.invoices.retain((month, _) => start <= month.count < start + 12 * years)
+  contract
+}
+
+// It has two indexes, and two contracts that each have two readings. Those usually have an invoice
+// in a month when none is due, so each has a monthly copy too.
 fn any_book(seed: u32) -> Book {
   var rng = random.new(seed), made = Book {}
   for _ in 0..2 { _ = made.add_index(any_index(edit rng)) }
@@ -156,27 +210,30 @@ fn any_book(seed: u32) -> Book {
     }
 
     _ = made.add_contract(contract)
+    _ = made.add_contract(as_monthly(contract))
   }
 
   made
 }
 
-test "the CSV has the model's prices, and each year's errors" (seed: u32) {
+test "the CSV has the model's prices, and each year's errors or else a note" (seed: u32) {
   made = any_book(seed)
 
-  var expected = List<Text>()
+  var expected = List<(Text, Bool)>()
   for _, contract in made.contracts {
     prices = prices_on(made, contract.terms, contract.terms.clause)
+    held = is_held(made, contract, contract.terms.clause)
     for number, (price, is_final) in prices {
       errors = shortfalls(billed_by_year(contract).filter(it => it.0 == number), prices)
       (under, over) = (errors.sum(it => max(it, 0)), errors.sum(it => max(-it, 0)))
       status = if is_final { "final" } else { "provisional" }
-      expected.push("{plain(price)},{status},{plain(under)},{plain(over)}")
+      sums = if held { "," } else { "{plain(under)},{plain(over)}" }
+      expected.push(("{plain(price)},{status},{sums}", held))
     }
   }
 
   rows = csv.rows(spreadsheet.prices_csv(made), ',')
-  expect rows[1..].map(row => row[5..].join(",")) == expected
+  expect rows[1..].map(row => (row[5..9].join(","), row[9..].any(note => note != ""))) == expected
 }
 
 test "the sum at stake is the model's" (seed: u32) {
@@ -195,30 +252,17 @@ test "the sum at stake is the model's" (seed: u32) {
   }
 }
 
-fn has_stray(contract: Contract) -> Bool {
-  due = List.filled_by(12 * years / contract.period.months, n => n * contract.period.months)
-  contract.invoices.any((month, _) => not due.has(month.count - contract.terms.start.count))
-}
-
-// The same invoices within the term, on a contract under which each of them was due.
-fn as_monthly(take contract: Contract) -> Contract {
-  start = contract.terms.start.count
-  contract.period = :month
-  contract.invoices.retain((month, _) => start <= month.count < start + 12 * years)
-  contract
-}
-
 test "each total that a notice gives is the model's" (seed: u32) {
   made = any_book(seed)
   date = time.date(Clock.now())
   options = Options { client: :supplier, date, days: 30, answers_other_reading: true }
-  contracts = made.contracts.values()
-  for contract in contracts + contracts.map(it => as_monthly(it)) {
+  for _, contract in made.contracts {
     billed = billed_by_year(contract)
     prices = prices_on(made, contract.terms, contract.terms.clause)
     errors = shortfalls(billed, prices)
     letter = notice.draft(made, contract, options)
-    expect (letter is none) == (has_stray(contract) or errors.all(it => it == 0))
+    held = contract.readings().map(clause => is_held(made, contract, clause))
+    expect (letter is none) == (held[0] or errors.all(it => it == 0))
 
     text = (letter else continue).plain_text().replace(",", "")
     owed = errors.sum()
@@ -232,6 +276,8 @@ test "each total that a notice gives is the model's" (seed: u32) {
     expect text.contains("so far suggest {verdict(waiting.sum())}.") == (waiting.size > 0)
 
     on_other = shortfalls(billed, prices_on(made, contract.terms, contract.readings()[1]))
-    expect text.contains("would show {verdict(on_other.sum())}.") == (on_other.size > 0)
+    expect text.contains("would show {verdict(on_other.sum())}.")
+      == (on_other.size > 0 and not held[1])
+    expect text.contains("Another reading") == not held[1]
   }
 }

@@ -4,6 +4,7 @@ import ../rules/amounts { Currency, Money }
 import ../rules/billing { Checked, Run }
 import ../rules/book { Audit, Book }
 import ../rules/contract { Contract }
+import ../rules/hold
 import ../rules/month { Month }
 import ./clause_words { describe, precision }
 import ./letter { Letter, Paragraph, Section }
@@ -23,10 +24,8 @@ type Facts { contract: Contract, audit: Audit, currency: Currency, options: Opti
 pub fn draft(book: Book, contract: Contract, options: Options) -> Letter? {
   spec found = book.audit(contract, contract.terms.clause)
   spec is_correct = every it in found.invoices { it.is_provisional or it.billed == it.due }
-  claim if fits_prices(contract, found) { (result is none) == is_correct }
-
-  // It never says that a price was due in a month when none is, or passes over an invoice.
-  claim if result is not none { fits_prices(contract, found) }
+  spec is_held = hold.is_held(contract, found.index, found.anniversaries)
+  claim (result is none) == (is_held or is_correct)
 
   // It ends by asking for what's owed on final prices, on the first reading, from whoever owes it.
   claim if result is some(letter) {
@@ -61,14 +60,6 @@ pub fn draft(book: Book, contract: Contract, options: Options) -> Letter? {
       "Date: {date.day} {Month.of(date.year, date.month).in_full()}",
     ],
     sections: sections.filter(section => not section.paragraphs.is_empty()),
-  }
-}
-
-// Whether each recorded invoice begins one of the contract's periods, in a year that has a price.
-spec fn fits_prices(contract: Contract, audit: Audit) -> Bool {
-  every month, _ in contract.invoices {
-    elapsed = month.count - contract.terms.start.count
-    0 <= elapsed < 12 * (audit.anniversaries.size + 1) and elapsed % contract.period.months == 0
   }
 }
 
