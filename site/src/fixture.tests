@@ -100,7 +100,9 @@ pub fn january_book(contracts: [Contract]) -> Book {
 pub fn monthly(name: Str, billed: [(Int, Price)]) -> Contract {
   terms = Terms { start: month("Jan 2021"), years: 5, price: 1000, clause: Clause { index_id: 1 } }
   var contract = Contract { name, period: :month, terms }
-  for (year, amount) in billed { contract.record(month("Jan {year}"), month("Dec {year}"), amount) }
+  for (year, amount) in billed {
+    contract.record(month("Jan {year}"), month("Dec {year}"), amount)
+  }
 
   contract
 }

@@ -1,9 +1,10 @@
 // A held reading keeps its prices, and gives no verdict and no sum anywhere.
 import test_tabs { BrowserTab, css }
-import ./fixture { csv_lines, findings, january_book, monthly, open_book, prices }
+import ./fixture { csv_lines, findings, january_book, monthly, open_book, prices, rows }
 import ./rules/book { Book }
 import ./rules/clause { Clause }
 import ./rules/helpers { month }
+import ./rules/index { Index }
 
 with test_tabs
 
@@ -121,4 +122,41 @@ test "without a slip, each of those screens has sums" {
   expect tab.count(css(".price.under, .price.over, .invoices .verdict")) == 7
   tab.click("Notice")
   expect tab.count(css(".letter")) == 1
+}
+
+test "a second reading that's held says why, and is left out of the notice" {
+  var book = january_book([monthly("A", [(2022, 1050), (2024, 1155.66)])])
+  _ = book.add_index(Index { ..with_slip(book, :link).index(1), name: "RPI" })
+  book.contracts[1].other_reading = Clause { index_id: 2 }
+  tab = open_book(book)
+  expect findings(tab) == ["£600.00", "£0.00", "£0.00"]
+  expect tab.count(css(".held")) == 0
+
+  tab.click("Two readings")
+  expect rows(tab, ".comparison")[3] == "Jan 2024 | £1,155.66 | £1,248.34 | +£92.68"
+  expect tab.texts(css(".stakes dd"))
+    == ["£600.00 under", "Check the link", "not yet known while this reading is held"]
+  expect tab.texts(css(".why-held")) == [
+    "The second reading is held, since an invoice's price depends on the RPI's link to the base "
+      + "“2023 = 100”, which doesn't match the figures for its month.",
+  ]
+
+  tab.click("Notice")
+  expect tab.has_text(css(".letter"), "Please pay £600.00 within")
+  expect tab.is_visible("The second reading is held, so the notice leaves it out.")
+  expect csv_lines(tab)[2] == "A,2022-01,10,10,0,1100.00,final,600.00,0.00,"
+}
+
+test "sorting by billing doesn't rank a held contract by its sum" {
+  var book = january_book([
+    monthly("A", [(2022, 1090)]),
+    monthly("B", [(2022, 1050)]),
+    monthly("C", [(2022, 1000)]),
+    monthly("D", [(2022, 1110)]),
+  ])
+
+  book.contracts[2].period = :quarter
+  tab = open_book(book)
+  tab.click(css(".price-grid th:last-child button"))
+  expect tab.texts(css(".contract strong")) == ["D", "A", "C", "B"]
 }

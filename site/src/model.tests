@@ -244,7 +244,13 @@ test "the sum at stake is the model's" (seed: u32) {
     second = prices_on(made, entry.contract.terms, other)
     numbers = billed_by_year(entry.contract).map(it => it.0)
     settled = numbers.filter(number => first[number].1 and second[number].1)
-    expect readings.stake(entry.audit, made.audit(entry.contract, other)) == Stake {
+    found = readings.stake(entry.audit, made.audit(entry.contract, other))
+    if entry.contract.readings().any(clause => is_held(made, entry.contract, clause)) {
+      expect found is none
+      continue
+    }
+
+    expect found == Stake {
       amount: Money.units(settled.sum(number => first[number].0 - second[number].0)),
       compared: settled.count(number => number > 0),
       unsettled: numbers.size - settled.size,

@@ -28,13 +28,16 @@ pub live number: Int = if @entry is some(open) {
   0
 }
 
-// Until one is chosen, it's the first that was billed wrongly.
+// Until one is chosen, it's the first that's known to have been billed wrongly.
 fn number_in(open: Entry, id: Int?, wanted: Int?) -> Int {
   if id == open.id and wanted is some(chosen) and open.audit.year(chosen) is not none {
     return chosen
   }
 
-  wrong = open.audit.invoices.first_where(it => not it.is_provisional and it.billed != it.due)
+  wrong = open.audit.invoices.first_where(it => {
+    not open.audit.is_held() and not it.is_provisional and it.billed != it.due
+  })
+
   wrong?.number else min(1, open.audit.anniversaries.size)
 }
 

@@ -4,6 +4,7 @@ import ./amounts { Currency }
 import ./billing { Checked, Totals }
 import ./clause { Clause }
 import ./contract { Contract }
+import ./hold { Hold, is_held }
 import ./index { Index, Series }
 import ./month { Month }
 import ./schedule { Anniversary, Terms, Year }
@@ -78,29 +79,40 @@ pub data Audit {
   index: Index,
   anniversaries: List<Anniversary>,
   invoices: List<Checked>,
-  totals: Totals,
+  holds: List<Hold>,
+  // A held reading has none, so nothing can show them or add them up.
+  totals: Totals?,
 }
 
 pub fn Book.audit(self, contract: Contract, clause: Clause) -> Audit {
   claim is_audit(self, contract, clause, result)
-  claim result.totals.under.units - result.totals.over.units
-    == billing.owed(result.terms, result.anniversaries, contract.invoices)
+  claim if result.totals is some(totals) {
+    totals.under.units - totals.over.units
+      == billing.owed(result.terms, result.anniversaries, contract.invoices)
+  }
 
   terms = contract.terms_on(clause)
   index = @index(clause.index_id)
   anniversaries = schedule.schedule(terms, index)
   invoices = billing.check_all(terms, anniversaries, contract.invoices)
-  Audit { terms, index, anniversaries, invoices, totals: billing.totals(invoices) }
+  holds = hold.holds(contract, index, anniversaries)
+  totals: Totals? = if holds.is_empty() { billing.totals(invoices) } else { none }
+  Audit { terms, index, anniversaries, invoices, holds, totals }
 }
 
-// Whether an audit goes by this reading, that reading's index, and this contract's invoices.
+// Whether an audit goes by this reading, that reading's index, and this contract's invoices. A hold
+// takes away its totals, and nothing else.
 pub spec fn is_audit(book: Book, contract: Contract, clause: Clause, audit: Audit) -> Bool {
   Terms { start, years, price, .. } = contract.terms
   audit.terms == Terms { start, years, price, clause }
     and identical(audit.index, book.index(clause.index_id))
     and audit.anniversaries == schedule.schedule(audit.terms, audit.index)
     and audit.invoices == billing.check_all(audit.terms, audit.anniversaries, contract.invoices)
-    and audit.totals == billing.totals(audit.invoices)
+    and if is_held(contract, audit.index, audit.anniversaries) {
+      not audit.holds.is_empty() and audit.totals is none
+    } else {
+      audit.holds.is_empty() and audit.totals == billing.totals(audit.invoices)
+    }
 }
 
 // A contract as the page shows it.
@@ -128,16 +140,15 @@ pub fn Audit.year(self, number: Int) -> Year? {
   schedule.year(@terms, @anniversaries, number)
 }
 
-// Whether some years of the term have no price, so that their invoices haven't been checked.
+// Whether some years of the term have no price.
 pub fn Audit.is_cut_short(self) -> Bool { @anniversaries.size < @terms.years - 1 }
 
-// Whether each of the contract's invoices was due, and has a price. If not, the totals are wrong.
-pub fn Audit.accounts_for(self, contract: Contract) -> Bool {
-  priced_until = @terms.month_of(@anniversaries.size + 1)
-  contract.invoices.all((month, _) => contract.is_due(month) and month.count < priced_until.count)
-}
+pub fn Audit.is_held(self) -> Bool { @totals is none }
 
 // The totals of just that year's invoices.
-pub fn Audit.totals_in(self, number: Int) -> Totals {
+pub fn Audit.totals_in(self, number: Int) -> Totals? {
+  claim (result is none) == (@totals is none)
+
+  if @is_held() { return none }
   billing.totals(@invoices.filter(invoice => invoice.number == number))
 }

@@ -12,14 +12,18 @@ import ./schedule { Terms }
 // reading has no final price for them.
 pub data Stake { amount: Money = 0, compared: Int = 0, unsettled: Int = 0 }
 
-pub fn stake(first: Audit, second: Audit) -> Stake {
-  claim if are_of_one_contract(first, second) {
-    result.amount.units == first.invoices.sum(it => gap(first, second, it.month) else 0)
-      and result.unsettled == first.invoices.count(it => gap(first, second, it.month) is none)
-      and result.compared == first.invoices.count(it => {
+// It's none if either reading is held.
+pub fn stake(first: Audit, second: Audit) -> Stake? {
+  claim (result is none) == (first.totals is none or second.totals is none)
+  claim if result is some(sum) and are_of_one_contract(first, second) {
+    sum.amount.units == first.invoices.sum(it => gap(first, second, it.month) else 0)
+      and sum.unsettled == first.invoices.count(it => gap(first, second, it.month) is none)
+      and sum.compared == first.invoices.count(it => {
         gap(first, second, it.month) is not none and it.month.count >= first.terms.start.count + 12
       })
   }
+
+  if first.is_held() or second.is_held() { return none }
 
   var found = Stake {}
   for invoice in first.invoices {

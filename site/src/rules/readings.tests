@@ -1,7 +1,7 @@
 import ../fixture { small_book }
 import ./month { Month, first_year, last_year }
 
-fn stake_against(other: Clause) -> Stake {
+fn stake_against(other: Clause) -> Stake? {
   book = small_book()
   lease = book.contracts[1]
   stake(book.audit(lease, lease.terms.clause), book.audit(lease, other))

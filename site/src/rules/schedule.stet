@@ -52,6 +52,12 @@ pub data Anniversary {
   is_provisional: Bool,
 }
 
+// Whether its two figures are on different sides of the link that leads to a base.
+pub fn Anniversary.crosses_link(self, base: Size) -> Bool {
+  (some(from), some(to)) = (@from, @to) else return false
+  min(from.base, to.base) < base <= max(from.base, to.base)
+}
+
 // The year that begins at anniversary `number`, given the anniversaries up to that one.
 pub fn year(terms: Terms, anniversaries: [Anniversary], number: Size) -> Year {
   claim if number == 0 {

@@ -7,6 +7,7 @@ import ../rules/contract { Contract }
 import ../state { money }
 import ../today
 import ../words/billing_words { span }
+import ../words/hold_words
 import ./invoice_form { InvoiceForm }
 import ./parts { Position, Difference, all_rows, heading, positions }
 
@@ -46,10 +47,11 @@ pub view BillingTab(entry: Entry) {
             "count" => "{run.count}"
             "billed" => "{money(run.first.billed)}"
             "due" => <span class.estimate={run.first.is_provisional}>{money(run.first.due)}</span>
-            "difference" => <Difference
-              shortfall={run.shortfall()}
-              is_provisional={run.first.is_provisional}
-            />
+            "difference" => if entry.audit.is_held() {
+              <span class="muted">"held"</span>
+            } else {
+              <Difference shortfall={run.shortfall()} is_provisional={run.first.is_provisional}/>
+            }
             else => <button
               class="ghost icon small"
               aria-label="Remove {span(run)}"
@@ -61,8 +63,10 @@ pub view BillingTab(entry: Entry) {
           }
         }
       </data_table.Table>
-      if not @runs.is_empty() {
-        <p class="outcome">{billing_words.outcome(entry.audit.totals, state.book.currency)}</p>
+      if hold_words.reason(entry.audit) is some(why) {
+        <p class="outcome">"No sum is given, since {why}."</p>
+      } else if entry.audit.totals is some(totals) and not @runs.is_empty() {
+        <p class="outcome">{billing_words.outcome(totals, state.book.currency)}</p>
       }
       <Gaps id={entry.id} contract={entry.contract}/>
     </div>

@@ -38,9 +38,10 @@ pub view ContractsScreen() {
 }
 
 view Findings() {
-  live under = state.entries.sum(it => it.audit.totals.under)
-  live over = state.entries.sum(it => it.audit.totals.over)
-  live provisional = state.entries.sum(it => it.audit.totals.provisional)
+  live totals = state.entries.filter_map(it => it.audit.totals)
+  live under = @totals.sum(it => it.under)
+  live over = @totals.sum(it => it.over)
+  live provisional = @totals.sum(it => it.provisional)
 
   <dl class="findings">
     <div class="under"><dt>"Underbilled"</dt><dd>{money(@under)}</dd></div>

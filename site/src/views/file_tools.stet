@@ -10,6 +10,7 @@ import ../example
 import ../rules/amounts { Currency }
 import ../rules/book { Book }
 import ../state
+import ../words/hold_words
 import ../words/spreadsheet
 import ./clause_fields { late_base }
 
@@ -54,9 +55,6 @@ pub view FileTools() {
 
 // Says when what's shown isn't the person's own, or needs correcting.
 pub view Warnings() {
-  live unchecked =
-    state.entries.filter(it => not it.audit.accounts_for(it.contract)).map(it => it.contract.name)
-
   if state.is_unreadable {
     <p class="alert danger" role="alert">
       "What was saved in this browser can't be read, so the example is shown in its place."
@@ -65,11 +63,8 @@ pub view Warnings() {
   if late_base_warning(state.book) is some(warning) {
     <p class="alert danger" role="alert">{warning}</p>
   }
-  if not @unchecked.is_empty() {
-    <p class="alert warning unchecked" role="alert">
-      "The totals for {@unchecked.join(", and for ")} can't be relied on, since some invoices are "
-      "in months when none is due, or have no price."
-    </p>
+  for warning in hold_words.warnings(state.entries) {
+    <p class="alert warning held" role="alert">{warning}</p>
   }
   if example.is_in(state.book) {
     <p class="example-note">

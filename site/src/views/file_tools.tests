@@ -69,11 +69,11 @@ test "the CSV has a row for each price" {
   lines = tab.downloads()[0].text().lines()
   expect lines.size == 1 + 8 + 3
   expect lines[1..6] == [
-    "Lease,2021-04,,,,1000.00,final,0.00,0.00",
-    "Lease,2022-04,10,5,5,1050.00,final,0.00,200.00",
-    "Lease,2023-04,2,5,2,1102.50,final,10.00,0.00",
-    "Lease,2024-04,3,5,0,1157.63,final,230.52,0.00",
-    "Lease,2025-04,0,1,0,1169.21,provisional,0.00,0.00",
+    "Lease,2021-04,,,,1000.00,final,0.00,0.00,",
+    "Lease,2022-04,10,5,5,1050.00,final,0.00,200.00,",
+    "Lease,2023-04,2,5,2,1102.50,final,10.00,0.00,",
+    "Lease,2024-04,3,5,0,1157.63,final,230.52,0.00,",
+    "Lease,2025-04,0,1,0,1169.21,provisional,0.00,0.00,",
   ]
 }
 

@@ -5,6 +5,7 @@ import widgets/toasts
 import ../rules/book { Entry }
 import ../state
 import ../today
+import ../words/hold_words
 import ../words/letter { Letter }
 import ../words/notice { Days, Options, Party }
 
@@ -13,7 +14,12 @@ var days: Days = 30
 
 pub view NoticeTab(entry: Entry) {
   // It's usually the side that's out of pocket that writes.
-  var client = if entry.audit.totals.balance() < 0 { Party.customer } else { Party.supplier }
+  var client = if entry.audit.totals is some(totals) and totals.balance() < 0 {
+    Party.customer
+  } else {
+    Party.supplier
+  }
+
   var answers_other_reading = false
 
   live options = Options {
@@ -38,11 +44,15 @@ pub view NoticeTab(entry: Entry) {
           </select>
         </label>
         <label>"Days to respond" <input inputmode="numeric" value={edit @days}/></label>
-        if entry.contract.other_reading is not none {
-          <label>
-            <input type="checkbox" checked={edit @answers_other_reading}/>
-            "Answer the second reading"
-          </label>
+        if entry.contract.other_reading is some(clause) {
+          if state.book.audit(entry.contract, clause).is_held() {
+            <p class="muted">"The second reading is held, so the notice leaves it out."</p>
+          } else {
+            <label>
+              <input type="checkbox" checked={edit @answers_other_reading}/>
+              "Answer the second reading"
+            </label>
+          }
         }
         <div class="row">
           <button class="primary" on.click={copy_text(draft.plain_text())}>
@@ -58,10 +68,10 @@ pub view NoticeTab(entry: Entry) {
         </small>
       </aside>
     </div>
-  } else if not entry.audit.accounts_for(entry.contract) {
+  } else if hold_words.reason(entry.audit) is some(why) {
     <div class="empty">
       <h3>"Some invoices can't be checked"</h3>
-      <p>"A notice waits until each is in a month when one is due, and has a price."</p>
+      <p>"There's no notice while {why}."</p>
     </div>
   } else {
     <div class="empty">

@@ -72,7 +72,7 @@ test "there's no notice or verdict while invoices are in months when none is due
   expect tab.texts(css(".letter li")).last() is none
   expect tab.is_visible("Some invoices can't be checked")
   expect tab.texts(css(".price-grid .verdict")) == ["Check the invoices", "£30.00 over"]
-  expect tab.has_text(css(".unchecked"), "The totals for Lease can't be relied on")
+  expect tab.has_text(css(".held"), "The totals leave out Lease, since an invoice is in a month")
 }
 
 test "a notice has today's date, though the page was opened days ago" {

@@ -2,22 +2,32 @@
 import fields
 import extra/data_table
 import ../rules/amounts { Money }
+import ../rules/billing { Totals }
 import ../rules/book { Audit }
 import ../rules/clause { Increase }
-import ../rules/contract { Contract }
+import ../rules/hold { Hold }
 import ../rules/schedule { max_years }
 import ../state
 import ../words/billing_words
 
 // What a contract's invoices come to, against its final prices.
-pub view Balance(contract: Contract, audit: Audit) {
-  totals = audit.totals
-  balance = totals.balance()
+pub view Balance(audit: Audit) {
+  if audit.totals is some(totals) {
+    <Verdict audit={audit} totals={totals}/>
+  } else if audit.holds.first() is some(hold) {
+    <span class="verdict">{advice(hold)}</span>
+  }
+}
 
-  if not contract.strays().is_empty() {
-    <span class="verdict">"Check the invoices"</span>
-  } else if balance != 0 and audit.accounts_for(contract) {
-    <Difference shortfall={balance}/>
+table advice(hold: Hold) -> Str {
+  :not_due          => "Check the invoices"
+  :no_price         => "Prices are missing"
+  :doubtful_link(_) => "Check the link"
+}
+
+view Verdict(audit: Audit, totals: Totals) {
+  if totals.balance() != 0 {
+    <Difference shortfall={totals.balance()}/>
   } else if audit.is_cut_short() {
     <span class="verdict">"Prices are missing"</span>
   } else if audit.invoices.is_empty() {

@@ -9,7 +9,7 @@ import ../today
 import ./parts { Balance, Limit }
 
 // `position` is the contract's place in `state.entries`.
-data Row { id: Int, position: Int, name: Text, billed: Text, balance: Money }
+data Row { id: Int, position: Int, name: Text, billed: Text, balance: Money? }
 Row is fields.Fields
 
 pub view PriceGrid() {
@@ -44,10 +44,10 @@ pub view PriceGrid() {
             <strong>{row.name}</strong>
             <small class="wide-only">{row.billed}</small>
             <small class="narrow-only">
-              <Balance contract={entry.contract} audit={entry.audit}/>
+              <Balance audit={entry.audit}/>
             </small>
           </button>
-          "balance" => <Balance contract={entry.contract} audit={entry.audit}/>
+          "balance" => <Balance audit={entry.audit}/>
           else => <YearCell
             entry={entry}
             number={(field.to_int() else 0) - entry.contract.terms.start.year()}
@@ -91,7 +91,7 @@ fn rows_of(entries: [Entry]) -> List<Row> {
   List.filled_by(entries.size, position => {
     Entry { id, contract, audit } = entries[position]
     billed = "{contract.period.label}, from {contract.terms.start}"
-    Row { id, position, name: contract.name, billed, balance: audit.totals.balance() }
+    Row { id, position, name: contract.name, billed, balance: audit.totals?.balance() }
   })
 }
 
@@ -100,6 +100,8 @@ view YearCell(entry: Entry, number: Int) {
 
   if entry.audit.year(number) is some(year) {
     totals = entry.audit.totals_in(number)
+    is_under = totals is some(sums) and sums.under > 0
+    is_over = totals is some(sums) and sums.over > 0
     <button
       class="plain price"
       aria-current={selection.entry?.id == entry.id and selection.number == number}
@@ -108,14 +110,14 @@ view YearCell(entry: Entry, number: Int) {
         Window.scroll_into_view("working")
       }
       data-cell="{entry.id}-{entry.contract.terms.month_of(number).year()}"
-      class.under={totals.under > 0}
-      class.over={totals.over > 0}
+      class.under={is_under}
+      class.over={is_over}
       class.provisional={year.is_provisional}
     >
       <span class="amount">{money(year.price)}</span>
       <Caption audit={entry.audit} number={number}/>
-      if totals.under > 0 { <span class="sr-only">"underbilled"</span> }
-      if totals.over > 0 { <span class="sr-only">"overbilled"</span> }
+      if is_under { <span class="sr-only">"underbilled"</span> }
+      if is_over { <span class="sr-only">"overbilled"</span> }
     </button>
   } else if entry.contract.terms.has_late_base() {
     <div class="price danger">"No price"<small>"Check the base month"</small></div>

@@ -55,7 +55,7 @@ test "a contract gets no verdict from just some of its invoices" {
   (book, verdict) = each((shortened, "Check the invoices"), (mistyped, "Prices are missing"))
   tab = open_book(book)
   expect tab.texts(css(".price-grid .verdict"))[0] == verdict
-  expect tab.has_text(css(".unchecked"), "The totals for Lease")
+  expect tab.has_text(css(".held"), "The totals leave out Lease")
 }
 
 test "errors that cancel out, and provisional ones, aren't called correct" {

@@ -4,9 +4,9 @@ import ../charts/lines
 import ../rules/amounts { Money }
 import ../rules/book { Audit, Entry }
 import ../rules/clause { Clause }
-import ../rules/contract { Contract }
 import ../rules/readings { likely_readings, stake }
 import ../state { money }
+import ../words/hold_words
 import ../words/reading_words { differences, effect }
 import ./chart { Chart }
 import ./parts { Balance, all_rows, heading, positions }
@@ -29,7 +29,7 @@ pub view ReadingsTab(entry: Entry) {
           <p class="differences">
             "On the second reading, {differences(state.book, entry.audit.terms, clause)}."
           </p>
-          <Outcome contract={entry.contract} first={entry.audit} second={other}/>
+          <Outcome first={entry.audit} second={other}/>
           <div class="row">
             <button on.click={@is_editing = true}>"Change it"</button>
             <button
@@ -76,24 +76,41 @@ pub view ReadingsTab(entry: Entry) {
 }
 
 view Effect(first: Audit, second: Audit) {
-  at_stake = stake(first, second)
-
   <div>
-    <strong>{effect(at_stake, state.book.currency)}</strong>
-    if at_stake.unsettled > 0 {
+    if stake(first, second) is some(at_stake) {
+      <strong>{effect(at_stake, state.book.currency)}</strong>
+      if at_stake.unsettled > 0 {
+        <small class="muted">
+          "leaving out {at_stake.unsettled.with_noun("invoice", "invoices")} without a final price"
+        </small>
+      }
+    } else {
+      <strong>"not yet known"</strong>
       <small class="muted">
-        "leaving out {at_stake.unsettled.with_noun("invoice", "invoices")} without a final price"
+        if first.is_held() {
+          "while the first reading is held"
+        } else {
+          "while this reading is held"
+        }
       </small>
     }
   </div>
 }
 
-view Outcome(contract: Contract, first: Audit, second: Audit) {
+view Outcome(first: Audit, second: Audit) {
   <dl class="stakes">
-    <dt>"Billing on the first reading"</dt><dd><Balance contract={contract} audit={first}/></dd>
-    <dt>"Billing on the second reading"</dt><dd><Balance contract={contract} audit={second}/></dd>
+    <dt>"Billing on the first reading"</dt><dd><Balance audit={first}/></dd>
+    <dt>"Billing on the second reading"</dt><dd><Balance audit={second}/></dd>
     <dt>"The second against the first, so far"</dt><dd><Effect first={first} second={second}/></dd>
   </dl>
+  <WhyHeld which="first" audit={first}/>
+  <WhyHeld which="second" audit={second}/>
+}
+
+view WhyHeld(which: Str, audit: Audit) {
+  why = hold_words.reason(audit) else return
+
+  <p class="alert warning why-held">"The {which} reading is held, since {why}."</p>
 }
 
 view Comparison(first: Audit, second: Audit) {

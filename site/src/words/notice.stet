@@ -1,7 +1,7 @@
 // Drafts a notice of underbilling or overbilling, with all the working that leads to its sum.
 import time
 import ../rules/amounts { Currency, Money }
-import ../rules/billing { Checked, Run }
+import ../rules/billing { Checked, Run, Totals }
 import ../rules/book { Audit, Book }
 import ../rules/contract { Contract }
 import ../rules/hold
@@ -18,9 +18,15 @@ pub type Days = Int where 1 <= it <= 365, "must be from 1 to 365"
 pub data Options { client: Party, date: time.Date, days: Days, answers_other_reading: Bool }
 
 // What every part of a notice is drawn from.
-type Facts { contract: Contract, audit: Audit, currency: Currency, options: Options }
+type Facts {
+  contract: Contract,
+  audit: Audit,
+  totals: Totals,
+  currency: Currency,
+  options: Options,
+}
 
-// It's none unless every invoice can be checked, and one differs from a price that's final.
+// It's none if the first reading is held, or if no invoice differs from a price that's final.
 pub fn draft(book: Book, contract: Contract, options: Options) -> Letter? {
   spec found = book.audit(contract, contract.terms.clause)
   spec is_correct = every it in found.invoices { it.is_provisional or it.billed == it.due }
@@ -29,17 +35,18 @@ pub fn draft(book: Book, contract: Contract, options: Options) -> Letter? {
 
   // It ends by asking for what's owed on final prices, on the first reading, from whoever owes it.
   claim if result is some(letter) {
-    balance = found.totals.balance()
-    balance.units == billing.owed(contract.terms, found.anniversaries, contract.invoices)
+    found.totals is some(sums)
+      and sums.balance().units
+        == billing.owed(contract.terms, found.anniversaries, contract.invoices)
       and letter.sections.last()?.paragraphs.last() is some(request)
-      and asks_for(request.text, balance, book.currency, options.client)
+      and asks_for(request.text, sums.balance(), book.currency, options.client)
   }
 
   audit = book.audit(contract, contract.terms.clause)
-  if not audit.accounts_for(contract) { return none }
-  if audit.totals.under == 0 and audit.totals.over == 0 { return none }
+  totals = try audit.totals
+  if totals.under == 0 and totals.over == 0 { return none }
 
-  facts = Facts { contract, audit, currency: book.currency, options }
+  facts = Facts { contract, audit, totals, currency: book.currency, options }
   sections = [
     Section.of("Summary", [facts.introduction(), facts.finding()]),
     Section.of("The index clause", facts.clause()),
@@ -85,7 +92,7 @@ fn Facts.name(self, party: Party) -> Text {
 }
 
 fn Facts.error(self) -> Text {
-  balance = @audit.totals.balance()
+  balance = @totals.balance()
   if balance > 0 { "underbilling" } else if balance < 0 { "overbilling" } else { "billing errors" }
 }
 
@@ -114,7 +121,7 @@ fn Facts.introduction(self) -> Text {
 }
 
 fn Facts.finding(self) -> Text {
-  "We have checked {these(@settled())}, and find {@verdict(@audit.totals.balance())}. "
+  "We have checked {these(@settled())}, and find {@verdict(@totals.balance())}. "
     + "The working is set out below."
 }
 
@@ -142,11 +149,11 @@ fn Facts.price_from(self, number: Int, price: Money) -> Text {
 }
 
 fn Facts.invoices(self) -> List<Text> {
-  totals = @audit.totals
-  sum = if totals.under > 0 and totals.over > 0 {
-    "{@verdict(totals.under)}, less {@verdict(-totals.over)}, leaves {@verdict(totals.balance())}."
+  (under, over, balance) = (@totals.under, @totals.over, @totals.balance())
+  sum = if under > 0 and over > 0 {
+    "{@verdict(under)}, less {@verdict(-over)}, leaves {@verdict(balance)}."
   } else {
-    "That comes to {@verdict(totals.balance())}."
+    "That comes to {@verdict(balance)}."
   }
 
   billing.runs(@settled()).map(run => @run(run)) + [sum]
@@ -169,7 +176,7 @@ fn Facts.provisional(self) -> List<Text> {
   missing = list_months(missing_months(@audit, last.number))
   [
     "This notice leaves out {these(waiting)}, since the price is provisional until we have the "
-      + "index for {missing}. The figures so far suggest {@verdict(@audit.totals.provisional)}.",
+      + "index for {missing}. The figures so far suggest {@verdict(@totals.provisional)}.",
   ]
 }
 
@@ -178,11 +185,12 @@ fn Facts.other_reading(self, book: Book) -> List<Text> {
   if not @options.answers_other_reading { return [] }
 
   other = book.audit(@contract, clause)
+  totals = other.totals else return []
   settled = other.invoices.filter(it => not it.is_provisional)
   outcome = if settled.is_empty() {
     "none of these prices would be final yet"
   } else {
-    "{these(settled)} would show {@verdict(other.totals.balance())}"
+    "{these(settled)} would show {@verdict(totals.balance())}"
   }
 
   reading = differences(book, @audit.terms, clause)
@@ -190,9 +198,9 @@ fn Facts.other_reading(self, book: Book) -> List<Text> {
 }
 
 fn Facts.request(self) -> Text {
-  claim asks_for(result, @audit.totals.balance(), @currency, @options.client)
+  claim asks_for(result, @totals.balance(), @currency, @options.client)
 
-  balance = @audit.totals.balance()
+  balance = @totals.balance()
   (sum, within) = (@money(balance), "within {@options.days.with_noun("day", "days")}")
   if balance == 0 {
     return "No payment is needed. Please confirm {within} that you agree."

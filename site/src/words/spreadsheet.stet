@@ -2,10 +2,11 @@
 import csv
 import ../rules/amounts { Percent, without_last_zeros }
 import ../rules/book { Audit, Book }
+import ./hold_words
 
 const headings: List<Text> = [
   "Contract", "From", "Index %", "Applied %", "Carried over %", "Price", "Status", "Underbilled",
-  "Overbilled",
+  "Overbilled", "Note",
 ]
 
 // Excel needs this to show letters that aren't ASCII.
@@ -37,8 +38,9 @@ fn row(name: Str, audit: Audit, number: Size) -> List<Text> {
     plain(increase?.carried),
     "{year.price}",
     if year.is_provisional { "provisional" } else { "final" },
-    "{totals.under}",
-    "{totals.over}",
+    totals.map(it => "{it.under}") else "",
+    totals.map(it => "{it.over}") else "",
+    hold_words.reason(audit).map(why => "Held because {why}.") else "",
   ]
 }
 

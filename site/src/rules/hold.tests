@@ -1,0 +1,56 @@
+import ../fixture { january_book, monthly }
+import ./book { Book }
+import ./helpers { month }
+import ./index { Series }
+import ./level { Link }
+
+// The link of January 2023 is mistyped. The index is restarted again in January 2024, rightly.
+fn mistyped() -> Book {
+  var book = january_book([])
+  book.indexes[1].series[1].link.earlier = 121.2
+
+  var newest = Series {
+    name: "2024 = 100",
+    link: Link { earlier: 103, later: 100 },
+    link_month: month("Jan 2024"),
+  }
+
+  newest.enter(month("Jan 2025"), 102)
+  book.indexes[1] = book.index(1).with_series(newest)
+  book
+}
+
+// The holds on a quarterly contract with just these invoices.
+fn holds_on(book: Book, start: Str, billed: [Text]) -> List<Hold> {
+  var contract = Contract { ..monthly("A", []), period: :quarter }
+  contract.terms.start = month(start)
+  for name in billed { contract.invoices[month(name)] = 1000 }
+
+  book.audit(contract, contract.terms.clause).holds
+}
+
+test "a link holds from the first price that's measured across it, and for all that follow" {
+  expect holds_on(mistyped(), "Jan 2021", []) == []
+  expect holds_on(mistyped(), "Jan 2021", ["Oct 2023"]) == []
+  expect holds_on(mistyped(), "Jan 2021", ["Jan 2024"]) == [:doubtful_link(1)]
+  expect holds_on(mistyped(), "Jan 2021", ["Oct 2025"]) == [:doubtful_link(1)]
+}
+
+test "a link doesn't hold a contract whose figures all come after it" {
+  expect holds_on(mistyped(), "Jan 2024", ["Jan 2025", "Jan 2026"]) == []
+}
+
+test "a figure that stands in is measured across the link too" {
+  expect holds_on(mistyped(), "Jun 2023", ["Jun 2024"]) == [:doubtful_link(1)]
+}
+
+test "every reason is given" {
+  var book = mistyped()
+  book.indexes[1].series[2].link.earlier = 130
+  expect holds_on(book, "Jan 2021", ["Feb 2021", "Jan 2025"])
+    == [:not_due, :doubtful_link(1), :doubtful_link(2)]
+  expect holds_on(book, "Jan 2021", ["Jan 2026"]) == [:not_due]
+
+  book.indexes[1].series[2].enter(month("Jan 2025"), 10_000_000)
+  expect holds_on(book, "Jan 2021", ["Jan 2024", "Jan 2025"]) == [:no_price, :doubtful_link(1)]
+}
