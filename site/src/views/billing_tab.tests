@@ -1,5 +1,6 @@
 import test_tabs { BrowserTab, css }
-import ../fixture { findings, open_book, rows, small_book }
+import ../fixture { findings, january_book, monthly, open_book, rows, saved_book, small_book }
+import ../rules/helpers { month }
 
 with test_tabs
 
@@ -95,4 +96,22 @@ test "recording replaces only the invoices that it says it will" {
 
   tab.click("Record")
   expect tab.has_text(css(".strays"), "12 invoices from Jul 2021.")
+}
+
+test "invoices that have no price are listed too, and can be removed" {
+  var book = january_book([monthly("A", [(2021, 1000), (2022, 1050), (2023, 1000)])])
+  book.contracts[1].terms.start = month("Mar 2021")
+  book.contracts[1].terms.years = 1
+  tab = open_book(book)
+  tab.click("Invoices")
+  expect rows(tab, ".invoices") == [
+    "Jan 2021 to Feb 2021 | 2 | £1,000.00 | No price | held | ",
+    "Mar 2021 to Dec 2021 | 10 | £1,000.00 | £1,000.00 | held | ",
+    "Jan 2022 to Feb 2022 | 2 | £1,050.00 | £1,000.00 | held | ",
+    "Mar 2022 to Dec 2022 | 10 | £1,050.00 | No price | held | ",
+    "Jan 2023 to Dec 2023 | 12 | £1,000.00 | No price | held | ",
+  ]
+
+  tab.click("Remove Jan 2023 to Dec 2023")
+  expect saved_book(tab)?.contracts[1].invoices.size == 24
 }
