@@ -160,3 +160,11 @@ test "sorting by billing doesn't rank a held contract by its sum" {
   tab.click(css(".price-grid th:last-child button"))
   expect tab.texts(css(".contract strong")) == ["D", "A", "C", "B"]
 }
+
+test "whatever holds a contract, every one of its invoices is listed" {
+  set_time_limit(120s)
+
+  tab = open_book(with_slip(misbilled(), each(Slip.all)))
+  tab.click("Invoices")
+  expect tab.texts(css(".invoices tbody td:nth-child(2)")).sum(count => count.to_int() else 0) == 48
+}
