@@ -185,3 +185,25 @@ pub fn runs(invoices: [Checked]) -> List<Run> {
 
   found
 }
+
+// A line in the list of a contract's invoices. It's like a Run, but they may have no price, and
+// then `checked` is none. Otherwise that's the first of them.
+pub data Line { first: Month, last: Month, count: Int, billed: Price, checked: Checked? }
+
+// Every invoice that has been recorded, oldest first.
+pub fn lines(terms: Terms, anniversaries: [Anniversary], invoices: Invoices) -> List<Line> {
+  claim result.sum(line => line.count) == invoices.size
+
+  var found = List<Line>()
+  for month in invoices.keys().sorted() {
+    billed = invoices[month]
+    checked = check(terms, anniversaries, month, billed)
+    if found.last() is some(line) and line.billed == billed and line.checked?.number == checked?.number {
+      found[found.size - 1] = Line { ..line, last: month, count: line.count + 1 }
+    } else {
+      found.push(Line { first: month, last: month, count: 1, billed, checked })
+    }
+  }
+
+  found
+}

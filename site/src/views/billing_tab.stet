@@ -1,7 +1,7 @@
 // What was billed under a contract, against what was due.
 import icons { Icon }
 import extra/data_table
-import ../rules/billing { Run, Totals }
+import ../rules/billing { Line }
 import ../rules/book { Entry }
 import ../rules/contract { Contract }
 import ../state { money }
@@ -12,7 +12,7 @@ import ./invoice_form { InvoiceForm }
 import ./parts { Position, Difference, all_rows, heading, positions }
 
 pub view BillingTab(entry: Entry) {
-  live runs = billing.runs(entry.audit.invoices)
+  live lines = billing.lines(entry.audit.terms, entry.audit.anniversaries, entry.contract.invoices)
   live columns = [
     heading("months", "Invoices", numeric: false),
     heading("count", "Number"),
@@ -22,14 +22,14 @@ pub view BillingTab(entry: Entry) {
     data_table.actions_column("Remove"),
   ]
   live table = data_table.table(
-    positions(@runs.size),
-    row => "{@runs.get(row.at)?.first.month.count else 0}",
+    positions(@lines.size),
+    row => "{@lines.get(row.at)?.first.count else 0}",
     @columns,
     all_rows,
   )
 
-  fn forget(run: Run) {
-    state.change_contract(entry.id, saved => saved.forget(run.first.month, run.last_month))
+  fn forget(line: Line) {
+    state.change_contract(entry.id, saved => saved.forget(line.first, line.last))
   }
 
   <div class="beside">
@@ -41,22 +41,29 @@ pub view BillingTab(entry: Entry) {
         class="invoices"
       >
         view cell(row, field) {
-          run = @runs.get(row.at) else return
+          line = @lines.get(row.at) else return
           match field {
-            "months" => "{span(run)}"
-            "count" => "{run.count}"
-            "billed" => "{money(run.first.billed)}"
-            "due" => <span class.estimate={run.first.is_provisional}>{money(run.first.due)}</span>
-            "difference" => if entry.audit.is_held() {
-              <span class="muted">"held"</span>
+            "months" => "{span(line)}"
+            "count" => "{line.count}"
+            "billed" => "{money(line.billed)}"
+            "due" => if line.checked is some(invoice) {
+              <span class.estimate={invoice.is_provisional}>{money(invoice.due)}</span>
             } else {
-              <Difference shortfall={run.shortfall()} is_provisional={run.first.is_provisional}/>
+              "No price"
+            }
+            "difference" => if line.checked is some(invoice) and not entry.audit.is_held() {
+              <Difference
+                shortfall={invoice.shortfall() * line.count}
+                is_provisional={invoice.is_provisional}
+              />
+            } else {
+              <span class="muted">"held"</span>
             }
             else => <button
               class="ghost icon small"
-              aria-label="Remove {span(run)}"
+              aria-label="Remove {span(line)}"
               data-tip="Remove"
-              on.click={forget(run)}
+              on.click={forget(line)}
             >
               <Icon name={icons.x}/>
             </button>
@@ -65,7 +72,7 @@ pub view BillingTab(entry: Entry) {
       </data_table.Table>
       if hold_words.reason(entry.audit) is some(why) {
         <p class="outcome">"No sum is given, since {why}."</p>
-      } else if entry.audit.totals is some(totals) and not @runs.is_empty() {
+      } else if entry.audit.totals is some(totals) and not @lines.is_empty() {
         <p class="outcome">{billing_words.outcome(totals, state.book.currency)}</p>
       }
       <Gaps id={entry.id} contract={entry.contract}/>
