@@ -1,5 +1,8 @@
 import test_tabs { BrowserTab, css }
 import ../fixture { january_book, monthly, open_book }
+import ../rules/amounts { Money }
+import ../rules/contract { Contract }
+import ../rules/helpers { month }
 
 with test_tabs
 
@@ -13,4 +16,26 @@ test "one contract's provisional overbilling doesn't hide another's underbilling
     "Provisionally underbilled £600.00",
     "Provisionally overbilled £600.00",
   ]
+}
+
+// It has two invoices with a provisional price, which were short by these amounts.
+fn short_by(first: Money, second: Money) -> Contract {
+  var contract = monthly("Any", [])
+  contract.invoices[month("Jan 2025")] = 1155.66 - first
+  contract.invoices[month("Feb 2025")] = 1155.66 - second
+  contract
+}
+
+test "provisional amounts are netted within each contract, and never across them" {
+  set_time_limit(120s)
+
+  // These come to 7 under, 7 over or nothing, and to 20 under, 20 over or nothing.
+  (small, large): (Money, Money) = (each(7, -7, 0), each(20, -20, 0))
+  tab = open_book(january_book([short_by(small + 50, -50), short_by(-90, large + 90)]))
+
+  (under, over) = (max(small, 0) + max(large, 0), max(-small, 0) + max(-large, 0))
+  var expected = List<Text>()
+  if under > 0 or over == 0 { expected.push("Provisionally underbilled £{under}") }
+  if over > 0 { expected.push("Provisionally overbilled £{over}") }
+  expect header(tab)[2..] == expected
 }
