@@ -1,5 +1,6 @@
 // The first screen: what the audit found, and the grid.
 import icons { Icon }
+import ../rules/overall { overall }
 import ../selection
 import ./contract_form { ContractForm }
 import ../state { money }
@@ -38,19 +39,16 @@ pub view ContractsScreen() {
 }
 
 view Findings() {
-  live totals = state.entries.filter_map(it => it.audit.totals)
-  live under = @totals.sum(it => it.under)
-  live over = @totals.sum(it => it.over)
-  live provisional = @totals.sum(it => it.provisional)
+  sums = overall(state.entries)
 
   <dl class="findings">
-    <div class="under"><dt>"Underbilled"</dt><dd>{money(@under)}</dd></div>
-    <div class="over"><dt>"Overbilled"</dt><dd>{money(@over)}</dd></div>
-    <div>
-      <dt>
-        if @provisional < 0 { "Provisionally overbilled" } else { "Provisionally underbilled" }
-      </dt>
-      <dd>{money(@provisional.abs())}</dd>
-    </div>
+    <div class="under"><dt>"Underbilled"</dt><dd>{money(sums.under)}</dd></div>
+    <div class="over"><dt>"Overbilled"</dt><dd>{money(sums.over)}</dd></div>
+    if sums.provisional_under > 0 or sums.provisional_over == 0 {
+      <div><dt>"Provisionally underbilled"</dt><dd>{money(sums.provisional_under)}</dd></div>
+    }
+    if sums.provisional_over > 0 {
+      <div><dt>"Provisionally overbilled"</dt><dd>{money(sums.provisional_over)}</dd></div>
+    }
   </dl>
 }
