@@ -1,0 +1,56 @@
+// Edit terms corrects both readings wherever they agreed.
+import test_tabs { BrowserTab, css }
+import ./fixture { january_book, monthly, open_book, rows, saved_book }
+import ./rules/book { Book }
+import ./rules/clause { Clause }
+
+with test_tabs
+
+const capped = Clause { index_id: 1, cap: 5 }
+
+fn book_of(first: Clause, second: Clause) -> Book {
+  var book = january_book([monthly("A", [(2022, 1000)])])
+  book.contracts[1].terms.clause = first
+  book.contracts[1].other_reading = second
+  book
+}
+
+fn open_readings(book: Book) -> BrowserTab {
+  tab = open_book(book)
+  tab.click("Two readings")
+  tab
+}
+
+fn correct(tab: BrowserTab, typed: [(Text, Text)]) {
+  tab.click("Edit terms")
+  for (field, text) in typed { tab.type(field, text) }
+
+  tab.click("Save")
+}
+
+test "a cap that the readings shared is corrected on both, as one step" {
+  book = book_of(capped, Clause { ..capped, excess: :carried_until_used })
+  tab = open_readings(book)
+  correct(tab, [("Cap %", "4")])
+  expect tab.texts(css(".stakes strong")) == ["no difference"]
+  expect rows(tab, ".comparison")[1..4] == [
+    "Jan 2022 | £1,040.00 | £1,040.00 | –",
+    "Jan 2023 | £1,060.80 | £1,081.60 | +£20.80",
+    "Jan 2024 | £1,092.62 | £1,124.86 | +£32.24",
+  ]
+
+  tab.click("Undo")
+  expect saved_book(tab) == book
+}
+
+test "a cap on which they differed stays, and no floor is put above it" {
+  tab = open_readings(book_of(capped, Clause { ..capped, cap: 6 }))
+  correct(tab, [("Cap %", "4")])
+  expect tab.texts(css(".differences")) == ["On the second reading, the cap is 6%."]
+  expect tab.texts(css(".stakes strong")) == ["£240.00 more"]
+
+  before = saved_book(tab)
+  correct(tab, [("Cap %", "8"), ("Floor %", "7")])
+  expect saved_book(tab) == before
+  expect tab.has_text(css("dialog .alert"), "the second reading's floor above its cap")
+}
