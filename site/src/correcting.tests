@@ -3,6 +3,7 @@ import test_tabs { BrowserTab, css }
 import ./fixture { january_book, monthly, open_book, rows, saved_book }
 import ./rules/book { Book }
 import ./rules/clause { Clause }
+import ./rules/index { Index }
 
 with test_tabs
 
@@ -53,4 +54,31 @@ test "a cap on which they differed stays, and no floor is put above it" {
   correct(tab, [("Cap %", "8"), ("Floor %", "7")])
   expect saved_book(tab) == before
   expect tab.has_text(css("dialog .alert"), "the second reading's floor above its cap")
+}
+
+test "a correction to any term leaves the readings with just the difference that they had" {
+  set_time_limit(120s)
+
+  (field, text) = each(
+    ("Index", "RPI"),
+    ("Delay in months", "2"),
+    ("Base month", "Nov 2020"),
+    ("Floor %", "1"),
+    ("Cap %", ""),
+    ("An increase above the cap is", "carried over for one year"),
+    ("Round the index's % change to", "4 decimal places"),
+  )
+
+  (second, difference) = if field == "Floor %" {
+    (Clause { ..capped, cap: 6 }, "the cap is 6%")
+  } else {
+    (Clause { ..capped, floor: 2 }, "the floor is 2%")
+  }
+
+  var book = book_of(capped, second)
+  _ = book.add_index(Index { ..book.index(1), name: "RPI" })
+  tab = open_readings(book)
+  correct(tab, [(field, text)])
+  expect saved_book(tab)?.contracts[1].terms.clause != capped
+  expect tab.texts(css(".differences")) == ["On the second reading, {difference}."]
 }

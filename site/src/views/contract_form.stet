@@ -4,6 +4,7 @@ import editing { Draft }
 import form_state
 import widgets/dialog
 import ../rules/contract { Contract, Period }
+import ../rules/correction { correct }
 import ../selection
 import ../state
 import ../words/clause_words
@@ -29,10 +30,8 @@ pub view ContractForm(id: Int?, contract: read Contract?, on.close) {
 
   // Taking an Edit makes the form ask first if another tab has changed the same field.
   fn save(known: Int, edited: calls.Edit<Contract>) {
-    entered = form_state.typed(edited)
-    if entered.has_late_base() { return }
-
-    state.change_contract(known, saved => saved = entered)
+    corrected = correct(contract else return, form_state.typed(edited)) catch _ { return }
+    state.change_contract(known, saved => saved = corrected)
     on.close()
   }
 
