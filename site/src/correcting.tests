@@ -1,9 +1,11 @@
 // Edit terms corrects both readings wherever they agreed.
-import test_tabs { BrowserTab, css }
+import test_tabs { BrowserTab, css, open_tab }
 import ./fixture { january_book, monthly, open_book, rows, saved_book }
 import ./rules/book { Book }
 import ./rules/clause { Clause }
+import ./rules/helpers { month }
 import ./rules/index { Index }
+import ./views/clause_fields { late_second_base }
 
 with test_tabs
 
@@ -81,4 +83,46 @@ test "a correction to any term leaves the readings with just the difference that
   correct(tab, [(field, text)])
   expect saved_book(tab)?.contracts[1].terms.clause != capped
   expect tab.texts(css(".differences")) == ["On the second reading, {difference}."]
+}
+
+test "a delay that the readings shared can't make the second's base month late" {
+  book = book_of(capped, Clause { ..capped, base_month: month("Nov 2021") })
+  tab = open_readings(book)
+  correct(tab, [("Delay in months", "2")])
+  expect tab.texts(css("dialog .alert")) == [late_second_base]
+  expect saved_book(tab) == book
+}
+
+test "a late base month that was saved on both readings is corrected on both" {
+  late = Clause { ..capped, base_month: month("Jan 2022") }
+  tab = open_readings(book_of(late, Clause { ..late, cap: 6 }))
+  correct(tab, [("Base month", "")])
+  expect saved_book(tab) == book_of(capped, Clause { ..capped, cap: 6 })
+}
+
+test "editing the second reading never changes the first" {
+  tab = open_readings(book_of(capped, Clause { ..capped, floor: 2 }))
+  tab.click("Change it")
+  tab.type("Cap %", "4")
+  tab.click("Compare")
+  expect saved_book(tab) == book_of(capped, Clause { ..capped, floor: 2, cap: 4 })
+}
+
+test "a term that another tab has just made the readings differ on stays" {
+  tab = open_readings(book_of(capped, capped))
+  tab.click("Edit terms")
+  tab.type("Cap %", "4")
+  tab.type("Floor %", "1")
+
+  other = open_tab("/")
+  other.click("Two readings")
+  other.click("Change it")
+  other.type("Cap %", "6")
+  other.click("Compare")
+
+  // The first press may only point out what the other tab has changed.
+  tab.click("Save")
+  if tab.count(css("dialog")) > 0 { tab.click("Save") }
+  expect saved_book(other)
+    == book_of(Clause { ..capped, floor: 1, cap: 4 }, Clause { ..capped, floor: 1, cap: 6 })
 }

@@ -1,9 +1,10 @@
 // What a change to a contract's terms does to its second reading.
-import ./clause { Clause }
+import ./clause { Clause, Delay, is_in_order }
 import ./contract { Contract }
+import ./month { Month }
 import ./schedule { Terms }
 
-pub type Refusal = late_base | late_second_base
+pub type Refusal = late_base | late_second_base | second_floor_above_cap
 
 // The contract to save, once `entered` has been typed over `saved`.
 pub fn correct(saved: Contract, entered: Contract) -> Contract {
@@ -30,8 +31,46 @@ pub fn correct(saved: Contract, entered: Contract) -> Contract {
   }
 
   if entered.terms.has_late_base() { fail Refusal.late_base }
-  if entered.has_late_second_base() { fail Refusal.late_second_base }
-  entered
+
+  second = saved.other_reading else return Contract { ..entered, other_reading: none }
+  corrected = Contract { ..entered, other_reading: follow(saved.terms, second, entered.terms) }
+  if corrected.has_late_second_base() { fail Refusal.late_second_base }
+  corrected
+}
+
+// The second reading, once the terms that were `was` have become `now`.
+fn follow(was: Terms, second: Clause, now: Terms) -> Clause {
+  (first, new_first) = (was.clause, now.clause)
+  floor = follow_term(first.floor, second.floor, new_first.floor)
+  cap = follow_term(first.cap, second.cap, new_first.cap)
+  if not is_in_order(floor, cap) { fail Refusal.second_floor_above_cap }
+
+  delay = follow_term(first.delay, second.delay, new_first.delay)
+  Clause {
+    index_id: follow_term(first.index_id, second.index_id, new_first.index_id),
+    base_month: follow_base(was, second, now, delay),
+    delay,
+    floor,
+    cap,
+    excess: follow_term(first.excess, second.excess, new_first.excess),
+    rounding: follow_term(first.rounding, second.rounding, new_first.rounding),
+  }
+}
+
+fn follow_term<T: Equal + Copy>(first: T, second: T, new_first: T) -> T {
+  if first == second { new_first } else { second }
+}
+
+// `delay` is the second reading's new one.
+fn follow_base(was: Terms, second: Clause, now: Terms, delay: Delay) -> Month? {
+  if was.clause.base_month == second.base_month { return now.clause.base_month }
+  if was.index_month(0) != Terms { ..was, clause: second }.index_month(0) {
+    return second.base_month
+  }
+
+  shared = now.index_month(0)
+  if not shared.can_be_saved() { return now.clause.base_month }
+  if second.base_month is none and now.start.plus(-delay) == shared { none } else { shared }
 }
 
 // Whether the readings still agree on each term that they did, and the second has kept the rest.

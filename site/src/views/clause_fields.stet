@@ -2,6 +2,7 @@
 import editing { Draft }
 import ../rules/amounts { Percent, without_last_zeros }
 import ../rules/clause { Clause, Excess }
+import ../rules/correction { Refusal }
 import ../rules/level { Rounding }
 import ../rules/month { Month }
 import ../state
@@ -12,6 +13,17 @@ pub const late_base =
 
 pub const late_second_base =
   "That would leave the second reading's base month too late. Change or drop that reading first."
+
+const second_floor_above_cap =
+  "That would put the second reading's floor above its cap. Change or drop that reading first."
+
+pub fn explain(refusal: Refusal) -> Text {
+  match refusal {
+    :late_base => late_base
+    :late_second_base => late_second_base
+    :second_floor_above_cap => second_floor_above_cap
+  }
+}
 
 // `start` is the contract's first month, once that's known.
 pub view ClauseFields(edit clause: Draft<Clause>, start: Month?) {

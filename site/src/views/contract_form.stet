@@ -8,7 +8,7 @@ import ../rules/correction { correct }
 import ../selection
 import ../state
 import ../words/clause_words
-import ./clause_fields { ClauseFields, late_base, late_second_base, shorten_limits }
+import ./clause_fields { ClauseFields, explain, late_base, shorten_limits }
 
 // `id` and `contract` are none for a new contract.
 pub view ContractForm(id: Int?, contract: read Contract?, on.close) {
@@ -70,8 +70,10 @@ pub view ContractForm(id: Int?, contract: read Contract?, on.close) {
       if @draft.terms.value() is some(terms) {
         if terms.has_late_base() {
           <p class="alert danger" role="alert">{late_base}</p>
-        } else if @draft.value() is some(entered) and entered.has_late_second_base() {
-          <p class="alert danger" role="alert">{late_second_base}</p>
+        } else if contract is some(saved)
+            and @draft.value() is some(entered)
+            and why_refused(saved, entered) is some(why) {
+          <p class="alert danger" role="alert">{why}</p>
         } else {
           <p class="clause">
             {clause_words.describe(terms, state.book.index(terms.clause.index_id).name)}
@@ -84,4 +86,9 @@ pub view ContractForm(id: Int?, contract: read Contract?, on.close) {
       </footer>
     </form>
   </dialog.AlertDialog>
+}
+
+fn why_refused(saved: Contract, entered: Contract) -> Text? {
+  _ = correct(saved, entered) catch refusal { return explain(refusal) }
+  none
 }
