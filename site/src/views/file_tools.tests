@@ -145,3 +145,17 @@ test "a second reading that was saved with a late base month gives no price, and
   tab.click("Drop it")
   expect tab.count(css("[role='alert'].danger")) == 0
 }
+
+fn open_unreadable(text: Str) -> BrowserTab {
+  tab = open_blank_tab()
+  tab.store(:local, storage_key, text)
+  tab.visit("/")
+  tab
+}
+
+test "saved text that can't be read can be downloaded from its warning" {
+  tab = open_unreadable("damaged")
+  tab.click(css("[role='alert'].danger button"))
+  expect tab.downloads().map(file => file.text()) == ["damaged"]
+  expect tab.stored(:local, storage_key) == "damaged"
+}
