@@ -159,3 +159,21 @@ test "saved text that can't be read can be downloaded from its warning" {
   expect tab.downloads().map(file => file.text()) == ["damaged"]
   expect tab.stored(:local, storage_key) == "damaged"
 }
+
+test "the download has just the text that's saved now, whatever is wrong with it" {
+  set_time_limit(120s)
+
+  saved = json.encode(small_book())
+  text = each(
+    saved.first_bytes(200),
+    saved.replace(`"floor":1.0`, `"floor":9.0`),
+    "\u{feff} £ “€” 😀\r\n\r\t\u{0}\n",
+    "",
+  )
+
+  // Another tab replaces the text that the page opened with.
+  tab = open_unreadable("earlier")
+  tab.store(:local, storage_key, text)
+  tab.click(css("[role='alert'].danger button"))
+  expect tab.downloads().map(file => file.body) == [text.bytes.list()]
+}
