@@ -7,10 +7,12 @@ import ./rules/book { Book }
 import ./rules/contract { Contract }
 import ./rules/index { Index, Series }
 
+const storage_key = "price-index-grid"
+
 var history = undo.History<Book>.new(max_steps: 100)
 
 // Undo would erase what another tab has done, so that tab's change ends the history.
-live store = storage.slot("price-index-grid", example.book(), on.outside_change: @history.clear())
+live store = storage.slot(storage_key, example.book(), on.outside_change: @history.clear())
 
 pub live book = @store.value
 pub live is_unreadable = @store.is_unreadable
@@ -20,6 +22,9 @@ pub live entries = @book.entries()
 
 // Shows an amount in the book's currency.
 pub fn money(amount: Money) -> Text { @book.currency.show(amount) }
+
+// The text that's saved in the browser, whether or not it can be read.
+pub fn saved_text() -> Text? { Storage.get(:local, storage_key) }
 
 // Every change goes through here, and is one step for Undo.
 pub fn change<R: Owned>(make_change: pure fn(edit Book) -> R) -> R {

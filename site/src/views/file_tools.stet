@@ -56,9 +56,13 @@ pub view FileTools() {
 // Says when what's shown isn't the person's own, or needs correcting.
 pub view Warnings() {
   if state.is_unreadable {
-    <p class="alert danger" role="alert">
-      "What was saved in this browser can't be read, so the example is shown in its place."
-    </p>
+    <div class="alert danger unreadable" role="alert">
+      <p>
+        "What was saved in this browser can't be read, so the example is shown in its place. "
+        "To keep a copy, download it before you change anything."
+      </p>
+      <button class="small" on.click={download_unreadable()}>"Download what was saved"</button>
+    </div>
   }
   if late_base_warning(state.book) is some(warning) {
     <p class="alert danger" role="alert">{warning}</p>
@@ -83,6 +87,10 @@ fn late_base_warning(book: Book) -> Text? {
 }
 
 fn download(name: Str, text: Text) { Files.download(File([text], name)) }
+
+fn download_unreadable() {
+  download("price-index-grid-unreadable.json", state.saved_text() else return)
+}
 
 fn set_currency(currency: Currency) { state.change(book => book.currency = currency) }
 
