@@ -198,7 +198,9 @@ pub fn lines(terms: Terms, anniversaries: [Anniversary], invoices: Invoices) -> 
   for month in invoices.keys().sorted() {
     billed = invoices[month]
     checked = check(terms, anniversaries, month, billed)
-    if found.last() is some(line) and line.billed == billed and line.checked?.number == checked?.number {
+    if found.last() is some(line)
+        and line.billed == billed
+        and line.checked?.number == checked?.number {
       found[found.size - 1] = Line { ..line, last: month, count: line.count + 1 }
     } else {
       found.push(Line { first: month, last: month, count: 1, billed, checked })

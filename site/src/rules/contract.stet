@@ -29,10 +29,23 @@ pub fn Contract.last_month(self) -> Month { @terms.month_of(@terms.years).plus(-
 
 // The months in which an invoice is due, from `from` up to and including `to`.
 pub fn Contract.invoice_months(self, from: Month, to: Month) -> List<Month> {
+  // They're the first months of the term's periods, so none is after the term.
+  claim every month: Month {
+    result.has(month)
+      == (from.count <= month.count <= to.count and month.can_be_saved() and @is_due(month))
+  }
+
   due = List.filled_by(
     @terms.years * 12 / @period.months,
     n => @terms.start.plus(n * @period.months),
   )
+
+  prove every month: Month {
+    if @is_due(month) {
+      due.get((month.count - @terms.start.count) / @period.months) == month
+    }
+  }
+
   due.filter(month => from <= month <= to and month.can_be_saved())
 }
 

@@ -1,5 +1,6 @@
 import test_tabs { BrowserTab, css }
 import ../fixture { findings, january_book, monthly, open_book, rows, saved_book, small_book }
+import ../rules/contract { Contract }
 import ../rules/helpers { month }
 
 with test_tabs
@@ -114,4 +115,24 @@ test "invoices that have no price are listed too, and can be removed" {
 
   tab.click("Remove Jan 2023 to Dec 2023")
   expect saved_book(tab)?.contracts[1].invoices.size == 24
+}
+
+fn begin_recording(contract: Contract, from: Str, to: Str) -> BrowserTab {
+  tab = open_book(january_book([contract]))
+  tab.click("Invoices")
+  tab.type("From", from)
+  tab.type("Up to", to)
+  tab.type("Each invoice was for", "1,000")
+  tab
+}
+
+test "no invoice is due after the term" {
+  var contract = monthly("A", [])
+  contract.terms.years = 2
+  tab = begin_recording(contract, "Dec 2022", "Mar 2023")
+  expect tab.is_visible("That's 1 invoice.")
+
+  tab.click("Record")
+  expect saved_book(tab)?.contracts[1].invoices.keys() == [month("Dec 2022")].list()
+  expect tab.texts(css(".price-grid .verdict")) == ["£100.00 under"]
 }
