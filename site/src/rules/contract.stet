@@ -14,6 +14,12 @@ pub table Period | months: Int | noun: Str   | label: Str {
   year           | 12          | "year"      | "Yearly"
 }
 
+// A year has twelve months, four quarters and two halves.
+claim 12 * Period.month.months == 12
+  and 4 * Period.quarter.months == 12
+  and 2 * Period.half_year.months == 12
+  and Period.year.months == 12
+
 pub data Contract {
   name: Name,
   supplier: Text = "",

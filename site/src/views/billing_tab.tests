@@ -136,3 +136,13 @@ test "no invoice is due after the term" {
   expect saved_book(tab)?.contracts[1].invoices.keys() == [month("Dec 2022")].list()
   expect tab.texts(css(".price-grid .verdict")) == ["£100.00 under"]
 }
+
+test "half-yearly invoices fall six months apart" {
+  tab = begin_recording(Contract { ..monthly("A", []), period: :half_year }, "Jan 2022", "Dec 2022")
+  expect tab.is_visible("That's 2 invoices.")
+
+  tab.click("Record")
+  expect saved_book(tab)?.contracts[1].invoices.keys()
+    == [month("Jan 2022"), month("Jul 2022")].list()
+  expect tab.texts(css(".price-grid .verdict")) == ["£200.00 under"]
+}
