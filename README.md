@@ -2,20 +2,6 @@
 
 A web page that applies each contract's inflation clause at every anniversary, finds what was billed incorrectly, and drafts a worked notice. It has no server, and what you enter stays in your browser. It's written in Stet, whose pages are experimental, and has been tried only in Chromium.
 
-## Questions for the owner
-
-The brief doesn't settle these, and each can change what somebody pays or keeps.
-
-1. **Should a carried increase be able to take a price past the index?** It's carried in percentage points. With a 5% cap, and an index that rises 10% and then stays level, £1,000 ends at £1,102.50, where with no cap it would be £1,100. Carrying it as a ratio would give £1,100, to within rounding.
-2. **Should a recovery be charged after a floor has blocked the fall?** With a floor of 0%, an index of 100, 95 and 100 takes £1,000 to £1,052.60. Working each price from the base month would leave it at £1,000.
-3. **When an excess carries for one year, which is used first?** Now it's the new year's change. With a 5% cap and rises of 8%, 5% and 0%, the 3% is lost. If the carried 3% went first, the third year would get 3%.
-4. **Should a figure that's typed on an older base replace one on a newer base?** It does, without a warning, so rounding can move a final price, as from £525.30 to £525.45.
-5. **Should a link that disagrees with its month's figures hold back a notice?** Only the Index figures screen points it out, and the prices across it are still final.
-6. **Should a second reading follow changes to the first?** It's a whole copy, so correcting the first's cap makes the cap one more difference between them.
-7. **What should be done with an invoice in a month when none is due,** as after a change of start, term or period? Now the contract gets a warning, and no notice or verdict until that's put right. Its other totals, and the CSV's, still count such an invoice if it's within the term.
-8. **Should Delete ask first?** It doesn't, and Undo ends at a reload or at another tab's change.
-9. **Should the page offer saved work that it can't read?** It shows the example with a warning, and keeps the text in the browser's storage, where only a programmer could get it.
-
 ## Using it
 
 A first visit shows an example, whose parties and figures are made up.
@@ -26,12 +12,26 @@ A first visit shows an example, whose parties and figures are made up.
 4. If the clause is unclear, **Two readings** shows what the usual doubts are worth, and sets any second reading beside the first.
 5. **Notice** drafts a letter for either side, to copy, download or print. It's a draft, and not legal advice.
 
-The header has Undo, and saves or opens everything as a file.
+The header has Undo, and saves or opens everything as a file. Delete doesn't ask, and Undo ends at a reload or at another tab's change. If what's saved in the browser can't be read, a warning offers that text as a download, until the next change is saved.
 
     stet run --watch    # serves it at http://127.0.0.1:8080, and needs Node 22.15 or later
     stet prove          # proves the claims
     stet test           # runs the tests, some of them in Chromium
     stet release        # writes the site to site/dist
+
+## When a reading is held
+
+A reading is *held* while any recorded invoice is in a month when none is due, has no price, or has a doubtful one. A price is doubtful if it's measured across a link that disagrees with a figure typed for the link's month, or is built on such a price. That includes a provisional price whose stand-in figure is across the link.
+
+- A held reading keeps its prices, and Two readings still shows the gap between each year's two. It gives no verdict, and no sum underbilled, overbilled or at stake. All its invoices are listed, and can be corrected.
+- If the first reading is held, the contract has no notice, no colored years and no part in the header's totals, and a warning says why. In the CSV its sums are empty, and the Note column has the reason.
+- If only the second is held, Two readings says why, and the notice leaves that reading out.
+
+## Correcting a contract that has two readings
+
+Edit terms changes both readings on each term on which they agreed, as one step for Undo, and leaves the second's other terms. It refuses, and says why, if that would give the second a floor above its cap or a late base month. Editing the second never changes the first.
+
+Readings agree on a term if their forms show the same for it. They also agree on the base month if one names the month that the other goes by with that field blank, and the second is then kept to the first's month.
 
 ## The rules, and what's proved
 
@@ -44,7 +44,7 @@ The proofs run from a book's figures, terms and invoices to the sum that a notic
 **An increase held back by a cap returns later only if the contract says so.**
 - Each anniversary receives just what the one before it carried over. That's nothing if the clause says it's lost, only that year's own excess if it carries for one year, and all that's held back if it carries until it's used.
 - The percentage applied is the index's change plus what was carried in, kept between the floor and the cap.
-- The percentages applied never add up to more than the index and the floor gave. That's a sum of percentages, and the price itself can end above the index (question 1).
+- The percentages applied never add up to more than the index and the floor gave. That's a sum of percentages, and the price itself can end above the index.
 - To within half a cent, no price rises by more than the cap or by less than the floor. If the excess is lost, none rises by more than that year's change in the index, unless the floor requires it.
 
 **A missing figure makes the price provisional, along with every later price built on it.**
@@ -56,21 +56,29 @@ The proofs run from a book's figures, terms and invoices to the sum that a notic
 - The index is never measured backward: the order of the two months is checked at every anniversary. The prices stop short of the term only at a base month that's too late, or a number that's too large.
 - A reading is worked out from its own clause, its own index and that contract's invoices. The list that the grid is drawn from has every contract, on its first reading.
 
+**No sum comes from a held reading.**
+- A reading has no totals, whether for a year or for the whole term, exactly when it's held. There's no sum at stake exactly when either reading is held, and no notice while the first is. Whether a link disagrees with its month's figures is only tested.
+- A hold changes no price. Each contract's sums come from its own terms, index and invoices, so it changes no other contract's either.
+
 **The sums that go out are the right ones.**
 - Each recorded invoice that has a price is checked once, against the price for its own year.
-- There's no notice while any recorded invoice has no price, or is in a month when none is due.
-- Otherwise one is drafted exactly when an invoice differs from a final price on the first reading. Its last paragraph has the side that owes pay what was due less what was billed, over the invoices with final prices.
+- The header's totals add up the contracts that aren't held. Provisional amounts are netted only within a contract.
+- Unless the first reading is held, a notice is drafted exactly when an invoice differs from a final price on the first reading. Its last paragraph has the side that owes pay what was due less what was billed, over the invoices with final prices.
 - The sum at stake between two readings is the difference in price, over the invoices whose price is final on both. It's called "less" or "more" the right way round.
 
-It's also proved that adding a contract or an index overwrites none, that an index can't be deleted while either reading of a contract goes by it, that a swap keeps both readings and the invoices, and that recording invoices changes just the months that the form counts.
+**Correcting the first reading never makes the readings differ on a term on which they agreed.**
+- The second keeps each term on which they differed, and the first is saved as it was typed.
+- A correction is refused only if a base month would be too late, or the second's floor above its cap.
+
+It's also proved that adding a contract or an index overwrites none, that an index can't be deleted while either reading of a contract goes by it, that a swap keeps both readings and the invoices, and that recording invoices changes just the months that the form counts. Those are the first months of the term's periods, which are 1, 3, 6 or 12 months apart, so none is after the term.
 
 ## What's only tested
 
 - How an amount is written out, as in "£1,250.00". The claims about the notice use the same function as the code.
-- The rest of the notice: its summary, its working, its invoice lines, and the sums that it gives for provisional prices and for a second reading.
-- Each year's totals in the grid and the CSV, the totals over all the contracts, the warning that they can't be relied on, which figures are asked for, and which second readings are suggested.
-- That the forms refuse a late base month on either reading, and that a file with one is only opened on request. If one does get in, it's proved to give no price after the first year.
-- Which months the form for invoices counts, reading typed and pasted text, saving, Undo, two tabs at once, the charts, and all that the page shows, including that each view passes the right contract and reading to the calculation.
+- The rest of the notice: its summary, its working, its invoice lines, the sums that it gives for provisional prices and for a second reading, and that it leaves out a second reading that's held.
+- Each year's totals in the grid and the CSV, which reason is given for a hold, that the list of invoices shows no sum for a held reading, which figures are asked for, and which second readings are suggested.
+- That the forms for a new contract and for a second reading refuse a late base month, that editing the second reading leaves the first, and that a file with a late base month is only opened on request. If one does get in, it's proved to give no price after the first year.
+- Reading typed and pasted text, saving, downloading unreadable work, Undo, two tabs at once, the charts, and all that the page shows, including that each view passes the right contract and reading to the calculation.
 
 site/src/model.tests compares generated books with a plain model, as far as the totals that are printed in the notice and the CSV. Page tests read the figures back, and compare them with answers that were worked out by hand.
 
@@ -78,12 +86,14 @@ site/src/model.tests compares generated books with a plain model, as far as the 
 
 A contract that says otherwise on one of these points will get the wrong price.
 
-- Each price is the last one, raised by the index's change since the last anniversary's month. It isn't worked afresh from the starting price.
+- Each price is the last one, raised by the index's change since the last anniversary's month. It isn't worked afresh from the starting price, so a recovery after a floored fall is charged. With a floor of 0%, an index of 100, 95 and 100 takes £1,000 to £1,052.60.
 - With no base month, the first change is measured from the start less the delay.
 - A base month has to be before the month that the first anniversary goes by, on both readings. A saved book that breaks this is kept, so that no work is lost. The page names the contract, and that reading gives no price after the first year until it's corrected.
 - The change is rounded once, to the places that the clause gives, with a half going away from zero. Each price is rounded to the cent.
-- What's carried over is in percentage points, and isn't compounded. It's added to the next change before the floor and the cap apply, so a fall in the index uses it up. What a floor adds is never taken back.
-- Where a month has a figure on two bases, the older base's is used. Typing over a figure or a link is a correction, and does change prices.
+- What's carried over is in percentage points, even where that takes a price past the index. With a 5% cap, and an index that rises 10% and then stays level, £1,000 ends at £1,102.50, and not £1,100.
+- When an excess carries for one year, the new year's change goes first. With a 5% cap and rises of 8%, 5% and 0%, the 3% is lost.
+- What's carried over isn't compounded. It's added to the next change before the floor and the cap apply, so a fall in the index uses it up. What a floor adds is never taken back.
+- Where a month has a figure on two bases, the older base's is used, even if it's typed later, so that can move a final price. Typing over a figure or a link is a correction, and does change prices.
 - For a provisional price, the latest earlier figure stands in. If there's none, the change is taken as 0%.
 - A price is for one invoice, and invoices fall due from the first month. One that hasn't been recorded isn't counted, so record 0 for one that was never sent.
 - A notice sets underbilling off against overbilling. It leaves out interest, tax and time limits on claims.
