@@ -287,3 +287,23 @@ test "each total that a notice gives is the model's" (seed: u32) {
     expect text.contains("Another reading") == not held[1]
   }
 }
+
+test "no sum that's given would change if a doubtful link were corrected" (
+  seed: u32,
+  earlier: u16,
+) {
+  made = any_book(seed)
+  var corrected = copy made
+  for _, edit index in corrected.indexes {
+    if index.has_doubtful_link(1) {
+      index.series[1].link.earlier = Points.units(60_000 + Int(earlier))
+    }
+  }
+
+  for _, contract in made.contracts {
+    for clause in contract.readings() {
+      totals = made.audit(contract, clause).totals else continue
+      expect corrected.audit(contract, clause).totals == totals
+    }
+  }
+}

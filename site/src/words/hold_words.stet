@@ -25,5 +25,5 @@ pub fn warnings(entries: [Entry]) -> List<Text> {
     if reason(entry.audit) is some(why) { held.get_or_insert(why, []).push(entry.contract.name) }
   }
 
-  held.map((why, names) => "The totals leave out {names.join(", and ")}, since {why}.")
+  held.map((why, names) => "The totals leave out {names.join(" and ")}, since {why}.")
 }
