@@ -7,7 +7,7 @@ A web page that applies each contract's inflation clause at every anniversary, f
 A first visit shows an example, whose parties and figures are made up.
 
 1. Under **Index figures**, add an index, and type or paste its monthly figures. A table that's pasted with its years has to go on the rows for those years. When it's restarted, add the new base with its link.
-2. Under **Contracts**, add each contract with its base month, delay, floor, cap and treatment of increases above the cap. Click a price in the grid to see its working.
+2. Under **Contracts**, add each contract with its method, base month, delay, share, margin, floor, cap and treatment of increases above the cap. A percentage may be typed as "4%", and an amount as "£18,500", in the book's own currency. Click a price in the grid to see its working.
 3. In a contract's **Invoices**, record what was billed. The grid marks each year that was underbilled or overbilled.
 4. If the clause is unclear, **Two readings** shows what the usual doubts are worth, and sets any second reading beside the first.
 5. **Notice** drafts a letter for either side, to copy, download or print. It's a draft, and not legal advice.
@@ -19,6 +19,23 @@ The header has Undo, and saves or opens everything as a file. Delete doesn't ask
     stet test           # runs the tests, some of them in Chromium
     stet release        # writes the site to site/dist
 
+## The forms of clause
+
+Each reading has a **method**, which is from the last price unless you choose the starting price. It has a **share** of the index's change, which is a whole percentage from 1 to 100, and a **margin** of −20 to 20 percentage points, to at most 6 decimal places. They're 100 and 0 unless you change them, and work that was saved without these terms opens with those defaults.
+
+**From the last price,** the index's change since the last anniversary's month is rounded as the clause says. The share of that is taken to 6 decimal places, with a half going away from zero, and the margin is added. The result, never below −100%, takes the place of the index's change in every rule for the floor, the cap and carry-over. The Index column still has the index's own change.
+
+**From the starting price:**
+
+- An anniversary's *index price* is the starting price × (1 + share × (its figure ÷ the base month's figure − 1)), across any links. It's rounded only once, to the cent, so the rounding field is disabled.
+- The price is the index price, kept between the last price raised by the floor and the last price raised by the cap, each to the cent. What a floor adds lasts only until the index price passes it.
+- If the excess carries until it's used, the price catches up as the cap allows. If it's lost, a price that the cap has lowered, and that anniversary's figure, replace the starting price and the base month's figure from then on.
+- With a floor or a cap, each price is built on the last. With neither, it's built on no other anniversary, so only its own two figures can make it provisional, doubtful or too large. A final price can then follow a provisional one, and a notice leaves out just the provisional years.
+- A margin other than 0, or a cap whose excess carries for one year, is refused.
+- Percentages are only for show, to 2 places. Index is measured from the base figure in use. Applied, and what's carried over or lost, are percentages of the last price. They're left blank if there's no last price, or it's too near zero to take a percentage of.
+
+Two readings suggests the other method wherever that's allowed.
+
 ## When a reading is held
 
 A reading is *held* while any recorded invoice is in a month when none is due, has no price, or has a doubtful one. A price is doubtful if it's measured across a link that disagrees with a figure typed for the link's month, or is built on such a price. That includes a provisional price whose stand-in figure is across the link.
@@ -29,7 +46,7 @@ A reading is *held* while any recorded invoice is in a month when none is due, h
 
 ## Correcting a contract that has two readings
 
-Edit terms changes both readings on each term on which they agreed, as one step for Undo, and leaves the second's other terms. It refuses, and says why, if that would give the second a floor above its cap or a late base month. Editing the second never changes the first.
+Edit terms changes both readings on each term on which they agreed, as one step for Undo, and leaves the second's other terms. It refuses, and says why, if that would give the second a floor above its cap, a late base month, or terms that are refused from the starting price. Editing the second never changes the first.
 
 Readings agree on a term if their forms show the same for it. They also agree on the base month if one names the month that the other goes by with that field blank, and the second is then kept to the first's month.
 
@@ -86,18 +103,18 @@ site/src/model.tests compares generated books with a plain model, as far as the 
 
 A contract that says otherwise on one of these points will get the wrong price.
 
-- Each price is the last one, raised by the index's change since the last anniversary's month. It isn't worked afresh from the starting price, so a recovery after a floored fall is charged. With a floor of 0%, an index of 100, 95 and 100 takes £1,000 to £1,052.60.
+- From the last price, a recovery after a floored fall is charged. With a floor of 0%, an index of 100, 95 and 100 takes £1,000 to £1,052.60. From the starting price, it stays at £1,000.
 - With no base month, the first change is measured from the start less the delay.
 - A base month has to be before the month that the first anniversary goes by, on both readings. A saved book that breaks this is kept, so that no work is lost. The page names the contract, and that reading gives no price after the first year until it's corrected.
-- The change is rounded once, to the places that the clause gives, with a half going away from zero. Each price is rounded to the cent.
-- What's carried over is in percentage points, even where that takes a price past the index. With a 5% cap, and an index that rises 10% and then stays level, £1,000 ends at £1,102.50, and not £1,100.
+- From the last price, the change is rounded once, to the places that the clause gives, with a half going away from zero. Each price is rounded to the cent.
+- From the last price, what's carried over is in percentage points, even where that takes a price past the index. With a 5% cap, and an index that rises 10% and then stays level, £1,000 ends at £1,102.50, and not £1,100.
 - When an excess carries for one year, the new year's change goes first. With a 5% cap and rises of 8%, 5% and 0%, the 3% is lost.
-- What's carried over isn't compounded. It's added to the next change before the floor and the cap apply, so a fall in the index uses it up. What a floor adds is never taken back.
+- From the last price, what's carried over isn't compounded. It's added to the next change before the floor and the cap apply, so a fall in the index uses it up. What a floor adds is never taken back.
 - Where a month has a figure on two bases, the older base's is used, even if it's typed later, so that can move a final price. Typing over a figure or a link is a correction, and does change prices.
-- For a provisional price, the latest earlier figure stands in. If there's none, the change is taken as 0%.
+- For a provisional price, the latest earlier figure stands in. If there's none, the change is taken as 0%, and any margin is still added.
 - A price is for one invoice, and invoices fall due from the first month. One that hasn't been recorded isn't counted, so record 0 for one that was never sent.
 - A notice sets underbilling off against overbilling. It leaves out interest, tax and time limits on claims.
-- There's one currency for all the contracts. Years run from 1900 to 2199, and a term is at most 99 of them. A price over a trillion, or a change over a million percent, is shown as too large.
+- There's one currency for all the contracts. Years run from 1900 to 2199, and a term is at most 99 of them. A price or an index price over a trillion, or a change over a million percent, is shown as too large, as is every price that's built on it.
 
 ## The code
 
