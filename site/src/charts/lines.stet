@@ -8,18 +8,20 @@ import ./plot { Line, Point, Style }
 fn money_value(amount: Money) -> F64 { F64(amount.units) / 100 }
 
 // The prices that are final, and then those that are provisional.
-pub fn due(audit: Audit, label: Str) -> List<Line> {
+pub fn due(audit: Audit) -> List<Line> {
   [
-    prices(audit, label, :main, is_provisional: false),
+    prices(audit, "Due", :main, is_provisional: false),
     prices(audit, "Provisional", :provisional, is_provisional: true),
   ]
 }
 
-// The same for a second reading.
-pub fn alternative(audit: Audit) -> List<Line> {
+// The same for each of two readings.
+pub fn readings(first: Audit, second: Audit) -> List<Line> {
   [
-    prices(audit, "Second reading", :other, is_provisional: false),
-    prices(audit, "Provisional", :faint, is_provisional: true),
+    prices(first, "First reading", :main, is_provisional: false),
+    prices(first, "First reading, provisional", :provisional, is_provisional: true),
+    prices(second, "Second reading", :other, is_provisional: false),
+    prices(second, "Second reading, provisional", :faint, is_provisional: true),
   ]
 }
 

@@ -37,6 +37,12 @@ test "the chart of two readings has a line for each" {
   tab.click(css(".doubts li:first-child button"))
   expect heights(tab, "main") == [900, 945, 992, 1042]
   expect heights(tab, "other") == [900, 945, 964, 993]
+  expect tab.texts(css(".chart figcaption span")) == [
+    "First reading",
+    "First reading, provisional",
+    "Second reading",
+    "Second reading, provisional",
+  ]
 }
 
 test "an index's chart carries on across a change of base" {

@@ -47,7 +47,7 @@ pub view PricesTab(entry: Entry) {
       <Working audit={entry.audit} number={selection.number}/>
       <Chart
         label="The price due and the amount billed, over the term"
-        lines={lines.due(entry.audit, "Due") + [lines.billed(entry.contract, entry.audit)]}
+        lines={lines.due(entry.audit) + [lines.billed(entry.contract, entry.audit)]}
       />
     </div>
   </div>

@@ -44,7 +44,7 @@ pub view ReadingsTab(entry: Entry) {
         </aside>
         <Chart
           label="The price on each reading"
-          lines={lines.due(entry.audit, "First reading") + lines.alternative(other)}
+          lines={lines.readings(entry.audit, other)}
         />
       </div>
     </div>
