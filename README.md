@@ -7,7 +7,7 @@ A web page that applies each contract's inflation clause at every anniversary, f
 A first visit shows an example, whose parties and figures are made up.
 
 1. Under **Index figures**, add an index, and type or paste its monthly figures. A table that's pasted with its years has to go on the rows for those years. When it's restarted, add the new base with its link.
-2. Under **Contracts**, add each contract with its method, base month, delay, share, margin, floor, cap and treatment of increases above the cap. A percentage may be typed as "4%", and an amount as "£18,500", in the book's own currency. Click a price in the grid to see its working.
+2. Under **Contracts**, add each contract with its method, base month, delay, share, margin, floor, cap and treatment of increases above the cap. A percentage may be typed as "4%", and an amount as "£18,500", with the book's own currency sign and a point before any pence. Click a price in the grid to see its working.
 3. In a contract's **Invoices**, record what was billed. The grid marks each year that was underbilled or overbilled.
 4. If the clause is unclear, **Two readings** shows what the usual doubts are worth, and sets any second reading beside the first.
 5. **Notice** drafts a letter for either side, to copy, download or print. It's a draft, and not legal advice.

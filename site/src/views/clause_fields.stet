@@ -7,6 +7,7 @@ import ../rules/level { Rounding }
 import ../rules/month { Month }
 import ../state
 import ../words/clause_words
+import ../words/signs { without_percent }
 
 pub const late_base =
   "The base month has to be before the month that the first anniversary goes by."
@@ -48,8 +49,23 @@ pub view ClauseFields(edit clause: Draft<Clause>, start: Month?) {
       "The delay is how long before each anniversary the index is read. "
       "The base month is where the first year's increase is measured from."
     </small>
-    <label>"Floor %" <input placeholder="None" value={edit @clause.floor}/></label>
-    <label>"Cap %" <input inputmode="decimal" placeholder="None" value={edit @clause.cap}/></label>
+    <label>
+      "Floor %"
+      <input
+        placeholder="None"
+        value={edit @clause.floor}
+        on.input={editing.enter(edit @clause.floor, without_percent(value) else return, value)}
+      />
+    </label>
+    <label>
+      "Cap %"
+      <input
+        inputmode="decimal"
+        placeholder="None"
+        value={edit @clause.cap}
+        on.input={editing.enter(edit @clause.cap, without_percent(value) else return, value)}
+      />
+    </label>
     <label class="span-2">
       "An increase above the cap is"
       <select disabled={@clause.cap.text().is_blank()} value={edit @clause.excess}>

@@ -8,6 +8,7 @@ import ../rules/correction { correct }
 import ../selection
 import ../state
 import ../words/clause_words
+import ../words/signs { without_currency }
 import ./clause_fields { ClauseFields, explain, late_base, shorten_limits }
 
 // `id` and `contract` are none for a new contract.
@@ -62,7 +63,16 @@ pub view ContractForm(id: Int?, contract: read Contract?, on.close) {
         </label>
         <label>
           "Starting price"
-          <input inputmode="decimal" required placeholder="0.00" value={edit @draft.terms.price}/>
+          <input
+            inputmode="decimal"
+            required
+            placeholder="0.00"
+            value={edit @draft.terms.price}
+            on.input={
+              plain = without_currency(value, state.book.currency) else return
+              editing.enter(edit @draft.terms.price, plain, value)
+            }
+          />
         </label>
       </div>
       <h3>"The index clause"</h3>

@@ -1,14 +1,16 @@
 // Records one invoice, or a run of them that were all for the same amount.
+import editing { Draft }
 import ../rules/amounts { Price }
 import ../rules/contract { Contract }
 import ../rules/month { Month }
 import ../state
 import ../today
+import ../words/signs { without_currency }
 
 pub view InvoiceForm(id: Int, contract: Contract) {
   var from = contract.unrecorded(today.month).first()
   var to: Month? = none
-  var amount: Price? = none
+  var amount = Draft<Price>.blank()
 
   live months = if @from is some(first) {
     contract.invoice_months(first, @to else first)
@@ -16,14 +18,20 @@ pub view InvoiceForm(id: Int, contract: Contract) {
     []
   }
 
-  fn record() {
-    (some(first), some(last), some(billed)) = (@months.first(), @months.last(), @amount) else return
+  fn record(billed: Price) {
+    (some(first), some(last)) = (@months.first(), @months.last()) else return
     state.change_contract(id, saved => saved.record(first, last, billed))
     next = contract.invoice_months(last.plus(1), contract.last_month()).first()
-    (@from, @to, @amount) = (next, none, none)
+    (@from, @to, @amount) = (next, none, Draft<Price>.blank())
   }
 
-  <form class="margin" aria-label="Record invoices" on.submit={record()}>
+  <form
+    class="margin"
+    aria-label="Record invoices"
+    edits={edit @amount}
+    key={id}
+    on.submit={record(form)}
+  >
     <h3>"Record what was billed"</h3>
     <div class="fields">
       <label class="span-2">
@@ -32,7 +40,16 @@ pub view InvoiceForm(id: Int, contract: Contract) {
       <label class="span-2">"Up to" <input placeholder="Just one invoice" value={edit @to}/></label>
       <label class="span-2">
         "Each invoice was for"
-        <input inputmode="decimal" required placeholder="0.00" value={edit @amount}/>
+        <input
+          inputmode="decimal"
+          required
+          placeholder="0.00"
+          value={edit @amount}
+          on.input={
+            plain = without_currency(value, state.book.currency) else return
+            editing.enter(edit @amount, plain, value)
+          }
+        />
       </label>
     </div>
     if @from is not none {
