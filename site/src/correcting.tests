@@ -65,6 +65,8 @@ test "a correction to any term leaves the readings with just the difference that
     ("Index", "RPI"),
     ("Delay in months", "2"),
     ("Base month", "Nov 2020"),
+    ("Share %", "75"),
+    ("Margin %", "1"),
     ("Floor %", "1"),
     ("Cap %", ""),
     ("An increase above the cap is", "carried over for one year"),

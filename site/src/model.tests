@@ -60,6 +60,7 @@ fn prices_on(made: Book, terms: Terms, clause: Clause) -> List<(Int, Bool)> {
       is_final = false
     }
 
+    change = max(rounded(change * clause.share, 100) + clause.margin.units, -100 * percent)
     cap = clause.cap?.units else (Int.max_value() / 2)
     applied = (change + held).clamp(clause.floor?.units else (-100 * percent), cap)
     held = match clause.excess {
@@ -176,6 +177,8 @@ fn any_clause(edit rng: random.Rng, start: Month) -> Clause {
     cap: if rng.below(4) > 0 { Percent.units(4 * percent + rng.below(5 * percent)) } else { none },
     excess: Excess.all[rng.below(3)],
     rounding: Rounding.all[rng.below(4)],
+    share: if rng.below(2) == 0 { 100 } else { 1 + rng.below(100) },
+    margin: if rng.below(2) == 0 { 0 } else { Percent.units(rng.below(8 * percent) - 4 * percent) },
   }
 }
 

@@ -1,6 +1,6 @@
 // A contract's indexation clause, and what it makes of one year's movement in the index.
 import ./amounts { Percent, Price, Money, whole }
-import ./level { Change, Rounding }
+import ./level { Change, Rounding, nearest }
 import ./month { Month }
 
 pub const max_delay = 24
@@ -8,6 +8,8 @@ pub const max_delay = 24
 pub type Delay = Int where 0 <= it <= max_delay, "must be from 0 to 24 months"
 pub type Floor = Percent where -100 <= it <= 100, "must be from -100 to 100"
 pub type Cap = Percent where 0 <= it <= 100, "must be from 0 to 100"
+pub type Share = Int where 1 <= it <= 100, "must be from 1 to 100"
+pub type Margin = Percent where -20 <= it <= 20, "must be from -20 to 20"
 
 // What becomes of the part of an increase that's above the cap.
 pub type Excess = lost | carried_one_year | carried_until_used
@@ -22,6 +24,9 @@ pub data Clause {
   cap: Cap? = none,
   excess: Excess = :lost,
   rounding: Rounding = :two_places,
+  // The percentage of the index's change that the price follows, and the points added to that.
+  share: Share = 100,
+  margin: Margin = 0,
 } where is_in_order(@floor, @cap), "can't have a floor that's above its cap"
 
 pub fn is_in_order(floor: Floor?, cap: Cap?) -> Bool {
@@ -30,26 +35,36 @@ pub fn is_in_order(floor: Floor?, cap: Cap?) -> Bool {
 
 // How one anniversary's increase is made up, in percentage points.
 pub data Increase {
-  change: Percent,   // The index's own movement.
-  brought: Percent,  // What earlier years held back for this one.
-  applied: Percent,  // What the price goes up by.
-  top_up: Percent,   // What the floor added.
-  carried: Percent,  // What's held back for the next anniversary.
-  lost: Percent,     // What the cap took for good.
+  change: Percent,    // The index's own movement.
+  adjusted: Percent,  // The clause's share of that, with its margin.
+  brought: Percent,   // What earlier years held back for this one.
+  applied: Percent,   // What the price goes up by.
+  top_up: Percent,    // What the floor added.
+  carried: Percent,   // What's held back for the next anniversary.
+  lost: Percent,      // What the cap took for good.
 }
 
-// Adds what was brought forward to the index's movement, and keeps the sum between the floor and
-// the cap.
+// The clause's share of a change, to a Percent's six places.
+pub fn Clause.share_of(self, change: Change) -> Percent {
+  claim result.units == nearest(change.units * @share, 100)
+
+  Percent.units(change.units * @share).div(100, :half_up)
+}
+
+// Adds what was brought forward to the adjusted change, and keeps the sum between the floor and the
+// cap.
 pub fn Clause.increase(self, change: Change, brought: Percent) -> Increase {
   require brought >= 0
 
   claim result.change == change and result.brought == brought
-  claim result.applied.units == bounded(self, change.units + brought.units)
+  claim result.adjusted.units == adjusted_change(self, change.units)
+  claim if @share == 100 and @margin == 0 { result.adjusted == change }
+  claim result.applied.units == bounded(self, result.adjusted.units + brought.units)
   claim if @floor is some(floor) { result.applied >= floor }
   claim if @cap is some(cap) { result.applied <= cap }
 
   // Every point is accounted for, and only the floor adds any, and only the cap takes any away.
-  claim result.applied + result.carried + result.lost == change + brought + result.top_up
+  claim result.applied + result.carried + result.lost == result.adjusted + brought + result.top_up
   claim result.top_up >= 0 and result.carried >= 0 and result.lost >= 0
   claim if result.top_up > 0 {
     @floor == result.applied and result.carried + result.lost == 0
@@ -60,29 +75,36 @@ pub fn Clause.increase(self, change: Change, brought: Percent) -> Increase {
   // What's held back is kept for as long as the clause says, and no longer.
   claim match @excess {
     :lost => result.carried == 0
-    :carried_one_year => result.carried == max(change - result.applied, 0)
+    :carried_one_year => result.carried == max(result.adjusted - result.applied, 0)
     :carried_until_used => result.lost == 0
   }
 
-  wanted: Percent = change + brought
+  adjusted: Percent = max(@share_of(change) + @margin, -100)
+  wanted = adjusted + brought
   floored = max(wanted, @floor else wanted)
   applied = min(floored, @cap else floored)
   held_back = floored - applied
 
   carried: Percent = match @excess {
     :lost => 0
-    :carried_one_year => max(change - applied, 0)
+    :carried_one_year => max(adjusted - applied, 0)
     :carried_until_used => held_back
   }
 
   Increase {
     change,
+    adjusted,
     brought,
     applied,
     top_up: floored - wanted,
     carried,
     lost: held_back - carried,
   }
+}
+
+// What takes the place of the index's change, in a Percent's units.
+pub spec fn adjusted_change(clause: Clause, change: Int) -> Int {
+  max(nearest(change * clause.share, 100) + clause.margin.units, -whole)
 }
 
 // A percentage kept between the clause's floor and its cap, in a Percent's units.

@@ -22,7 +22,7 @@ test "an increase above the cap returns only as the clause says" {
 test "a one-year carry lapses if the next year has no room for it" {
   expect applied(collar(:carried_one_year), [9, 5, 2, 2]) == [4, 4, 3, 2]
   expect collar(:carried_one_year).increase(5, 5)
-    == Increase { change: 5, brought: 5, applied: 4, top_up: 0, carried: 1, lost: 5 }
+    == Increase { change: 5, adjusted: 5, brought: 5, applied: 4, top_up: 0, carried: 1, lost: 5 }
 }
 
 test "a fall in the index uses up what was carried, before the floor is applied" {
@@ -31,6 +31,22 @@ test "a fall in the index uses up what was carried, before the floor is applied"
 
 test "with no floor and no cap, the price follows the index both ways" {
   expect applied(Clause { index_id: 1 }, [12.5, -3]) == [12.5, -3]
+}
+
+test "a share is rounded to six places, with a half going away from zero" {
+  half = Clause { index_id: 1, share: 50 }
+  expect applied(half, [0.000001, -0.000001, 2.000003]) == [0.000001, -0.000001, 1.000002]
+  expect applied(Clause { ..half, share: 49 }, [0.000001, -0.000001]) == [0, 0]
+}
+
+test "the margin is added after the share, and takes no change below −100%" {
+  expect applied(Clause { index_id: 1, share: 50, margin: -3 }, [10, 0]) == [2, -3]
+  expect applied(Clause { index_id: 1, margin: -20 }, [-90]) == [-100]
+}
+
+test "what carries for one year is the adjusted change's excess" {
+  clause = Clause { ..collar(:carried_one_year), share: 50, margin: 1 }
+  expect applied(clause, [8, 2, 2]) == [4, 3, 2]
 }
 
 expect raise(1000, 2.35) == 1023.50

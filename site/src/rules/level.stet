@@ -107,8 +107,8 @@ pub spec fn movement(from: Level, to: Level, rounding: Rounding) -> Int {
   nearest((after - before) * whole, before * rounding.step) * rounding.step
 }
 
-// The whole number that's nearest to `n / d`.
-spec fn nearest(n: Int, d: Int) -> Int {
+// The whole number that's nearest to `n / d`, with a half going away from zero.
+pub spec fn nearest(n: Int, d: Int) -> Int {
   if d <= 0 { return 0 }
   if n >= 0 { (2 * n + d) / (2 * d) } else { -((d - 2 * n) / (2 * d)) }
 }

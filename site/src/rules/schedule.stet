@@ -1,6 +1,6 @@
 // The price at each of a contract's anniversaries.
 import ./amounts { Percent, Price, whole }
-import ./clause { Clause, Increase, bounded, is_raised }
+import ./clause { Clause, Increase, adjusted_change, bounded, is_raised }
 import ./index { Index, Reading }
 import ./level { Change, Rounding }
 import ./month { Month }
@@ -95,8 +95,8 @@ pub fn review(terms: Terms, index: Index, number: Int, before: Year) -> Annivers
 
   // There's an answer unless the change is over a million percent, or the price over a trillion.
   claim if result is none and earlier.count < later.count and moved <= 10_000 * whole {
-    before.price.units * (whole + bounded(terms.clause, moved + before.carried.units))
-      > 100_000_000_000_000 * whole
+    wanted = adjusted_change(terms.clause, moved) + before.carried.units
+    before.price.units * (whole + bounded(terms.clause, wanted)) > 100_000_000_000_000 * whole
   }
 
   (from_month, to_month) = (terms.index_month(number - 1), terms.index_month(number))
@@ -144,10 +144,11 @@ pub fn schedule(terms: Terms, index: Index) -> List<Anniversary> {
       )
   }
 
-  // What's applied is that change and what was carried in, between the floor and the cap.
+  // What's applied is the share of that change, the margin and what was carried in, between the
+  // floor and the cap.
   claim every anniversary in result {
     Increase { change, brought, applied, .. } = anniversary.increase
-    applied.units == bounded(terms.clause, change.units + brought.units)
+    applied.units == bounded(terms.clause, adjusted_change(terms.clause, change.units) + brought.units)
   }
 
   // Each price is the last one, raised by just what was applied.
@@ -166,7 +167,7 @@ pub fn schedule(terms: Terms, index: Index) -> List<Anniversary> {
   }
 
   // If what's above the cap is lost, it can't come back through the price either: none rises by
-  // more than the index did that year, unless the floor says so.
+  // more than that year's adjusted change, unless the floor says so.
   claim every anniversary in result { keeps_lost_excess_out(terms.clause, anniversary) }
 
   // The index is never measured backward, whatever has been typed or saved.
@@ -230,7 +231,7 @@ spec fn gives_next(terms: Terms, index: Index, found: [Anniversary], at: Size) -
 spec fn charged(found: [Anniversary]) -> Int { found.sum(it => it.increase.applied.units) }
 
 spec fn earned(found: [Anniversary]) -> Int {
-  found.sum(it => it.increase.change.units + it.increase.top_up.units)
+  found.sum(it => it.increase.adjusted.units + it.increase.top_up.units)
 }
 
 spec fn rises_at_most(anniversary: Anniversary, rate: Int) -> Bool {
@@ -244,7 +245,7 @@ spec fn rises_at_least(anniversary: Anniversary, rate: Int) -> Bool {
 }
 
 spec fn keeps_lost_excess_out(clause: Clause, anniversary: Anniversary) -> Bool {
-  change = anniversary.increase.change.units
+  change = adjusted_change(clause, anniversary.increase.change.units)
   if clause.excess == :lost {
     rises_at_most(anniversary, max(change, clause.floor?.units else change))
   }
@@ -253,7 +254,7 @@ spec fn keeps_lost_excess_out(clause: Clause, anniversary: Anniversary) -> Bool 
 proof fn lost_excess_stays_out(clause: Clause, anniversary: Anniversary) {
   require is_raised(anniversary.price_before, anniversary.increase.applied, anniversary.price)
   require if clause.excess == :lost {
-    anniversary.increase.applied.units == bounded(clause, anniversary.increase.change.units)
+    anniversary.increase.applied.units == bounded(clause, adjusted_change(clause, anniversary.increase.change.units))
   }
 
   claim keeps_lost_excess_out(clause, anniversary)

@@ -50,6 +50,26 @@ pub view ClauseFields(edit clause: Draft<Clause>, start: Month?) {
       "The base month is where the first year's increase is measured from."
     </small>
     <label>
+      "Share %"
+      <input
+        inputmode="numeric"
+        required
+        value={edit @clause.share}
+        on.input={editing.enter(edit @clause.share, without_percent(value) else return, value)}
+      />
+    </label>
+    <label>
+      "Margin %"
+      <input
+        required
+        value={edit @clause.margin}
+        on.input={editing.enter(edit @clause.margin, without_percent(value) else return, value)}
+      />
+    </label>
+    <small class="span-4 muted">
+      "For “75% of the index”, the share is 75. For “the index plus 1%”, the margin is 1."
+    </small>
+    <label>
       "Floor %"
       <input
         placeholder="None"
@@ -85,8 +105,9 @@ pub view ClauseFields(edit clause: Draft<Clause>, start: Month?) {
   </div>
 }
 
-// Shows a saved floor or cap as "4", and not as "4.000000".
-pub fn shorten_limits(edit draft: Draft<Clause>) {
+// Shows a saved percentage as "4", and not as "4.000000".
+pub fn shorten_percentages(edit draft: Draft<Clause>) {
+  if draft.margin.value() is some(margin) { editing.enter(edit draft.margin, short(margin)) }
   if draft.floor.value() is some(floor) { editing.enter(edit draft.floor, short(floor)) }
   if draft.cap.value() is some(cap) { editing.enter(edit draft.cap, short(cap)) }
 }

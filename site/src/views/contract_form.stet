@@ -9,7 +9,7 @@ import ../selection
 import ../state
 import ../words/clause_words
 import ../words/signs { without_currency }
-import ./clause_fields { ClauseFields, explain, late_base, shorten_limits }
+import ./clause_fields { ClauseFields, explain, late_base, shorten_percentages }
 
 // `id` and `contract` are none for a new contract.
 pub view ContractForm(id: Int?, contract: read Contract?, on.close) {
@@ -19,7 +19,7 @@ pub view ContractForm(id: Int?, contract: read Contract?, on.close) {
       new.terms.clause.index_id.set(state.book.indexes.keys().first() else 0)
     }
 
-    shorten_limits(edit new.terms.clause)
+    shorten_percentages(edit new.terms.clause)
   })
 
   fn add(entered: Contract) {

@@ -47,6 +47,11 @@ test "terms that make no sense aren't saved" {
     ("First month", "Smarch 2021", "must be a month and a year"),
     ("Term in years", "0", "must be from 1 to 99"),
     ("Delay in months", "25", "must be from 0 to 24 months"),
+    ("Share %", "0", "must be from 1 to 100"),
+    ("Share %", "101", "must be from 1 to 100"),
+    ("Share %", "62.5", "Enter a whole number"),
+    ("Margin %", "21", "must be from -20 to 20"),
+    ("Margin %", "-20.5%", "must be from -20 to 20"),
     ("Floor %", "7", "a floor that's above its cap"),
     ("Base month", "Feb 2022", late_base),
   )
@@ -64,6 +69,7 @@ test "changing the terms changes the prices, and keeps the invoices" {
   tab = open_book(small_book())
   tab.click("Edit terms")
   expect [tab.value("Floor %"), tab.value("Cap %")] == ["1", "5"]
+  expect [tab.value("Share %"), tab.value("Margin %")] == ["100", "0"]
   tab.type("Cap %", "")
   tab.click("Save")
 

@@ -24,6 +24,23 @@ test "a saved file brings everything back in another browser" {
   expect json.try_decode<Book>(other.stored(:local, storage_key) else "") == small_book()
 }
 
+// The page wrote this before a clause had a method, a share or a margin.
+const older_book: [u8] = embed "saved_before_methods.json"
+
+test "work from before the newer terms opens as it was, from the browser or from a file" {
+  tab = open_blank_tab()
+  is_file = each(false, true)
+  if not is_file { tab.store(:local, storage_key, older_book.utf8_lossy()) }
+  tab.visit("/")
+  if is_file { open_saved(tab, older_book) }
+
+  expect prices(tab, 1)[..5] == ["£1,000.00", "£1,050.00", "£1,102.50", "£1,157.63", "£1,169.21"]
+  expect prices(tab, 2) == ["£500.00", "£510.00", "£525.30"]
+  expect findings(tab) == ["£240.52", "£230.00", "£69.21"]
+  tab.click("Two readings")
+  expect tab.texts(css(".stakes strong")) == ["£88.20 less"]
+}
+
 test "a file that isn't a book, or that breaks a rule, changes nothing" {
   saved = json.encode(small_book())
   text = each(

@@ -51,13 +51,13 @@ pub view Difference(shortfall: Money, is_provisional: Bool = false) {
   }
 }
 
-// Says why an increase isn't just the index's own movement, if it isn't.
+// Says why an increase isn't just what the index gave, if it isn't.
 pub view Limit(increase: Increase) {
   if increase.top_up > 0 {
     <span class="tag">"floor"</span>
-  } else if increase.applied < increase.change {
+  } else if increase.applied < increase.adjusted {
     <span class="tag">"cap"</span>
-  } else if increase.applied > increase.change {
+  } else if increase.applied > increase.adjusted {
     <span class="tag">"carry"</span>
   }
 }

@@ -5,13 +5,13 @@ import ../rules/clause { Clause }
 import ../rules/contract { Contract }
 import ../state
 import ../words/reading_words { differences }
-import ./clause_fields { ClauseFields, late_base, shorten_limits }
+import ./clause_fields { ClauseFields, late_base, shorten_percentages }
 import ./parts { OutOfDate }
 
 pub view ReadingForm(contract: Contract, on.save: Clause, on.close) {
   var draft = Draft<Clause>.blank().preset((edit new) => {
     new.set(contract.other_reading else contract.terms.clause)
-    shorten_limits(edit new)
+    shorten_percentages(edit new)
   })
 
   var readings_at_first = contract.readings()

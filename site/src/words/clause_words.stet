@@ -1,6 +1,6 @@
 // A clause, in plain sentences.
-import ../rules/amounts { show_percent }
-import ../rules/clause { Clause, Delay, Excess }
+import ../rules/amounts { show_percent, without_last_zeros }
+import ../rules/clause { Clause, Delay, Excess, Margin }
 import ../rules/level { Rounding }
 import ../rules/schedule { Terms }
 
@@ -8,7 +8,22 @@ pub fn describe(terms: Terms, index_name: Str) -> Text {
   clause = terms.clause
   measure = "On each anniversary the price follows the {index_name} {when_read(clause.delay)}"
   base = "starting from its figure for {terms.index_month(0).in_full()}"
-  "{measure}, {base}. {limits(clause)}"
+  "{measure}, {base}.{share_and_margin(clause)} {limits(clause)}"
+}
+
+// It's empty if the price just follows the index.
+fn share_and_margin(clause: Clause) -> Text {
+  if clause.share == 100 and clause.margin == 0 { return "" }
+
+  share = if clause.share == 100 { "" } else { "{clause.share}% of " }
+  margin = if clause.margin == 0 { "" } else { ", {added(clause.margin)}" }
+  " It moves by {share}the index's change{margin}."
+}
+
+// Such as "plus 1.5 percentage points".
+pub fn added(margin: Margin) -> Text {
+  noun = if margin.abs() == 1 { "point" } else { "points" }
+  "{if margin < 0 { "minus" } else { "plus" }} {without_last_zeros("{margin.abs()}")} percentage {noun}"
 }
 
 fn when_read(delay: Delay) -> Text {
@@ -33,6 +48,13 @@ pub table fate(treatment: Excess) -> Str {
   :carried_until_used => "carried over until it is used"
 }
 
-pub fn precision(rounding: Rounding) -> Text {
-  rounding.places.with_noun("decimal place", "decimal places")
+// What's rounded on the way to a price.
+pub fn rounding(clause: Clause) -> Text {
+  share = if clause.share == 100 { "" } else { " the share of it to 6 decimal places," }
+  "The index's percentage change is rounded to {precision(clause.rounding)},{share} and each "
+    + "price to 2 decimal places."
+}
+
+pub fn precision(rounded: Rounding) -> Text {
+  rounded.places.with_noun("decimal place", "decimal places")
 }

@@ -16,3 +16,13 @@ expect described(Clause { index_id: 1, delay: 1, base_month: month("Jun 2020"), 
 
 expect described(Clause { index_id: 1, floor: 0 })
   .ends_with("The change is at least 0%, with no cap.")
+
+expect described(Clause { index_id: 1, share: 75, margin: 1 }).ends_with(
+  "2021. It moves by 75% of the index's change, plus 1 percentage point. There is no floor or cap."
+)
+
+expect described(Clause { index_id: 1, margin: -0.5 })
+  .contains(" It moves by the index's change, minus 0.5 percentage points. ")
+
+expect rounding(Clause { index_id: 1, share: 75 })
+  == "The index's percentage change is rounded to 2 decimal places, the share of it to 6 decimal places, and each price to 2 decimal places."

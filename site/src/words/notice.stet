@@ -6,7 +6,7 @@ import ../rules/book { Audit, Book }
 import ../rules/contract { Contract }
 import ../rules/hold
 import ../rules/month { Month }
-import ./clause_words { describe, precision }
+import ./clause_words { describe }
 import ./letter { Letter, Paragraph, Section }
 import ./reading_words { differences }
 import ./working { list_months, missing_months }
@@ -126,8 +126,7 @@ fn Facts.finding(self) -> Text {
 }
 
 fn Facts.clause(self) -> List<Text> {
-  rounding = "The index's percentage change is rounded to {precision(@audit.terms.clause.rounding)}"
-  [describe(@audit.terms, @audit.index.name), "{rounding}, and each price to 2 decimal places."]
+  [describe(@audit.terms, @audit.index.name), clause_words.rounding(@audit.terms.clause)]
 }
 
 // Every price up to the last that an invoice was checked against, since each is built on the last.

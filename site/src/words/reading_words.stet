@@ -4,7 +4,7 @@ import ../rules/book { Book }
 import ../rules/clause { Clause }
 import ../rules/readings { Stake }
 import ../rules/schedule { Terms }
-import ./clause_words { fate, precision }
+import ./clause_words { added, fate, precision }
 
 // Such as "the cap is 4%, and an increase above the cap is lost".
 pub fn differences(book: Book, terms: Terms, other: Clause) -> Text {
@@ -21,6 +21,16 @@ pub fn differences(book: Book, terms: Terms, other: Clause) -> Text {
   }
 
   if base_month != terms.index_month(0) { found.push("the base month is {base_month.in_full()}") }
+  if other.share != clause.share {
+    found.push("the share of the index's change is {other.share}%")
+  }
+
+  if other.margin != clause.margin {
+    found.push(
+      if other.margin == 0 { "there is no margin" } else { "the margin is {added(other.margin)}" }
+    )
+  }
+
   if other.floor != clause.floor { found.push(limit("floor", other.floor)) }
   if other.cap != clause.cap { found.push(limit("cap", other.cap)) }
   if other.cap is not none and (other.excess != clause.excess or clause.cap is none) {

@@ -8,4 +8,10 @@ test "each term that differs is named" {
     == "there is no floor, and the cap is 4.5%, and an increase above the cap is lost"
   expect differences(book, terms, Clause { ..terms.clause, delay: 1, rounding: :one_place })
     == "the delay is 1 month, and the base month is March 2021, and the change is rounded to 1 decimal place"
+
+  adjusted = Clause { ..terms.clause, share: 75, margin: -2 }
+  expect differences(book, terms, adjusted)
+    == "the share of the index's change is 75%, and the margin is minus 2 percentage points"
+  expect differences(book, Terms { ..terms, clause: adjusted }, Clause { ..adjusted, margin: 0 })
+    == "there is no margin"
 }

@@ -1,7 +1,7 @@
 // How an anniversary's price was reached, in steps that can be checked with a calculator.
 import ../rules/amounts { Currency, Percent, show_change, show_figure, show_percent, whole }
 import ../rules/book { Audit }
-import ../rules/clause { Increase }
+import ../rules/clause { Clause, Increase }
 import ../rules/index { Index, Reading }
 import ../rules/month { Month }
 import ../rules/schedule { Anniversary }
@@ -26,6 +26,7 @@ pub fn working(audit: Audit, anniversary: Anniversary, currency: Currency) -> Li
     steps.push(Step { label: "Index change", text: "It is taken as 0% for now." })
   }
 
+  steps.extend(share_and_margin(audit.terms.clause, increase))
   steps.extend(adjustments(increase))
   (before, after) = (currency.show(anniversary.price_before), currency.show(anniversary.price))
   steps + [Step { label: "New price", text: "{before} × {factor(increase.applied)} = {after}." }]
@@ -66,12 +67,32 @@ fn on_base(reading: Reading, base: Size) -> Text {
   if links.is_empty() { figure } else { "({figure}{links.join("")})" }
 }
 
+fn share_and_margin(clause: Clause, increase: Increase) -> List<Step> {
+  shared = clause.share_of(increase.change)
+
+  var steps = List<Step>()
+  if clause.share != 100 {
+    product = "{clause.share}% of {show_percent(increase.change)} = {show_percent(shared)}"
+    steps.push(Step { label: "Share", text: "{product}, to 6 decimal places." })
+  }
+
+  if clause.margin != 0 {
+    added = "{if clause.margin > 0 { "+" } else { "−" }} {show_percent(clause.margin.abs())}"
+    total = shared + clause.margin
+    limit = if total == increase.adjusted { "" } else { ", which is taken as −100%" }
+    sum = "{show_percent(shared)} {added} = {show_percent(total)}"
+    steps.push(Step { label: "Margin", text: "{sum}{limit}." })
+  }
+
+  steps
+}
+
 fn adjustments(increase: Increase) -> List<Step> {
-  Increase { change, brought, applied, top_up, carried, lost } = increase
+  Increase { adjusted, brought, applied, top_up, carried, lost, .. } = increase
 
   var steps = List<Step>()
   if brought > 0 {
-    sum = "{show_percent(change)} + {show_percent(brought)} = {show_percent(change + brought)}"
+    sum = "{show_percent(adjusted)} + {show_percent(brought)} = {show_percent(adjusted + brought)}"
     steps.push(Step { label: "Carried in", text: "What the cap held back is added: {sum}." })
   }
 

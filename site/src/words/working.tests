@@ -30,6 +30,24 @@ test "the working says what becomes of an increase above the cap" {
     == "Cap: The cap limits that to 5%. 2% is lost."
 }
 
+test "the working shows the share and the margin, before what was carried in" {
+  audit = lease_audit(it => (it.share, it.margin) = (75, 1))
+  expect steps(audit, 2)[2..] == [
+    "Index change: 112.2 ÷ 110.0 − 1 = +2%, to 2 decimal places.",
+    "Share: 75% of 2% = 1.5%, to 6 decimal places.",
+    "Margin: 1.5% + 1% = 2.5%.",
+    "Carried in: What the cap held back is added: 2.5% + 3.5% = 6%.",
+    "Cap: The cap limits that to 5%. 1% is carried over.",
+    "New price: £1,050.00 × 1.05 = £1,102.50.",
+  ]
+}
+
+test "the working says when a margin would take the change below −100%" {
+  clause = Clause { index_id: 1, margin: -20 }
+  expect share_and_margin(clause, clause.increase(-90, 0)).map(step => step.text)
+    == ["−90% − 20% = −110%, which is taken as −100%."]
+}
+
 test "the working names a figure that stands in, and the floor" {
   expect steps(lease_audit(_ => {}), 4)[1..] == [
     "Later figure: February 2025 is missing, so 103.0 for February 2024 stands in.",
