@@ -50,7 +50,8 @@ test "any book can be saved, exported and drawn" (entered: Entered) {
   made = book_of(entered)
   audit = made.audit(made.contracts[1], made.contracts[1].terms.clause)
   expect json.try_decode<Book>(json.encode(made)) == made
-  expect spreadsheet.prices_csv(made).lines().size == audit.anniversaries.size + 2
+  expect spreadsheet.prices_csv(made).lines().size
+    == audit.anniversaries.count(it => it is not none) + 2
   expect Frame.around(lines.due(audit) + lines.of_index(audit.index), 480, 220) is not none
 }
 
@@ -69,7 +70,9 @@ test "a notice never asks for anything from a year at or after a missing figure"
   }
 
   // There's no notice if an invoice is for a price that's too large to work out.
-  if entered.billed[audit.anniversaries.size + 1..].any(amount => amount is not none) { owed = 0 }
+  for number, amount in entered.billed {
+    if amount is not none and audit.year(number) is none { owed = 0 }
+  }
 
   options = Options {
     client: :supplier,

@@ -38,7 +38,7 @@ fn number_in(open: Entry, id: Int?, wanted: Int?) -> Int {
     not open.audit.is_held() and not it.is_provisional and it.billed != it.due
   })
 
-  wrong?.number else min(1, open.audit.anniversaries.size)
+  wrong?.number else if open.audit.year(1) is none { 0 } else { 1 }
 }
 
 pub fn open_contract(id: Int) { (@chosen_id, @chosen_number) = (id, none) }

@@ -28,7 +28,7 @@ pub fn readings(first: Audit, second: Audit) -> List<Line> {
 fn prices(audit: Audit, label: Str, style: Style, is_provisional: Bool = false) -> Line {
   var line = Line { label, style, strokes: [] }
   for number in 0..audit.terms.years {
-    year = audit.year(number) else break
+    year = audit.year(number) else continue
     if year.is_provisional != is_provisional { continue }
 
     (from, until) = (audit.terms.month_of(number), audit.terms.month_of(number + 1))

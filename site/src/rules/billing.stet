@@ -29,12 +29,11 @@ pub fn Totals.balance(self) -> Money {
 
 // Checks an invoice against the price that was in force. It's none if there's no price for its
 // month.
-pub fn check(terms: Terms, anniversaries: [Anniversary], month: Month, billed: Price) -> Checked? {
-  claim (result is not none)
-    == (terms.start.count <= month.count < terms.month_of(anniversaries.size + 1).count)
+pub fn check(terms: Terms, anniversaries: [Anniversary?], month: Month, billed: Price) -> Checked? {
+  claim (result is not none) == has_price(terms, anniversaries, month)
   claim if result is some(checked) {
-    in_force = schedule.year(terms, anniversaries, checked.number)
     terms.month_of(checked.number).count <= month.count < terms.month_of(checked.number + 1).count
+      and schedule.year(terms, anniversaries, checked.number) is some(in_force)
       and checked == Checked {
         month,
         billed,
@@ -47,29 +46,32 @@ pub fn check(terms: Terms, anniversaries: [Anniversary], month: Month, billed: P
   claim owed_on(terms, anniversaries, month, billed)
     == if result is some(checked) { final_shortfall(checked) } else { 0 }
 
-  number = (month.count - terms.start.count).floor_div(12)
-  if not (0 <= number <= anniversaries.size) { return none }
-
-  Year { price, is_provisional, .. } = schedule.year(terms, anniversaries, number)
+  number = terms.number_at(month)
+  Year { price, is_provisional, .. } = try schedule.year(terms, anniversaries, number)
   Checked { month, billed, number, due: price, is_provisional }
 }
 
+pub spec fn has_price(terms: Terms, anniversaries: [Anniversary?], month: Month) -> Bool {
+  elapsed = month.count - terms.start.count
+  0 <= elapsed and (elapsed < 12 or anniversaries.get(elapsed / 12 - 1) is some(some(_)))
+}
+
 // The price that's in force in a month, unless that's provisional or there isn't one.
-pub spec fn final_price(terms: Terms, anniversaries: [Anniversary], month: Month) -> Price? {
+pub spec fn final_price(terms: Terms, anniversaries: [Anniversary?], month: Month) -> Price? {
   elapsed = month.count - terms.start.count
   if elapsed < 0 { return none }
   if elapsed < 12 { return terms.price }
 
-  anniversary = try anniversaries.get(elapsed / 12 - 1)
+  anniversary = try (try anniversaries.get(elapsed / 12 - 1))
   if anniversary.is_provisional { none } else { anniversary.price }
 }
 
 // What was due less what was billed, in cents, over just the invoices that have a final price.
-pub spec fn owed(terms: Terms, anniversaries: [Anniversary], invoices: Invoices) -> Int {
+pub spec fn owed(terms: Terms, anniversaries: [Anniversary?], invoices: Invoices) -> Int {
   invoices.keys().sum(month => owed_on(terms, anniversaries, month, invoices[month]))
 }
 
-spec fn owed_on(terms: Terms, anniversaries: [Anniversary], month: Month, billed: Price) -> Int {
+spec fn owed_on(terms: Terms, anniversaries: [Anniversary?], month: Month, billed: Price) -> Int {
   due = final_price(terms, anniversaries, month) else return 0
   due.units - billed.units
 }
@@ -79,7 +81,7 @@ spec fn final_shortfall(invoice: Checked) -> Int {
 }
 
 // Every invoice that has a price to be checked against, oldest first.
-pub fn check_all(terms: Terms, anniversaries: [Anniversary], invoices: Invoices) -> List<Checked> {
+pub fn check_all(terms: Terms, anniversaries: [Anniversary?], invoices: Invoices) -> List<Checked> {
   claim every found in result {
     invoices.get(found.month) == found.billed
       and check(terms, anniversaries, found.month, found.billed) == found
@@ -94,7 +96,7 @@ pub fn check_all(terms: Terms, anniversaries: [Anniversary], invoices: Invoices)
   }
 
   claim every month, _ in invoices {
-    if 0 <= month.count - terms.start.count < 12 * (anniversaries.size + 1) {
+    if has_price(terms, anniversaries, month) {
       any found in result { found.month == month }
     }
   }
@@ -113,7 +115,7 @@ pub fn check_all(terms: Terms, anniversaries: [Anniversary], invoices: Invoices)
     invariant checked.size
       == months[..at].count(it => check(terms, anniversaries, it, invoices[it]) is not none)
     invariant every done in months[..at] {
-      if 0 <= done.count - terms.start.count < 12 * (anniversaries.size + 1) {
+      if has_price(terms, anniversaries, done) {
         any found in checked { found.month == done }
       }
     }
@@ -191,7 +193,7 @@ pub fn runs(invoices: [Checked]) -> List<Run> {
 pub data Line { first: Month, last: Month, count: Int, billed: Price, checked: Checked? }
 
 // Every invoice that has been recorded, oldest first.
-pub fn lines(terms: Terms, anniversaries: [Anniversary], invoices: Invoices) -> List<Line> {
+pub fn lines(terms: Terms, anniversaries: [Anniversary?], invoices: Invoices) -> List<Line> {
   claim result.sum(line => line.count) == invoices.size
 
   var found = List<Line>()

@@ -77,7 +77,8 @@ pub fn Book.index(self, id: Int) -> Index {
 pub data Audit {
   terms: Terms,
   index: Index,
-  anniversaries: List<Anniversary>,
+  // An anniversary that has no price is none.
+  anniversaries: List<Anniversary?>,
   invoices: List<Checked>,
   holds: List<Hold>,
   // A held reading has none, so nothing can show them or add them up.
@@ -133,15 +134,23 @@ pub fn Book.entries(self) -> List<Entry> {
 
 // The year that begins at an anniversary, or none if that has no price.
 pub fn Audit.year(self, number: Int) -> Year? {
-  claim (result is not none) == (0 <= number <= @anniversaries.size)
-  claim if result is some(year) { year == schedule.year(@terms, @anniversaries, number) }
+  claim result == schedule.year(@terms, @anniversaries, number)
 
-  if not (0 <= number <= @anniversaries.size) { return none }
   schedule.year(@terms, @anniversaries, number)
 }
 
+// It's none for the start, and for an anniversary that has no price.
+pub fn Audit.anniversary(self, number: Int) -> read Anniversary? {
+  try @anniversaries.get(number - 1)
+}
+
+// The numbers of the years that have a price.
+pub fn Audit.priced_years(self) -> List<Int> {
+  List.filled_by(@terms.years, number => number).filter(number => @year(number) is not none)
+}
+
 // Whether some years of the term have no price.
-pub fn Audit.is_cut_short(self) -> Bool { @anniversaries.size < @terms.years - 1 }
+pub fn Audit.is_cut_short(self) -> Bool { @anniversaries.any(it => it is none) }
 
 pub fn Audit.is_held(self) -> Bool { @totals is none }
 

@@ -30,6 +30,6 @@ test "a figure is asked for just when a price is provisional" {
   terms.years = each(1..=6)
   terms.clause.delay = each(0, 1, 12)
 
-  is_waiting = book.entries()[0].audit.anniversaries.any(it => it.is_provisional)
+  is_waiting = book.entries()[0].audit.anniversaries.any(it => it?.is_provisional == true)
   expect overdue(book, 1, month("Jan 2040")).is_empty() == not is_waiting
 }

@@ -29,31 +29,16 @@ pub proof fn restating_figures_keeps_every_price(
   worth: [Int],
   restated: Index,
   new_worth: [Int],
-  was: [Anniversary],
-  now: [Anniversary],
+  was: [Anniversary?],
+  now: [Anniversary?],
 ) {
   require is_in_proportion(index, worth, restated, new_worth)
   require is_schedule(terms, index, was), is_schedule(terms, restated, now)
-  claim now.size == was.size and every at in 0..was.size { has_same_outcome(was[at], now[at]) }
+  claim every at in 0..was.size { has_same_outcome(was[at], now[at]) }
 
   levels_are_in_proportion(index, worth, restated, new_worth)
-  prove every at in 0..was.size { at < now.size and has_same_outcome(was[at], now[at]) } by {
+  prove every at in 0..was.size { has_same_outcome(was[at], now[at]) } by {
     restating_keeps_every_price(terms, index, restated, worth[0], new_worth[0], was, now, at)
-  }
-
-  // The other way round shows that no price is gained either.
-  levels_are_in_proportion(restated, new_worth, index, worth)
-  if now.size > 0 {
-    restating_keeps_every_price(
-      terms,
-      restated,
-      index,
-      new_worth[0],
-      worth[0],
-      now,
-      was,
-      now.size - 1,
-    )
   }
 }
 
@@ -110,7 +95,8 @@ spec fn has_rescaled_level(
 }
 
 // The two may have read different figures, but nothing that came of them differs.
-spec fn has_same_outcome(a: Anniversary, b: Anniversary) -> Bool {
+spec fn has_same_outcome(was: Anniversary?, now: Anniversary?) -> Bool {
+  (some(a), some(b)) = (was, now) else return was is none and now is none
   a.price == b.price and a.increase == b.increase and a.is_provisional == b.is_provisional
 }
 
@@ -121,19 +107,21 @@ pub proof fn restating_keeps_every_price(
   restated: Index,
   times: Int,
   per: Int,
-  was: [Anniversary],
-  now: [Anniversary],
+  was: [Anniversary?],
+  now: [Anniversary?],
   at: Size,
 ) {
   require is_restatement(index, restated, times, per)
   require is_schedule(terms, index, was), is_schedule(terms, restated, now), at < was.size
-  claim at < now.size and has_same_outcome(was[at], now[at])
+  claim has_same_outcome(was[at], now[at])
 
   if at > 0 {
     restating_keeps_every_price(terms, index, restated, times, per, was, now, at - 1)
   }
 
-  same_review(terms, index, restated, times, per, at + 1, year(terms, now, at))
+  if year(terms, now, at) is some(before) {
+    same_review(terms, index, restated, times, per, at + 1, before)
+  }
 }
 
 proof fn same_review(
@@ -146,9 +134,9 @@ proof fn same_review(
   before: Year,
 ) {
   require is_restatement(index, restated, times, per)
-  claim if review(terms, index, number, before) returns some(was)
+  claim if review(terms, index, number, before) returns was
       and review(terms, restated, number, before) returns now {
-    now is some(found) and has_same_outcome(was, found)
+    has_same_outcome(was, now)
   }
 
   same_change(
@@ -207,13 +195,13 @@ pub proof fn new_base_keeps_final_prices(
   terms: Terms,
   index: Index,
   series: Series,
-  was: [Anniversary],
-  now: [Anniversary],
+  was: [Anniversary?],
+  now: [Anniversary?],
   at: Size,
 ) {
   require is_schedule(terms, index, was), is_schedule(terms, index.with_series(series), now)
-  require at < was.size, not was[at].is_provisional
-  claim at < now.size and now[at] == was[at]
+  require at < was.size, was[at]?.is_provisional == false
+  claim now[at] == was[at]
 
   if at > 0 {
     new_base_keeps_final_prices(terms, index, series, was, now, at - 1)
@@ -231,14 +219,14 @@ pub proof fn typing_keeps_final_prices(
   typed: Index,
   base: Size,
   month: Month,
-  was: [Anniversary],
-  now: [Anniversary],
+  was: [Anniversary?],
+  now: [Anniversary?],
   at: Size,
 ) {
   require is_typed_in(index, typed, base, month), not is_correction(index, base, month)
   require is_schedule(terms, index, was), is_schedule(terms, typed, now)
-  require at < was.size, not was[at].is_provisional
-  claim at < now.size and now[at] == was[at]
+  require at < was.size, was[at]?.is_provisional == false
+  claim now[at] == was[at]
 
   if at > 0 {
     typing_keeps_final_prices(terms, index, typed, base, month, was, now, at - 1)

@@ -28,7 +28,7 @@ fn januaries(figures: [Tenths?], first: Int, last: Int, factor: Factor, link: Li
   series
 }
 
-fn outcomes(terms: Terms, series: List<Series>) -> List<Year> {
+fn outcomes(terms: Terms, series: List<Series>) -> List<Year?> {
   found = schedule(terms, Index { name: "", series })
   List.filled_by(found.size + 1, number => year(terms, found, number))
 }

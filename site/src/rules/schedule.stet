@@ -19,6 +19,9 @@ pub fn Terms.month_of(self, number: Int) -> Month {
   @start.plus(12 * number)
 }
 
+// The number of the last anniversary up to a month, which is negative before the start.
+pub fn Terms.number_at(self, month: Month) -> Int { (month.count - @start.count).floor_div(12) }
+
 // The month whose index figure an anniversary goes by. Number 0 has the base month.
 pub fn Terms.index_month(self, number: Int) -> Month {
   claim if number >= 1 { result.count == @start.count + 12 * number - @clause.delay }
@@ -58,21 +61,24 @@ pub fn Anniversary.crosses_link(self, base: Size) -> Bool {
   min(from.base, to.base) < base <= max(from.base, to.base)
 }
 
-// The year that begins at anniversary `number`, given the anniversaries up to that one.
-pub fn year(terms: Terms, anniversaries: [Anniversary], number: Size) -> Year {
+// The year that begins at anniversary `number`, or none if that has no price.
+pub fn year(terms: Terms, anniversaries: [Anniversary?], number: Int) -> Year? {
   claim if number == 0 {
-    result.price == terms.price and result.carried == 0 and not result.is_provisional
+    result == Year { price: terms.price, carried: 0, is_provisional: false }
+  } else if anniversaries.get(number - 1) is some(some(found)) {
+    result is some(begun)
+      and begun.price == found.price
+      and begun.carried == found.increase.carried
+      and begun.is_provisional == found.is_provisional
   } else {
-    result.price == anniversaries[number - 1].price
-      and result.carried == anniversaries[number - 1].increase.carried
-      and result.is_provisional == anniversaries[number - 1].is_provisional
+    result is none
   }
 
   if number == 0 {
     return Year { price: terms.price, carried: 0, is_provisional: false }
   }
 
-  Anniversary { price, increase, is_provisional, .. } = anniversaries[number - 1]
+  Anniversary { price, increase, is_provisional, .. } = try (try anniversaries.get(number - 1))
   Year { price, carried: increase.carried, is_provisional }
 }
 
@@ -128,110 +134,112 @@ pub spec fn index_change(index: Index, earlier: Month, later: Month, rounding: R
   level.movement(from.level(), to.level(), rounding)
 }
 
-// Every anniversary within the contract's term. The list stops short only at one that `review`
-// has no answer for.
-pub fn schedule(terms: Terms, index: Index) -> List<Anniversary> {
+// Every anniversary within the contract's term. One is none if `review` has no answer for it, or
+// for the one that it's built on.
+pub fn schedule(terms: Terms, index: Index) -> List<Anniversary?> {
   claim is_schedule(terms, index, result)
 
   // Each change is measured between the clause's two months for that anniversary.
-  claim every at, anniversary in result {
-    anniversary.number == at + 1
-      and anniversary.increase.change.units == index_change(
-        index,
-        terms.index_month(at),
-        terms.index_month(at + 1),
-        terms.clause.rounding,
-      )
+  claim every at in 0..result.size {
+    if result[at] is some(anniversary) {
+      anniversary.number == at + 1
+        and anniversary.increase.change.units == index_change(
+          index,
+          terms.index_month(at),
+          terms.index_month(at + 1),
+          terms.clause.rounding,
+        )
+    }
   }
 
   // What's applied is the share of that change, the margin and what was carried in, between the
   // floor and the cap.
-  claim every anniversary in result {
-    Increase { change, brought, applied, .. } = anniversary.increase
-    applied.units == bounded(terms.clause, adjusted_change(terms.clause, change.units) + brought.units)
+  claim every at in 0..result.size {
+    if result[at] is some(anniversary) {
+      Increase { change, brought, applied, .. } = anniversary.increase
+      applied.units
+        == bounded(terms.clause, adjusted_change(terms.clause, change.units) + brought.units)
+    }
   }
 
   // Each price is the last one, raised by just what was applied.
-  claim every at, anniversary in result {
-    anniversary.price_before == (if at == 0 { terms.price } else { result[at - 1].price })
-      and is_raised(anniversary.price_before, anniversary.increase.applied, anniversary.price)
+  claim every at in 0..result.size {
+    if result[at] is some(anniversary) {
+      anniversary.price_before == year(terms, result, at)?.price
+        and is_raised(anniversary.price_before, anniversary.increase.applied, anniversary.price)
+    }
   }
 
   // No price ever rises by more than the cap, or by less than the floor, but for half a cent.
-  claim if terms.clause.cap is some(cap) {
-    every anniversary in result { rises_at_most(anniversary, cap.units) }
-  }
-
-  claim if terms.clause.floor is some(floor) {
-    every anniversary in result { rises_at_least(anniversary, floor.units) }
+  claim every at in 0..result.size {
+    if result[at] is some(anniversary) {
+      (if terms.clause.cap is some(cap) { rises_at_most(anniversary, cap.units) })
+        and (if terms.clause.floor is some(floor) { rises_at_least(anniversary, floor.units) })
+    }
   }
 
   // If what's above the cap is lost, it can't come back through the price either: none rises by
   // more than that year's adjusted change, unless the floor says so.
-  claim every anniversary in result { keeps_lost_excess_out(terms.clause, anniversary) }
+  claim every at in 0..result.size {
+    if result[at] is some(anniversary) { keeps_lost_excess_out(terms.clause, anniversary) }
+  }
 
   // The index is never measured backward, whatever has been typed or saved.
   claim every at in 0..result.size {
-    terms.index_month(at).count < terms.index_month(at + 1).count
+    result[at] is none or terms.index_month(at).count < terms.index_month(at + 1).count
   }
 
   // A price is provisional just when a figure is missing for it, or for any price before it.
-  claim every at, anniversary in result {
-    anniversary.is_provisional
-      == any number in 0..=at + 1 { not index.has(terms.index_month(number)) }
+  claim every at in 0..result.size {
+    if result[at] is some(anniversary) {
+      anniversary.is_provisional
+        == any number in 0..=at + 1 { not index.has(terms.index_month(number)) }
+    }
   }
 
   // An anniversary gets just what the one before it carried, which is nothing unless the clause
   // says so.
-  claim every at, anniversary in result {
-    anniversary.increase.brought == if at == 0 { 0 } else { result[at - 1].increase.carried }
-  }
-
-  claim if terms.clause.excess == :lost {
-    every anniversary in result { anniversary.increase.brought == 0 }
+  claim every at in 0..result.size {
+    if result[at] is some(anniversary) {
+      anniversary.increase.brought == year(terms, result, at)?.carried
+        and if terms.clause.excess == :lost { anniversary.increase.brought == 0 }
+    }
   }
 
   // No percentage point is charged twice. One that's carried is charged on a higher price, though.
   claim charged(result) <= earned(result)
 
-  var found = List<Anniversary>()
+  var found = List<Anniversary?>()
   for number in 1..terms.years {
     invariant found.size == number - 1 and follow_on(terms, index, found)
-    invariant charged(found) + year(terms, found, found.size).carried.units <= earned(found)
+    invariant charged(found) + (year(terms, found, found.size)?.carried.units else 0)
+      <= earned(found)
 
-    found.push(review(terms, index, number, year(terms, found, number - 1)) else break)
-  }
-
-  // The search for this is long without the lemma.
-  prove every anniversary in found { keeps_lost_excess_out(terms.clause, anniversary) } by {
-    lost_excess_stays_out(terms.clause, anniversary)
+    found.push(next(terms, index, found, number))
   }
 
   found
 }
 
+fn next(terms: Terms, index: Index, found: [Anniversary?], number: Int) -> Anniversary? {
+  review(terms, index, number, try year(terms, found, number - 1))
+}
+
 // Whether these are all of a contract's anniversaries.
-pub spec fn is_schedule(terms: Terms, index: Index, found: [Anniversary]) -> Bool {
-  follow_on(terms, index, found)
-    and found.size < terms.years
-    and (found.size == terms.years - 1 or gives_next(terms, index, found, found.size))
+pub spec fn is_schedule(terms: Terms, index: Index, found: [Anniversary?]) -> Bool {
+  found.size == terms.years - 1 and follow_on(terms, index, found)
 }
 
-spec fn follow_on(terms: Terms, index: Index, found: [Anniversary]) -> Bool {
-  every at in 0..found.size { gives_next(terms, index, found, at) }
+spec fn follow_on(terms: Terms, index: Index, found: [Anniversary?]) -> Bool {
+  every at in 0..found.size {
+    next(terms, index, found, at + 1) returns _ and next(terms, index, found, at + 1) == found[at]
+  }
 }
 
-// Whether what's at position `at`, or the lack of anything there, comes from the year before it.
-spec fn gives_next(terms: Terms, index: Index, found: [Anniversary], at: Size) -> Bool {
-  before = year(terms, found, at)
-  review(terms, index, at + 1, before) returns _
-    and review(terms, index, at + 1, before) == found.get(at)
-}
+spec fn charged(found: [Anniversary?]) -> Int { found.sum(it => it?.increase.applied.units else 0) }
 
-spec fn charged(found: [Anniversary]) -> Int { found.sum(it => it.increase.applied.units) }
-
-spec fn earned(found: [Anniversary]) -> Int {
-  found.sum(it => it.increase.adjusted.units + it.increase.top_up.units)
+spec fn earned(found: [Anniversary?]) -> Int {
+  found.sum(it => (it?.increase.adjusted.units else 0) + (it?.increase.top_up.units else 0))
 }
 
 spec fn rises_at_most(anniversary: Anniversary, rate: Int) -> Bool {
@@ -249,13 +257,4 @@ spec fn keeps_lost_excess_out(clause: Clause, anniversary: Anniversary) -> Bool 
   if clause.excess == :lost {
     rises_at_most(anniversary, max(change, clause.floor?.units else change))
   }
-}
-
-proof fn lost_excess_stays_out(clause: Clause, anniversary: Anniversary) {
-  require is_raised(anniversary.price_before, anniversary.increase.applied, anniversary.price)
-  require if clause.excess == :lost {
-    anniversary.increase.applied.units == bounded(clause, adjusted_change(clause, anniversary.increase.change.units))
-  }
-
-  claim keeps_lost_excess_out(clause, anniversary)
 }

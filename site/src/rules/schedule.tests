@@ -15,10 +15,12 @@ fn februaries(figures: [Figure?]) -> Index {
   index_of(dated)
 }
 
-fn prices(terms: Terms, index: Index) -> List<Price> { schedule(terms, index).map(it => it.price) }
+fn prices(terms: Terms, index: Index) -> List<Price> {
+  schedule(terms, index).filter_map(it => it?.price)
+}
 
 fn provisional(terms: Terms, index: Index) -> List<Bool> {
-  schedule(terms, index).map(it => it.is_provisional)
+  schedule(terms, index).filter_map(it => it?.is_provisional)
 }
 
 const plain = Clause { index_id: 1 }

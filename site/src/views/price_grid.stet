@@ -128,7 +128,7 @@ view YearCell(entry: Entry, number: Int) {
 
 view Caption(audit: Audit, number: Int) {
   <small>
-    if audit.anniversaries.get(number - 1) is some(anniversary) {
+    if audit.anniversary(number) is some(anniversary) {
       if anniversary.is_provisional {
         "provisional"
       } else {

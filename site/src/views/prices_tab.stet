@@ -8,7 +8,7 @@ import ../selection
 import ../state { money }
 import ../words/working { list_months, missing_months }
 import ./chart { Chart }
-import ./parts { Limit, all_rows, heading, positions }
+import ./parts { Limit, Position, all_rows, heading }
 
 pub view PricesTab(entry: Entry) {
   live columns = [
@@ -19,13 +19,13 @@ pub view PricesTab(entry: Entry) {
     heading("lost", "Lost to cap"),
     heading("price", "Price"),
   ]
-  live rows = positions(entry.audit.anniversaries.size + 1)
+  live rows = entry.audit.priced_years().map(at => Position { at })
   live table = data_table.table(@rows, row => "{row.at}", @columns, all_rows)
 
   <div class="beside">
     <data_table.Table table={@table} label="Anniversaries" cards={false} class="anniversaries">
       view cell(row, field) {
-        anniversary: read Anniversary? = entry.audit.anniversaries.get(row.at - 1)
+        anniversary: read Anniversary? = entry.audit.anniversary(row.at)
         if field == "month" {
           <button
             class="plain row-link"
@@ -77,7 +77,7 @@ fn unless_zero(rate: Percent) -> Text {
 view Working(audit: Audit, number: Int) {
   <aside class="margin working" id="working" aria-label="Working">
     <h3>"The price from {audit.terms.month_of(number).in_full()}"</h3>
-    if audit.anniversaries.get(number - 1) is some(anniversary) {
+    if audit.anniversary(number) is some(anniversary) {
       if anniversary.is_provisional {
         <p class="alert warning">
           "It's provisional until the index has {list_months(missing_months(audit, number))}."

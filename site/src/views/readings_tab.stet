@@ -42,10 +42,7 @@ pub view ReadingsTab(entry: Entry) {
           </div>
           <small class="muted">"The grid and the notice go by the first reading."</small>
         </aside>
-        <Chart
-          label="The price on each reading"
-          lines={lines.readings(entry.audit, other)}
-        />
+        <Chart label="The price on each reading" lines={lines.readings(entry.audit, other)}/>
       </div>
     </div>
   } else {

@@ -132,9 +132,10 @@ fn Facts.clause(self) -> List<Text> {
 // Every price up to the last that an invoice was checked against, since each is built on the last.
 fn Facts.prices(self) -> List<Paragraph> {
   var found: List<Paragraph> = [Paragraph { text: @price_from(0, @audit.terms.price) }]
-  for anniversary in @audit.anniversaries[..@settled().last()?.number else 0] {
+  for number in 1..=(@settled().last()?.number else 0) {
+    anniversary = @audit.anniversary(number) else continue
     found.push(Paragraph {
-      text: @price_from(anniversary.number, anniversary.price),
+      text: @price_from(number, anniversary.price),
       steps: working.working(@audit, anniversary, @currency),
     })
   }

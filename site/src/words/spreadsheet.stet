@@ -17,19 +17,17 @@ pub fn prices_csv(book: Book) -> Text {
   sheet.write_row(headings)
   for _, contract in book.contracts {
     audit = book.audit(contract, contract.terms.clause)
-    for number in 0..=audit.anniversaries.size {
-      sheet.write_row(row(contract.name, audit, number))
-    }
+    for number in audit.priced_years() { sheet.write_row(row(contract.name, audit, number)) }
   }
 
   byte_order_mark + sheet.take_text()
 }
 
-fn row(name: Str, audit: Audit, number: Size) -> List<Text> {
+fn row(name: Str, audit: Audit, number: Int) -> List<Text> {
   year = audit.year(number) else panic("the number is an anniversary's")
   month = audit.terms.month_of(number)
   totals = audit.totals_in(number)
-  increase = audit.anniversaries.get(number - 1)?.increase
+  increase = audit.anniversary(number)?.increase
   [
     name,
     "{month.year()}-{month.number().zero_pad(2)}",

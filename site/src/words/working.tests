@@ -10,7 +10,8 @@ fn lease_audit(change: fn(edit Clause)) -> Audit {
 }
 
 fn steps(audit: Audit, number: Int) -> List<Text> {
-  working(audit, audit.anniversaries[number - 1], :pound).map(step => "{step.label}: {step.text}")
+  anniversary = audit.anniversary(number) else return []
+  working(audit, anniversary, :pound).map(step => "{step.label}: {step.text}")
 }
 
 test "the working shows a link, and what was carried in" {
