@@ -130,3 +130,45 @@ pub fn raise(price: Price, rate: Percent) -> Price? {
 
   Price.of(try Money(price).mul_div(whole + rate.units, whole, :half_up))
 }
+
+// An index price, kept between the last price raised by the floor and raised by the cap. It's none
+// if the floor takes it past what a Price can be.
+pub fn Clause.limit(self, index_price: Price, last: Price) -> Price? {
+  claim if result is some(price) { is_limited(self, index_price, last, price) }
+  claim if result is none {
+    @floor is some(floor) and last.units * (whole + floor.units) > 100_000_000_000_000 * whole
+  }
+
+  if @floor is some(floor) {
+    least = try raise(last, floor)
+    if index_price < least { return least }
+  }
+
+  if @cap is some(cap) and raise(last, cap) is some(most) and index_price > most { return most }
+  index_price
+}
+
+// Whether a price keeps to the floor and the cap, and is above its index price only at the floor,
+// and below it only at the cap.
+pub spec fn is_limited(clause: Clause, index_price: Price, last: Price, price: Price) -> Bool {
+  keeps_limits(clause, last, price)
+    and (if price > index_price {
+      clause.floor is some(floor) and is_raised(last, floor, price)
+    })
+    and (if price < index_price { clause.cap is some(cap) and is_raised(last, cap, price) })
+}
+
+// Whether a price has risen by no more than the cap and no less than the floor, but for half a
+// cent.
+pub spec fn keeps_limits(clause: Clause, last: Price, price: Price) -> Bool {
+  (if clause.cap is some(cap) { rises_at_most(last, price, cap.units) })
+    and (if clause.floor is some(floor) { rises_at_least(last, price, floor.units) })
+}
+
+pub spec fn rises_at_most(last: Price, price: Price, rate: Int) -> Bool {
+  2 * (price.units - last.units) * whole <= 2 * last.units * rate + whole
+}
+
+spec fn rises_at_least(last: Price, price: Price, rate: Int) -> Bool {
+  2 * (price.units - last.units) * whole >= 2 * last.units * rate - whole
+}

@@ -54,3 +54,15 @@ expect raise(0.50, 1) == 0.51
 expect raise(0.49, 1) == 0.49
 expect raise(1000, -100) == 0
 expect raise(1_000_000_000_000, 1) is none
+
+test "an index price is kept between the last price's floor and its cap, each to the cent" {
+  expect collar(:lost).limit(900, 1000.50) == 1010.51
+  expect collar(:lost).limit(1020, 1000.50) == 1020
+  expect collar(:lost).limit(1100, 1000.50) == 1040.52
+  expect Clause { index_id: 1 }.limit(5, 1000) == 5
+}
+
+test "a cap that's past the largest price stops nothing, but a floor does" {
+  expect Clause { index_id: 1, cap: 4 }.limit(7, 1_000_000_000_000) == 7
+  expect collar(:lost).limit(7, 1_000_000_000_000) is none
+}

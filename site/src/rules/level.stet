@@ -3,7 +3,7 @@
 // A level is an exact fraction, and a movement is rounded just once, at the end. That's why the
 // base in which the figures are stated can't make a difference to it.
 import big { Integer }
-import ./amounts { Figure, Percent, whole }
+import ./amounts { Figure, Money, Percent, Price, whole }
 
 // Says that `earlier` on one base is the same level as `later` on the base that replaced it.
 pub data Link { earlier: Figure = 100, later: Figure = 100 }
@@ -105,6 +105,32 @@ pub spec fn movement(from: Level, to: Level, rounding: Rounding) -> Int {
   before = from.over.value() * to.under.value()
   after = to.over.value() * from.under.value()
   nearest((after - before) * whole, before * rounding.step) * rounding.step
+}
+
+// A price that has followed `share` percent of the index's movement, to the nearest cent. It's none
+// if that's too large to be a Price.
+pub fn index_price(price: Price, share: Int, from: Level, to: Level) -> Price? {
+  require 0 <= share <= 100
+
+  spec cents = followed(price, share, from, to)
+  claim (result is not none) == (cents <= 100_000_000_000_000)
+  claim if result is some(found) { found.units == cents }
+
+  before = from.over.mul(to.under)
+  after = to.over.mul(from.under)
+  divisor = before.mul_int(100)
+  exact = divisor.add(after.sub(before).mul_int(share)).mul_int(price.units)
+  rounded = exact.div_rounded(divisor, :half_up) else panic("a level is more than 0")
+  proof rounded_is_nearest(rounded.value(), exact.value(), divisor.value())
+
+  Price.of(Money.units(try rounded.to_int()))
+}
+
+// `price × (1 + share% × (to / from - 1))`, to the nearest cent.
+pub spec fn followed(price: Price, share: Int, from: Level, to: Level) -> Int {
+  before = from.over.value() * to.under.value()
+  after = to.over.value() * from.under.value()
+  nearest(price.units * (100 * before + share * (after - before)), 100 * before)
 }
 
 // The whole number that's nearest to `n / d`, with a half going away from zero.

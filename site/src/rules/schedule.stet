@@ -1,6 +1,8 @@
 // The price at each of a contract's anniversaries.
 import ./amounts { Percent, Price, whole }
-import ./clause { Clause, Increase, adjusted_change, bounded, is_raised }
+import ./clause {
+  Clause, Increase, adjusted_change, bounded, is_raised, keeps_limits, rises_at_most,
+}
 import ./index { Index, Reading }
 import ./level { Change, Rounding }
 import ./month { Month }
@@ -173,8 +175,7 @@ pub fn schedule(terms: Terms, index: Index) -> List<Anniversary?> {
   // No price ever rises by more than the cap, or by less than the floor, but for half a cent.
   claim every at in 0..result.size {
     if result[at] is some(anniversary) {
-      (if terms.clause.cap is some(cap) { rises_at_most(anniversary, cap.units) })
-        and (if terms.clause.floor is some(floor) { rises_at_least(anniversary, floor.units) })
+      keeps_limits(terms.clause, anniversary.price_before, anniversary.price)
     }
   }
 
@@ -242,19 +243,13 @@ spec fn earned(found: [Anniversary?]) -> Int {
   found.sum(it => (it?.increase.adjusted.units else 0) + (it?.increase.top_up.units else 0))
 }
 
-spec fn rises_at_most(anniversary: Anniversary, rate: Int) -> Bool {
-  rise = anniversary.price.units - anniversary.price_before.units
-  2 * rise * whole <= 2 * anniversary.price_before.units * rate + whole
-}
-
-spec fn rises_at_least(anniversary: Anniversary, rate: Int) -> Bool {
-  rise = anniversary.price.units - anniversary.price_before.units
-  2 * rise * whole >= 2 * anniversary.price_before.units * rate - whole
-}
-
 spec fn keeps_lost_excess_out(clause: Clause, anniversary: Anniversary) -> Bool {
   change = adjusted_change(clause, anniversary.increase.change.units)
   if clause.excess == :lost {
-    rises_at_most(anniversary, max(change, clause.floor?.units else change))
+    rises_at_most(
+      anniversary.price_before,
+      anniversary.price,
+      max(change, clause.floor?.units else change),
+    )
   }
 }
