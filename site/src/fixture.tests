@@ -4,7 +4,7 @@
 // February 2025 is missing, and February 2026 is 4% above February 2024.
 import json
 import test_tabs { BrowserTab, css, open_blank_tab }
-import ./rules/amounts { Price }
+import ./rules/amounts { Figure, Price }
 import ./rules/book { Book }
 import ./rules/clause { Clause }
 import ./rules/contract { Contract }
@@ -144,4 +144,19 @@ pub fn type_figure(tab: BrowserTab, base: Str, month_name: Str, text: Str) {
   tab.double_click(css("[aria-label='Base {base}'] [data-month='{month_name}']"))
   tab.type(css(".figures input"), text)
   tab.press("enter")
+}
+
+// It has one contract, which starts in January 2021 at £1,000 a month for 4 years, and a figure or a
+// gap for each January from 2021.
+pub fn four_year_book(figures: [Figure?], clause: Clause, billed: [(Int, Price)]) -> Book {
+  var index = index_of([])
+  for at, figure in figures { index.series[0].enter(month("Jan {2021 + at}"), figure) }
+
+  var contract = monthly("A", billed)
+  contract.terms = Terms { ..contract.terms, years: 4, clause }
+
+  var book = Book {}
+  _ = book.add_index(index)
+  _ = book.add_contract(contract)
+  book
 }

@@ -14,6 +14,9 @@ pub type Margin = Percent where -20 <= it <= 20, "must be from -20 to 20"
 // What becomes of the part of an increase that's above the cap.
 pub type Excess = lost | carried_one_year | carried_until_used
 
+// What each anniversary's price is worked out from.
+pub type Method = last_price | starting_price
+
 pub data Clause {
   index_id: Int,
   // The month that the first anniversary is measured from, if the clause names one.
@@ -24,6 +27,7 @@ pub data Clause {
   cap: Cap? = none,
   excess: Excess = :lost,
   rounding: Rounding = :two_places,
+  method: Method = :last_price,
   // The percentage of the index's change that the price follows, and the points added to that.
   share: Share = 100,
   margin: Margin = 0,
@@ -31,6 +35,11 @@ pub data Clause {
 
 pub fn is_in_order(floor: Floor?, cap: Cap?) -> Bool {
   if floor is some(least) and cap is some(most) { least <= most } else { true }
+}
+
+// From the starting price, the index's change is only for show, and `rounding` plays no part.
+pub fn Clause.change_rounding(self) -> Rounding {
+  if @method == :last_price { @rounding } else { :two_places }
 }
 
 // How one anniversary's increase is made up, in percentage points.

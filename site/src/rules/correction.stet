@@ -54,6 +54,7 @@ fn follow(was: Terms, second: Clause, now: Terms) -> Clause {
     cap,
     excess: follow_term(first.excess, second.excess, new_first.excess),
     rounding: follow_term(first.rounding, second.rounding, new_first.rounding),
+    method: follow_term(first.method, second.method, new_first.method),
     share: follow_term(first.share, second.share, new_first.share),
     margin: follow_term(first.margin, second.margin, new_first.margin),
   }
@@ -84,6 +85,7 @@ spec fn follows(was: Terms, second: Clause, now: Terms, new_second: Clause) -> B
     and is_kept(first.cap, second.cap, new_first.cap, new_second.cap)
     and is_kept(first.excess, second.excess, new_first.excess, new_second.excess)
     and is_kept(first.rounding, second.rounding, new_first.rounding, new_second.rounding)
+    and is_kept(first.method, second.method, new_first.method, new_second.method)
     and is_kept(first.share, second.share, new_first.share, new_second.share)
     and is_kept(first.margin, second.margin, new_first.margin, new_second.margin)
     and is_base_kept(was, second, now, new_second)

@@ -97,7 +97,7 @@ spec fn has_rescaled_level(
 // The two may have read different figures, but nothing that came of them differs.
 spec fn has_same_outcome(was: Anniversary?, now: Anniversary?) -> Bool {
   (some(a), some(b)) = (was, now) else return was is none and now is none
-  a.price == b.price and a.increase == b.increase and a.is_provisional == b.is_provisional
+  a.price == b.price and a.route == b.route and a.is_provisional == b.is_provisional
 }
 
 // Stating every figure on another base changes no price, whether it's final or provisional.
@@ -145,7 +145,7 @@ proof fn same_review(
     restated,
     times,
     per,
-    terms.index_month(number - 1),
+    terms.index_month(before.anchor.number),
     terms.index_month(number),
   )
 }
@@ -176,7 +176,7 @@ proof fn same_change(
       new_b.level(),
       times,
       per,
-      terms.clause.rounding,
+      terms.clause.change_rounding(),
     )
   }
 }

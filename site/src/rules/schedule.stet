@@ -1,7 +1,7 @@
 // The price at each of a contract's anniversaries.
 import ./amounts { Percent, Price, whole }
 import ./clause {
-  Clause, Increase, adjusted_change, bounded, is_raised, keeps_limits, rises_at_most,
+  Clause, Increase, adjusted_change, bounded, is_limited, is_raised, keeps_limits, rises_at_most,
 }
 import ./index { Index, Reading }
 import ./level { Change, Rounding }
@@ -43,8 +43,17 @@ pub fn Terms.has_late_base(self) -> Bool {
   @index_month(0) >= @index_month(1)
 }
 
+// A price that the index moves from, with the number of the anniversary whose figure goes with it.
+pub data Anchor { number: Int, price: Price }
+
 // What one year of a contract hands on to the next.
-pub data Year { price: Price, carried: Percent, is_provisional: Bool }
+pub data Year { price: Price, carried: Percent, anchor: Anchor, is_provisional: Bool }
+
+// Where the index would take a price, but for the floor and the cap. `change` is only for show.
+pub data Target { anchor: Anchor, change: Change, index_price: Price }
+
+// How a price was reached, on each method.
+pub type Route = from_last(Increase) | from_start(Target)
 
 // An anniversary, with its working. A reading is none if the index has no figure that early.
 pub data Anniversary {
@@ -52,7 +61,7 @@ pub data Anniversary {
   from: Reading?,
   to: Reading?,
   price_before: Price,
-  increase: Increase,
+  route: Route,
   price: Price,
   is_provisional: Bool,
 }
@@ -66,68 +75,117 @@ pub fn Anniversary.crosses_link(self, base: Size) -> Bool {
 // The year that begins at anniversary `number`, or none if that has no price.
 pub fn year(terms: Terms, anniversaries: [Anniversary?], number: Int) -> Year? {
   claim if number == 0 {
-    result == Year { price: terms.price, carried: 0, is_provisional: false }
+    result is some(first)
+      and first.price == terms.price
+      and first.carried == 0
+      and not first.is_provisional
   } else if anniversaries.get(number - 1) is some(some(found)) {
     result is some(begun)
       and begun.price == found.price
-      and begun.carried == found.increase.carried
       and begun.is_provisional == found.is_provisional
   } else {
     result is none
   }
 
   if number == 0 {
-    return Year { price: terms.price, carried: 0, is_provisional: false }
+    anchor = Anchor { number, price: terms.price }
+    return Year { price: terms.price, carried: 0, anchor, is_provisional: false }
   }
 
-  Anniversary { price, increase, is_provisional, .. } = try (try anniversaries.get(number - 1))
-  Year { price, carried: increase.carried, is_provisional }
+  Anniversary { price, route, is_provisional, .. } = try (try anniversaries.get(number - 1))
+  own = Anchor { number, price }
+  match route {
+    :from_last(increase) => Year { price, carried: increase.carried, anchor: own, is_provisional }
+    :from_start(target) => {
+      // To start afresh from a price that the cap has lowered is what loses the excess.
+      is_lost = terms.clause.excess == :lost and price < target.index_price
+      Year { price, carried: 0, anchor: if is_lost { own } else { target.anchor }, is_provisional }
+    }
+  }
 }
 
 // Works out one anniversary from the year before it. It's none if a number is absurdly large, or if
 // the base month is too late. The forms refuse such a month, but a saved book may have one.
 pub fn review(terms: Terms, index: Index, number: Int, before: Year) -> Anniversary? {
-  spec earlier = terms.index_month(number - 1)
+  spec earlier = terms.index_month(before.anchor.number)
   spec later = terms.index_month(number)
-  spec moved = index_change(index, earlier, later, terms.clause.rounding)
+  spec moved = index_change(index, earlier, later, terms.clause.change_rounding())
+  spec cents = index_cents(index, earlier, later, before.anchor.price, terms.clause.share)
 
   claim if result is some(found) {
     found.number == number
       and found.from == index.reading(earlier)
       and found.to == index.reading(later)
-      and found.increase.change.units == moved
-      and found.increase == terms.clause.increase(found.increase.change, before.carried)
       and found.price_before == before.price
-      and is_raised(before.price, found.increase.applied, found.price)
+      and match found.route {
+        :from_last(increase) => terms.clause.method == :last_price
+          and increase.change.units == moved
+          and increase == terms.clause.increase(increase.change, before.carried)
+          and is_raised(before.price, increase.applied, found.price)
+        :from_start(target) => terms.clause.method == :starting_price
+          and target.anchor == before.anchor
+          and target.change.units == moved
+          and target.index_price.units == cents
+          and is_limited(terms.clause, target.index_price, before.price, found.price)
+      }
   }
 
-  // There's an answer unless the change is over a million percent, or the price over a trillion.
-  claim if result is none and earlier.count < later.count and moved <= 10_000 * whole {
-    wanted = adjusted_change(terms.clause, moved) + before.carried.units
-    before.price.units * (whole + bounded(terms.clause, wanted)) > 100_000_000_000_000 * whole
+  // There's an answer unless the change is over a million percent, or a price over a trillion.
+  claim if result is none
+      and not terms.has_late_base()
+      and earlier.count < later.count
+      and moved <= 10_000 * whole {
+    if terms.clause.method == :last_price {
+      wanted = adjusted_change(terms.clause, moved) + before.carried.units
+      is_too_large(before.price, bounded(terms.clause, wanted))
+    } else {
+      cents > 100_000_000_000_000
+        or (terms.clause.floor is some(floor) and is_too_large(before.price, floor.units))
+    }
   }
 
-  (from_month, to_month) = (terms.index_month(number - 1), terms.index_month(number))
-  if from_month >= to_month { return none }
+  (from_month, to_month) = (terms.index_month(before.anchor.number), terms.index_month(number))
+  if terms.has_late_base() or from_month >= to_month { return none }
 
   (from, to) = (index.reading(from_month), index.reading(to_month))
-  increase = terms.clause.increase(try change_between(from, to, terms.clause), before.carried)
+  change = try change_between(from, to, terms.clause)
+  (route, price): (Route, Price) = match terms.clause.method {
+    :last_price => {
+      increase = terms.clause.increase(change, before.carried)
+      (:from_last(increase), try clause.raise(before.price, increase.applied))
+    }
+    :starting_price => {
+      index_price = try price_between(from, to, before.anchor.price, terms.clause)
+      target = Target { anchor: before.anchor, change, index_price }
+      (:from_start(target), try terms.clause.limit(index_price, before.price))
+    }
+  }
 
   Anniversary {
     number,
     from,
     to,
     price_before: before.price,
-    increase,
-    price: try clause.raise(before.price, increase.applied),
+    route,
+    price,
     is_provisional: before.is_provisional or not (index.has(from_month) and index.has(to_month)),
   }
+}
+
+spec fn is_too_large(price: Price, rate: Int) -> Bool {
+  price.units * (whole + rate) > 100_000_000_000_000 * whole
 }
 
 // With nothing to stand in for a missing figure, the index is taken not to have moved.
 pub fn change_between(from: Reading?, to: Reading?, clause: Clause) -> Change? {
   (some(earlier), some(later)) = (from, to) else return 0
-  level.change(earlier.level(), later.level(), clause.rounding)
+  level.change(earlier.level(), later.level(), clause.change_rounding())
+}
+
+// The same goes for an index price.
+pub fn price_between(from: Reading?, to: Reading?, price: Price, clause: Clause) -> Price? {
+  (some(earlier), some(later)) = (from, to) else return price
+  level.index_price(price, clause.share, earlier.level(), later.level())
 }
 
 // How far the index moved between two months, in a Percent's units.
@@ -136,46 +194,38 @@ pub spec fn index_change(index: Index, earlier: Month, later: Month, rounding: R
   level.movement(from.level(), to.level(), rounding)
 }
 
+// What a price comes to, in cents, once it has followed its share of that movement.
+pub spec fn index_cents(
+  index: Index,
+  earlier: Month,
+  later: Month,
+  price: Price,
+  share: Int,
+) -> Int {
+  (some(from), some(to)) = (index.reading(earlier), index.reading(later)) else return price.units
+  level.followed(price, share, from.level(), to.level())
+}
+
 // Every anniversary within the contract's term. One is none if `review` has no answer for it, or
 // for the one that it's built on.
 pub fn schedule(terms: Terms, index: Index) -> List<Anniversary?> {
   claim is_schedule(terms, index, result)
 
-  // Each change is measured between the clause's two months for that anniversary.
+  // Each price is reached by the clause's method.
   claim every at in 0..result.size {
     if result[at] is some(anniversary) {
-      anniversary.number == at + 1
-        and anniversary.increase.change.units == index_change(
-          index,
-          terms.index_month(at),
-          terms.index_month(at + 1),
-          terms.clause.rounding,
-        )
-    }
-  }
-
-  // What's applied is the share of that change, the margin and what was carried in, between the
-  // floor and the cap.
-  claim every at in 0..result.size {
-    if result[at] is some(anniversary) {
-      Increase { change, brought, applied, .. } = anniversary.increase
-      applied.units
-        == bounded(terms.clause, adjusted_change(terms.clause, change.units) + brought.units)
-    }
-  }
-
-  // Each price is the last one, raised by just what was applied.
-  claim every at in 0..result.size {
-    if result[at] is some(anniversary) {
-      anniversary.price_before == year(terms, result, at)?.price
-        and is_raised(anniversary.price_before, anniversary.increase.applied, anniversary.price)
+      anniversary.number == at + 1 and match terms.clause.method {
+        :last_price => goes_from_last(terms, index, result, at, anniversary)
+        :starting_price => goes_from_start(terms, index, result, at, anniversary)
+      }
     }
   }
 
   // No price ever rises by more than the cap, or by less than the floor, but for half a cent.
   claim every at in 0..result.size {
     if result[at] is some(anniversary) {
-      keeps_limits(terms.clause, anniversary.price_before, anniversary.price)
+      year(terms, result, at) is some(last)
+        and keeps_limits(terms.clause, last.price, anniversary.price)
     }
   }
 
@@ -186,9 +236,7 @@ pub fn schedule(terms: Terms, index: Index) -> List<Anniversary?> {
   }
 
   // The index is never measured backward, whatever has been typed or saved.
-  claim every at in 0..result.size {
-    result[at] is none or terms.index_month(at).count < terms.index_month(at + 1).count
-  }
+  claim every at in 0..result.size { result[at] is none or not terms.has_late_base() }
 
   // A price is provisional just when a figure is missing for it, or for any price before it.
   claim every at in 0..result.size {
@@ -198,23 +246,14 @@ pub fn schedule(terms: Terms, index: Index) -> List<Anniversary?> {
     }
   }
 
-  // An anniversary gets just what the one before it carried, which is nothing unless the clause
-  // says so.
-  claim every at in 0..result.size {
-    if result[at] is some(anniversary) {
-      anniversary.increase.brought == year(terms, result, at)?.carried
-        and if terms.clause.excess == :lost { anniversary.increase.brought == 0 }
-    }
-  }
-
   // No percentage point is charged twice. One that's carried is charged on a higher price, though.
-  claim charged(result) <= earned(result)
+  claim result.sum(charged) <= result.sum(earned)
 
   var found = List<Anniversary?>()
   for number in 1..terms.years {
     invariant found.size == number - 1 and follow_on(terms, index, found)
-    invariant charged(found) + (year(terms, found, found.size)?.carried.units else 0)
-      <= earned(found)
+    invariant found.sum(charged) + (year(terms, found, found.size)?.carried.units else 0)
+      <= found.sum(earned)
 
     found.push(next(terms, index, found, number))
   }
@@ -237,15 +276,73 @@ spec fn follow_on(terms: Terms, index: Index, found: [Anniversary?]) -> Bool {
   }
 }
 
-spec fn charged(found: [Anniversary?]) -> Int { found.sum(it => it?.increase.applied.units else 0) }
+// Whether the anniversary at position `at` has the last price, raised as the clause says.
+spec fn goes_from_last(
+  terms: Terms,
+  index: Index,
+  found: [Anniversary?],
+  at: Size,
+  anniversary: Anniversary,
+) -> Bool {
+  :from_last(increase) = anniversary.route else return false
+  last = year(terms, found, at) else return false
+  (earlier, later) = (terms.index_month(at), terms.index_month(at + 1))
+  wanted = adjusted_change(terms.clause, increase.change.units) + increase.brought.units
 
-spec fn earned(found: [Anniversary?]) -> Int {
-  found.sum(it => (it?.increase.adjusted.units else 0) + (it?.increase.top_up.units else 0))
+  // It gets just what the one before it carried, which is nothing unless the clause says so.
+  increase.change.units == index_change(index, earlier, later, terms.clause.rounding)
+    and increase.brought
+      == (if at > 0 and found[at - 1]?.route is some(:from_last(it)) { it.carried } else { 0 })
+    and (if terms.clause.excess == :lost { increase.brought == 0 })
+    and increase.applied.units == bounded(terms.clause, wanted)
+    and anniversary.price_before == last.price
+    and is_raised(last.price, increase.applied, anniversary.price)
+}
+
+// Whether it has its index price, except where the floor or the cap requires another.
+spec fn goes_from_start(
+  terms: Terms,
+  index: Index,
+  found: [Anniversary?],
+  at: Size,
+  anniversary: Anniversary,
+) -> Bool {
+  :from_start(Target { anchor, index_price, .. }) = anniversary.route else return false
+  last = year(terms, found, at) else return false
+  (earlier, later) = (terms.index_month(anchor.number), terms.index_month(at + 1))
+
+  is_anchor(terms, found, at, anchor)
+    and index_price.units == index_cents(index, earlier, later, anchor.price, terms.clause.share)
+    and is_limited(terms.clause, index_price, last.price, anniversary.price)
+}
+
+// Whether it's the latest of the first `count` anniversaries to have lost an excess, or else the
+// start.
+spec fn is_anchor(terms: Terms, found: [Anniversary?], count: Size, anchor: Anchor) -> Bool {
+  0 <= anchor.number <= count
+    and year(terms, found, anchor.number)?.price == anchor.price
+    and (anchor.number == 0 or loses_excess(terms.clause, found[anchor.number - 1]))
+    and every since in anchor.number..count { not loses_excess(terms.clause, found[since]) }
+}
+
+spec fn loses_excess(clause: Clause, anniversary: Anniversary?) -> Bool {
+  clause.excess == :lost
+    and anniversary is some(Anniversary { route: :from_start(target), price, .. })
+    and price < target.index_price
+}
+
+spec fn charged(anniversary: Anniversary?) -> Int {
+  if anniversary?.route is some(:from_last(increase)) { increase.applied.units } else { 0 }
+}
+
+spec fn earned(anniversary: Anniversary?) -> Int {
+  some(:from_last(increase)) = anniversary?.route else return 0
+  increase.adjusted.units + increase.top_up.units
 }
 
 spec fn keeps_lost_excess_out(clause: Clause, anniversary: Anniversary) -> Bool {
-  change = adjusted_change(clause, anniversary.increase.change.units)
-  if clause.excess == :lost {
+  if clause.excess == :lost and anniversary.route is :from_last(increase) {
+    change = adjusted_change(clause, increase.change.units)
     rises_at_most(
       anniversary.price_before,
       anniversary.price,

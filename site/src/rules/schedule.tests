@@ -35,6 +35,27 @@ test "each price is built on the one before" {
   expect prices(lease(capped), index) == [1050, 1102.50, 1102.50]
 }
 
+const from_start = Clause { ..plain, method: :starting_price }
+
+test "from the starting price, what a floor added isn't charged again" {
+  index = februaries([100, 95, 100, 103])
+  expect prices(lease(from_start), index) == [950, 1000, 1030]
+  expect prices(lease(Clause { ..from_start, floor: 0 }), index) == [1000, 1000, 1030]
+}
+
+test "from the starting price, a capped price catches up only if the excess carries" {
+  index = februaries([100, 110, 110, 112.2])
+  capped = Clause { ..from_start, cap: 5, excess: :carried_until_used }
+  expect prices(lease(capped), index) == [1050, 1100, 1122]
+  expect prices(lease(Clause { ..capped, excess: :lost }), index) == [1050, 1050, 1071]
+}
+
+test "a price that just reaches the cap hasn't been lowered, so it doesn't start afresh" {
+  // From 1,050 and 110, the last price would be 1,002.27.
+  half = Clause { ..from_start, cap: 5, share: 50 }
+  expect prices(lease(half), februaries([100, 110, 110, 100])) == [1050, 1050, 1000]
+}
+
 test "a named base month replaces only the first figure" {
   index = index_of([("Oct 2020", 80), ("Feb 2021", 90), ("Feb 2022", 100), ("Feb 2023", 102)])
   terms = lease(Clause { ..plain, base_month: month("Oct 2020") })

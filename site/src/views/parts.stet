@@ -1,14 +1,14 @@
 // Small pieces that several views draw.
 import fields
 import extra/data_table
-import ../rules/amounts { Money }
+import ../rules/amounts { Money, show_change }
 import ../rules/billing { Totals }
 import ../rules/book { Audit }
-import ../rules/clause { Increase }
 import ../rules/hold { Hold }
 import ../rules/schedule { max_years }
 import ../state
 import ../words/billing_words
+import ../words/percentages { Percentages }
 
 // What a contract's invoices come to, against its final prices.
 pub view Balance(audit: Audit) {
@@ -51,15 +51,10 @@ pub view Difference(shortfall: Money, is_provisional: Bool = false) {
   }
 }
 
-// Says why an increase isn't just what the index gave, if it isn't.
-pub view Limit(increase: Increase) {
-  if increase.top_up > 0 {
-    <span class="tag">"floor"</span>
-  } else if increase.applied < increase.adjusted {
-    <span class="tag">"cap"</span>
-  } else if increase.applied > increase.adjusted {
-    <span class="tag">"carry"</span>
-  }
+// The percentage applied, with why it isn't just what the index gave, if it isn't.
+pub view Applied(shown: Percentages) {
+  if shown.cause is some(cause) { <span class="tag">{cause.name}</span> }
+  if shown.applied is some(applied) { {show_change(applied)} }
 }
 
 // Says why a dialog won't save.

@@ -1,12 +1,13 @@
 // The grid: a row for each contract, and a column for each calendar year.
 import fields
 import extra/data_table
-import ../rules/amounts { Money, show_change }
+import ../rules/amounts { Money }
 import ../rules/book { Audit, Entry }
 import ../selection
 import ../state { money }
 import ../today
-import ./parts { Balance, Limit }
+import ../words/percentages { percentages }
+import ./parts { Applied, Balance }
 
 // `position` is the contract's place in `state.entries`.
 data Row { id: Int, position: Int, name: Text, billed: Text, balance: Money? }
@@ -132,8 +133,7 @@ view Caption(audit: Audit, number: Int) {
       if anniversary.is_provisional {
         "provisional"
       } else {
-        <Limit increase={anniversary.increase}/>
-        {show_change(anniversary.increase.applied)}
+        <Applied shown={percentages(audit, anniversary)}/>
       }
     } else {
       "start"

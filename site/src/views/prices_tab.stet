@@ -6,9 +6,10 @@ import ../rules/book { Audit, Entry }
 import ../rules/schedule { Anniversary }
 import ../selection
 import ../state { money }
+import ../words/percentages { percentages }
 import ../words/working { list_months, missing_months }
 import ./chart { Chart }
-import ./parts { Limit, Position, all_rows, heading }
+import ./parts { Applied, Position, all_rows, heading }
 
 pub view PricesTab(entry: Entry) {
   live columns = [
@@ -36,7 +37,7 @@ pub view PricesTab(entry: Entry) {
           </button>
         } else if anniversary is some(found) {
           <span class.estimate={found.is_provisional}>
-            <Figure anniversary={found} field={field}/>
+            <Figure audit={entry.audit} anniversary={found} field={field}/>
           </span>
         } else if field == "price" {
           {money(entry.audit.terms.price)}
@@ -53,16 +54,14 @@ pub view PricesTab(entry: Entry) {
   </div>
 }
 
-view Figure(anniversary: Anniversary, field: Str) {
-  increase = anniversary.increase
+view Figure(audit: Audit, anniversary: Anniversary, field: Str) {
+  shown = percentages(audit, anniversary)
 
   match field {
-    "change" => "{show_change(increase.change)}"
-    "applied" => {
-      <Limit increase={increase}/> {show_change(increase.applied)}
-    }
-    "carried" => "{unless_zero(increase.carried)}"
-    "lost" => "{unless_zero(increase.lost)}"
+    "change" => "{show_change(shown.index)}"
+    "applied" => <Applied shown={shown}/>
+    "carried" => "{unless_zero(shown.carried)}"
+    "lost" => "{unless_zero(shown.lost)}"
     else => {
       if anniversary.is_provisional { <span class="tag">"provisional"</span> }
       {money(anniversary.price)}
@@ -70,8 +69,8 @@ view Figure(anniversary: Anniversary, field: Str) {
   }
 }
 
-fn unless_zero(rate: Percent) -> Text {
-  if rate == 0 { "–" } else { show_percent(rate) }
+fn unless_zero(rate: Percent?) -> Text {
+  if rate == 0 { "–" } else { show_percent(rate else return "") }
 }
 
 view Working(audit: Audit, number: Int) {

@@ -3,6 +3,7 @@ import csv
 import ../rules/amounts { Percent, without_last_zeros }
 import ../rules/book { Audit, Book }
 import ./hold_words
+import ./percentages { percentages }
 
 const headings: List<Text> = [
   "Contract", "From", "Index %", "Applied %", "Carried over %", "Price", "Status", "Underbilled",
@@ -27,13 +28,13 @@ fn row(name: Str, audit: Audit, number: Int) -> List<Text> {
   year = audit.year(number) else panic("the number is an anniversary's")
   month = audit.terms.month_of(number)
   totals = audit.totals_in(number)
-  increase = audit.anniversary(number)?.increase
+  shown = audit.anniversary(number).map(anniversary => percentages(audit, anniversary))
   [
     name,
     "{month.year()}-{month.number().zero_pad(2)}",
-    plain(increase?.change),
-    plain(increase?.applied),
-    plain(increase?.carried),
+    plain(shown?.index),
+    plain(shown?.applied),
+    plain(shown?.carried),
     "{year.price}",
     if year.is_provisional { "provisional" } else { "final" },
     totals.map(it => "{it.under}") else "",

@@ -1,16 +1,30 @@
 // How an anniversary's price was reached, in steps that can be checked with a calculator.
-import ../rules/amounts { Currency, Percent, show_change, show_figure, show_percent, whole }
+import ../rules/amounts {
+  Currency, Money, Percent, Price, show_change, show_figure, show_percent, whole,
+}
 import ../rules/book { Audit }
-import ../rules/clause { Clause, Increase }
+import ../rules/clause { Clause, Increase, raise }
 import ../rules/index { Index, Reading }
 import ../rules/month { Month }
-import ../rules/schedule { Anniversary }
-import ./clause_words { precision }
+import ../rules/schedule { Anniversary, Target }
+import ./clause_words { fate, precision }
 
 pub data Step { label: Text, text: Text }
 
 pub fn working(audit: Audit, anniversary: Anniversary, currency: Currency) -> List<Step> {
-  Anniversary { from, to, increase, number, .. } = anniversary
+  match anniversary.route {
+    :from_last(increase) => from_last(audit, anniversary, increase, currency)
+    :from_start(target) => from_start(audit, anniversary, target, currency)
+  }
+}
+
+fn from_last(
+  audit: Audit,
+  anniversary: Anniversary,
+  increase: Increase,
+  currency: Currency,
+) -> List<Step> {
+  Anniversary { from, to, number, .. } = anniversary
   (from_month, to_month) = (audit.terms.index_month(number - 1), audit.terms.index_month(number))
 
   var steps: List<Step> = [
@@ -28,8 +42,82 @@ pub fn working(audit: Audit, anniversary: Anniversary, currency: Currency) -> Li
 
   steps.extend(share_and_margin(audit.terms.clause, increase))
   steps.extend(adjustments(increase))
-  (before, after) = (currency.show(anniversary.price_before), currency.show(anniversary.price))
-  steps + [Step { label: "New price", text: "{before} × {factor(increase.applied)} = {after}." }]
+  sum = raising(anniversary.price_before, increase.applied, anniversary.price, currency)
+  steps + [Step { label: "New price", text: "{sum}." }]
+}
+
+fn from_start(
+  audit: Audit,
+  anniversary: Anniversary,
+  target: Target,
+  currency: Currency,
+) -> List<Step> {
+  (terms, anchor) = (audit.terms, target.anchor)
+  (base_price, index_price) = (currency.show(anchor.price), currency.show(target.index_price))
+
+  var steps = List<Step>()
+  if anchor.number > 0 {
+    lowered =
+      "The cap lowered the price from {terms.month_of(anchor.number).in_full()} to {base_price}"
+    text = "{lowered}, so that price and its figure replace the starting ones."
+    steps.push(Step { label: "New start", text })
+  }
+
+  steps.push(Step {
+    label: "Base figure",
+    text: lookup(anniversary.from, terms.index_month(anchor.number)),
+  })
+
+  steps.push(Step {
+    label: "Later figure",
+    text: lookup(anniversary.to, terms.index_month(anniversary.number)),
+  })
+
+  if anniversary.from is some(earlier) and anniversary.to is some(later) {
+    steps.extend(links_between(audit.index, earlier, later))
+    (share, moved) = (terms.clause.share, ratio(earlier, later))
+    times = if share == 100 { moved } else { "(1 + {share}% × ({moved} − 1))" }
+    steps.push(Step { label: "Index price", text: "{base_price} × {times} = {index_price}." })
+  } else {
+    steps.push(Step { label: "Index price", text: "It is taken as {base_price} for now." })
+  }
+
+  steps + limits(terms.clause, anniversary, target.index_price, currency)
+}
+
+// The steps from an index price to the price. Both limits are shown, even if neither is reached.
+fn limits(
+  clause: Clause,
+  anniversary: Anniversary,
+  index_price: Price,
+  currency: Currency,
+) -> List<Step> {
+  (last, price) = (anniversary.price_before, anniversary.price)
+
+  var steps = List<Step>()
+  if clause.floor is some(floor) and raise(last, floor) is some(least) {
+    steps.push(Step { label: "Floor", text: "At least {raising(last, floor, least, currency)}." })
+  }
+
+  if clause.cap is some(cap) and raise(last, cap) is some(most) {
+    steps.push(Step { label: "Cap", text: "At most {raising(last, cap, most, currency)}." })
+  }
+
+  text = if price > index_price {
+    "The floor raises the index price to {currency.show(price)}."
+  } else if price < index_price {
+    excess = currency.show(Money(index_price) - price)
+    "The cap limits the index price to {currency.show(price)}. The other {excess} is {fate(clause.excess)}."
+  } else {
+    "It is the index price, {currency.show(price)}."
+  }
+
+  steps + [Step { label: "New price", text }]
+}
+
+// Such as "£1,000.00 × 1.05 = £1,050.00".
+fn raising(price: Price, rate: Percent, raised: Price, currency: Currency) -> Text {
+  "{currency.show(price)} × {factor(rate)} = {currency.show(raised)}"
 }
 
 fn lookup(reading: Reading?, wanted: Month) -> Text {

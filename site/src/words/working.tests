@@ -66,6 +66,43 @@ test "the working says when nothing can stand in" {
   ]
 }
 
+fn from_start_audit(change: fn(edit Clause)) -> Audit {
+  lease_audit(it => {
+    it.method = :starting_price
+    change(edit it)
+  })
+}
+
+test "from the starting price, the working has the index price and both limits" {
+  audit = from_start_audit(it => it.share = 60)
+  expect steps(audit, 1).last()
+    == "New price: The cap limits the index price to £1,050.00. The other £10.00 is carried over until it is used."
+  expect steps(audit, 3) == [
+    "Base figure: 100.0 for February 2021.",
+    "Later figure: 103.0 for February 2024.",
+    "Link: 100.0 on the base “2023 = 100” equals 112.2 on the base “2015 = 100”.",
+    "Index price: £1,000.00 × (1 + 60% × ((103.0 × 112.2 ÷ 100.0) ÷ 100.0 − 1)) = £1,093.40.",
+    "Floor: At least £1,073.20 × 1.01 = £1,083.93.",
+    "Cap: At most £1,073.20 × 1.05 = £1,126.86.",
+    "New price: It is the index price, £1,093.40.",
+  ]
+  expect steps(audit, 4).last() == "New price: The floor raises the index price to £1,104.33."
+}
+
+test "once an excess is lost, the working goes from the price that the cap lowered" {
+  expect steps(from_start_audit(it => it.excess = :lost), 2)[..4] == [
+    "New start: The cap lowered the price from April 2022 to £1,050.00, so that price and its figure replace the starting ones.",
+    "Base figure: 110.0 for February 2022.",
+    "Later figure: 112.2 for February 2023.",
+    "Index price: £1,050.00 × 112.2 ÷ 110.0 = £1,071.00.",
+  ]
+}
+
+test "with nothing to stand in for the base figure, the index price is the starting price" {
+  expect steps(from_start_audit(it => it.base_month = month("Jan 2020")), 2)[2]
+    == "Index price: It is taken as £1,000.00 for now."
+}
+
 test "a provisional price waits for every missing figure before it" {
   audit = lease_audit(_ => {})
   expect missing_months(audit, 3) == []
