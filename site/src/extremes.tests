@@ -55,17 +55,26 @@ test "any book can be saved, exported and drawn" (entered: Entered) {
   expect Frame.around(lines.due(audit) + lines.of_index(audit.index), 480, 220) is not none
 }
 
-test "a notice never asks for anything from a year at or after a missing figure" (
+test "a notice never asks for anything from a price that's built on a missing figure" (
   entered: Entered,
 ) {
   made = book_of(entered)
   contract = made.contracts[1]
   audit = made.audit(contract, contract.terms.clause)
 
+  Clause { method, floor, cap, .. } = entered.clause
+  stands_alone = method == :starting_price and floor is none and cap is none
+
   var owed: Money = 0
   for number in 0..6 {
-    if number > 0 and entered.figures[..number + 1].has(none) { break }
-    due = (audit.year(number) else break).price
+    needed = if stands_alone {
+      [entered.figures[0], entered.figures[number]].list()
+    } else {
+      entered.figures[..number + 1].list()
+    }
+
+    if number > 0 and needed.has(none) { continue }
+    due = (audit.year(number) else continue).price
     owed += (Money(due) - (entered.billed[number] else due)) * 12
   }
 

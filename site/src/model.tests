@@ -45,6 +45,8 @@ fn rounded(over: i128, under: i128) -> Int {
 // Each year's price in cents, and whether it's final.
 fn prices_on(made: Book, terms: Terms, clause: Clause) -> List<(Int, Bool)> {
   index = made.indexes[clause.index_id]
+  if clause.method == :starting_price { return prices_from_start(index, terms, clause) }
+
   step = 10.pow(6 - clause.rounding.places)
 
   var price = terms.price.units, is_final = true, held = 0
@@ -72,6 +74,36 @@ fn prices_on(made: Book, terms: Terms, clause: Clause) -> List<(Int, Bool)> {
     price = rounded(i128(price) * (100 * percent + applied), 100 * percent)
     prices.push((price, is_final))
     from = to
+  }
+
+  prices
+}
+
+fn stands_alone(clause: Clause) -> Bool {
+  clause.method == :starting_price and clause.floor is none and clause.cap is none
+}
+
+fn prices_from_start(index: Index, terms: Terms, clause: Clause) -> List<(Int, Bool)> {
+  var price = terms.price.units, start_price = terms.price.units, is_final = true
+  var prices: List<(Int, Bool)> = [(price, true)]
+  var base = level_at(index, clause.base_month?.count else (terms.start.count - clause.delay))
+  for number in 1..years {
+    figure = level_at(index, terms.start.count + 12 * number - clause.delay)
+    var wanted = start_price, has_figures = false
+    if base is some((a, b, has_base)) and figure is some((c, d, has_figure)) {
+      mixed = (100 - clause.share) * a * d + clause.share * c * b
+      wanted = rounded(mixed * start_price, 100 * a * d)
+      has_figures = has_base and has_figure
+    }
+
+    last = i128(price)
+    least = clause.floor.map(it => rounded(last * (100 * percent + it.units), 100 * percent))
+    most = clause.cap.map(it => rounded(last * (100 * percent + it.units), 100 * percent))
+    price = wanted.clamp(least else 0, most else Int.max_value())
+    if price < wanted and clause.excess == :lost { (start_price, base) = (price, figure) }
+
+    is_final = has_figures and (is_final or stands_alone(clause))
+    prices.push((price, is_final))
   }
 
   prices
@@ -121,7 +153,13 @@ fn is_held(made: Book, contract: Contract, clause: Clause) -> Bool {
 
   start = contract.terms.start.count - clause.delay
   var bases = [base_at(index, clause.base_month?.count else start)].list()
-  for number in 1..=(billed_by_year(contract).last()?.0 else 0) {
+
+  // From the starting price, nothing is measured at all if no figure can stand in for the base.
+  if clause.method == :starting_price and bases[0] is none { return false }
+
+  billed = billed_by_year(contract).map(it => it.0)
+  for number in 1..=(billed.last() else 0) {
+    if stands_alone(clause) and not billed.has(number) { continue }
     bases.push(base_at(index, start + 12 * number))
   }
 
@@ -165,7 +203,7 @@ fn any_index(edit rng: random.Rng) -> Index {
 
 fn any_clause(edit rng: random.Rng, start: Month) -> Clause {
   delay = rng.below(25)
-  Clause {
+  clause = Clause {
     index_id: 1 + rng.below(2),
     base_month: if rng.below(2) == 0 { start.plus(11 - delay - rng.below(24)) } else { none },
     delay,
@@ -180,6 +218,12 @@ fn any_clause(edit rng: random.Rng, start: Month) -> Clause {
     share: if rng.below(2) == 0 { 100 } else { 1 + rng.below(100) },
     margin: if rng.below(2) == 0 { 0 } else { Percent.units(rng.below(8 * percent) - 4 * percent) },
   }
+
+  if rng.below(2) == 0 { return clause }
+
+  excess: Excess = if rng.below(2) == 0 { :lost } else { :carried_until_used }
+  cap = if rng.below(3) > 0 { clause.cap } else { none }
+  Clause { ..clause, method: :starting_price, margin: 0, cap, excess }
 }
 
 // The same invoices within the term, on a contract under which each of them was due.

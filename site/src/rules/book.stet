@@ -96,7 +96,7 @@ pub fn Book.audit(self, contract: Contract, clause: Clause) -> Audit {
   index = @index(clause.index_id)
   anniversaries = schedule.schedule(terms, index)
   invoices = billing.check_all(terms, anniversaries, contract.invoices)
-  holds = hold.holds(contract, index, anniversaries)
+  holds = hold.holds(contract, clause, index, anniversaries)
   totals: Totals? = if holds.is_empty() { billing.totals(invoices) } else { none }
   Audit { terms, index, anniversaries, invoices, holds, totals }
 }
@@ -109,7 +109,7 @@ pub spec fn is_audit(book: Book, contract: Contract, clause: Clause, audit: Audi
     and identical(audit.index, book.index(clause.index_id))
     and audit.anniversaries == schedule.schedule(audit.terms, audit.index)
     and audit.invoices == billing.check_all(audit.terms, audit.anniversaries, contract.invoices)
-    and if is_held(contract, audit.index, audit.anniversaries) {
+    and if is_held(contract, clause, audit.index, audit.anniversaries) {
       not audit.holds.is_empty() and audit.totals is none
     } else {
       audit.holds.is_empty() and audit.totals == billing.totals(audit.invoices)

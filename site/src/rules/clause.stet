@@ -37,6 +37,16 @@ pub fn is_in_order(floor: Floor?, cap: Cap?) -> Bool {
   if floor is some(least) and cap is some(most) { least <= most } else { true }
 }
 
+// Whether each price is built on the one before. If not, it's built on just the starting price.
+pub fn Clause.builds_on_last(self) -> Bool {
+  claim result == not (@method == :starting_price and @floor is none and @cap is none)
+
+  @method == :last_price or @floor is not none or @cap is not none
+}
+
+// The number of the year that an anniversary is built on.
+pub fn Clause.built_on(self, number: Int) -> Int { if @builds_on_last() { number - 1 } else { 0 } }
+
 // From the starting price, the index's change is only for show, and `rounding` plays no part.
 pub fn Clause.change_rounding(self) -> Rounding {
   if @method == :last_price { @rounding } else { :two_places }

@@ -1,5 +1,6 @@
 // When a reading is held: it keeps its prices, but no verdict or sum can be drawn from them.
 import ./billing { has_price }
+import ./clause { Clause }
 import ./contract { Contract }
 import ./index { Index }
 import ./month { Month }
@@ -9,10 +10,15 @@ import ./schedule { Anniversary, Terms }
 pub type Hold = not_due | no_price | doubtful_link(base: Size)
 
 // Every reason to hold the reading that gave these anniversaries.
-pub fn holds(contract: Contract, index: Index, anniversaries: [Anniversary?]) -> List<Hold> {
+pub fn holds(
+  contract: Contract,
+  clause: Clause,
+  index: Index,
+  anniversaries: [Anniversary?],
+) -> List<Hold> {
   require anniversaries.size < contract.terms.years
 
-  claim result.is_empty() == not is_held(contract, index, anniversaries)
+  claim result.is_empty() == not is_held(contract, clause, index, anniversaries)
 
   (terms, months) = (contract.terms, contract.invoices.keys())
 
@@ -25,11 +31,14 @@ pub fn holds(contract: Contract, index: Index, anniversaries: [Anniversary?]) ->
   for base in 1..index.series.size {
     if not index.has_doubtful_link(base) { continue }
 
-    // Every later price is built on the first that's measured across the link.
-    at = anniversaries.find_where(it => it?.crosses_link(base) == true) else continue
-    if months.any(month => terms.number_at(month) > at and is_priced(terms, anniversaries, month)) {
-      found.push(:doubtful_link(base))
-    }
+    first = anniversaries.find_where(it => it?.crosses_link(base) == true) else continue
+    is_doubtful = months.any(month => {
+      at = terms.number_at(month) - 1
+      anniversaries.get(at) is some(some(priced))
+        and if clause.builds_on_last() { at >= first } else { priced.crosses_link(base) }
+    })
+
+    if is_doubtful { found.push(:doubtful_link(base)) }
   }
 
   found
@@ -39,13 +48,22 @@ fn is_priced(terms: Terms, anniversaries: [Anniversary?], month: Month) -> Bool 
   schedule.year(terms, anniversaries, terms.number_at(month)) is not none
 }
 
-// Whether some invoice isn't at the start of a period, has no price, or has a doubtful one.
-pub spec fn is_held(contract: Contract, index: Index, anniversaries: [Anniversary?]) -> Bool {
+// Whether some invoice isn't at the start of a period, has no price, or has one that's
+// measured across a doubtful link or built on such a price.
+pub spec fn is_held(
+  contract: Contract,
+  clause: Clause,
+  index: Index,
+  anniversaries: [Anniversary?],
+) -> Bool {
   any month, _ in contract.invoices {
     elapsed = month.count - contract.terms.start.count
     elapsed % contract.period.months != 0
       or not has_price(contract.terms, anniversaries, month)
-      or any at in 0..elapsed / 12 { is_across_doubtful_link(index, anniversaries[at]) }
+      or any at in 0..elapsed / 12 {
+        (at + 1 == elapsed / 12 or clause.builds_on_last())
+          and is_across_doubtful_link(index, anniversaries[at])
+      }
   }
 }
 

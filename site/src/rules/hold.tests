@@ -1,5 +1,6 @@
 import ../fixture { january_book, monthly }
 import ./book { Book }
+import ./clause { Clause }
 import ./helpers { month }
 import ./index { Series }
 import ./level { Link }
@@ -42,6 +43,28 @@ test "a link doesn't hold a contract whose figures all come after it" {
 
 test "a figure that stands in is measured across the link too" {
   expect holds_on(mistyped(), "Jun 2023", ["Jun 2024"]) == [:doubtful_link(1)]
+}
+
+test "from the starting price, a link holds a later price only if there's a floor or a cap" {
+  // The figure for 2022 is on the new base, and the one for 2023 on the old.
+  var book = mistyped()
+  book.indexes[1].series[0].enter(month("Jan 2022"), none)
+  book.indexes[1].series[1].enter(month("Jan 2022"), 98)
+
+  clause = Clause { index_id: 1, method: :starting_price }
+  expect book.audit(monthly("A", [(2022, 1000)]), clause).holds == [:doubtful_link(1)]
+  expect book.audit(monthly("A", [(2023, 1000)]), clause).holds == []
+  expect book.audit(monthly("A", [(2023, 1000)]), Clause { ..clause, floor: 0 }).holds
+    == [:doubtful_link(1)]
+}
+
+test "a price that's too large holds only the invoices that are left with none" {
+  var book = january_book([])
+  book.indexes[1].series[0].enter(month("Jan 2022"), 9_000_000)
+
+  clause = Clause { index_id: 1, method: :starting_price }
+  expect book.audit(monthly("A", [(2022, 1000)]), clause).holds == [:no_price]
+  expect book.audit(monthly("A", [(2023, 1120)]), clause).totals?.under == 24
 }
 
 test "every reason is given" {

@@ -119,7 +119,7 @@ pub proof fn restating_keeps_every_price(
     restating_keeps_every_price(terms, index, restated, times, per, was, now, at - 1)
   }
 
-  if year(terms, now, at) is some(before) {
+  if year(terms, now, terms.clause.built_on(at + 1)) is some(before) {
     same_review(terms, index, restated, times, per, at + 1, before)
   }
 }
@@ -203,11 +203,15 @@ pub proof fn new_base_keeps_final_prices(
   require at < was.size, was[at]?.is_provisional == false
   claim now[at] == was[at]
 
-  if at > 0 {
-    new_base_keeps_final_prices(terms, index, series, was, now, at - 1)
+  before = terms.clause.built_on(at + 1)
+  if before > 0 {
+    new_base_keeps_final_prices(terms, index, series, was, now, before - 1)
   }
 
-  new_base_keeps_figures(index, series, terms.index_month(at))
+  if year(terms, was, before) is some(last) {
+    new_base_keeps_figures(index, series, terms.index_month(last.anchor.number))
+  }
+
   new_base_keeps_figures(index, series, terms.index_month(at + 1))
 }
 
@@ -228,10 +232,14 @@ pub proof fn typing_keeps_final_prices(
   require at < was.size, was[at]?.is_provisional == false
   claim now[at] == was[at]
 
-  if at > 0 {
-    typing_keeps_final_prices(terms, index, typed, base, month, was, now, at - 1)
+  before = terms.clause.built_on(at + 1)
+  if before > 0 {
+    typing_keeps_final_prices(terms, index, typed, base, month, was, now, before - 1)
   }
 
-  typing_keeps_figures(index, typed, base, month, terms.index_month(at))
+  if year(terms, was, before) is some(last) {
+    typing_keeps_figures(index, typed, base, month, terms.index_month(last.anchor.number))
+  }
+
   typing_keeps_figures(index, typed, base, month, terms.index_month(at + 1))
 }

@@ -9,8 +9,20 @@ type Factor = Int where 1 <= it <= 40
 
 const start = Month.of(2000, 1)
 
+// A contract on each form of clause.
 fn terms(excess: Excess, rounding: Rounding) -> Terms {
-  clause = Clause { index_id: 1, floor: 0, cap: 30, excess, rounding }
+  limited = Clause { index_id: 1, floor: 0, cap: 30, excess, rounding }
+  clause = each(
+    limited,
+    Clause { ..limited, share: 75, margin: 1 },
+    Clause { index_id: 1, method: :starting_price, share: 60 },
+    Clause {
+      ..limited,
+      method: :starting_price,
+      excess: if excess == :lost { :lost } else { :carried_until_used },
+    },
+  )
+
   Terms { start, years: 8, price: 1234.56, clause }
 }
 
@@ -55,7 +67,9 @@ test "an index that's restarted twice gives the prices that it would have on one
     Index { name: "", series: restarted },
     [b * c, a * c, a * b],
   )
-  expect outcomes(terms(excess, rounding), restarted) == outcomes(terms(excess, rounding), unbroken)
+
+  lease = terms(excess, rounding)
+  expect outcomes(lease, restarted) == outcomes(lease, unbroken)
 }
 
 test "restated history changes nothing, however wrongly it's rounded or linked" (

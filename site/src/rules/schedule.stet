@@ -56,6 +56,7 @@ pub data Target { anchor: Anchor, change: Change, index_price: Price }
 pub type Route = from_last(Increase) | from_start(Target)
 
 // An anniversary, with its working. A reading is none if the index has no figure that early.
+// `price_before` is that of the year that it's built on.
 pub data Anniversary {
   number: Int,
   from: Reading?,
@@ -104,8 +105,9 @@ pub fn year(terms: Terms, anniversaries: [Anniversary?], number: Int) -> Year? {
   }
 }
 
-// Works out one anniversary from the year before it. It's none if a number is absurdly large, or if
-// the base month is too late. The forms refuse such a month, but a saved book may have one.
+// Works out one anniversary from the year that it's built on. It's none if a number is absurdly
+// large, or if the base month is too late. The forms refuse such a month, but a saved book may have
+// one.
 pub fn review(terms: Terms, index: Index, number: Int, before: Year) -> Anniversary? {
   spec earlier = terms.index_month(before.anchor.number)
   spec later = terms.index_month(number)
@@ -224,7 +226,7 @@ pub fn schedule(terms: Terms, index: Index) -> List<Anniversary?> {
   // No price ever rises by more than the cap, or by less than the floor, but for half a cent.
   claim every at in 0..result.size {
     if result[at] is some(anniversary) {
-      year(terms, result, at) is some(last)
+      year(terms, result, terms.clause.built_on(at + 1)) is some(last)
         and keeps_limits(terms.clause, last.price, anniversary.price)
     }
   }
@@ -238,11 +240,15 @@ pub fn schedule(terms: Terms, index: Index) -> List<Anniversary?> {
   // The index is never measured backward, whatever has been typed or saved.
   claim every at in 0..result.size { result[at] is none or not terms.has_late_base() }
 
-  // A price is provisional just when a figure is missing for it, or for any price before it.
+  // A price is provisional just when a figure is missing for it, or for any that it's built on.
   claim every at in 0..result.size {
     if result[at] is some(anniversary) {
       anniversary.is_provisional
-        == any number in 0..=at + 1 { not index.has(terms.index_month(number)) }
+        == if terms.clause.builds_on_last() {
+          any number in 0..=at + 1 { not index.has(terms.index_month(number)) }
+        } else {
+          not index.has(terms.index_month(0)) or not index.has(terms.index_month(at + 1))
+        }
     }
   }
 
@@ -262,7 +268,7 @@ pub fn schedule(terms: Terms, index: Index) -> List<Anniversary?> {
 }
 
 fn next(terms: Terms, index: Index, found: [Anniversary?], number: Int) -> Anniversary? {
-  review(terms, index, number, try year(terms, found, number - 1))
+  review(terms, index, number, try year(terms, found, terms.clause.built_on(number)))
 }
 
 // Whether these are all of a contract's anniversaries.
@@ -308,7 +314,7 @@ spec fn goes_from_start(
   anniversary: Anniversary,
 ) -> Bool {
   :from_start(Target { anchor, index_price, .. }) = anniversary.route else return false
-  last = year(terms, found, at) else return false
+  last = year(terms, found, terms.clause.built_on(at + 1)) else return false
   (earlier, later) = (terms.index_month(anchor.number), terms.index_month(at + 1))
 
   is_anchor(terms, found, at, anchor)

@@ -64,7 +64,7 @@ test "a named base month replaces only the first figure" {
 
 test "a base month gives prices only if it's before the first anniversary's month" {
   (base, count) = each(("Jan 2022", 3), ("Feb 2022", 0), ("Feb 2023", 0))
-  terms = lease(Clause { ..plain, base_month: month(base) })
+  terms = lease(Clause { ..each(plain, from_start), base_month: month(base) })
   expect prices(terms, februaries([100, 110, 121, 121])).size == count
 }
 
@@ -80,6 +80,21 @@ test "a missing base figure makes every price provisional" {
   index = februaries([none, 110, 121, 121])
   expect provisional(lease(plain), index) == [true, true, true]
   expect prices(lease(plain), index) == [1000, 1100, 1100]
+}
+
+test "from the starting price, only a floor or a cap builds a price on a provisional one" {
+  index = februaries([100, none, 112, 115])
+  expect provisional(lease(from_start), index) == [true, false, false]
+  expect provisional(lease(from_start), februaries([none, 110, 112, 115])) == [true, true, true]
+
+  limited = each(Clause { ..from_start, floor: 0 }, Clause { ..from_start, cap: 50 })
+  expect provisional(lease(limited), index) == [true, true, true]
+}
+
+test "a price that's built on no other outlasts one that's too large" {
+  index = februaries([100, 9_000_000, 112, 115])
+  expect schedule(lease(from_start), index).map(it => it?.price) == [none, 1120, 1150]
+  expect prices(lease(Clause { ..from_start, floor: 0 }), index) == []
 }
 
 test "a one-year contract has no anniversaries, and a long one has them all" {

@@ -79,7 +79,7 @@ view Working(audit: Audit, number: Int) {
     if audit.anniversary(number) is some(anniversary) {
       if anniversary.is_provisional {
         <p class="alert warning">
-          "It's provisional until the index has {list_months(missing_months(audit, number))}."
+          "It's provisional until the index has {list_months(missing_months(audit, [number]))}."
         </p>
       }
       <dl>

@@ -6,7 +6,14 @@ import ../rules/schedule { Terms }
 
 pub fn describe(terms: Terms, index_name: Str) -> Text {
   clause = terms.clause
-  measure = "On each anniversary the price follows the {index_name} {when_read(clause.delay)}"
+  method = if clause.method == :last_price {
+    ""
+  } else {
+    "is worked out from the starting price, and "
+  }
+
+  measure =
+    "On each anniversary the price {method}follows the {index_name} {when_read(clause.delay)}"
   base = "starting from its figure for {terms.index_month(0).in_full()}"
   "{measure}, {base}.{share_and_margin(clause)} {limits(clause)}"
 }
@@ -31,16 +38,30 @@ fn when_read(delay: Delay) -> Text {
 }
 
 fn limits(clause: Clause) -> Text {
+  change = if clause.method == :last_price {
+    "The change"
+  } else {
+    "The change from the last price"
+  }
+
   match (clause.floor, clause.cap) {
     (none, none) => "There is no floor or cap."
-    (some(floor), none) => "The change is at least {show_percent(floor)}, with no cap."
-    (none, some(cap)) =>
-      "The change is at most {show_percent(cap)}, with no floor. {excess(clause)}"
-    (some(floor), some(cap)) => "The change is at least {show_percent(floor)} and at most {show_percent(cap)}. {excess(clause)}"
+    (some(floor), none) => "{change} is at least {show_percent(floor)}, with no cap."
+    (none, some(cap)) => "{change} is at most {show_percent(cap)}, with no floor. {excess(clause)}"
+    (some(floor), some(cap)) =>
+      "{change} is at least {show_percent(floor)} and at most {show_percent(cap)}. {excess(clause)}"
   }
 }
 
-fn excess(clause: Clause) -> Text { "An increase above the cap is {fate(clause.excess)}." }
+fn excess(clause: Clause) -> Text {
+  restart = if clause.method == :starting_price and clause.excess == :lost {
+    ", so a price that the cap has lowered, and its figure, replace the starting ones"
+  } else {
+    ""
+  }
+
+  "An increase above the cap is {fate(clause.excess)}{restart}."
+}
 
 pub table fate(treatment: Excess) -> Str {
   :lost               => "lost"
@@ -50,6 +71,10 @@ pub table fate(treatment: Excess) -> Str {
 
 // What's rounded on the way to a price.
 pub fn rounding(clause: Clause) -> Text {
+  if clause.method == :starting_price {
+    return "The index's change is not rounded. Each price is rounded once, to 2 decimal places."
+  }
+
   share = if clause.share == 100 { "" } else { " the share of it to 6 decimal places," }
   "The index's percentage change is rounded to {precision(clause.rounding)},{share} and each "
     + "price to 2 decimal places."

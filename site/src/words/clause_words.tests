@@ -26,3 +26,6 @@ expect described(Clause { index_id: 1, margin: -0.5 })
 
 expect rounding(Clause { index_id: 1, share: 75 })
   == "The index's percentage change is rounded to 2 decimal places, the share of it to 6 decimal places, and each price to 2 decimal places."
+
+expect described(Clause { index_id: 1, method: :starting_price, share: 60, cap: 5 })
+  == "On each anniversary the price is worked out from the starting price, and follows the CPI for that month, starting from its figure for April 2021. It moves by 60% of the index's change. The change from the last price is at most 5%, with no floor. An increase above the cap is lost, so a price that the cap has lowered, and its figure, replace the starting ones."

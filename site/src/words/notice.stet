@@ -30,7 +30,7 @@ type Facts {
 pub fn draft(book: Book, contract: Contract, options: Options) -> Letter? {
   spec found = book.audit(contract, contract.terms.clause)
   spec is_correct = every it in found.invoices { it.is_provisional or it.billed == it.due }
-  spec is_held = hold.is_held(contract, found.index, found.anniversaries)
+  spec is_held = hold.is_held(contract, contract.terms.clause, found.index, found.anniversaries)
   claim (result is none) == (is_held or is_correct)
 
   // It ends by asking for what's owed on final prices, on the first reading, from whoever owes it.
@@ -110,9 +110,19 @@ fn invoices_between(first: Month, last: Month, count: Int) -> Text {
   "the {count} invoices from {first.in_full()} to {last.in_full()}"
 }
 
-fn these(invoices: [Checked]) -> Text {
-  (some(first), some(last)) = (invoices.first(), invoices.last()) else return "no invoices"
-  invoices_between(first.month, last.month, invoices.size)
+// The invoices whose prices are final, or else those whose prices are provisional. One kind can lie
+// between two stretches of the other, so each stretch is named.
+fn these(invoices: [Checked], are_provisional: Bool = false) -> Text {
+  var stretches = List<Text>(), from = 0
+  for at, invoice in invoices {
+    if invoice.is_provisional != are_provisional {
+      from = at + 1
+    } else if invoices.get(at + 1)?.is_provisional != are_provisional {
+      stretches.push(invoices_between(invoices[from].month, invoice.month, at + 1 - from))
+    }
+  }
+
+  stretches.join(" and ")
 }
 
 fn Facts.introduction(self) -> Text {
@@ -121,7 +131,7 @@ fn Facts.introduction(self) -> Text {
 }
 
 fn Facts.finding(self) -> Text {
-  "We have checked {these(@settled())}, and find {@verdict(@totals.balance())}. "
+  "We have checked {these(@audit.invoices)}, and find {@verdict(@totals.balance())}. "
     + "The working is set out below."
 }
 
@@ -129,11 +139,14 @@ fn Facts.clause(self) -> List<Text> {
   [describe(@audit.terms, @audit.index.name), clause_words.rounding(@audit.terms.clause)]
 }
 
-// Every price up to the last that an invoice was checked against, since each is built on the last.
+// Every final price up to the last that an invoice was checked against, since each may be built on
+// the one before.
 fn Facts.prices(self) -> List<Paragraph> {
   var found: List<Paragraph> = [Paragraph { text: @price_from(0, @audit.terms.price) }]
   for number in 1..=(@settled().last()?.number else 0) {
     anniversary = @audit.anniversary(number) else continue
+    if anniversary.is_provisional { continue }
+
     found.push(Paragraph {
       text: @price_from(number, anniversary.price),
       steps: working.working(@audit, anniversary, @currency),
@@ -172,10 +185,12 @@ fn Facts.run(self, run: Run) -> Text {
 
 fn Facts.provisional(self) -> List<Text> {
   waiting = @audit.invoices.filter(it => it.is_provisional)
-  last = waiting.last() else return []
-  missing = list_months(missing_months(@audit, last.number))
+  if waiting.is_empty() { return [] }
+
+  left_out = these(@audit.invoices, are_provisional: true)
+  missing = list_months(missing_months(@audit, waiting.map(it => Int(it.number))))
   [
-    "This notice leaves out {these(waiting)}, since the price is provisional until we have the "
+    "This notice leaves out {left_out}, since the price is provisional until we have the "
       + "index for {missing}. The figures so far suggest {@verdict(@totals.provisional)}.",
   ]
 }
@@ -186,11 +201,10 @@ fn Facts.other_reading(self, book: Book) -> List<Text> {
 
   other = book.audit(@contract, clause)
   totals = other.totals else return []
-  settled = other.invoices.filter(it => not it.is_provisional)
-  outcome = if settled.is_empty() {
+  outcome = if other.invoices.all(it => it.is_provisional) {
     "none of these prices would be final yet"
   } else {
-    "{these(settled)} would show {@verdict(totals.balance())}"
+    "{these(other.invoices)} would show {@verdict(totals.balance())}"
   }
 
   reading = differences(book, @audit.terms, clause)

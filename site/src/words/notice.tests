@@ -1,4 +1,5 @@
-import ../fixture { small_book }
+import ../fixture { four_year_book, small_book }
+import ../rules/amounts { Price }
 import ../rules/clause { Clause }
 import ../rules/helpers { month }
 
@@ -59,6 +60,43 @@ test "errors are set off against each other, and a provisional one isn't asked f
     "What we ask",
     "16. Please pay £40.52 within 28 days. That sum leaves out any interest or tax. Our client's rights are reserved.",
   ]
+}
+
+test "a provisional year between two final ones is left out of the working and the invoices" {
+  clause = Clause { index_id: 1, method: :starting_price }
+  billed: List<(Int, Price)> = [(2021, 1000), (2022, 1010), (2024, 1100)]
+  lines = lines_of(four_year_book([100, none, none, 115], clause, billed), 1)
+  expect lines[7..] == [
+    "2. We have checked the 12 invoices from January 2021 to December 2021 and the 12 invoices from January 2024 to December 2024, and find £600.00 underbilled. The working is set out below.",
+    "The index clause",
+    "3. On each anniversary the price is worked out from the starting price, and follows the CPI for that month, starting from its figure for January 2021. There is no floor or cap.",
+    "4. The index's change is not rounded. Each price is rounded once, to 2 decimal places.",
+    "The prices",
+    "5. From January 2021, the price is £1,000.00 a month.",
+    "6. From January 2024, the price is £1,150.00 a month.",
+    "    Base figure: 100.0 for January 2021.",
+    "    Later figure: 115.0 for January 2024.",
+    "    Index price: £1,000.00 × 115.0 ÷ 100.0 = £1,150.00.",
+    "    New price: It is the index price, £1,150.00.",
+    "The invoices",
+    "7. On each of the 12 invoices from January 2021 to December 2021, £1,000.00 was billed, which is correct.",
+    "8. On each of the 12 invoices from January 2024 to December 2024, £1,100.00 was billed where £1,150.00 was due: 12 × £50.00 = £600.00 underbilled.",
+    "9. That comes to £600.00 underbilled.",
+    "Provisional prices",
+    "10. This notice leaves out the 12 invoices from January 2022 to December 2022, since the price is provisional until we have the index for January 2022. The figures so far suggest £120.00 overbilled.",
+    "What we ask",
+    "11. Please pay £600.00 within 28 days. That sum leaves out any interest or tax. Our client's rights are reserved.",
+  ]
+}
+
+test "a notice names each stretch of provisional invoices, and the figure for each" {
+  clause = Clause { index_id: 1, method: :starting_price }
+  billed: List<(Int, Price)> = [(2022, 1000), (2023, 1100), (2024, 1120)]
+  expect lines_of(four_year_book([100, none, 112], clause, billed), 1).any(
+    line => line.contains(
+      "leaves out the 12 invoices from January 2022 to December 2022 and the 12 invoices from January 2024 to December 2024, since the price is provisional until we have the index for January 2022 and January 2024."
+    )
+  )
 }
 
 test "a client who owes the money offers it" {

@@ -204,10 +204,13 @@ fn factor(rate: Percent) -> Text {
   amounts.without_last_zeros("{units / whole}.{(units % whole).zero_pad(8)}")
 }
 
-// The months up to an anniversary whose missing figures keep its price provisional.
-pub fn missing_months(audit: Audit, number: Size) -> List<Month> {
+// The months whose missing figures keep these anniversaries' prices provisional, oldest first.
+pub fn missing_months(audit: Audit, numbers: [Int]) -> List<Month> {
+  last = numbers.max() else return []
   List
-    .filled_by(number + 1, n => audit.terms.index_month(n))
+    .filled_by(last + 1, n => n)
+    .filter(n => n == 0 or numbers.has(n) or audit.terms.clause.builds_on_last())
+    .map(n => audit.terms.index_month(n))
     .filter(month => not audit.index.has(month))
 }
 

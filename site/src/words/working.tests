@@ -105,10 +105,10 @@ test "with nothing to stand in for the base figure, the index price is the start
 
 test "a provisional price waits for every missing figure before it" {
   audit = lease_audit(_ => {})
-  expect missing_months(audit, 3) == []
-  expect list_months(missing_months(audit, 5)) == "February 2025"
-  expect list_months(missing_months(audit, 6)) == "February 2025 and February 2027"
-  expect list_months(missing_months(audit, 7)) == "February 2025, February 2027 and 1 later month"
+  expect missing_months(audit, [3]) == []
+  expect list_months(missing_months(audit, [5])) == "February 2025"
+  expect list_months(missing_months(audit, [6])) == "February 2025 and February 2027"
+  expect list_months(missing_months(audit, [7])) == "February 2025, February 2027 and 1 later month"
 }
 
 expect factor(0) == "1" and factor(-2.5) == "0.975" and factor(0.000001) == "1.00000001"
