@@ -1,6 +1,6 @@
 // Edit terms corrects both readings wherever they agreed.
 import test_tabs { BrowserTab, css, open_tab }
-import ./fixture { january_book, monthly, open_book, rows, saved_book }
+import ./fixture { four_year_book, january_book, monthly, open_book, rows, saved_book }
 import ./rules/book { Book }
 import ./rules/clause { Clause }
 import ./rules/helpers { month }
@@ -65,6 +65,7 @@ test "a correction to any term leaves the readings with just the difference that
     ("Index", "RPI"),
     ("Delay in months", "2"),
     ("Base month", "Nov 2020"),
+    ("Method", "from the starting price"),
     ("Share %", "75"),
     ("Margin %", "1"),
     ("Floor %", "1"),
@@ -85,6 +86,41 @@ test "a correction to any term leaves the readings with just the difference that
   correct(tab, [(field, text)])
   expect saved_book(tab)?.contracts[1].terms.clause != capped
   expect tab.texts(css(".differences")) == ["On the second reading, {difference}."]
+}
+
+test "a method that the readings shared is changed on both, as one step" {
+  var book = four_year_book([100, 110, 110, 112.2], capped, [])
+  book.contracts[1].other_reading = Clause { ..capped, cap: 6 }
+  tab = open_readings(book)
+  correct(tab, [("Method", "from the starting price")])
+  expect saved_book(tab)?.contracts[1].readings().map(it => it.method)
+    == [:starting_price, :starting_price]
+  expect rows(tab, ".comparison")[1..] == [
+    "Jan 2022 | £1,050.00 | £1,060.00 | +£10.00",
+    "Jan 2023 | £1,050.00 | £1,060.00 | +£10.00",
+    "Jan 2024 | £1,071.00 | £1,081.20 | +£10.20",
+  ]
+
+  tab.click("Undo")
+  expect saved_book(tab) == book
+}
+
+test "no correction leaves the second reading with terms that its method refuses" {
+  from_start = Clause { ..capped, method: :starting_price }
+  to_start = ("Method", "from the starting price")
+  one_year = ("An increase above the cap is", "carried over for one year")
+  (second, typed, why) = each(
+    (Clause { ..capped, excess: :carried_one_year }, to_start, "carry an excess for one year"),
+    (Clause { ..capped, margin: 1 }, to_start, "a margin from the starting price"),
+    (from_start, one_year, "carry an excess for one year"),
+    (from_start, ("Margin %", "1"), "a margin from the starting price"),
+  )
+
+  book = book_of(capped, second)
+  tab = open_readings(book)
+  correct(tab, [typed])
+  expect tab.has_text(css("dialog .alert"), why)
+  expect saved_book(tab) == book
 }
 
 test "a delay that the readings shared can't make the second's base month late" {

@@ -31,10 +31,26 @@ pub data Clause {
   // The percentage of the index's change that the price follows, and the points added to that.
   share: Share = 100,
   margin: Margin = 0,
-} where is_in_order(@floor, @cap), "can't have a floor that's above its cap"
+} where is_in_order(@floor, @cap), "can't have a floor that's above its cap",
+  allows_margin(@method, @margin),
+  "can't have a margin from the starting price, since there's no yearly change to add it to",
+  allows_excess(@method, @cap, @excess),
+  "can't carry an excess for just one year from the starting price, since no part of it belongs to one year"
 
 pub fn is_in_order(floor: Floor?, cap: Cap?) -> Bool {
   if floor is some(least) and cap is some(most) { least <= most } else { true }
+}
+
+pub fn allows_margin(method: Method, margin: Margin) -> Bool {
+  claim result == not (method == :starting_price and margin != 0)
+
+  method == :last_price or margin == 0
+}
+
+pub fn allows_excess(method: Method, cap: Cap?, excess: Excess) -> Bool {
+  claim result == not (method == :starting_price and cap is not none and excess == :carried_one_year)
+
+  method == :last_price or cap is none or excess != :carried_one_year
 }
 
 // Whether each price is built on the one before. If not, it's built on just the starting price.

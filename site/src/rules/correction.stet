@@ -1,10 +1,15 @@
 // What a change to a contract's terms does to its second reading.
-import ./clause { Clause, Delay, is_in_order }
+import ./clause { Clause, Delay, allows_excess, allows_margin, is_in_order }
 import ./contract { Contract }
 import ./month { Month }
 import ./schedule { Terms }
 
-pub type Refusal = late_base | late_second_base | second_floor_above_cap
+pub type Refusal =
+  | late_base
+  | late_second_base
+  | second_floor_above_cap
+  | second_margin
+  | second_one_year_carry
 
 // The contract to save, once `entered` has been typed over `saved`.
 pub fn correct(saved: Contract, entered: Contract) -> Contract {
@@ -45,6 +50,12 @@ fn follow(was: Terms, second: Clause, now: Terms) -> Clause {
   cap = follow_term(first.cap, second.cap, new_first.cap)
   if not is_in_order(floor, cap) { fail Refusal.second_floor_above_cap }
 
+  method = follow_term(first.method, second.method, new_first.method)
+  margin = follow_term(first.margin, second.margin, new_first.margin)
+  excess = follow_term(first.excess, second.excess, new_first.excess)
+  if not allows_margin(method, margin) { fail Refusal.second_margin }
+  if not allows_excess(method, cap, excess) { fail Refusal.second_one_year_carry }
+
   delay = follow_term(first.delay, second.delay, new_first.delay)
   Clause {
     index_id: follow_term(first.index_id, second.index_id, new_first.index_id),
@@ -52,11 +63,11 @@ fn follow(was: Terms, second: Clause, now: Terms) -> Clause {
     delay,
     floor,
     cap,
-    excess: follow_term(first.excess, second.excess, new_first.excess),
+    excess,
     rounding: follow_term(first.rounding, second.rounding, new_first.rounding),
-    method: follow_term(first.method, second.method, new_first.method),
+    method,
     share: follow_term(first.share, second.share, new_first.share),
-    margin: follow_term(first.margin, second.margin, new_first.margin),
+    margin,
   }
 }
 

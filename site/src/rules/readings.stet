@@ -2,7 +2,7 @@
 import ./amounts { Money }
 import ./billing { final_price }
 import ./book { Audit, Book, is_audit }
-import ./clause { Clause, Delay, Excess }
+import ./clause { Clause, Delay, Excess, Method, allows_excess, allows_margin }
 import ./contract { Contract }
 import ./month { Month }
 import ./schedule { Terms }
@@ -71,7 +71,8 @@ pub fn likely_readings(terms: Terms) -> List<Clause> {
 
   var found = List<Clause>()
   if clause.cap is not none {
-    found.extend(Excess.all.map(excess => Clause { ..clause, excess }))
+    allowed = Excess.all.filter(excess => allows_excess(clause.method, clause.cap, excess))
+    found.extend(allowed.map(excess => Clause { ..clause, excess }))
   }
 
   found.push(Clause { ..clause, floor: if clause.floor is none { 0 } else { none } })
@@ -82,10 +83,18 @@ pub fn likely_readings(terms: Terms) -> List<Clause> {
   }
 
   if Delay.of(clause.delay + 1) is some(delay) { found.push(Clause { ..clause, delay }) }
-  found.push(Clause {
-    ..clause,
-    rounding: if clause.rounding == :one_place { :two_places } else { :one_place },
-  })
+  if clause.method == :last_price {
+    found.push(Clause {
+      ..clause,
+      rounding: if clause.rounding == :one_place { :two_places } else { :one_place },
+    })
+  }
+
+  for method in Method.all {
+    if allows_margin(method, clause.margin) and allows_excess(method, clause.cap, clause.excess) {
+      found.push(Clause { ..clause, method })
+    }
+  }
 
   var likely = List<Clause>()
   for other in found {

@@ -36,3 +36,20 @@ test "a likely reading is a real alternative, is offered once, and can be saved"
     other => other.base_month == clause.base_month or other.base_month?.can_be_saved() == true
   )
 }
+
+test "the other method is suggested just where it's allowed" (clause: Clause) {
+  terms = Terms {
+    start: Month.of(2021, 1),
+    years: 2,
+    price: 100,
+    clause: Clause { ..clause, base_month: none },
+  }
+
+  carries_one_year = clause.cap is not none and clause.excess == :carried_one_year
+  found = likely_readings(terms)
+  expect found.count(other => other.method != clause.method)
+    == if clause.margin != 0 or carries_one_year { 0 } else { 1 }
+
+  // Rounding makes no difference from the starting price.
+  expect found.any(other => other.rounding != clause.rounding) == (clause.method == :last_price)
+}

@@ -1,7 +1,7 @@
 // The fields of a clause, which a contract's form and a second reading's form share.
 import editing { Draft }
 import ../rules/amounts { Percent, without_last_zeros }
-import ../rules/clause { Clause, Excess }
+import ../rules/clause { Clause, Excess, Method }
 import ../rules/correction { Refusal }
 import ../rules/level { Rounding }
 import ../rules/month { Month }
@@ -18,11 +18,19 @@ pub const late_second_base =
 const second_floor_above_cap =
   "That would put the second reading's floor above its cap. Change or drop that reading first."
 
+const second_margin =
+  "That would give the second reading a margin from the starting price, which isn't allowed. Change or drop that reading first."
+
+const second_one_year_carry =
+  "That would have the second reading carry an excess for one year from the starting price, which isn't allowed. Change or drop that reading first."
+
 pub fn explain(refusal: Refusal) -> Text {
   match refusal {
     :late_base => late_base
     :late_second_base => late_second_base
     :second_floor_above_cap => second_floor_above_cap
+    :second_margin => second_margin
+    :second_one_year_carry => second_one_year_carry
   }
 }
 
@@ -49,6 +57,14 @@ pub view ClauseFields(edit clause: Draft<Clause>, start: Month?) {
       "The delay is how long before each anniversary the index is read. "
       "The base month is where the first year's increase is measured from."
     </small>
+    <label class="span-2">
+      "Method"
+      <select value={edit @clause.method}>
+        for method in Method.all {
+          <option value={method.name}>{clause_words.origin(method)}</option>
+        }
+      </select>
+    </label>
     <label>
       "Share %"
       <input
@@ -67,6 +83,7 @@ pub view ClauseFields(edit clause: Draft<Clause>, start: Month?) {
       />
     </label>
     <small class="span-4 muted">
+      "“The starting rent × the current figure ÷ the base figure” goes from the starting price. "
       "For “75% of the index”, the share is 75. For “the index plus 1%”, the margin is 1."
     </small>
     <label>
@@ -96,7 +113,7 @@ pub view ClauseFields(edit clause: Draft<Clause>, start: Month?) {
     </label>
     <label class="span-2">
       "Round the index's % change to"
-      <select value={edit @clause.rounding}>
+      <select disabled={@clause.method.value() is some(:starting_price)} value={edit @clause.rounding}>
         for rounding in Rounding.all {
           <option value={rounding.name}>{clause_words.precision(rounding)}</option>
         }

@@ -65,6 +65,32 @@ test "terms that make no sense aren't saved" {
   expect tab.count(css(".contract")) == 2
 }
 
+test "the starting price takes no rounding, no margin and no carry for one year" {
+  (field, text, message) = each(
+    ("Margin %", "1", "can't have a margin from the starting price"),
+    (
+      "An increase above the cap is",
+      "carried over for one year",
+      "can't carry an excess for just one year",
+    ),
+  )
+
+  tab = open_book(small_book())
+  begin_contract(tab)
+  tab.type("Cap %", "5")
+  tab.type(field, text)
+  tab.type("Method", "from the starting price")
+  expect tab.is_disabled("Round the index's % change to")
+  tab.click("Save")
+  expect tab.has_text(css("dialog"), message)
+  expect tab.count(css(".contract")) == 2
+
+  tab.type("Method", "from the last price")
+  expect tab.is_enabled("Round the index's % change to")
+  tab.click("Save")
+  expect tab.count(css(".contract")) == 3
+}
+
 test "changing the terms changes the prices, and keeps the invoices" {
   tab = open_book(small_book())
   tab.click("Edit terms")

@@ -47,6 +47,9 @@ test "a file that isn't a book, or that breaks a rule, changes nothing" {
     "not JSON",
     `{"name": "another program's"}`,
     saved.replace(`"floor":1.0`, `"floor":9.0`),
+    saved.replace(`"share":100`, `"share":0`),
+    saved.replace("last_price", "starting_price").replace(`"margin":0.0`, `"margin":1.0`),
+    saved.replace("last_price", "starting_price").replace("until_used", "one_year"),
     saved.replace("Feb 2021", "Feb 99999"),
   )
 

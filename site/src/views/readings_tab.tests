@@ -18,12 +18,14 @@ test "the usual doubts are offered, each with what it's worth" {
     "What if the base month is April 2021?",
     "What if the delay is 3 months, and the base month is January 2021?",
     "What if the change is rounded to 1 decimal place?",
+    "What if each price is worked out from the starting price?",
   ]
 
   // With one year's carry-over, the third increase is 3% and not 5%, which is 4 × 22.05.
+  // From the starting price, the third is 1,155.66 and not 1,157.63, which is 4 × 1.97.
   expect tab.texts(css(".doubts strong")) == [
     "£344.00 less", "£88.20 less", "no difference", "not yet known", "not yet known",
-    "no difference",
+    "no difference", "£7.88 less",
   ]
 }
 
@@ -68,6 +70,20 @@ test "a reading can be written by hand, and a change that's canceled leaves it" 
   tab.click("Compare")
   tab.click("Cancel")
   expect tab.texts(css(".differences")) == ["On the second reading, the cap is 8%."]
+}
+
+test "a second reading can differ on the method and the share, but not with a margin" {
+  tab = open_readings()
+  tab.click("Write another reading")
+  tab.type("Method", "from the starting price")
+  tab.type("Share %", "40%")
+  tab.type("Margin %", "1")
+  tab.click("Compare")
+  expect tab.has_text(css("dialog"), "can't have a margin from the starting price")
+
+  tab.type("Margin %", "0")
+  tab.click("Compare")
+  expect rows(tab, ".comparison")[1] == "Apr 2022 | £1,050.00 | £1,040.00 | −£10.00"
 }
 
 test "a difference is provisional if either price is" {

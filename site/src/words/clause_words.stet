@@ -1,6 +1,6 @@
 // A clause, in plain sentences.
 import ../rules/amounts { show_percent, without_last_zeros }
-import ../rules/clause { Clause, Delay, Excess, Margin }
+import ../rules/clause { Clause, Delay, Excess, Margin, Method }
 import ../rules/level { Rounding }
 import ../rules/schedule { Terms }
 
@@ -61,6 +61,11 @@ fn excess(clause: Clause) -> Text {
   }
 
   "An increase above the cap is {fate(clause.excess)}{restart}."
+}
+
+pub table origin(method: Method) -> Str {
+  :last_price => "from the last price"
+  :starting_price => "from the starting price"
 }
 
 pub table fate(treatment: Excess) -> Str {

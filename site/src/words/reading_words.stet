@@ -4,7 +4,7 @@ import ../rules/book { Book }
 import ../rules/clause { Clause }
 import ../rules/readings { Stake }
 import ../rules/schedule { Terms }
-import ./clause_words { added, fate, precision }
+import ./clause_words { added, fate, origin, precision }
 
 // Such as "the cap is 4%, and an increase above the cap is lost".
 pub fn differences(book: Book, terms: Terms, other: Clause) -> Text {
@@ -12,6 +12,10 @@ pub fn differences(book: Book, terms: Terms, other: Clause) -> Text {
   base_month = Terms { ..terms, clause: other }.index_month(0)
 
   var found = List<Text>()
+  if other.method != clause.method {
+    found.push("each price is worked out {origin(other.method)}")
+  }
+
   if other.index_id != clause.index_id {
     found.push("the index is the {book.index(other.index_id).name}")
   }
@@ -37,7 +41,8 @@ pub fn differences(book: Book, terms: Terms, other: Clause) -> Text {
     found.push("an increase above the cap is {fate(other.excess)}")
   }
 
-  if other.rounding != clause.rounding {
+  if other.method == :last_price
+      and (other.rounding != clause.rounding or clause.method != :last_price) {
     found.push("the change is rounded to {precision(other.rounding)}")
   }
 

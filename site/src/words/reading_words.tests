@@ -15,3 +15,15 @@ test "each term that differs is named" {
   expect differences(book, Terms { ..terms, clause: adjusted }, Clause { ..adjusted, margin: 0 })
     == "there is no margin"
 }
+
+test "rounding is named only for a reading that goes from the last price" {
+  book = small_book()
+  terms = book.contracts[1].terms
+  other = Clause { ..terms.clause, method: :starting_price, rounding: :one_place }
+  expect differences(book, terms, other) == "each price is worked out from the starting price"
+  expect differences(
+    book,
+    Terms { ..terms, clause: other },
+    Clause { ..other, method: :last_price },
+  ) == "each price is worked out from the last price, and the change is rounded to 1 decimal place"
+}
