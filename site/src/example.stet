@@ -120,9 +120,10 @@ fn fleet() -> Contract {
   billed(contract, [4_200, 4_489.38, 4_866.49, 5_030, 5_153.24, 5_275.89])
 }
 
-// This has been billed correctly, and its next price is waiting for December's figure.
+// This goes from the starting price. It has been billed correctly, and its next price is waiting
+// for December's figure.
 fn licence() -> Contract {
-  clause = Clause { index_id: consumer_id, delay: 1, rounding: :one_place }
+  clause = Clause { index_id: consumer_id, delay: 1, method: :starting_price }
   contract = Contract {
     name: "Software licence",
     supplier: "Tessellate Systems",
@@ -131,7 +132,7 @@ fn licence() -> Contract {
     terms: Terms { start: Month.of(2021, 1), years: 7, price: 62_000, clause },
   }
 
-  billed(contract, [62_000, 65_224, 71_942.07, 74_963.64, 76_612.84, 78_681.39])
+  billed(contract, [62_000, 65_200, 71_885.71, 74_914.29, 76_571.43, 78_638.86])
 }
 
 // One increase was applied four months late.
