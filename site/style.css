@@ -64,6 +64,10 @@ dialog .clause { font-size: 0.95rem }
 .span-2 { grid-column: span 2 }
 .span-4 { grid-column: 1 / -1 }
 
+/* The reason for a refusal goes under the whole row, and moves no field out of it. */
+.fields { grid-auto-flow: dense }
+.fields > .field-error { grid-column: 1 / -1 }
+
 @media (max-width: 40rem) {
   .shell > header { padding-inline: 1rem }
   td .tag { display: block; width: fit-content; margin-inline: auto 0 }

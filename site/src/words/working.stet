@@ -58,7 +58,7 @@ fn from_start(
   var steps = List<Step>()
   if anchor.number > 0 {
     lowered =
-      "The cap lowered the price from {terms.month_of(anchor.number).in_full()} to {base_price}"
+      "In {terms.month_of(anchor.number).in_full()} the cap lowered the price to {base_price}"
     text = "{lowered}, so that price and its figure replace the starting ones."
     steps.push(Step { label: "New start", text })
   }

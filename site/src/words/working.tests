@@ -91,7 +91,7 @@ test "from the starting price, the working has the index price and both limits" 
 
 test "once an excess is lost, the working goes from the price that the cap lowered" {
   expect steps(from_start_audit(it => it.excess = :lost), 2)[..4] == [
-    "New start: The cap lowered the price from April 2022 to £1,050.00, so that price and its figure replace the starting ones.",
+    "New start: In April 2022 the cap lowered the price to £1,050.00, so that price and its figure replace the starting ones.",
     "Base figure: 110.0 for February 2022.",
     "Later figure: 112.2 for February 2023.",
     "Index price: £1,050.00 × 112.2 ÷ 110.0 = £1,071.00.",
