@@ -146,8 +146,8 @@ pub fn type_figure(tab: BrowserTab, base: Str, month_name: Str, text: Str) {
   tab.press("enter")
 }
 
-// It has one contract, which starts in January 2021 at £1,000 a month for 4 years, and a figure or a
-// gap for each January from 2021.
+// It has one contract, which starts in January 2021 at £1,000 a month for 4 years, and a figure or
+// a gap for each January from 2021.
 pub fn four_year_book(figures: [Figure?], clause: Clause, billed: [(Int, Price)]) -> Book {
   var index = index_of([])
   for at, figure in figures { index.series[0].enter(month("Jan {2021 + at}"), figure) }

@@ -134,7 +134,8 @@ pub fn Book.entries(self) -> List<Entry> {
 
 // The year that begins at an anniversary, or none if that has no price.
 pub fn Audit.year(self, number: Int) -> Year? {
-  claim result == schedule.year(@terms, @anniversaries, number)
+  claim (result is not none) == (number == 0 or @anniversaries.get(number - 1) is some(some(_)))
+  claim if result is some(year) { year == schedule.year(@terms, @anniversaries, number) }
 
   schedule.year(@terms, @anniversaries, number)
 }

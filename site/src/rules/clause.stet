@@ -31,11 +31,12 @@ pub data Clause {
   // The percentage of the index's change that the price follows, and the points added to that.
   share: Share = 100,
   margin: Margin = 0,
-} where is_in_order(@floor, @cap), "can't have a floor that's above its cap",
-  allows_margin(@method, @margin),
-  "can't have a margin from the starting price, since there's no yearly change to add it to",
-  allows_excess(@method, @cap, @excess),
-  "can't carry an excess for just one year from the starting price, since no part of it belongs to one year"
+}
+  where is_in_order(@floor, @cap), "can't have a floor that's above its cap",
+    allows_margin(@method, @margin),
+    "can't have a margin from the starting price, since there's no yearly change to add it to",
+    allows_excess(@method, @cap, @excess),
+    "can't carry an excess for just one year from the starting price, since no part of it belongs to one year"
 
 pub fn is_in_order(floor: Floor?, cap: Cap?) -> Bool {
   if floor is some(least) and cap is some(most) { least <= most } else { true }
@@ -48,7 +49,8 @@ pub fn allows_margin(method: Method, margin: Margin) -> Bool {
 }
 
 pub fn allows_excess(method: Method, cap: Cap?, excess: Excess) -> Bool {
-  claim result == not (method == :starting_price and cap is not none and excess == :carried_one_year)
+  claim result
+    == not (method == :starting_price and cap is not none and excess == :carried_one_year)
 
   method == :last_price or cap is none or excess != :carried_one_year
 }
@@ -61,7 +63,9 @@ pub fn Clause.builds_on_last(self) -> Bool {
 }
 
 // The number of the year that an anniversary is built on.
-pub fn Clause.built_on(self, number: Int) -> Int { if @builds_on_last() { number - 1 } else { 0 } }
+pub fn Clause.built_on(self, number: Int) -> Int {
+  if @builds_on_last() { number - 1 } else { 0 }
+}
 
 // From the starting price, the index's change is only for show, and `rounding` plays no part.
 pub fn Clause.change_rounding(self) -> Rounding {

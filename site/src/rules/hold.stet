@@ -29,6 +29,14 @@ pub fn holds(
   }
 
   for base in 1..index.series.size {
+    invariant if found.is_empty() {
+      every earlier in 1..base {
+        not index.has_doubtful_link(earlier) or every month in months {
+          not rests_on_link(clause, anniversaries, terms.number_at(month), earlier)
+        }
+      }
+    }
+
     if not index.has_doubtful_link(base) { continue }
 
     first = anniversaries.find_where(it => it?.crosses_link(base) == true) else continue
@@ -42,6 +50,17 @@ pub fn holds(
   }
 
   found
+}
+
+spec fn rests_on_link(
+  clause: Clause,
+  anniversaries: [Anniversary?],
+  number: Int,
+  base: Size,
+) -> Bool {
+  anniversaries.get(number - 1) is some(some(_)) and any at in 0..number {
+    (at + 1 == number or clause.builds_on_last()) and anniversaries[at]?.crosses_link(base) == true
+  }
 }
 
 fn is_priced(terms: Terms, anniversaries: [Anniversary?], month: Month) -> Bool {

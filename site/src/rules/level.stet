@@ -115,6 +115,7 @@ pub fn index_price(price: Price, share: Int, from: Level, to: Level) -> Price? {
   spec cents = followed(price, share, from, to)
   claim (result is not none) == (cents <= 100_000_000_000_000)
   claim if result is some(found) { found.units == cents }
+  claim if result is some(found) and found > price { is_rise(from, to) }
 
   before = from.over.mul(to.under)
   after = to.over.mul(from.under)
@@ -124,6 +125,10 @@ pub fn index_price(price: Price, share: Int, from: Level, to: Level) -> Price? {
   proof rounded_is_nearest(rounded.value(), exact.value(), divisor.value())
 
   Price.of(Money.units(try rounded.to_int()))
+}
+
+pub spec fn is_rise(from: Level, to: Level) -> Bool {
+  to.over.value() * from.under.value() > from.over.value() * to.under.value()
 }
 
 // `price × (1 + share% × (to / from - 1))`, to the nearest cent.
@@ -162,7 +167,8 @@ pub spec fn is_rescaled(level: Level, restated: Level, times: Int, per: Int) -> 
       == level.over.value() * restated.under.value() * times
 }
 
-// The index moves by just the same percentage, whichever base its figures are stated in.
+// The index moves by just the same percentage, and gives just the same index price, whichever base
+// its figures are stated in.
 pub proof fn base_is_irrelevant(
   from: Level,
   to: Level,
@@ -171,9 +177,12 @@ pub proof fn base_is_irrelevant(
   times: Int,
   per: Int,
   rounding: Rounding,
+  price: Price,
+  share: Int,
 ) {
   require is_rescaled(from, new_from, times, per), is_rescaled(to, new_to, times, per)
   claim movement(new_from, new_to, rounding) == movement(from, to, rounding)
+  claim followed(price, share, new_from, new_to) == followed(price, share, from, to)
 
   before = from.over.value() * to.under.value()
   after = to.over.value() * from.under.value()
@@ -183,4 +192,10 @@ pub proof fn base_is_irrelevant(
   prove new_after * before == after * new_before
   nearest_of_multiple((after - before) * whole, before * rounding.step, new_before)
   nearest_of_multiple((new_after - new_before) * whole, new_before * rounding.step, before)
+
+  exact = price.units * (100 * before + share * (after - before))
+  new_exact = price.units * (100 * new_before + share * (new_after - new_before))
+  prove exact * new_before == new_exact * before
+  nearest_of_multiple(exact, 100 * before, new_before)
+  nearest_of_multiple(new_exact, 100 * new_before, before)
 }

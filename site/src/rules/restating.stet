@@ -1,6 +1,7 @@
 // The proofs that restating an index never changes a price. None of this is part of the page.
 //
 // Each compares two schedules of one contract, which `schedule` has made from different indexes.
+import ./amounts { Price }
 import ./index {
   Index, Series, is_correction, is_typed_in, new_base_keeps_figures, typing_keeps_figures,
 }
@@ -147,6 +148,7 @@ proof fn same_review(
     per,
     terms.index_month(before.anchor.number),
     terms.index_month(number),
+    before.anchor.price,
   )
 }
 
@@ -158,10 +160,13 @@ proof fn same_change(
   per: Int,
   from: Month,
   to: Month,
+  price: Price,
 ) {
   require is_restatement(index, restated, times, per)
   claim schedule.change_between(restated.reading(from), restated.reading(to), terms.clause)
     == schedule.change_between(index.reading(from), index.reading(to), terms.clause)
+  claim schedule.price_between(restated.reading(from), restated.reading(to), price, terms.clause)
+    == schedule.price_between(index.reading(from), index.reading(to), price, terms.clause)
 
   same_reading(index, restated, times, per, from)
   same_reading(index, restated, times, per, to)
@@ -177,6 +182,8 @@ proof fn same_change(
       times,
       per,
       terms.clause.change_rounding(),
+      price,
+      terms.clause.share,
     )
   }
 }
@@ -203,16 +210,12 @@ pub proof fn new_base_keeps_final_prices(
   require at < was.size, was[at]?.is_provisional == false
   claim now[at] == was[at]
 
-  before = terms.clause.built_on(at + 1)
-  if before > 0 {
-    new_base_keeps_final_prices(terms, index, series, was, now, before - 1)
+  restarted = index.with_series(series)
+  prove every month: Month { keeps_figure(index, restarted, month) } by {
+    if index.has(month) { new_base_keeps_figures(index, series, month) }
   }
 
-  if year(terms, was, before) is some(last) {
-    new_base_keeps_figures(index, series, terms.index_month(last.anchor.number))
-  }
-
-  new_base_keeps_figures(index, series, terms.index_month(at + 1))
+  same_final_prices(terms, index, restarted, was, now, at)
 }
 
 // Nor does a figure that's typed afterward, whether it restates a month that an older base has, or
@@ -232,14 +235,51 @@ pub proof fn typing_keeps_final_prices(
   require at < was.size, was[at]?.is_provisional == false
   claim now[at] == was[at]
 
-  before = terms.clause.built_on(at + 1)
-  if before > 0 {
-    typing_keeps_final_prices(terms, index, typed, base, month, was, now, before - 1)
+  prove every kept: Month { keeps_figure(index, typed, kept) } by {
+    if index.has(kept) { typing_keeps_figures(index, typed, base, month, kept) }
   }
 
-  if year(terms, was, before) is some(last) {
-    typing_keeps_figures(index, typed, base, month, terms.index_month(last.anchor.number))
+  same_final_prices(terms, index, typed, was, now, at)
+}
+
+spec fn keeps_figure(index: Index, changed: Index, month: Month) -> Bool {
+  if not index.has(month) { return true }
+
+  changed.has(month)
+    and if index.published(month) returns was and changed.published(month) returns now {
+      now == was
+    }
+}
+
+// A final price stays as long as the figures that the index had do.
+proof fn same_final_prices(
+  terms: Terms,
+  index: Index,
+  changed: Index,
+  was: [Anniversary?],
+  now: [Anniversary?],
+  at: Size,
+) {
+  require every month: Month { keeps_figure(index, changed, month) }
+  require is_schedule(terms, index, was), is_schedule(terms, changed, now)
+  require at < was.size, was[at]?.is_provisional == false
+  claim now[at] == was[at]
+
+  if at > 0 and terms.clause.builds_on_last() {
+    same_final_prices(terms, index, changed, was, now, at - 1)
   }
 
-  typing_keeps_figures(index, typed, base, month, terms.index_month(at + 1))
+  if year(terms, was, terms.clause.built_on(at + 1)) is some(before) {
+    prove year(terms, now, terms.clause.built_on(at + 1)) == before
+    same_final_review(terms, index, changed, at + 1, before)
+  }
+}
+
+proof fn same_final_review(terms: Terms, index: Index, changed: Index, number: Int, before: Year) {
+  require every month: Month { keeps_figure(index, changed, month) }
+  claim if review(terms, index, number, before) returns some(was)
+      and not was.is_provisional
+      and review(terms, changed, number, before) returns now {
+    now == was
+  }
 }

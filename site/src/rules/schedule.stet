@@ -132,6 +132,8 @@ pub fn review(terms: Terms, index: Index, number: Int, before: Year) -> Annivers
       }
   }
 
+  claim if result is some(found) { rises_only_with_index(terms.clause, found) }
+
   // There's an answer unless the change is over a million percent, or a price over a trillion.
   claim if result is none
       and not terms.has_late_base()
@@ -237,18 +239,19 @@ pub fn schedule(terms: Terms, index: Index) -> List<Anniversary?> {
     if result[at] is some(anniversary) { keeps_lost_excess_out(terms.clause, anniversary) }
   }
 
+  // From the starting price, what was lost can't come back either: a price is above the one that
+  // the cap last lowered only if the index has risen since, or the floor says so.
+  claim every at in 0..result.size {
+    if result[at] is some(anniversary) { rises_only_with_index(terms.clause, anniversary) }
+  }
+
   // The index is never measured backward, whatever has been typed or saved.
   claim every at in 0..result.size { result[at] is none or not terms.has_late_base() }
 
   // A price is provisional just when a figure is missing for it, or for any that it's built on.
   claim every at in 0..result.size {
     if result[at] is some(anniversary) {
-      anniversary.is_provisional
-        == if terms.clause.builds_on_last() {
-          any number in 0..=at + 1 { not index.has(terms.index_month(number)) }
-        } else {
-          not index.has(terms.index_month(0)) or not index.has(terms.index_month(at + 1))
-        }
+      anniversary.is_provisional == lacks_figure(terms, index, at + 1)
     }
   }
 
@@ -258,17 +261,18 @@ pub fn schedule(terms: Terms, index: Index) -> List<Anniversary?> {
   var found = List<Anniversary?>()
   for number in 1..terms.years {
     invariant found.size == number - 1 and follow_on(terms, index, found)
+    invariant every at in 0..found.size {
+      if found[at] is some(done) { done.is_provisional == lacks_figure(terms, index, at + 1) }
+    }
+
     invariant found.sum(charged) + (year(terms, found, found.size)?.carried.units else 0)
       <= found.sum(earned)
 
-    found.push(next(terms, index, found, number))
+    before = year(terms, found, terms.clause.built_on(number))
+    found.push(if before is some(known) { review(terms, index, number, known) } else { none })
   }
 
   found
-}
-
-fn next(terms: Terms, index: Index, found: [Anniversary?], number: Int) -> Anniversary? {
-  review(terms, index, number, try year(terms, found, terms.clause.built_on(number)))
 }
 
 // Whether these are all of a contract's anniversaries.
@@ -277,9 +281,15 @@ pub spec fn is_schedule(terms: Terms, index: Index, found: [Anniversary?]) -> Bo
 }
 
 spec fn follow_on(terms: Terms, index: Index, found: [Anniversary?]) -> Bool {
-  every at in 0..found.size {
-    next(terms, index, found, at + 1) returns _ and next(terms, index, found, at + 1) == found[at]
-  }
+  every at in 0..found.size { gives_next(terms, index, found, at) }
+}
+
+// Whether what's at position `at`, or the lack of anything there, comes from the year it's built
+// on.
+spec fn gives_next(terms: Terms, index: Index, found: [Anniversary?], at: Size) -> Bool {
+  before = year(terms, found, terms.clause.built_on(at + 1)) else return found[at] is none
+  review(terms, index, at + 1, before) returns _
+    and review(terms, index, at + 1, before) == found[at]
 }
 
 // Whether the anniversary at position `at` has the last price, raised as the clause says.
@@ -337,6 +347,14 @@ spec fn loses_excess(clause: Clause, anniversary: Anniversary?) -> Bool {
     and price < target.index_price
 }
 
+spec fn lacks_figure(terms: Terms, index: Index, number: Int) -> Bool {
+  if terms.clause.builds_on_last() {
+    any needed in 0..=number { not index.has(terms.index_month(needed)) }
+  } else {
+    not index.has(terms.index_month(0)) or not index.has(terms.index_month(number))
+  }
+}
+
 spec fn charged(anniversary: Anniversary?) -> Int {
   if anniversary?.route is some(:from_last(increase)) { increase.applied.units } else { 0 }
 }
@@ -354,5 +372,13 @@ spec fn keeps_lost_excess_out(clause: Clause, anniversary: Anniversary) -> Bool 
       anniversary.price,
       max(change, clause.floor?.units else change),
     )
+  }
+}
+
+spec fn rises_only_with_index(clause: Clause, anniversary: Anniversary) -> Bool {
+  Anniversary { from, to, price_before, route, price, .. } = anniversary
+  if route is :from_start(target) and price > target.anchor.price {
+    (from is some(earlier) and to is some(later) and level.is_rise(earlier.level(), later.level()))
+      or (clause.floor is some(floor) and is_raised(price_before, floor, price))
   }
 }

@@ -18,11 +18,9 @@ pub const late_second_base =
 const second_floor_above_cap =
   "That would put the second reading's floor above its cap. Change or drop that reading first."
 
-const second_margin =
-  "That would give the second reading a margin from the starting price, which isn't allowed. Change or drop that reading first."
+const second_margin = "That would give the second reading a margin from the starting price, which isn't allowed. Change or drop that reading first."
 
-const second_one_year_carry =
-  "That would have the second reading carry an excess for one year from the starting price, which isn't allowed. Change or drop that reading first."
+const second_one_year_carry = "That would have the second reading carry an excess for one year from the starting price, which isn't allowed. Change or drop that reading first."
 
 pub fn explain(refusal: Refusal) -> Text {
   match refusal {
@@ -113,7 +111,10 @@ pub view ClauseFields(edit clause: Draft<Clause>, start: Month?) {
     </label>
     <label class="span-2">
       "Round the index's % change to"
-      <select disabled={@clause.method.value() is some(:starting_price)} value={edit @clause.rounding}>
+      <select
+        disabled={@clause.method.value() is some(:starting_price)}
+        value={edit @clause.rounding}
+      >
         for rounding in Rounding.all {
           <option value={rounding.name}>{clause_words.precision(rounding)}</option>
         }

@@ -64,7 +64,7 @@ fn excess(clause: Clause) -> Text {
 }
 
 pub table origin(method: Method) -> Str {
-  :last_price => "from the last price"
+  :last_price     => "from the last price"
   :starting_price => "from the starting price"
 }
 
