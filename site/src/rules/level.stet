@@ -195,7 +195,6 @@ pub proof fn base_is_irrelevant(
 
   exact = price.units * (100 * before + share * (after - before))
   new_exact = price.units * (100 * new_before + share * (new_after - new_before))
-  prove exact * new_before == new_exact * before
   nearest_of_multiple(exact, 100 * before, new_before)
   nearest_of_multiple(new_exact, 100 * new_before, before)
 }

@@ -211,6 +211,8 @@ pub proof fn new_base_keeps_final_prices(
   claim now[at] == was[at]
 
   restarted = index.with_series(series)
+
+  // The older bases come first, so every figure that a final price used is still the one used.
   prove every month: Month { keeps_figure(index, restarted, month) } by {
     if index.has(month) { new_base_keeps_figures(index, series, month) }
   }
@@ -235,6 +237,7 @@ pub proof fn typing_keeps_final_prices(
   require at < was.size, was[at]?.is_provisional == false
   claim now[at] == was[at]
 
+  // What's typed displaces no figure that a final price used.
   prove every kept: Month { keeps_figure(index, typed, kept) } by {
     if index.has(kept) { typing_keeps_figures(index, typed, base, month, kept) }
   }

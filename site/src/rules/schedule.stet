@@ -227,8 +227,8 @@ pub fn schedule(terms: Terms, index: Index) -> List<Anniversary?> {
 
   // No price ever rises by more than the cap, or by less than the floor, but for half a cent.
   claim every at in 0..result.size {
-    if result[at] is some(anniversary) {
-      year(terms, result, terms.clause.built_on(at + 1)) is some(last)
+    if result[at] is some(anniversary) and terms.clause.builds_on_last() {
+      year(terms, result, at) is some(last)
         and keeps_limits(terms.clause, last.price, anniversary.price)
     }
   }
@@ -324,12 +324,17 @@ spec fn goes_from_start(
   anniversary: Anniversary,
 ) -> Bool {
   :from_start(Target { anchor, index_price, .. }) = anniversary.route else return false
-  last = year(terms, found, terms.clause.built_on(at + 1)) else return false
   (earlier, later) = (terms.index_month(anchor.number), terms.index_month(at + 1))
 
   is_anchor(terms, found, at, anchor)
     and index_price.units == index_cents(index, earlier, later, anchor.price, terms.clause.share)
-    and is_limited(terms.clause, index_price, last.price, anniversary.price)
+    and if terms.clause.builds_on_last() {
+      year(terms, found, at) is some(last)
+        and anniversary.price_before == last.price
+        and is_limited(terms.clause, index_price, last.price, anniversary.price)
+    } else {
+      anniversary.price == index_price
+    }
 }
 
 // Whether it's the latest of the first `count` anniversaries to have lost an excess, or else the
