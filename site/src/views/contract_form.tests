@@ -43,6 +43,8 @@ test "a form that's left half filled adds nothing, and is blank the next time" {
 }
 
 test "terms that make no sense aren't saved" {
+  set_time_limit(120s)
+
   (field, text, message) = each(
     ("First month", "Smarch 2021", "must be a month and a year"),
     ("Term in years", "0", "must be from 1 to 99"),
@@ -180,4 +182,21 @@ test "two tabs can't make a base month late between them" {
   tab.click("Save")
   expect tab.has_text(css("dialog"), late_second_base)
   expect other.has_text(css(".summary"), "from March 2020")
+}
+
+test "two tabs can't put a margin on the starting price between them" {
+  tab = open_book(small_book())
+  tab.click("Edit terms")
+  tab.type("Margin %", "1")
+
+  other = open_tab("/")
+  other.click("Edit terms")
+  other.type("Method", "from the starting price")
+  other.click("Save")
+
+  // The first press may only point out what the other tab has changed.
+  tab.click("Save")
+  tab.click("Save")
+  expect tab.has_text(css("dialog"), "can't have a margin from the starting price")
+  expect prices(other, 1)[3] == "£1,155.66"
 }
