@@ -7,7 +7,7 @@ A web page that applies each contract's inflation clause at every anniversary, f
 A first visit shows an example, whose parties and figures are made up.
 
 1. Under **Index figures**, add an index, and type or paste its monthly figures. A table that's pasted with its years has to go on the rows for those years. When it's restarted, add the new base with its link.
-2. Under **Contracts**, add each contract with its method, base month, delay, share, margin, floor, cap and treatment of increases above the cap. A percentage may be typed as "4%", and an amount as "£18,500", with the book's own currency sign and a point before any pence. Click a price in the grid to see its working.
+2. Under **Contracts**, add each contract with its method, base month, delay, share, margin, floor, cap and treatment of increases above the cap. A percentage may be typed as "4%", and an amount as "£18,500", with the book's own currency sign in front and a point before any pence or cents. Click a price in the grid to see its working.
 3. In a contract's **Invoices**, record what was billed. The grid marks each year that was underbilled or overbilled.
 4. If the clause is unclear, **Two readings** shows what the usual doubts are worth, and sets any second reading beside the first.
 5. **Notice** drafts a letter for either side, to copy, download or print. It's a draft, and not legal advice.
@@ -28,7 +28,7 @@ Each reading has a **method**, which is from the last price unless you choose th
 **From the starting price:**
 
 - An anniversary's *index price* is the starting price × (1 + share × (its figure ÷ the base month's figure − 1)), across any links. It's rounded only once, to the cent, so the rounding field is disabled.
-- The price is the index price, kept between the last price raised by the floor and the last price raised by the cap, each to the cent. What a floor adds lasts only until the index price passes it.
+- The price is the index price, kept between the last price raised by the floor and the last price raised by the cap, each to the cent. A floor doesn't change any later index price.
 - If the excess carries until it's used, the price catches up as the cap allows. If it's lost, a price that the cap has lowered, and that anniversary's figure, replace the starting price and the base month's figure from then on.
 - With a floor or a cap, each price is built on the last. With neither, it's built on no other anniversary, so only its own two figures can make it provisional, doubtful or too large. A final price can then follow a provisional one, and a notice leaves out just the provisional years.
 - A margin other than 0, or a cap whose excess carries for one year, is refused.
@@ -48,29 +48,31 @@ A reading is *held* while any recorded invoice is in a month when none is due, h
 
 Edit terms changes both readings on each term on which they agreed, as one step for Undo, and leaves the second's other terms. It refuses, and says why, if that would give the second a floor above its cap, a late base month, or terms that are refused from the starting price. Editing the second never changes the first.
 
-Readings agree on a term if their forms show the same for it. They also agree on the base month if one names the month that the other goes by with that field blank, and the second is then kept to the first's month.
+Readings agree on a term if their forms show the same for it, even in a field that's disabled. They also agree on the base month if one names the month that the other goes by with that field blank, and the second is then kept to the first's month.
 
 ## The rules, and what's proved
 
-The proofs run from a book's figures, terms and invoices to the sum that a notice asks for. They don't cover how those are typed in, or what the page draws. Most say nothing of a call that panics, as one would if a number overflowed. The limits on what can be typed or opened are checked at run time.
+The proofs run from a book's figures, terms and invoices to the sum that a notice asks for. They don't cover how those are typed in, or what the page draws. Most say nothing of a call that panics, as one would if a number overflowed. The limits on what can be typed or opened, including the terms that are refused from the starting price, are checked at run time.
 
-**Restating an index on a new base never changes a price.**
+**Restating an index on a new base never changes a price,** on any form of clause.
 - If the figures and links are restated in exact proportion, on any number of bases, every price stays the same, whether it's final or provisional. Figures that are rounded again and typed over the old ones aren't in exact proportion, and can change a price.
 - Adding a new base changes no final price, whatever its link is and however the history on it was rounded. Nor does typing a figure for a month that no base has, or that an older base has. One for a month that only a newer base has can change a final price. A provisional price can change, since that may bring its missing figure.
 
 **An increase held back by a cap returns later only if the contract says so.**
-- Each anniversary receives just what the one before it carried over. That's nothing if the clause says it's lost, only that year's own excess if it carries for one year, and all that's held back if it carries until it's used.
-- The percentage applied is the index's change plus what was carried in, kept between the floor and the cap.
-- The percentages applied never add up to more than the index and the floor gave. That's a sum of percentages, and the price itself can end above the index.
-- To within half a cent, no price rises by more than the cap or by less than the floor. If the excess is lost, none rises by more than that year's change in the index, unless the floor requires it.
+- From the last price, each anniversary receives just what the one before it carried over. That's nothing if the clause says it's lost, only that year's own excess if it carries for one year, and all that's held back if it carries until it's used.
+- There, the percentage applied is the *adjusted* change, which is the share of the index's change with the margin, plus what was carried in, kept between the floor and the cap.
+- Those percentages never add up to more than the adjusted changes and the floor gave. That's a sum of percentages, and the price itself can end above the index. If the excess is lost, no price rises by more than that year's adjusted change, to within half a cent, unless the floor requires it.
+- From the starting price, an index price goes from the latest price that the cap lowered if the excess is lost, and otherwise from the starting price. A price is above that one only if the index is higher than it was then, or the floor requires it.
+- On either method, to within half a cent, no price rises by more than the cap or by less than the floor.
 
 **A missing figure makes the price provisional, along with every later price built on it.**
-- A price is provisional exactly when a figure is missing for it, or for an earlier price of that contract.
+- A price is provisional exactly when a figure is missing for it, or for an earlier price of that contract. From the starting price with no floor or cap, it's provisional exactly when its own figure or the base month's is missing.
 - A difference from a provisional price is never counted as underbilled or overbilled, asked for in a notice, or counted as at stake between two readings.
 
 **Each price follows its clause.**
-- The change is measured between the clause's two months for that anniversary, across any links, and is rounded once to the clause's places. The price is the last one raised by the percentage applied, to the nearest cent.
-- The index is never measured backward: the order of the two months is checked at every anniversary. The prices stop short of the term only at a base month that's too late, or a number that's too large.
+- From the last price, the change is measured between the clause's two months for that anniversary, across any links, and is rounded once to the clause's places. The share and the margin are as set out above, and with their defaults they leave the change as it is. The price is the last one raised by the percentage applied, to the nearest cent.
+- From the starting price, the index price is the formula above, rounded once. A price is above its index price only where the floor requires it, and below it only where the cap does.
+- The index is never measured backward: the order of the two months is checked at every anniversary. A year has no price only if the base month is too late, or a number is too large for it or for a price that it's built on.
 - A reading is worked out from its own clause, its own index and that contract's invoices. The list that the grid is drawn from has every contract, on its first reading.
 
 **No sum comes from a held reading.**
@@ -85,7 +87,7 @@ The proofs run from a book's figures, terms and invoices to the sum that a notic
 
 **Correcting the first reading never makes the readings differ on a term on which they agreed.**
 - The second keeps each term on which they differed, and the first is saved as it was typed.
-- A correction is refused only if a base month would be too late, or the second's floor above its cap.
+- A correction is refused only if a base month would be too late, or the second would have a floor above its cap, or go from the starting price with a margin or with a cap whose excess carries for one year.
 
 It's also proved that adding a contract or an index overwrites none, that an index can't be deleted while either reading of a contract goes by it, that a swap keeps both readings and the invoices, and that recording invoices changes just the months that the form counts. Those are the first months of the term's periods, which are 1, 3, 6 or 12 months apart, so none is after the term.
 
@@ -93,9 +95,10 @@ It's also proved that adding a contract or an index overwrites none, that an ind
 
 - How an amount is written out, as in "£1,250.00". The claims about the notice use the same function as the code.
 - The rest of the notice: its summary, its working, its invoice lines, the sums that it gives for provisional prices and for a second reading, and that it leaves out a second reading that's held.
+- The percentages that are shown from the starting price, the clause's sentence, and that work saved before a clause had a method, a share or a margin opens with the same prices and sums.
 - Each year's totals in the grid and the CSV, which reason is given for a hold, that the list of invoices shows no sum for a held reading, which figures are asked for, and which second readings are suggested.
 - That the forms for a new contract and for a second reading refuse a late base month, that editing the second reading leaves the first, and that a file with a late base month is only opened on request. If one does get in, it's proved to give no price after the first year.
-- Reading typed and pasted text, saving, downloading unreadable work, Undo, two tabs at once, the charts, and all that the page shows, including that each view passes the right contract and reading to the calculation.
+- Reading typed and pasted text, with or without a sign, saving, downloading unreadable work, Undo, two tabs at once, the charts, and all that the page shows, including that each view passes the right contract and reading to the calculation.
 
 site/src/model.tests compares generated books with a plain model, as far as the totals that are printed in the notice and the CSV. Page tests read the figures back, and compare them with answers that were worked out by hand.
 
@@ -111,6 +114,7 @@ A contract that says otherwise on one of these points will get the wrong price.
 - When an excess carries for one year, the new year's change goes first. With a 5% cap and rises of 8%, 5% and 0%, the 3% is lost.
 - From the last price, what's carried over isn't compounded. It's added to the next change before the floor and the cap apply, so a fall in the index uses it up. What a floor adds is never taken back.
 - Where a month has a figure on two bases, the older base's is used, even if it's typed later, so that can move a final price. Typing over a figure or a link is a correction, and does change prices.
+- From the starting price, a price that just reaches the cap hasn't been lowered by it, so it replaces nothing. Half a cent goes up.
 - For a provisional price, the latest earlier figure stands in. If there's none, the change is taken as 0%, and any margin is still added.
 - A price is for one invoice, and invoices fall due from the first month. One that hasn't been recorded isn't counted, so record 0 for one that was never sent.
 - A notice sets underbilling off against overbilling. It leaves out interest, tax and time limits on claims.
