@@ -265,6 +265,16 @@ pub fn schedule(terms: Terms, index: Index) -> List<Anniversary?> {
       if found[at] is some(done) { done.is_provisional == lacks_figure(terms, index, at + 1) }
     }
 
+    // Without this, the search for the claim on the method is long.
+    invariant if terms.clause.method == :starting_price {
+      (every at in 0..found.size {
+        if found[at] is some(done) { goes_from_start(terms, index, found, at, done) }
+      })
+        and if year(terms, found, terms.clause.built_on(number)) is some(last) {
+          is_anchor(terms, found, found.size, last.anchor)
+        }
+    }
+
     invariant found.sum(charged) + (year(terms, found, found.size)?.carried.units else 0)
       <= found.sum(earned)
 
