@@ -28,7 +28,7 @@ Each reading has a **method**, which is from the last price unless you choose th
 **From the starting price:**
 
 - An anniversary's *index price* is the starting price × (1 + share × (its figure ÷ the base month's figure − 1)), across any links. It's rounded only once, to the cent, so the rounding field is disabled.
-- The price is the index price, kept between the last price raised by the floor and the last price raised by the cap, each to the cent. A floor doesn't change any later index price.
+- The price is the index price, kept between the last price raised by the floor and the last price raised by the cap, each to the cent.
 - If the excess carries until it's used, the price catches up as the cap allows. If it's lost, a price that the cap has lowered, and that anniversary's figure, replace the starting price and the base month's figure from then on.
 - With a floor or a cap, each price is built on the last. With neither, it's built on no other anniversary, so only its own two figures can make it provisional, doubtful or too large. A final price can then follow a provisional one, and a notice leaves out just the provisional years.
 - A margin other than 0, or a cap whose excess carries for one year, is refused.
@@ -114,7 +114,7 @@ A contract that says otherwise on one of these points will get the wrong price.
 - When an excess carries for one year, the new year's change goes first. With a 5% cap and rises of 8%, 5% and 0%, the 3% is lost.
 - From the last price, what's carried over isn't compounded. It's added to the next change before the floor and the cap apply, so a fall in the index uses it up. What a floor adds is never taken back.
 - Where a month has a figure on two bases, the older base's is used, even if it's typed later, so that can move a final price. Typing over a figure or a link is a correction, and does change prices.
-- From the starting price, a price that just reaches the cap hasn't been lowered by it, so it replaces nothing. Half a cent goes up.
+- From the starting price, a price that just reaches the cap hasn't been lowered by it, so it replaces nothing, and nor does one that the floor has raised. Half a cent goes up.
 - For a provisional price, the latest earlier figure stands in. If there's none, the change is taken as 0%, and any margin is still added.
 - A price is for one invoice, and invoices fall due from the first month. One that hasn't been recorded isn't counted, so record 0 for one that was never sent.
 - A notice sets underbilling off against overbilling. It leaves out interest, tax and time limits on claims.
