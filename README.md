@@ -7,7 +7,7 @@ A web page that applies each contract's inflation clause at every anniversary, f
 A first visit shows an example, whose parties and figures are made up.
 
 1. Under **Index figures**, add an index, and type or paste its monthly figures. A table that's pasted with its years has to go on the rows for those years. When it's restarted, add the new base with its link.
-2. Under **Contracts**, add each contract with its method, base month, delay, share, margin, floor, cap and treatment of increases above the cap. A percentage may be typed as "4%", and an amount as "£18,500", with the book's own currency sign in front and a point before any pence or cents. Click a price in the grid to see its working.
+2. Under **Contracts**, add each contract with its method, base month, delay, share, margin, floor, cap and treatment of increases above the cap. A percentage may be typed as "4%", and an amount as "£18,500", with the book's own currency sign in front and a point before any pence or cents. Click a price in the grid to see its working. If the parties agreed an anniversary's price, enter it in the contract's **Prices**.
 3. In a contract's **Invoices**, record what was billed. The grid marks each year that was underbilled or overbilled.
 4. If the clause is unclear, **Two readings** shows what the usual doubts are worth, and sets any second reading beside the first.
 5. **Notice** drafts a letter for either side, to copy, download or print. It's a draft, and not legal advice.
@@ -35,6 +35,22 @@ Each reading has a **method**, which is from the last price unless you choose th
 - Percentages are only for show, to 2 places. Index is measured from the base figure in use. Applied, and what's carried over or lost, are percentages of the last price. They're left blank if there's no last price, or it's too near zero to take a percentage of.
 
 Two readings suggests the other method wherever that's allowed.
+
+## Agreed prices
+
+In a contract's Prices, you can enter, change or remove an agreed price at any anniversary, each as one step for Undo. It's typed like the starting price, and belongs to the contract, so both readings use it. The first year can't have one.
+
+- It's that year's price, whatever the index, the floor or the cap would give. It's final and never doubtful, and later prices go on from it. A reading whose base month is too late still has no price after the first year.
+- **From the last price,** the next anniversary raises it as usual, measuring the index from the agreed anniversary's figure. An agreed price has no excess of its own, and uses up nothing that was carried over to it, so that goes on to the next anniversary.
+- **From the starting price,** it and that anniversary's figure replace the starting price and the base month's figure, with nothing left to catch up.
+- The grid and the CSV's Status say "agreed", and its Index and Applied are blank. The working and the notice say that it was agreed.
+- Index figures asks only for figures that some price still needs. An agreed anniversary's figure is needed if the next price is worked out.
+- Edit terms refuses, and says why, a first month or a term that would leave an agreed price on no anniversary. An agreed price stays with its month, so the first month can move by whole years.
+
+Two of the brief's rules limit what passes through an agreed price:
+
+- **An excess that carries for one year is lost if that year's price is agreed.** To pass it on would bring it back in a second year, which the contract doesn't allow.
+- **An excess that carries until it's used is only as sure as the year that it came from.** From the last price with such a cap, the prices after an agreed one are still built on the last price that was worked out before it. They're provisional, doubtful or too large if that one is. On every other clause, nothing before an agreed price affects those after it.
 
 ## When a reading is held
 
