@@ -104,8 +104,7 @@ pub fn Book.audit(self, contract: Contract, clause: Clause) -> Audit {
 // Whether an audit goes by this reading, that reading's index, and this contract's invoices. A hold
 // takes away its totals, and nothing else.
 pub spec fn is_audit(book: Book, contract: Contract, clause: Clause, audit: Audit) -> Bool {
-  Terms { start, years, price, .. } = contract.terms
-  audit.terms == Terms { start, years, price, clause }
+  identical(audit.terms, Terms { ..contract.terms, clause })
     and identical(audit.index, book.index(clause.index_id))
     and audit.anniversaries == schedule.schedule(audit.terms, audit.index)
     and audit.invoices == billing.check_all(audit.terms, audit.anniversaries, contract.invoices)
@@ -144,6 +143,9 @@ pub fn Audit.year(self, number: Int) -> Year? {
 pub fn Audit.anniversary(self, number: Int) -> read Anniversary? {
   try @anniversaries.get(number - 1)
 }
+
+// What an anniversary is built on, or would be if its price weren't agreed.
+pub fn Audit.basis(self, number: Int) -> Year? { schedule.basis(@terms, @anniversaries, number) }
 
 // The numbers of the years that have a price.
 pub fn Audit.priced_years(self) -> List<Int> {

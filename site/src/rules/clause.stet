@@ -55,16 +55,20 @@ pub fn allows_excess(method: Method, cap: Cap?, excess: Excess) -> Bool {
   method == :last_price or cap is none or excess != :carried_one_year
 }
 
-// Whether each price is built on the one before. If not, it's built on just the starting price.
+// Whether each price is built on the one before. If not, it's built on just the starting price, or
+// on the agreed price that has replaced it.
 pub fn Clause.builds_on_last(self) -> Bool {
   claim result == not (@method == :starting_price and @floor is none and @cap is none)
 
   @method == :last_price or @floor is not none or @cap is not none
 }
 
-// The number of the year that an anniversary is built on.
-pub fn Clause.built_on(self, number: Int) -> Int {
-  if @builds_on_last() { number - 1 } else { 0 }
+// Whether what the cap has held back goes on past an agreed price. An excess that carries for one
+// year doesn't, or it would return in a second year.
+pub fn Clause.carries_past_agreed(self) -> Bool {
+  claim result == (@method == :last_price and @cap is not none and @excess == :carried_until_used)
+
+  @method == :last_price and @cap is not none and @excess == :carried_until_used
 }
 
 // From the starting price, the index's change is only for show, and `rounding` plays no part.

@@ -7,7 +7,7 @@ import ./index {
 }
 import ./level
 import ./month { Month }
-import ./schedule { Anniversary, Terms, Year, is_schedule, review, year }
+import ./schedule { Anniversary, Terms, Year, basis, is_schedule, review, year }
 
 // Whether `restated` has the figures and links of `index`, in exact proportion. Each of the two
 // lists says what a point on each of that index's bases is worth, in a unit that they share. The
@@ -120,7 +120,7 @@ pub proof fn restating_keeps_every_price(
     restating_keeps_every_price(terms, index, restated, times, per, was, now, at - 1)
   }
 
-  if year(terms, now, terms.clause.built_on(at + 1)) is some(before) {
+  if basis(terms, now, at + 1) is some(before) {
     same_review(terms, index, restated, times, per, at + 1, before)
   }
 }
@@ -272,8 +272,8 @@ proof fn same_final_prices(
     same_final_prices(terms, index, changed, was, now, at - 1)
   }
 
-  if year(terms, was, terms.clause.built_on(at + 1)) is some(before) {
-    prove year(terms, now, terms.clause.built_on(at + 1)) == before
+  if basis(terms, was, at + 1) is some(before) {
+    prove basis(terms, now, at + 1) == before
     same_final_review(terms, index, changed, at + 1, before)
   }
 }

@@ -12,7 +12,14 @@ pub const max_years = 99
 pub type Years = Int where 1 <= it <= max_years, "must be from 1 to 99"
 
 // All that a contract's prices depend on, apart from the index. `price` is for the first year.
-pub data Terms { start: Month, years: Years, price: Price, clause: Clause }
+pub data Terms {
+  start: Month,
+  years: Years,
+  price: Price,
+  clause: Clause,
+  // The prices that the parties agreed, by the month of their anniversary.
+  agreed: Map<Month, Price> = Map(),
+}
 
 // The month of an anniversary. Number 0 is the start.
 pub fn Terms.month_of(self, number: Int) -> Month {
@@ -43,6 +50,37 @@ pub fn Terms.has_late_base(self) -> Bool {
   @index_month(0) >= @index_month(1)
 }
 
+// The start never has one.
+pub fn Terms.agreed_price(self, number: Int) -> Price? {
+  claim result == if number >= 1 { @agreed.get(@month_of(number)) } else { none }
+
+  if number < 1 { return none }
+  @agreed.get(@month_of(number))
+}
+
+pub fn Terms.is_agreed(self, number: Int) -> Bool { @agreed_price(number) is not none }
+
+// The last anniversary before this one whose price was agreed, or else the start.
+pub fn Terms.last_agreed(self, number: Int) -> Int {
+  claim result == 0 or (0 < result < number and @is_agreed(result))
+  claim every since in result + 1..number { not @is_agreed(since) }
+
+  numbers = @agreed.keys().map(month => @number_at(month))
+  numbers.filter(earlier => earlier < number and @is_agreed(earlier)).max() else 0
+}
+
+// The last anniversary before this one whose price wasn't agreed, or else the start.
+pub fn Terms.last_worked_out(self, number: Int) -> Int {
+  claim result == 0 or (0 < result < number and not @is_agreed(result))
+  claim every since in result + 1..number { @is_agreed(since) }
+
+  for earlier in reverse 1..number {
+    if not @is_agreed(earlier) { return earlier }
+  }
+
+  0
+}
+
 // A price that the index moves from, with the number of the anniversary whose figure goes with it.
 pub data Anchor { number: Int, price: Price }
 
@@ -52,8 +90,8 @@ pub data Year { price: Price, carried: Percent, anchor: Anchor, is_provisional: 
 // Where the index would take a price, but for the floor and the cap. `change` is only for show.
 pub data Target { anchor: Anchor, change: Change, index_price: Price }
 
-// How a price was reached, on each method.
-pub type Route = from_last(Increase) | from_start(Target)
+// How a price was reached: on one of the methods, or by agreement.
+pub type Route = from_last(Increase) | from_start(Target) | agreed
 
 // An anniversary, with its working. A reading is none if the index has no figure that early.
 // `price_before` is that of the year that it's built on.
@@ -66,6 +104,21 @@ pub data Anniversary {
   price: Price,
   is_provisional: Bool,
 }
+
+// An agreed price reads no figure, and is built on nothing but itself.
+fn Anniversary.agreed(number: Int, price: Price) -> Anniversary {
+  Anniversary {
+    number,
+    from: none,
+    to: none,
+    price_before: price,
+    route: :agreed,
+    price,
+    is_provisional: false,
+  }
+}
+
+pub fn Anniversary.is_agreed(self) -> Bool { @route is :agreed }
 
 // Whether its two figures are on different sides of the link that leads to a base.
 pub fn Anniversary.crosses_link(self, base: Size) -> Bool {
@@ -102,7 +155,22 @@ pub fn year(terms: Terms, anniversaries: [Anniversary?], number: Int) -> Year? {
       is_lost = terms.clause.excess == :lost and price < target.index_price
       Year { price, carried: 0, anchor: if is_lost { own } else { target.anchor }, is_provisional }
     }
+    :agreed => Year { price, carried: 0, anchor: own, is_provisional }
   }
+}
+
+// What anniversary `number` is built on, or none if that has no price.
+pub fn basis(terms: Terms, anniversaries: [Anniversary?], number: Int) -> Year? {
+  if not terms.clause.builds_on_last() {
+    return year(terms, anniversaries, terms.last_agreed(number))
+  }
+
+  last = try year(terms, anniversaries, number - 1)
+  if not terms.clause.carries_past_agreed() { return last }
+
+  // What's carried past an agreed price is no surer than the year that held it back.
+  source = try year(terms, anniversaries, terms.last_worked_out(number))
+  Year { ..last, carried: source.carried, is_provisional: source.is_provisional }
 }
 
 // Works out one anniversary from the year that it's built on. It's none if a number is absurdly
@@ -129,6 +197,7 @@ pub fn review(terms: Terms, index: Index, number: Int, before: Year) -> Annivers
           and target.change.units == moved
           and target.index_price.units == cents
           and is_limited(terms.clause, target.index_price, before.price, found.price)
+        :agreed => false
       }
   }
 
@@ -210,8 +279,15 @@ pub spec fn index_cents(
   level.followed(price, share, from.level(), to.level())
 }
 
+// The anniversary that follows those before it. One that's agreed needs none of them.
+fn next(terms: Terms, index: Index, earlier: [Anniversary?], number: Int) -> Anniversary? {
+  if terms.has_late_base() { return none }
+  if terms.agreed_price(number) is some(price) { return Anniversary.agreed(number, price) }
+  review(terms, index, number, try basis(terms, earlier, number))
+}
+
 // Every anniversary within the contract's term. One is none if `review` has no answer for it, or
-// for the one that it's built on.
+// for one that it's built on.
 pub fn schedule(terms: Terms, index: Index) -> List<Anniversary?> {
   claim is_schedule(terms, index, result)
 
@@ -270,7 +346,7 @@ pub fn schedule(terms: Terms, index: Index) -> List<Anniversary?> {
       (every at in 0..found.size {
         if found[at] is some(done) { goes_from_start(terms, index, found, at, done) }
       })
-        and if year(terms, found, terms.clause.built_on(number)) is some(last) {
+        and if basis(terms, found, number) is some(last) {
           is_anchor(terms, found, found.size, last.anchor)
         }
     }
@@ -278,8 +354,7 @@ pub fn schedule(terms: Terms, index: Index) -> List<Anniversary?> {
     invariant found.sum(charged) + (year(terms, found, found.size)?.carried.units else 0)
       <= found.sum(earned)
 
-    before = year(terms, found, terms.clause.built_on(number))
-    found.push(if before is some(known) { review(terms, index, number, known) } else { none })
+    found.push(next(terms, index, found, number))
   }
 
   found
@@ -294,10 +369,15 @@ spec fn follow_on(terms: Terms, index: Index, found: [Anniversary?]) -> Bool {
   every at in 0..found.size { gives_next(terms, index, found, at) }
 }
 
-// Whether what's at position `at`, or the lack of anything there, comes from the year it's built
-// on.
+// Whether what's at position `at`, or the lack of anything there, was agreed or comes from what
+// it's built on.
 spec fn gives_next(terms: Terms, index: Index, found: [Anniversary?], at: Size) -> Bool {
-  before = year(terms, found, terms.clause.built_on(at + 1)) else return found[at] is none
+  if terms.has_late_base() { return found[at] is none }
+  if terms.agreed_price(at + 1) is some(price) {
+    return found[at] == Anniversary.agreed(at + 1, price)
+  }
+
+  before = basis(terms, found, at + 1) else return found[at] is none
   review(terms, index, at + 1, before) returns _
     and review(terms, index, at + 1, before) == found[at]
 }

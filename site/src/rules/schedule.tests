@@ -1,4 +1,5 @@
 import ./amounts { Figure }
+import ./clause { Excess }
 import ./helpers { index_of, month }
 
 // It starts in April 2021 and reads the index two months back, so it goes by each February.
@@ -104,4 +105,79 @@ test "a one-year contract has no anniversaries, and a long one has them all" {
 
 test "the schedule stops where a figure is absurd" {
   expect prices(lease(plain), februaries([0.001, 0.001, 9_000_000, 1])) == [1000]
+}
+
+// The lease, with the price of one anniversary agreed.
+fn agreed(clause: Clause, number: Int, price: Price) -> Terms {
+  var terms = lease(clause)
+  terms.agreed[terms.month_of(number)] = price
+  terms
+}
+
+// It moves by 10%, 5% and 2%.
+fn rising() -> Index { februaries([100, 110, 115.5, 117.81]) }
+
+test "later prices go on from an agreed one, and from its anniversary's figure" {
+  expect prices(agreed(plain, 1, 1040), rising()) == [1040, 1092, 1113.84]
+
+  half = Clause { ..from_start, share: 50 }
+  expect prices(lease(half), rising()) == [1050, 1077.50, 1089.05]
+  expect prices(agreed(half, 1, 1040), rising()) == [1040, 1066, 1076.92]
+}
+
+test "an agreed price keeps to no floor or cap, but the next price does" {
+  var terms = agreed(Clause { ..each(plain, from_start), floor: 1, cap: 4 }, 1, 1200)
+  terms.agreed[month("Apr 2024")] = 900
+  expect prices(terms, rising()) == [1200, 1248, 900]
+}
+
+test "what was carried over goes past an agreed price only if it carries until it's used" {
+  (excess, last): (Excess, Price) =
+    each((:carried_until_used, 1113), (:carried_one_year, 1081.20), (:lost, 1081.20))
+  expect prices(agreed(Clause { ..plain, cap: 5, excess }, 2, 1060), rising()) == [1050, 1060, last]
+}
+
+const carrying = Clause { ..plain, cap: 5, excess: :carried_until_used }
+
+test "what was carried over goes past several agreed prices, and they add nothing to it" {
+  var terms = Terms { ..agreed(carrying, 2, 1060), years: 5 }
+  terms.agreed[month("Apr 2024")] = 1000
+  expect prices(terms, februaries([100, 107, 150, 200, 202])) == [1050, 1060, 1000, 1030]
+}
+
+test "from the starting price, an agreed price leaves nothing to catch up" {
+  clause = Clause { ..carrying, method: :starting_price }
+  expect prices(agreed(clause, 2, 1060), rising()) == [1050, 1060, 1081.20]
+}
+
+test "an agreed price is final, and so is the next unless a provisional excess reaches it" {
+  (clause, is_reached) = each(
+    (plain, false),
+    (from_start, false),
+    (Clause { ..carrying, method: :starting_price }, false),
+    (Clause { ..carrying, excess: :carried_one_year }, false),
+    (Clause { ..carrying, cap: none }, false),
+    (carrying, true),
+  )
+
+  expect provisional(agreed(clause, 2, 1150), februaries([100, none, 115.5, 117.81]))
+    == [true, false, is_reached]
+  expect provisional(agreed(clause, 1, 1150), februaries([none, 110, 115.5, 117.81]))
+    == [false, false, false]
+}
+
+test "the prices after an agreed one wait for its anniversary's figure" {
+  terms = agreed(each(plain, from_start), 1, 1040)
+  expect provisional(terms, februaries([100, none, 115.5, 117.81])) == [false, true, true]
+}
+
+test "an agreed price outlasts one that's too large, but an excess from that one can't" {
+  index = februaries([0.001, 110, 115.5, 117.81])
+  expect schedule(agreed(plain, 2, 1150), index).map(it => it?.price) == [none, 1150, 1173]
+  expect schedule(agreed(carrying, 2, 1150), index).map(it => it?.price) == [none, 1150, none]
+}
+
+test "a base month that's too late gives no price, even where one is agreed" {
+  late = Clause { ..each(plain, from_start), base_month: month("Feb 2022") }
+  expect prices(agreed(late, each(1, 2), 1040), rising()) == []
 }

@@ -58,7 +58,7 @@ view Figure(audit: Audit, anniversary: Anniversary, field: Str) {
   shown = percentages(audit, anniversary)
 
   match field {
-    "change" => "{show_change(shown.index)}"
+    "change" => if shown.index is some(change) { {show_change(change)} }
     "applied" => <Applied shown={shown}/>
     "carried" => "{unless_zero(shown.carried)}"
     "lost" => "{unless_zero(shown.lost)}"

@@ -7,9 +7,10 @@ import ../rules/schedule { Anniversary, Target }
 // Why a price isn't just what the index gave.
 pub type Cause = floor | cap | carry
 
-// From the starting price, all but `index` are percentages of the last price, and may be none.
+// From the starting price, all but `index` are percentages of the last price, and may be none. An
+// agreed price has no `index` or `applied`.
 pub data Percentages {
-  index: Percent,
+  index: Percent?,
   applied: Percent?,
   carried: Percent?,
   lost: Percent?,
@@ -20,6 +21,19 @@ pub fn percentages(audit: Audit, anniversary: Anniversary) -> Percentages {
   match anniversary.route {
     :from_last(increase) => from_last(increase)
     :from_start(target) => from_start(audit, anniversary, target)
+    :agreed => agreed(audit, anniversary.number)
+  }
+}
+
+fn agreed(audit: Audit, number: Int) -> Percentages {
+  brought = audit.basis(number)?.carried
+  goes_on = audit.terms.clause.carries_past_agreed()
+  Percentages {
+    index: none,
+    applied: none,
+    carried: if goes_on { brought } else { 0 },
+    lost: if goes_on { 0 } else { brought },
+    cause: none,
   }
 }
 

@@ -15,7 +15,25 @@ pub fn working(audit: Audit, anniversary: Anniversary, currency: Currency) -> Li
   match anniversary.route {
     :from_last(increase) => from_last(audit, anniversary, increase, currency)
     :from_start(target) => from_start(audit, anniversary, target, currency)
+    :agreed => agreed(audit, anniversary, currency)
   }
+}
+
+// It gives no figure for what was held back, since that may be less sure than the price.
+fn agreed(audit: Audit, anniversary: Anniversary, currency: Currency) -> List<Step> {
+  var steps = List<Step>()
+  if audit.basis(anniversary.number) is some(before) and before.carried > 0 {
+    text = if audit.terms.clause.carries_past_agreed() {
+      "None of what the cap held back is used, so it goes on to the next anniversary."
+    } else {
+      "What the cap held back was carried over for just this year, so it is lost."
+    }
+
+    steps.push(Step { label: "Carried in", text })
+  }
+
+  text = "The parties agreed {currency.show(anniversary.price)}, so the index plays no part."
+  steps + [Step { label: "Agreed price", text }]
 }
 
 fn from_last(
@@ -57,9 +75,14 @@ fn from_start(
 
   var steps = List<Step>()
   if anchor.number > 0 {
-    lowered =
-      "In {terms.month_of(anchor.number).in_full()} the cap lowered the price to {base_price}"
-    text = "{lowered}, so that price and its figure replace the starting ones."
+    month = terms.month_of(anchor.number).in_full()
+    cause = if terms.is_agreed(anchor.number) {
+      "For {month} the parties agreed {base_price}"
+    } else {
+      "In {month} the cap lowered the price to {base_price}"
+    }
+
+    text = "{cause}, so that price and its figure replace the starting ones."
     steps.push(Step { label: "New start", text })
   }
 

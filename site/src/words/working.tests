@@ -111,4 +111,32 @@ test "a provisional price waits for every missing figure before it" {
   expect list_months(missing_months(audit, [7])) == "February 2025, February 2027 and 1 later month"
 }
 
+// The lease's price is agreed for April 2023.
+fn agreed_audit(change: fn(edit Clause)) -> Audit {
+  var book = small_book()
+  book.contracts[1].terms.agreed[month("Apr 2023")] = 1060
+  change(edit book.contracts[1].terms.clause)
+  book.entries()[0].audit
+}
+
+test "the working says that a price was agreed, and what becomes of what was carried in" {
+  agreed_step = "Agreed price: The parties agreed £1,060.00, so the index plays no part."
+  expect steps(agreed_audit(it => it.excess = :lost), 2) == [agreed_step]
+  expect steps(agreed_audit(_ => {}), 2) == [
+    "Carried in: None of what the cap held back is used, so it goes on to the next anniversary.",
+    agreed_step,
+  ]
+  expect steps(agreed_audit(it => it.excess = :carried_one_year), 2) == [
+    "Carried in: What the cap held back was carried over for just this year, so it is lost.",
+    agreed_step,
+  ]
+}
+
+test "from the starting price, the working goes from an agreed price" {
+  expect steps(agreed_audit(it => it.method = :starting_price), 3)[..2] == [
+    "New start: For April 2023 the parties agreed £1,060.00, so that price and its figure replace the starting ones.",
+    "Base figure: 112.2 for February 2023.",
+  ]
+}
+
 expect factor(0) == "1" and factor(-2.5) == "0.975" and factor(0.000001) == "1.00000001"
