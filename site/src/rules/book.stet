@@ -155,6 +155,10 @@ pub fn Audit.priced_years(self) -> List<Int> {
 // Whether some years of the term have no price.
 pub fn Audit.is_cut_short(self) -> Bool { @anniversaries.any(it => it is none) }
 
+pub fn Audit.is_doubtful(self, number: Int) -> Bool {
+  hold.is_doubtful(@terms, @index, @anniversaries, number)
+}
+
 pub fn Audit.is_held(self) -> Bool { @totals is none }
 
 // The totals of just that year's invoices.

@@ -20,7 +20,7 @@ pub fn holds(
 
   claim result.is_empty() == not is_held(contract, clause, index, anniversaries)
 
-  (terms, months) = (contract.terms, contract.invoices.keys())
+  (terms, months) = (contract.terms_on(clause), contract.invoices.keys())
 
   var found = List<Hold>()
   if months.any(month => not contract.is_due(month)) { found.push(:not_due) }
@@ -32,35 +32,38 @@ pub fn holds(
     invariant if found.is_empty() {
       every earlier in 1..base {
         not index.has_doubtful_link(earlier) or every month in months {
-          not rests_on_link(clause, anniversaries, terms.number_at(month), earlier)
+          not rests_on_link(terms, anniversaries, terms.number_at(month), earlier)
         }
       }
     }
 
     if not index.has_doubtful_link(base) { continue }
 
-    first = anniversaries.find_where(it => it?.crosses_link(base) == true) else continue
-    is_doubtful = months.any(month => {
-      at = terms.number_at(month) - 1
-      anniversaries.get(at) is some(some(priced))
-        and if clause.builds_on_last() { at >= first } else { priced.crosses_link(base) }
-    })
-
-    if is_doubtful { found.push(:doubtful_link(base)) }
+    doubtful = List.filled_by(terms.years, n => rests_on_link(terms, anniversaries, n, base))
+    if months.any(month => doubtful.get(terms.number_at(month)) == true) {
+      found.push(:doubtful_link(base))
+    }
   }
 
   found
 }
 
-spec fn rests_on_link(
-  clause: Clause,
-  anniversaries: [Anniversary?],
-  number: Int,
-  base: Size,
-) -> Bool {
-  anniversaries.get(number - 1) is some(some(_)) and any at in 0..number {
-    (at + 1 == number or clause.builds_on_last()) and anniversaries[at]?.crosses_link(base) == true
-  }
+// Whether a price rests on a link that disagrees with the figures for its month.
+pub fn is_doubtful(terms: Terms, index: Index, anniversaries: [Anniversary?], number: Int) -> Bool {
+  List
+    .filled_by(index.series.size, base => base)
+    .any(
+      base => index.has_doubtful_link(base) and rests_on_link(terms, anniversaries, number, base)
+    )
+}
+
+// Whether a price is measured across the link that leads to a base, or is built on one that is.
+fn rests_on_link(terms: Terms, anniversaries: [Anniversary?], number: Int, base: Size) -> Bool {
+  some(some(priced)) = anniversaries.get(number - 1) else return false
+  if terms.is_agreed(number) { return false }
+  if not terms.clause.builds_on_last() { return priced.crosses_link(base) }
+
+  anniversaries[terms.first_read(number)..number].any(it => it?.crosses_link(base) == true)
 }
 
 fn is_priced(terms: Terms, anniversaries: [Anniversary?], month: Month) -> Bool {
@@ -80,10 +83,20 @@ pub spec fn is_held(
     elapsed % contract.period.months != 0
       or not has_price(contract.terms, anniversaries, month)
       or any at in 0..elapsed / 12 {
-        (at + 1 == elapsed / 12 or clause.builds_on_last())
+        is_built_on(contract.terms_on(clause), elapsed / 12, at + 1)
           and is_across_doubtful_link(index, anniversaries[at])
       }
   }
+}
+
+// Whether the index's change at anniversary `earlier` has a part in the price at `number`.
+spec fn is_built_on(terms: Terms, number: Int, earlier: Int) -> Bool {
+  if terms.is_agreed(number) { return false }
+
+  earlier == number
+    or terms.clause.carries_past_agreed()
+    or (terms.clause.builds_on_last()
+      and every since in earlier..number { not terms.is_agreed(since) })
 }
 
 spec fn is_across_doubtful_link(index: Index, anniversary: Anniversary?) -> Bool {

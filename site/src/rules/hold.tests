@@ -77,3 +77,35 @@ test "every reason is given" {
   book.indexes[1].series[2].enter(month("Jan 2025"), 10_000_000)
   expect holds_on(book, "Jan 2021", ["Jan 2024", "Jan 2025"]) == [:no_price, :doubtful_link(1)]
 }
+
+// The holds on a contract with one agreed price. The change for 2024 is across the mistyped link.
+fn holds_if_agreed(agreed: Str, billed: Int, clause: Clause) -> List<Hold> {
+  var contract = monthly("A", [])
+  contract.terms.years = 6
+  contract.invoices[month("Jan {billed}")] = 1000
+  contract.terms.agreed[month(agreed)] = 1160
+  mistyped().audit(contract, clause).holds
+}
+
+const capped = Clause { index_id: 1, cap: 5, excess: :carried_until_used }
+
+test "an agreed price is never doubtful, and the prices before it stay as they were" {
+  clause = each(capped, Clause { index_id: 1 }, Clause { index_id: 1, method: :starting_price })
+  expect holds_if_agreed("Jan 2024", 2024, clause) == []
+  expect holds_if_agreed("Jan 2024", 2025, clause) == []
+  expect holds_if_agreed("Jan 2025", 2025, clause) == []
+  expect holds_if_agreed("Jan 2025", 2024, clause) == [:doubtful_link(1)]
+  expect holds_if_agreed("Jan 2023", 2024, clause) == [:doubtful_link(1)]
+}
+
+test "a doubt goes past an agreed price only with an excess that carries until it's used" {
+  expect holds_if_agreed("Jan 2025", 2026, capped) == [:doubtful_link(1)]
+
+  clause = each(
+    Clause { ..capped, excess: :carried_one_year },
+    Clause { ..capped, method: :starting_price },
+    Clause { ..capped, cap: none },
+  )
+
+  expect holds_if_agreed("Jan 2025", 2026, clause) == []
+}

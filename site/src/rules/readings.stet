@@ -99,7 +99,7 @@ pub fn likely_readings(terms: Terms) -> List<Clause> {
   var likely = List<Clause>()
   for other in found {
     is_new = other != clause and not likely.has(other)
-    if is_new and not Terms { ..terms, clause: other }.has_late_base() { likely.push(other) }
+    if is_new and not Terms { ..copy terms, clause: other }.has_late_base() { likely.push(other) }
   }
 
   likely

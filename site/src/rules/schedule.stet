@@ -81,6 +81,11 @@ pub fn Terms.last_worked_out(self, number: Int) -> Int {
   0
 }
 
+// The anniversary whose figure is the first that a worked-out price rests on.
+pub fn Terms.first_read(self, number: Int) -> Int {
+  if @clause.carries_past_agreed() { 0 } else { @last_agreed(number) }
+}
+
 // A price that the index moves from, with the number of the anniversary whose figure goes with it.
 pub data Anchor { number: Int, price: Price }
 

@@ -1,4 +1,4 @@
-import ../fixture { four_year_book, small_book }
+import ../fixture { four_year_book, january_book, monthly, small_book }
 import ../rules/amounts { Price }
 import ../rules/clause { Clause }
 import ../rules/helpers { month }
@@ -116,4 +116,16 @@ test "there's no notice if the only difference is from a provisional price" {
   var book = small_book()
   book.indexes[1].series[0].enter(month("Feb 2023"), none)
   expect text_of(book, 2, :customer) is none
+}
+
+test "a notice for an agreed price leaves out a doubtful price before it" {
+  var book = january_book([monthly("A", [(2025, 1150)])])
+  book.indexes[1].series[1].link.earlier = 121.2
+  book.contracts[1].terms.agreed[month("Jan 2025")] = 1160
+  expect lines_of(book, 1).filter(line => line.contains("the price is")) == [
+    "5. From January 2021, the price is £1,000.00 a month.",
+    "6. From January 2022, the price is £1,100.00 a month.",
+    "7. From January 2023, the price is £1,122.00 a month.",
+    "8. From January 2025, the price is £1,160.00 a month.",
+  ]
 }
