@@ -18,13 +18,13 @@ pub fn readers(book: Book, index_id: Int) -> Map<Month, List<Text>> {
 
 fn months_read(contract: Contract, index_id: Int) -> Set<Month> {
   var months = Set<Month>()
-  if contract.terms.years == 1 { return months }  // It has no anniversary.
-
   for clause in contract.readings() {
     if clause.index_id != index_id { continue }
 
     terms = contract.terms_on(clause)
-    for number in 0..terms.years { _ = months.add(terms.index_month(number)) }
+    for number in 0..terms.years {
+      if terms.needs_figure(number) { _ = months.add(terms.index_month(number)) }
+    }
   }
 
   months

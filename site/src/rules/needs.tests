@@ -1,4 +1,4 @@
-import ../fixture { small_book }
+import ../fixture { four_year_book, small_book }
 import ./helpers { month }
 import ./schedule { Terms }
 
@@ -32,4 +32,20 @@ test "a figure is asked for just when a price is provisional" {
 
   is_waiting = book.entries()[0].audit.anniversaries.any(it => it?.is_provisional == true)
   expect overdue(book, 1, month("Jan 2040")).is_empty() == not is_waiting
+}
+
+test "a figure isn't asked for once its own price and the next are both agreed, or past the term" {
+  (agreed, expected): (List<Int>, List<Int>) = each(
+    ([2023], [2021, 2022, 2023, 2024]),
+    ([2022], [2022, 2023, 2024]),
+    ([2024], [2021, 2022, 2023]),
+    ([2022, 2023], [2023, 2024]),
+    ([2022, 2023, 2024], []),
+  )
+
+  var book =
+    four_year_book([], Clause { index_id: 1, method: each(:last_price, :starting_price) }, [])
+  for year in agreed { book.contracts[1].terms.agreed[Month.of(year, 1)] = 1000 }
+
+  expect overdue(book, 1, month("Jan 2040")).map(it => it.year()) == expected
 }

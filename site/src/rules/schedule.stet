@@ -81,6 +81,16 @@ pub fn Terms.last_worked_out(self, number: Int) -> Int {
   0
 }
 
+// Whether it's an anniversary within the term, whose price is left to the clause.
+pub fn Terms.is_worked_out(self, number: Int) -> Bool {
+  1 <= number < @years and not @is_agreed(number)
+}
+
+// Whether some price is measured to an anniversary's figure, or from it. Number 0 is the base month.
+pub fn Terms.needs_figure(self, number: Int) -> Bool {
+  @is_worked_out(number) or @is_worked_out(number + 1)
+}
+
 // The anniversary whose figure is the first that a worked-out price rests on.
 pub fn Terms.first_read(self, number: Int) -> Int {
   if @clause.carries_past_agreed() { 0 } else { @last_agreed(number) }

@@ -6,7 +6,7 @@ import ../rules/book { Audit }
 import ../rules/clause { Clause, Increase, raise }
 import ../rules/index { Index, Reading }
 import ../rules/month { Month }
-import ../rules/schedule { Anniversary, Target }
+import ../rules/schedule { Anniversary, Target, Terms }
 import ./clause_words { fate, precision }
 
 pub data Step { label: Text, text: Text }
@@ -229,12 +229,15 @@ fn factor(rate: Percent) -> Text {
 
 // The months whose missing figures keep these anniversaries' prices provisional, oldest first.
 pub fn missing_months(audit: Audit, numbers: [Int]) -> List<Month> {
-  last = numbers.max() else return []
-  List
-    .filled_by(last + 1, n => n)
-    .filter(n => n == 0 or numbers.has(n) or audit.terms.clause.builds_on_last())
-    .map(n => audit.terms.index_month(n))
-    .filter(month => not audit.index.has(month))
+  used = Set.of(Set.of(numbers).keys().flat_map(number => figures_for(audit.terms, number)))
+  used.keys().sorted().map(n => audit.terms.index_month(n)).filter(it => not audit.index.has(it))
+}
+
+// The anniversaries whose figures a worked-out price rests on.
+fn figures_for(terms: Terms, number: Int) -> List<Int> {
+  first = terms.first_read(number)
+  if not terms.clause.builds_on_last() { return [first, number] }
+  List.filled_by(number + 1 - first, at => first + at).filter(n => terms.needs_figure(n))
 }
 
 // Such as "June 2025 and June 2026".

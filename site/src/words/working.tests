@@ -1,4 +1,4 @@
-import ../fixture { small_book }
+import ../fixture { four_year_book, small_book }
 import ../rules/clause { Clause }
 import ../rules/helpers { month }
 
@@ -137,6 +137,24 @@ test "from the starting price, the working goes from an agreed price" {
     "New start: For April 2023 the parties agreed £1,060.00, so that price and its figure replace the starting ones.",
     "Base figure: 112.2 for February 2023.",
   ]
+}
+
+test "a price waits for no figure before an agreed one, unless an excess is carried past it" {
+  (clause, expected): (Clause, List<Text>) = each(
+    (Clause { index_id: 1 }, ["Jan 2024", "Jan 2025", "Jan 2026"]),
+    (Clause { index_id: 1, method: :starting_price }, ["Jan 2024", "Jan 2026"]),
+    (
+      Clause { index_id: 1, cap: 5, excess: :carried_until_used },
+      ["Jan 2021", "Jan 2022", "Jan 2024", "Jan 2025", "Jan 2026"],
+    ),
+  )
+
+  var book = four_year_book([], clause, [])
+  edit terms = book.contracts[1].terms
+  terms.years = 6
+  for name in ["Jan 2023", "Jan 2024"] { terms.agreed[month(name)] = 1000 }
+
+  expect missing_months(book.entries()[0].audit, [5]).map(it => "{it}") == expected
 }
 
 expect factor(0) == "1" and factor(-2.5) == "0.975" and factor(0.000001) == "1.00000001"
