@@ -14,6 +14,8 @@ pub data Book {
   indexes: Map<Int, Index> = Map(),
   contracts: Map<Int, Contract> = Map(),
 }
+  where @contracts.all((_, contract) => contract.terms.stranded() is none),
+    "can't have an agreed price that's on no anniversary"
 
 pub Book is Json
 

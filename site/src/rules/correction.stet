@@ -10,6 +10,7 @@ pub type Refusal =
   | second_floor_above_cap
   | second_margin
   | second_one_year_carry
+  | stranded_price(Month)
 
 // The contract to save, once `entered` has been typed over `saved`.
 pub fn correct(saved: Contract, entered: Contract) -> Contract {
@@ -27,8 +28,13 @@ pub fn correct(saved: Contract, entered: Contract) -> Contract {
     }
   }
 
-  // It's only refused if there's no such second reading, or a base month would be too late.
-  claim if fails and not entered.terms.has_late_base() {
+  claim if succeeds {
+    every month, _ in result.terms.agreed { result.terms.is_anniversary(month) }
+  }
+
+  // It's only refused if there's no such second reading, a base month would be too late, or an
+  // agreed price would be on no anniversary.
+  claim if fails and not entered.terms.has_late_base() and entered.terms.stranded() is none {
     saved.other_reading is some(second) and every new_second: Clause {
       not follows(saved.terms, second, entered.terms, new_second)
         or Terms { ..entered.terms, clause: new_second }.has_late_base()
@@ -36,6 +42,7 @@ pub fn correct(saved: Contract, entered: Contract) -> Contract {
   }
 
   if entered.terms.has_late_base() { fail Refusal.late_base }
+  if entered.terms.stranded() is some(month) { fail Refusal.stranded_price(month) }
 
   second = saved.other_reading else return Contract { ..entered, other_reading: none }
   corrected = Contract { ..entered, other_reading: follow(saved.terms, second, entered.terms) }

@@ -45,3 +45,26 @@ test "new terms that leave the clause and the start alone leave the second readi
   entered = Contract { ..saved, name: "B", period: :year }
   expect correct(saved, entered) == entered
 }
+
+test "an agreed price stays with its month, which has to stay an anniversary" {
+  var saved = monthly("A", [])
+  saved.terms.agreed[month("Jan 2023")] = 1060
+
+  (start, years, is_kept) = each(
+    ("Jan 2021", 3, true),
+    ("Jan 2022", 2, true),
+    ("Jan 2020", 4, true),
+    ("Jan 2021", 2, false),
+    ("Jan 2019", 4, false),
+    ("Feb 2021", 4, false),
+    ("Jan 2023", 4, false),
+    ("Jan 2024", 4, false),
+  )
+
+  entered = Contract { ..saved, terms: Terms { ..saved.terms, start: month(start), years } }
+  if is_kept {
+    expect correct(saved, entered) == entered
+  } else {
+    expect correct(saved, entered) fails Refusal.stranded_price(_)
+  }
+}

@@ -50,6 +50,21 @@ pub fn Terms.has_late_base(self) -> Bool {
   @index_month(0) >= @index_month(1)
 }
 
+// Whether one of the term's anniversaries is in this month. The start isn't one.
+pub fn Terms.is_anniversary(self, month: Month) -> Bool {
+  claim result == any number in 1..@years { month.count == @start.count + 12 * number }
+
+  number = @number_at(month)
+  1 <= number < @years and @month_of(number) == month
+}
+
+// The first month that has an agreed price and no anniversary.
+pub fn Terms.stranded(self) -> Month? {
+  claim (result is none) == every month, _ in @agreed { @is_anniversary(month) }
+
+  @agreed.keys().filter(month => not @is_anniversary(month)).min()
+}
+
 // The start never has one.
 pub fn Terms.agreed_price(self, number: Int) -> Price? {
   claim result == if number >= 1 { @agreed.get(@month_of(number)) } else { none }
@@ -86,7 +101,8 @@ pub fn Terms.is_worked_out(self, number: Int) -> Bool {
   1 <= number < @years and not @is_agreed(number)
 }
 
-// Whether some price is measured to an anniversary's figure, or from it. Number 0 is the base month.
+// Whether some price is measured to an anniversary's figure, or from it. Number 0 is the base
+// month.
 pub fn Terms.needs_figure(self, number: Int) -> Bool {
   @is_worked_out(number) or @is_worked_out(number + 1)
 }

@@ -29,6 +29,8 @@ pub fn explain(refusal: Refusal) -> Text {
     :second_floor_above_cap => second_floor_above_cap
     :second_margin => second_margin
     :second_one_year_carry => second_one_year_carry
+    :stranded_price(month) => "That would leave the price agreed for {month.in_full()} on no "
+      + "anniversary. Remove that price first, under Prices."
   }
 }
 

@@ -41,6 +41,23 @@ test "work from before the newer terms opens as it was, from the browser or from
   expect tab.texts(css(".stakes strong")) == ["£88.20 less"]
 }
 
+// The page wrote this before a price could be agreed.
+const last_book: [u8] = embed "saved_before_agreed_prices.json"
+
+test "work from before agreed prices opens as it was, from the browser or from a file" {
+  tab = open_blank_tab()
+  is_file = each(false, true)
+  if not is_file { tab.store(:local, storage_key, last_book.utf8_lossy()) }
+  tab.visit("/")
+  if is_file { open_saved(tab, last_book) }
+
+  expect prices(tab, 1) == ["£1,000.00", "£1,000.00", "£1,077.50", "£1,089.05"]
+  expect findings(tab) == ["£146.55", "£10.00", "£10.00"]
+  tab.click("Two readings")
+  expect tab.texts(css(".comparison td:nth-child(3)"))[1..]
+    == ["provisional£1,010.00", "provisional£1,060.50", "provisional£1,113.53"]
+}
+
 test "a file that isn't a book, or that breaks a rule, changes nothing" {
   saved = json.encode(small_book())
   text = each(
@@ -51,6 +68,7 @@ test "a file that isn't a book, or that breaks a rule, changes nothing" {
     saved.replace("last_price", "starting_price").replace(`"margin":0.0`, `"margin":1.0`),
     saved.replace("last_price", "starting_price").replace("until_used", "one_year"),
     saved.replace("Feb 2021", "Feb 99999"),
+    saved.replace(`"agreed":{}`, `"agreed":{"Apr 2021":900.00}`),
   )
 
   tab = open_book(small_book())
