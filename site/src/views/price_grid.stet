@@ -132,6 +132,8 @@ view Caption(audit: Audit, number: Int) {
     if audit.anniversary(number) is some(anniversary) {
       if anniversary.is_provisional {
         "provisional"
+      } else if anniversary.is_agreed() {
+        "agreed"
       } else {
         <Applied shown={percentages(audit, anniversary)}/>
       }

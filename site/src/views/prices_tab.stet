@@ -36,7 +36,7 @@ pub view PricesTab(entry: Entry) {
             "{entry.audit.terms.month_of(row.at)}"
           </button>
         } else if anniversary is some(found) {
-          <span class.estimate={found.is_provisional}>
+          <span class.estimate={is_estimate(entry.audit, found, field)}>
             <Figure audit={entry.audit} anniversary={found} field={field}/>
           </span>
         } else if field == "price" {
@@ -54,6 +54,12 @@ pub view PricesTab(entry: Entry) {
   </div>
 }
 
+// An agreed price is final, but what was carried over to it may not be.
+fn is_estimate(audit: Audit, anniversary: Anniversary, field: Str) -> Bool {
+  if not anniversary.is_agreed() or field == "price" { return anniversary.is_provisional }
+  audit.basis(anniversary.number)?.is_provisional == true
+}
+
 view Figure(audit: Audit, anniversary: Anniversary, field: Str) {
   shown = percentages(audit, anniversary)
 
@@ -64,6 +70,7 @@ view Figure(audit: Audit, anniversary: Anniversary, field: Str) {
     "lost" => "{unless_zero(shown.lost)}"
     else => {
       if anniversary.is_provisional { <span class="tag">"provisional"</span> }
+      if anniversary.is_agreed() { <span class="tag">"agreed"</span> }
       {money(anniversary.price)}
     }
   }

@@ -158,7 +158,8 @@ fn Facts.prices(self) -> List<Paragraph> {
 
 fn Facts.price_from(self, number: Int, price: Money) -> Text {
   from = @audit.terms.month_of(number).in_full()
-  "From {from}, the price is {@money(price)} a {@contract.period.noun}."
+  how = if @audit.terms.is_agreed(number) { ", as the parties agreed" } else { "" }
+  "From {from}, the price is {@money(price)} a {@contract.period.noun}{how}."
 }
 
 fn Facts.invoices(self) -> List<Text> {

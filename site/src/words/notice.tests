@@ -126,6 +126,6 @@ test "a notice for an agreed price leaves out a doubtful price before it" {
     "5. From January 2021, the price is £1,000.00 a month.",
     "6. From January 2022, the price is £1,100.00 a month.",
     "7. From January 2023, the price is £1,122.00 a month.",
-    "8. From January 2025, the price is £1,160.00 a month.",
+    "8. From January 2025, the price is £1,160.00 a month, as the parties agreed.",
   ]
 }

@@ -29,6 +29,14 @@ fn row(name: Str, audit: Audit, number: Int) -> List<Text> {
   month = audit.terms.month_of(number)
   totals = audit.totals_in(number)
   shown = audit.anniversary(number).map(anniversary => percentages(audit, anniversary))
+  status = if audit.terms.is_agreed(number) {
+    "agreed"
+  } else if year.is_provisional {
+    "provisional"
+  } else {
+    "final"
+  }
+
   [
     name,
     "{month.year()}-{month.number().zero_pad(2)}",
@@ -36,7 +44,7 @@ fn row(name: Str, audit: Audit, number: Int) -> List<Text> {
     plain(shown?.applied),
     plain(shown?.carried),
     "{year.price}",
-    if year.is_provisional { "provisional" } else { "final" },
+    status,
     totals.map(it => "{it.under}") else "",
     totals.map(it => "{it.over}") else "",
     hold_words.reason(audit).map(why => "Held because {why}.") else "",
