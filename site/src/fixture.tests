@@ -160,3 +160,10 @@ pub fn four_year_book(figures: [Figure?], clause: Clause, billed: [(Int, Price)]
   _ = book.add_contract(contract)
   book
 }
+
+// Enters an agreed price in the open contract's Prices.
+pub fn agree(tab: BrowserTab, anniversary: Str, text: Str) {
+  tab.type("Anniversary", anniversary)
+  tab.type("Agreed price", text)
+  tab.click("Record it")
+}

@@ -30,7 +30,7 @@ pub live number: Int = if @entry is some(open) {
 
 // Until one is chosen, it's the first that's known to have been billed wrongly.
 fn number_in(open: Entry, id: Int?, wanted: Int?) -> Int {
-  if id == open.id and wanted is some(chosen) and open.audit.year(chosen) is not none {
+  if id == open.id and wanted is some(chosen) and chosen < open.contract.terms.years {
     return chosen
   }
 

@@ -70,6 +70,28 @@ pub fn Contract.forget(edit self, from: Month, to: Month) {
   @invoices.retain((month, _) => not (from <= month <= to))
 }
 
+// Records the price that was agreed for an anniversary. None removes it.
+pub fn Contract.agree(edit self, month: Month, price: Price?) {
+  spec is_allowed = old @terms.is_anniversary(month) and month.can_be_saved()
+  claim identical(self, Contract {
+    ..old self,
+    terms: Terms { ..old @terms, agreed: @terms.agreed },
+  })
+
+  claim every other: Month {
+    @terms.agreed.get(other)
+      == if other == month and is_allowed { price } else { (old @terms.agreed).get(other) }
+  }
+
+  if not (@terms.is_anniversary(month) and month.can_be_saved()) { return }
+
+  if price is some(agreed) {
+    @terms.agreed[month] = agreed
+  } else {
+    _ = @terms.agreed.swap_remove(month)
+  }
+}
+
 // The invoices that have fallen due by `now`, and haven't been recorded.
 pub fn Contract.unrecorded(self, now: Month) -> List<Month> {
   @invoice_months(@terms.start, now).filter(month => not @invoices.has(month))

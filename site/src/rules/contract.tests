@@ -45,3 +45,12 @@ test "no invoice is recorded in a year that couldn't be read back" {
   contract.record(contract.terms.start, contract.last_month(), 100)
   expect listed(contract) == ["Aug 2199 100.00", "Nov 2199 100.00"]
 }
+
+test "a price is only agreed on an anniversary within the term that can be read back" {
+  (start, offset) = each(("Feb 2021", 0), ("Feb 2021", 15), ("Feb 2021", 24), ("Feb 2199", 12))
+
+  var contract = quarterly()
+  contract.terms.start = month(start)
+  contract.agree(month(start).plus(offset), 90)
+  expect contract.terms.agreed.size == 0
+}

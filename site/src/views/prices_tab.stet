@@ -8,6 +8,7 @@ import ../selection
 import ../state { money }
 import ../words/percentages { percentages }
 import ../words/working { list_months, missing_months }
+import ./agreed_form { AgreedForm }
 import ./chart { Chart }
 import ./parts { Applied, Position, all_rows, heading }
 
@@ -46,6 +47,7 @@ pub view PricesTab(entry: Entry) {
     </data_table.Table>
     <div class="stack">
       <Working audit={entry.audit} number={selection.number}/>
+      <AgreedForm id={entry.id} terms={entry.contract.terms} number={selection.number}/>
       <Chart
         label="The price due and the amount billed, over the term"
         lines={lines.due(entry.audit) + [lines.billed(entry.contract, entry.audit)]}
@@ -95,8 +97,12 @@ view Working(audit: Audit, number: Int) {
           <dd>{step.text}</dd>
         }
       </dl>
-    } else {
+    } else if number == 0 {
       <p>"The contract sets it at {money(audit.terms.price)}, so the index plays no part."</p>
+    } else if audit.terms.has_late_base() {
+      <p>"There's no price, even if one is agreed, until the base month is corrected."</p>
+    } else {
+      <p>"It's too large to work out. Check the figures."</p>
     }
   </aside>
 }
