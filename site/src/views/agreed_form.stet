@@ -13,7 +13,7 @@ import ../words/signs { without_currency }
 pub view AgreedForm(id: Int, terms: Terms, number: Int) {
   if terms.years == 1 { return }
 
-  <section class="margin" aria-label="Agree a price">
+  <aside class="margin" aria-label="Agree a price">
     <h3>"If the parties agreed a price"</h3>
     <label>
       "Anniversary"
@@ -31,7 +31,7 @@ pub view AgreedForm(id: Int, terms: Terms, number: Int) {
     } else {
       <PriceField id={id} terms={terms} number={number}/>
     }
-  </section>
+  </aside>
 }
 
 view PriceField(id: Int, terms: Terms, number: Int) {
