@@ -1,10 +1,12 @@
 // Prices that the parties agreed, from the form to the notice.
-import test_tabs { css }
-import ./fixture { csv_lines, four_year_book, open_book, rows }
+import test_tabs { BrowserTab, css }
+import ./fixture { agree, csv_lines, findings, four_year_book, open_book, prices, rows }
 import ./rules/amounts { Figure, Price }
 import ./rules/book { Book }
 import ./rules/clause { Clause }
 import ./rules/helpers { month }
+import ./rules/index { Series }
+import ./rules/level { Link }
 
 with test_tabs
 
@@ -41,4 +43,122 @@ test "a provisional excess is shown as one beside an agreed price, and holds up 
   expect tab.is_visible("It's provisional until the index has January 2022.")
   tab.click("Notice")
   expect tab.is_visible("There's nothing to give notice of")
+}
+
+test "invoices at an agreed price are correct, and the next year's go on from it" {
+  tab = open_book(four_year_book(figures, plain, [(2022, 1040), (2023, 1040)]))
+  agree(tab, "January 2022", "£1,040")
+  if each(false, true) { tab.reload() }
+
+  expect prices(tab, 1)[1..] == ["£1,040.00", "£1,092.00", "£1,113.84"]
+  expect csv_lines(tab)[2] == "A,2022-01,,,0,1040.00,agreed,0.00,0.00,"
+  tab.click("Notice")
+  expect tab.has_text(
+    css(".letter"),
+    "From January 2022, the price is £1,040.00 a month, as the parties agreed.",
+  )
+  expect tab.has_text(css(".letter"), "Please pay £624.00 within")
+
+  tab.click(css("[data-cell='1-2022']"))
+  expect tab.texts(css(".working dd"))
+    == ["The parties agreed £1,040.00, so the index plays no part."]
+  tab.click("Remove it")
+  expect findings(tab) == ["£2,100.00", "£0.00", "£0.00"]
+  tab.click("Undo")
+  expect findings(tab) == ["£624.00", "£0.00", "£0.00"]
+}
+
+test "from the starting price, an agreed price and its figure replace the starting ones" {
+  tab = open_book(
+    four_year_book(figures, Clause { ..plain, method: :starting_price, share: 50 }, [])
+  )
+  expect prices(tab, 1)[1..] == ["£1,050.00", "£1,077.50", "£1,089.05"]
+  agree(tab, "January 2022", "£1,040")
+  expect prices(tab, 1)[1..] == ["£1,040.00", "£1,066.00", "£1,076.92"]
+
+  tab.click("Jan 2024")
+  expect tab.texts(css(".working dd"))[1..4] == [
+    "110.0 for January 2022.",
+    "117.81 for January 2024.",
+    "£1,040.00 × (1 + 50% × (117.81 ÷ 110.0 − 1)) = £1,076.92.",
+  ]
+}
+
+test "an agreed price uses up nothing that was carried over, and both readings go by it" {
+  tab = open_book(four_year_book(figures, carrying, [(2024, 1113)]))
+  agree(tab, "January 2023", "£1,060")
+  expect rows(tab, ".anniversaries")[1..] == [
+    "Jan 2022 | +10% | cap+5% | 5% | – | £1,050.00",
+    "Jan 2023 |  |  | 5% | – | agreed£1,060.00",
+    "Jan 2024 | +2% | carry+5% | 2% | – | £1,113.00",
+  ]
+
+  tab.click("Two readings")
+  tab.click(css(".doubts button", showing: "above the cap is lost"))
+  expect tab.texts(css(".comparison td:nth-child(3)"))[1..]
+    == ["£1,050.00", "£1,060.00", "£1,081.20"]
+  expect tab.texts(css(".stakes strong")) == ["£381.60 less"]
+}
+
+test "a price may be agreed above the cap or below the floor" {
+  tab = open_book(four_year_book(figures, Clause { ..plain, floor: 1, cap: 4 }, []))
+  agree(tab, "January 2022", "£1,200")
+  agree(tab, "January 2024", "£900")
+  expect prices(tab, 1)[1..] == ["£1,200.00", "£1,248.00", "£900.00"]
+}
+
+fn figures_asked_for(tab: BrowserTab) -> List<Text> {
+  tab.click("Index figures")
+  asked = tab.texts(css(".overdue li"))
+  tab.click("Contracts")
+  asked
+}
+
+test "an agreed price ends the wait for a figure, which is asked for while a price needs it" {
+  tab = open_book(four_year_book([100, none, 115.5, 117.81], plain, [(2024, 1150)]))
+  agree(tab, "January 2023", "£1,150")
+  expect prices(tab, 1)[1..] == ["£1,000.00", "£1,150.00", "£1,173.00"]
+  expect tab.texts(css(".price.provisional .amount")) == ["£1,000.00"]
+  expect figures_asked_for(tab) == ["January 2022, for A"]
+  tab.click("Notice")
+  expect tab.has_text(css(".letter"), "Please pay £276.00 within")
+
+  tab.click("Prices")
+  agree(tab, "January 2022", "£1,000")
+  expect figures_asked_for(tab) == []
+}
+
+test "agreeing the price that a mistyped link gave ends the hold" {
+  var restarted = Series {
+    name: "2023 = 100",
+    link: Link { earlier: 151.5, later: 100 },
+    link_month: month("Jan 2023"),
+  }
+
+  restarted.enter(month("Jan 2024"), 102)
+
+  var book = four_year_book(figures[..3], plain, [(2024, 1150)])
+  book.indexes[1] = book.index(1).with_series(restarted)
+  tab = open_book(book)
+  expect tab.texts(css(".price-grid .verdict")) == ["Check the link"]
+  agree(tab, "January 2024", "£1,160")
+  expect tab.count(css(".held")) == 0
+  expect findings(tab) == ["£120.00", "£0.00", "£0.00"]
+}
+
+test "Edit terms refuses to leave an agreed price on no anniversary" {
+  (field, text) =
+    each(("First month", "Feb 2021"), ("First month", "Jan 2023"), ("Term in years", "2"))
+
+  tab = open_book(with_agreed(four_year_book(figures, plain, []), "Jan 2023", 1060))
+  tab.click("Edit terms")
+  tab.type(field, text)
+  tab.click("Save")
+  expect tab.has_text(css("dialog"), "the price agreed for January 2023 on no anniversary")
+  expect tab.is_disabled("Undo")
+
+  tab.type("First month", "Jan 2021")
+  tab.type("Term in years", "3")
+  tab.click("Save")
+  expect prices(tab, 1) == ["£1,000.00", "£1,100.00", "£1,060.00"]
 }
