@@ -3,17 +3,19 @@
 import csv
 import random
 import time
-import ./rules/amounts { Figure, Money, Percent, Points }
+import ./rules/amounts { Figure, Money, Percent, Points, Price }
 import ./rules/book { Book }
 import ./rules/clause { Clause, Excess }
 import ./rules/contract { Contract, Period }
 import ./rules/index { Index, Series }
 import ./rules/level { Link, Rounding }
 import ./rules/month { Month }
+import ./rules/needs
 import ./rules/readings { Stake }
 import ./rules/schedule { Terms }
 import ./words/notice { Options }
 import ./words/spreadsheet
+import ./words/working
 
 const years = 5
 const percent = 1_000_000
@@ -42,6 +44,15 @@ fn rounded(over: i128, under: i128) -> Int {
   Int(over / under) + if 2 * (over % under) >= under { 1 } else { 0 }
 }
 
+fn agreed_cents(terms: Terms, number: Int) -> Int? {
+  terms.agreed.get(Month { count: terms.start.count + 12 * number })?.units
+}
+
+// Whether an excess from before an agreed price can come back after it.
+fn keeps_excess(clause: Clause) -> Bool {
+  clause.method == :last_price and clause.cap is not none and clause.excess == :carried_until_used
+}
+
 // Each year's price in cents, and whether it's final.
 fn prices_on(made: Book, terms: Terms, clause: Clause) -> List<(Int, Bool)> {
   index = made.indexes[clause.index_id]
@@ -54,6 +65,13 @@ fn prices_on(made: Book, terms: Terms, clause: Clause) -> List<(Int, Bool)> {
   var from = level_at(index, clause.base_month?.count else (terms.start.count - clause.delay))
   for number in 1..years {
     to = level_at(index, terms.start.count + 12 * number - clause.delay)
+    if agreed_cents(terms, number) is some(agreed) {
+      if not keeps_excess(clause) { (held, is_final) = (0, true) }
+      (price, from) = (agreed, to)
+      prices.push((price, true))
+      continue
+    }
+
     var change = 0
     if from is some((a, b, has_from)) and to is some((c, d, has_to)) {
       change = rounded((c * b - a * d) * 100 * percent, a * d * step) * step
@@ -89,6 +107,12 @@ fn prices_from_start(index: Index, terms: Terms, clause: Clause) -> List<(Int, B
   var base = level_at(index, clause.base_month?.count else (terms.start.count - clause.delay))
   for number in 1..years {
     figure = level_at(index, terms.start.count + 12 * number - clause.delay)
+    if agreed_cents(terms, number) is some(agreed) {
+      (price, start_price, base, is_final) = (agreed, agreed, figure, true)
+      prices.push((price, true))
+      continue
+    }
+
     var wanted = start_price, has_figures = false
     if base is some((a, b, has_base)) and figure is some((c, d, has_figure)) {
       mixed = (100 - clause.share) * a * d + clause.share * c * b
@@ -152,18 +176,23 @@ fn is_held(made: Book, contract: Contract, clause: Clause) -> Bool {
   }
 
   start = contract.terms.start.count - clause.delay
-  var bases = [base_at(index, clause.base_month?.count else start)].list()
-
-  // From the starting price, nothing is measured at all if no figure can stand in for the base.
-  if clause.method == :starting_price and bases[0] is none { return false }
-
   billed = billed_by_year(contract).map(it => it.0)
-  for number in 1..=(billed.last() else 0) {
-    if stands_alone(clause) and not billed.has(number) { continue }
-    bases.push(base_at(index, start + 12 * number))
+
+  var from = base_at(index, clause.base_month?.count else start), is_in_doubt = false
+  for number in 1..years {
+    to = base_at(index, start + 12 * number)
+    if agreed_cents(contract.terms, number) is not none {
+      (from, is_in_doubt) = (to, is_in_doubt and keeps_excess(clause))
+      continue
+    }
+
+    // Nothing is measured at all if no figure can stand in for the earlier one.
+    is_in_doubt = (from is not none and from != to) or (is_in_doubt and not stands_alone(clause))
+    if is_in_doubt and billed.has(number) { return true }
+    if clause.method == :last_price { from = to }
   }
 
-  bases.has(0) and bases.has(1)
+  false
 }
 
 fn plain(cents: Int) -> Text { "{cents / 100}.{(cents % 100).zero_pad(2)}" }
@@ -250,6 +279,11 @@ fn any_book(seed: u32) -> Book {
       other_reading: any_clause(edit rng, start),
     }
 
+    for _ in 0..max(rng.below(6) - 2, 0) {
+      month = start.plus(12 * (1 + rng.below(years - 1)))
+      contract.agree(month, Money.units(cents / 2 + rng.below(cents)))
+    }
+
     // They're recorded in no order, and some are outside the term.
     for _ in 0..rng.below(20) {
       billed = if rng.below(2) == 0 { cents } else { cents + rng.below(cents / 3) }
@@ -273,7 +307,8 @@ test "the CSV has the model's prices, and each year's errors or else a note" (se
     for number, (price, is_final) in prices {
       errors = shortfalls(billed_by_year(contract).filter(it => it.0 == number), prices)
       (under, over) = (errors.sum(it => max(it, 0)), errors.sum(it => max(-it, 0)))
-      status = if is_final { "final" } else { "provisional" }
+      is_agreed = agreed_cents(contract.terms, number) is not none
+      status = if is_agreed { "agreed" } else if is_final { "final" } else { "provisional" }
       sums = if held { "," } else { "{plain(under)},{plain(over)}" }
       expected.push(("{plain(price)},{status},{sums}", held))
     }
@@ -353,4 +388,69 @@ test "no sum that's given would change if a doubtful link were corrected" (
       expect corrected.audit(contract, clause).totals == totals
     }
   }
+}
+
+test "a price is provisional just while it waits for a figure, and each of those is asked for" (
+  seed: u32,
+) {
+  made = any_book(seed)
+  var waited_for = Set<(Int, Month)>()
+  for _, contract in made.contracts {
+    for clause in contract.readings() {
+      audit = made.audit(contract, clause)
+      for number, (_, is_final) in prices_on(made, contract.terms, clause) {
+        if number == 0 or contract.terms.is_agreed(number) { continue }
+
+        months = working.missing_months(audit, [number])
+        expect months.is_empty() == is_final
+        for month in months { _ = waited_for.add((clause.index_id, month)) }
+      }
+    }
+  }
+
+  for id in 1..=2 {
+    expect needs.overdue(made, id, Month.of(2100, 1))
+      == waited_for.keys().filter(it => it.0 == id).map(it => it.1).sorted()
+  }
+}
+
+test "no final price would change if the missing figures were typed in" (seed: u32, figure: u16) {
+  made = any_book(seed)
+  var filled = copy made
+  for id, edit index in filled.indexes {
+    for month in needs.overdue(made, id, Month.of(2100, 1)) {
+      index.series[0].enter(month, Points.units(80_000 + Int(figure)))
+    }
+  }
+
+  for entry in made.entries() {
+    later = filled.audit(entry.contract, entry.contract.terms.clause)
+    for number in 1..years {
+      expect later.year(number)?.is_provisional == false
+      if entry.audit.year(number)?.is_provisional == false {
+        expect later.year(number)?.price == entry.audit.year(number)?.price
+      }
+    }
+  }
+}
+
+test "agreeing a price changes nothing earlier or elsewhere, and removing it undoes the rest" (
+  seed: u32,
+  price: Price,
+) {
+  made = any_book(seed)
+  number = 1 + Int(seed) % (years - 1)
+  month = made.contracts[2].terms.month_of(number)
+
+  var changed = copy made
+  changed.contracts[2].agree(month, price)
+  for at, entry in changed.entries() {
+    was = made.audit(made.contracts[entry.id], entry.contract.terms.clause)
+    kept = if at == 1 { number - 1 } else { years - 1 }
+    expect entry.audit.anniversaries[..kept] == was.anniversaries[..kept]
+    expect at == 1 or entry.audit.totals == was.totals
+  }
+
+  changed.contracts[2].agree(month, made.contracts[2].terms.agreed.get(month))
+  expect spreadsheet.prices_csv(changed) == spreadsheet.prices_csv(made)
 }
