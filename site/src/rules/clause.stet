@@ -66,7 +66,8 @@ pub fn Clause.builds_on_last(self) -> Bool {
 // Whether what the cap has held back goes on past an agreed price. An excess that carries for one
 // year doesn't, or it would return in a second year.
 pub fn Clause.carries_past_agreed(self) -> Bool {
-  claim result == (@method == :last_price and @cap is not none and @excess == :carried_until_used)
+  claim result
+    == not (@method == :starting_price or @cap is none or @excess is :lost | :carried_one_year)
 
   @method == :last_price and @cap is not none and @excess == :carried_until_used
 }

@@ -114,15 +114,20 @@ pub proof fn restating_keeps_every_price(
 ) {
   require is_restatement(index, restated, times, per)
   require is_schedule(terms, index, was), is_schedule(terms, restated, now), at < was.size
-  claim has_same_outcome(was[at], now[at])
+  claim every done in 0..=at { has_same_outcome(was[done], now[done]) }
 
   if at > 0 {
     restating_keeps_every_price(terms, index, restated, times, per, was, now, at - 1)
   }
 
-  if basis(terms, now, at + 1) is some(before) {
-    same_review(terms, index, restated, times, per, at + 1, before)
+  if not terms.has_late_base() and not terms.is_agreed(at + 1) {
+    prove basis(terms, now, at + 1) == basis(terms, was, at + 1)
+    if basis(terms, now, at + 1) is some(before) {
+      same_review(terms, index, restated, times, per, at + 1, before)
+    }
   }
+
+  prove has_same_outcome(was[at], now[at])
 }
 
 proof fn same_review(
@@ -265,17 +270,21 @@ proof fn same_final_prices(
 ) {
   require every month: Month { keeps_figure(index, changed, month) }
   require is_schedule(terms, index, was), is_schedule(terms, changed, now)
-  require at < was.size, was[at]?.is_provisional == false
-  claim now[at] == was[at]
-
-  if at > 0 and terms.clause.builds_on_last() {
-    same_final_prices(terms, index, changed, was, now, at - 1)
+  require at < was.size
+  claim every done in 0..=at {
+    if was[done]?.is_provisional == false { now[done] == was[done] }
   }
 
-  if basis(terms, was, at + 1) is some(before) {
+  if at > 0 { same_final_prices(terms, index, changed, was, now, at - 1) }
+  if was[at]?.is_provisional != false { return }
+
+  if not terms.is_agreed(at + 1) and basis(terms, was, at + 1) is some(before) {
+    prove not before.is_provisional
     prove basis(terms, now, at + 1) == before
     same_final_review(terms, index, changed, at + 1, before)
   }
+
+  prove now[at] == was[at]
 }
 
 proof fn same_final_review(terms: Terms, index: Index, changed: Index, number: Int, before: Year) {

@@ -78,7 +78,9 @@ pub fn Terms.is_agreed(self, number: Int) -> Bool { @agreed_price(number) is not
 // The last anniversary before this one whose price was agreed, or else the start.
 pub fn Terms.last_agreed(self, number: Int) -> Int {
   claim result == 0 or (0 < result < number and @is_agreed(result))
-  claim every since in result + 1..number { not @is_agreed(since) }
+  claim every since in result + 1..number {
+    if @agreed_price(since) returns price { price is none }
+  }
 
   numbers = @agreed.keys().map(month => @number_at(month))
   numbers.filter(earlier => earlier < number and @is_agreed(earlier)).max() else 0
@@ -322,23 +324,23 @@ fn next(terms: Terms, index: Index, earlier: [Anniversary?], number: Int) -> Ann
 pub fn schedule(terms: Terms, index: Index) -> List<Anniversary?> {
   claim is_schedule(terms, index, result)
 
-  // Each price is reached by the clause's method.
+  // An agreed price is that year's price, and is final, whatever has become of the other years.
   claim every at in 0..result.size {
-    if result[at] is some(anniversary) {
-      anniversary.number == at + 1 and match terms.clause.method {
-        :last_price => goes_from_last(terms, index, result, at, anniversary)
-        :starting_price => goes_from_start(terms, index, result, at, anniversary)
-      }
+    if terms.agreed.get(terms.month_of(at + 1)) is some(price) and not terms.has_late_base() {
+      result[at] is some(anniversary)
+        and anniversary.number == at + 1
+        and anniversary.is_agreed()
+        and anniversary.price == price
+        and not anniversary.is_provisional
     }
   }
 
-  // No price ever rises by more than the cap, or by less than the floor, but for half a cent.
-  claim every at in 0..result.size {
-    if result[at] is some(anniversary) and terms.clause.builds_on_last() {
-      year(terms, result, at) is some(last)
-        and keeps_limits(terms.clause, last.price, anniversary.price)
-    }
-  }
+  // Each other price is reached by the clause's method.
+  claim every at in 0..result.size { follows_method(terms, index, result, at) }
+
+  // Unless it's agreed, no price rises by more than the cap, or by less than the floor, but for
+  // half a cent.
+  claim every at in 0..result.size { is_within_limits(terms, result, at) }
 
   // If what's above the cap is lost, it can't come back through the price either: none rises by
   // more than that year's adjusted change, unless the floor says so.
@@ -346,8 +348,16 @@ pub fn schedule(terms: Terms, index: Index) -> List<Anniversary?> {
     if result[at] is some(anniversary) { keeps_lost_excess_out(terms.clause, anniversary) }
   }
 
+  // No agreed price lets an excess return later than the contract says. Unless it carries until
+  // it's used, nothing is brought to the year after one.
+  claim every at in 0..result.size {
+    if terms.is_agreed(at) and result[at]?.route is some(:from_last(increase)) {
+      increase.brought == 0 or terms.clause.excess == :carried_until_used
+    }
+  }
+
   // From the starting price, what was lost can't come back either: a price is above the one that
-  // the cap last lowered only if the index has risen since, or the floor says so.
+  // was last agreed or lowered by the cap only if the index has risen since, or the floor says so.
   claim every at in 0..result.size {
     if result[at] is some(anniversary) { rises_only_with_index(terms.clause, anniversary) }
   }
@@ -356,11 +366,7 @@ pub fn schedule(terms: Terms, index: Index) -> List<Anniversary?> {
   claim every at in 0..result.size { result[at] is none or not terms.has_late_base() }
 
   // A price is provisional just when a figure is missing for it, or for any that it's built on.
-  claim every at in 0..result.size {
-    if result[at] is some(anniversary) {
-      anniversary.is_provisional == lacks_figure(terms, index, at + 1)
-    }
-  }
+  claim every at in 0..result.size { is_rightly_marked(terms, index, result, at) }
 
   // No percentage point is charged twice. One that's carried is charged on a higher price, though.
   claim result.sum(charged) <= result.sum(earned)
@@ -368,27 +374,113 @@ pub fn schedule(terms: Terms, index: Index) -> List<Anniversary?> {
   var found = List<Anniversary?>()
   for number in 1..terms.years {
     invariant found.size == number - 1 and follow_on(terms, index, found)
-    invariant every at in 0..found.size {
-      if found[at] is some(done) { done.is_provisional == lacks_figure(terms, index, at + 1) }
-    }
-
-    // Without this, the search for the claim on the method is long.
-    invariant if terms.clause.method == :starting_price {
-      (every at in 0..found.size {
-        if found[at] is some(done) { goes_from_start(terms, index, found, at, done) }
-      })
-        and if basis(terms, found, number) is some(last) {
-          is_anchor(terms, found, found.size, last.anchor)
-        }
-    }
-
-    invariant found.sum(charged) + (year(terms, found, found.size)?.carried.units else 0)
-      <= found.sum(earned)
 
     found.push(next(terms, index, found, number))
   }
 
+  prove every at in 0..found.size { follows_method(terms, index, found, at) } by {
+    each_follows_method(terms, index, found, at)
+  }
+
+  prove every at in 0..found.size { is_within_limits(terms, found, at) } by {
+    each_is_within_limits(terms, index, found, at)
+  }
+
+  proof all_are_rightly_marked(terms, index, found, found.size)
+  proof nothing_is_charged_twice(terms, index, found, found.size)
   found
+}
+
+proof fn each_follows_method(terms: Terms, index: Index, found: [Anniversary?], at: Size) {
+  require is_schedule(terms, index, found), at < found.size
+  claim follows_method(terms, index, found, at)
+
+  prove gives_next(terms, index, found, at)
+
+  if found[at] is none or terms.is_agreed(at + 1) { return }
+
+  if terms.clause.method == :starting_price {
+    hands_on_anchor(terms, index, found, at)
+  } else if terms.clause.carries_past_agreed() {
+    passes_agreed(terms, index, found, terms.last_worked_out(at + 1), at)
+  } else if at > 0 {
+    prove gives_next(terms, index, found, at - 1)
+  }
+}
+
+proof fn passes_agreed(terms: Terms, index: Index, found: [Anniversary?], source: Size, at: Size) {
+  require is_schedule(terms, index, found), source <= at < found.size, not terms.has_late_base()
+  require terms.clause.carries_past_agreed(),
+    every since in source + 1..=at { terms.is_agreed(since) }
+  claim carried_to(terms, found, at) == carried_to(terms, found, source)
+
+  if source < at {
+    passes_agreed(terms, index, found, source, at - 1)
+    prove gives_next(terms, index, found, at - 1)
+  }
+}
+
+proof fn each_is_within_limits(terms: Terms, index: Index, found: [Anniversary?], at: Size) {
+  require at < found.size, follows_method(terms, index, found, at)
+  claim is_within_limits(terms, found, at)
+}
+
+proof fn hands_on_anchor(terms: Terms, index: Index, found: [Anniversary?], at: Size) {
+  require is_schedule(terms, index, found), at < found.size, terms.clause.method == :starting_price
+  claim if basis(terms, found, at + 1) is some(before) {
+    is_anchor(terms, found, at, before.anchor)
+  }
+
+  if at > 0 { hands_on_anchor(terms, index, found, at - 1) }
+}
+
+proof fn all_are_rightly_marked(terms: Terms, index: Index, found: [Anniversary?], count: Size) {
+  require is_schedule(terms, index, found), count <= found.size
+  claim every at in 0..count { is_rightly_marked(terms, index, found, at) }
+
+  if count == 0 { return }
+
+  all_are_rightly_marked(terms, index, found, count - 1)
+  next_is_rightly_marked(terms, index, found, count - 1)
+}
+
+proof fn next_is_rightly_marked(terms: Terms, index: Index, found: [Anniversary?], at: Size) {
+  require is_schedule(terms, index, found), at < found.size
+  require every earlier in 0..at { is_rightly_marked(terms, index, found, earlier) }
+  claim is_rightly_marked(terms, index, found, at)
+
+  prove gives_next(terms, index, found, at)
+
+  if found[at] is none or terms.is_agreed(at + 1) { return }
+
+  if terms.clause.carries_past_agreed() {
+    source = terms.last_worked_out(at + 1)
+    prove basis(terms, found, at + 1)?.is_provisional == lacks_step(terms, index, source)
+    prove lacks_step(terms, index, at) == lacks_step(terms, index, source)
+  } else if terms.clause.builds_on_last() {
+    if at > 0 { prove gives_next(terms, index, found, at - 1) }
+    prove is_rightly_marked(terms, index, found, at)
+  } else {
+    start = terms.last_agreed(at + 1)
+    if start > 0 { prove gives_next(terms, index, found, start - 1) }
+  }
+}
+
+proof fn nothing_is_charged_twice(terms: Terms, index: Index, found: [Anniversary?], count: Size) {
+  require is_schedule(terms, index, found), count <= found.size
+  claim found[..count].sum(charged) + carried_to(terms, found, count).units
+    <= found[..count].sum(earned)
+  claim carried_to(terms, found, count) >= 0
+
+  if count == 0 { return }
+
+  at = count - 1
+  nothing_is_charged_twice(terms, index, found, at)
+  each_follows_method(terms, index, found, at)
+  prove gives_next(terms, index, found, at)
+  prove carried_to(terms, found, count) >= 0
+  prove charged(found[at]) + carried_to(terms, found, count).units
+    <= earned(found[at]) + carried_to(terms, found, at).units
 }
 
 // Whether these are all of a contract's anniversaries.
@@ -401,16 +493,28 @@ spec fn follow_on(terms: Terms, index: Index, found: [Anniversary?]) -> Bool {
 }
 
 // Whether what's at position `at`, or the lack of anything there, was agreed or comes from what
-// it's built on.
+// it's built on. Each `returns` tells a proof that the call doesn't panic.
 spec fn gives_next(terms: Terms, index: Index, found: [Anniversary?], at: Size) -> Bool {
+  if not (terms.has_late_base() returns _) { return false }
   if terms.has_late_base() { return found[at] is none }
+  if not (terms.agreed_price(at + 1) returns _) { return false }
   if terms.agreed_price(at + 1) is some(price) {
     return found[at] == Anniversary.agreed(at + 1, price)
   }
 
+  if not (basis(terms, found, at + 1) returns _) { return false }
   before = basis(terms, found, at + 1) else return found[at] is none
   review(terms, index, at + 1, before) returns _
     and review(terms, index, at + 1, before) == found[at]
+}
+
+spec fn follows_method(terms: Terms, index: Index, found: [Anniversary?], at: Size) -> Bool {
+  if found[at] is some(anniversary) and not terms.is_agreed(at + 1) {
+    anniversary.number == at + 1 and match terms.clause.method {
+      :last_price => goes_from_last(terms, index, found, at, anniversary)
+      :starting_price => goes_from_start(terms, index, found, at, anniversary)
+    }
+  }
 }
 
 // Whether the anniversary at position `at` has the last price, raised as the clause says.
@@ -426,14 +530,24 @@ spec fn goes_from_last(
   (earlier, later) = (terms.index_month(at), terms.index_month(at + 1))
   wanted = adjusted_change(terms.clause, increase.change.units) + increase.brought.units
 
-  // It gets just what the one before it carried, which is nothing unless the clause says so.
+  // It gets just what was carried over to it, which is nothing unless the clause says so.
   increase.change.units == index_change(index, earlier, later, terms.clause.rounding)
-    and increase.brought
-      == (if at > 0 and found[at - 1]?.route is some(:from_last(it)) { it.carried } else { 0 })
+    and increase.brought == carried_to(terms, found, at)
     and (if terms.clause.excess == :lost { increase.brought == 0 })
     and increase.applied.units == bounded(terms.clause, wanted)
     and anniversary.price_before == last.price
     and is_raised(last.price, increase.applied, anniversary.price)
+}
+
+// What reaches the anniversary at position `at`. An agreed price adds nothing, and uses up nothing.
+spec fn carried_to(terms: Terms, found: [Anniversary?], at: Size) -> Percent {
+  if at == 0 or at > found.size { return 0 }
+
+  match found[at - 1]?.route {
+    some(:from_last(increase)) => increase.carried
+    some(:agreed) if terms.clause.carries_past_agreed() => carried_to(terms, found, at - 1)
+    else => 0
+  }
 }
 
 // Whether it has its index price, except where the floor or the cap requires another.
@@ -458,13 +572,17 @@ spec fn goes_from_start(
     }
 }
 
-// Whether it's the latest of the first `count` anniversaries to have lost an excess, or else the
-// start.
+// Whether it's the latest of the first `count` anniversaries to have been agreed or to have lost an
+// excess, or else the start.
 spec fn is_anchor(terms: Terms, found: [Anniversary?], count: Size, anchor: Anchor) -> Bool {
   0 <= anchor.number <= count
     and year(terms, found, anchor.number)?.price == anchor.price
-    and (anchor.number == 0 or loses_excess(terms.clause, found[anchor.number - 1]))
-    and every since in anchor.number..count { not loses_excess(terms.clause, found[since]) }
+    and (anchor.number == 0 or starts_afresh(terms, found, anchor.number - 1))
+    and every since in anchor.number..count { not starts_afresh(terms, found, since) }
+}
+
+spec fn starts_afresh(terms: Terms, found: [Anniversary?], at: Size) -> Bool {
+  terms.is_agreed(at + 1) or loses_excess(terms.clause, found[at])
 }
 
 spec fn loses_excess(clause: Clause, anniversary: Anniversary?) -> Bool {
@@ -473,12 +591,43 @@ spec fn loses_excess(clause: Clause, anniversary: Anniversary?) -> Bool {
     and price < target.index_price
 }
 
-spec fn lacks_figure(terms: Terms, index: Index, number: Int) -> Bool {
-  if terms.clause.builds_on_last() {
-    any needed in 0..=number { not index.has(terms.index_month(needed)) }
-  } else {
-    not index.has(terms.index_month(0)) or not index.has(terms.index_month(number))
+spec fn is_within_limits(terms: Terms, found: [Anniversary?], at: Size) -> Bool {
+  if found[at] is some(anniversary)
+      and terms.clause.builds_on_last()
+      and not terms.is_agreed(at + 1) {
+    year(terms, found, at) is some(last)
+      and keeps_limits(terms.clause, last.price, anniversary.price)
   }
+}
+
+spec fn is_rightly_marked(terms: Terms, index: Index, found: [Anniversary?], at: Size) -> Bool {
+  if found[at] is some(anniversary) {
+    anniversary.is_provisional == lacks_figure(terms, index, at + 1)
+  }
+}
+
+spec fn lacks_figure(terms: Terms, index: Index, number: Int) -> Bool {
+  if terms.is_agreed(number) { return false }
+  if terms.clause.carries_past_agreed() { return lacks_step(terms, index, number) }
+  if not terms.clause.builds_on_last() {
+    return lacks_either(terms, index, terms.last_agreed(number), number)
+  }
+
+  any needed in 0..=number {
+    not index.has(terms.index_month(needed))
+      and every since in needed + 1..number { not terms.is_agreed(since) }
+  }
+}
+
+// Whether a figure is missing for any price that's worked out, up to anniversary `last`.
+spec fn lacks_step(terms: Terms, index: Index, last: Int) -> Bool {
+  any step in 1..=last {
+    not terms.is_agreed(step) and lacks_either(terms, index, step - 1, step)
+  }
+}
+
+spec fn lacks_either(terms: Terms, index: Index, from: Int, to: Int) -> Bool {
+  not index.has(terms.index_month(from)) or not index.has(terms.index_month(to))
 }
 
 spec fn charged(anniversary: Anniversary?) -> Int {

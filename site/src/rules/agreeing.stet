@@ -1,0 +1,58 @@
+// The proofs of what an agreed price leaves alone. None of this is part of the page.
+import ./billing { Invoices, owed }
+import ./index { Index }
+import ./schedule { Anniversary, Terms, Year, basis, is_schedule, review }
+
+// Whether two sets of terms differ in nothing but prices that are agreed after anniversary `last`.
+spec fn match_up_to(terms: Terms, changed: Terms, last: Int) -> Bool {
+  identical(changed, Terms { ..terms, agreed: changed.agreed })
+    and every number in 1..=last { changed.agreed_price(number) == terms.agreed_price(number) }
+}
+
+// To enter, change or remove an agreed price changes no anniversary before it.
+pub proof fn agreeing_keeps_earlier_prices(
+  terms: Terms,
+  changed: Terms,
+  index: Index,
+  was: [Anniversary?],
+  now: [Anniversary?],
+  last: Size,
+) {
+  require match_up_to(terms, changed, last), last <= was.size
+  require is_schedule(terms, index, was), is_schedule(changed, index, now)
+  claim every at in 0..last { now[at] == was[at] }
+
+  if last == 0 { return }
+
+  agreeing_keeps_earlier_prices(terms, changed, index, was, now, last - 1)
+  prove changed.last_agreed(last) == terms.last_agreed(last)
+  prove changed.last_worked_out(last) == terms.last_worked_out(last)
+  prove basis(changed, now, last) == basis(terms, was, last)
+  if basis(terms, was, last) is some(before) { same_review(terms, changed, index, last, before) }
+}
+
+proof fn same_review(terms: Terms, changed: Terms, index: Index, number: Int, before: Year) {
+  require identical(changed, Terms { ..terms, agreed: changed.agreed })
+  claim if review(terms, index, number, before) returns was
+      and review(changed, index, number, before) returns now {
+    now == was
+  }
+}
+
+// Once the agreed prices are as they were, so is every anniversary, and what's owed on any
+// invoices.
+pub proof fn removing_puts_prices_back(
+  terms: Terms,
+  changed: Terms,
+  index: Index,
+  was: [Anniversary?],
+  now: [Anniversary?],
+  invoices: Invoices,
+) {
+  require match_up_to(terms, changed, terms.years - 1)
+  require is_schedule(terms, index, was), is_schedule(changed, index, now)
+  claim now == was
+  claim owed(changed, now, invoices) == owed(terms, was, invoices)
+
+  agreeing_keeps_earlier_prices(terms, changed, index, was, now, was.size)
+}
