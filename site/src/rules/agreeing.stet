@@ -1,7 +1,7 @@
 // The proofs of what an agreed price leaves alone. None of this is part of the page.
 import ./billing { Invoices, owed }
 import ./index { Index }
-import ./schedule { Anniversary, Terms, Year, basis, is_schedule, review }
+import ./schedule { Anniversary, Terms, basis, is_schedule }
 
 // Whether two sets of terms differ in nothing but prices that are agreed after anniversary `last`.
 spec fn match_up_to(terms: Terms, changed: Terms, last: Int) -> Bool {
@@ -25,18 +25,8 @@ pub proof fn agreeing_keeps_earlier_prices(
   if last == 0 { return }
 
   agreeing_keeps_earlier_prices(terms, changed, index, was, now, last - 1)
-  prove changed.last_agreed(last) == terms.last_agreed(last)
   prove changed.last_worked_out(last) == terms.last_worked_out(last)
   prove basis(changed, now, last) == basis(terms, was, last)
-  if basis(terms, was, last) is some(before) { same_review(terms, changed, index, last, before) }
-}
-
-proof fn same_review(terms: Terms, changed: Terms, index: Index, number: Int, before: Year) {
-  require identical(changed, Terms { ..terms, agreed: changed.agreed })
-  claim if review(terms, index, number, before) returns was
-      and review(changed, index, number, before) returns now {
-    now == was
-  }
 }
 
 // Once the agreed prices are as they were, so is every anniversary, and what's owed on any

@@ -126,8 +126,6 @@ pub proof fn restating_keeps_every_price(
       same_review(terms, index, restated, times, per, at + 1, before)
     }
   }
-
-  prove has_same_outcome(was[at], now[at])
 }
 
 proof fn same_review(
@@ -283,8 +281,6 @@ proof fn same_final_prices(
     prove basis(terms, now, at + 1) == before
     same_final_review(terms, index, changed, at + 1, before)
   }
-
-  prove now[at] == was[at]
 }
 
 proof fn same_final_review(terms: Terms, index: Index, changed: Index, number: Int, before: Year) {

@@ -414,10 +414,7 @@ proof fn passes_agreed(terms: Terms, index: Index, found: [Anniversary?], source
     every since in source + 1..=at { terms.is_agreed(since) }
   claim carried_to(terms, found, at) == carried_to(terms, found, source)
 
-  if source < at {
-    passes_agreed(terms, index, found, source, at - 1)
-    prove gives_next(terms, index, found, at - 1)
-  }
+  if source < at { passes_agreed(terms, index, found, source, at - 1) }
 }
 
 proof fn each_is_within_limits(terms: Terms, index: Index, found: [Anniversary?], at: Size) {
@@ -456,13 +453,8 @@ proof fn next_is_rightly_marked(terms: Terms, index: Index, found: [Anniversary?
   if terms.clause.carries_past_agreed() {
     source = terms.last_worked_out(at + 1)
     prove basis(terms, found, at + 1)?.is_provisional == lacks_step(terms, index, source)
-    prove lacks_step(terms, index, at) == lacks_step(terms, index, source)
   } else if terms.clause.builds_on_last() {
     if at > 0 { prove gives_next(terms, index, found, at - 1) }
-    prove is_rightly_marked(terms, index, found, at)
-  } else {
-    start = terms.last_agreed(at + 1)
-    if start > 0 { prove gives_next(terms, index, found, start - 1) }
   }
 }
 
