@@ -96,3 +96,25 @@ test "a notice never asks for anything from a price that's built on a missing fi
     expect text.contains("Please pay {made.currency.show(owed)} within")
   }
 }
+
+test "any agreed prices can be saved, exported and given notice of" (
+  entered: Entered,
+  agreed: [Price?; 5],
+) {
+  var made = book_of(entered)
+  for at, price in agreed { made.contracts[1].agree(Month.of(2021 + at, 1), price) }
+
+  expect json.try_decode<Book>(json.encode(made)) == made
+  expect spreadsheet.prices_csv(made).lines().count(line => line.contains(",agreed,"))
+    == agreed.count(price => price is not none)
+
+  date = time.date(Clock.now())
+  options = Options { client: :supplier, date, days: 30, answers_other_reading: false }
+  letter = notice.draft(made, made.contracts[1], options) else return
+  for at, price in agreed {
+    if price is some(amount) and entered.billed[at + 1] is not none {
+      stated = "January {2021 + at}, the price is {made.currency.show(amount)} a month, as the"
+      expect letter.plain_text().contains(stated)
+    }
+  }
+}
