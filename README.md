@@ -38,14 +38,14 @@ Two readings suggests the other method wherever that's allowed.
 
 ## Agreed prices
 
-In a contract's Prices, you can enter, change or remove an agreed price at any anniversary, each as one step for Undo. It's typed like the starting price, and belongs to the contract, so both readings use it. The first year can't have one.
+In a contract's Prices, you can enter, change or remove an agreed price at any anniversary, each as one step for Undo. It's typed like the starting price, and belongs to the contract, so both readings use it. The first year can't have one, and nor can a year after 2199, as with invoices.
 
 - It's that year's price, whatever the index, the floor or the cap would give. It's final and never doubtful, and later prices go on from it. A reading whose base month is too late still has no price after the first year.
 - **From the last price,** the next anniversary raises it as usual, measuring the index from the agreed anniversary's figure. An agreed price has no excess of its own, and uses up nothing that was carried over to it, so that goes on to the next anniversary.
 - **From the starting price,** it and that anniversary's figure replace the starting price and the base month's figure, with nothing left to catch up.
-- The grid and the CSV's Status say "agreed", and its Index and Applied are blank. The working and the notice say that it was agreed.
+- The grid and the CSV's Status say "agreed", and its Index and Applied are blank. Carried over has what goes on past it, even if that's provisional. The working and the notice say that it was agreed.
 - Index figures asks only for figures that some price still needs. An agreed anniversary's figure is needed if the next price is worked out.
-- Edit terms refuses, and says why, a first month or a term that would leave an agreed price on no anniversary. An agreed price stays with its month, so the first month can move by whole years.
+- Edit terms refuses, and says why, a first month or a term that would leave an agreed price on no anniversary. An agreed price stays with its month, so the first month can move by whole years. A file that has one on no anniversary isn't opened.
 
 Two of the brief's rules limit what passes through an agreed price:
 
@@ -58,6 +58,7 @@ A reading is *held* while any recorded invoice is in a month when none is due, h
 
 - A held reading keeps its prices, and Two readings still shows the gap between each year's two. It gives no verdict, and no sum underbilled, overbilled or at stake. All its invoices are listed, and can be corrected.
 - If the first reading is held, the contract has no notice, no colored years and no part in the header's totals, and a warning says why. In the CSV its sums are empty, and the Note column has the reason.
+- A doubtful price that no invoice rests on, such as one before an agreed price, holds nothing, and the notice leaves out its working.
 - If only the second is held, Two readings says why, and the notice leaves that reading out.
 
 ## Correcting a contract that has two readings
@@ -68,28 +69,36 @@ Readings agree on a term if their forms show the same for it, even in a field th
 
 ## The rules, and what's proved
 
-The proofs run from a book's figures, terms and invoices to the sum that a notice asks for. They don't cover how those are typed in, or what the page draws. Most say nothing of a call that panics, as one would if a number overflowed. The limits on what can be typed or opened, including the terms that are refused from the starting price, are checked at run time.
+The proofs run from a book's figures, terms and invoices to the sum that a notice asks for. They don't cover how those are typed in, or what the page draws. Most say nothing of a call that panics, as one would if a number overflowed. The limits on what can be typed or opened, including the terms that are refused from the starting price and a file's agreed prices, are checked at run time.
 
 **Restating an index on a new base never changes a price,** on any form of clause.
 - If the figures and links are restated in exact proportion, on any number of bases, every price stays the same, whether it's final or provisional. Figures that are rounded again and typed over the old ones aren't in exact proportion, and can change a price.
 - Adding a new base changes no final price, whatever its link is and however the history on it was rounded. Nor does typing a figure for a month that no base has, or that an older base has. One for a month that only a newer base has can change a final price. A provisional price can change, since that may bring its missing figure.
 
+**An agreed price is that year's price, and is final,** on any reading whose base month isn't too late.
+- An invoice at that price is never held for a doubtful link.
+- Entering, changing or removing one changes nothing else that's saved for that contract, and no earlier price. Each contract's prices come from its own terms.
+- Once the agreed prices are as they were, so is every price, and so is what was due less what was billed on final prices.
+- A correction that's accepted leaves every agreed price on an anniversary.
+
+In the next three rules, what's said of how a price is reached is about those that aren't agreed.
+
 **An increase held back by a cap returns later only if the contract says so.**
-- From the last price, each anniversary receives just what the one before it carried over. That's nothing if the clause says it's lost, only that year's own excess if it carries for one year, and all that's held back if it carries until it's used.
+- From the last price, each anniversary receives just what the one before it carried over. That's nothing if the clause says it's lost, only that year's own excess if it carries for one year, and all that's held back if it carries until it's used. An agreed price passes on what it received if that carries until it's used, and otherwise nothing.
 - There, the percentage applied is the *adjusted* change, which is the share of the index's change with the margin, plus what was carried in, kept between the floor and the cap.
 - Those percentages never add up to more than the adjusted changes and the floor gave. That's a sum of percentages, and the price itself can end above the index. If the excess is lost, no price rises by more than that year's adjusted change, to within half a cent, unless the floor requires it.
-- From the starting price, an index price goes from the latest price that the cap lowered if the excess is lost, and otherwise from the starting price. A price is above that one only if the index is higher than it was then, or the floor requires it.
+- From the starting price, an index price goes from the latest price that was agreed, or that the cap lowered if the excess is lost, and otherwise from the starting price. A price is above that one only if the index is higher than it was then, or the floor requires it.
 - On either method, to within half a cent, no price rises by more than the cap or by less than the floor.
 
 **A missing figure makes the price provisional, along with every later price built on it.**
-- A price is provisional exactly when a figure is missing for it, or for an earlier price of that contract. From the starting price with no floor or cap, it's provisional exactly when its own figure or the base month's is missing.
+- A price is provisional exactly when a figure is missing for it, or for an earlier price since the last agreed one. From the last price with a cap whose excess carries until it's used, the worked-out prices before that count too. From the starting price with no floor or cap, it's provisional exactly when its own figure is missing, or the last agreed anniversary's, or with none of those, the base month's.
 - A difference from a provisional price is never counted as underbilled or overbilled, asked for in a notice, or counted as at stake between two readings.
 
 **Each price follows its clause.**
 - From the last price, the change is measured between the clause's two months for that anniversary, across any links, and is rounded once to the clause's places. The share and the margin are as set out above, and with their defaults they leave the change as it is. The price is the last one raised by the percentage applied, to the nearest cent.
 - From the starting price, the index price is the formula above, rounded once. A price is above its index price only where the floor requires it, and below it only where the cap does.
 - The index is never measured backward: the order of the two months is checked at every anniversary. A year has no price only if the base month is too late, or a number is too large for it or for a price that it's built on.
-- A reading is worked out from its own clause, its own index and that contract's invoices. The list that the grid is drawn from has every contract, on its first reading.
+- A reading is worked out from its own clause, its own index, and that contract's agreed prices and invoices. The list that the grid is drawn from has every contract, on its first reading.
 
 **No sum comes from a held reading.**
 - A reading has no totals, whether for a year or for the whole term, exactly when it's held. There's no sum at stake exactly when either reading is held, and no notice while the first is. Whether a link disagrees with its month's figures is only tested.
@@ -103,15 +112,16 @@ The proofs run from a book's figures, terms and invoices to the sum that a notic
 
 **Correcting the first reading never makes the readings differ on a term on which they agreed.**
 - The second keeps each term on which they differed, and the first is saved as it was typed.
-- A correction is refused only if a base month would be too late, or the second would have a floor above its cap, or go from the starting price with a margin or with a cap whose excess carries for one year.
+- A correction is refused only if a base month would be too late, an agreed price would be on no anniversary, or the second would have a floor above its cap, or go from the starting price with a margin or with a cap whose excess carries for one year.
 
 It's also proved that adding a contract or an index overwrites none, that an index can't be deleted while either reading of a contract goes by it, that a swap keeps both readings and the invoices, and that recording invoices changes just the months that the form counts. Those are the first months of the term's periods, which are 1, 3, 6 or 12 months apart, so none is after the term.
 
 ## What's only tested
 
 - How an amount is written out, as in "£1,250.00". The claims about the notice use the same function as the code.
-- The rest of the notice: its summary, its working, its invoice lines, the sums that it gives for provisional prices and for a second reading, and that it leaves out a second reading that's held.
-- The percentages that are shown from the starting price, the clause's sentence, and that work saved before a clause had a method, a share or a margin opens with the same prices and sums.
+- The rest of the notice: its summary, its working, its invoice lines, the sums that it gives for provisional prices and for a second reading, and that it leaves out a doubtful price and a second reading that's held.
+- The percentages that are shown from the starting price, the clause's sentence, and that work saved before a clause had a method, a share or a margin, or before a price could be agreed, opens with the same prices and sums.
+- How an agreed price is marked and worded, what's shown as carried over or lost beside it, that the form saves it to the right contract and year, and that removing it puts back each of the other sums.
 - Each year's totals in the grid and the CSV, which reason is given for a hold, that the list of invoices shows no sum for a held reading, which figures are asked for, and which second readings are suggested.
 - That the forms for a new contract and for a second reading refuse a late base month, that editing the second reading leaves the first, and that a file with a late base month is only opened on request. If one does get in, it's proved to give no price after the first year.
 - Reading typed and pasted text, with or without a sign, saving, downloading unreadable work, Undo, two tabs at once, the charts, and all that the page shows, including that each view passes the right contract and reading to the calculation.
@@ -134,7 +144,7 @@ A contract that says otherwise on one of these points will get the wrong price.
 - For a provisional price, the latest earlier figure stands in. If there's none, the change is taken as 0%, and any margin is still added.
 - A price is for one invoice, and invoices fall due from the first month. One that hasn't been recorded isn't counted, so record 0 for one that was never sent.
 - A notice sets underbilling off against overbilling. It leaves out interest, tax and time limits on claims.
-- There's one currency for all the contracts. Years run from 1900 to 2199, and a term is at most 99 of them. A price or an index price over a trillion, or a change over a million percent, is shown as too large, as is every price that's built on it.
+- There's one currency for all the contracts. Years run from 1900 to 2199, and a term is at most 99 of them. A price or an index price over a trillion, or a change over a million percent, is shown as too large, as is every price that's built on it. An agreed price can be entered for such a year too.
 
 ## The code
 
@@ -142,7 +152,7 @@ In site/src, rules/ has the calculation and its claims, words/ the working and t
 
 The page uses Stet's look, data_table and its grid, dialog, menus, tabs, toasts, tooltips, shortcuts, uploads, icons and undo. It leaves out these parts:
 - diff_view, since two readings differ in a few terms and in their prices, which a sentence and a table show better than marked-up text.
-- combobox, since each choice has only a few options.
+- combobox, since each choice has only a few options, or is a list of years in order.
 - panes, since a contract opens under a grid that needs the whole width.
 
 Stet has no part for charts, so those are plain SVG.
