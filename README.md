@@ -76,7 +76,7 @@ The proofs run from a book's figures, terms and invoices to the sum that a notic
 - Adding a new base changes no final price, whatever its link is and however the history on it was rounded. Nor does typing a figure for a month that no base has, or that an older base has. One for a month that only a newer base has can change a final price. A provisional price can change, since that may bring its missing figure.
 
 **An agreed price is that year's price, and is final,** on any reading whose base month isn't too late.
-- An invoice at that price is never held for a doubtful link.
+- No invoice in that year holds a reading for a doubtful link.
 - Entering, changing or removing one changes nothing else that's saved for that contract, and no earlier price. Each contract's prices come from its own terms.
 - Once the agreed prices are as they were, so is every price, and so is what was due less what was billed on final prices.
 - A correction that's accepted leaves every agreed price on an anniversary.

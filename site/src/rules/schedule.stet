@@ -194,6 +194,22 @@ pub fn year(terms: Terms, anniversaries: [Anniversary?], number: Int) -> Year? {
 
 // What anniversary `number` is built on, or none if that has no price.
 pub fn basis(terms: Terms, anniversaries: [Anniversary?], number: Int) -> Year? {
+  // Only an excess that's carried can make a price depend on a year before an agreed one.
+  claim if result is none and number >= 1 and not terms.clause.carries_past_agreed() {
+    last_built_on = if terms.clause.builds_on_last() {
+      number - 1
+    } else {
+      terms.last_agreed(number)
+    }
+
+    year(terms, anniversaries, last_built_on) is none
+  }
+
+  claim if number >= 1
+      and every earlier in 1..number { anniversaries.get(earlier - 1) is some(some(_)) } {
+    result is not none
+  }
+
   if not terms.clause.builds_on_last() {
     return year(terms, anniversaries, terms.last_agreed(number))
   }
