@@ -69,29 +69,32 @@ Readings agree on a term if their forms show the same for it, even in a field th
 
 ## The rules, and what's proved
 
-The proofs run from a book's figures, terms and invoices to the sum that a notice asks for. They don't cover how those are typed in, or what the page draws. Most say nothing of a call that panics, as one would if a number overflowed. The limits on what can be typed or opened, including the terms that are refused from the starting price and a file's agreed prices, are checked at run time.
+The proofs run from a book's figures, terms and invoices to the sum that a notice asks for. They don't cover how those are typed in, or what the page draws. Most say nothing of a calculation that stops with an error, as one would if a number overflowed. The limits on what can be typed or opened, including the terms that are refused from the starting price and a file's agreed prices, are checked at run time.
 
 **Restating an index on a new base never changes a price,** on any form of clause.
 - If the figures and links are restated in exact proportion, on any number of bases, every price stays the same, whether it's final or provisional. Figures that are rounded again and typed over the old ones aren't in exact proportion, and can change a price.
-- Adding a new base changes no final price, whatever its link is and however the history on it was rounded. Nor does typing a figure for a month that no base has, or that an older base has. One for a month that only a newer base has can change a final price. A provisional price can change, since that may bring its missing figure.
+- Adding a new base changes no final price, whatever its link is and however the history on it was rounded. Nor does typing a figure for a month that had none, or restating a month that an older base has. Any of these can change a provisional price.
+- The older base's figure is the one that's used. So typing one there, for a month that only a newer base had, can change a final price.
 
 **An agreed price is that year's price, and is final,** on any reading whose base month isn't too late.
-- No invoice in that year holds a reading for a doubtful link.
+- An invoice in that year never holds the reading because of a link, even a mistyped one.
 - Entering, changing or removing one changes nothing else that's saved for that contract, and no earlier price. Each contract's prices come from its own terms.
-- Once the agreed prices are as they were, so is every price, and so is what was due less what was billed on final prices.
-- A correction that's accepted leaves every agreed price on an anniversary.
+- Removing one puts back every price, and the balance that's owed on final prices.
+- A change of terms that would leave one on no anniversary is refused.
 
-In the next three rules, what's said of how a price is reached is about those that aren't agreed.
+Where the next three rules say how a price is reached, they mean one that isn't agreed.
 
 **An increase held back by a cap returns later only if the contract says so.**
 - From the last price, each anniversary receives just what the one before it carried over. That's nothing if the clause says it's lost, only that year's own excess if it carries for one year, and all that's held back if it carries until it's used. An agreed price passes on what it received if that carries until it's used, and otherwise nothing.
-- There, the percentage applied is the *adjusted* change, which is the share of the index's change with the margin, plus what was carried in, kept between the floor and the cap.
-- Those percentages never add up to more than the adjusted changes and the floor gave. That's a sum of percentages, and the price itself can end above the index. If the excess is lost, no price rises by more than that year's adjusted change, to within half a cent, unless the floor requires it.
+- From the last price, the *adjusted* change is the share of the index's change, with the margin added. The percentage applied is that plus what was carried in, kept between the floor and the cap. Over the term, the percentages applied add up to no more than the adjusted changes and whatever the floor added. The price itself can still end above the index, and a rise that's agreed isn't counted.
+- From the last price, if the excess is lost, no price rises by more than that year's adjusted change, to within half a cent, unless the floor requires it.
 - From the starting price, an index price goes from the latest price that was agreed, or that the cap lowered if the excess is lost, and otherwise from the starting price. A price is above that one only if the index is higher than it was then, or the floor requires it.
 - On either method, to within half a cent, no price rises by more than the cap or by less than the floor.
 
 **A missing figure makes the price provisional, along with every later price built on it.**
-- A price is provisional exactly when a figure is missing for it, or for an earlier price since the last agreed one. From the last price with a cap whose excess carries until it's used, the worked-out prices before that count too. From the starting price with no floor or cap, it's provisional exactly when its own figure is missing, or the last agreed anniversary's, or with none of those, the base month's.
+- A price is provisional exactly when a figure is missing for it, or for an earlier price since the last agreed one. Two forms of clause differ:
+  - From the last price, with a cap whose excess carries until it's used, the prices before an agreed one count too.
+  - From the starting price, with no floor or cap, only two figures count: its own, and the one that it's measured from.
 - A difference from a provisional price is never counted as underbilled or overbilled, asked for in a notice, or counted as at stake between two readings.
 
 **Each price follows its clause.**
@@ -101,30 +104,31 @@ In the next three rules, what's said of how a price is reached is about those th
 - A reading is worked out from its own clause, its own index, and that contract's agreed prices and invoices. The list that the grid is drawn from has every contract, on its first reading.
 
 **No sum comes from a held reading.**
-- A reading has no totals, whether for a year or for the whole term, exactly when it's held. There's no sum at stake exactly when either reading is held, and no notice while the first is. Whether a link disagrees with its month's figures is only tested.
-- A hold changes no price. Each contract's sums come from its own terms, index and invoices, so it changes no other contract's either.
+- A reading has no totals, whether for a year or for the whole term, exactly when it's held. The sum at stake is left out exactly when either reading is held, and there's no notice while the first is.
+- Whether a link disagrees with its month's figures is only tested. A link with no month isn't checked at all, so a slip in one holds nothing.
+- A hold changes no price. Nor does it change another contract's sums, which come from that contract's own terms, index and invoices.
 
 **The sums that go out are the right ones.**
 - Each recorded invoice that has a price is checked once, against the price for its own year.
 - The header's totals add up the contracts that aren't held. Provisional amounts are netted only within a contract.
-- Unless the first reading is held, a notice is drafted exactly when an invoice differs from a final price on the first reading. Its last paragraph has the side that owes pay what was due less what was billed, over the invoices with final prices.
+- Unless the first reading is held, a notice is drafted exactly when an invoice differs from a final price on the first reading. Its last paragraph gives the balance, which is what was due less what was billed on final prices, and has the side that owes it pay. Which party's name goes with each side is only tested.
 - The sum at stake between two readings is the difference in price, over the invoices whose price is final on both. It's called "less" or "more" the right way round.
 
 **Correcting the first reading never makes the readings differ on a term on which they agreed.**
 - The second keeps each term on which they differed, and the first is saved as it was typed.
-- A correction is refused only if a base month would be too late, an agreed price would be on no anniversary, or the second would have a floor above its cap, or go from the starting price with a margin or with a cap whose excess carries for one year.
+- A correction is refused only if a base month would be too late, an agreed price would be on no anniversary, or the second reading would be a clause that isn't allowed. That's one with a floor above its cap, or with terms that are refused from the starting price.
 
 It's also proved that adding a contract or an index overwrites none, that an index can't be deleted while either reading of a contract goes by it, that a swap keeps both readings and the invoices, and that recording invoices changes just the months that the form counts. Those are the first months of the term's periods, which are 1, 3, 6 or 12 months apart, so none is after the term.
 
 ## What's only tested
 
 - How an amount is written out, as in "£1,250.00". The claims about the notice use the same function as the code.
-- The rest of the notice: its summary, its working, its invoice lines, the sums that it gives for provisional prices and for a second reading, and that it leaves out a doubtful price and a second reading that's held.
+- The rest of the notice: who it's to and from, its summary, its working, its invoice lines, the sums that it gives for provisional prices and for a second reading, and that it leaves out a doubtful price and a second reading that's held.
 - The percentages that are shown from the starting price, the clause's sentence, and that work saved before a clause had a method, a share or a margin, or before a price could be agreed, opens with the same prices and sums.
 - How an agreed price is marked and worded, what's shown as carried over or lost beside it, that the form saves it to the right contract and year, and that removing it puts back each of the other sums.
 - Each year's totals in the grid and the CSV, which reason is given for a hold, that the list of invoices shows no sum for a held reading, which figures are asked for, and which second readings are suggested.
 - That the forms for a new contract and for a second reading refuse a late base month, that editing the second reading leaves the first, and that a file with a late base month is only opened on request. If one does get in, it's proved to give no price after the first year.
-- Reading typed and pasted text, with or without a sign, saving, downloading unreadable work, Undo, two tabs at once, the charts, and all that the page shows, including that each view passes the right contract and reading to the calculation.
+- Reading typed and pasted text, with or without a sign, removing invoices, saving, downloading unreadable work, Undo, two tabs at once, the charts, and all that the page shows, including that each view passes the right contract and reading to the calculation.
 
 site/src/model.tests compares generated books with a plain model, as far as the totals that are printed in the notice and the CSV. Page tests read the figures back, and compare them with answers that were worked out by hand.
 
