@@ -28,3 +28,30 @@ Each of these could hurt a user, but could also be what you want. Unless it says
 9. **Tab on a cell that isn't being edited leaves the figure grid.** So to skip a month while typing a year's figures sends the rest nowhere.
 
 Two rules that you've already kept can still hurt. With a floor of 0%, figures of 100, 95 and 100 take £1,000 to £1,052.60. And a figure that's typed later on an older base moves a final price without a word: 117.9 there for January 2024, beside 102 on the new base, moved £1,178.10 to £1,179.02.
+
+## 9 January 2027, at 0c2168d
+
+**I found no bug.** This review looked where the one above didn't, and its points still stand.
+
+### What I tried
+
+All of it was on the released page, in Chromium.
+
+- **The notice and Two readings.** I generated 800 contracts with two readings each, over both methods, every kind of cap, agreed prices, missing figures and up to three bases, and compared the page with a model in exact fractions. It agreed on both readings' prices, the sum at stake and the months marked "needed". In the 785 notices, it agreed on the invoice lines, the provisional sums and their months, the second reading's sum, and who pays. All 5,699 sums in their working come out as printed.
+- **Older work.** Work that was saved by the builds at 472a2d2, 562daee and 7efb9e3 opens with the same grid and totals, from the browser and from a file. A tab that's still on the release of 7efb9e3 can't erase an agreed price, and says that it couldn't save.
+- **Typing and pasting.** 30 lists in Paste a list, and 29 odd entries in Edit terms; reopening and saving figures, links and terms in a German browser; leaving a cell in the middle of an edit; Undo in the grid and in a dialog; a half-typed agreed price with another year chosen; and typing a figure by touch at a phone's width.
+- **Tabs and size.** Two tabs in one figure grid, an index deleted under an open form, a frozen tab, and Back; sorting 60 contracts; and an index from 1913 under 100 contracts of 99 years, where no step took more than about a second.
+
+### For the owner to decide
+
+Each of these could hurt a user, but could also be what you want. The contract and the figures are those of the review above, unless it says otherwise.
+
+1. **"Needed" can point to the wrong base.** The old base has only January 2021, and a new one is linked as 115.5 = 100 with no month. January 2022 is then marked "needed" on the new base, and the old one has no row for 2022. Type the published 110 where it's asked for, and 12 correct invoices of £1,100 show £2,046.00 underbilled, on a final price.
+2. **A link's "On the new base" starts at 100, and may never be checked.** January 2023 is 115.5 on the old base and 105 on the new, and January 2024 is 107.1 on the new. Type the link's month, which fills in the 115.5, and save with the 100 that's already there. Unless January 2023 is typed on the new base too, nothing is doubtful, and the notice asks for £706.92 on 12 correct invoices of £1,178.10.
+3. **"We act for" is forgotten on leaving the notice.** With 12 invoices of £1,200 in 2022, choose the supplier, look at Prices, and come back. The notice is now on behalf of the customer, and demands £1,200.00 from the lawyer's own client.
+4. **Restated figures that are pasted into the old base change final prices.** Paste "Jan 2023 100" and "Jan 2024 102" there. The dialog says only that 2 will be replaced, and on correct invoices for 2023 and 2024, the notice asks for £3,756.96 back. If the whole history is restated, as 86.6, 95.2, 100 and 102, its rounding still moves £1,100.00 to £1,099.30, as README.md warns.
+5. **A notice asks for invoices that haven't fallen due.** A contract starts in December 2025, and the December figures are 100 and 110. In January 2027, record £1,000 from December 2026 up to November 2027. The notice says that it has checked 12 invoices, and asks for £1,200.00, of which £1,000.00 is for months still to come.
+6. **Changing quarterly to monthly holds nothing.** Record 2022's four correct invoices of £3,300 on a quarterly contract at £3,000, and change it to monthly at £1,000. Each is taken for one month's invoice, and the notice asks for £8,800.00 back.
+7. **A column of months that's pasted in the figure grid goes down the years.** Paste 110, 110.4 and 110.9 as a column at January 2022, and they replace the Januaries of 2023 and 2024. The grid says "Changed 2 cells", and 12 correct invoices of £1,155 in 2023 show £612.48 overbilled.
+8. **Two slips in the figure grid get no warning.** Type "111,5" over January 2022 and click Contracts: the correction is dropped, and 110 stays. Type 110, press the right arrow as in a spreadsheet, and type 110.4: January becomes 110110.4.
+9. **Paste a list reads a financial year as a month,** from 2000-01 to 2011-12. Given "2009-10 215.8" and then "Oct 2009 216.0", October gets the year's 215.8, and its own line is skipped.
