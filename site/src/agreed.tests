@@ -100,6 +100,30 @@ test "an agreed price uses up nothing that was carried over, and both readings g
   expect tab.texts(css(".stakes strong")) == ["£381.60 less"]
 }
 
+test "agreeing the price that used up an excess doesn't have it charged again" {
+  tab = open_book(four_year_book([100, 110, 110, 110], carrying, [(2024, 1102.50)]))
+  expect prices(tab, 1)[1..] == ["£1,050.00", "£1,102.50", "£1,102.50"]
+  agree(tab, "January 2023", "£1,102.50")
+  expect prices(tab, 1)[1..] == ["£1,050.00", "£1,102.50", "£1,102.50"]
+  tab.click("Notice")
+  expect tab.is_visible("There's nothing to give notice of")
+}
+
+test "an excess that arises after an agreed price still carries" {
+  tab = open_book(four_year_book([100, 110, 121, 121], carrying, []))
+  agree(tab, "January 2022", "£1,040")
+  expect prices(tab, 1)[1..] == ["£1,040.00", "£1,092.00", "£1,146.60"]
+}
+
+test "a figure that's missing before an agreed price holds up no notice after it" {
+  tab = open_book(four_year_book([100, none, 115.5, 117.81], carrying, [(2024, 1000)]))
+  agree(tab, "January 2023", "£1,150")
+  expect prices(tab, 1)[1..] == ["£1,000.00", "£1,150.00", "£1,173.00"]
+  expect tab.texts(css(".price.provisional .amount")) == ["£1,000.00"]
+  tab.click("Notice")
+  expect tab.has_text(css(".letter"), "Please pay £2,076.00 within")
+}
+
 test "a price may be agreed above the cap or below the floor" {
   tab = open_book(four_year_book(figures, Clause { ..plain, floor: 1, cap: 4 }, []))
   agree(tab, "January 2022", "£1,200")
