@@ -454,3 +454,31 @@ test "agreeing a price changes nothing earlier or elsewhere, and removing it und
   changed.contracts[2].agree(month, made.contracts[2].terms.agreed.get(month))
   expect spreadsheet.prices_csv(changed) == spreadsheet.prices_csv(made)
 }
+
+test "a contract goes on from an agreed price just as a new one would from that price" (
+  seed: u32,
+  price: u32,
+) {
+  made = any_book(seed)
+  number = 1 + Int(seed) % (years - 2)
+  for _, contract in made.contracts {
+    month = contract.terms.month_of(number)
+    var agreed = copy contract
+    agreed.agree(month, Money.units(price))
+
+    var fresh = copy agreed
+    fresh.terms.agreed.retain((later, _) => later > month)
+    (fresh.terms.start, fresh.terms.years) = (month, years - number)
+    fresh.terms.price = Money.units(price)
+
+    for clause in contract.readings() {
+      going_on = made.audit(agreed, clause)
+      starting = made.audit(fresh, Clause { ..clause, base_month: none })
+      for since in 0..years - number {
+        (a, b) = (going_on.year(number + since), starting.year(since))
+        expect (a?.price, a?.is_provisional) == (b?.price, b?.is_provisional)
+        expect going_on.is_doubtful(number + since) == starting.is_doubtful(since)
+      }
+    }
+  }
+}

@@ -46,3 +46,37 @@ pub proof fn removing_puts_prices_back(
 
   agreeing_keeps_earlier_prices(terms, changed, index, was, now, was.size)
 }
+
+// Whether two contracts have the same clause, and the same agreed prices and figures from
+// anniversary `first` on. Their starting prices, and all that came in between, may differ.
+spec fn match_from(terms: Terms, index: Index, other: Terms, other_index: Index, first: Int) -> Bool {
+  identical(other, Terms { ..terms, price: other.price, agreed: other.agreed })
+    and every number in first..terms.years {
+      month = terms.index_month(number)
+      other.agreed_price(number) == terms.agreed_price(number)
+        and other_index.has(month) == index.has(month)
+        and other_index.reading(month) == index.reading(month)
+    }
+}
+
+// Nothing that came before an agreed price affects any price after it, or whether that's final. So
+// an excess that the cap held back can't, and nor can a missing figure or a number that's too large.
+pub proof fn agreeing_settles_the_past(
+  terms: Terms,
+  index: Index,
+  other: Terms,
+  other_index: Index,
+  was: [Anniversary?],
+  now: [Anniversary?],
+  agreed: Size,
+  last: Size,
+) {
+  require terms.is_agreed(agreed), agreed <= last <= was.size
+  require match_from(terms, index, other, other_index, agreed)
+  require is_schedule(terms, index, was), is_schedule(other, other_index, now)
+  claim every at in agreed - 1..last { now[at] == was[at] }
+
+  if last > agreed {
+    agreeing_settles_the_past(terms, index, other, other_index, was, now, agreed, last - 1)
+  }
+}
