@@ -41,16 +41,14 @@ Two readings suggests the other method wherever that's allowed.
 In a contract's Prices, you can enter, change or remove an agreed price at any anniversary, each as one step for Undo. It's typed like the starting price, and belongs to the contract, so both readings use it. The first year can't have one, and nor can a year after 2199, as with invoices.
 
 - It's that year's price, whatever the index, the floor or the cap would give. It's final and never doubtful, and later prices go on from it. A reading whose base month is too late still has no price after the first year.
-- **From the last price,** the next anniversary raises it as usual, measuring the index from the agreed anniversary's figure. An agreed price has no excess of its own, and uses up nothing that was carried over to it, so that goes on to the next anniversary.
+- **From the last price,** the next anniversary raises it as usual, measuring the index from the agreed anniversary's figure.
 - **From the starting price,** it and that anniversary's figure replace the starting price and the base month's figure, with nothing left to catch up.
-- The grid and the CSV's Status say "agreed", and its Index and Applied are blank. Carried over has what goes on past it, even if that's provisional. The working and the notice say that it was agreed.
+- **On every clause, it settles whatever was carried over to it,** and has no excess of its own. No later price is built on anything before it, so a missing figure, a doubtful link or a number that's too large doesn't reach past it. An excess that arises after it still carries. Work that's already saved follows this too.
+- The grid and the CSV's Status say "agreed", and its Index and Applied are blank. It has nothing carried over, and Lost to cap has the percentage that the year before carried over, even if that's provisional. The working and the notice say that it was agreed.
 - Index figures asks only for figures that some price still needs. An agreed anniversary's figure is needed if the next price is worked out.
 - Edit terms refuses, and says why, a first month or a term that would leave an agreed price on no anniversary. An agreed price stays with its month, so the first month can move by whole years. A file that has one on no anniversary isn't opened.
 
-Two of the brief's rules limit what passes through an agreed price:
-
-- **An excess that carries for one year is lost if that year's price is agreed.** To pass it on would bring it back in a second year, which the contract doesn't allow.
-- **An excess that carries until it's used is only as sure as the year that it came from.** From the last price with such a cap, the prices after an agreed one are still built on the last price that was worked out before it. They're provisional, doubtful or too large if that one is. On every other clause, nothing before an agreed price affects those after it.
+The page can't know how much of an excess an agreement used. So if the parties meant to keep one, it has to be entered as later agreed prices.
 
 ## When a reading is held
 
@@ -77,6 +75,7 @@ The proofs run from a book's figures, terms and invoices to the sum that a notic
 - The older base's figure is the one that's used. So typing one there, for a month that only a newer base had, can change a final price.
 
 **An agreed price is that year's price, and is final,** on any reading whose base month isn't too late.
+- Nothing before it affects any price after it, or whether that's final: not the starting price, an earlier agreed price or an earlier figure, and so nothing that a cap held back. The one exception is an earlier figure that stands in for a later one that's missing.
 - An invoice in that year never holds the reading because of a link, even a mistyped one.
 - Entering, changing or removing one changes nothing else that's saved for that contract, and no earlier price. Each contract's prices come from its own terms.
 - Removing one puts back every price, and the balance that's owed on final prices.
@@ -85,16 +84,14 @@ The proofs run from a book's figures, terms and invoices to the sum that a notic
 Where the next three rules say how a price is reached, they mean one that isn't agreed.
 
 **An increase held back by a cap returns later only if the contract says so.**
-- From the last price, each anniversary receives just what the one before it carried over. That's nothing if the clause says it's lost, only that year's own excess if it carries for one year, and all that's held back if it carries until it's used. An agreed price passes on what it received if that carries until it's used, and otherwise nothing.
+- From the last price, each anniversary receives just what the one before it carried over. That's nothing if the clause says it's lost, only that year's own excess if it carries for one year, and all that's held back if it carries until it's used. An agreed price passes on nothing.
 - From the last price, the *adjusted* change is the share of the index's change, with the margin added. The percentage applied is that plus what was carried in, kept between the floor and the cap. Over the term, the percentages applied add up to no more than the adjusted changes and whatever the floor added. The price itself can still end above the index, and a rise that's agreed isn't counted.
 - From the last price, if the excess is lost, no price rises by more than that year's adjusted change, to within half a cent, unless the floor requires it.
 - From the starting price, an index price goes from the latest price that was agreed, or that the cap lowered if the excess is lost, and otherwise from the starting price. A price is above that one only if the index is higher than it was then, or the floor requires it.
 - On either method, to within half a cent, no price rises by more than the cap or by less than the floor.
 
 **A missing figure makes the price provisional, along with every later price built on it.**
-- A price is provisional exactly when a figure is missing for it, or for an earlier price since the last agreed one. Two forms of clause differ:
-  - From the last price, with a cap whose excess carries until it's used, the prices before an agreed one count too.
-  - From the starting price, with no floor or cap, only two figures count: its own, and the one that it's measured from.
+- A price is provisional exactly when a figure is missing for it, or for an earlier price since the last agreed one. From the starting price, with no floor or cap, only two figures count: its own, and the one that it's measured from.
 - A difference from a provisional price is never counted as underbilled or overbilled, asked for in a notice, or counted as at stake between two readings.
 
 **Each price follows its clause.**

@@ -19,30 +19,30 @@ fn with_agreed(take book: Book, name: Str, price: Price) -> Book {
   book
 }
 
-test "an agreed price is marked, and has no Index or Applied" {
-  (clause, row, line): (Clause, Text, Text) = each(
-    (carrying, "5% | –", "5"),
-    (Clause { ..carrying, excess: :carried_one_year }, "– | 5%", "0"),
-    (Clause { ..carrying, method: :starting_price }, "– | –", "0"),
+test "an agreed price is marked, has no Index or Applied, and loses what was carried over to it" {
+  (clause, lost) = each(
+    (carrying, "5%"),
+    (Clause { ..carrying, excess: :carried_one_year }, "5%"),
+    (Clause { ..carrying, method: :starting_price }, "5%"),
+    (Clause { ..carrying, excess: :lost }, "–"),
+    (Clause { ..carrying, excess: :lost, method: :starting_price }, "–"),
   )
 
   tab = open_book(with_agreed(four_year_book(figures, clause, []), "Jan 2023", 1060))
   expect tab.texts(css("[data-cell='1-2023'] small")) == ["agreed"]
-  expect rows(tab, ".anniversaries")[2] == "Jan 2023 |  |  | {row} | agreed£1,060.00"
-  expect csv_lines(tab)[3] == "A,2023-01,,,{line},1060.00,agreed,0.00,0.00,"
+  expect rows(tab, ".anniversaries")[2] == "Jan 2023 |  |  | – | {lost} | agreed£1,060.00"
+  expect csv_lines(tab)[3] == "A,2023-01,,,0,1060.00,agreed,0.00,0.00,"
 }
 
-test "a provisional excess is shown as one beside an agreed price, and holds up the next" {
+test "a provisional excess is shown as one beside an agreed price, and holds up nothing after it" {
   book =
     four_year_book([100, none, 115.5, 117.81], Clause { ..carrying, margin: 7 }, [(2024, 1000)])
   tab = open_book(with_agreed(book, "Jan 2023", 1060))
   expect tab.texts(css(".anniversaries tr:nth-child(3) .estimate")).has("2%")
-  expect tab.texts(css(".price.provisional .amount")) == ["£1,050.00", "£1,113.00"]
+  expect tab.texts(css(".price.provisional .amount")) == ["£1,050.00"]
 
-  tab.click("Jan 2024")
-  expect tab.is_visible("It's provisional until the index has January 2022.")
   tab.click("Notice")
-  expect tab.is_visible("There's nothing to give notice of")
+  expect tab.has_text(css(".letter"), "Please pay £1,356.00 within")
 }
 
 test "invoices at an agreed price are correct, and the next year's go on from it" {
@@ -84,20 +84,30 @@ test "from the starting price, an agreed price and its figure replace the starti
   ]
 }
 
-test "an agreed price uses up nothing that was carried over, and both readings go by it" {
-  tab = open_book(four_year_book(figures, carrying, [(2024, 1113)]))
-  agree(tab, "January 2023", "£1,060")
+test "a saved agreed price settles what was carried over, and both readings go by it" {
+  tab = open_book(with_agreed(four_year_book(figures, carrying, [(2024, 1113)]), "Jan 2023", 1060))
   expect rows(tab, ".anniversaries")[1..] == [
     "Jan 2022 | +10% | cap+5% | 5% | – | £1,050.00",
-    "Jan 2023 |  |  | 5% | – | agreed£1,060.00",
-    "Jan 2024 | +2% | carry+5% | 2% | – | £1,113.00",
+    "Jan 2023 |  |  | – | 5% | agreed£1,060.00",
+    "Jan 2024 | +2% | +2% | – | – | £1,081.20",
   ]
 
   tab.click("Two readings")
   tab.click(css(".doubts button", showing: "above the cap is lost"))
   expect tab.texts(css(".comparison td:nth-child(3)"))[1..]
     == ["£1,050.00", "£1,060.00", "£1,081.20"]
-  expect tab.texts(css(".stakes strong")) == ["£381.60 less"]
+  expect tab.texts(css(".stakes strong")) == ["no difference"]
+}
+
+test "the working for an agreed price never says that an excess goes on, even in the last year" {
+  var book = with_agreed(four_year_book(figures, carrying, []), "Jan 2023", 1060)
+  book.contracts[1].terms.years = each(3, 4)
+  tab = open_book(book)
+  tab.click("Jan 2023")
+  expect tab.texts(css(".working dd")) == [
+    "The agreed price settles what the cap held back, so that is lost.",
+    "The parties agreed £1,060.00, so the index plays no part.",
+  ]
 }
 
 test "agreeing the price that used up an excess doesn't have it charged again" {

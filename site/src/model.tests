@@ -48,11 +48,6 @@ fn agreed_cents(terms: Terms, number: Int) -> Int? {
   terms.agreed.get(Month { count: terms.start.count + 12 * number })?.units
 }
 
-// Whether an excess from before an agreed price can come back after it.
-fn keeps_excess(clause: Clause) -> Bool {
-  clause.method == :last_price and clause.cap is not none and clause.excess == :carried_until_used
-}
-
 // Each year's price in cents, and whether it's final.
 fn prices_on(made: Book, terms: Terms, clause: Clause) -> List<(Int, Bool)> {
   index = made.indexes[clause.index_id]
@@ -66,8 +61,7 @@ fn prices_on(made: Book, terms: Terms, clause: Clause) -> List<(Int, Bool)> {
   for number in 1..years {
     to = level_at(index, terms.start.count + 12 * number - clause.delay)
     if agreed_cents(terms, number) is some(agreed) {
-      if not keeps_excess(clause) { (held, is_final) = (0, true) }
-      (price, from) = (agreed, to)
+      (price, from, held, is_final) = (agreed, to, 0, true)
       prices.push((price, true))
       continue
     }
@@ -182,7 +176,7 @@ fn is_held(made: Book, contract: Contract, clause: Clause) -> Bool {
   for number in 1..years {
     to = base_at(index, start + 12 * number)
     if agreed_cents(contract.terms, number) is not none {
-      (from, is_in_doubt) = (to, is_in_doubt and keeps_excess(clause))
+      (from, is_in_doubt) = (to, false)
       continue
     }
 

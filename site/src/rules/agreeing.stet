@@ -25,7 +25,6 @@ pub proof fn agreeing_keeps_earlier_prices(
   if last == 0 { return }
 
   agreeing_keeps_earlier_prices(terms, changed, index, was, now, last - 1)
-  prove changed.last_worked_out(last) == terms.last_worked_out(last)
   prove basis(changed, now, last) == basis(terms, was, last)
 }
 
@@ -49,7 +48,13 @@ pub proof fn removing_puts_prices_back(
 
 // Whether two contracts have the same clause, and the same agreed prices and figures from
 // anniversary `first` on. Their starting prices, and all that came in between, may differ.
-spec fn match_from(terms: Terms, index: Index, other: Terms, other_index: Index, first: Int) -> Bool {
+spec fn match_from(
+  terms: Terms,
+  index: Index,
+  other: Terms,
+  other_index: Index,
+  first: Int,
+) -> Bool {
   identical(other, Terms { ..terms, price: other.price, agreed: other.agreed })
     and every number in first..terms.years {
       month = terms.index_month(number)
@@ -60,7 +65,8 @@ spec fn match_from(terms: Terms, index: Index, other: Terms, other_index: Index,
 }
 
 // Nothing that came before an agreed price affects any price after it, or whether that's final. So
-// an excess that the cap held back can't, and nor can a missing figure or a number that's too large.
+// an excess that the cap held back can't, and nor can a missing figure or a number that's too
+// large.
 pub proof fn agreeing_settles_the_past(
   terms: Terms,
   index: Index,

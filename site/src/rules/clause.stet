@@ -63,15 +63,6 @@ pub fn Clause.builds_on_last(self) -> Bool {
   @method == :last_price or @floor is not none or @cap is not none
 }
 
-// Whether what the cap has held back goes on past an agreed price. An excess that carries for one
-// year doesn't, or it would return in a second year.
-pub fn Clause.carries_past_agreed(self) -> Bool {
-  claim result
-    == not (@method == :starting_price or @cap is none or @excess is :lost | :carried_one_year)
-
-  @method == :last_price and @cap is not none and @excess == :carried_until_used
-}
-
 // From the starting price, the index's change is only for show, and `rounding` plays no part.
 pub fn Clause.change_rounding(self) -> Rounding {
   if @method == :last_price { @rounding } else { :two_places }

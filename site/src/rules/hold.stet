@@ -63,7 +63,7 @@ fn rests_on_link(terms: Terms, anniversaries: [Anniversary?], number: Int, base:
   if terms.is_agreed(number) { return false }
   if not terms.clause.builds_on_last() { return priced.crosses_link(base) }
 
-  anniversaries[terms.first_read(number)..number].any(it => it?.crosses_link(base) == true)
+  anniversaries[terms.last_agreed(number)..number].any(it => it?.crosses_link(base) == true)
 }
 
 fn is_priced(terms: Terms, anniversaries: [Anniversary?], month: Month) -> Bool {
@@ -94,7 +94,6 @@ spec fn is_built_on(terms: Terms, number: Int, earlier: Int) -> Bool {
   if terms.is_agreed(number) { return false }
 
   earlier == number
-    or terms.clause.carries_past_agreed()
     or (terms.clause.builds_on_last()
       and every since in earlier..number { not terms.is_agreed(since) })
 }

@@ -98,10 +98,9 @@ test "an agreed price is never doubtful, and the prices before it stay as they w
   expect holds_if_agreed("Jan 2023", 2024, clause) == [:doubtful_link(1)]
 }
 
-test "a doubt goes past an agreed price only with an excess that carries until it's used" {
-  expect holds_if_agreed("Jan 2025", 2026, capped) == [:doubtful_link(1)]
-
+test "a doubt never goes past an agreed price" {
   clause = each(
+    capped,
     Clause { ..capped, excess: :carried_one_year },
     Clause { ..capped, method: :starting_price },
     Clause { ..capped, cap: none },

@@ -86,18 +86,6 @@ pub fn Terms.last_agreed(self, number: Int) -> Int {
   numbers.filter(earlier => earlier < number and @is_agreed(earlier)).max() else 0
 }
 
-// The last anniversary before this one whose price wasn't agreed, or else the start.
-pub fn Terms.last_worked_out(self, number: Int) -> Int {
-  claim result == 0 or (0 < result < number and not @is_agreed(result))
-  claim every since in result + 1..number { @is_agreed(since) }
-
-  for earlier in reverse 1..number {
-    if not @is_agreed(earlier) { return earlier }
-  }
-
-  0
-}
-
 // Whether it's an anniversary within the term, whose price is left to the clause.
 pub fn Terms.is_worked_out(self, number: Int) -> Bool {
   1 <= number < @years and not @is_agreed(number)
@@ -107,11 +95,6 @@ pub fn Terms.is_worked_out(self, number: Int) -> Bool {
 // month.
 pub fn Terms.needs_figure(self, number: Int) -> Bool {
   @is_worked_out(number) or @is_worked_out(number + 1)
-}
-
-// The anniversary whose figure is the first that a worked-out price rests on.
-pub fn Terms.first_read(self, number: Int) -> Int {
-  if @clause.carries_past_agreed() { 0 } else { @last_agreed(number) }
 }
 
 // A price that the index moves from, with the number of the anniversary whose figure goes with it.
@@ -194,8 +177,7 @@ pub fn year(terms: Terms, anniversaries: [Anniversary?], number: Int) -> Year? {
 
 // What anniversary `number` is built on, or none if that has no price.
 pub fn basis(terms: Terms, anniversaries: [Anniversary?], number: Int) -> Year? {
-  // Only an excess that's carried can make a price depend on a year before an agreed one.
-  claim if result is none and number >= 1 and not terms.clause.carries_past_agreed() {
+  claim if result is none and number >= 1 {
     last_built_on = if terms.clause.builds_on_last() {
       number - 1
     } else {
@@ -210,16 +192,8 @@ pub fn basis(terms: Terms, anniversaries: [Anniversary?], number: Int) -> Year? 
     result is not none
   }
 
-  if not terms.clause.builds_on_last() {
-    return year(terms, anniversaries, terms.last_agreed(number))
-  }
-
-  last = try year(terms, anniversaries, number - 1)
-  if not terms.clause.carries_past_agreed() { return last }
-
-  // What's carried past an agreed price is no surer than the year that held it back.
-  source = try year(terms, anniversaries, terms.last_worked_out(number))
-  Year { ..last, carried: source.carried, is_provisional: source.is_provisional }
+  built_on = if terms.clause.builds_on_last() { number - 1 } else { terms.last_agreed(number) }
+  year(terms, anniversaries, built_on)
 }
 
 // Works out one anniversary from the year that it's built on. It's none if a number is absurdly
@@ -364,11 +338,10 @@ pub fn schedule(terms: Terms, index: Index) -> List<Anniversary?> {
     if result[at] is some(anniversary) { keeps_lost_excess_out(terms.clause, anniversary) }
   }
 
-  // No agreed price lets an excess return later than the contract says. Unless it carries until
-  // it's used, nothing is brought to the year after one.
+  // An agreed price settles whatever was carried over to it, so nothing is brought to the next.
   claim every at in 0..result.size {
     if terms.is_agreed(at) and result[at]?.route is some(:from_last(increase)) {
-      increase.brought == 0 or terms.clause.excess == :carried_until_used
+      increase.brought == 0
     }
   }
 
@@ -417,20 +390,9 @@ proof fn each_follows_method(terms: Terms, index: Index, found: [Anniversary?], 
 
   if terms.clause.method == :starting_price {
     hands_on_anchor(terms, index, found, at)
-  } else if terms.clause.carries_past_agreed() {
-    passes_agreed(terms, index, found, terms.last_worked_out(at + 1), at)
   } else if at > 0 {
     prove gives_next(terms, index, found, at - 1)
   }
-}
-
-proof fn passes_agreed(terms: Terms, index: Index, found: [Anniversary?], source: Size, at: Size) {
-  require is_schedule(terms, index, found), source <= at < found.size, not terms.has_late_base()
-  require terms.clause.carries_past_agreed(),
-    every since in source + 1..=at { terms.is_agreed(since) }
-  claim carried_to(terms, found, at) == carried_to(terms, found, source)
-
-  if source < at { passes_agreed(terms, index, found, source, at - 1) }
 }
 
 proof fn each_is_within_limits(terms: Terms, index: Index, found: [Anniversary?], at: Size) {
@@ -466,19 +428,13 @@ proof fn next_is_rightly_marked(terms: Terms, index: Index, found: [Anniversary?
 
   if found[at] is none or terms.is_agreed(at + 1) { return }
 
-  if terms.clause.carries_past_agreed() {
-    source = terms.last_worked_out(at + 1)
-    prove basis(terms, found, at + 1)?.is_provisional == lacks_step(terms, index, source)
-  } else if terms.clause.builds_on_last() {
-    if at > 0 { prove gives_next(terms, index, found, at - 1) }
-  }
+  if terms.clause.builds_on_last() and at > 0 { prove gives_next(terms, index, found, at - 1) }
 }
 
 proof fn nothing_is_charged_twice(terms: Terms, index: Index, found: [Anniversary?], count: Size) {
   require is_schedule(terms, index, found), count <= found.size
-  claim found[..count].sum(charged) + carried_to(terms, found, count).units
-    <= found[..count].sum(earned)
-  claim carried_to(terms, found, count) >= 0
+  claim found[..count].sum(charged) + carried_to(found, count).units <= found[..count].sum(earned)
+  claim carried_to(found, count) >= 0
 
   if count == 0 { return }
 
@@ -486,9 +442,9 @@ proof fn nothing_is_charged_twice(terms: Terms, index: Index, found: [Anniversar
   nothing_is_charged_twice(terms, index, found, at)
   each_follows_method(terms, index, found, at)
   prove gives_next(terms, index, found, at)
-  prove carried_to(terms, found, count) >= 0
-  prove charged(found[at]) + carried_to(terms, found, count).units
-    <= earned(found[at]) + carried_to(terms, found, at).units
+  prove carried_to(found, count) >= 0
+  prove charged(found[at]) + carried_to(found, count).units
+    <= earned(found[at]) + carried_to(found, at).units
 }
 
 // Whether these are all of a contract's anniversaries.
@@ -540,22 +496,17 @@ spec fn goes_from_last(
 
   // It gets just what was carried over to it, which is nothing unless the clause says so.
   increase.change.units == index_change(index, earlier, later, terms.clause.rounding)
-    and increase.brought == carried_to(terms, found, at)
+    and increase.brought == carried_to(found, at)
     and (if terms.clause.excess == :lost { increase.brought == 0 })
     and increase.applied.units == bounded(terms.clause, wanted)
     and anniversary.price_before == last.price
     and is_raised(last.price, increase.applied, anniversary.price)
 }
 
-// What reaches the anniversary at position `at`. An agreed price adds nothing, and uses up nothing.
-spec fn carried_to(terms: Terms, found: [Anniversary?], at: Size) -> Percent {
-  if at == 0 or at > found.size { return 0 }
-
-  match found[at - 1]?.route {
-    some(:from_last(increase)) => increase.carried
-    some(:agreed) if terms.clause.carries_past_agreed() => carried_to(terms, found, at - 1)
-    else => 0
-  }
+// What reaches the anniversary at position `at`. An agreed price hands on nothing.
+spec fn carried_to(found: [Anniversary?], at: Size) -> Percent {
+  some(some(before)) = found.get(at - 1) else return 0
+  if before.route is :from_last(increase) { increase.carried } else { 0 }
 }
 
 // Whether it has its index price, except where the floor or the cap requires another.
@@ -616,7 +567,6 @@ spec fn is_rightly_marked(terms: Terms, index: Index, found: [Anniversary?], at:
 
 spec fn lacks_figure(terms: Terms, index: Index, number: Int) -> Bool {
   if terms.is_agreed(number) { return false }
-  if terms.clause.carries_past_agreed() { return lacks_step(terms, index, number) }
   if not terms.clause.builds_on_last() {
     return lacks_either(terms, index, terms.last_agreed(number), number)
   }
@@ -624,13 +574,6 @@ spec fn lacks_figure(terms: Terms, index: Index, number: Int) -> Bool {
   any needed in 0..=number {
     not index.has(terms.index_month(needed))
       and every since in needed + 1..number { not terms.is_agreed(since) }
-  }
-}
-
-// Whether a figure is missing for any price that's worked out, up to anniversary `last`.
-spec fn lacks_step(terms: Terms, index: Index, last: Int) -> Bool {
-  any step in 1..=last {
-    not terms.is_agreed(step) and lacks_either(terms, index, step - 1, step)
   }
 }
 

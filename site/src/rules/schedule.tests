@@ -131,18 +131,17 @@ test "an agreed price keeps to no floor or cap, but the next price does" {
   expect prices(terms, rising()) == [1200, 1248, 900]
 }
 
-test "what was carried over goes past an agreed price only if it carries until it's used" {
-  (excess, last): (Excess, Price) =
-    each((:carried_until_used, 1113), (:carried_one_year, 1081.20), (:lost, 1081.20))
-  expect prices(agreed(Clause { ..plain, cap: 5, excess }, 2, 1060), rising()) == [1050, 1060, last]
+test "what was carried over never goes past an agreed price" {
+  clause = Clause { ..plain, cap: 5, excess: each(Excess.all) }
+  expect prices(agreed(clause, 2, 1060), rising()) == [1050, 1060, 1081.20]
 }
 
 const carrying = Clause { ..plain, cap: 5, excess: :carried_until_used }
 
-test "what was carried over goes past several agreed prices, and they add nothing to it" {
+test "nothing is carried over from several agreed prices in a row" {
   var terms = Terms { ..agreed(carrying, 2, 1060), years: 5 }
   terms.agreed[month("Apr 2024")] = 1000
-  expect prices(terms, februaries([100, 107, 150, 200, 202])) == [1050, 1060, 1000, 1030]
+  expect prices(terms, februaries([100, 107, 150, 200, 202])) == [1050, 1060, 1000, 1010]
 }
 
 test "from the starting price, an agreed price leaves nothing to catch up" {
@@ -150,18 +149,18 @@ test "from the starting price, an agreed price leaves nothing to catch up" {
   expect prices(agreed(clause, 2, 1060), rising()) == [1050, 1060, 1081.20]
 }
 
-test "an agreed price is final, and so is the next unless a provisional excess reaches it" {
-  (clause, is_reached) = each(
-    (plain, false),
-    (from_start, false),
-    (Clause { ..carrying, method: :starting_price }, false),
-    (Clause { ..carrying, excess: :carried_one_year }, false),
-    (Clause { ..carrying, cap: none }, false),
-    (carrying, true),
+test "an agreed price is final, and so is the next" {
+  clause = each(
+    plain,
+    from_start,
+    Clause { ..carrying, method: :starting_price },
+    Clause { ..carrying, excess: :carried_one_year },
+    Clause { ..carrying, cap: none },
+    carrying,
   )
 
   expect provisional(agreed(clause, 2, 1150), februaries([100, none, 115.5, 117.81]))
-    == [true, false, is_reached]
+    == [true, false, false]
   expect provisional(agreed(clause, 1, 1150), februaries([none, 110, 115.5, 117.81]))
     == [false, false, false]
 }
@@ -171,10 +170,10 @@ test "the prices after an agreed one wait for its anniversary's figure" {
   expect provisional(terms, februaries([100, none, 115.5, 117.81])) == [false, true, true]
 }
 
-test "an agreed price outlasts one that's too large, but an excess from that one can't" {
+test "an agreed price outlasts one that's too large, and so do those after it" {
   index = februaries([0.001, 110, 115.5, 117.81])
   expect schedule(agreed(plain, 2, 1150), index).map(it => it?.price) == [none, 1150, 1173]
-  expect schedule(agreed(carrying, 2, 1150), index).map(it => it?.price) == [none, 1150, none]
+  expect schedule(agreed(carrying, 2, 1150), index).map(it => it?.price) == [none, 1150, 1173]
 }
 
 test "a base month that's too late gives no price, even where one is agreed" {

@@ -25,16 +25,24 @@ pub fn percentages(audit: Audit, anniversary: Anniversary) -> Percentages {
   }
 }
 
+// An agreed price settles what the year before it shows as carried over.
 fn agreed(audit: Audit, number: Int) -> Percentages {
-  brought = audit.basis(number)?.carried
-  goes_on = audit.terms.clause.carries_past_agreed()
-  Percentages {
-    index: none,
-    applied: none,
-    carried: if goes_on { brought } else { 0 },
-    lost: if goes_on { 0 } else { brought },
-    cause: none,
+  lost: Percent? = if audit.anniversary(number - 1) is some(before) and not before.is_agreed() {
+    percentages(audit, before).carried
+  } else if audit.basis(number) is none {
+    none
+  } else {
+    0
   }
+
+  Percentages { index: none, applied: none, carried: 0, lost, cause: none }
+}
+
+// Whether the cap held anything back for an anniversary, even too little to show as a percentage.
+pub fn is_carried_to(audit: Audit, number: Int) -> Bool {
+  before = audit.anniversary(number - 1) else return false
+  if before.route is :from_last(increase) { return increase.carried > 0 }
+  audit.terms.clause.excess != :lost and held_back(before) > 0
 }
 
 fn from_last(increase: Increase) -> Percentages {

@@ -8,6 +8,7 @@ import ../rules/index { Index, Reading }
 import ../rules/month { Month }
 import ../rules/schedule { Anniversary, Target, Terms }
 import ./clause_words { fate, precision }
+import ./percentages
 
 pub data Step { label: Text, text: Text }
 
@@ -22,13 +23,8 @@ pub fn working(audit: Audit, anniversary: Anniversary, currency: Currency) -> Li
 // It gives no figure for what was held back, since that may be less sure than the price.
 fn agreed(audit: Audit, anniversary: Anniversary, currency: Currency) -> List<Step> {
   var steps = List<Step>()
-  if audit.basis(anniversary.number) is some(before) and before.carried > 0 {
-    text = if audit.terms.clause.carries_past_agreed() {
-      "None of what the cap held back is used, so it goes on to the next anniversary."
-    } else {
-      "What the cap held back was carried over for just this year, so it is lost."
-    }
-
+  if percentages.is_carried_to(audit, anniversary.number) {
+    text = "The agreed price settles what the cap held back, so that is lost."
     steps.push(Step { label: "Carried in", text })
   }
 
@@ -235,9 +231,9 @@ pub fn missing_months(audit: Audit, numbers: [Int]) -> List<Month> {
 
 // The anniversaries whose figures a worked-out price rests on.
 fn figures_for(terms: Terms, number: Int) -> List<Int> {
-  first = terms.first_read(number)
+  first = terms.last_agreed(number)
   if not terms.clause.builds_on_last() { return [first, number] }
-  List.filled_by(number + 1 - first, at => first + at).filter(n => terms.needs_figure(n))
+  List.filled_by(number + 1 - first, at => first + at)
 }
 
 // Such as "June 2025 and June 2026".

@@ -122,14 +122,16 @@ fn agreed_audit(change: fn(edit Clause)) -> Audit {
 test "the working says that a price was agreed, and what becomes of what was carried in" {
   agreed_step = "Agreed price: The parties agreed £1,060.00, so the index plays no part."
   expect steps(agreed_audit(it => it.excess = :lost), 2) == [agreed_step]
-  expect steps(agreed_audit(_ => {}), 2) == [
-    "Carried in: None of what the cap held back is used, so it goes on to the next anniversary.",
+  expect steps(agreed_audit(it => (it.method, it.excess) = (:starting_price, :lost)), 2)
+    == [agreed_step]
+
+  settled: List<Text> = [
+    "Carried in: The agreed price settles what the cap held back, so that is lost.",
     agreed_step,
   ]
-  expect steps(agreed_audit(it => it.excess = :carried_one_year), 2) == [
-    "Carried in: What the cap held back was carried over for just this year, so it is lost.",
-    agreed_step,
-  ]
+  expect steps(agreed_audit(_ => {}), 2) == settled
+  expect steps(agreed_audit(it => it.excess = :carried_one_year), 2) == settled
+  expect steps(agreed_audit(it => it.method = :starting_price), 2) == settled
 }
 
 test "from the starting price, the working goes from an agreed price" {
@@ -139,13 +141,13 @@ test "from the starting price, the working goes from an agreed price" {
   ]
 }
 
-test "a price waits for no figure before an agreed one, unless an excess is carried past it" {
+test "a price waits for no figure before an agreed one" {
   (clause, expected): (Clause, List<Text>) = each(
     (Clause { index_id: 1 }, ["Jan 2024", "Jan 2025", "Jan 2026"]),
     (Clause { index_id: 1, method: :starting_price }, ["Jan 2024", "Jan 2026"]),
     (
       Clause { index_id: 1, cap: 5, excess: :carried_until_used },
-      ["Jan 2021", "Jan 2022", "Jan 2024", "Jan 2025", "Jan 2026"],
+      ["Jan 2024", "Jan 2025", "Jan 2026"],
     ),
   )
 
