@@ -1,5 +1,5 @@
 import test_tabs { BrowserTab, css, wait }
-import ../fixture { open_book, small_book }
+import ../fixture { january_book, monthly, open_book, small_book }
 
 with test_tabs
 
@@ -25,6 +25,21 @@ test "the notice comes from whoever is out of pocket, until that's changed" {
 
   tab.click("Open Support")
   expect request(tab).starts_with("Please repay or credit £30.00 within 14 days.")
+}
+
+// Each of its two contracts was overbilled by 12 × 100 in 2022.
+fn open_overbilled() -> BrowserTab {
+  tab = open_book(january_book(["A", "B"].map(name => monthly(name, [(2022, 1200)]))))
+  tab.click("Notice")
+  tab
+}
+
+test "the side that's chosen is still the client after a look at Prices" {
+  tab = open_overbilled()
+  tab.type("We act for", "The supplier or landlord")
+  tab.click("Prices")
+  tab.click("Notice")
+  expect request(tab).starts_with("Our client will repay or credit £1,200.00 ")
 }
 
 test "the second reading is mentioned only on request" {
