@@ -20,6 +20,8 @@ claim 12 * Period.month.months == 12
   and 2 * Period.half_year.months == 12
   and Period.year.months == 12
 
+pub type Party = supplier | customer
+
 pub data Contract {
   name: Name,
   supplier: Text = "",
@@ -29,6 +31,8 @@ pub data Contract {
   // Another way to read the clause. It's only ever compared, and never sets a price.
   other_reading: Clause? = none,
   invoices: Invoices = Map(),
+  // The side that we act for, once that has been chosen.
+  client: Party? = none,
 }
 
 pub fn Contract.last_month(self) -> Month { @terms.month_of(@terms.years).plus(-1) }
@@ -63,10 +67,14 @@ pub fn Contract.record(edit self, from: Month, to: Month, amount: Price) {
     @invoices.get(month) == if months.has(month) { amount } else { (old @invoices).get(month) }
   }
 
+  claim @client == old @client
+
   for month in @invoice_months(from, to) { @invoices[month] = amount }
 }
 
 pub fn Contract.forget(edit self, from: Month, to: Month) {
+  claim @client == old @client
+
   @invoices.retain((month, _) => not (from <= month <= to))
 }
 
@@ -135,7 +143,7 @@ pub fn Contract.swap_readings(edit self) {
     identical(self, old self)
   }
 
-  claim identical(@invoices, old @invoices)
+  claim identical(@invoices, old @invoices) and @client == old @client
 
   if @has_late_second_base() { return }
 

@@ -19,6 +19,8 @@ pub fn correct(saved: Contract, entered: Contract) -> Contract {
       and not result.has_late_base()
   }
 
+  claim if succeeds { result.client == saved.client }
+
   claim if succeeds {
     if saved.other_reading is some(second) {
       result.other_reading is some(new_second)

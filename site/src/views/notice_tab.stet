@@ -3,11 +3,12 @@ import browser
 import icons { Icon }
 import widgets/toasts
 import ../rules/book { Entry }
+import ../rules/contract { Party }
 import ../state
 import ../today
 import ../words/hold_words
 import ../words/letter { Letter }
-import ../words/notice { Days, Options, Party }
+import ../words/notice { Days, Options }
 
 // This lasts from one contract to the next.
 var days: Days = 30

@@ -1,5 +1,5 @@
-import test_tabs { BrowserTab, css, wait }
-import ../fixture { january_book, monthly, open_book, small_book }
+import test_tabs { BrowserTab, css, open_tab, wait }
+import ../fixture { agree, january_book, monthly, open_book, small_book }
 
 with test_tabs
 
@@ -40,6 +40,84 @@ test "the side that's chosen is still the client after a look at Prices" {
   tab.click("Prices")
   tab.click("Notice")
   expect request(tab).starts_with("Our client will repay or credit £1,200.00 ")
+}
+
+fn on_behalf_of(tab: BrowserTab) -> Text { tab.texts(css(".letter .head span"))[1] }
+
+fn bill_2022(tab: BrowserTab, amount: Str) {
+  tab.click("Invoices")
+  tab.type("From", "Jan 2022")
+  tab.type("Up to", "Dec 2022")
+  tab.type("Each invoice was for", amount)
+  tab.click("Record")
+}
+
+// Something that a person might do between choosing a side and sending the notice.
+type Errand =
+  | other_contract
+  | indexes
+  | terms
+  | invoices
+  | agreed_price
+  | swap
+  | reload
+  | file
+  | other_tab
+
+// Returns the tab to go on in, which has the first contract open.
+fn run(errand: Errand, tab: BrowserTab) -> BrowserTab {
+  match errand {
+    :other_contract => {
+      tab.click("Open B")
+      tab.click("Open A")
+    }
+    :indexes => {
+      tab.click("Index figures")
+      tab.click("Contracts")
+    }
+    :terms => {
+      tab.click("Edit terms")
+      tab.type("Starting price", "1,500")
+      tab.click("Save")
+    }
+    :invoices => bill_2022(tab, "1000")
+    :agreed_price => {
+      tab.click("Prices")
+      agree(tab, "January 2022", "1,300")
+    }
+    :swap => {
+      tab.click("Two readings")
+      tab.click(css(".doubts li:first-child button"))
+      tab.click("Swap the readings")
+    }
+    :reload => tab.reload()
+    :file => {
+      tab.click("More")
+      tab.click("Save to a file")
+      other = open_tab("/", browser: "laptop")
+      other.add_file("saved.json", "application/json", tab.downloads()[0].body)
+      other.type(css("input[type='file']"), "saved.json")
+      return other
+    }
+    :other_tab => return open_tab("/")
+  }
+
+  tab
+}
+
+test "whatever is done next, a notice comes from the side that was chosen" {
+  set_time_limit(120s)
+
+  (option, name) = each(
+    ("The supplier or landlord", "[the supplier]"),
+    ("The customer or tenant", "[the customer]"),
+  )
+
+  first = open_overbilled()
+  first.type("We act for", option)
+  tab = run(each(Errand.all), first)
+  tab.click("Notice")
+  expect on_behalf_of(tab) == "On behalf of: {name}"
 }
 
 test "the second reading is mentioned only on request" {

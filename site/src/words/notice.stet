@@ -3,7 +3,7 @@ import time
 import ../rules/amounts { Currency, Money }
 import ../rules/billing { Checked, Run, Totals }
 import ../rules/book { Audit, Book }
-import ../rules/contract { Contract }
+import ../rules/contract { Contract, Party }
 import ../rules/hold
 import ../rules/month { Month }
 import ./clause_words { describe }
@@ -11,7 +11,6 @@ import ./letter { Letter, Paragraph, Section }
 import ./reading_words { differences }
 import ./working { list_months, missing_months }
 
-pub type Party = supplier | customer
 pub type Days = Int where 1 <= it <= 365, "must be from 1 to 365"
 
 // `client` is the party for whom the notice is sent.
@@ -40,6 +39,14 @@ pub fn draft(book: Book, contract: Contract, options: Options) -> Letter? {
         == billing.owed(contract.terms, found.anniversaries, contract.invoices)
       and letter.sections.last()?.paragraphs.last() is some(request)
       and asks_for(request.text, sums.balance(), book.currency, options.client)
+  }
+
+  // Once a side has been chosen, it never comes from the other, whichever of them owes.
+  claim if result is some(letter) and contract.client is some(chosen) {
+    letter.head.get(1) == "On behalf of: {name_of(contract, chosen)}"
+      and found.totals is some(sums)
+      and letter.sections.last()?.paragraphs.last() is some(request)
+      and asks_for(request.text, sums.balance(), book.currency, chosen)
   }
 
   audit = book.audit(contract, contract.terms.clause)
@@ -86,8 +93,10 @@ spec fn asks_for(text: Str, balance: Money, currency: Currency, client: Party) -
 
 fn Facts.money(self, amount: Money) -> Text { @currency.show(amount.abs()) }
 
-fn Facts.name(self, party: Party) -> Text {
-  given = if party == :supplier { @contract.supplier } else { @contract.customer }
+fn Facts.name(self, party: Party) -> Text { name_of(@contract, party) }
+
+fn name_of(contract: Contract, party: Party) -> Text {
+  given = if party == :supplier { contract.supplier } else { contract.customer }
   if given.is_blank() { "[the {party.name}]" } else { given.trim() }
 }
 
