@@ -10,7 +10,7 @@ A first visit shows an example, whose parties and figures are made up.
 2. Under **Contracts**, add each contract with its method, base month, delay, share, margin, floor, cap and treatment of increases above the cap. A percentage may be typed as "4%", and an amount as "£18,500", with the book's own currency sign in front and a point before any pence or cents. Click a price in the grid to see its working. If the parties agreed an anniversary's price, enter it in the contract's **Prices**.
 3. In a contract's **Invoices**, record what was billed. The grid marks each year that was underbilled or overbilled.
 4. If the clause is unclear, **Two readings** shows what the usual doubts are worth, and sets any second reading beside the first.
-5. **Notice** drafts a letter for either side, to copy, download or print. It's a draft, and not legal advice.
+5. **Notice** drafts a letter for either side, to copy, download or print. It's a draft, and not legal advice. "We act for" says "Whoever is out of pocket" until you choose a side, and the letter then comes from the customer if it's owed money, and otherwise from the supplier. A choice is saved with its contract, as one step for Undo.
 
 The header has Undo, and saves or opens everything as a file. Delete doesn't ask, and Undo ends at a reload or at another tab's change. If what's saved in the browser can't be read, a warning offers that text as a download, until the next change is saved.
 
@@ -109,6 +109,7 @@ Where the next three rules say how a price is reached, they mean one that isn't 
 - Each recorded invoice that has a price is checked once, against the price for its own year.
 - The header's totals add up the contracts that aren't held. Provisional amounts are netted only within a contract.
 - Unless the first reading is held, a notice is drafted exactly when an invoice differs from a final price on the first reading. Its last paragraph gives the balance, which is what was due less what was billed on final prices, and has the side that owes it pay. Which party's name goes with each side is only tested.
+- Once a contract has a side, its notice is on behalf of that side, and its last paragraph is worded for that side, whoever owes. Correcting the terms, recording or removing a run of invoices, agreeing a price and swapping the readings all keep the side. That the field saves it, and that it lasts through reloads and files, is only tested.
 - The sum at stake between two readings is the difference in price, over the invoices whose price is final on both. It's called "less" or "more" the right way round.
 
 **Correcting the first reading never makes the readings differ on a term on which they agreed.**
@@ -120,7 +121,7 @@ It's also proved that adding a contract or an index overwrites none, that an ind
 ## What's only tested
 
 - How an amount is written out, as in "£1,250.00". The claims about the notice use the same function as the code.
-- The rest of the notice: who it's to and from, its summary, its working, its invoice lines, the sums that it gives for provisional prices and for a second reading, and that it leaves out a doubtful price and a second reading that's held.
+- The rest of the notice: who it's to, its summary, its working, its invoice lines, the sums that it gives for provisional prices and for a second reading, and that it leaves out a doubtful price and a second reading that's held.
 - The percentages that are shown from the starting price, the clause's sentence, and that work saved before a clause had a method, a share or a margin, or before a price could be agreed, opens with the same prices and sums.
 - How an agreed price is marked and worded, what's shown as carried over or lost beside it, that the form saves it to the right contract and year, and that removing it puts back each of the other sums.
 - Each year's totals in the grid and the CSV, which reason is given for a hold, that the list of invoices shows no sum for a held reading, which figures are asked for, and which second readings are suggested.

@@ -27,7 +27,7 @@ fn book_of(entered: Entered) -> Book {
   clause = Clause { ..entered.clause, index_id: 1, base_month: none }
   terms = Terms { start: Month.of(2020, 1), years: 6, price: entered.price, clause }
 
-  var contract = Contract { name: "Any", period: :month, terms }
+  var contract = Contract { name: "Any", period: :month, terms, client: :supplier }
   var index = Index {
     name: "Any",
     series: [Series { name: "a" }, Series { name: "b", link: entered.link }],
@@ -83,12 +83,7 @@ test "a notice never asks for anything from a price that's built on a missing fi
     if amount is not none and audit.year(number) is none { owed = 0 }
   }
 
-  options = Options {
-    client: :supplier,
-    date: time.date(Clock.now()),
-    days: 30,
-    answers_other_reading: false,
-  }
+  options = Options { date: time.date(Clock.now()), days: 30, answers_other_reading: false }
 
   text = notice.draft(made, contract, options)?.plain_text() else ""
   expect text.contains("Please pay") == (owed > 0)
@@ -109,7 +104,7 @@ test "any agreed prices can be saved, exported and given notice of" (
     == agreed.count(price => price is not none)
 
   date = time.date(Clock.now())
-  options = Options { client: :supplier, date, days: 30, answers_other_reading: false }
+  options = Options { date, days: 30, answers_other_reading: false }
   letter = notice.draft(made, made.contracts[1], options) else return
   for at, price in agreed {
     if price is some(amount) and entered.billed[at + 1] is not none {

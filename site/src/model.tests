@@ -337,12 +337,12 @@ test "the sum at stake is the model's" (seed: u32) {
 test "each total that a notice gives is the model's" (seed: u32) {
   made = any_book(seed)
   date = time.date(Clock.now())
-  options = Options { client: :supplier, date, days: 30, answers_other_reading: true }
+  options = Options { date, days: 30, answers_other_reading: true }
   for _, contract in made.contracts {
     billed = billed_by_year(contract)
     prices = prices_on(made, contract.terms, contract.terms.clause)
     errors = shortfalls(billed, prices)
-    letter = notice.draft(made, contract, options)
+    letter = notice.draft(made, Contract { ..contract, client: :supplier }, options)
     held = contract.readings().map(clause => is_held(made, contract, clause))
     expect (letter is none) == (held[0] or errors.all(it => it == 0))
 

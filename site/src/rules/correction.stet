@@ -12,14 +12,16 @@ pub type Refusal =
   | second_one_year_carry
   | stranded_price(Month)
 
-// The contract to save, once `entered` has been typed over `saved`.
+// The contract to save, once `entered` has been typed over `saved`. It keeps the side that we act
+// for.
 pub fn correct(saved: Contract, entered: Contract) -> Contract {
   claim if succeeds {
-    identical(result, Contract { ..entered, other_reading: result.other_reading })
-      and not result.has_late_base()
+    identical(result, Contract {
+      ..entered,
+      other_reading: result.other_reading,
+      client: saved.client,
+    }) and not result.has_late_base()
   }
-
-  claim if succeeds { result.client == saved.client }
 
   claim if succeeds {
     if saved.other_reading is some(second) {
@@ -46,8 +48,9 @@ pub fn correct(saved: Contract, entered: Contract) -> Contract {
   if entered.terms.has_late_base() { fail Refusal.late_base }
   if entered.terms.stranded() is some(month) { fail Refusal.stranded_price(month) }
 
-  second = saved.other_reading else return Contract { ..entered, other_reading: none }
-  corrected = Contract { ..entered, other_reading: follow(saved.terms, second, entered.terms) }
+  var corrected = Contract { ..entered, other_reading: none, client: saved.client }
+  second = saved.other_reading else return corrected
+  corrected.other_reading = follow(saved.terms, second, entered.terms)
   if corrected.has_late_second_base() { fail Refusal.late_second_base }
   corrected
 }

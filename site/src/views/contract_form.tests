@@ -1,5 +1,5 @@
 import test_tabs { BrowserTab, css, open_tab }
-import ../fixture { book_with_second_base, findings, open_book, prices, small_book }
+import ../fixture { book_with_second_base, findings, open_book, prices, saved_book, small_book }
 import ./clause_fields { late_base, late_second_base }
 
 with test_tabs
@@ -29,6 +29,7 @@ test "a new contract gets its row, and is opened" {
   expect prices(tab, 3) == ["£18,500.00", "£19,610.00", "£20,786.60", "£21,410.20"]
   expect tab.texts(css(".contract-panel h2")) == ["Hosting"]
   expect tab.count(css("dialog")) == 0
+  expect saved_book(tab)?.contracts[3].client is none
 }
 
 test "a form that's left half filled adds nothing, and is blank the next time" {

@@ -56,6 +56,8 @@ test "work from before agreed prices opens as it was, from the browser or from a
   tab.click("Two readings")
   expect tab.texts(css(".comparison td:nth-child(3)"))[1..]
     == ["provisional£1,010.00", "provisional£1,060.50", "provisional£1,113.53"]
+  tab.click("Notice")
+  expect tab.value("We act for") == ""
 }
 
 test "a file that isn't a book, or that breaks a rule, changes nothing" {

@@ -14,23 +14,19 @@ import ../words/notice { Days, Options }
 var days: Days = 30
 
 pub view NoticeTab(entry: Entry) {
-  // It's usually the side that's out of pocket that writes.
-  var client = if entry.audit.totals is some(totals) and totals.balance() < 0 {
-    Party.customer
-  } else {
-    Party.supplier
-  }
-
   var answers_other_reading = false
 
   live options = Options {
-    client: @client,
     date: today.date,
     days: @days,
     answers_other_reading: @answers_other_reading,
   }
 
   live draft = notice.draft(state.book, entry.contract, @options)
+
+  fn act_for(client: Party?) {
+    state.change_contract(entry.id, saved => saved.client = client)
+  }
 
   if @draft is some(draft) {
     <div class="beside">
@@ -39,7 +35,8 @@ pub view NoticeTab(entry: Entry) {
         <h3>"Before you send it"</h3>
         <label>
           "We act for"
-          <select value={edit @client}>
+          <select value={entry.contract.client} on.change={act_for(value)}>
+            <option value="">"Whoever is out of pocket"</option>
             <option value="supplier">"The supplier or landlord"</option>
             <option value="customer">"The customer or tenant"</option>
           </select>

@@ -1,5 +1,5 @@
 import test_tabs { BrowserTab, css, open_tab, wait }
-import ../fixture { agree, january_book, monthly, open_book, small_book }
+import ../fixture { agree, january_book, monthly, open_book, saved_book, small_book }
 
 with test_tabs
 
@@ -50,6 +50,52 @@ fn bill_2022(tab: BrowserTab, amount: Str) {
   tab.type("Up to", "Dec 2022")
   tab.type("Each invoice was for", amount)
   tab.click("Record")
+}
+
+test "each contract has its own side, whoever turns out to owe" {
+  tab = open_overbilled()
+  expect tab.texts(css(".options option:checked")) == ["Whoever is out of pocket"]
+  expect on_behalf_of(tab) == "On behalf of: [the customer]"
+  tab.type("We act for", "The supplier or landlord")
+
+  tab.click("Open B")
+  expect tab.texts(css(".options option:checked")) == ["Whoever is out of pocket"]
+  expect request(tab).starts_with("Please repay or credit £1,200.00 ")
+  tab.type("We act for", "The customer or tenant")
+  bill_2022(tab, "1000")
+  tab.click("Notice")
+  expect tab.texts(css(".options option:checked")) == ["The customer or tenant"]
+  expect request(tab).starts_with("Please send an invoice for £1,200.00, which our client will pay")
+
+  tab.type("We act for", "Whoever is out of pocket")
+  expect request(tab).starts_with("Please pay £1,200.00 ")
+  expect saved_book(tab)?.contracts.values().map(it => it.client) == some([some(:supplier), none])
+}
+
+test "choosing a side is one step for Undo, and the field follows" {
+  tab = open_overbilled()
+  tab.type("We act for", "The supplier or landlord")
+  tab.click("Undo")
+  expect (tab.value("We act for"), on_behalf_of(tab)) == ("", "On behalf of: [the customer]")
+  expect tab.is_disabled("Undo")
+  tab.click("Redo")
+  expect (tab.value("We act for"), on_behalf_of(tab))
+    == ("supplier", "On behalf of: [the supplier]")
+}
+
+test "terms that were being edited keep a side that another tab chooses" {
+  tab = open_overbilled()
+  tab.click("Edit terms")
+  tab.type("Term in years", "6")
+  other = open_tab("/")
+  other.click("Notice")
+  other.type("We act for", "The supplier or landlord")
+
+  // The first press may only point out what the other tab has changed.
+  tab.click("Save")
+  if tab.is_visible("Save") { tab.click("Save") }
+  expect saved_book(tab)?.contracts[1].terms.years == 6
+  expect on_behalf_of(tab) == "On behalf of: [the supplier]"
 }
 
 // Something that a person might do between choosing a side and sending the notice.

@@ -13,12 +13,12 @@ import ./working { list_months, missing_months }
 
 pub type Days = Int where 1 <= it <= 365, "must be from 1 to 365"
 
-// `client` is the party for whom the notice is sent.
-pub data Options { client: Party, date: time.Date, days: Days, answers_other_reading: Bool }
+pub data Options { date: time.Date, days: Days, answers_other_reading: Bool }
 
-// What every part of a notice is drawn from.
+// What every part of a notice is drawn from. `client` is the party for whom it's sent.
 type Facts {
   contract: Contract,
+  client: Party,
   audit: Audit,
   totals: Totals,
   currency: Currency,
@@ -38,22 +38,21 @@ pub fn draft(book: Book, contract: Contract, options: Options) -> Letter? {
       and sums.balance().units
         == billing.owed(contract.terms, found.anniversaries, contract.invoices)
       and letter.sections.last()?.paragraphs.last() is some(request)
-      and asks_for(request.text, sums.balance(), book.currency, options.client)
+      and asks_for(request.text, sums.balance(), book.currency, sender(contract, sums.balance()))
   }
 
   // Once a side has been chosen, it never comes from the other, whichever of them owes.
   claim if result is some(letter) and contract.client is some(chosen) {
     letter.head.get(1) == "On behalf of: {name_of(contract, chosen)}"
-      and found.totals is some(sums)
-      and letter.sections.last()?.paragraphs.last() is some(request)
-      and asks_for(request.text, sums.balance(), book.currency, chosen)
   }
 
   audit = book.audit(contract, contract.terms.clause)
   totals = try audit.totals
   if totals.under == 0 and totals.over == 0 { return none }
 
-  facts = Facts { contract, audit, totals, currency: book.currency, options }
+  out_of_pocket: Party = if totals.balance() < 0 { :customer } else { :supplier }
+  client = contract.client else out_of_pocket
+  facts = Facts { contract, client, audit, totals, currency: book.currency, options }
   sections = [
     Section.of("Summary", [facts.introduction(), facts.finding()]),
     Section.of("The index clause", facts.clause()),
@@ -68,13 +67,19 @@ pub fn draft(book: Book, contract: Contract, options: Options) -> Letter? {
   Letter {
     title: "Notice of {facts.error()}",
     head: [
-      "To: {facts.name(if options.client == :supplier { :customer } else { :supplier })}",
-      "On behalf of: {facts.name(options.client)}",
+      "To: {facts.name(if client == :supplier { :customer } else { :supplier })}",
+      "On behalf of: {facts.name(client)}",
       "Contract: {contract.name}",
       "Date: {date.day} {Month.of(date.year, date.month).in_full()}",
     ],
     sections: sections.filter(section => not section.paragraphs.is_empty()),
   }
+}
+
+// The side that has been chosen, or else whoever is out of pocket.
+spec fn sender(contract: Contract, balance: Money) -> Party {
+  if contract.client is some(chosen) { return chosen }
+  if balance >= 0 { :supplier } else { :customer }
 }
 
 // Whether a paragraph has the customer pay `balance`, or the supplier repay it if it's negative.
@@ -135,7 +140,7 @@ fn these(invoices: [Checked], are_provisional: Bool = false) -> Text {
 }
 
 fn Facts.introduction(self) -> Text {
-  "We act for {@name(@options.client)}. Under the contract, {@name(:supplier)} invoices "
+  "We act for {@name(@client)}. Under the contract, {@name(:supplier)} invoices "
     + "{@name(:customer)} each {@contract.period.noun}, at a price that follows an index."
 }
 
@@ -222,7 +227,7 @@ fn Facts.other_reading(self, book: Book) -> List<Text> {
 }
 
 fn Facts.request(self) -> Text {
-  claim asks_for(result, @totals.balance(), @currency, @options.client)
+  claim asks_for(result, @totals.balance(), @currency, @client)
 
   balance = @totals.balance()
   (sum, within) = (@money(balance), "within {@options.days.with_noun("day", "days")}")
@@ -230,7 +235,7 @@ fn Facts.request(self) -> Text {
     return "No payment is needed. Please confirm {within} that you agree."
   }
 
-  asked = match (@options.client, balance > 0) {
+  asked = match (@client, balance > 0) {
     (:supplier, true) => "Please pay {sum} {within}."
     (:customer, false) => "Please repay or credit {sum} {within}."
     (:supplier, false) => "Our client will repay or credit {sum} {within}. Please confirm which."

@@ -5,8 +5,8 @@ import ../rules/helpers { month }
 
 fn text_of(book: Book, id: Int, client: Party) -> Text? {
   date = time.Date.parse("2027-01-09") else panic("that's a date")
-  options = Options { client, date, days: 28, answers_other_reading: true }
-  (try draft(book, book.contracts[id], options)).plain_text()
+  options = Options { date, days: 28, answers_other_reading: true }
+  (try draft(book, Contract { ..book.contracts[id], client }, options)).plain_text()
 }
 
 fn lines_of(book: Book, id: Int, client: Party = :supplier) -> List<Text> {
