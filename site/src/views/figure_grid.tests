@@ -1,7 +1,11 @@
 import test_tabs { BrowserTab, css }
-import ../fixture { findings, open_book, prices, saved_book, small_book, type_figure }
+import ../fixture {
+  findings, four_year_book, open_book, prices, saved_book, small_book, type_figure,
+}
 import ../rules/amounts { Points }
+import ../rules/clause { Clause }
 import ../rules/helpers { month }
+import ../rules/level { Link }
 
 with test_tabs
 
@@ -17,6 +21,47 @@ test "each base has its figures, and those that are missing are asked for" {
   expect tab.texts(css("[data-month^='Feb']"))
     == ["100.0", "110.0", "112.2", "", "103.0", "needed", "107.12", "needed"]
   expect tab.texts(css(".overdue li")) == ["February 2025, for Lease", "February 2027, for Lease"]
+}
+
+// The old base has only January 2021, and the new one is empty. 2022 was billed correctly.
+fn open_restarted(link_month: Month?) -> BrowserTab {
+  var book = four_year_book([100], Clause { index_id: 1 }, [(2022, 1100)])
+  restarted = Series { name: "2023 = 100", link: Link { earlier: 115.5, later: 100 }, link_month }
+  book.indexes[1] = book.index(1).with_series(restarted)
+  tab = open_book(book)
+  tab.click("Index figures")
+  tab
+}
+
+// The years whose January is marked as needed, on the old base and on the new.
+fn needed(tab: BrowserTab) -> List<List<Int>> {
+  ["2015 = 100", "2023 = 100"].map(base => [2021, 2022, 2023, 2024].filter(year => {
+    tab.texts(css("[aria-label='Base {base}'] [data-month='Jan {year}']")) == ["needed"]
+  }))
+}
+
+test "across a link with no month, a figure is needed on each base that it could belong on" {
+  tab = open_restarted(none)
+  expect needed(tab) == [[2022, 2023, 2024], [2022, 2023, 2024]]
+  expect tab.texts(css(".overdue li"))
+    == ["January 2022, for A", "January 2023, for A", "January 2024, for A"]
+
+  type_figure(tab, "2015 = 100", "Jan 2022", "110")
+  expect needed(tab) == [[2023, 2024], [2023, 2024]]
+  tab.click("Contracts")
+  expect findings(tab) == ["£0.00", "£0.00", "£0.00"]
+
+  tab.click("Index figures")
+  type_figure(tab, "2023 = 100", "Jan 2023", "100")
+  expect needed(tab) == [[], [2024]]
+  type_figure(tab, "2023 = 100", "Jan 2024", "102")
+  tab.click("Contracts")
+  expect prices(tab, 1)[1..] == ["£1,100.00", "£1,155.00", "£1,178.10"]
+}
+
+test "across a link with a month, a figure is needed on just one base" {
+  tab = open_restarted(month("Jan 2023"))
+  expect needed(tab) == [[2022, 2023], [2024]]
 }
 
 test "many contracts that wait for one figure are counted, and not listed" {
