@@ -109,13 +109,13 @@ pub fn Index.months(self) -> List<Month> { @series.flat_map(series => series.fig
 
 // The base that was in use in a month. Each takes over after its link month, or if it has none,
 // after the last figure on the bases before it.
-pub fn Index.base_for(self, month: Month) -> Size {
+pub fn Index.bases_for(self, month: Month) -> List<Size> {
   for base in reverse 1..@series.size {
     last_before = @series[..base].flat_map(series => series.figures.keys()).max()
-    if (@series[base].link_month else last_before else return base) < month { return base }
+    if (@series[base].link_month else last_before else return [base]) < month { return [base] }
   }
 
-  0
+  [0]
 }
 
 // Whether a base has a figure for a month that an older base has too.

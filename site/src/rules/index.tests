@@ -1,3 +1,4 @@
+import random
 import ./level
 
 // The old base has June and December of 2024. The new one restates June, badly, and adds a month.
@@ -35,10 +36,49 @@ test "the latest earlier figure stands in for a missing one, and a later one nev
 
 test "a new base takes over after the old one's last figure, or else after its link month" {
   var index = restarted()
-  expect [Month.of(2024, 12), Month.of(2025, 1)].map(month => index.base_for(month)) == [0, 1]
+  expect [Month.of(2024, 12), Month.of(2025, 1)].map(month => index.bases_for(month)) == [[0], [1]]
 
   index.series[1].link_month = Month.of(2024, 6)
-  expect [Month.of(2024, 6), Month.of(2024, 7)].map(month => index.base_for(month)) == [0, 1]
+  expect [Month.of(2024, 6), Month.of(2024, 7)].map(month => index.bases_for(month)) == [[0], [1]]
+}
+
+// Whether nothing that has been typed says that a month comes before a base, or after it.
+fn could_be_on(index: Index, base: Int, month: Month) -> Bool {
+  for other, series in index.series {
+    if other < base and series.figures.any((known, _) => known > month) { return false }
+    if other > base and series.figures.any((known, _) => known < month) { return false }
+    if series.link_month is some(linked) and (linked < month) != (other <= base) { return false }
+  }
+
+  true
+}
+
+test "a missing figure is asked for where it was published, and on no base that's ruled out" (
+  seed: u32,
+) {
+  // The index is restarted now and then. Only some links have a month, and few figures are typed.
+  var rng = random.new(seed), index = Index { name: "Any", series: [Series { name: "" }] }
+  var published_on = Map<Month, Size>()
+  for offset in 0..24 {
+    month = Month.of(2021, 1).plus(offset)
+    if rng.below(8) == 0 {
+      link_month: Month? = if rng.below(3) == 0 { month.plus(-1) } else { none }
+      index = index.with_series(Series { name: "", link_month })
+    }
+
+    newest = index.series.size - 1
+    if rng.below(6) == 0 {
+      index.series[newest].enter(month, 100)
+    } else {
+      published_on[month] = newest
+    }
+  }
+
+  bases = List.filled_by(index.series.size, base => base)
+  for month, base in published_on {
+    expect index.bases_for(month).has(base)
+    expect index.bases_for(month) == bases.filter(other => could_be_on(index, other, month))
+  }
 }
 
 test "no figure is entered in a year that couldn't be read back" {

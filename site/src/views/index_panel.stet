@@ -46,7 +46,7 @@ pub view IndexPanel(id: Int, index: Index) {
           index={index}
           base={base}
           readers={@readers}
-          wanted={@overdue.filter(month => index.base_for(month) == base)}
+          wanted={@overdue.filter(month => index.bases_for(month).has(base))}
         />
       </section>
     }
