@@ -19,6 +19,13 @@ The header has Undo, and saves or opens everything as a file. Delete doesn't ask
     stet test           # runs the tests, some of them in Chromium
     stet release        # writes the site to site/dist
 
+## Which base a figure goes on
+
+The page can't tell which base a figure is on, so one that's typed on the wrong base gives a wrong price. Each goes only on the base that it was published on.
+
+- Across a link with a month, a missing figure is marked "needed" on the old base up to that month, and on the new one after it.
+- Across a link with no month, it's marked on both, with a row on each, and each says that the page can't tell. If the old base has a later figure, it's marked only there, and otherwise if the new one has an earlier figure, only there. Restated history counts as such a figure, so give the link its month if you can.
+
 ## The forms of clause
 
 Each reading has a **method**, which is from the last price unless you choose the starting price. It has a **share** of the index's change, which is a whole percentage from 1 to 100, and a **margin** of −20 to 20 percentage points, to at most 6 decimal places. They're 100 and 0 unless you change them, and work that was saved without these terms opens with those defaults.
@@ -124,7 +131,7 @@ It's also proved that adding a contract or an index overwrites none, that an ind
 - The rest of the notice: who it's to, its summary, its working, its invoice lines, the sums that it gives for provisional prices and for a second reading, and that it leaves out a doubtful price and a second reading that's held.
 - The percentages that are shown from the starting price, the clause's sentence, and that work saved before a clause had a method, a share or a margin, or before a price could be agreed, opens with the same prices and sums.
 - How an agreed price is marked and worded, what's shown as carried over or lost beside it, that the form saves it to the right contract and year, and that removing it puts back each of the other sums.
-- Each year's totals in the grid and the CSV, which reason is given for a hold, that the list of invoices shows no sum for a held reading, which figures are asked for, and which second readings are suggested.
+- Each year's totals in the grid and the CSV, which reason is given for a hold, that the list of invoices shows no sum for a held reading, which figures are asked for and on which bases, and which second readings are suggested.
 - That the forms for a new contract and for a second reading refuse a late base month, that editing the second reading leaves the first, and that a file with a late base month is only opened on request. If one does get in, it's proved to give no price after the first year.
 - Reading typed and pasted text, with or without a sign, removing invoices, saving, downloading unreadable work, Undo, two tabs at once, the charts, and all that the page shows, including that each view passes the right contract and reading to the calculation.
 

@@ -107,15 +107,23 @@ fn Index.latest_before(self, month: Month) -> Month? {
 // Every month that has a figure, in no particular order. One that's on two bases is there twice.
 pub fn Index.months(self) -> List<Month> { @series.flat_map(series => series.figures.keys()) }
 
-// The base that was in use in a month. Each takes over after its link month, or if it has none,
-// after the last figure on the bases before it.
+// The bases that could have been in use in a month. Each takes over after its link month. Across a
+// link that has none, only a later figure on the old base, or an earlier one on the new, can tell.
 pub fn Index.bases_for(self, month: Month) -> List<Size> {
-  for base in reverse 1..@series.size {
-    last_before = @series[..base].flat_map(series => series.figures.keys()).max()
-    if (@series[base].link_month else last_before else return [base]) < month { return [base] }
+  first = @series.find_last_where(it => it.link_month is some(linked) and linked < month) else 0
+
+  var bases: List<Size> = [first]
+  for base in first + 1..@series.size {
+    (replaced, restarted) = (@series[base - 1], @series[base])
+    if restarted.link_month is not none or replaced.figures.any((known, _) => known >= month) {
+      break
+    }
+
+    if restarted.figures.any((known, _) => known < month) { bases.clear() }
+    bases.push(base)
   }
 
-  [0]
+  bases
 }
 
 // Whether a base has a figure for a month that an older base has too.

@@ -34,7 +34,7 @@ test "the latest earlier figure stands in for a missing one, and a later one nev
   expect restarted().reading(Month.of(2024, 5)) is none
 }
 
-test "a new base takes over after the old one's last figure, or else after its link month" {
+test "a base that restates history takes over after the old one's last figure, or its link month" {
   var index = restarted()
   expect [Month.of(2024, 12), Month.of(2025, 1)].map(month => index.bases_for(month)) == [[0], [1]]
 

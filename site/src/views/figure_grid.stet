@@ -75,7 +75,7 @@ fn usual_years(index: Index, base: Size, wanted: [Month], now: Month) -> (Int, I
   (max((months.min() else now).year(), first_year), (months.max() else now).year())
 }
 
-// `wanted` has the missing months that belong on this base.
+// `wanted` has the missing months that could belong on this base.
 pub view FigureGrid(
   id: Int,
   index: Index,

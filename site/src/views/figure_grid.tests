@@ -45,6 +45,9 @@ test "across a link with no month, a figure is needed on each base that it could
   expect needed(tab) == [[2022, 2023, 2024], [2022, 2023, 2024]]
   expect tab.texts(css(".overdue li"))
     == ["January 2022, for A", "January 2023, for A", "January 2024, for A"]
+  expect tab.count(css(".which-base")) == 2
+  expect tab.has_text(css(".base:first-of-type"), "the page can't tell which it belongs on")
+  expect tab.has_text(css(".base:last-of-type"), "only on the base that it was published on")
 
   type_figure(tab, "2015 = 100", "Jan 2022", "110")
   expect needed(tab) == [[2023, 2024], [2023, 2024]]
@@ -54,6 +57,7 @@ test "across a link with no month, a figure is needed on each base that it could
   tab.click("Index figures")
   type_figure(tab, "2023 = 100", "Jan 2023", "100")
   expect needed(tab) == [[], [2024]]
+  expect tab.count(css(".which-base")) == 0
   type_figure(tab, "2023 = 100", "Jan 2024", "102")
   tab.click("Contracts")
   expect prices(tab, 1)[1..] == ["£1,100.00", "£1,155.00", "£1,178.10"]
@@ -62,6 +66,7 @@ test "across a link with no month, a figure is needed on each base that it could
 test "across a link with a month, a figure is needed on just one base" {
   tab = open_restarted(month("Jan 2023"))
   expect needed(tab) == [[2022, 2023], [2024]]
+  expect tab.count(css(".which-base")) == 0
 }
 
 test "many contracts that wait for one figure are counted, and not listed" {

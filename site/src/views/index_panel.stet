@@ -18,6 +18,7 @@ pub view IndexPanel(id: Int, index: Index) {
 
   live readers = needs.readers(state.book, id)
   live overdue = needs.overdue(state.book, id, today.month)
+  live bases = Map.of(@overdue, month => (month, index.bases_for(month)))
 
   <div class="index-panel">
     <div class="beside">
@@ -39,14 +40,21 @@ pub view IndexPanel(id: Int, index: Index) {
       }
     </div>
     for base, series in index.series key base {
+      wanted = @overdue.filter(month => @bases[month].has(base))
       <section class="base" aria-label="Base {series.name}">
         <BaseHeading id={id} index={index} base={base} on.edit={@edited_base = base}/>
+        if wanted.any(month => @bases[month].size > 1) {
+          <p class="alert warning which-base">
+            "Where a figure is needed both here and on another base, the page can't tell which it "
+            "belongs on, since the link has no month. It goes only on the base that it was published on."
+          </p>
+        }
         <FigureGrid
           id={id}
           index={index}
           base={base}
           readers={@readers}
-          wanted={@overdue.filter(month => index.bases_for(month).has(base))}
+          wanted={wanted}
         />
       </section>
     }
