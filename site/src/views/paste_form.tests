@@ -1,14 +1,20 @@
-import test_tabs { css }
-import ../fixture { open_book, prices, small_book }
+import test_tabs { BrowserTab, css }
+import ../fixture { four_year_book, open_book, prices, small_book }
+import ../rules/amounts { Price }
+import ../rules/clause { Clause }
 
-test "a pasted list says what it will do, and then goes into its own base" with test_tabs {
+with test_tabs
+
+const list_field = "A month and its figure on each line"
+
+test "a pasted list says what it will do, and then goes into its own base" {
   tab = open_book(small_book())
   tab.click("Index figures")
   tab.click("Paste a list into 2023 = 100")
   expect tab.is_disabled("Add the figures")
 
   list = "Month,CPI\n2025 FEB,105.06\n2024 FEB,103\n2026 FEB,110.313"
-  tab.type("A month and its figure on each line", list)
+  tab.type(list_field, list)
   expect tab.texts(css("dialog p")) == [
     "3 figures, from Feb 2024 to Feb 2026. 1 will replace what's there now. "
       + "1 line will be skipped, beginning with “Month,CPI”.",
@@ -18,4 +24,32 @@ test "a pasted list says what it will do, and then goes into its own base" with 
   tab.click("Add the figures")
   tab.click("Contracts")
   expect prices(tab, 1)[4..6] == ["£1,180.78", "£1,239.82"]
+}
+
+// The invoices for 2023 and 2024 are correct.
+fn paste(list: Str) -> BrowserTab {
+  billed: List<(Int, Price)> = [(2023, 1155), (2024, 1178.10)]
+  tab = open_book(four_year_book([100, 110, 115.5, 117.81], Clause { index_id: 1 }, billed))
+  tab.click("Index figures")
+  tab.click("Paste a list into 2015 = 100")
+  tab.type(list_field, list)
+  tab
+}
+
+const restated = "Jan 2024 102\nJan 2023 100"
+
+test "a list that would replace figures names the first, and can't just be added" {
+  tab = paste(restated)
+  expect tab.is_disabled("Add the figures")
+  expect tab.texts(css("dialog .alert")) == [
+    "For January 2023, 115.5 would be replaced by 100.0. Figures on a new base belong under "
+      + "“Restart on a new base”.",
+  ]
+}
+
+test "a list that only repeats figures and adds others goes straight in" {
+  tab = paste("Jan 2024 117.81\nJan 2025 120")
+  expect tab.count(css("dialog .alert, dialog input")) == 0
+  tab.click("Add the figures")
+  expect tab.texts(css("[data-month='Jan 2025']")) == ["120.0"]
 }
