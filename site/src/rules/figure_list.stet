@@ -1,5 +1,6 @@
 // Reads a list of months and figures, as it's copied from a statistics office's download.
 import ./amounts { Figure, Points }
+import ./index { Series }
 import ./month { Month }
 
 // `skipped` has each line that isn't blank and gave no figure, such as a heading or a repeat.
@@ -16,6 +17,20 @@ pub fn read_list(text: Str) -> FigureList {
   }
 
   found
+}
+
+// A figure that a base has, and the different one that a list gives for its month.
+pub data Replacement { month: Month, was: Figure, now: Figure }
+
+// `corrections` has the replacements that the person has seen and meant.
+pub fn FigureList.add_to(self, edit series: Series, corrections: [Replacement]) {
+  // No figure is lost or changed, except by one of those.
+  claim every month, was in old series.figures {
+    series.figures.get(month) is some(now)
+      and (now == was or corrections.has(Replacement { month, was, now }))
+  }
+
+  for month, figure in @figures { series.enter(month, figure) }
 }
 
 fn read_line(line: Str) -> (Month, Figure)? {

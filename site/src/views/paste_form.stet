@@ -10,12 +10,8 @@ pub view PasteForm(id: Int, base: Size, series: Series, on.close) {
   live list = read_list(@text)
 
   fn save() {
-    figures = copy @list.figures
-    state.change_series(
-      id,
-      base,
-      saved => for month, figure in figures { saved.enter(month, figure) },
-    )
+    pasted = copy @list
+    state.change_series(id, base, saved => pasted.add_to(edit saved, []))
     on.close()
   }
 
