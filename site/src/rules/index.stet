@@ -109,10 +109,10 @@ pub fn Index.months(self) -> List<Month> { @series.flat_map(series => series.fig
 
 // The bases that could have been in use in a month. Each takes over after its link month. Across a
 // link that has none, only a later figure on the old base, or an earlier one on the new, can tell.
-pub fn Index.bases_for(self, month: Month) -> List<Size> {
+pub fn Index.bases_for(self, month: Month) -> List<Int> {
   first = @series.find_last_where(it => it.link_month is some(linked) and linked < month) else 0
 
-  var bases: List<Size> = [first]
+  var bases: List<Int> = [first]
   for base in first + 1..@series.size {
     (replaced, restarted) = (@series[base - 1], @series[base])
     if restarted.link_month is not none or replaced.figures.any((known, _) => known >= month) {

@@ -49,13 +49,7 @@ pub view IndexPanel(id: Int, index: Index) {
             "belongs on, since the link has no month. It goes only on the base that it was published on."
           </p>
         }
-        <FigureGrid
-          id={id}
-          index={index}
-          base={base}
-          readers={@readers}
-          wanted={wanted}
-        />
+        <FigureGrid id={id} index={index} base={base} readers={@readers} wanted={wanted}/>
       </section>
     }
     <footer>
