@@ -25,6 +25,8 @@ The page can't tell which base a figure is on, so one that's typed on the wrong 
 
 - Across a link with a month, a missing figure is marked "needed" on the old base up to that month, and on the new one after it.
 - Across a link with no month, it's marked on both, with a row on each, and each says that the page can't tell. If the old base has a later figure, it's marked only there, and otherwise if the new one has an earlier figure, only there. Restated history counts as such a figure, so give the link its month if you can.
+- If Paste a list would replace a figure on its base with a different one, it names the earliest such month with both figures, and says that figures on a new base belong under "Restart on a new base". It adds nothing until you tick that these are corrections. Changing the list clears the tick, and so does another tab's change to what would be replaced.
+- No tick is asked for a month that's empty on that base, even if a newer base has it, or for typing or pasting in the figure grid.
 
 ## The forms of clause
 
@@ -80,6 +82,7 @@ The proofs run from a book's figures, terms and invoices to the sum that a notic
 - If the figures and links are restated in exact proportion, on any number of bases, every price stays the same, whether it's final or provisional. Figures that are rounded again and typed over the old ones aren't in exact proportion, and can change a price.
 - Adding a new base changes no final price, whatever its link is and however the history on it was rounded. Nor does typing a figure for a month that had none, or restating a month that an older base has. Any of these can change a provisional price.
 - The older base's figure is the one that's used. So typing one there, for a month that only a newer base had, can change a final price.
+- A pasted list changes no figure on its base, apart from the corrections that it's given. If it would change another, none of it is added, and otherwise all of it is. That the dialog gives it just those that were ticked is only tested.
 
 **An agreed price is that year's price, and is final,** on any reading whose base month isn't too late.
 - Nothing before it affects any price after it, or whether that's final: not the starting price, an earlier agreed price or an earlier figure, and so nothing that a cap held back. The one exception is an earlier figure that stands in for a later one that's missing.

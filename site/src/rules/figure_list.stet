@@ -22,14 +22,42 @@ pub fn read_list(text: Str) -> FigureList {
 // A figure that a base has, and the different one that a list gives for its month.
 pub data Replacement { month: Month, was: Figure, now: Figure }
 
+// Each figure that the list would replace with a different one, oldest first.
+pub fn FigureList.replacements(self, series: Series) -> List<Replacement> {
+  @figures.keys().sorted().filter_map(month => {
+    (was, now) = (try series.figures.get(month), @figures[month])
+    if was == now { none } else { Replacement { month, was, now } }
+  })
+}
+
 // `corrections` has the replacements that the person has seen and meant.
+pub fn FigureList.is_confirmed(self, series: Series, corrections: [Replacement]) -> Bool {
+  claim result == every month, now in @figures {
+    if series.figures.get(month) is some(was) and was != now {
+      corrections.has(Replacement { month, was, now })
+    }
+  }
+
+  @replacements(series).all(replacement => corrections.has(replacement))
+}
+
+// Adds the whole list, or none of it if that would replace a figure that it wasn't meant to.
 pub fn FigureList.add_to(self, edit series: Series, corrections: [Replacement]) {
-  // No figure is lost or changed, except by one of those.
+  // No figure is lost or changed, except by one of the corrections.
   claim every month, was in old series.figures {
     series.figures.get(month) is some(now)
       and (now == was or corrections.has(Replacement { month, was, now }))
   }
 
+  claim if @is_confirmed(old series, corrections) {
+    every month, figure in @figures {
+      not month.can_be_saved() or series.figures.get(month) == figure
+    }
+  } else {
+    identical(series, old series)
+  }
+
+  if not @is_confirmed(series, corrections) { return }
   for month, figure in @figures { series.enter(month, figure) }
 }
 

@@ -1,11 +1,12 @@
-import test_tabs { BrowserTab, css }
-import ../fixture { four_year_book, open_book, prices, small_book }
+import test_tabs { BrowserTab, css, open_tab }
+import ../fixture { four_year_book, open_book, prices, small_book, type_figure }
 import ../rules/amounts { Price }
 import ../rules/clause { Clause }
 
 with test_tabs
 
 const list_field = "A month and its figure on each line"
+const tick = "These are corrections"
 
 test "a pasted list says what it will do, and then goes into its own base" {
   tab = open_book(small_book())
@@ -15,12 +16,13 @@ test "a pasted list says what it will do, and then goes into its own base" {
 
   list = "Month,CPI\n2025 FEB,105.06\n2024 FEB,103\n2026 FEB,110.313"
   tab.type(list_field, list)
-  expect tab.texts(css("dialog p")) == [
+  expect tab.texts(css("dialog [role='status']")) == [
     "3 figures, from Feb 2024 to Feb 2026. 1 will replace what's there now. "
       + "1 line will be skipped, beginning with “Month,CPI”.",
   ]
 
   // The index rises by 2%, and then by 5%.
+  tab.click(tick)
   tab.click("Add the figures")
   tab.click("Contracts")
   expect prices(tab, 1)[4..6] == ["£1,180.78", "£1,239.82"]
@@ -45,6 +47,35 @@ test "a list that would replace figures names the first, and can't just be added
     "For January 2023, 115.5 would be replaced by 100.0. Figures on a new base belong under "
       + "“Restart on a new base”.",
   ]
+}
+
+test "corrections go in once they're ticked, as one step, and changing the list clears the tick" {
+  tab = paste(restated)
+  for list in ["{restated}\nJan 2025 104", restated] {
+    tab.click(tick)
+    expect tab.is_enabled("Add the figures")
+    tab.type(list_field, list)
+    expect not tab.is_checked(tick) and tab.is_disabled("Add the figures")
+  }
+
+  tab.double_click(tick)
+  tab.press("enter")
+  expect tab.is_disabled("Add the figures") and tab.is_disabled("Undo")
+
+  tab.click(tick)
+  tab.click("Add the figures")
+  tab.click("Contracts")
+  expect prices(tab, 1)[1..] == ["£1,100.00", "£1,000.01", "£1,020.01"]
+  tab.click("Undo")
+  expect prices(tab, 1)[1..] == ["£1,100.00", "£1,155.00", "£1,178.10"]
+}
+
+test "a tick doesn't cover a figure that another tab has typed since" {
+  tab = paste("Jan 2024 118\nJan 2022 110")
+  tab.click(tick)
+  type_figure(open_tab("/?show=indexes"), "2015 = 100", "Jan 2022", "111")
+  expect not tab.is_checked(tick) and tab.is_disabled("Add the figures")
+  expect tab.has_text(css("dialog .alert"), "For January 2022, 111.0 would be replaced by 110.0.")
 }
 
 test "a list that only repeats figures and adds others goes straight in" {
