@@ -1,0 +1,47 @@
+// A price that rests on a mistyped link is marked as doubtful, whether or not its reading is held.
+import test_tabs { css }
+import ./fixture { csv_lines, four_year_book, open_book, prices }
+import ./rules/book { Book }
+import ./rules/clause { Clause }
+import ./rules/helpers { month }
+import ./rules/index { Series }
+import ./rules/level { Link }
+
+with test_tabs
+
+// The link should be 115.5. The price is 1,545.27 for 2024, and provisionally the same for 2025.
+fn mistyped() -> Book {
+  var restarted = Series {
+    name: "2023 = 100",
+    link: Link { earlier: 151.5, later: 100 },
+    link_month: month("Jan 2023"),
+  }
+
+  restarted.enter(month("Jan 2024"), 102)
+
+  var book = four_year_book([100, 110, 115.5], Clause { index_id: 1 }, [])
+  book.indexes[1] = book.index(1).with_series(restarted)
+  book.contracts[1].terms.years = 5
+  book
+}
+
+test "a doubtful price is marked with no invoice on it, and holds nothing, until it's corrected" {
+  tab = open_book(mistyped())
+  expect prices(tab, 1)[3..] == ["£1,545.27", "£1,545.27"]
+  expect tab.texts(css(".price small"))[2..] == ["+5%", "doubtful", "provisional and doubtful"]
+  expect csv_lines(tab)[1..].map(line => Text(line.split(',').list()[6]))
+    == ["final", "final", "final", "doubtful", "provisional and doubtful"]
+  expect tab.count(css(".held")) == 0
+  expect tab.texts(css(".price-grid .verdict")) == ["No invoices"]
+
+  tab.click("Index figures")
+  tab.click("Edit 2023 = 100")
+  tab.type("On the old base", "115.5")
+  tab.click("Save")
+  tab.click("Contracts")
+  expect tab.texts(css(".price small"))[3..] == ["+2%", "provisional"]
+  expect csv_lines(tab)[4..] == [
+    "A,2024-01,2,2,0,1178.10,final,0.00,0.00,",
+    "A,2025-01,0,0,0,1178.10,provisional,0.00,0.00,",
+  ]
+}
