@@ -45,3 +45,25 @@ test "a doubtful price is marked with no invoice on it, and holds nothing, until
     "A,2025-01,0,0,0,1178.10,provisional,0.00,0.00,",
   ]
 }
+
+test "every cell on every screen is marked just if it has a doubtful price, and so is each chart" {
+  set_time_limit(120s)
+
+  // On the second reading, the doubtful prices are 1,157.63 and 1,215.51.
+  var book = mistyped()
+  edit contract = book.contracts[1]
+  contract.other_reading = Clause { index_id: 1, cap: 5, margin: 5 }
+  if each(false, true) { contract.record(month("Jan 2023"), month("Dec 2025"), 1000) }
+
+  tab = open_book(book)
+  for screen in ["Prices", "Invoices", "Two readings"].list() {
+    tab.click(screen)
+    for cell in tab.texts(css("td")) {
+      is_doubtful = ["£1,545.27", "£1,157.63", "£1,215.51"].any(price => cell.contains(price))
+      expect cell.contains("doubtful") == is_doubtful
+    }
+
+    keys = tab.texts(css(".chart figcaption"))
+    expect keys.all(key => key.lower_ascii().contains("doubtful"))
+  }
+}

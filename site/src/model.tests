@@ -157,36 +157,40 @@ fn base_at(index: Index, wanted: Int) -> Int? {
   none
 }
 
-// Every generated year has a price, and every generated index has just one link.
-fn is_held(made: Book, contract: Contract, clause: Clause) -> Bool {
-  if has_stray(contract) { return true }
-
+// The years whose prices are doubtful. Every generated index has just one link.
+fn doubtful_years(made: Book, terms: Terms, clause: Clause) -> List<Int> {
   index = made.indexes[clause.index_id]
   link = index.series[1].link
-  month = index.series[1].link_month else return false
+  month = index.series[1].link_month else return []
   typed = index.series.map(series => series.figures.get(month))
   if (typed[0] else link.earlier, typed[1] else link.later) == (link.earlier, link.later) {
-    return false
+    return []
   }
 
-  start = contract.terms.start.count - clause.delay
-  billed = billed_by_year(contract).map(it => it.0)
+  start = terms.start.count - clause.delay
 
+  var found = List<Int>()
   var from = base_at(index, clause.base_month?.count else start), is_in_doubt = false
   for number in 1..years {
     to = base_at(index, start + 12 * number)
-    if agreed_cents(contract.terms, number) is not none {
+    if agreed_cents(terms, number) is not none {
       (from, is_in_doubt) = (to, false)
       continue
     }
 
     // Nothing is measured at all if no figure can stand in for the earlier one.
     is_in_doubt = (from is not none and from != to) or (is_in_doubt and not stands_alone(clause))
-    if is_in_doubt and billed.has(number) { return true }
+    if is_in_doubt { found.push(number) }
     if clause.method == :last_price { from = to }
   }
 
-  false
+  found
+}
+
+// Every generated year has a price.
+fn is_held(made: Book, contract: Contract, clause: Clause) -> Bool {
+  doubtful = doubtful_years(made, contract.terms, clause)
+  has_stray(contract) or billed_by_year(contract).any(it => doubtful.has(it.0))
 }
 
 fn plain(cents: Int) -> Text { "{cents / 100}.{(cents % 100).zero_pad(2)}" }
@@ -298,11 +302,18 @@ test "the CSV has the model's prices, and each year's errors or else a note" (se
   for _, contract in made.contracts {
     prices = prices_on(made, contract.terms, contract.terms.clause)
     held = is_held(made, contract, contract.terms.clause)
+    doubtful = doubtful_years(made, contract.terms, contract.terms.clause)
     for number, (price, is_final) in prices {
       errors = shortfalls(billed_by_year(contract).filter(it => it.0 == number), prices)
       (under, over) = (errors.sum(it => max(it, 0)), errors.sum(it => max(-it, 0)))
       is_agreed = agreed_cents(contract.terms, number) is not none
-      status = if is_agreed { "agreed" } else if is_final { "final" } else { "provisional" }
+      status = match (is_final, doubtful.has(number)) {
+        (true, false) => if is_agreed { "agreed" } else { "final" }
+        (false, false) => "provisional"
+        (true, true) => "doubtful"
+        (false, true) => "provisional and doubtful"
+      }
+
       sums = if held { "," } else { "{plain(under)},{plain(over)}" }
       expected.push(("{plain(price)},{status},{sums}", held))
     }
@@ -364,18 +375,33 @@ test "each total that a notice gives is the model's" (seed: u32) {
   }
 }
 
-test "no sum that's given would change if a doubtful link were corrected" (
-  seed: u32,
-  earlier: u16,
-) {
-  made = any_book(seed)
-  var corrected = copy made
-  for _, edit index in corrected.indexes {
+fn with_links_retyped(take made: Book, earlier: u16) -> Book {
+  for _, edit index in made.indexes {
     if index.has_doubtful_link(1) {
       index.series[1].link.earlier = Points.units(60_000 + Int(earlier))
     }
   }
 
+  made
+}
+
+test "each price that would change if a doubtful link were corrected is exported as doubtful" (
+  seed: u32,
+  earlier: u16,
+) {
+  made = any_book(seed)
+  corrected = csv.rows(spreadsheet.prices_csv(with_links_retyped(made, earlier)), ',')
+  for at, row in csv.rows(spreadsheet.prices_csv(made), ',') {
+    expect row[5] == corrected[at][5] or row[6].contains("doubtful")
+  }
+}
+
+test "no sum that's given would change if a doubtful link were corrected" (
+  seed: u32,
+  earlier: u16,
+) {
+  made = any_book(seed)
+  corrected = with_links_retyped(made, earlier)
   for _, contract in made.contracts {
     for clause in contract.readings() {
       totals = made.audit(contract, clause).totals else continue
