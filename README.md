@@ -53,15 +53,21 @@ In a contract's Prices, you can enter, change or remove an agreed price at any a
 - **From the last price,** the next anniversary raises it as usual, measuring the index from the agreed anniversary's figure.
 - **From the starting price,** it and that anniversary's figure replace the starting price and the base month's figure, with nothing left to catch up.
 - **On every clause, it settles whatever was carried over to it,** and has no excess of its own. No later price is built on anything before it, so a missing figure, a doubtful link or a number that's too large doesn't reach past it. An excess that arises after it still carries. Work that's already saved follows this too.
-- The grid and the CSV's Status say "agreed", and its Index and Applied are blank. It has nothing carried over, and Lost to cap has the percentage that the year before carried over, even if that's provisional. The working and the notice say that it was agreed.
+- The grid and the CSV's Status say "agreed", and its Index and Applied are blank. It has nothing carried over, and Lost to cap has the percentage that the year before carried over, even if that's provisional or doubtful. The working and the notice say that it was agreed.
 - Index figures asks only for figures that some price still needs. An agreed anniversary's figure is needed if the next price is worked out.
 - Edit terms refuses, and says why, a first month or a term that would leave an agreed price on no anniversary. An agreed price stays with its month, so the first month can move by whole years. A file that has one on no anniversary isn't opened.
 
 The page can't know how much of an excess an agreement used. So if the parties meant to keep one, it has to be entered as later agreed prices.
 
+## Doubtful prices
+
+A price is *doubtful* if it's measured across a link that disagrees with a figure typed for the link's month, or is built on such a price. That includes a provisional price whose stand-in figure is across the link.
+
+It's marked "doubtful" in the grid, Prices, Invoices and Two readings, whether or not its reading is held, and has its own line on the charts. Its working names the link. The CSV's Status says "doubtful", or "provisional and doubtful". The mark itself holds no reading.
+
 ## When a reading is held
 
-A reading is *held* while any recorded invoice is in a month when none is due, has no price, or has a doubtful one. A price is doubtful if it's measured across a link that disagrees with a figure typed for the link's month, or is built on such a price. That includes a provisional price whose stand-in figure is across the link.
+A reading is *held* while any recorded invoice is in a month when none is due, has no price, or has a doubtful one.
 
 - A held reading keeps its prices, and Two readings still shows the gap between each year's two. It gives no verdict, and no sum underbilled, overbilled or at stake. All its invoices are listed, and can be corrected.
 - If the first reading is held, the contract has no notice, no colored years and no part in the header's totals, and a warning says why. In the CSV its sums are empty, and the Note column has the reason.
@@ -109,6 +115,10 @@ Where the next three rules say how a price is reached, they mean one that isn't 
 - From the starting price, the index price is the formula above, rounded once. A price is above its index price only where the floor requires it, and below it only where the cap does.
 - The index is never measured backward: the order of the two months is checked at every anniversary. A year has no price only if the base month is too late, or a number is too large for it or for a price that it's built on.
 - A reading is worked out from its own clause, its own index, and that contract's agreed prices and invoices. The list that the grid is drawn from has every contract, on its first reading.
+
+**A doubtful price never has the status of a final one.**
+- A price's status is doubtful exactly when it's measured across a doubtful link or built on a price that is, and final or agreed exactly when it's neither that nor provisional.
+- That each screen, chart and the CSV show this status, and that the working names the right links, is only tested.
 
 **No sum comes from a held reading.**
 - A reading has no totals, whether for a year or for the whole term, exactly when it's held. The sum at stake is left out exactly when either reading is held, and there's no notice while the first is.

@@ -35,6 +35,8 @@ main.flow section:not(.card) { border-top: 0; padding-top: 0; margin-top: 0 }
   letter-spacing: 0.04em;
   text-transform: uppercase;
   vertical-align: 0.08em;
+  white-space: normal;
+  box-decoration-break: clone;
 }
 
 /* A clause's own words are set as they would be in the contract. */

@@ -1,6 +1,6 @@
 // A price that rests on a mistyped link is marked as doubtful, whether or not its reading is held.
 import test_tabs { css }
-import ./fixture { csv_lines, four_year_book, open_book, prices }
+import ./fixture { csv_lines, four_year_book, open_book, prices, rows }
 import ./rules/book { Book }
 import ./rules/clause { Clause }
 import ./rules/helpers { month }
@@ -44,6 +44,24 @@ test "a doubtful price is marked with no invoice on it, and holds nothing, until
     "A,2024-01,2,2,0,1178.10,final,0.00,0.00,",
     "A,2025-01,0,0,0,1178.10,provisional,0.00,0.00,",
   ]
+}
+
+test "Prices marks a doubtful price, and its working names the link" {
+  tab = open_book(mistyped())
+  expect rows(tab, ".anniversaries")[3..] == [
+    "Jan 2024 | +33.79% | +33.79% | – | – | doubtful£1,545.27",
+    "Jan 2025 | 0% | 0% | – | – | provisional and doubtful£1,545.27",
+  ]
+
+  doubt = "It's doubtful, since it depends on the CPI's link to the base “2023 = 100”, which "
+    + "doesn't match the figures for its month."
+  tab.click("Jan 2023")
+  expect tab.count(css(".working .alert")) == 0
+  tab.click("Jan 2024")
+  expect tab.texts(css(".working .alert")) == [doubt]
+  tab.click("Jan 2025")
+  expect tab.texts(css(".working .alert"))
+    == ["It's provisional until the index has January 2025.", doubt]
 }
 
 test "every cell on every screen is marked just if it has a doubtful price, and so is each chart" {

@@ -133,7 +133,7 @@ test "a second reading that's held says why, and is left out of the notice" {
   expect tab.count(css(".held")) == 0
 
   tab.click("Two readings")
-  expect rows(tab, ".comparison")[3] == "Jan 2024 | £1,155.66 | £1,248.34 | +£92.68"
+  expect rows(tab, ".comparison")[3] == "Jan 2024 | £1,155.66 | doubtful£1,248.34 | +£92.68"
   expect tab.texts(css(".stakes dd"))
     == ["£600.00 under", "Check the link", "not yet known while this reading is held"]
   expect tab.texts(css(".why-held")) == [

@@ -497,7 +497,7 @@ test "a contract goes on from an agreed price just as a new one would from that 
       for since in 0..years - number {
         (a, b) = (going_on.year(number + since), starting.year(since))
         expect (a?.price, a?.is_provisional) == (b?.price, b?.is_provisional)
-        expect going_on.is_doubtful(number + since) == starting.is_doubtful(since)
+        expect going_on.doubtful_links(number + since) == starting.doubtful_links(since)
       }
     }
   }

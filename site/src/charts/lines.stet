@@ -1,35 +1,38 @@
 // The lines that the charts draw.
 import ../rules/amounts { Money, Points }
-import ../rules/book { Audit }
+import ../rules/book { Audit, Status }
 import ../rules/contract { Contract }
 import ../rules/index { Index, Reading }
 import ./plot { Line, Point, Style }
 
 fn money_value(amount: Money) -> F64 { F64(amount.units) / 100 }
 
-// The prices that are final, and then those that are provisional.
+// The prices that are final, and then those that aren't.
 pub fn due(audit: Audit) -> List<Line> {
   [
-    prices(audit, "Due", :main, is_provisional: false),
-    prices(audit, "Provisional", :provisional, is_provisional: true),
+    prices(audit, "Due", :main, it => it.is_final()),
+    prices(audit, "Provisional", :provisional, it => it == :provisional),
+    prices(audit, "Doubtful", :doubtful, it => it.is_doubtful),
   ]
 }
 
 // The same for each of two readings.
 pub fn readings(first: Audit, second: Audit) -> List<Line> {
   [
-    prices(first, "First reading", :main, is_provisional: false),
-    prices(first, "First reading, provisional", :provisional, is_provisional: true),
-    prices(second, "Second reading", :other, is_provisional: false),
-    prices(second, "Second reading, provisional", :faint, is_provisional: true),
+    prices(first, "First reading", :main, it => it.is_final()),
+    prices(first, "First reading, provisional", :provisional, it => it == :provisional),
+    prices(first, "First reading, doubtful", :doubtful, it => it.is_doubtful),
+    prices(second, "Second reading", :other, it => it.is_final()),
+    prices(second, "Second reading, provisional", :faint, it => it == :provisional),
+    prices(second, "Second reading, doubtful", :other_doubtful, it => it.is_doubtful),
   ]
 }
 
-fn prices(audit: Audit, label: Str, style: Style, is_provisional: Bool = false) -> Line {
+fn prices(audit: Audit, label: Str, style: Style, is_drawn: fn(Status) -> Bool) -> Line {
   var line = Line { label, style, strokes: [] }
   for number in 0..audit.terms.years {
     year = audit.year(number) else continue
-    if year.is_provisional != is_provisional { continue }
+    if not is_drawn(audit.status(number)) { continue }
 
     (from, until) = (audit.terms.month_of(number), audit.terms.month_of(number + 1))
     line.add_step(from, until, money_value(year.price))

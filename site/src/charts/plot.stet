@@ -3,7 +3,7 @@ import ../rules/month { Month }
 
 pub data Point { month: Month, value: F64 }
 
-pub type Style = main | provisional | other | faint
+pub type Style = main | provisional | doubtful | other | faint | other_doubtful
 
 // Each stroke is drawn without lifting the pen.
 pub data Line { label: Text, style: Style, strokes: List<List<Point>> }

@@ -157,8 +157,36 @@ pub fn Audit.priced_years(self) -> List<Int> {
 // Whether some years of the term have no price.
 pub fn Audit.is_cut_short(self) -> Bool { @anniversaries.any(it => it is none) }
 
-pub fn Audit.is_doubtful(self, number: Int) -> Bool {
-  hold.is_doubtful(@terms, @index, @anniversaries, number)
+pub fn Audit.doubtful_links(self, number: Int) -> List<Size> {
+  hold.doubtful_links(@terms, @index, @anniversaries, number)
+}
+
+// How sure a price is.
+pub table Status           | label: Str                 | is_provisional: Bool | is_doubtful: Bool {
+  final                    | "final"                    | false                | false
+  agreed                   | "agreed"                   | false                | false
+  provisional              | "provisional"              | true                 | false
+  doubtful                 | "doubtful"                 | false                | true
+  provisional_and_doubtful | "provisional and doubtful" | true                 | true
+}
+
+pub fn Status.is_final(self) -> Bool {
+  claim result == (self is :final | :agreed)
+
+  not (@is_provisional or @is_doubtful)
+}
+
+// That of a year that has a price. Whatever shows or exports a price marks it by this.
+pub fn Audit.status(self, number: Int) -> Status {
+  claim result.is_doubtful == hold.is_doubtful(@terms, @index, @anniversaries, number)
+  claim result.is_provisional == (@year(number)?.is_provisional == true)
+
+  match (@year(number)?.is_provisional == true, not @doubtful_links(number).is_empty()) {
+    (true, true) => :provisional_and_doubtful
+    (true, false) => :provisional
+    (false, true) => :doubtful
+    (false, false) => if @terms.is_agreed(number) { :agreed } else { :final }
+  }
 }
 
 pub fn Audit.is_held(self) -> Bool { @totals is none }

@@ -48,13 +48,23 @@ pub fn holds(
   found
 }
 
-// Whether a price rests on a link that disagrees with the figures for its month.
-pub fn is_doubtful(terms: Terms, index: Index, anniversaries: [Anniversary?], number: Int) -> Bool {
-  List
-    .filled_by(index.series.size, base => base)
-    .any(
-      base => index.has_doubtful_link(base) and rests_on_link(terms, anniversaries, number, base)
-    )
+// The links that a price rests on, and that disagree with the figures for their months.
+pub fn doubtful_links(
+  terms: Terms,
+  index: Index,
+  anniversaries: [Anniversary?],
+  number: Int,
+) -> List<Size> {
+  claim result.is_empty() == not is_doubtful(terms, index, anniversaries, number)
+
+  var found = List<Size>()
+  for base in 1..index.series.size {
+    if index.has_doubtful_link(base) and rests_on_link(terms, anniversaries, number, base) {
+      found.push(base)
+    }
+  }
+
+  found
 }
 
 // Whether a price is measured across the link that leads to a base, or is built on one that is.
@@ -86,6 +96,18 @@ pub spec fn is_held(
         is_built_on(contract.terms_on(clause), elapsed / 12, at + 1)
           and is_across_doubtful_link(index, anniversaries[at])
       }
+  }
+}
+
+// Whether there's a price, and it's measured across a doubtful link or built on one that is.
+pub spec fn is_doubtful(
+  terms: Terms,
+  index: Index,
+  anniversaries: [Anniversary?],
+  number: Int,
+) -> Bool {
+  anniversaries.get(number - 1) is some(some(_)) and any at in 0..number {
+    is_built_on(terms, number, at + 1) and is_across_doubtful_link(index, anniversaries[at])
   }
 }
 

@@ -72,6 +72,7 @@ test "every reason is given" {
   book.indexes[1].series[2].link.earlier = 130
   expect holds_on(book, "Jan 2021", ["Feb 2021", "Jan 2025"])
     == [:not_due, :doubtful_link(1), :doubtful_link(2)]
+  expect book.audit(monthly("A", []), Clause { index_id: 1 }).doubtful_links(4) == [1, 2]
   expect holds_on(book, "Jan 2021", ["Jan 2026"]) == [:not_due]
 
   book.indexes[1].series[2].enter(month("Jan 2025"), 10_000_000)

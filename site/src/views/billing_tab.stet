@@ -47,7 +47,11 @@ pub view BillingTab(entry: Entry) {
             "count" => "{line.count}"
             "billed" => "{money(line.billed)}"
             "due" => if line.checked is some(invoice) {
-              <span class.estimate={invoice.is_provisional}>{money(invoice.due)}</span>
+              status = entry.audit.status(invoice.number)
+              <span class.estimate={not status.is_final()}>
+                if status.is_doubtful { <span class="tag">{status.label}</span> }
+                {money(invoice.due)}
+              </span>
             } else {
               "No price"
             }

@@ -6,9 +6,10 @@ text { fill: var(--muted-foreground); font-size: 11px; font-variant-numeric: tab
 .rule { stroke: var(--border) }
 
 .line { fill: none; stroke: var(--primary-text); stroke-width: 3; stroke-linecap: round; stroke-linejoin: round }
-.style-other, .style-faint { stroke: var(--second); stroke-width: 1.5 }
-.style-provisional { stroke-width: 2 }
+.style-other, .style-faint, .style-other_doubtful { stroke: var(--second); stroke-width: 1.5 }
+.style-provisional, .style-doubtful { stroke-width: 2 }
 .style-provisional, .style-faint { stroke-dasharray: 3 5 }
+.style-doubtful, .style-other_doubtful { stroke-dasharray: 8 4 0 4 }
 
 figcaption { display: flex; flex-wrap: wrap; justify-content: center; gap: 0.25rem 1.25rem; margin: 0; color: var(--muted-foreground); font-size: 0.8rem }
 figcaption span { display: flex; align-items: center; gap: 0.35rem }

@@ -25,6 +25,10 @@ small { color: var(--muted-foreground); font-size: 0.75rem }
 .under.over { background: linear-gradient(135deg, var(--under-soft) 50%, var(--over-soft) 50%) }
 .under small, .over small { color: inherit }
 .provisional { background: var(--hatch); color: var(--muted-foreground); font-style: italic }
+.doubtful { color: var(--second); font-style: italic }
+.doubtful:not(:focus-visible) { outline: 1px dashed; outline-offset: -1px }
+.doubtful small { color: inherit }
+.swatch.doubtful { border: 0 }
 
 footer, .legend { display: flex; flex-wrap: wrap; align-items: center; gap: 0.4rem 1.25rem }
 footer { justify-content: space-between; margin: 0; padding: 0; color: var(--muted-foreground); font-size: 0.8rem }

@@ -2,7 +2,7 @@
 import fields
 import extra/data_table
 import ../rules/amounts { Money }
-import ../rules/book { Audit, Entry }
+import ../rules/book { Audit, Entry, Status }
 import ../selection
 import ../state { money }
 import ../today
@@ -62,6 +62,7 @@ pub view PriceGrid() {
         <li><span class="swatch under"></span>"Underbilled"</li>
         <li><span class="swatch over"></span>"Overbilled"</li>
         <li><span class="swatch provisional"></span>"Provisional: a figure is missing"</li>
+        <li><span class="swatch doubtful"></span>"Doubtful: a link doesn't match its figures"</li>
       </ul>
       if @last_year > @horizon {
         <label>
@@ -100,6 +101,7 @@ view YearCell(entry: Entry, number: Int) {
   if not (0 <= number < entry.contract.terms.years) { return }
 
   if entry.audit.year(number) is some(year) {
+    status = entry.audit.status(number)
     totals = entry.audit.totals_in(number)
     is_under = totals is some(sums) and sums.under > 0
     is_over = totals is some(sums) and sums.over > 0
@@ -113,10 +115,11 @@ view YearCell(entry: Entry, number: Int) {
       data-cell="{entry.id}-{entry.contract.terms.month_of(number).year()}"
       class.under={is_under}
       class.over={is_over}
-      class.provisional={year.is_provisional}
+      class.provisional={status.is_provisional}
+      class.doubtful={status.is_doubtful}
     >
       <span class="amount">{money(year.price)}</span>
-      <Caption audit={entry.audit} number={number}/>
+      <Caption audit={entry.audit} number={number} status={status}/>
       if is_under { <span class="sr-only">"underbilled"</span> }
       if is_over { <span class="sr-only">"overbilled"</span> }
     </button>
@@ -127,15 +130,13 @@ view YearCell(entry: Entry, number: Int) {
   }
 }
 
-view Caption(audit: Audit, number: Int) {
+view Caption(audit: Audit, number: Int, status: Status) {
   <small>
     if audit.anniversary(number) is some(anniversary) {
-      if anniversary.is_provisional {
-        "provisional"
-      } else if anniversary.is_agreed() {
-        "agreed"
-      } else {
+      if status == :final {
         <Applied shown={percentages(audit, anniversary)}/>
+      } else {
+        {status.label}
       }
     } else {
       "start"

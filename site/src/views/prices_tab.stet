@@ -6,6 +6,7 @@ import ../rules/book { Audit, Entry }
 import ../rules/schedule { Anniversary }
 import ../selection
 import ../state { money }
+import ../words/hold_words
 import ../words/percentages { percentages }
 import ../words/working { list_months, missing_months }
 import ./agreed_form { AgreedForm }
@@ -58,8 +59,8 @@ pub view PricesTab(entry: Entry) {
 
 // An agreed price is final, but what was carried over to it may not be.
 fn is_estimate(audit: Audit, anniversary: Anniversary, field: Str) -> Bool {
-  if not anniversary.is_agreed() or field == "price" { return anniversary.is_provisional }
-  audit.basis(anniversary.number)?.is_provisional == true
+  is_from_before = anniversary.is_agreed() and field == "lost"
+  not audit.status(anniversary.number - if is_from_before { 1 } else { 0 }).is_final()
 }
 
 view Figure(audit: Audit, anniversary: Anniversary, field: Str) {
@@ -71,8 +72,8 @@ view Figure(audit: Audit, anniversary: Anniversary, field: Str) {
     "carried" => "{unless_zero(shown.carried)}"
     "lost" => "{unless_zero(shown.lost)}"
     else => {
-      if anniversary.is_provisional { <span class="tag">"provisional"</span> }
-      if anniversary.is_agreed() { <span class="tag">"agreed"</span> }
+      status = audit.status(anniversary.number)
+      if status != :final { <span class="tag">{status.label}</span> }
       {money(anniversary.price)}
     }
   }
@@ -91,6 +92,7 @@ view Working(audit: Audit, number: Int) {
           "It's provisional until the index has {list_months(missing_months(audit, [number]))}."
         </p>
       }
+      if hold_words.doubt(audit, number) is some(doubt) { <p class="alert danger">{doubt}</p> }
       <dl>
         for at, step in working.working(audit, anniversary, state.book.currency) key at {
           <dt>{step.label}</dt>

@@ -126,7 +126,11 @@ view Comparison(first: Audit, second: Audit) {
         "first" => <PriceOn audit={first} number={row.at}/>
         "second" => <PriceOn audit={second} number={row.at}/>
         else => if first.year(row.at) is some(a) and second.year(row.at) is some(b) {
-          <span class.estimate={a.is_provisional or b.is_provisional}>
+          <span
+            class.estimate={
+              not (first.status(row.at).is_final() and second.status(row.at).is_final())
+            }
+          >
             if a.price == b.price {
               "–"
             } else {
@@ -141,8 +145,9 @@ view Comparison(first: Audit, second: Audit) {
 
 view PriceOn(audit: Audit, number: Int) {
   if audit.year(number) is some(year) {
-    <span class.estimate={year.is_provisional}>
-      if year.is_provisional { <span class="tag">"provisional"</span> }
+    status = audit.status(number)
+    <span class.estimate={not status.is_final()}>
+      if not status.is_final() { <span class="tag">{status.label}</span> }
       {money(year.price)}
     </span>
   } else if audit.terms.has_late_base() {

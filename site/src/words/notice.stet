@@ -159,7 +159,7 @@ fn Facts.prices(self) -> List<Paragraph> {
   var found: List<Paragraph> = [Paragraph { text: @price_from(0, @audit.terms.price) }]
   for number in 1..=(@settled().last()?.number else 0) {
     anniversary = @audit.anniversary(number) else continue
-    if anniversary.is_provisional or @audit.is_doubtful(number) { continue }
+    if not @audit.status(number).is_final() { continue }
 
     found.push(Paragraph {
       text: @price_from(number, anniversary.price),

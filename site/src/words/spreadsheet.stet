@@ -29,13 +29,6 @@ fn row(name: Str, audit: Audit, number: Int) -> List<Text> {
   month = audit.terms.month_of(number)
   totals = audit.totals_in(number)
   shown = audit.anniversary(number).map(anniversary => percentages(audit, anniversary))
-  status = if audit.terms.is_agreed(number) {
-    "agreed"
-  } else if year.is_provisional {
-    "provisional"
-  } else {
-    "final"
-  }
 
   [
     name,
@@ -44,7 +37,7 @@ fn row(name: Str, audit: Audit, number: Int) -> List<Text> {
     plain(shown?.applied),
     plain(shown?.carried),
     "{year.price}",
-    status,
+    audit.status(number).label,
     totals.map(it => "{it.under}") else "",
     totals.map(it => "{it.over}") else "",
     hold_words.reason(audit).map(why => "Held because {why}.") else "",
