@@ -217,3 +217,16 @@ test "the download has just the text that's saved now, whatever is wrong with it
   tab.click(css("[role='alert'].danger button"))
   expect tab.downloads().map(file => file.body) == [text.bytes.list()]
 }
+
+test "a book that's open when another tab damages it isn't called the example, until a reload" {
+  tab = open_book(small_book())
+  tab.store(:local, storage_key, "oops")
+  expect findings(tab) == ["£240.52", "£230.00", "£69.21"]
+  expect not tab.has_text(css(".unreadable"), "example")
+  tab.click("Download what was saved")
+  expect tab.downloads().map(file => file.text()) == ["oops"]
+
+  tab.reload()
+  expect tab.is_visible("Open Harbour Street lease")
+  expect tab.has_text(css(".unreadable"), "the example is shown")
+}
