@@ -230,3 +230,22 @@ test "a book that's open when another tab damages it isn't called the example, u
   expect tab.is_visible("Open Harbour Street lease")
   expect tab.has_text(css(".unreadable"), "the example is shown")
 }
+
+test "however the page came by the book that it shows, the warning says which that is" {
+  set_time_limit(120s)
+
+  tab = open_blank_tab()
+  saved: Text? = each(none, "damaged", json.encode(small_book()), json.encode(example.book()))
+  if saved is some(text) { tab.store(:local, storage_key, text) }
+  tab.visit("/")
+
+  is_changed = each(false, true)
+  if is_changed { tab.click("Delete") }
+  shown = tab.texts(css(".contract strong"))
+
+  tab.store(:local, storage_key, "oops")
+  is_example = shown == example.book().contracts.values().map(contract => contract.name)
+  expect tab.texts(css(".contract strong")) == shown
+  expect tab.has_text(css(".unreadable"), "the example is shown") == is_example
+  expect tab.has_text(css(".unreadable"), "the book that you had open is still shown") != is_example
+}
