@@ -12,7 +12,7 @@ A first visit shows an example, whose parties and figures are made up.
 4. If the clause is unclear, **Two readings** shows what the usual doubts are worth, and sets any second reading beside the first.
 5. **Notice** drafts a letter for either side, to copy, download or print. It's a draft, and not legal advice. "We act for" says "Whoever is out of pocket" until you choose a side, and the letter then comes from the customer if it's owed money, and otherwise from the supplier. A choice is saved with its contract, as one step for Undo.
 
-The header has Undo, and saves or opens everything as a file. Delete doesn't ask, and Undo ends at a reload or at another tab's change. If what's saved in the browser can't be read, a warning offers that text as a download, until the next change is saved.
+The header has Undo, and saves or opens everything as a file. Delete doesn't ask, and Undo ends at a reload or at another tab's change. If what's saved in the browser can't be read, a warning offers that text as a download, until the next change is saved. It says what's shown meanwhile, which is the example, or the book that was open if another tab did the damage. The next change saves that book again, and a reload before then loses it.
 
     stet run --watch    # serves it at http://127.0.0.1:8080, and needs Node 22.15 or later
     stet prove          # proves the claims

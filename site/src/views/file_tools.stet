@@ -58,8 +58,14 @@ pub view Warnings() {
   if state.is_unreadable {
     <div class="alert danger unreadable" role="alert">
       <p>
-        "What was saved in this browser can't be read, so the example is shown in its place. "
-        "To keep a copy, download it before you change anything."
+        if state.book == example.book() {
+          "What was saved in this browser can't be read, so the example is shown in its place. "
+          "To keep a copy, download it before you change anything."
+        } else {
+          "What was saved in this browser can't be read, but the book that you had open is still shown. "
+          "A reload would lose that book, so save it to a file, or make a change to save it here again. "
+          "To keep a copy of what can't be read, download it before you change anything."
+        }
       </p>
       <button class="small" on.click={download_unreadable()}>"Download what was saved"</button>
     </div>

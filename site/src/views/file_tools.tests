@@ -249,3 +249,13 @@ test "however the page came by the book that it shows, the warning says which th
   expect tab.has_text(css(".unreadable"), "the example is shown") == is_example
   expect tab.has_text(css(".unreadable"), "the book that you had open is still shown") != is_example
 }
+
+test "a change saves the book that's still shown, and ends the warning" {
+  tab = open_book(small_book())
+  tab.store(:local, storage_key, "oops")
+  choose(tab, "Currency")
+  tab.click("€ Euros")
+  expect tab.count(css(".unreadable")) == 0
+  tab.reload()
+  expect findings(tab) == ["€240.52", "€230.00", "€69.21"]
+}
