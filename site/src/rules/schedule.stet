@@ -440,9 +440,7 @@ proof fn nothing_is_charged_twice(terms: Terms, index: Index, found: [Anniversar
 
   at = count - 1
   nothing_is_charged_twice(terms, index, found, at)
-  each_follows_method(terms, index, found, at)
   prove gives_next(terms, index, found, at)
-  prove carried_to(found, count) >= 0
   prove charged(found[at]) + carried_to(found, count).units
     <= earned(found[at]) + carried_to(found, at).units
 }
