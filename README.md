@@ -91,8 +91,8 @@ The proofs run from a book's figures, terms and invoices to the sum that a notic
 - A pasted list changes no figure on its base, apart from the corrections that it's given. If it would change another, none of it is added, and otherwise all of it is. That the dialog gives it just those that were ticked is only tested.
 
 **An agreed price is that year's price, and is final,** on any reading whose base month isn't too late.
-- Nothing before it affects any price after it, or whether that's final: not the starting price, an earlier agreed price or an earlier figure, and so nothing that a cap held back. The one exception is an earlier figure that stands in for a later one that's missing.
-- An invoice in that year never holds the reading because of a link, even a mistyped one.
+- Nothing before it affects any price after it, or whether that's provisional: not the starting price, an earlier agreed price or an earlier figure, and so nothing that a cap held back. The one exception is an earlier figure that stands in for a later one that's missing.
+- An invoice in that year never holds the reading because of a link, even a mistyped one, and no doubt about an earlier price reaches a later one through it.
 - Entering, changing or removing one changes nothing else that's saved for that contract, and no earlier price. Each contract's prices come from its own terms.
 - Removing one puts back every price, and the balance that's owed on final prices.
 - A change of terms that would leave one on no anniversary is refused.
@@ -118,7 +118,7 @@ Where the next three rules say how a price is reached, they mean one that isn't 
 
 **A doubtful price never has the status of a final one.**
 - A price's status is doubtful exactly when it's measured across a doubtful link or built on a price that is, and final or agreed exactly when it's neither that nor provisional.
-- That each screen, chart and the CSV show this status, and that the working names the right links, is only tested.
+- It's only tested that the right links are found to be doubtful, that each screen, chart and the CSV show this status, and that the working names those links.
 
 **No sum comes from a held reading.**
 - A reading has no totals, whether for a year or for the whole term, exactly when it's held. The sum at stake is left out exactly when either reading is held, and there's no notice while the first is.
@@ -141,12 +141,12 @@ It's also proved that adding a contract or an index overwrites none, that an ind
 ## What's only tested
 
 - How an amount is written out, as in "£1,250.00". The claims about the notice use the same function as the code.
-- The rest of the notice: who it's to, its summary, its working, its invoice lines, the sums that it gives for provisional prices and for a second reading, and that it leaves out a doubtful price and a second reading that's held.
+- The rest of the notice: who it's to, who it's on behalf of until a side is chosen, its summary, its working, its invoice lines, the sums that it gives for provisional prices and for a second reading, and that it leaves out a doubtful price and a second reading that's held.
 - The percentages that are shown from the starting price, the clause's sentence, and that work saved before a clause had a method, a share or a margin, or before a price could be agreed, opens with the same prices and sums.
 - How an agreed price is marked and worded, what's shown as carried over or lost beside it, that the form saves it to the right contract and year, and that removing it puts back each of the other sums.
 - Each year's totals in the grid and the CSV, which reason is given for a hold, that the list of invoices shows no sum for a held reading, which figures are asked for and on which bases, and which second readings are suggested.
 - That the forms for a new contract and for a second reading refuse a late base month, that editing the second reading leaves the first, and that a file with a late base month is only opened on request. If one does get in, it's proved to give no price after the first year.
-- Reading typed and pasted text, with or without a sign, removing invoices, saving, downloading unreadable work, Undo, two tabs at once, the charts, and all that the page shows, including that each view passes the right contract and reading to the calculation.
+- Reading typed and pasted text, with or without a sign, removing invoices, saving, the warning about unreadable work and its download, Undo, two tabs at once, the charts, and all that the page shows, including that each view passes the right contract and reading to the calculation.
 
 site/src/model.tests compares generated books with a plain model, as far as the totals that are printed in the notice and the CSV. Page tests read the figures back, and compare them with answers that were worked out by hand.
 
