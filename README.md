@@ -10,7 +10,7 @@ A first visit shows an example, whose parties and figures are made up.
 2. Under **Contracts**, add each contract with its method, base month, delay, share, margin, floor, cap and treatment of increases above the cap. A percentage may be typed as "4%", and an amount as "£18,500", with the book's own currency sign in front and a point before any pence or cents. Click a price in the grid to see its working. If the parties agreed an anniversary's price, enter it in the contract's **Prices**.
 3. In a contract's **Invoices**, record what was billed. The grid marks each year that was underbilled or overbilled.
 4. If the clause is unclear, **Two readings** shows what the usual doubts are worth, and sets any second reading beside the first.
-5. **Notice** drafts a letter for either side, to copy, download or print. It's a draft, and not legal advice. "We act for" says "Whoever is out of pocket" until you choose a side, and the letter then comes from the customer if it's owed money, and otherwise from the supplier. A choice is saved with its contract, as one step for Undo.
+5. **Notice** drafts a letter for either side, to copy, download or print. It's a draft, and not legal advice. Until you choose a side, "We act for" says "Whoever is out of pocket", which is the customer if it's owed money, and otherwise the supplier. A choice is saved with its contract, as one step for Undo.
 
 The header has Undo, and saves or opens everything as a file. Delete doesn't ask, and Undo ends at a reload or at another tab's change. If what's saved in the browser can't be read, a warning offers that text as a download, until the next change is saved. It says what's shown meanwhile, which is the example, or the book that was open if another tab did the damage. The next change saves that book again, and a reload before then loses it.
 
@@ -25,7 +25,7 @@ The page can't tell which base a figure is on, so one that's typed on the wrong 
 
 - Across a link with a month, a missing figure is marked "needed" on the old base up to that month, and on the new one after it.
 - Across a link with no month, it's marked on both, with a row on each, and each says that the page can't tell. If the old base has a later figure, it's marked only there, and otherwise if the new one has an earlier figure, only there. Restated history counts as such a figure, so give the link its month if you can.
-- If Paste a list would replace a figure on its base with a different one, it names the earliest such month with both figures, and says that figures on a new base belong under "Restart on a new base". It adds nothing until you tick that these are corrections. Changing the list clears the tick, and so does another tab's change to what would be replaced.
+- If Paste a list would replace a figure on its base with a different one, it names the earliest such month with both figures, and says that figures on a new base belong under "Restart on a new base". It adds nothing until you tick that these are corrections. Changing the list clears the tick, and so does a figure that another tab types, if the list would replace that too.
 - No tick is asked for a month that's empty on that base, even if a newer base has it, or for typing or pasting in the figure grid.
 
 ## The forms of clause
@@ -92,7 +92,7 @@ The proofs run from a book's figures, terms and invoices to the sum that a notic
 
 **An agreed price is that year's price, and is final,** on any reading whose base month isn't too late.
 - Nothing before it affects any price after it, or whether that's provisional: not the starting price, an earlier agreed price or an earlier figure, and so nothing that a cap held back. The one exception is an earlier figure that stands in for a later one that's missing.
-- An invoice in that year never holds the reading because of a link, even a mistyped one, and no doubt about an earlier price reaches a later one through it.
+- An invoice in that year never holds the reading because of a link, even a mistyped one, and a doubtful price before it makes none after it doubtful.
 - Entering, changing or removing one changes nothing else that's saved for that contract, and no earlier price. Each contract's prices come from its own terms.
 - Removing one puts back every price, and the balance that's owed on final prices.
 - A change of terms that would leave one on no anniversary is refused.
