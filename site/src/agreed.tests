@@ -1,6 +1,7 @@
 // Prices that the parties agreed, from the form to the notice.
 import test_tabs { BrowserTab, css }
-import ./fixture { agree, csv_lines, findings, four_year_book, open_book, prices, rows }
+import ./fixture { four_year_book }
+import ./fixtures/page { agree, csv_lines, edit_terms, findings, open_book, prices, rows }
 import ./rules/amounts { Figure, Price }
 import ./rules/book { Book }
 import ./rules/clause { Clause }
@@ -185,9 +186,7 @@ test "Edit terms refuses to leave an agreed price on no anniversary" {
     each(("First month", "Feb 2021"), ("First month", "Jan 2023"), ("Term in years", "2"))
 
   tab = open_book(with_agreed(four_year_book(figures, plain, []), "Jan 2023", 1060))
-  tab.click("Edit terms")
-  tab.type(field, text)
-  tab.click("Save")
+  edit_terms(tab, [(field, text)])
   expect tab.has_text(css("dialog"), "the price agreed for January 2023 on no anniversary")
   expect tab.is_disabled("Undo")
 

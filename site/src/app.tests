@@ -1,5 +1,6 @@
 import test_tabs { css, open_blank_tab, open_tab, wait }
-import ./fixture { findings, open_book, saved_book, small_book }
+import ./fixture { small_book }
+import ./fixtures/page { findings, open_book, saved_book }
 import ./rules/clause { Clause }
 import ./rules/index { Index, Series }
 
@@ -41,8 +42,7 @@ test "a double click on anything that removes is just one step for Undo" {
     ("Index figures", "Delete"),
   )
 
-  tab = open_book(book)
-  tab.click(screen)
+  tab = open_book(book, screen: screen)
   tab.double_click(button)
   expect saved_book(tab) != book
   tab.click("Undo")
@@ -61,8 +61,7 @@ test "a page that's been open since last month shows what a fresh one does" {
   _ = open_blank_tab()
   wait(24h * 30)
 
-  tab = open_book(book)
-  tab.click(screen)
+  tab = open_book(book, screen: screen)
   in_march = tab.screen()
   wait(24h)
   in_april = tab.screen()

@@ -1,6 +1,7 @@
 // Edit terms corrects both readings wherever they agreed.
 import test_tabs { BrowserTab, css, open_tab }
-import ./fixture { four_year_book, january_book, monthly, open_book, rows, saved_book }
+import ./fixture { four_year_book, january_book, monthly }
+import ./fixtures/page { edit_terms, open_book, rows, saved_book }
 import ./rules/book { Book }
 import ./rules/clause { Clause }
 import ./rules/helpers { month }
@@ -18,23 +19,10 @@ fn book_of(first: Clause, second: Clause) -> Book {
   book
 }
 
-fn open_readings(book: Book) -> BrowserTab {
-  tab = open_book(book)
-  tab.click("Two readings")
-  tab
-}
-
-fn correct(tab: BrowserTab, typed: [(Text, Text)]) {
-  tab.click("Edit terms")
-  for (field, text) in typed { tab.type(field, text) }
-
-  tab.click("Save")
-}
-
 test "a cap that the readings shared is corrected on both, as one step" {
   book = book_of(capped, Clause { ..capped, excess: :carried_until_used })
-  tab = open_readings(book)
-  correct(tab, [("Cap %", "4")])
+  tab = open_book(book, screen: "Two readings")
+  edit_terms(tab, [("Cap %", "4")])
   expect tab.texts(css(".stakes strong")) == ["no difference"]
   expect rows(tab, ".comparison")[1..4] == [
     "Jan 2022 | £1,040.00 | £1,040.00 | –",
@@ -47,13 +35,13 @@ test "a cap that the readings shared is corrected on both, as one step" {
 }
 
 test "a cap on which they differed stays, and no floor is put above it" {
-  tab = open_readings(book_of(capped, Clause { ..capped, cap: 6 }))
-  correct(tab, [("Cap %", "4")])
+  tab = open_book(book_of(capped, Clause { ..capped, cap: 6 }), screen: "Two readings")
+  edit_terms(tab, [("Cap %", "4")])
   expect tab.texts(css(".differences")) == ["On the second reading, the cap is 6%."]
   expect tab.texts(css(".stakes strong")) == ["£240.00 more"]
 
   before = saved_book(tab)
-  correct(tab, [("Cap %", "8"), ("Floor %", "7")])
+  edit_terms(tab, [("Cap %", "8"), ("Floor %", "7")])
   expect saved_book(tab) == before
   expect tab.has_text(css("dialog .alert"), "the second reading's floor above its cap")
 }
@@ -82,8 +70,8 @@ test "a correction to any term leaves the readings with just the difference that
 
   var book = book_of(capped, second)
   _ = book.add_index(Index { ..book.index(1), name: "RPI" })
-  tab = open_readings(book)
-  correct(tab, [(field, text)])
+  tab = open_book(book, screen: "Two readings")
+  edit_terms(tab, [(field, text)])
   expect saved_book(tab)?.contracts[1].terms.clause != capped
   expect tab.texts(css(".differences")) == ["On the second reading, {difference}."]
 }
@@ -91,8 +79,8 @@ test "a correction to any term leaves the readings with just the difference that
 test "a method that the readings shared is changed on both, as one step" {
   var book = four_year_book([100, 110, 110, 112.2], capped, [])
   book.contracts[1].other_reading = Clause { ..capped, cap: 6 }
-  tab = open_readings(book)
-  correct(tab, [("Method", "from the starting price")])
+  tab = open_book(book, screen: "Two readings")
+  edit_terms(tab, [("Method", "from the starting price")])
   expect saved_book(tab)?.contracts[1].readings().map(it => it.method)
     == [:starting_price, :starting_price]
   expect rows(tab, ".comparison")[1..] == [
@@ -117,29 +105,29 @@ test "no correction leaves the second reading with terms that its method refuses
   )
 
   book = book_of(capped, second)
-  tab = open_readings(book)
-  correct(tab, [typed])
+  tab = open_book(book, screen: "Two readings")
+  edit_terms(tab, [typed])
   expect tab.has_text(css("dialog .alert"), why)
   expect saved_book(tab) == book
 }
 
 test "a delay that the readings shared can't make the second's base month late" {
   book = book_of(capped, Clause { ..capped, base_month: month("Nov 2021") })
-  tab = open_readings(book)
-  correct(tab, [("Delay in months", "2")])
+  tab = open_book(book, screen: "Two readings")
+  edit_terms(tab, [("Delay in months", "2")])
   expect tab.texts(css("dialog .alert")) == [late_second_base]
   expect saved_book(tab) == book
 }
 
 test "a late base month that was saved on both readings is corrected on both" {
   late = Clause { ..capped, base_month: month("Jan 2022") }
-  tab = open_readings(book_of(late, Clause { ..late, cap: 6 }))
-  correct(tab, [("Base month", "")])
+  tab = open_book(book_of(late, Clause { ..late, cap: 6 }), screen: "Two readings")
+  edit_terms(tab, [("Base month", "")])
   expect saved_book(tab) == book_of(capped, Clause { ..capped, cap: 6 })
 }
 
 test "editing the second reading never changes the first" {
-  tab = open_readings(book_of(capped, Clause { ..capped, floor: 2 }))
+  tab = open_book(book_of(capped, Clause { ..capped, floor: 2 }), screen: "Two readings")
   tab.click("Change it")
   tab.type("Cap %", "4")
   tab.click("Compare")
@@ -147,7 +135,7 @@ test "editing the second reading never changes the first" {
 }
 
 test "a term that another tab has just made the readings differ on stays" {
-  tab = open_readings(book_of(capped, capped))
+  tab = open_book(book_of(capped, capped), screen: "Two readings")
   tab.click("Edit terms")
   tab.type("Cap %", "4")
   tab.type("Floor %", "1")

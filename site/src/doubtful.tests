@@ -1,6 +1,7 @@
 // A price that rests on a mistyped link is marked as doubtful, whether or not its reading is held.
 import test_tabs { css }
-import ./fixture { csv_lines, four_year_book, open_book, prices, rows }
+import ./fixture { four_year_book }
+import ./fixtures/page { csv_lines, open_book, prices, rows, set_link }
 import ./rules/book { Book }
 import ./rules/clause { Clause }
 import ./rules/helpers { month }
@@ -34,11 +35,7 @@ test "a doubtful price is marked with no invoice on it, and holds nothing, until
   expect tab.count(css(".held")) == 0
   expect tab.texts(css(".price-grid .verdict")) == ["No invoices"]
 
-  tab.click("Index figures")
-  tab.click("Edit 2023 = 100")
-  tab.type("On the old base", "115.5")
-  tab.click("Save")
-  tab.click("Contracts")
+  set_link(tab, "115.5")
   expect tab.texts(css(".price small"))[3..] == ["+2%", "provisional"]
   expect csv_lines(tab)[4..] == [
     "A,2024-01,2,2,0,1178.10,final,0.00,0.00,",

@@ -2,8 +2,6 @@
 //
 // The index moves by 10%, 2% and 3% to February 2024, the last of those across a change of base.
 // February 2025 is missing, and February 2026 is 4% above February 2024.
-import json
-import test_tabs { BrowserTab, css, open_blank_tab }
 import ./rules/amounts { Figure, Price }
 import ./rules/book { Book }
 import ./rules/clause { Clause }
@@ -12,8 +10,6 @@ import ./rules/helpers { index_of, month }
 import ./rules/index { Series }
 import ./rules/level { Link }
 import ./rules/schedule { Terms }
-
-pub const storage_key = "price-index-grid"
 
 pub fn small_book() -> Book {
   var new_base = Series {
@@ -107,45 +103,6 @@ pub fn monthly(name: Str, billed: [(Int, Price)]) -> Contract {
   contract
 }
 
-pub fn open_book(book: Book) -> BrowserTab {
-  tab = open_blank_tab()
-  tab.store(:local, storage_key, json.encode(book))
-  tab.visit("/")
-  tab
-}
-
-pub fn saved_book(tab: BrowserTab) -> Book? {
-  json.try_decode<Book>(try tab.stored(:local, storage_key))
-}
-
-// The prices along one contract's row of the grid.
-pub fn prices(tab: BrowserTab, id: Int) -> List<Text> {
-  tab.texts(css("[data-cell^='{id}-'] .amount"))
-}
-
-// The totals underbilled, overbilled and provisional.
-pub fn findings(tab: BrowserTab) -> List<Text> { tab.texts(css(".findings dd")) }
-
-// The lines of a freshly exported CSV.
-pub fn csv_lines(tab: BrowserTab) -> List<Text> {
-  tab.click("More")
-  tab.click("Export prices as CSV")
-  (tab.downloads().last()?.text() else "").lines().map(line => Text(line))
-}
-
-// Each row of a table, with bars between its cells.
-pub fn rows(tab: BrowserTab, table: Str) -> List<Text> {
-  width = tab.count(css("{table} thead th"))
-  tab.texts(css("{table} tbody td")).chunks(width).map(cells => cells.join(" | "))
-}
-
-// Types over a month's figure in the grid of one base, and presses Enter.
-pub fn type_figure(tab: BrowserTab, base: Str, month_name: Str, text: Str) {
-  tab.double_click(css("[aria-label='Base {base}'] [data-month='{month_name}']"))
-  tab.type(css(".figures input"), text)
-  tab.press("enter")
-}
-
 // It has one contract, which starts in January 2021 at £1,000 a month for 4 years, and a figure or
 // a gap for each January from 2021.
 pub fn four_year_book(figures: [Figure?], clause: Clause, billed: [(Int, Price)]) -> Book {
@@ -159,11 +116,4 @@ pub fn four_year_book(figures: [Figure?], clause: Clause, billed: [(Int, Price)]
   _ = book.add_index(index)
   _ = book.add_contract(contract)
   book
-}
-
-// Enters an agreed price in the open contract's Prices.
-pub fn agree(tab: BrowserTab, anniversary: Str, text: Str) {
-  tab.type("Anniversary", anniversary)
-  tab.type("Agreed price", text)
-  tab.click("Record it")
 }

@@ -1,20 +1,12 @@
 // Clauses that go from the starting price, from the form to the notice.
 import test_tabs { BrowserTab, css }
-import ./fixture {
-  csv_lines, findings, four_year_book, january_book, monthly, open_book, prices, rows,
-}
+import ./fixture { four_year_book, january_book, monthly }
+import ./fixtures/page { csv_lines, edit_terms, findings, open_book, prices, rows, set_link }
 import ./rules/clause { Clause }
 
 with test_tabs
 
 const from_start = Clause { index_id: 1, method: :starting_price }
-
-fn edit_terms(tab: BrowserTab, typed: [(Text, Text)]) {
-  tab.click("Edit terms")
-  for (field, text) in typed { tab.type(field, text) }
-
-  tab.click("Save")
-}
 
 test "invoices that were worked from the starting price are found correct" {
   book = four_year_book([107.6, 108.9, 115.5, 126.3], Clause { index_id: 1 }, [
@@ -105,11 +97,7 @@ test "a share is taken across a link, and a mistyped link holds the contract" {
   expect prices(tab, 1)[1..4] == ["£1,060.00", "£1,073.20", "£1,093.40"]
   expect findings(tab) == ["£40.80", "£0.00", "£0.00"]
 
-  tab.click("Index figures")
-  tab.click("Edit 2023 = 100")
-  tab.type("On the old base", "121.2")
-  tab.click("Save")
-  tab.click("Contracts")
+  set_link(tab, "121.2")
   expect prices(tab, 1)[3] == "£1,149.02"
   expect tab.texts(css(".price-grid .verdict")) == ["Check the link"]
   expect findings(tab) == ["£0.00", "£0.00", "£0.00"]

@@ -1,20 +1,13 @@
 // A held reading keeps its prices, and gives no verdict and no sum anywhere.
 import test_tabs { BrowserTab, css }
-import ./fixture { csv_lines, findings, january_book, monthly, open_book, prices, rows }
+import ./fixture { january_book, monthly }
+import ./fixtures/page { csv_lines, edit_terms, findings, open_book, prices, rows, set_link }
 import ./rules/book { Book }
 import ./rules/clause { Clause }
 import ./rules/helpers { month }
 import ./rules/index { Index }
 
 with test_tabs
-
-fn set_link(tab: BrowserTab, earlier: Str) {
-  tab.click("Index figures")
-  tab.click("Edit 2023 = 100")
-  tab.type("On the old base", earlier)
-  tab.click("Save")
-  tab.click("Contracts")
-}
 
 test "a mistyped link holds just the contracts whose invoices depend on it, until it's corrected" {
   tab = open_book(january_book([monthly("A", [(2024, 1155.66)]), monthly("B", [(2022, 1050)])]))
@@ -44,10 +37,7 @@ test "invoices in months when none is due keep a contract out of the totals and 
   expect findings(tab) == ["£720.00", "£0.00", "£0.00"]
 
   tab.click("Invoices")
-  tab.click("Edit terms")
-  tab.type("Invoiced", "Quarterly")
-  tab.type("Starting price", "3,000")
-  tab.click("Save")
+  edit_terms(tab, [("Invoiced", "Quarterly"), ("Starting price", "3,000")])
   expect findings(tab) == ["£120.00", "£0.00", "£0.00"]
   expect not tab.screen().contains("51,000")
   expect tab.texts(css("[role='alert'].held"))
@@ -116,8 +106,7 @@ test "whatever holds a contract, no screen has a sum or a verdict for it" {
 }
 
 test "without a slip, each of those screens has sums" {
-  tab = open_book(misbilled())
-  tab.click("Invoices")
+  tab = open_book(misbilled(), screen: "Invoices")
   expect sums_shown(tab).has("2,899.92")
   expect tab.count(css(".price.under, .price.over, .invoices .verdict")) == 7
   tab.click("Notice")
@@ -164,7 +153,6 @@ test "sorting by billing doesn't rank a held contract by its sum" {
 test "whatever holds a contract, every one of its invoices is listed" {
   set_time_limit(120s)
 
-  tab = open_book(with_slip(misbilled(), each(Slip.all)))
-  tab.click("Invoices")
+  tab = open_book(with_slip(misbilled(), each(Slip.all)), screen: "Invoices")
   expect tab.texts(css(".invoices tbody td:nth-child(2)")).sum(count => count.to_int() else 0) == 48
 }

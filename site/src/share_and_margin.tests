@@ -1,17 +1,18 @@
 // From the last price, a clause can take a share of the index's change, and add a margin.
 import test_tabs { css }
-import ./fixture { csv_lines, january_book, monthly, open_book, prices, rows }
+import ./fixture { january_book, monthly }
+import ./fixtures/page { csv_lines, edit_terms, open_book, prices, rows }
 
 with test_tabs
 
 test "the share and the margin come before the cap, and Index stays the index's own change" {
   tab = open_book(january_book([monthly("A", [])]))
-  tab.click("Edit terms")
-  tab.type("Share %", "75%")
-  tab.type("Margin %", "1%")
-  tab.type("Cap %", "5")
-  tab.type("An increase above the cap is", "carried over until it is used")
-  tab.click("Save")
+  edit_terms(tab, [
+    ("Share %", "75%"),
+    ("Margin %", "1%"),
+    ("Cap %", "5"),
+    ("An increase above the cap is", "carried over until it is used"),
+  ])
   expect tab.has_text(css("#clause"), "75% of the index's change, plus 1 percentage point.")
   expect rows(tab, ".anniversaries")[1..4] == [
     "Jan 2022 | +10% | cap+5% | 3.5% | – | £1,050.00",
@@ -27,10 +28,7 @@ test "the share and the margin come before the cap, and Index stays the index's 
 
 test "a margin can be negative, and isn't taken for a cap" {
   tab = open_book(january_book([monthly("A", [])]))
-  tab.click("Edit terms")
-  tab.type("Margin %", each("−3", "-3%"))
-  tab.type("Floor %", "0")
-  tab.click("Save")
+  edit_terms(tab, [("Margin %", each("−3", "-3%")), ("Floor %", "0")])
   expect prices(tab, 1)[1..4] == ["£1,070.00", "£1,070.00", "£1,070.00"]
   expect tab.texts(css("[data-cell^='1-'] small"))[1..4] == ["+7%", "floor0%", "0%"]
 }

@@ -1,7 +1,8 @@
 // A dialog that has been left open never undoes what another tab has saved since.
 import json
 import test_tabs { BrowserTab, css }
-import ./fixture { open_book, saved_book, small_book, storage_key }
+import ./fixture { small_book }
+import ./fixtures/page { open_book, saved_book, storage_key }
 import ./rules/book { Book }
 import ./rules/clause { Clause }
 import ./rules/helpers { month }
@@ -41,8 +42,7 @@ fn changed_book(change: Change) -> Book {
 
 // Opens a dialog and types in it, and submits it after another tab has saved its change.
 fn submit_late(dialog: Dialog, change: Change) -> BrowserTab {
-  tab = open_book(first_book())
-  tab.click(dialog.screen)
+  tab = open_book(first_book(), screen: dialog.screen)
   tab.click(dialog.button)
   tab.type(dialog.field, "9")
   if dialog == :new_base { tab.type("On the old base", "120") }

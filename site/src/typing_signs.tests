@@ -1,7 +1,8 @@
 // Every field for a percentage or an amount takes its sign too.
 import json
 import test_tabs { css, open_blank_tab }
-import ./fixture { findings, january_book, monthly, open_book, prices, storage_key }
+import ./fixture { january_book, monthly }
+import ./fixtures/page { edit_terms, findings, open_book, prices, storage_key }
 
 with test_tabs
 
@@ -36,9 +37,7 @@ test "a sign lets in nothing that would be refused without it" {
   )
 
   tab = open_book(january_book([monthly("A", [])]))
-  tab.click("Edit terms")
-  tab.type(field, text)
-  tab.click("Save")
+  edit_terms(tab, [(field, text)])
   expect tab.count(css("dialog .field-error")) == 1
   expect tab.is_disabled("Undo")
 }
@@ -46,8 +45,7 @@ test "a sign lets in nothing that would be refused without it" {
 test "an invoice takes the sign of the book's currency, and no other" {
   var book = january_book([monthly("A", [])])
   book.currency = :franc
-  tab = open_book(book)
-  tab.click("Invoices")
+  tab = open_book(book, screen: "Invoices")
   tab.type("Each invoice was for", "£900")
   tab.click("Record")
   expect tab.is_disabled("Undo")
@@ -62,8 +60,6 @@ test "a decimal comma works with a sign as it does without" {
   tab.set_language("de-DE")
   tab.store(:local, storage_key, json.encode(january_book([monthly("A", [])])))
   tab.visit("/")
-  tab.click("Edit terms")
-  tab.type("Cap %", each("4,5", "4,5 %"))
-  tab.click("Save")
+  edit_terms(tab, [("Cap %", each("4,5", "4,5 %"))])
   expect prices(tab, 1)[1] == "£1,045.00"
 }

@@ -1,5 +1,6 @@
 import test_tabs { css, open_tab }
-import ../fixture { agree, four_year_book, open_book, prices, saved_book, small_book }
+import ../fixture { four_year_book, small_book }
+import ../fixtures/page { agree, open_book, prices, saved_book }
 import ../rules/book { Book }
 import ../rules/clause { Clause }
 import ../rules/helpers { month }

@@ -1,12 +1,12 @@
 import test_tabs { BrowserTab, css, open_tab }
-import ../fixture { findings, open_book, prices, small_book, type_figure }
+import ../fixture { small_book }
+import ../fixtures/page { findings, open_book, prices, type_figure }
 
 with test_tabs
 
 // February 2026 was 107.12, and becomes 100.
 fn restart() -> BrowserTab {
-  tab = open_book(small_book())
-  tab.click("Index figures")
+  tab = open_book(small_book(), screen: "Index figures")
   tab.click("Restart on a new base")
   tab.type("Name of the base", "Feb 2026 = 100")
   tab.type("Link month", "Feb 2026")
@@ -41,8 +41,7 @@ test "history that's restated on the new base changes no price" {
 }
 
 test "a link needs both of its figures" {
-  tab = open_book(small_book())
-  tab.click("Index figures")
+  tab = open_book(small_book(), screen: "Index figures")
   tab.click("Restart on a new base")
   tab.type("Name of the base", "2026 = 100")
   tab.click("Save")
@@ -51,8 +50,7 @@ test "a link needs both of its figures" {
 }
 
 test "a link that no longer matches its month is pointed out, until it's corrected" {
-  tab = open_book(small_book())
-  tab.click("Index figures")
+  tab = open_book(small_book(), screen: "Index figures")
   type_figure(tab, "2015 = 100", "Feb 2023", "113.3")
   expect tab.count(css(".base .alert")) == 1
 
@@ -76,8 +74,7 @@ test "the first base can be renamed, and only the newest removed" {
 }
 
 test "a new base doesn't replace one that another tab has added meanwhile" {
-  tab = open_book(small_book())
-  tab.click("Index figures")
+  tab = open_book(small_book(), screen: "Index figures")
   tab.click("Restart on a new base")
   tab.type("Name of the base", "Mine")
   tab.type("On the old base", "120")

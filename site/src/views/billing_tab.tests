@@ -1,5 +1,6 @@
 import test_tabs { BrowserTab, css }
-import ../fixture { findings, january_book, monthly, open_book, rows, saved_book, small_book }
+import ../fixture { january_book, monthly, small_book }
+import ../fixtures/page { edit_terms, findings, open_book, rows, saved_book, type_invoices }
 import ../rules/contract { Contract }
 import ../rules/helpers { month }
 
@@ -30,9 +31,7 @@ test "each run of invoices is set against its price" {
 
 test "recording over some invoices replaces them, and moves on to the next" {
   tab = open_billing("Lease")
-  tab.type("From", "May 2022")
-  tab.type("Up to", "Dec 2022")
-  tab.type("Each invoice was for", "1,050")
+  type_invoices(tab, "May 2022", "Dec 2022", "1,050")
   expect tab.is_visible("That's 2 invoices, and replaces 2 recorded before.")
 
   // A second press finds the amount blank.
@@ -50,9 +49,7 @@ test "recording over some invoices replaces them, and moves on to the next" {
 test "nothing can be recorded where no invoice is due" {
   (from, to) = each(("Mar 2022", ""), ("Feb 2025", ""), ("Feb 2024", "Feb 2023"))
   tab = open_billing("Support")
-  tab.type("From", from)
-  tab.type("Up to", to)
-  tab.type("Each invoice was for", "500")
+  type_invoices(tab, from, to, "500")
   expect tab.is_visible(
     "No invoice is due then. They're due each year from Feb 2022, until Jan 2025."
   )
@@ -75,9 +72,7 @@ test "a contract whose invoices have all been removed isn't called correct" {
 
 test "invoices that a change of terms leaves out of step are pointed out" {
   tab = open_billing("Lease")
-  tab.click("Edit terms")
-  tab.type("Invoiced", "Yearly")
-  tab.click("Save")
+  edit_terms(tab, [("Invoiced", "Yearly")])
   expect tab.has_text(css(".strays"), "12 invoices from Jul 2021.")
 
   tab.click("Remove them")
@@ -88,11 +83,8 @@ test "invoices that a change of terms leaves out of step are pointed out" {
 test "recording replaces only the invoices that it says it will" {
   var book = small_book()
   book.contracts[1].period = :year
-  tab = open_book(book)
-  tab.click("Invoices")
-  tab.type("From", "Apr 2021")
-  tab.type("Up to", "Apr 2023")
-  tab.type("Each invoice was for", "4,000")
+  tab = open_book(book, screen: "Invoices")
+  type_invoices(tab, "Apr 2021", "Apr 2023", "4,000")
   expect tab.is_visible("That's 3 invoices, and replaces 3 recorded before.")
 
   tab.click("Record")
@@ -103,8 +95,7 @@ test "invoices that have no price are listed too, and can be removed" {
   var book = january_book([monthly("A", [(2021, 1000), (2022, 1050), (2023, 1000)])])
   book.contracts[1].terms.start = month("Mar 2021")
   book.contracts[1].terms.years = 1
-  tab = open_book(book)
-  tab.click("Invoices")
+  tab = open_book(book, screen: "Invoices")
   expect rows(tab, ".invoices") == [
     "Jan 2021 to Feb 2021 | 2 | £1,000.00 | No price | held | ",
     "Mar 2021 to Dec 2021 | 10 | £1,000.00 | £1,000.00 | held | ",
@@ -117,19 +108,11 @@ test "invoices that have no price are listed too, and can be removed" {
   expect saved_book(tab)?.contracts[1].invoices.size == 24
 }
 
-fn begin_recording(contract: Contract, from: Str, to: Str) -> BrowserTab {
-  tab = open_book(january_book([contract]))
-  tab.click("Invoices")
-  tab.type("From", from)
-  tab.type("Up to", to)
-  tab.type("Each invoice was for", "1,000")
-  tab
-}
-
 test "no invoice is due after the term" {
   var contract = monthly("A", [])
   contract.terms.years = 2
-  tab = begin_recording(contract, "Dec 2022", "Mar 2023")
+  tab = open_book(january_book([contract]), screen: "Invoices")
+  type_invoices(tab, "Dec 2022", "Mar 2023", "1,000")
   expect tab.is_visible("That's 1 invoice.")
 
   tab.click("Record")
@@ -138,7 +121,11 @@ test "no invoice is due after the term" {
 }
 
 test "half-yearly invoices fall six months apart" {
-  tab = begin_recording(Contract { ..monthly("A", []), period: :half_year }, "Jan 2022", "Dec 2022")
+  tab = open_book(
+    january_book([Contract { ..monthly("A", []), period: :half_year }]),
+    screen: "Invoices",
+  )
+  type_invoices(tab, "Jan 2022", "Dec 2022", "1,000")
   expect tab.is_visible("That's 2 invoices.")
 
   tab.click("Record")

@@ -1,5 +1,6 @@
 import test_tabs { BrowserTab, css }
-import ../fixture { open_book, small_book }
+import ../fixture { small_book }
+import ../fixtures/page { open_book }
 
 with test_tabs
 
@@ -32,8 +33,7 @@ test "a contract's chart has its final and provisional prices, and what was bill
 test "the chart of two readings has a line for each" {
   var book = small_book()
   book.contracts[1].terms.price = 900
-  tab = open_book(book)
-  tab.click("Two readings")
+  tab = open_book(book, screen: "Two readings")
   tab.click(css(".doubts li:first-child button"))
   expect heights(tab, "main") == [900, 945, 992, 1042]
   expect heights(tab, "other") == [900, 945, 964, 993]
@@ -46,8 +46,7 @@ test "the chart of two readings has a line for each" {
 }
 
 test "an index's chart carries on across a change of base" {
-  tab = open_book(small_book())
-  tab.click("Index figures")
+  tab = open_book(small_book(), screen: "Index figures")
 
   // 103 and 107.12 on the new base are 115.566 and 120.189 on the old.
   expect heights(tab, "main") == [100, 110, 112, 116, 120]

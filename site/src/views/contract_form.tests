@@ -1,5 +1,6 @@
 import test_tabs { BrowserTab, css, open_tab }
-import ../fixture { book_with_second_base, findings, open_book, prices, saved_book, small_book }
+import ../fixture { book_with_second_base, small_book }
+import ../fixtures/page { edit_terms, findings, open_book, prices, saved_book }
 import ./clause_fields { late_base, late_second_base }
 
 with test_tabs
@@ -130,9 +131,7 @@ test "two tabs that change one contract at once keep both changes" {
   other = open_tab("/")
   tab.click("Edit terms")
   tab.type("Name", "Head lease")
-  other.click("Edit terms")
-  other.type("Starting price", "2000")
-  other.click("Save")
+  edit_terms(other, [("Starting price", "2000")])
 
   // The first press only points out what the other tab has changed.
   tab.click("Save")
@@ -144,9 +143,7 @@ test "two tabs that change one contract at once keep both changes" {
 
 test "a saved contract can't be given a late base month either" {
   tab = open_book(small_book())
-  tab.click("Edit terms")
-  tab.type("Base month", "Feb 2022")
-  tab.click("Save")
+  edit_terms(tab, [("Base month", "Feb 2022")])
   expect tab.has_text(css("dialog"), late_base)
   tab.click("Cancel")
   expect tab.is_disabled("Undo")
@@ -154,9 +151,7 @@ test "a saved contract can't be given a late base month either" {
 
 test "new terms can't leave the second reading with a late base month" {
   tab = open_book(book_with_second_base("Mar 2020"))
-  tab.click("Edit terms")
-  tab.type("First month", each("Jun 2019", "Dec 2019"))
-  tab.click("Save")
+  edit_terms(tab, [("First month", each("Jun 2019", "Dec 2019"))])
   expect tab.has_text(css("dialog"), late_second_base)
   expect tab.is_disabled("Undo")
 
@@ -191,9 +186,7 @@ test "two tabs can't put a margin on the starting price between them" {
   tab.type("Margin %", "1")
 
   other = open_tab("/")
-  other.click("Edit terms")
-  other.type("Method", "from the starting price")
-  other.click("Save")
+  edit_terms(other, [("Method", "from the starting price")])
 
   // The first press may only point out what the other tab has changed.
   tab.click("Save")

@@ -1,5 +1,6 @@
 import test_tabs { BrowserTab, css }
-import ../fixture { january_book, monthly, open_book }
+import ../fixture { january_book, monthly }
+import ../fixtures/page { open_book }
 import ../rules/amounts { Money }
 import ../rules/contract { Contract }
 import ../rules/helpers { month }

@@ -1,7 +1,6 @@
 import test_tabs { BrowserTab, css }
-import ../fixture {
-  findings, four_year_book, open_book, prices, saved_book, small_book, type_figure,
-}
+import ../fixture { four_year_book, small_book }
+import ../fixtures/page { findings, open_book, prices, saved_book, type_figure }
 import ../rules/amounts { Points }
 import ../rules/clause { Clause }
 import ../rules/helpers { month }
@@ -9,14 +8,8 @@ import ../rules/level { Link }
 
 with test_tabs
 
-fn open_figures() -> BrowserTab {
-  tab = open_book(small_book())
-  tab.click("Index figures")
-  tab
-}
-
 test "each base has its figures, and those that are missing are asked for" {
-  tab = open_figures()
+  tab = open_book(small_book(), screen: "Index figures")
   expect tab.texts(css(".base h2")) == ["Base 2015 = 100", "Base 2023 = 100"]
   expect tab.texts(css("[data-month^='Feb']"))
     == ["100.0", "110.0", "112.2", "", "103.0", "needed", "107.12", "needed"]
@@ -28,9 +21,7 @@ fn open_restarted(link_month: Month?) -> BrowserTab {
   var book = four_year_book([100], Clause { index_id: 1 }, [(2022, 1100)])
   restarted = Series { name: "2023 = 100", link: Link { earlier: 115.5, later: 100 }, link_month }
   book.indexes[1] = book.index(1).with_series(restarted)
-  tab = open_book(book)
-  tab.click("Index figures")
-  tab
+  open_book(book, screen: "Index figures")
 }
 
 // The years whose January is marked as needed, on the old base and on the new.
@@ -73,13 +64,12 @@ test "many contracts that wait for one figure are counted, and not listed" {
   var book = small_book()
   for _ in 0..2 { _ = book.add_contract(book.contracts[1]) }
 
-  tab = open_book(book)
-  tab.click("Index figures")
+  tab = open_book(book, screen: "Index figures")
   expect tab.texts(css(".overdue li")).first() == "February 2025, for 3 contracts"
 }
 
 test "Tab keeps a figure, and moves on to the next month" {
-  tab = open_figures()
+  tab = open_book(small_book(), screen: "Index figures")
   tab.click(css("[data-month='Mar 2021']"))
   for key in ["7", "tab", "8", "tab"].list() { tab.press(key) }
 
@@ -87,7 +77,7 @@ test "Tab keeps a figure, and moves on to the next month" {
 }
 
 test "Tab goes on from December to the next January" {
-  tab = open_figures()
+  tab = open_book(small_book(), screen: "Index figures")
   tab.click(css("[data-month='Dec 2021']"))
   for key in ["7", "tab", "8", "tab"].list() { tab.press(key) }
 
@@ -95,7 +85,7 @@ test "Tab goes on from December to the next January" {
 }
 
 test "Tab stays in December if what's typed there isn't a figure" {
-  tab = open_figures()
+  tab = open_book(small_book(), screen: "Index figures")
   tab.click(css("[data-month='Dec 2021']"))
   for key in ["x", "tab"].list() { tab.press(key) }
 
@@ -109,7 +99,7 @@ test "figures that are typed one after another are all kept, each in its own mon
   // The first base's rows end with 2023.
   (key, months_on) = each(("tab", 1), ("enter", 12))
   start = month(each("Mar 2022", "Nov 2022", "Dec 2022", "Nov 2023"))
-  tab = open_figures()
+  tab = open_book(small_book(), screen: "Index figures")
   tab.click(css("[aria-label='Base 2015 = 100'] [data-month='{start}']"))
 
   var expected = small_book()
@@ -123,7 +113,7 @@ test "figures that are typed one after another are all kept, each in its own mon
 }
 
 test "typing a missing figure makes the prices that were built on it final" {
-  tab = open_figures()
+  tab = open_book(small_book(), screen: "Index figures")
   type_figure(tab, "2023 = 100", "Feb 2025", "105.06")
   expect tab.texts(css(".overdue li")) == ["February 2027, for Lease"]
 
@@ -135,7 +125,7 @@ test "typing a missing figure makes the prices that were built on it final" {
 }
 
 test "a click on a grid that's partly out of the window stays on its cell" {
-  tab = open_figures()
+  tab = open_book(small_book(), screen: "Index figures")
   tab.resize(1280, 620)
   tab.click(css("[data-month='Feb 2025']"))
   tab.press("7")
@@ -144,7 +134,7 @@ test "a click on a grid that's partly out of the window stays on its cell" {
 }
 
 test "clearing a figure makes every price from then on provisional" {
-  tab = open_figures()
+  tab = open_book(small_book(), screen: "Index figures")
   tab.click(css("[data-month='Feb 2022']"))
   tab.press("delete")
   tab.click("Contracts")
@@ -153,7 +143,7 @@ test "clearing a figure makes every price from then on provisional" {
 }
 
 test "what isn't a figure is refused" {
-  tab = open_figures()
+  tab = open_book(small_book(), screen: "Index figures")
   for text in ["0", "-3", "lots", "1.2345"].list() {
     type_figure(tab, "2015 = 100", "Feb 2022", text)
     tab.press("escape")
@@ -164,7 +154,7 @@ test "what isn't a figure is refused" {
 }
 
 test "a block from a spreadsheet is pasted in one step, into a year that has been added" {
-  tab = open_figures()
+  tab = open_book(small_book(), screen: "Index figures")
   tab.click("Add 2020")
   tab.click(css("[data-month='Nov 2020']"))
   tab.paste(css("[aria-label='Base 2015 = 100'] [role='grid']"), "98.5\t99\n108\t109.25")
@@ -183,7 +173,7 @@ fn paste_at_year(tab: BrowserTab, year: Str, text: Str) {
 }
 
 test "a table that's pasted with its years doesn't go into other years" {
-  tab = open_figures()
+  tab = open_book(small_book(), screen: "Index figures")
   paste_at_year(tab, "2021", "2019\t90\t91\n2020\t95\t96")
   expect tab.texts(css("[data-month='Feb 2021']")) == ["100.0"]
   expect tab.has_text(css("[aria-label='Base 2015 = 100']"), "must be the year of its row")
@@ -193,7 +183,7 @@ test "what's pasted over the years is taken only if every row has its own year" 
   set_time_limit(120s)
 
   (first, second) = (each("2021", "2020", "99.5", ""), each("2022", "2023"))
-  tab = open_figures()
+  tab = open_book(small_book(), screen: "Index figures")
   paste_at_year(tab, "2021", "{first}\t90\n{second}\t95")
 
   var expected = small_book()
@@ -206,7 +196,7 @@ test "what's pasted over the years is taken only if every row has its own year" 
 }
 
 test "only the figures that a contract goes by are in bold" {
-  tab = open_figures()
+  tab = open_book(small_book(), screen: "Index figures")
   type_figure(tab, "2015 = 100", "Jan 2022", "109")
   expect tab.texts(css(".read:not(.wanted)")).filter(text => text != "")
     == ["100.0", "110.0", "112.2", "103.0", "107.12"]
@@ -215,8 +205,7 @@ test "only the figures that a contract goes by are in bold" {
 test "a delay that reaches back before 1900 can't make the book unreadable" {
   var book = small_book()
   book.contracts[1].terms.start = month("Jan 1900")
-  tab = open_book(book)
-  tab.click("Index figures")
+  tab = open_book(book, screen: "Index figures")
   expect tab.texts(css("td.row-year")).first() == "1900"
   expect tab.is_disabled("Add 1899")
 

@@ -1,19 +1,10 @@
 import test_tabs { BrowserTab, css, open_blank_tab, open_tab }
-import ../fixture {
-  book_with_second_base, findings, open_book, prices, rows, small_book, storage_key,
+import ../fixture { book_with_second_base, small_book }
+import ../fixtures/page {
+  choose, edit_terms, findings, open_book, open_saved, open_stored, prices, rows, storage_key,
 }
 
 with test_tabs
-
-fn choose(tab: BrowserTab, item: Str) {
-  tab.click("More")
-  tab.click(item)
-}
-
-fn open_saved(tab: BrowserTab, contents: [u8]) {
-  tab.add_file("saved.json", "application/json", contents)
-  tab.type(css("input[type='file']"), "saved.json")
-}
 
 test "a saved file brings everything back in another browser" {
   tab = open_book(small_book())
@@ -24,16 +15,21 @@ test "a saved file brings everything back in another browser" {
   expect json.try_decode<Book>(other.stored(:local, storage_key) else "") == small_book()
 }
 
-// The page wrote this before a clause had a method, a share or a margin.
-const older_book: [u8] = embed "saved_before_methods.json"
+// The page itself wrote these. The first is from before a clause had a method, a share or a margin.
+const saved_before_methods: [u8] = embed "saved_before_methods.json"
+const saved_before_agreed_prices: [u8] = embed "saved_before_agreed_prices.json"
+
+// Tries both ways of getting work back.
+fn open_from_browser_or_file(saved: [u8]) -> BrowserTab {
+  if each(true, false) { return open_stored(saved.utf8_lossy()) }
+
+  tab = open_stored(none)
+  open_saved(tab, saved)
+  tab
+}
 
 test "work from before the newer terms opens as it was, from the browser or from a file" {
-  tab = open_blank_tab()
-  is_file = each(false, true)
-  if not is_file { tab.store(:local, storage_key, older_book.utf8_lossy()) }
-  tab.visit("/")
-  if is_file { open_saved(tab, older_book) }
-
+  tab = open_from_browser_or_file(saved_before_methods)
   expect prices(tab, 1)[..5] == ["£1,000.00", "£1,050.00", "£1,102.50", "£1,157.63", "£1,169.21"]
   expect prices(tab, 2) == ["£500.00", "£510.00", "£525.30"]
   expect findings(tab) == ["£240.52", "£230.00", "£69.21"]
@@ -41,16 +37,8 @@ test "work from before the newer terms opens as it was, from the browser or from
   expect tab.texts(css(".stakes strong")) == ["£88.20 less"]
 }
 
-// The page wrote this before a price could be agreed.
-const last_book: [u8] = embed "saved_before_agreed_prices.json"
-
 test "work from before agreed prices opens as it was, from the browser or from a file" {
-  tab = open_blank_tab()
-  is_file = each(false, true)
-  if not is_file { tab.store(:local, storage_key, last_book.utf8_lossy()) }
-  tab.visit("/")
-  if is_file { open_saved(tab, last_book) }
-
+  tab = open_from_browser_or_file(saved_before_agreed_prices)
   expect prices(tab, 1) == ["£1,000.00", "£1,000.00", "£1,077.50", "£1,089.05"]
   expect findings(tab) == ["£146.55", "£10.00", "£10.00"]
   tab.click("Two readings")
@@ -118,9 +106,7 @@ test "the CSV has a row for each price" {
 }
 
 test "saved text that can't be read is pointed out, and isn't thrown away" {
-  tab = open_blank_tab()
-  tab.store(:local, storage_key, "damaged")
-  tab.visit("/")
+  tab = open_stored("damaged")
   expect tab.has_text(css("[role='alert'].danger"), "can't be read")
   tab.click("Start with your own")
   expect tab.stored(:local, "{storage_key}.unread") == "damaged"
@@ -168,16 +154,13 @@ test "a late base month that's in the browser gives no price, until it's correct
   expect tab.texts(css(".price-grid .verdict")) == ["Prices are missing"]
   expect findings(tab) == ["£0.00", "£0.00", "£0.00"]
 
-  tab.click("Edit terms")
-  tab.type("Base month", "")
-  tab.click("Save")
+  edit_terms(tab, [("Base month", "")])
   expect prices(tab, 1) == ["£100.00", "£104.00"]
   expect tab.count(css("[role='alert'].danger")) == 0
 }
 
 test "a second reading that was saved with a late base month gives no price, and stays second" {
-  tab = open_book(book_with_second_base("Jun 2019"))
-  tab.click("Two readings")
+  tab = open_book(book_with_second_base("Jun 2019"), screen: "Two readings")
   expect rows(tab, ".comparison")[1] == "Jun 2020 | £104.00 | No price | "
   expect tab.texts(css(".stakes strong")) == ["not yet known"]
   expect tab.is_disabled("Swap the readings")
@@ -186,15 +169,8 @@ test "a second reading that was saved with a late base month gives no price, and
   expect tab.count(css("[role='alert'].danger")) == 0
 }
 
-fn open_unreadable(text: Str) -> BrowserTab {
-  tab = open_blank_tab()
-  tab.store(:local, storage_key, text)
-  tab.visit("/")
-  tab
-}
-
 test "saved text that can't be read can be downloaded from its warning" {
-  tab = open_unreadable("damaged")
+  tab = open_stored("damaged")
   tab.click(css("[role='alert'].danger button"))
   expect tab.downloads().map(file => file.text()) == ["damaged"]
   expect tab.stored(:local, storage_key) == "damaged"
@@ -212,7 +188,7 @@ test "the download has just the text that's saved now, whatever is wrong with it
   )
 
   // Another tab replaces the text that the page opened with.
-  tab = open_unreadable("earlier")
+  tab = open_stored("earlier")
   tab.store(:local, storage_key, text)
   tab.click(css("[role='alert'].danger button"))
   expect tab.downloads().map(file => file.body) == [text.bytes.list()]
@@ -234,10 +210,8 @@ test "a book that's open when another tab damages it isn't called the example, u
 test "however the page came by the book that it shows, the warning says which that is" {
   set_time_limit(120s)
 
-  tab = open_blank_tab()
   saved: Text? = each(none, "damaged", json.encode(small_book()), json.encode(example.book()))
-  if saved is some(text) { tab.store(:local, storage_key, text) }
-  tab.visit("/")
+  tab = open_stored(saved)
 
   is_changed = each(false, true)
   if is_changed { tab.click("Delete") }

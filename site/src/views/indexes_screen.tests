@@ -1,5 +1,6 @@
 import test_tabs { css, open_tab }
-import ../fixture { open_book, prices, small_book, type_figure }
+import ../fixture { small_book }
+import ../fixtures/page { open_book, prices, type_figure }
 import ../rules/book { Book }
 import ../rules/index { Index }
 
@@ -33,8 +34,7 @@ test "an empty book leads from an index to its first price" {
 }
 
 test "a new name shows in the clauses that go by the index" {
-  tab = open_book(small_book())
-  tab.click("Index figures")
+  tab = open_book(small_book(), screen: "Index figures")
   tab.click("Rename")
   tab.type("Name", "  ")
   tab.click("Save")
@@ -49,8 +49,7 @@ test "an index can be deleted only when no contract goes by it" {
   var book = small_book()
   _ = book.add_index(book.index(1))
   book.indexes[2].name = "Spare"
-  tab = open_book(book)
-  tab.click("Index figures")
+  tab = open_book(book, screen: "Index figures")
   tab.click("Delete")
   expect tab.is_visible("CPI can't be deleted while a contract goes by it.")
 
@@ -68,8 +67,7 @@ fn spare_indexes() -> Book {
 }
 
 test "a name that's typed for an index that another tab deletes doesn't go to another index" {
-  tab = open_book(spare_indexes())
-  tab.click("Index figures")
+  tab = open_book(spare_indexes(), screen: "Index figures")
   tab.click("Wages")
   tab.click("Rename")
   tab.type("Name", "Average earnings")
@@ -82,8 +80,7 @@ test "a name that's typed for an index that another tab deletes doesn't go to an
 }
 
 test "a double click deletes just one index" {
-  tab = open_book(Book { ..spare_indexes(), contracts: Map() })
-  tab.click("Index figures")
+  tab = open_book(Book { ..spare_indexes(), contracts: Map() }, screen: "Index figures")
   tab.double_click("Delete")
   expect tab.texts(css("[role='tab']")) == ["Wages", "Fuel"]
 }

@@ -1,5 +1,8 @@
 import test_tabs { BrowserTab, css, open_tab, wait }
-import ../fixture { agree, january_book, monthly, open_book, saved_book, small_book }
+import ../fixture { january_book, monthly, small_book }
+import ../fixtures/page {
+  agree, choose, edit_terms, open_book, open_saved, request, saved_book, type_invoices,
+}
 
 with test_tabs
 
@@ -9,8 +12,6 @@ fn open_notice(name: Str) -> BrowserTab {
   tab.click("Notice")
   tab
 }
-
-fn request(tab: BrowserTab) -> Text { tab.texts(css(".letter li")).last() else "" }
 
 test "the notice comes from whoever is out of pocket, until that's changed" {
   tab = open_notice("Lease")
@@ -29,9 +30,7 @@ test "the notice comes from whoever is out of pocket, until that's changed" {
 
 // Each of its two contracts was overbilled by 12 × 100 in 2022.
 fn open_overbilled() -> BrowserTab {
-  tab = open_book(january_book(["A", "B"].map(name => monthly(name, [(2022, 1200)]))))
-  tab.click("Notice")
-  tab
+  open_book(january_book(["A", "B"].map(name => monthly(name, [(2022, 1200)]))), screen: "Notice")
 }
 
 test "the side that's chosen is still the client after a look at Prices" {
@@ -46,9 +45,7 @@ fn on_behalf_of(tab: BrowserTab) -> Text { tab.texts(css(".letter .head span"))[
 
 fn bill_2022(tab: BrowserTab, amount: Str) {
   tab.click("Invoices")
-  tab.type("From", "Jan 2022")
-  tab.type("Up to", "Dec 2022")
-  tab.type("Each invoice was for", amount)
+  type_invoices(tab, "Jan 2022", "Dec 2022", amount)
   tab.click("Record")
 }
 
@@ -121,11 +118,7 @@ fn run(errand: Errand, tab: BrowserTab) -> BrowserTab {
       tab.click("Index figures")
       tab.click("Contracts")
     }
-    :terms => {
-      tab.click("Edit terms")
-      tab.type("Starting price", "1,500")
-      tab.click("Save")
-    }
+    :terms => edit_terms(tab, [("Starting price", "1,500")])
     :invoices => bill_2022(tab, "1000")
     :agreed_price => {
       tab.click("Prices")
@@ -138,11 +131,9 @@ fn run(errand: Errand, tab: BrowserTab) -> BrowserTab {
     }
     :reload => tab.reload()
     :file => {
-      tab.click("More")
-      tab.click("Save to a file")
+      choose(tab, "Save to a file")
       other = open_tab("/", browser: "laptop")
-      other.add_file("saved.json", "application/json", tab.downloads()[0].body)
-      other.type(css("input[type='file']"), "saved.json")
+      open_saved(other, tab.downloads()[0].body)
       return other
     }
     :other_tab => return open_tab("/")
@@ -204,10 +195,7 @@ test "there's no notice or verdict while invoices are in months when none is due
   // The same rent, now said to be yearly. Each quarter's invoice would be set against a year's
   // rent.
   tab = open_notice("Lease")
-  tab.click("Edit terms")
-  tab.type("Invoiced", "Yearly")
-  tab.type("Starting price", "4,000")
-  tab.click("Save")
+  edit_terms(tab, [("Invoiced", "Yearly"), ("Starting price", "4,000")])
   expect tab.texts(css(".letter li")).last() is none
   expect tab.is_visible("Some invoices can't be checked")
   expect tab.texts(css(".price-grid .verdict")) == ["Check the invoices", "£30.00 over"]

@@ -1,5 +1,6 @@
 import test_tabs { BrowserTab, css, open_tab }
-import ../fixture { four_year_book, open_book, prices, small_book, type_figure }
+import ../fixture { four_year_book, small_book }
+import ../fixtures/page { open_book, prices, type_figure, type_list }
 import ../rules/amounts { Price }
 import ../rules/clause { Clause }
 
@@ -9,8 +10,7 @@ const list_field = "A month and its figure on each line"
 const tick = "These are corrections"
 
 test "a pasted list says what it will do, and then goes into its own base" {
-  tab = open_book(small_book())
-  tab.click("Index figures")
+  tab = open_book(small_book(), screen: "Index figures")
   tab.click("Paste a list into 2023 = 100")
   expect tab.is_disabled("Add the figures")
 
@@ -31,10 +31,11 @@ test "a pasted list says what it will do, and then goes into its own base" {
 // The invoices for 2023 and 2024 are correct.
 fn paste(list: Str) -> BrowserTab {
   billed: List<(Int, Price)> = [(2023, 1155), (2024, 1178.10)]
-  tab = open_book(four_year_book([100, 110, 115.5, 117.81], Clause { index_id: 1 }, billed))
-  tab.click("Index figures")
-  tab.click("Paste a list into 2015 = 100")
-  tab.type(list_field, list)
+  tab = open_book(
+    four_year_book([100, 110, 115.5, 117.81], Clause { index_id: 1 }, billed),
+    screen: "Index figures",
+  )
+  type_list(tab, "2015 = 100", list)
   tab
 }
 

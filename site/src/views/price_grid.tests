@@ -1,5 +1,6 @@
 import test_tabs { css, open_tab }
-import ../fixture { findings, open_book, prices, small_book }
+import ../fixture { small_book }
+import ../fixtures/page { findings, open_book, prices }
 import ../rules/helpers { month }
 
 with test_tabs

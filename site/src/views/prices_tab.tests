@@ -1,5 +1,6 @@
 import test_tabs { css }
-import ../fixture { open_book, rows, small_book }
+import ../fixture { small_book }
+import ../fixtures/page { open_book, rows }
 
 with test_tabs
 

@@ -1,16 +1,11 @@
 import test_tabs { BrowserTab, css }
-import ../fixture { findings, open_book, prices, rows, small_book }
+import ../fixture { small_book }
+import ../fixtures/page { findings, open_book, prices, rows }
 
 with test_tabs
 
-fn open_readings() -> BrowserTab {
-  tab = open_book(small_book())
-  tab.click("Two readings")
-  tab
-}
-
 test "the usual doubts are offered, each with what it's worth" {
-  tab = open_readings()
+  tab = open_book(small_book(), screen: "Two readings")
   expect tab.texts(css(".doubts span")) == [
     "What if an increase above the cap is lost?",
     "What if an increase above the cap is carried over for one year?",
@@ -30,7 +25,7 @@ test "the usual doubts are offered, each with what it's worth" {
 }
 
 test "two readings are set side by side, and the grid keeps to the first" {
-  tab = open_readings()
+  tab = open_book(small_book(), screen: "Two readings")
   tab.click(css(".doubts li:first-child button"))
   expect rows(tab, ".comparison")[1..5] == [
     "Apr 2022 | £1,050.00 | £1,050.00 | –",
@@ -44,7 +39,7 @@ test "two readings are set side by side, and the grid keeps to the first" {
 }
 
 test "swapping makes the second reading set the prices" {
-  tab = open_readings()
+  tab = open_book(small_book(), screen: "Two readings")
   tab.click(css(".doubts li:first-child button"))
   tab.click("Swap the readings")
   expect prices(tab, 1)[2] == "£1,071.00"
@@ -58,7 +53,7 @@ test "swapping makes the second reading set the prices" {
 }
 
 test "a reading can be written by hand, and a change that's canceled leaves it" {
-  tab = open_readings()
+  tab = open_book(small_book(), screen: "Two readings")
   tab.click("Write another reading")
   tab.type("Cap %", "8")
   tab.click("Compare")
@@ -73,7 +68,7 @@ test "a reading can be written by hand, and a change that's canceled leaves it" 
 }
 
 test "a second reading can differ on the method and the share, but not with a margin" {
-  tab = open_readings()
+  tab = open_book(small_book(), screen: "Two readings")
   tab.click("Write another reading")
   tab.type("Method", "from the starting price")
   tab.type("Share %", "40%")
@@ -87,7 +82,7 @@ test "a second reading can differ on the method and the share, but not with a ma
 }
 
 test "a difference is provisional if either price is" {
-  tab = open_readings()
+  tab = open_book(small_book(), screen: "Two readings")
   tab.click(css(".doubts button", showing: "the base month is April 2021"))
   expect rows(tab, ".comparison")[1] == "Apr 2022 | £1,050.00 | provisional£1,050.00 | –"
   expect tab.count(css(".comparison td:last-child .estimate")) == 7
