@@ -1,24 +1,16 @@
 // Prices that the parties agreed, from the form to the notice.
 import test_tabs { BrowserTab, css }
-import ./fixture { four_year_book }
+import ./fixtures/books { book_of, januaries, mistyped_index, monthly, plain, plain_index }
 import ./fixtures/page { agree, csv_lines, edit_terms, findings, open_book, prices, rows }
 import ./rules/amounts { Figure, Price }
 import ./rules/book { Book }
 import ./rules/clause { Clause }
-import ./rules/helpers { month }
 import ./rules/index { Series }
 import ./rules/level { Link }
 
 with test_tabs
 
-const plain = Clause { index_id: 1 }
 const carrying = Clause { ..plain, cap: 5, excess: :carried_until_used }
-const figures: List<Figure?> = [100, 110, 115.5, 117.81]
-
-fn with_agreed(take book: Book, name: Str, price: Price) -> Book {
-  book.contracts[1].terms.agreed[month(name)] = price
-  book
-}
 
 test "an agreed price is marked, has no Index or Applied, and loses what was carried over to it" {
   (clause, lost) = each(
@@ -29,16 +21,16 @@ test "an agreed price is marked, has no Index or Applied, and loses what was car
     (Clause { ..carrying, excess: :lost, method: :starting_price }, "–"),
   )
 
-  tab = open_book(with_agreed(four_year_book(figures, clause, []), "Jan 2023", 1060))
+  tab = open_book(book_of(plain_index(), [monthly(clause: clause, agreed: [(2023, 1060)])]))
   expect tab.texts(css("[data-cell='1-2023'] small")) == ["agreed"]
   expect rows(tab, ".anniversaries")[2] == "Jan 2023 |  |  | – | {lost} | agreed£1,060.00"
   expect csv_lines(tab)[3] == "A,2023-01,,,0,1060.00,agreed,0.00,0.00,"
 }
 
 test "a provisional excess is shown as one beside an agreed price, and holds up nothing after it" {
-  book =
-    four_year_book([100, none, 115.5, 117.81], Clause { ..carrying, margin: 7 }, [(2024, 1000)])
-  tab = open_book(with_agreed(book, "Jan 2023", 1060))
+  clause = Clause { ..carrying, margin: 7 }
+  contract = monthly(clause: clause, agreed: [(2023, 1060)], billed: [(2024, 1000)])
+  tab = open_book(book_of(januaries([100, none, 115.5, 117.81]), [contract]))
   expect tab.texts(css(".anniversaries tr:nth-child(3) .estimate")).has("2%")
   expect tab.texts(css(".price.provisional .amount")) == ["£1,050.00"]
 
@@ -47,7 +39,7 @@ test "a provisional excess is shown as one beside an agreed price, and holds up 
 }
 
 test "invoices at an agreed price are correct, and the next year's go on from it" {
-  tab = open_book(four_year_book(figures, plain, [(2022, 1040), (2023, 1040)]))
+  tab = open_book(book_of(plain_index(), [monthly(billed: [(2022, 1040), (2023, 1040)])]))
   agree(tab, "January 2022", "£1,040")
   if each(false, true) { tab.reload() }
 
@@ -70,9 +62,9 @@ test "invoices at an agreed price are correct, and the next year's go on from it
 }
 
 test "from the starting price, an agreed price and its figure replace the starting ones" {
-  tab = open_book(
-    four_year_book(figures, Clause { ..plain, method: :starting_price, share: 50 }, [])
-  )
+  tab = open_book(book_of(plain_index(), [
+    monthly(clause: Clause { ..plain, method: :starting_price, share: 50 }),
+  ]))
   expect prices(tab, 1)[1..] == ["£1,050.00", "£1,077.50", "£1,089.05"]
   agree(tab, "January 2022", "£1,040")
   expect prices(tab, 1)[1..] == ["£1,040.00", "£1,066.00", "£1,076.92"]
@@ -86,7 +78,8 @@ test "from the starting price, an agreed price and its figure replace the starti
 }
 
 test "a saved agreed price settles what was carried over, and both readings go by it" {
-  tab = open_book(with_agreed(four_year_book(figures, carrying, [(2024, 1113)]), "Jan 2023", 1060))
+  contract = monthly(clause: carrying, agreed: [(2023, 1060)], billed: [(2024, 1113)])
+  tab = open_book(book_of(plain_index(), [contract]))
   expect rows(tab, ".anniversaries")[1..] == [
     "Jan 2022 | +10% | cap+5% | 5% | – | £1,050.00",
     "Jan 2023 |  |  | – | 5% | agreed£1,060.00",
@@ -101,9 +94,8 @@ test "a saved agreed price settles what was carried over, and both readings go b
 }
 
 test "the working for an agreed price never says that an excess goes on, even in the last year" {
-  var book = with_agreed(four_year_book(figures, carrying, []), "Jan 2023", 1060)
-  book.contracts[1].terms.years = each(3, 4)
-  tab = open_book(book)
+  contract = monthly(years: each(3, 4), clause: carrying, agreed: [(2023, 1060)])
+  tab = open_book(book_of(plain_index(), [contract]))
   tab.click("Jan 2023")
   expect tab.texts(css(".working dd")) == [
     "The agreed price settles what the cap held back, so that is lost.",
@@ -112,7 +104,9 @@ test "the working for an agreed price never says that an excess goes on, even in
 }
 
 test "agreeing the price that used up an excess doesn't have it charged again" {
-  tab = open_book(four_year_book([100, 110, 110, 110], carrying, [(2024, 1102.50)]))
+  tab = open_book(book_of(januaries([100, 110, 110, 110]), [
+    monthly(clause: carrying, billed: [(2024, 1102.50)]),
+  ]))
   expect prices(tab, 1)[1..] == ["£1,050.00", "£1,102.50", "£1,102.50"]
   agree(tab, "January 2023", "£1,102.50")
   expect prices(tab, 1)[1..] == ["£1,050.00", "£1,102.50", "£1,102.50"]
@@ -121,13 +115,15 @@ test "agreeing the price that used up an excess doesn't have it charged again" {
 }
 
 test "an excess that arises after an agreed price still carries" {
-  tab = open_book(four_year_book([100, 110, 121, 121], carrying, []))
+  tab = open_book(book_of(januaries([100, 110, 121, 121]), [monthly(clause: carrying)]))
   agree(tab, "January 2022", "£1,040")
   expect prices(tab, 1)[1..] == ["£1,040.00", "£1,092.00", "£1,146.60"]
 }
 
 test "a figure that's missing before an agreed price holds up no notice after it" {
-  tab = open_book(four_year_book([100, none, 115.5, 117.81], carrying, [(2024, 1000)]))
+  tab = open_book(book_of(januaries([100, none, 115.5, 117.81]), [
+    monthly(clause: carrying, billed: [(2024, 1000)]),
+  ]))
   agree(tab, "January 2023", "£1,150")
   expect prices(tab, 1)[1..] == ["£1,000.00", "£1,150.00", "£1,173.00"]
   expect tab.texts(css(".price.provisional .amount")) == ["£1,000.00"]
@@ -136,7 +132,7 @@ test "a figure that's missing before an agreed price holds up no notice after it
 }
 
 test "a price may be agreed above the cap or below the floor" {
-  tab = open_book(four_year_book(figures, Clause { ..plain, floor: 1, cap: 4 }, []))
+  tab = open_book(book_of(plain_index(), [monthly(clause: Clause { ..plain, floor: 1, cap: 4 })]))
   agree(tab, "January 2022", "£1,200")
   agree(tab, "January 2024", "£900")
   expect prices(tab, 1)[1..] == ["£1,200.00", "£1,248.00", "£900.00"]
@@ -150,7 +146,7 @@ fn figures_asked_for(tab: BrowserTab) -> List<Text> {
 }
 
 test "an agreed price ends the wait for a figure, which is asked for while a price needs it" {
-  tab = open_book(four_year_book([100, none, 115.5, 117.81], plain, [(2024, 1150)]))
+  tab = open_book(book_of(januaries([100, none, 115.5, 117.81]), [monthly(billed: [(2024, 1150)])]))
   agree(tab, "January 2023", "£1,150")
   expect prices(tab, 1)[1..] == ["£1,000.00", "£1,150.00", "£1,173.00"]
   expect tab.texts(css(".price.provisional .amount")) == ["£1,000.00"]
@@ -164,17 +160,7 @@ test "an agreed price ends the wait for a figure, which is asked for while a pri
 }
 
 test "agreeing the price that a mistyped link gave ends the hold" {
-  var restarted = Series {
-    name: "2023 = 100",
-    link: Link { earlier: 151.5, later: 100 },
-    link_month: month("Jan 2023"),
-  }
-
-  restarted.enter(month("Jan 2024"), 102)
-
-  var book = four_year_book(figures[..3], plain, [(2024, 1150)])
-  book.indexes[1] = book.index(1).with_series(restarted)
-  tab = open_book(book)
+  tab = open_book(book_of(mistyped_index(), [monthly(billed: [(2024, 1150)])]))
   expect tab.texts(css(".price-grid .verdict")) == ["Check the link"]
   agree(tab, "January 2024", "£1,160")
   expect tab.count(css(".held")) == 0
@@ -185,7 +171,7 @@ test "Edit terms refuses to leave an agreed price on no anniversary" {
   (field, text) =
     each(("First month", "Feb 2021"), ("First month", "Jan 2023"), ("Term in years", "2"))
 
-  tab = open_book(with_agreed(four_year_book(figures, plain, []), "Jan 2023", 1060))
+  tab = open_book(book_of(plain_index(), [monthly(agreed: [(2023, 1060)])]))
   edit_terms(tab, [(field, text)])
   expect tab.has_text(css("dialog"), "the price agreed for January 2023 on no anniversary")
   expect tab.is_disabled("Undo")

@@ -1,5 +1,5 @@
 import test_tabs { css, open_blank_tab, open_tab, wait }
-import ./fixture { small_book }
+import ./fixtures/books { small_book }
 import ./fixtures/page { findings, open_book, saved_book }
 import ./rules/clause { Clause }
 import ./rules/index { Index, Series }

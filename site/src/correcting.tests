@@ -1,26 +1,23 @@
 // Edit terms corrects both readings wherever they agreed.
 import test_tabs { BrowserTab, css, open_tab }
-import ./fixture { four_year_book, january_book, monthly }
+import ./fixtures/books { book_of, januaries, linked_index, month, monthly, plain }
 import ./fixtures/page { edit_terms, open_book, rows, saved_book }
 import ./rules/book { Book }
 import ./rules/clause { Clause }
-import ./rules/helpers { month }
 import ./rules/index { Index }
 import ./views/clause_fields { late_second_base }
 
 with test_tabs
 
-const capped = Clause { index_id: 1, cap: 5 }
+const capped = Clause { ..plain, cap: 5 }
 
-fn book_of(first: Clause, second: Clause) -> Book {
-  var book = january_book([monthly("A", [(2022, 1000)])])
-  book.contracts[1].terms.clause = first
-  book.contracts[1].other_reading = second
-  book
+fn with_readings(first: Clause, second: Clause) -> Book {
+  contract = monthly(years: 5, clause: first, other_reading: second, billed: [(2022, 1000)])
+  book_of(linked_index(), [contract])
 }
 
 test "a cap that the readings shared is corrected on both, as one step" {
-  book = book_of(capped, Clause { ..capped, excess: :carried_until_used })
+  book = with_readings(capped, Clause { ..capped, excess: :carried_until_used })
   tab = open_book(book, screen: "Two readings")
   edit_terms(tab, [("Cap %", "4")])
   expect tab.texts(css(".stakes strong")) == ["no difference"]
@@ -35,7 +32,7 @@ test "a cap that the readings shared is corrected on both, as one step" {
 }
 
 test "a cap on which they differed stays, and no floor is put above it" {
-  tab = open_book(book_of(capped, Clause { ..capped, cap: 6 }), screen: "Two readings")
+  tab = open_book(with_readings(capped, Clause { ..capped, cap: 6 }), screen: "Two readings")
   edit_terms(tab, [("Cap %", "4")])
   expect tab.texts(css(".differences")) == ["On the second reading, the cap is 6%."]
   expect tab.texts(css(".stakes strong")) == ["£240.00 more"]
@@ -68,7 +65,7 @@ test "a correction to any term leaves the readings with just the difference that
     (Clause { ..capped, floor: 2 }, "the floor is 2%")
   }
 
-  var book = book_of(capped, second)
+  var book = with_readings(capped, second)
   _ = book.add_index(Index { ..book.index(1), name: "RPI" })
   tab = open_book(book, screen: "Two readings")
   edit_terms(tab, [(field, text)])
@@ -77,8 +74,8 @@ test "a correction to any term leaves the readings with just the difference that
 }
 
 test "a method that the readings shared is changed on both, as one step" {
-  var book = four_year_book([100, 110, 110, 112.2], capped, [])
-  book.contracts[1].other_reading = Clause { ..capped, cap: 6 }
+  contract = monthly(clause: capped, other_reading: Clause { ..capped, cap: 6 })
+  book = book_of(januaries([100, 110, 110, 112.2]), [contract])
   tab = open_book(book, screen: "Two readings")
   edit_terms(tab, [("Method", "from the starting price")])
   expect saved_book(tab)?.contracts[1].readings().map(it => it.method)
@@ -104,7 +101,7 @@ test "no correction leaves the second reading with terms that its method refuses
     (from_start, ("Margin %", "1"), "a margin from the starting price"),
   )
 
-  book = book_of(capped, second)
+  book = with_readings(capped, second)
   tab = open_book(book, screen: "Two readings")
   edit_terms(tab, [typed])
   expect tab.has_text(css("dialog .alert"), why)
@@ -112,7 +109,7 @@ test "no correction leaves the second reading with terms that its method refuses
 }
 
 test "a delay that the readings shared can't make the second's base month late" {
-  book = book_of(capped, Clause { ..capped, base_month: month("Nov 2021") })
+  book = with_readings(capped, Clause { ..capped, base_month: month("Nov 2021") })
   tab = open_book(book, screen: "Two readings")
   edit_terms(tab, [("Delay in months", "2")])
   expect tab.texts(css("dialog .alert")) == [late_second_base]
@@ -121,21 +118,21 @@ test "a delay that the readings shared can't make the second's base month late" 
 
 test "a late base month that was saved on both readings is corrected on both" {
   late = Clause { ..capped, base_month: month("Jan 2022") }
-  tab = open_book(book_of(late, Clause { ..late, cap: 6 }), screen: "Two readings")
+  tab = open_book(with_readings(late, Clause { ..late, cap: 6 }), screen: "Two readings")
   edit_terms(tab, [("Base month", "")])
-  expect saved_book(tab) == book_of(capped, Clause { ..capped, cap: 6 })
+  expect saved_book(tab) == with_readings(capped, Clause { ..capped, cap: 6 })
 }
 
 test "editing the second reading never changes the first" {
-  tab = open_book(book_of(capped, Clause { ..capped, floor: 2 }), screen: "Two readings")
+  tab = open_book(with_readings(capped, Clause { ..capped, floor: 2 }), screen: "Two readings")
   tab.click("Change it")
   tab.type("Cap %", "4")
   tab.click("Compare")
-  expect saved_book(tab) == book_of(capped, Clause { ..capped, floor: 2, cap: 4 })
+  expect saved_book(tab) == with_readings(capped, Clause { ..capped, floor: 2, cap: 4 })
 }
 
 test "a term that another tab has just made the readings differ on stays" {
-  tab = open_book(book_of(capped, capped), screen: "Two readings")
+  tab = open_book(with_readings(capped, capped), screen: "Two readings")
   tab.click("Edit terms")
   tab.type("Cap %", "4")
   tab.type("Floor %", "1")
@@ -150,5 +147,5 @@ test "a term that another tab has just made the readings differ on stays" {
   tab.click("Save")
   if tab.count(css("dialog")) > 0 { tab.click("Save") }
   expect saved_book(other)
-    == book_of(Clause { ..capped, floor: 1, cap: 4 }, Clause { ..capped, floor: 1, cap: 6 })
+    == with_readings(Clause { ..capped, floor: 1, cap: 4 }, Clause { ..capped, floor: 1, cap: 6 })
 }

@@ -1,30 +1,16 @@
 // A price that rests on a mistyped link is marked as doubtful, whether or not its reading is held.
 import test_tabs { css }
-import ./fixture { four_year_book }
+import ./fixtures/books { book_of, mistyped_index, month, monthly, plain }
 import ./fixtures/page { csv_lines, open_book, prices, rows, set_link }
 import ./rules/book { Book }
 import ./rules/clause { Clause }
-import ./rules/helpers { month }
 import ./rules/index { Series }
 import ./rules/level { Link }
 
 with test_tabs
 
-// The link should be 115.5. The price is 1,545.27 for 2024, and provisionally the same for 2025.
-fn mistyped() -> Book {
-  var restarted = Series {
-    name: "2023 = 100",
-    link: Link { earlier: 151.5, later: 100 },
-    link_month: month("Jan 2023"),
-  }
-
-  restarted.enter(month("Jan 2024"), 102)
-
-  var book = four_year_book([100, 110, 115.5], Clause { index_id: 1 }, [])
-  book.indexes[1] = book.index(1).with_series(restarted)
-  book.contracts[1].terms.years = 5
-  book
-}
+// The price is 1,545.27 for 2024, and provisionally the same for 2025.
+fn mistyped() -> Book { book_of(mistyped_index(), [monthly(years: 5)]) }
 
 test "a doubtful price is marked with no invoice on it, and holds nothing, until it's corrected" {
   tab = open_book(mistyped())
@@ -67,7 +53,7 @@ test "every cell on every screen is marked just if it has a doubtful price, and 
   // On the second reading, the doubtful prices are 1,157.63 and 1,215.51.
   var book = mistyped()
   edit contract = book.contracts[1]
-  contract.other_reading = Clause { index_id: 1, cap: 5, margin: 5 }
+  contract.other_reading = Clause { ..plain, cap: 5, margin: 5 }
   if each(false, true) { contract.record(month("Jan 2023"), month("Dec 2025"), 1000) }
 
   tab = open_book(book)

@@ -23,7 +23,7 @@ data Entered {
   billed: [Price?; 6],
 }
 
-fn book_of(entered: Entered) -> Book {
+fn book_from(entered: Entered) -> Book {
   clause = Clause { ..entered.clause, index_id: 1, base_month: none }
   terms = Terms { start: Month.of(2020, 1), years: 6, price: entered.price, clause }
 
@@ -47,7 +47,7 @@ fn book_of(entered: Entered) -> Book {
 }
 
 test "any book can be saved, exported and drawn" (entered: Entered) {
-  made = book_of(entered)
+  made = book_from(entered)
   audit = made.audit(made.contracts[1], made.contracts[1].terms.clause)
   expect json.try_decode<Book>(json.encode(made)) == made
   expect spreadsheet.prices_csv(made).lines().size
@@ -58,7 +58,7 @@ test "any book can be saved, exported and drawn" (entered: Entered) {
 test "a notice never asks for anything from a price that's built on a missing figure" (
   entered: Entered,
 ) {
-  made = book_of(entered)
+  made = book_from(entered)
   contract = made.contracts[1]
   audit = made.audit(contract, contract.terms.clause)
 
@@ -96,7 +96,7 @@ test "any agreed prices can be saved, exported and given notice of" (
   entered: Entered,
   agreed: [Price?; 5],
 ) {
-  var made = book_of(entered)
+  var made = book_from(entered)
   for at, price in agreed { made.contracts[1].agree(Month.of(2021 + at, 1), price) }
 
   expect json.try_decode<Book>(json.encode(made)) == made

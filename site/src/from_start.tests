@@ -1,16 +1,16 @@
 // Clauses that go from the starting price, from the form to the notice.
 import test_tabs { BrowserTab, css }
-import ./fixture { four_year_book, january_book, monthly }
+import ./fixtures/books { book_of, januaries, linked_index, monthly, plain }
 import ./fixtures/page { csv_lines, edit_terms, findings, open_book, prices, rows, set_link }
 import ./rules/clause { Clause }
 
 with test_tabs
 
-const from_start = Clause { index_id: 1, method: :starting_price }
+const from_start = Clause { ..plain, method: :starting_price }
 
 test "invoices that were worked from the starting price are found correct" {
-  book = four_year_book([107.6, 108.9, 115.5, 126.3], Clause { index_id: 1 }, [
-    (2022, 18_723.51), (2023, 19_858.27), (2024, 21_715.15),
+  book = book_of(januaries([107.6, 108.9, 115.5, 126.3]), [
+    monthly(billed: [(2022, 18_723.51), (2023, 19_858.27), (2024, 21_715.15)]),
   ])
 
   tab = open_book(book)
@@ -26,7 +26,9 @@ test "invoices that were worked from the starting price are found correct" {
 }
 
 test "a recovery after a floored fall isn't charged" {
-  tab = open_book(four_year_book([100, 95, 100, 103], from_start, [(2023, 1052.60)]))
+  tab = open_book(book_of(januaries([100, 95, 100, 103]), [
+    monthly(clause: from_start, billed: [(2023, 1052.60)]),
+  ]))
   edit_terms(tab, [("Floor %", "0%")])
   expect rows(tab, ".anniversaries")[1..] == [
     "Jan 2022 | −5% | floor0% | – | – | £1,000.00",
@@ -45,7 +47,7 @@ test "a recovery after a floored fall isn't charged" {
 
 test "a capped price catches up if the excess carries, and starts afresh if it's lost" {
   clause = Clause { ..from_start, cap: 5, excess: :carried_until_used }
-  tab = open_book(four_year_book([100, 110, 110, 112.2], clause, []))
+  tab = open_book(book_of(januaries([100, 110, 110, 112.2]), [monthly(clause: clause)]))
   expect rows(tab, ".anniversaries")[1..] == [
     "Jan 2022 | +10% | cap+5% | 5% | – | £1,050.00",
     "Jan 2023 | +10% | carry+4.76% | – | – | £1,100.00",
@@ -72,7 +74,9 @@ test "a capped price catches up if the excess carries, and starts afresh if it's
 }
 
 test "a final price follows a provisional one, until a floor builds each on the last" {
-  tab = open_book(four_year_book([100, none, 112, 115], from_start, [(2023, 1100)]))
+  tab = open_book(book_of(januaries([100, none, 112, 115]), [
+    monthly(clause: from_start, billed: [(2023, 1100)]),
+  ]))
   expect prices(tab, 1)[1..] == ["£1,000.00", "£1,120.00", "£1,150.00"]
   expect tab.texts(css(".price.provisional .amount")) == ["£1,000.00"]
   tab.click("Notice")
@@ -85,15 +89,14 @@ test "a final price follows a provisional one, until a floor builds each on the 
 }
 
 test "a provisional price that's built on no other waits for just its own figure" {
-  tab = open_book(four_year_book([100, none, 112], from_start, []))
+  tab = open_book(book_of(januaries([100, none, 112]), [monthly(clause: from_start)]))
   tab.click("Jan 2024")
   expect tab.is_visible("It's provisional until the index has January 2024.")
 }
 
 test "a share is taken across a link, and a mistyped link holds the contract" {
-  var book = january_book([monthly("A", [(2024, 1090)])])
-  book.contracts[1].terms.clause = Clause { ..from_start, share: 60 }
-  tab = open_book(book)
+  contract = monthly(years: 5, clause: Clause { ..from_start, share: 60 }, billed: [(2024, 1090)])
+  tab = open_book(book_of(linked_index(), [contract]))
   expect prices(tab, 1)[1..4] == ["£1,060.00", "£1,073.20", "£1,093.40"]
   expect findings(tab) == ["£40.80", "£0.00", "£0.00"]
 
@@ -104,7 +107,7 @@ test "a share is taken across a link, and a mistyped link holds the contract" {
 }
 
 test "the years after one that's too large are still shown, without a percentage of it" {
-  tab = open_book(four_year_book([100, 9_000_000, 112, 115], from_start, []))
+  tab = open_book(book_of(januaries([100, 9_000_000, 112, 115]), [monthly(clause: from_start)]))
   expect tab.count(css(".price.danger")) == 1
   expect rows(tab, ".anniversaries")[1..]
     == ["Jan 2023 | +12% |  | – | – | £1,120.00", "Jan 2024 | +15% | +2.68% | – | – | £1,150.00"]

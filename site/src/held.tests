@@ -1,16 +1,18 @@
 // A held reading keeps its prices, and gives no verdict and no sum anywhere.
 import test_tabs { BrowserTab, css }
-import ./fixture { january_book, monthly }
+import ./fixtures/books { book_of, linked_index, month, monthly, plain }
 import ./fixtures/page { csv_lines, edit_terms, findings, open_book, prices, rows, set_link }
 import ./rules/book { Book }
 import ./rules/clause { Clause }
-import ./rules/helpers { month }
 import ./rules/index { Index }
 
 with test_tabs
 
 test "a mistyped link holds just the contracts whose invoices depend on it, until it's corrected" {
-  tab = open_book(january_book([monthly("A", [(2024, 1155.66)]), monthly("B", [(2022, 1050)])]))
+  tab = open_book(book_of(linked_index(), [
+    monthly(years: 5, billed: [(2024, 1155.66)]),
+    monthly(name: "B", years: 5, billed: [(2022, 1050)]),
+  ]))
   set_link(tab, "121.2")
   expect prices(tab, 1) == ["£1,000.00", "£1,100.00", "£1,122.00", "£1,248.34", "£1,248.34"]
 
@@ -32,8 +34,10 @@ test "a mistyped link holds just the contracts whose invoices depend on it, unti
 }
 
 test "invoices in months when none is due keep a contract out of the totals and the CSV's sums" {
-  a = monthly("A", [(2021, 1000), (2022, 1050)])
-  tab = open_book(january_book([a, monthly("B", [(2022, 1090)])]))
+  tab = open_book(book_of(linked_index(), [
+    monthly(years: 5, billed: [(2021, 1000), (2022, 1050)]),
+    monthly(name: "B", years: 5, billed: [(2022, 1090)]),
+  ]))
   expect findings(tab) == ["£720.00", "£0.00", "£0.00"]
 
   tab.click("Invoices")
@@ -57,7 +61,9 @@ type Slip = link | figure_on_new_base | period | short_term | absurd_figure | la
 
 // It was overbilled in 2021, and underbilled in 2022, in 2024 and provisionally in 2025.
 fn misbilled() -> Book {
-  january_book([monthly("A", [(2021, 1007), (2022, 1007), (2024, 1007), (2025, 1007)])])
+  book_of(linked_index(), [
+    monthly(years: 5, billed: [(2021, 1007), (2022, 1007), (2024, 1007), (2025, 1007)]),
+  ])
 }
 
 fn with_slip(take book: Book, slip: Slip) -> Book {
@@ -87,7 +93,7 @@ test "whatever holds a contract, no screen has a sum or a verdict for it" {
   set_time_limit(120s)
 
   var book = misbilled()
-  book.contracts[1].other_reading = Clause { index_id: 1, cap: 5 }
+  book.contracts[1].other_reading = Clause { ..plain, cap: 5 }
   tab = open_book(with_slip(book, each(Slip.all)))
   for screen in ["Prices", "Invoices", "Two readings", "Notice"].list() {
     tab.click(screen)
@@ -114,7 +120,7 @@ test "without a slip, each of those screens has sums" {
 }
 
 test "a second reading that's held says why, and is left out of the notice" {
-  var book = january_book([monthly("A", [(2022, 1050), (2024, 1155.66)])])
+  var book = book_of(linked_index(), [monthly(years: 5, billed: [(2022, 1050), (2024, 1155.66)])])
   _ = book.add_index(Index { ..with_slip(book, :link).index(1), name: "RPI" })
   book.contracts[1].other_reading = Clause { index_id: 2 }
   tab = open_book(book)
@@ -137,11 +143,11 @@ test "a second reading that's held says why, and is left out of the notice" {
 }
 
 test "sorting by billing doesn't rank a held contract by its sum" {
-  var book = january_book([
-    monthly("A", [(2022, 1090)]),
-    monthly("B", [(2022, 1050)]),
-    monthly("C", [(2022, 1000)]),
-    monthly("D", [(2022, 1110)]),
+  var book = book_of(linked_index(), [
+    monthly(years: 5, billed: [(2022, 1090)]),
+    monthly(name: "B", years: 5, billed: [(2022, 1050)]),
+    monthly(name: "C", years: 5, billed: [(2022, 1000)]),
+    monthly(name: "D", years: 5, billed: [(2022, 1110)]),
   ])
 
   book.contracts[2].period = :quarter

@@ -1,12 +1,12 @@
 // From the last price, a clause can take a share of the index's change, and add a margin.
 import test_tabs { css }
-import ./fixture { january_book, monthly }
+import ./fixtures/books { book_of, linked_index, monthly }
 import ./fixtures/page { csv_lines, edit_terms, open_book, prices, rows }
 
 with test_tabs
 
 test "the share and the margin come before the cap, and Index stays the index's own change" {
-  tab = open_book(january_book([monthly("A", [])]))
+  tab = open_book(book_of(linked_index(), [monthly(years: 5)]))
   edit_terms(tab, [
     ("Share %", "75%"),
     ("Margin %", "1%"),
@@ -27,7 +27,7 @@ test "the share and the margin come before the cap, and Index stays the index's 
 }
 
 test "a margin can be negative, and isn't taken for a cap" {
-  tab = open_book(january_book([monthly("A", [])]))
+  tab = open_book(book_of(linked_index(), [monthly(years: 5)]))
   edit_terms(tab, [("Margin %", each("−3", "-3%")), ("Floor %", "0")])
   expect prices(tab, 1)[1..4] == ["£1,070.00", "£1,070.00", "£1,070.00"]
   expect tab.texts(css("[data-cell^='1-'] small"))[1..4] == ["+7%", "floor0%", "0%"]

@@ -1,11 +1,10 @@
 // A dialog that has been left open never undoes what another tab has saved since.
 import json
 import test_tabs { BrowserTab, css }
-import ./fixture { small_book }
+import ./fixtures/books { month, small_book }
 import ./fixtures/page { open_book, saved_book, storage_key }
 import ./rules/book { Book }
 import ./rules/clause { Clause }
-import ./rules/helpers { month }
 import ./rules/index { Series }
 
 with test_tabs

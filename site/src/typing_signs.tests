@@ -1,13 +1,13 @@
 // Every field for a percentage or an amount takes its sign too.
 import json
 import test_tabs { css, open_blank_tab }
-import ./fixture { january_book, monthly }
+import ./fixtures/books { book_of, linked_index, monthly }
 import ./fixtures/page { edit_terms, findings, open_book, prices, storage_key }
 
 with test_tabs
 
 test "a percentage and an amount may have their signs, which stay in their fields" {
-  tab = open_book(january_book([monthly("A", [])]))
+  tab = open_book(book_of(linked_index(), [monthly(years: 5)]))
   tab.click("Edit terms")
   tab.type("Starting price", "£18,500")
   tab.type("Floor %", "3%")
@@ -36,14 +36,14 @@ test "a sign lets in nothing that would be refused without it" {
     ("Starting price", "£-1"),
   )
 
-  tab = open_book(january_book([monthly("A", [])]))
+  tab = open_book(book_of(linked_index(), [monthly(years: 5)]))
   edit_terms(tab, [(field, text)])
   expect tab.count(css("dialog .field-error")) == 1
   expect tab.is_disabled("Undo")
 }
 
 test "an invoice takes the sign of the book's currency, and no other" {
-  var book = january_book([monthly("A", [])])
+  var book = book_of(linked_index(), [monthly(years: 5)])
   book.currency = :franc
   tab = open_book(book, screen: "Invoices")
   tab.type("Each invoice was for", "£900")
@@ -58,7 +58,7 @@ test "an invoice takes the sign of the book's currency, and no other" {
 test "a decimal comma works with a sign as it does without" {
   tab = open_blank_tab()
   tab.set_language("de-DE")
-  tab.store(:local, storage_key, json.encode(january_book([monthly("A", [])])))
+  tab.store(:local, storage_key, json.encode(book_of(linked_index(), [monthly(years: 5)])))
   tab.visit("/")
   edit_terms(tab, [("Cap %", each("4,5", "4,5 %"))])
   expect prices(tab, 1)[1] == "£1,045.00"

@@ -1,10 +1,9 @@
-import ./clause { Clause }
-import ./helpers { index_of, month }
+import ../fixtures/books { index_of, month, plain }
 
 // The price is 1,000 from April 2021, 1,100 from April 2022, and provisionally 1,100 from April
 // 2023.
 fn checked(invoices: [(Text, Price)]) -> List<Checked> {
-  terms = Terms { start: month("Apr 2021"), years: 3, price: 1000, clause: Clause { index_id: 1 } }
+  terms = Terms { start: month("Apr 2021"), years: 3, price: 1000, clause: plain }
   anniversaries = schedule.schedule(terms, index_of([("Apr 2021", 100), ("Apr 2022", 110)]))
   check_all(terms, anniversaries, Map.of(invoices, ((name, billed)) => (month(name), billed)))
 }

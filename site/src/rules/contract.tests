@@ -1,7 +1,7 @@
-import ./helpers { month }
+import ../fixtures/books { month, plain }
 
 fn quarterly() -> Contract {
-  terms = Terms { start: month("Feb 2021"), years: 2, price: 100, clause: Clause { index_id: 1 } }
+  terms = Terms { start: month("Feb 2021"), years: 2, price: 100, clause: plain }
   Contract { name: "Lease", period: :quarter, terms }
 }
 

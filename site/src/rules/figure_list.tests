@@ -1,4 +1,4 @@
-import ./helpers { month }
+import ../fixtures/books { month }
 
 test "a month and a figure are read however they're set apart" {
   line = each("Mar 2021 109.4", "\"2021 MAR\",\"109.4\"", "2021-03-01\t109.4\r", "3/2021; 109.40")

@@ -1,5 +1,5 @@
-import ../fixture { four_year_book, small_book }
-import ./helpers { month }
+import ../fixtures/books { book_of, januaries, month, monthly, plain, small_book }
+import ./amounts { Price }
 import ./schedule { Terms }
 
 test "a figure is overdue once its month is over" {
@@ -9,7 +9,7 @@ test "a figure is overdue once its month is over" {
 
 test "a second reading needs its own months, and a contract is named once" {
   var book = small_book()
-  book.contracts[1].other_reading = Clause { index_id: 1, delay: 2, base_month: month("Apr 2021") }
+  book.contracts[1].other_reading = Clause { ..plain, delay: 2, base_month: month("Apr 2021") }
   found = readers(book, 1)
   expect found[month("Apr 2021")] == ["Lease"]
   expect found[month("Feb 2022")] == ["Lease", "Support"]
@@ -43,9 +43,8 @@ test "a figure isn't asked for once its own price and the next are both agreed, 
     ([2022, 2023, 2024], []),
   )
 
-  var book =
-    four_year_book([], Clause { index_id: 1, method: each(:last_price, :starting_price) }, [])
-  for year in agreed { book.contracts[1].terms.agreed[Month.of(year, 1)] = 1000 }
-
+  clause = Clause { ..plain, method: each(:last_price, :starting_price) }
+  contract = monthly(clause: clause, agreed: agreed.map(year => (year, Price(1000))))
+  book = book_of(januaries([]), [contract])
   expect overdue(book, 1, month("Jan 2040")).map(it => it.year()) == expected
 }

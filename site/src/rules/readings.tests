@@ -1,4 +1,4 @@
-import ../fixture { small_book }
+import ../fixtures/books { small_book }
 import ./month { Month, first_year, last_year }
 
 fn stake_against(other: Clause) -> Stake? {

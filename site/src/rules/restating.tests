@@ -29,7 +29,7 @@ fn terms(excess: Excess, rounding: Rounding) -> Terms {
 fn figure(thousandths: Int) -> Figure { Points.units(thousandths) }
 
 // Has the Januaries from `first` up to `last`, each multiplied by `factor`.
-fn januaries(figures: [Tenths?], first: Int, last: Int, factor: Factor, link: Link) -> Series {
+fn scaled_series(figures: [Tenths?], first: Int, last: Int, factor: Factor, link: Link) -> Series {
   var series = Series { name: "", link }
   for at, tenths in figures {
     if tenths is some(known) and first <= at < last {
@@ -53,11 +53,11 @@ test "an index that's restarted twice gives the prices that it would have on one
   excess: Excess,
   rounding: Rounding,
 ) {
-  unbroken = [januaries(figures, 0, 8, 1, Link {})]
+  unbroken = [scaled_series(figures, 0, 8, 1, Link {})]
   restarted = [
-    januaries(figures, 0, 3, a, Link {}),
-    januaries(figures, 3, 5, b, Link { earlier: figure(a), later: figure(b) }),
-    januaries(figures, 5, 8, c, Link { earlier: figure(b), later: figure(c) }),
+    scaled_series(figures, 0, 3, a, Link {}),
+    scaled_series(figures, 3, 5, b, Link { earlier: figure(a), later: figure(b) }),
+    scaled_series(figures, 5, 8, c, Link { earlier: figure(b), later: figure(c) }),
   ]
 
   // The proof's condition is one that real figures can meet.
@@ -78,8 +78,8 @@ test "restated history changes nothing, however wrongly it's rounded or linked" 
   link: Link,
   excess: Excess,
 ) {
-  original = januaries(figures.map(it => some(it)), 0, 8, 1, Link {})
-  history = januaries(restated, 0, 8, 1, link)
+  original = scaled_series(figures.map(it => some(it)), 0, 8, 1, Link {})
+  history = scaled_series(restated, 0, 8, 1, link)
 
   lease = terms(excess, :six_places)
   expect outcomes(lease, [original, history]) == outcomes(lease, [original])

@@ -1,19 +1,10 @@
+import ../fixtures/books { februaries, index_of, month, plain }
 import ./amounts { Figure }
 import ./clause { Excess }
-import ./helpers { index_of, month }
 
 // It starts in April 2021 and reads the index two months back, so it goes by each February.
 fn lease(clause: Clause) -> Terms {
   Terms { start: month("Apr 2021"), years: 4, price: 1000, clause: Clause { ..clause, delay: 2 } }
-}
-
-fn februaries(figures: [Figure?]) -> Index {
-  var dated = List<(Text, Figure)>()
-  for at, figure in figures {
-    if figure is some(known) { dated.push(("Feb {2021 + at}", known)) }
-  }
-
-  index_of(dated)
 }
 
 fn prices(terms: Terms, index: Index) -> List<Price> {
@@ -23,8 +14,6 @@ fn prices(terms: Terms, index: Index) -> List<Price> {
 fn provisional(terms: Terms, index: Index) -> List<Bool> {
   schedule(terms, index).filter_map(it => it?.is_provisional)
 }
-
-const plain = Clause { index_id: 1 }
 
 test "each price is built on the one before" {
   // The index moves by 10%, 1% and −2%.

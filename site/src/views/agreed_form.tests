@@ -1,16 +1,11 @@
 import test_tabs { css, open_tab }
-import ../fixture { four_year_book, small_book }
+import ../fixtures/books { book_of, januaries, month, monthly, plain_index, small_book }
 import ../fixtures/page { agree, open_book, prices, saved_book }
 import ../rules/book { Book }
-import ../rules/clause { Clause }
-import ../rules/helpers { month }
 
 with test_tabs
 
-// Its prices are 1,000, 1,100, 1,155 and 1,178.10.
-fn plain_book() -> Book {
-  four_year_book([100, 110, 115.5, 117.81], Clause { index_id: 1 }, [])
-}
+fn plain_book() -> Book { book_of(plain_index(), [monthly()]) }
 
 test "entering, changing and removing are one step each for Undo, and the field follows" {
   tab = open_book(plain_book())
@@ -62,7 +57,7 @@ test "there's no field for the first year, or for one that couldn't be read back
 }
 
 test "a price can be agreed for a year that's too large, and removed again" {
-  tab = open_book(four_year_book([100, 9_000_000, 112, 115], Clause { index_id: 1 }, []))
+  tab = open_book(book_of(januaries([100, 9_000_000, 112, 115]), [monthly()]))
   agree(tab, "January 2023", "1120")
   expect prices(tab, 1) == ["£1,000.00", "£1,120.00", "£1,150.02"]
   tab.click("Remove it")

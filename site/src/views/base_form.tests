@@ -1,11 +1,11 @@
 import test_tabs { BrowserTab, css, open_tab }
-import ../fixture { small_book }
+import ../fixtures/books { small_book }
 import ../fixtures/page { findings, open_book, prices, type_figure }
 
 with test_tabs
 
 // February 2026 was 107.12, and becomes 100.
-fn restart() -> BrowserTab {
+fn open_restarted() -> BrowserTab {
   tab = open_book(small_book(), screen: "Index figures")
   tab.click("Restart on a new base")
   tab.type("Name of the base", "Feb 2026 = 100")
@@ -15,7 +15,7 @@ fn restart() -> BrowserTab {
 }
 
 test "a new base is linked by the figure for its month, and prices carry on across it" {
-  tab = restart()
+  tab = open_restarted()
   expect tab.texts(css(".linking")) == [
     "100.0 here equals 112.2 above, in February 2023",
     "100.0 here equals 107.12 above, in February 2026",
@@ -27,7 +27,7 @@ test "a new base is linked by the figure for its month, and prices carry on acro
 }
 
 test "history that's restated on the new base changes no price" {
-  tab = restart()
+  tab = open_restarted()
   tab.click("Add 2025")
   tab.click(css("[aria-label='Base Feb 2026 = 100'] button", text: "Add 2024"))
   type_figure(tab, "Feb 2026 = 100", "Feb 2024", "96.2")
@@ -63,7 +63,7 @@ test "a link that no longer matches its month is pointed out, until it's correct
 }
 
 test "the first base can be renamed, and only the newest removed" {
-  tab = restart()
+  tab = open_restarted()
   tab.click("Edit 2015 = 100")
   tab.type("Name of the base", "2010 = 100")
   tab.click("Save")

@@ -1,8 +1,7 @@
 import test_tabs { BrowserTab, css }
-import ../fixture { january_book, monthly, small_book }
+import ../fixtures/books { book_of, linked_index, month, monthly, small_book }
 import ../fixtures/page { edit_terms, findings, open_book, rows, saved_book, type_invoices }
 import ../rules/contract { Contract }
-import ../rules/helpers { month }
 
 with test_tabs
 
@@ -92,7 +91,8 @@ test "recording replaces only the invoices that it says it will" {
 }
 
 test "invoices that have no price are listed too, and can be removed" {
-  var book = january_book([monthly("A", [(2021, 1000), (2022, 1050), (2023, 1000)])])
+  var book =
+    book_of(linked_index(), [monthly(years: 5, billed: [(2021, 1000), (2022, 1050), (2023, 1000)])])
   book.contracts[1].terms.start = month("Mar 2021")
   book.contracts[1].terms.years = 1
   tab = open_book(book, screen: "Invoices")
@@ -109,9 +109,7 @@ test "invoices that have no price are listed too, and can be removed" {
 }
 
 test "no invoice is due after the term" {
-  var contract = monthly("A", [])
-  contract.terms.years = 2
-  tab = open_book(january_book([contract]), screen: "Invoices")
+  tab = open_book(book_of(linked_index(), [monthly(years: 2)]), screen: "Invoices")
   type_invoices(tab, "Dec 2022", "Mar 2023", "1,000")
   expect tab.is_visible("That's 1 invoice.")
 
@@ -122,7 +120,7 @@ test "no invoice is due after the term" {
 
 test "half-yearly invoices fall six months apart" {
   tab = open_book(
-    january_book([Contract { ..monthly("A", []), period: :half_year }]),
+    book_of(linked_index(), [Contract { ..monthly(years: 5), period: :half_year }]),
     screen: "Invoices",
   )
   type_invoices(tab, "Jan 2022", "Dec 2022", "1,000")

@@ -1,5 +1,5 @@
 import test_tabs { BrowserTab, css }
-import ../fixture { small_book }
+import ../fixtures/books { small_book }
 import ../fixtures/page { open_book }
 
 with test_tabs

@@ -1,5 +1,5 @@
 import test_tabs { BrowserTab, css, open_tab }
-import ../fixture { book_with_second_base, small_book }
+import ../fixtures/books { book_with_second_base, small_book }
 import ../fixtures/page { edit_terms, findings, open_book, prices, saved_book }
 import ./clause_fields { late_base, late_second_base }
 

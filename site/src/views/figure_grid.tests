@@ -1,10 +1,7 @@
 import test_tabs { BrowserTab, css }
-import ../fixture { four_year_book, small_book }
+import ../fixtures/books { book_of, januaries, month, monthly, restart, small_book }
 import ../fixtures/page { findings, open_book, prices, saved_book, type_figure }
 import ../rules/amounts { Points }
-import ../rules/clause { Clause }
-import ../rules/helpers { month }
-import ../rules/level { Link }
 
 with test_tabs
 
@@ -18,10 +15,9 @@ test "each base has its figures, and those that are missing are asked for" {
 
 // The old base has only January 2021, and the new one is empty. 2022 was billed correctly.
 fn open_restarted(link_month: Month?) -> BrowserTab {
-  var book = four_year_book([100], Clause { index_id: 1 }, [(2022, 1100)])
-  restarted = Series { name: "2023 = 100", link: Link { earlier: 115.5, later: 100 }, link_month }
-  book.indexes[1] = book.index(1).with_series(restarted)
-  open_book(book, screen: "Index figures")
+  var index = restart(januaries([100]), "Jan 2023", 115.5, [])
+  index.series[1].link_month = link_month
+  open_book(book_of(index, [monthly(billed: [(2022, 1100)])]), screen: "Index figures")
 }
 
 // The years whose January is marked as needed, on the old base and on the new.

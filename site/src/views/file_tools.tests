@@ -1,5 +1,5 @@
 import test_tabs { BrowserTab, css, open_blank_tab, open_tab }
-import ../fixture { book_with_second_base, small_book }
+import ../fixtures/books { book_with_second_base, small_book }
 import ../fixtures/page {
   choose, edit_terms, findings, open_book, open_saved, open_stored, prices, rows, storage_key,
 }

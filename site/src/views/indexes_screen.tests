@@ -1,5 +1,5 @@
 import test_tabs { css, open_tab }
-import ../fixture { small_book }
+import ../fixtures/books { small_book }
 import ../fixtures/page { open_book, prices, type_figure }
 import ../rules/book { Book }
 import ../rules/index { Index }

@@ -1,5 +1,5 @@
 import test_tabs { BrowserTab, css, open_tab, wait }
-import ../fixture { january_book, monthly, small_book }
+import ../fixtures/books { book_of, linked_index, monthly, small_book }
 import ../fixtures/page {
   agree, choose, edit_terms, open_book, open_saved, request, saved_book, type_invoices,
 }
@@ -30,7 +30,8 @@ test "the notice comes from whoever is out of pocket, until that's changed" {
 
 // Each of its two contracts was overbilled by 12 × 100 in 2022.
 fn open_overbilled() -> BrowserTab {
-  open_book(january_book(["A", "B"].map(name => monthly(name, [(2022, 1200)]))), screen: "Notice")
+  contracts = ["A", "B"].map(name => monthly(name: name, years: 5, billed: [(2022, 1200)]))
+  open_book(book_of(linked_index(), contracts), screen: "Notice")
 }
 
 test "the side that's chosen is still the client after a look at Prices" {

@@ -1,8 +1,6 @@
 import test_tabs { BrowserTab, css, open_tab }
-import ../fixture { four_year_book, small_book }
+import ../fixtures/books { book_of, monthly, plain_index, small_book }
 import ../fixtures/page { open_book, prices, type_figure, type_list }
-import ../rules/amounts { Price }
-import ../rules/clause { Clause }
 
 with test_tabs
 
@@ -30,11 +28,8 @@ test "a pasted list says what it will do, and then goes into its own base" {
 
 // The invoices for 2023 and 2024 are correct.
 fn paste(list: Str) -> BrowserTab {
-  billed: List<(Int, Price)> = [(2023, 1155), (2024, 1178.10)]
-  tab = open_book(
-    four_year_book([100, 110, 115.5, 117.81], Clause { index_id: 1 }, billed),
-    screen: "Index figures",
-  )
+  contract = monthly(billed: [(2023, 1155), (2024, 1178.10)])
+  tab = open_book(book_of(plain_index(), [contract]), screen: "Index figures")
   type_list(tab, "2015 = 100", list)
   tab
 }

@@ -1,7 +1,6 @@
 import test_tabs { css, open_tab }
-import ../fixture { small_book }
+import ../fixtures/books { month, small_book }
 import ../fixtures/page { findings, open_book, prices }
-import ../rules/helpers { month }
 
 with test_tabs
 

@@ -1,5 +1,5 @@
 import test_tabs { css }
-import ../fixture { small_book }
+import ../fixtures/books { small_book }
 import ../fixtures/page { open_book, rows }
 
 with test_tabs

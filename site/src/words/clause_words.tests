@@ -1,10 +1,10 @@
-import ../rules/helpers { month }
+import ../fixtures/books { month, plain }
 
 fn described(clause: Clause) -> Text {
   describe(Terms { start: month("Apr 2021"), years: 5, price: 1, clause }, "CPI")
 }
 
-expect described(Clause { index_id: 1 })
+expect described(plain)
   == "On each anniversary the price follows the CPI for that month, starting from its figure for April 2021. There is no floor or cap."
 
 expect described(Clause { index_id: 1, delay: 4, floor: 1, cap: 4.5, excess: :carried_one_year })

@@ -1,7 +1,10 @@
-import ../fixture { january_book, monthly }
+import ../fixtures/books { book_of, linked_index, monthly }
 
 test "every held contract is named, and those with the same reasons share a warning" {
-  var book = january_book(["A", "B", "C", "D"].map(name => monthly(name, [(2022, 1000)])))
+  var book = book_of(
+    linked_index(),
+    ["A", "B", "C", "D"].map(name => monthly(name: name, years: 5, billed: [(2022, 1000)])),
+  )
   for id in [1, 4] { book.contracts[id].period = :quarter }
 
   book.contracts[3].period = :year

@@ -1,7 +1,6 @@
-import ../fixture { four_year_book, january_book, monthly, small_book }
+import ../fixtures/books { book_of, januaries, mistyped_index, month, monthly, plain, small_book }
 import ../rules/amounts { Price }
 import ../rules/clause { Clause }
-import ../rules/helpers { month }
 
 fn text_of(book: Book, id: Int, client: Party) -> Text? {
   date = time.Date.parse("2027-01-09") else panic("that's a date")
@@ -63,9 +62,10 @@ test "errors are set off against each other, and a provisional one isn't asked f
 }
 
 test "a provisional year between two final ones is left out of the working and the invoices" {
-  clause = Clause { index_id: 1, method: :starting_price }
+  clause = Clause { ..plain, method: :starting_price }
   billed: List<(Int, Price)> = [(2021, 1000), (2022, 1010), (2024, 1100)]
-  lines = lines_of(four_year_book([100, none, none, 115], clause, billed), 1)
+  book = book_of(januaries([100, none, none, 115]), [monthly(clause: clause, billed: billed)])
+  lines = lines_of(book, 1)
   expect lines[7..] == [
     "2. We have checked the 12 invoices from January 2021 to December 2021 and the 12 invoices from January 2024 to December 2024, and find £600.00 underbilled. The working is set out below.",
     "The index clause",
@@ -90,9 +90,10 @@ test "a provisional year between two final ones is left out of the working and t
 }
 
 test "a notice names each stretch of provisional invoices, and the figure for each" {
-  clause = Clause { index_id: 1, method: :starting_price }
+  clause = Clause { ..plain, method: :starting_price }
   billed: List<(Int, Price)> = [(2022, 1000), (2023, 1100), (2024, 1120)]
-  expect lines_of(four_year_book([100, none, 112], clause, billed), 1).any(
+  book = book_of(januaries([100, none, 112]), [monthly(clause: clause, billed: billed)])
+  expect lines_of(book, 1).any(
     line => line.contains(
       "leaves out the 12 invoices from January 2022 to December 2022 and the 12 invoices from January 2024 to December 2024, since the price is provisional until we have the index for January 2022 and January 2024."
     )
@@ -119,13 +120,12 @@ test "there's no notice if the only difference is from a provisional price" {
 }
 
 test "a notice for an agreed price leaves out a doubtful price before it" {
-  var book = january_book([monthly("A", [(2025, 1150)])])
-  book.indexes[1].series[1].link.earlier = 121.2
-  book.contracts[1].terms.agreed[month("Jan 2025")] = 1160
+  contract = monthly(years: 5, agreed: [(2025, 1160)], billed: [(2025, 1150)])
+  book = book_of(mistyped_index(), [contract])
   expect lines_of(book, 1).filter(line => line.contains("the price is")) == [
     "5. From January 2021, the price is £1,000.00 a month.",
     "6. From January 2022, the price is £1,100.00 a month.",
-    "7. From January 2023, the price is £1,122.00 a month.",
+    "7. From January 2023, the price is £1,155.00 a month.",
     "8. From January 2025, the price is £1,160.00 a month, as the parties agreed.",
   ]
 }

@@ -1,11 +1,11 @@
-import ../fixture { four_year_book }
+import ../fixtures/books { book_of, januaries, monthly, plain }
 import ../rules/amounts { Figure }
 import ../rules/clause { Clause }
 
-const starting = Clause { index_id: 1, method: :starting_price }
+const starting = Clause { ..plain, method: :starting_price }
 
 fn shown(price: Price, figures: [Figure?], clause: Clause) -> List<Percentages> {
-  var book = four_year_book(figures, clause, [])
+  var book = book_of(januaries(figures), [monthly(clause: clause)])
   book.contracts[1].terms.price = price
   audit = book.entries()[0].audit
   audit.anniversaries.filter_map(it => it.map(found => percentages(audit, found)))

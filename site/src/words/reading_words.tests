@@ -1,4 +1,4 @@
-import ../fixture { small_book }
+import ../fixtures/books { small_book }
 
 test "each term that differs is named" {
   book = small_book()

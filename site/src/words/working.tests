@@ -1,6 +1,5 @@
-import ../fixture { four_year_book, small_book }
+import ../fixtures/books { book_of, januaries, month, monthly, plain, small_book }
 import ../rules/clause { Clause }
-import ../rules/helpers { month }
 
 fn lease_audit(change: fn(edit Clause)) -> Audit {
   book = small_book()
@@ -44,7 +43,7 @@ test "the working shows the share and the margin, before what was carried in" {
 }
 
 test "the working says when a margin would take the change below −100%" {
-  clause = Clause { index_id: 1, margin: -20 }
+  clause = Clause { ..plain, margin: -20 }
   expect share_and_margin(clause, clause.increase(-90, 0)).map(step => step.text)
     == ["−90% − 20% = −110%, which is taken as −100%."]
 }
@@ -143,19 +142,13 @@ test "from the starting price, the working goes from an agreed price" {
 
 test "a price waits for no figure before an agreed one" {
   (clause, expected): (Clause, List<Text>) = each(
-    (Clause { index_id: 1 }, ["Jan 2024", "Jan 2025", "Jan 2026"]),
-    (Clause { index_id: 1, method: :starting_price }, ["Jan 2024", "Jan 2026"]),
-    (
-      Clause { index_id: 1, cap: 5, excess: :carried_until_used },
-      ["Jan 2024", "Jan 2025", "Jan 2026"],
-    ),
+    (plain, ["Jan 2024", "Jan 2025", "Jan 2026"]),
+    (Clause { ..plain, method: :starting_price }, ["Jan 2024", "Jan 2026"]),
+    (Clause { ..plain, cap: 5, excess: :carried_until_used }, ["Jan 2024", "Jan 2025", "Jan 2026"]),
   )
 
-  var book = four_year_book([], clause, [])
-  edit terms = book.contracts[1].terms
-  terms.years = 6
-  for name in ["Jan 2023", "Jan 2024"] { terms.agreed[month(name)] = 1000 }
-
+  contract = monthly(years: 6, clause: clause, agreed: [(2023, 1000), (2024, 1000)])
+  book = book_of(januaries([]), [contract])
   expect missing_months(book.entries()[0].audit, [5]).map(it => "{it}") == expected
 }
 
