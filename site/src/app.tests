@@ -1,5 +1,5 @@
 import test_tabs { css, open_blank_tab, open_tab, wait }
-import ./fixtures/books { small_book }
+import ./fixtures/books { book_with_spare_indexes, small_book }
 import ./fixtures/page { findings, open_book, saved_book }
 import ./rules/clause { Clause }
 import ./rules/index { Index, Series }
@@ -26,9 +26,8 @@ test "a double click on anything that removes is just one step for Undo" {
   set_time_limit(120s)
 
   // Each has another of its kind to take its place.
-  var book = small_book()
-  book.indexes[1] = book.index(1).with_series(Series { name: "2026 = 100" })
-  for name in ["Wages", "Fuel"].list() { _ = book.add_index(Index { ..book.index(1), name }) }
+  var book = book_with_spare_indexes()
+  for _, edit index in book.indexes { index = index.with_series(Series { name: "2026 = 100" }) }
   for _, edit contract in book.contracts {
     contract.terms.clause.index_id = 3
     contract.other_reading = contract.terms.clause

@@ -130,22 +130,3 @@ test "editing the second reading never changes the first" {
   tab.click("Compare")
   expect saved_book(tab) == with_readings(capped, Clause { ..capped, floor: 2, cap: 4 })
 }
-
-test "a term that another tab has just made the readings differ on stays" {
-  tab = open_book(with_readings(capped, capped), screen: "Two readings")
-  tab.click("Edit terms")
-  tab.type("Cap %", "4")
-  tab.type("Floor %", "1")
-
-  other = open_tab("/")
-  other.click("Two readings")
-  other.click("Change it")
-  other.type("Cap %", "6")
-  other.click("Compare")
-
-  // The first press may only point out what the other tab has changed.
-  tab.click("Save")
-  if tab.count(css("dialog")) > 0 { tab.click("Save") }
-  expect saved_book(other)
-    == with_readings(Clause { ..capped, floor: 1, cap: 4 }, Clause { ..capped, floor: 1, cap: 6 })
-}

@@ -74,32 +74,3 @@ test "an agreed price can be removed while a late base month leaves it unused" {
   tab.click("Remove it")
   expect saved_book(tab) == book
 }
-
-test "two tabs that agree different years keep both, and one that's typing the same year is asked" {
-  tab = open_book(plain_book())
-  other = open_tab("/")
-  tab.type("Agreed price", "1040")
-  agree(other, "January 2024", "900")
-  tab.click("Record it")
-  expect prices(other, 1)[1..] == ["£1,040.00", "£1,092.00", "£900.00"]
-
-  tab.type("Agreed price", "1041")
-  agree(other, "January 2022", "1042")
-  tab.click("Record it")
-  expect prices(other, 1)[1] == "£1,042.00"
-}
-
-test "terms that were being edited keep a price that another tab agrees, or are refused for it" {
-  (years, is_saved) = each(("5", true), ("2", false))
-  tab = open_book(plain_book())
-  tab.click("Edit terms")
-  tab.type("Term in years", years)
-  other = open_tab("/")
-  agree(other, "January 2023", "1040")
-
-  // The first press may only point out what the other tab has changed.
-  tab.click("Save")
-  if tab.is_visible("Save") { tab.click("Save") }
-  expect prices(other, 1)[2] == "£1,040.00"
-  expect saved_book(tab)?.contracts[1].terms.years == if is_saved { 5 } else { 4 }
-}

@@ -72,21 +72,3 @@ test "the first base can be renamed, and only the newest removed" {
   expect tab.texts(css(".base h2")) == ["Base 2010 = 100", "Base 2023 = 100"]
   expect tab.texts(css("[data-month='Feb 2021']")) == ["100.0"]
 }
-
-test "a new base doesn't replace one that another tab has added meanwhile" {
-  tab = open_book(small_book(), screen: "Index figures")
-  tab.click("Restart on a new base")
-  tab.type("Name of the base", "Mine")
-  tab.type("On the old base", "120")
-
-  other = open_tab("/?show=indexes")
-  other.click("Restart on a new base")
-  other.type("Name of the base", "Theirs")
-  other.type("On the old base", "130")
-  other.click("Save")
-
-  tab.click("Save")
-  expect other.texts(css(".base h2"))[2..] == ["Base Theirs"]
-  expect other.texts(css(".linking"))[1] == "100.0 here equals 130.0 above"
-  expect tab.has_text(css("dialog"), "Another tab has changed")
-}

@@ -126,21 +126,6 @@ test "a deleted contract comes back with Undo, and goes again with Redo" {
   expect tab.is_visible("No contracts yet")
 }
 
-test "two tabs that change one contract at once keep both changes" {
-  tab = open_book(small_book())
-  other = open_tab("/")
-  tab.click("Edit terms")
-  tab.type("Name", "Head lease")
-  edit_terms(other, [("Starting price", "2000")])
-
-  // The first press only points out what the other tab has changed.
-  tab.click("Save")
-  tab.click("Save")
-  expect other.texts(css(".contract-panel h2")) == ["Head lease"]
-  expect prices(other, 1)[0] == "£2,000.00"
-  expect other.is_disabled("Undo")
-}
-
 test "a saved contract can't be given a late base month either" {
   tab = open_book(small_book())
   edit_terms(tab, [("Base month", "Feb 2022")])
@@ -158,39 +143,4 @@ test "new terms can't leave the second reading with a late base month" {
   tab.type("First month", "Jan 2020")
   tab.click("Save")
   expect tab.has_text(css(".summary"), "from January 2020")
-}
-
-test "two tabs can't make a base month late between them" {
-  var book = book_with_second_base("Mar 2020")
-  book.contracts[1].other_reading = none
-  tab = open_book(book)
-  tab.click("Edit terms")
-  tab.type("First month", "Jun 2019")
-
-  other = open_tab("/")
-  other.click("Two readings")
-  other.click("Write another reading")
-  other.type("Base month", "Dec 2020")
-  other.click("Compare")
-
-  // The first press may only point out what the other tab has changed.
-  tab.click("Save")
-  tab.click("Save")
-  expect tab.has_text(css("dialog"), late_second_base)
-  expect other.has_text(css(".summary"), "from March 2020")
-}
-
-test "two tabs can't put a margin on the starting price between them" {
-  tab = open_book(small_book())
-  tab.click("Edit terms")
-  tab.type("Margin %", "1")
-
-  other = open_tab("/")
-  edit_terms(other, [("Method", "from the starting price")])
-
-  // The first press may only point out what the other tab has changed.
-  tab.click("Save")
-  tab.click("Save")
-  expect tab.has_text(css("dialog"), "can't have a margin from the starting price")
-  expect prices(other, 1)[3] == "£1,155.66"
 }

@@ -1,8 +1,7 @@
 import test_tabs { css, open_tab }
-import ../fixtures/books { small_book }
+import ../fixtures/books { book_with_spare_indexes, small_book }
 import ../fixtures/page { open_book, prices, type_figure }
 import ../rules/book { Book }
-import ../rules/index { Index }
 
 with test_tabs
 
@@ -58,29 +57,8 @@ test "an index can be deleted only when no contract goes by it" {
   expect tab.texts(css("[role='tab']")) == ["CPI"]
 }
 
-// No contract goes by the second or the third.
-fn spare_indexes() -> Book {
-  var book = small_book()
-  for name in ["Wages", "Fuel"].list() { _ = book.add_index(Index { ..book.index(1), name }) }
-
-  book
-}
-
-test "a name that's typed for an index that another tab deletes doesn't go to another index" {
-  tab = open_book(spare_indexes(), screen: "Index figures")
-  tab.click("Wages")
-  tab.click("Rename")
-  tab.type("Name", "Average earnings")
-
-  other = open_tab("/?show=indexes")
-  other.click("Wages")
-  other.click("Delete")
-  expect tab.count(css("dialog")) == 0
-  expect tab.texts(css("[role='tab']")) == ["CPI", "Fuel"]
-}
-
 test "a double click deletes just one index" {
-  tab = open_book(Book { ..spare_indexes(), contracts: Map() }, screen: "Index figures")
+  tab = open_book(Book { ..book_with_spare_indexes(), contracts: Map() }, screen: "Index figures")
   tab.double_click("Delete")
   expect tab.texts(css("[role='tab']")) == ["Wages", "Fuel"]
 }

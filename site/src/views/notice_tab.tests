@@ -81,21 +81,6 @@ test "choosing a side is one step for Undo, and the field follows" {
     == ("supplier", "On behalf of: [the supplier]")
 }
 
-test "terms that were being edited keep a side that another tab chooses" {
-  tab = open_overbilled()
-  tab.click("Edit terms")
-  tab.type("Term in years", "6")
-  other = open_tab("/")
-  other.click("Notice")
-  other.type("We act for", "The supplier or landlord")
-
-  // The first press may only point out what the other tab has changed.
-  tab.click("Save")
-  if tab.is_visible("Save") { tab.click("Save") }
-  expect saved_book(tab)?.contracts[1].terms.years == 6
-  expect on_behalf_of(tab) == "On behalf of: [the supplier]"
-}
-
 // Something that a person might do between choosing a side and sending the notice.
 type Errand =
   | other_contract

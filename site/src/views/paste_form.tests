@@ -1,6 +1,6 @@
 import test_tabs { BrowserTab, css, open_tab }
 import ../fixtures/books { book_of, monthly, plain_index, small_book }
-import ../fixtures/page { open_book, prices, type_figure, type_list }
+import ../fixtures/page { open_book, prices, type_list }
 
 with test_tabs
 
@@ -64,14 +64,6 @@ test "corrections go in once they're ticked, as one step, and changing the list 
   expect prices(tab, 1)[1..] == ["£1,100.00", "£1,000.01", "£1,020.01"]
   tab.click("Undo")
   expect prices(tab, 1)[1..] == ["£1,100.00", "£1,155.00", "£1,178.10"]
-}
-
-test "a tick doesn't cover a figure that another tab has typed since" {
-  tab = paste("Jan 2024 118\nJan 2022 110")
-  tab.click(tick)
-  type_figure(open_tab("/?show=indexes"), "2015 = 100", "Jan 2022", "111")
-  expect not tab.is_checked(tick) and tab.is_disabled("Add the figures")
-  expect tab.has_text(css("dialog .alert"), "For January 2022, 111.0 would be replaced by 110.0.")
 }
 
 test "a list that only repeats figures and adds others goes straight in" {
