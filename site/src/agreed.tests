@@ -181,3 +181,40 @@ test "Edit terms refuses to leave an agreed price on no anniversary" {
   tab.click("Save")
   expect prices(tab, 1) == ["£1,000.00", "£1,100.00", "£1,060.00"]
 }
+
+test "an agreed price settles a penny that's too little to show as a percentage" {
+  contract = monthly(clause: Clause { ..carrying, method: :starting_price }, agreed: [(2023, 1060)])
+  tab = open_book(book_of(januaries([100, 105.001, 115.5, 117.81]), [contract]))
+  expect rows(tab, ".anniversaries")[1..] == [
+    "Jan 2022 | +5% | cap+5% | – | – | £1,050.00",
+    "Jan 2023 |  |  | – | – | agreed£1,060.00",
+    "Jan 2024 | +2% | +2% | – | – | £1,081.20",
+  ]
+
+  tab.click("Jan 2023")
+  expect tab.texts(css(".working dd")).first()
+    == "The agreed price settles what the cap held back, so that is lost."
+}
+
+test "the second of two agreed prices in a row has nothing left to settle" {
+  contract = monthly(clause: carrying, agreed: [(2023, 1060), (2024, 1070)])
+  tab = open_book(book_of(plain_index(), [contract]))
+  expect rows(tab, ".anniversaries")[2..]
+    == ["Jan 2023 |  |  | – | 5% | agreed£1,060.00", "Jan 2024 |  |  | – | – | agreed£1,070.00"]
+
+  tab.click("Jan 2024")
+  expect tab.texts(css(".working dd"))
+    == ["The parties agreed £1,070.00, so the index plays no part."]
+}
+
+test "after a year with no price, what's lost is unknown, unless no price builds on the last" {
+  (clause, lost) = each(
+    (plain, ""),
+    (Clause { ..carrying, method: :starting_price }, ""),
+    (Clause { ..plain, method: :starting_price }, "–"),
+  )
+
+  contract = monthly(clause: clause, agreed: [(2023, 1120)])
+  tab = open_book(book_of(januaries([100, 9_000_000, 112, 115]), [contract]))
+  expect rows(tab, ".anniversaries")[1] == "Jan 2023 |  |  | – | {lost} | agreed£1,120.00"
+}

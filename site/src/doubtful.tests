@@ -1,7 +1,7 @@
 // A price that rests on a mistyped link is marked as doubtful, whether or not its reading is held.
 import test_tabs { css }
 import ./fixtures/books { book_of, mistyped_index, month, monthly, plain }
-import ./fixtures/page { csv_lines, open_book, prices, rows, set_link }
+import ./fixtures/page { csv_lines, open_book, prices, request, rows, set_link }
 import ./rules/book { Book }
 import ./rules/clause { Clause }
 import ./rules/index { Series }
@@ -67,4 +67,12 @@ test "every cell on every screen is marked just if it has a doubtful price, and 
     keys = tab.texts(css(".chart figcaption"))
     expect keys.all(key => key.lower_ascii().contains("doubtful"))
   }
+}
+
+test "a link with no month isn't checked, so its price is final and a notice asks for it" {
+  var index = mistyped_index()
+  index.series[1].link_month = none
+  tab = open_book(book_of(index, [monthly(billed: [(2024, 1178.10)])]), screen: "Notice")
+  expect csv_lines(tab)[4] == "A,2024-01,33.79,33.79,0,1545.27,final,4406.04,0.00,"
+  expect request(tab).starts_with("Please pay £4,406.04 ")
 }

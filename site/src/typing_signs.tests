@@ -1,8 +1,9 @@
 // Every field for a percentage or an amount takes its sign too.
 import json
 import test_tabs { css, open_blank_tab }
-import ./fixtures/books { book_of, linked_index, monthly }
-import ./fixtures/page { edit_terms, findings, open_book, prices, storage_key }
+import ./fixtures/books { book_of, linked_index, monthly, plain_index }
+import ./fixtures/page { agree, edit_terms, findings, open_book, prices, storage_key }
+import ./rules/book { Book }
 
 with test_tabs
 
@@ -62,4 +63,16 @@ test "a decimal comma works with a sign as it does without" {
   tab.visit("/")
   edit_terms(tab, [("Cap %", each("4,5", "4,5 %"))])
   expect prices(tab, 1)[1] == "£1,045.00"
+}
+
+test "an agreed price takes the book's sign too, and isn't converted with the period" {
+  tab = open_book(Book { ..book_of(plain_index(), [monthly()]), currency: :euro })
+  agree(tab, "January 2022", "£1,040")
+  expect tab.count(css(".field-error")) == 1
+  expect tab.is_disabled("Undo")
+
+  agree(tab, "January 2022", "€1,040")
+  expect prices(tab, 1) == ["€1,000.00", "€1,040.00", "€1,092.00", "€1,113.84"]
+  edit_terms(tab, [("Invoiced", "Quarterly"), ("Starting price", "€3,000")])
+  expect prices(tab, 1) == ["€3,000.00", "€1,040.00", "€1,092.00", "€1,113.84"]
 }

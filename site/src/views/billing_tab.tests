@@ -1,6 +1,8 @@
 import test_tabs { BrowserTab, css }
-import ../fixtures/books { book_of, linked_index, month, monthly, small_book }
-import ../fixtures/page { edit_terms, findings, open_book, rows, saved_book, type_invoices }
+import ../fixtures/books { book_of, linked_index, month, monthly, plain_index, small_book }
+import ../fixtures/page {
+  edit_terms, findings, open_book, request, rows, saved_book, type_invoices,
+}
 import ../rules/contract { Contract }
 
 with test_tabs
@@ -130,4 +132,27 @@ test "half-yearly invoices fall six months apart" {
   expect saved_book(tab)?.contracts[1].invoices.keys()
     == [month("Jan 2022"), month("Jul 2022")].list()
   expect tab.texts(css(".price-grid .verdict")) == ["£200.00 under"]
+}
+
+test "a run goes on over months with no invoice, in the list and in the notice alike" {
+  var contract = monthly()
+  for name in ["Jan", "Feb", "Jun", "Aug"].list() { contract.invoices[month("{name} 2022")] = 1000 }
+
+  contract.invoices[month("Jul 2022")] = 1100
+  tab = open_book(book_of(plain_index(), [contract]), screen: "Invoices")
+  expect rows(tab, ".invoices") == [
+    "Jan 2022 to Jun 2022 | 3 | £1,000.00 | £1,100.00 | £300.00 under | ",
+    "Jul 2022 | 1 | £1,100.00 | £1,100.00 | correct | ",
+    "Aug 2022 | 1 | £1,000.00 | £1,100.00 | £100.00 under | ",
+  ]
+
+  tab.click("Notice")
+  expect tab.texts(css(".letter li")).filter(text => text.contains("was billed")) == [
+    "On each of the 3 invoices from January 2022 to June 2022, £1,000.00 was billed where "
+      + "£1,100.00 was due: 3 × £100.00 = £300.00 underbilled.",
+    "On the invoice for July 2022, £1,100.00 was billed, which is correct.",
+    "On the invoice for August 2022, £1,000.00 was billed where £1,100.00 was due: "
+      + "1 × £100.00 = £100.00 underbilled.",
+  ]
+  expect request(tab).starts_with("Please pay £400.00 ")
 }

@@ -1,8 +1,9 @@
 import test_tabs { BrowserTab, css, open_tab, wait }
-import ../fixtures/books { book_of, linked_index, monthly, small_book }
+import ../fixtures/books { book_of, linked_index, monthly, plain, plain_index, small_book }
 import ../fixtures/page {
   agree, choose, edit_terms, open_book, open_saved, request, saved_book, type_invoices,
 }
+import ../rules/clause { Clause }
 
 with test_tabs
 
@@ -151,6 +152,19 @@ test "the second reading is mentioned only on request" {
   expect not tab.is_visible("Another reading")
   tab.click("Answer the second reading")
   expect tab.is_visible("Another reading")
+}
+
+test "leaving the notice unticks the second reading, and keeps the days to respond" {
+  contract = monthly(other_reading: Clause { ..plain, cap: 4 }, billed: [(2022, 1000)])
+  tab = open_book(book_of(plain_index(), [contract]), screen: "Notice")
+  tab.type("Days to respond", "14")
+  tab.click("Answer the second reading")
+  expect tab.has_text(css(".letter"), "would show £480.00 underbilled.")
+
+  tab.click("Prices")
+  tab.click("Notice")
+  expect not tab.is_checked("Answer the second reading") and not tab.is_visible("Another reading")
+  expect request(tab).starts_with("Please pay £1,200.00 within 14 days.")
 }
 
 test "what's copied and downloaded has the paragraphs that are shown, with the same numbers" {

@@ -1,5 +1,5 @@
 import test_tabs { BrowserTab, css, open_tab }
-import ../fixtures/books { book_of, monthly, plain_index, small_book }
+import ../fixtures/books { book_of, januaries, monthly, plain_index, restart, small_book }
 import ../fixtures/page { open_book, prices, type_list }
 
 with test_tabs
@@ -71,4 +71,17 @@ test "a list that only repeats figures and adds others goes straight in" {
   expect tab.count(css("dialog .alert, dialog input")) == 0
   tab.click("Add the figures")
   expect tab.texts(css("[data-month='Jan 2025']")) == ["120.0"]
+}
+
+test "a month that only a newer base has needs no tick, though it moves a final price" {
+  index = restart(januaries([100, 110, 115.5]), "Jan 2023", 115.5, [102])
+  tab = open_book(book_of(index, [monthly()]))
+  expect prices(tab, 1)[3] == "£1,178.10"
+
+  tab.click("Index figures")
+  type_list(tab, "2015 = 100", "Jan 2024 117.9")
+  expect not tab.is_visible(tick)
+  tab.click("Add the figures")
+  tab.click("Contracts")
+  expect prices(tab, 1)[3] == "£1,179.02"
 }
