@@ -2,7 +2,7 @@
 import ../rules/amounts { Money, Points }
 import ../rules/book { Audit, Status }
 import ../rules/contract { Contract }
-import ../rules/index { Index, Reading }
+import ../rules/index { Index, Lookup }
 import ./plot { Line, Point, Style }
 
 fn money_value(amount: Money) -> F64 { F64(amount.units) / 100 }
@@ -70,9 +70,9 @@ pub fn of_index(index: Index) -> List<Line> {
   [linked, typed]
 }
 
-fn on_first_base(reading: Reading) -> F64 {
-  var value = figure_value(reading.figure)
-  for link in reading.links {
+fn on_first_base(lookup: Lookup) -> F64 {
+  var value = figure_value(lookup.figure)
+  for link in lookup.links {
     value *= figure_value(link.earlier) / figure_value(link.later)
   }
 

@@ -60,7 +60,7 @@ spec fn match_from(
       month = terms.index_month(number)
       other.agreed_price(number) == terms.agreed_price(number)
         and other_index.has(month) == index.has(month)
-        and other_index.reading(month) == index.reading(month)
+        and other_index.look_up(month) == index.look_up(month)
     }
 }
 

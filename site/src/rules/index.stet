@@ -37,9 +37,9 @@ pub data Index { name: Text, series: List<Series> } where @series.size >= 1
 
 // A figure that was looked up. `base` is the position of its series, and `links` lead there from
 // the first series.
-pub data Reading { month: Month, figure: Figure, base: Size, links: List<Link> }
+pub data Lookup { month: Month, figure: Figure, base: Size, links: List<Link> }
 
-pub fn Reading.level(self) -> Level {
+pub fn Lookup.level(self) -> Level {
   claim level.is_linked(result, @figure, @links)
 
   Level.of(@figure, @links)
@@ -53,7 +53,7 @@ pub fn Index.has(self, month: Month) -> Bool {
 
 // A month's figure as it was first published. An office that restates its history on a new base
 // rounds the figures again, so using those would move prices that had been settled.
-pub fn Index.published(self, month: Month) -> Reading? {
+pub fn Index.published(self, month: Month) -> Lookup? {
   claim (result is not none) == @has(month)
   claim if result is some(found) {
     found.month == month
@@ -65,7 +65,7 @@ pub fn Index.published(self, month: Month) -> Reading? {
 
   for base, series in @series {
     if series.figures.get(month) is some(figure) {
-      return Reading { month, figure, base, links: @links_to(base) }
+      return Lookup { month, figure, base, links: @links_to(base) }
     }
   }
 
@@ -77,7 +77,7 @@ pub fn Index.links_to(self, base: Size) -> List<Link> {
 }
 
 // The figure to use for a month. If it's missing, the latest one before it stands in.
-pub fn Index.reading(self, month: Month) -> Reading? {
+pub fn Index.look_up(self, month: Month) -> Lookup? {
   claim if @has(month) { result == @published(month) }
   claim if result is some(found) {
     found.month.count <= month.count and result == @published(found.month)

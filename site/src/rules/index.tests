@@ -14,24 +14,24 @@ fn restarted() -> Index {
   Index { name: "CPI", series: [old_base, new_base] }
 }
 
-fn reading(year: Int, number: Int) -> Reading {
-  restarted().reading(Month.of(year, number)) else panic("there's a figure by then")
+fn looked_up(year: Int, number: Int) -> Lookup {
+  restarted().look_up(Month.of(year, number)) else panic("there's a figure by then")
 }
 
 test "a month that's on two bases has the figure that was published first" {
-  expect reading(2024, 6) == Reading { month: Month.of(2024, 6), figure: 120, base: 0, links: [] }
+  expect looked_up(2024, 6) == Lookup { month: Month.of(2024, 6), figure: 120, base: 0, links: [] }
 }
 
 test "a movement is measured across the link" {
   // 100.8 × 1.25 is 126, which is 5% more than 120.
-  expect level.change(reading(2024, 6).level(), reading(2025, 6).level(), :six_places) == 5
+  expect level.change(looked_up(2024, 6).level(), looked_up(2025, 6).level(), :six_places) == 5
 }
 
 test "the latest earlier figure stands in for a missing one, and a later one never does" {
-  expect reading(2024, 11).month == Month.of(2024, 6)
-  expect reading(2025, 5).month == Month.of(2024, 12)
-  expect reading(2030, 1).month == Month.of(2025, 6)
-  expect restarted().reading(Month.of(2024, 5)) is none
+  expect looked_up(2024, 11).month == Month.of(2024, 6)
+  expect looked_up(2025, 5).month == Month.of(2024, 12)
+  expect looked_up(2030, 1).month == Month.of(2025, 6)
+  expect restarted().look_up(Month.of(2024, 5)) is none
 }
 
 test "a base that restates history takes over after the old one's last figure, or its link month" {

@@ -166,17 +166,17 @@ proof fn same_change(
   price: Price,
 ) {
   require is_restatement(index, restated, times, per)
-  claim schedule.change_between(restated.reading(from), restated.reading(to), terms.clause)
-    == schedule.change_between(index.reading(from), index.reading(to), terms.clause)
-  claim schedule.price_between(restated.reading(from), restated.reading(to), price, terms.clause)
-    == schedule.price_between(index.reading(from), index.reading(to), price, terms.clause)
+  claim schedule.change_between(restated.look_up(from), restated.look_up(to), terms.clause)
+    == schedule.change_between(index.look_up(from), index.look_up(to), terms.clause)
+  claim schedule.price_between(restated.look_up(from), restated.look_up(to), price, terms.clause)
+    == schedule.price_between(index.look_up(from), index.look_up(to), price, terms.clause)
 
-  same_reading(index, restated, times, per, from)
-  same_reading(index, restated, times, per, to)
-  if index.reading(from) is some(a)
-      and index.reading(to) is some(b)
-      and restated.reading(from) is some(new_a)
-      and restated.reading(to) is some(new_b) {
+  same_lookup(index, restated, times, per, from)
+  same_lookup(index, restated, times, per, to)
+  if index.look_up(from) is some(a)
+      and index.look_up(to) is some(b)
+      and restated.look_up(from) is some(new_a)
+      and restated.look_up(to) is some(new_b) {
     level.base_is_irrelevant(
       a.level(),
       b.level(),
@@ -191,10 +191,10 @@ proof fn same_change(
   }
 }
 
-proof fn same_reading(index: Index, restated: Index, times: Int, per: Int, month: Month) {
+proof fn same_lookup(index: Index, restated: Index, times: Int, per: Int, month: Month) {
   require is_restatement(index, restated, times, per)
-  claim (restated.reading(month) is none) == (index.reading(month) is none)
-  claim if index.reading(month) is some(was) and restated.reading(month) is some(now) {
+  claim (restated.look_up(month) is none) == (index.look_up(month) is none)
+  claim if index.look_up(month) is some(was) and restated.look_up(month) is some(now) {
     level.is_rescaled(was.level(), now.level(), times, per)
   }
 }

@@ -3,7 +3,7 @@ import ./amounts { Percent, Price, whole }
 import ./clause {
   Clause, Increase, adjusted_change, bounded, is_limited, is_raised, keeps_limits, rises_at_most,
 }
-import ./index { Index, Reading }
+import ./index { Index, Lookup }
 import ./level { Change, Rounding }
 import ./month { Month }
 
@@ -109,12 +109,12 @@ pub data Target { anchor: Anchor, change: Change, index_price: Price }
 // How a price was reached: on one of the methods, or by agreement.
 pub type Route = from_last(Increase) | from_start(Target) | agreed
 
-// An anniversary, with its working. A reading is none if the index has no figure that early.
+// An anniversary, with its working. A lookup is none if the index has no figure that early.
 // `price_before` is that of the year that it's built on.
 pub data Anniversary {
   number: Int,
-  from: Reading?,
-  to: Reading?,
+  from: Lookup?,
+  to: Lookup?,
   price_before: Price,
   route: Route,
   price: Price,
@@ -207,8 +207,8 @@ pub fn review(terms: Terms, index: Index, number: Int, before: Year) -> Annivers
 
   claim if result is some(found) {
     found.number == number
-      and found.from == index.reading(earlier)
-      and found.to == index.reading(later)
+      and found.from == index.look_up(earlier)
+      and found.to == index.look_up(later)
       and found.price_before == before.price
       and match found.route {
         :from_last(increase) => terms.clause.method == :last_price
@@ -243,7 +243,7 @@ pub fn review(terms: Terms, index: Index, number: Int, before: Year) -> Annivers
   (from_month, to_month) = (terms.index_month(before.anchor.number), terms.index_month(number))
   if terms.has_late_base() or from_month >= to_month { return none }
 
-  (from, to) = (index.reading(from_month), index.reading(to_month))
+  (from, to) = (index.look_up(from_month), index.look_up(to_month))
   change = try change_between(from, to, terms.clause)
   (route, price): (Route, Price) = match terms.clause.method {
     :last_price => {
@@ -273,20 +273,20 @@ spec fn is_too_large(price: Price, rate: Int) -> Bool {
 }
 
 // With nothing to stand in for a missing figure, the index is taken not to have moved.
-pub fn change_between(from: Reading?, to: Reading?, clause: Clause) -> Change? {
+pub fn change_between(from: Lookup?, to: Lookup?, clause: Clause) -> Change? {
   (some(earlier), some(later)) = (from, to) else return 0
   level.change(earlier.level(), later.level(), clause.change_rounding())
 }
 
 // The same goes for an index price.
-pub fn price_between(from: Reading?, to: Reading?, price: Price, clause: Clause) -> Price? {
+pub fn price_between(from: Lookup?, to: Lookup?, price: Price, clause: Clause) -> Price? {
   (some(earlier), some(later)) = (from, to) else return price
   level.index_price(price, clause.share, earlier.level(), later.level())
 }
 
 // How far the index moved between two months, in a Percent's units.
 pub spec fn index_change(index: Index, earlier: Month, later: Month, rounding: Rounding) -> Int {
-  (some(from), some(to)) = (index.reading(earlier), index.reading(later)) else return 0
+  (some(from), some(to)) = (index.look_up(earlier), index.look_up(later)) else return 0
   level.movement(from.level(), to.level(), rounding)
 }
 
@@ -298,7 +298,7 @@ pub spec fn index_cents(
   price: Price,
   share: Int,
 ) -> Int {
-  (some(from), some(to)) = (index.reading(earlier), index.reading(later)) else return price.units
+  (some(from), some(to)) = (index.look_up(earlier), index.look_up(later)) else return price.units
   level.followed(price, share, from.level(), to.level())
 }
 

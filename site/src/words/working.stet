@@ -4,7 +4,7 @@ import ../rules/amounts {
 }
 import ../rules/book { Audit }
 import ../rules/clause { Clause, Increase, raise }
-import ../rules/index { Index, Reading }
+import ../rules/index { Index, Lookup }
 import ../rules/month { Month }
 import ../rules/schedule { Anniversary, Target, Terms }
 import ./clause_words { fate, precision }
@@ -42,8 +42,8 @@ fn from_last(
   (from_month, to_month) = (audit.terms.index_month(number - 1), audit.terms.index_month(number))
 
   var steps: List<Step> = [
-    Step { label: "Earlier figure", text: lookup(from, from_month) },
-    Step { label: "Later figure", text: lookup(to, to_month) },
+    Step { label: "Earlier figure", text: figure_used(from, from_month) },
+    Step { label: "Later figure", text: figure_used(to, to_month) },
   ]
 
   if from is some(earlier) and to is some(later) {
@@ -84,12 +84,12 @@ fn from_start(
 
   steps.push(Step {
     label: "Base figure",
-    text: lookup(anniversary.from, terms.index_month(anchor.number)),
+    text: figure_used(anniversary.from, terms.index_month(anchor.number)),
   })
 
   steps.push(Step {
     label: "Later figure",
-    text: lookup(anniversary.to, terms.index_month(anniversary.number)),
+    text: figure_used(anniversary.to, terms.index_month(anniversary.number)),
   })
 
   if anniversary.from is some(earlier) and anniversary.to is some(later) {
@@ -139,8 +139,8 @@ fn raising(price: Price, rate: Percent, raised: Price, currency: Currency) -> Te
   "{currency.show(price)} × {factor(rate)} = {currency.show(raised)}"
 }
 
-fn lookup(reading: Reading?, wanted: Month) -> Text {
-  found = reading else return "{wanted.in_full()} is missing, and no earlier figure can stand in."
+fn figure_used(lookup: Lookup?, wanted: Month) -> Text {
+  found = lookup else return "{wanted.in_full()} is missing, and no earlier figure can stand in."
   figure = "{show_figure(found.figure)} for {found.month.in_full()}"
   if found.month == wanted {
     "{figure}."
@@ -149,7 +149,7 @@ fn lookup(reading: Reading?, wanted: Month) -> Text {
   }
 }
 
-fn links_between(index: Index, a: Reading, b: Reading) -> List<Step> {
+fn links_between(index: Index, a: Lookup, b: Lookup) -> List<Step> {
   var steps = List<Step>()
   for base in min(a.base, b.base)..max(a.base, b.base) {
     (replaced, restarted) = (index.series[base], index.series[base + 1])
@@ -161,16 +161,16 @@ fn links_between(index: Index, a: Reading, b: Reading) -> List<Step> {
   steps
 }
 
-fn ratio(earlier: Reading, later: Reading) -> Text {
+fn ratio(earlier: Lookup, later: Lookup) -> Text {
   base = min(earlier.base, later.base)
   "{on_base(later, base)} ÷ {on_base(earlier, base)}"
 }
 
 // The linked figure is left as a sum, since rounding it could change the answer.
-fn on_base(reading: Reading, base: Size) -> Text {
+fn on_base(lookup: Lookup, base: Size) -> Text {
   links =
-    reading.links[base..].map(link => " × {show_figure(link.earlier)} ÷ {show_figure(link.later)}")
-  figure = show_figure(reading.figure)
+    lookup.links[base..].map(link => " × {show_figure(link.earlier)} ÷ {show_figure(link.later)}")
+  figure = show_figure(lookup.figure)
   if links.is_empty() { figure } else { "({figure}{links.join("")})" }
 }
 
