@@ -6,7 +6,7 @@ import ./rules/contract { Contract }
 import ./rules/index { Index, Series }
 import ./rules/level { Link }
 import ./rules/month { Month }
-import ./rules/schedule { Terms }
+import ./rules/terms { Terms }
 
 const consumer_id = 1
 const services_id = 2

@@ -10,7 +10,7 @@ import ./rules/contract { Contract }
 import ./rules/index { Index, Series }
 import ./rules/level { Link }
 import ./rules/month { Month }
-import ./rules/schedule { Terms }
+import ./rules/terms { Terms }
 import ./words/notice { Options }
 import ./words/spreadsheet
 

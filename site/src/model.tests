@@ -12,7 +12,7 @@ import ./rules/level { Link, Rounding }
 import ./rules/month { Month }
 import ./rules/needs
 import ./rules/readings { Stake }
-import ./rules/schedule { Terms }
+import ./rules/terms { Terms }
 import ./words/notice { Options }
 import ./words/spreadsheet
 import ./words/working

@@ -1,7 +1,8 @@
 // The proofs of what an agreed price leaves alone. None of this is part of the page.
 import ./billing { Invoices, owed }
 import ./index { Index }
-import ./schedule { Anniversary, Terms, basis, is_schedule }
+import ./schedule { Anniversary, basis, is_schedule }
+import ./terms { Terms }
 
 // Whether two sets of terms differ in nothing but prices that are agreed after anniversary `last`.
 spec fn match_up_to(terms: Terms, changed: Terms, last: Int) -> Bool {

@@ -1,7 +1,8 @@
 // Compares what was billed with what was due.
 import ./amounts { Money, Price }
 import ./month { Month }
-import ./schedule { Anniversary, Terms, Year }
+import ./schedule { Anniversary, Year }
+import ./terms { Terms }
 
 // What each invoice was for, by the month in which its period begins.
 pub type Invoices = Map<Month, Price>

@@ -7,7 +7,8 @@ import ./contract { Contract }
 import ./hold { Hold, is_held }
 import ./index { Index, Series }
 import ./month { Month }
-import ./schedule { Anniversary, Terms, Year }
+import ./schedule { Anniversary, Year }
+import ./terms { Terms }
 
 pub data Book {
   currency: Currency = :pound,

@@ -1,10 +1,10 @@
 // A contract: its parties, its terms, and what has been billed under it.
 import ./amounts { Price }
-import ./index { Name }
 import ./billing { Invoices }
 import ./clause { Clause }
+import ./index { Name }
 import ./month { Month }
-import ./schedule { Terms }
+import ./terms { Terms }
 
 // How often it's invoiced. A price is always for one such period.
 pub table Period | months: Int | noun: Str   | label: Str {

@@ -2,7 +2,7 @@
 import ./clause { Clause, Delay, allows_excess, allows_margin, is_in_order }
 import ./contract { Contract }
 import ./month { Month }
-import ./schedule { Terms }
+import ./terms { Terms }
 
 pub type Refusal =
   | late_base

@@ -4,7 +4,8 @@ import ./clause { Clause }
 import ./contract { Contract }
 import ./index { Index }
 import ./month { Month }
-import ./schedule { Anniversary, Terms }
+import ./schedule { Anniversary }
+import ./terms { Terms }
 
 // A reason to hold a reading. A link is named by the position of the base that it leads to.
 pub type Hold = not_due | no_price | doubtful_link(base: Size)

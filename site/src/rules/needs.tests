@@ -1,6 +1,6 @@
 import ../fixtures/books { book_of, januaries, month, monthly, plain, small_book }
 import ./amounts { Price }
-import ./schedule { Terms }
+import ./terms { Terms }
 
 test "a figure is overdue once its month is over" {
   expect overdue(small_book(), 1, month("Feb 2025")) == []

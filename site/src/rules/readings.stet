@@ -5,7 +5,7 @@ import ./book { Audit, Book, is_audit }
 import ./clause { Clause, Delay, Excess, Method, allows_excess, allows_margin }
 import ./contract { Contract }
 import ./month { Month }
-import ./schedule { Terms }
+import ./terms { Terms }
 
 // How much more was due on the first reading than on the second, over the recorded invoices.
 // `compared` counts those after the first year, and `unsettled` those that are left out, since one

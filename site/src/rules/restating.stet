@@ -7,7 +7,8 @@ import ./index {
 }
 import ./level
 import ./month { Month }
-import ./schedule { Anniversary, Terms, Year, basis, is_schedule, review, year }
+import ./schedule { Anniversary, Year, basis, is_schedule, review, year }
+import ./terms { Terms }
 
 // Whether `restated` has the figures and links of `index`, in exact proportion. Each of the two
 // lists says what a point on each of that index's bases is worth, in a unit that they share. The

@@ -6,96 +6,7 @@ import ./clause {
 import ./index { Index, Lookup }
 import ./level { Change, Rounding }
 import ./month { Month }
-
-pub const max_years = 99
-
-pub type Years = Int where 1 <= it <= max_years, "must be from 1 to 99"
-
-// All that a contract's prices depend on, apart from the index. `price` is for the first year.
-pub data Terms {
-  start: Month,
-  years: Years,
-  price: Price,
-  clause: Clause,
-  // The prices that the parties agreed, by the month of their anniversary.
-  agreed: Map<Month, Price> = Map(),
-}
-
-// The month of an anniversary. Number 0 is the start.
-pub fn Terms.month_of(self, number: Int) -> Month {
-  claim result.count == @start.count + 12 * number
-
-  @start.plus(12 * number)
-}
-
-// The number of the last anniversary up to a month, which is negative before the start.
-pub fn Terms.number_at(self, month: Month) -> Int { (month.count - @start.count).floor_div(12) }
-
-// The month whose index figure an anniversary goes by. Number 0 has the base month.
-pub fn Terms.index_month(self, number: Int) -> Month {
-  claim if number >= 1 { result.count == @start.count + 12 * number - @clause.delay }
-  claim if number == 0 {
-    result.count == (@clause.base_month?.count else (@start.count - @clause.delay))
-  }
-
-  if number == 0 and @clause.base_month is some(base_month) { return base_month }
-  @month_of(number).plus(-@clause.delay)
-}
-
-// A base month that's as late as the first anniversary's figure would measure the index backward.
-pub fn Terms.has_late_base(self) -> Bool {
-  claim result
-    == (@clause.base_month is some(base) and base.count >= @start.count + 12 - @clause.delay)
-
-  @index_month(0) >= @index_month(1)
-}
-
-// Whether one of the term's anniversaries is in this month. The start isn't one.
-pub fn Terms.is_anniversary(self, month: Month) -> Bool {
-  claim result == any number in 1..@years { month.count == @start.count + 12 * number }
-
-  number = @number_at(month)
-  1 <= number < @years and @month_of(number) == month
-}
-
-// The first month that has an agreed price and no anniversary.
-pub fn Terms.stranded(self) -> Month? {
-  claim (result is none) == every month, _ in @agreed { @is_anniversary(month) }
-
-  @agreed.keys().filter(month => not @is_anniversary(month)).min()
-}
-
-// The start never has one.
-pub fn Terms.agreed_price(self, number: Int) -> Price? {
-  claim result == if number >= 1 { @agreed.get(@month_of(number)) } else { none }
-
-  if number < 1 { return none }
-  @agreed.get(@month_of(number))
-}
-
-pub fn Terms.is_agreed(self, number: Int) -> Bool { @agreed_price(number) is not none }
-
-// The last anniversary before this one whose price was agreed, or else the start.
-pub fn Terms.last_agreed(self, number: Int) -> Int {
-  claim result == 0 or (0 < result < number and @is_agreed(result))
-  claim every since in result + 1..number {
-    if @agreed_price(since) returns price { price is none }
-  }
-
-  numbers = @agreed.keys().map(month => @number_at(month))
-  numbers.filter(earlier => earlier < number and @is_agreed(earlier)).max() else 0
-}
-
-// Whether it's an anniversary within the term, whose price is left to the clause.
-pub fn Terms.is_worked_out(self, number: Int) -> Bool {
-  1 <= number < @years and not @is_agreed(number)
-}
-
-// Whether some price is measured to an anniversary's figure, or from it. Number 0 is the base
-// month.
-pub fn Terms.needs_figure(self, number: Int) -> Bool {
-  @is_worked_out(number) or @is_worked_out(number + 1)
-}
+import ./terms { Terms }
 
 // A price that the index moves from, with the number of the anniversary whose figure goes with it.
 pub data Anchor { number: Int, price: Price }

@@ -4,7 +4,7 @@ import editing { Draft }
 import form_state
 import ../rules/amounts { Price }
 import ../rules/month { last_year }
-import ../rules/schedule { Terms }
+import ../rules/terms { Terms }
 import ../selection
 import ../state
 import ../words/signs { without_currency }

@@ -5,7 +5,7 @@ import ../rules/amounts { Money, show_change }
 import ../rules/billing { Totals }
 import ../rules/book { Audit }
 import ../rules/hold { Hold }
-import ../rules/schedule { max_years }
+import ../rules/terms { max_years }
 import ../state
 import ../words/billing_words
 import ../words/percentages { Percentages }

@@ -2,7 +2,7 @@
 import ../rules/amounts { show_percent, without_last_zeros }
 import ../rules/clause { Clause, Delay, Excess, Margin, Method }
 import ../rules/level { Rounding }
-import ../rules/schedule { Terms }
+import ../rules/terms { Terms }
 
 pub fn describe(terms: Terms, index_name: Str) -> Text {
   clause = terms.clause

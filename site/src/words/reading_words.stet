@@ -3,7 +3,7 @@ import ../rules/amounts { Currency, Percent, show_percent }
 import ../rules/book { Book }
 import ../rules/clause { Clause }
 import ../rules/readings { Stake }
-import ../rules/schedule { Terms }
+import ../rules/terms { Terms }
 import ./clause_words { added, fate, origin, precision }
 
 // Such as "the cap is 4%, and an increase above the cap is lost".

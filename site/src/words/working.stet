@@ -6,7 +6,8 @@ import ../rules/book { Audit }
 import ../rules/clause { Clause, Increase, raise }
 import ../rules/index { Index, Lookup }
 import ../rules/month { Month }
-import ../rules/schedule { Anniversary, Target, Terms }
+import ../rules/schedule { Anniversary, Target }
+import ../rules/terms { Terms }
 import ./clause_words { fate, precision }
 import ./percentages
 
