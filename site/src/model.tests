@@ -421,7 +421,7 @@ test "a price is provisional just while it waits for a figure, and each of those
       for number, (_, is_final) in prices_on(made, contract.terms, clause) {
         if number == 0 or contract.terms.is_agreed(number) { continue }
 
-        months = working.missing_months(audit, [number])
+        months = needs.missing_months(audit, [number])
         expect months.is_empty() == is_final
         for month in months { _ = waited_for.add((clause.index_id, month)) }
       }

@@ -5,7 +5,7 @@ import ./contract { Contract }
 import ./index { Index }
 import ./month { Month }
 import ./schedule { Anniversary }
-import ./terms { Terms }
+import ./terms { Footing, Terms }
 
 // A reason to hold a reading. A link is named by the position of the base that it leads to.
 pub type Hold = not_due | no_price | doubtful_link(base: Size)
@@ -72,9 +72,10 @@ pub fn doubtful_links(
 fn rests_on_link(terms: Terms, anniversaries: [Anniversary?], number: Int, base: Size) -> Bool {
   some(some(priced)) = anniversaries.get(number - 1) else return false
   if terms.is_agreed(number) { return false }
-  if not terms.clause.builds_on_last() { return priced.crosses_link(base) }
+  if priced.crosses_link(base) { return true }
 
-  anniversaries[terms.last_agreed(number)..number].any(it => it?.crosses_link(base) == true)
+  Footing { first, last } = terms.footing(number)
+  anniversaries[first..last].any(it => it?.crosses_link(base) == true)
 }
 
 fn is_priced(terms: Terms, anniversaries: [Anniversary?], month: Month) -> Bool {

@@ -1,6 +1,5 @@
 import ../fixtures/books { book_of, januaries, month, monthly, plain, small_book }
 import ./amounts { Price }
-import ./terms { Terms }
 
 test "a figure is overdue once its month is over" {
   expect overdue(small_book(), 1, month("Feb 2025")) == []
@@ -47,4 +46,23 @@ test "a figure isn't asked for once its own price and the next are both agreed, 
   contract = monthly(clause: clause, agreed: agreed.map(year => (year, Price(1000))))
   book = book_of(januaries([]), [contract])
   expect overdue(book, 1, month("Jan 2040")).map(it => it.year()) == expected
+}
+
+test "a provisional price waits for every missing figure before it" {
+  audit = small_book().entries()[0].audit
+  waits_for = [3, 5, 6, 7].map(number => missing_months(audit, [number]).map(it => "{it}"))
+  expect waits_for
+    == [[], ["Feb 2025"], ["Feb 2025", "Feb 2027"], ["Feb 2025", "Feb 2027", "Feb 2028"]]
+}
+
+test "a price waits for no figure before an agreed one" {
+  (clause, expected): (Clause, List<Text>) = each(
+    (plain, ["Jan 2024", "Jan 2025", "Jan 2026"]),
+    (Clause { ..plain, method: :starting_price }, ["Jan 2024", "Jan 2026"]),
+    (Clause { ..plain, cap: 5, excess: :carried_until_used }, ["Jan 2024", "Jan 2025", "Jan 2026"]),
+  )
+
+  contract = monthly(years: 6, clause: clause, agreed: [(2023, 1000), (2024, 1000)])
+  book = book_of(januaries([]), [contract])
+  expect missing_months(book.entries()[0].audit, [5]).map(it => "{it}") == expected
 }

@@ -103,8 +103,7 @@ pub fn basis(terms: Terms, anniversaries: [Anniversary?], number: Int) -> Year? 
     result is not none
   }
 
-  built_on = if terms.clause.builds_on_last() { number - 1 } else { terms.last_agreed(number) }
-  year(terms, anniversaries, built_on)
+  year(terms, anniversaries, terms.footing(number).last)
 }
 
 // Works out one anniversary from the year that it's built on. It's none if a number is absurdly

@@ -80,17 +80,22 @@ pub fn Terms.last_agreed(self, number: Int) -> Int {
     if @agreed_price(since) returns price { price is none }
   }
 
-  numbers = @agreed.keys().map(month => @number_at(month))
-  numbers.filter(earlier => earlier < number and @is_agreed(earlier)).max() else 0
+  var last = 0
+  for month, _ in @agreed {
+    earlier = @number_at(month)
+    if last < earlier < number and @month_of(earlier) == month { last = earlier }
+  }
+
+  last
 }
 
-// Whether it's an anniversary within the term, whose price is left to the clause.
-pub fn Terms.is_worked_out(self, number: Int) -> Bool {
-  1 <= number < @years and not @is_agreed(number)
-}
+// The earlier anniversaries that a price is built on, which are all those from `first` to `last`.
+// `first` is the start or an agreed price, and `last` is the one that the price is worked out from.
+pub data Footing { first: Int, last: Int }
 
-// Whether some price is measured to an anniversary's figure, or from it. Number 0 is the base
-// month.
-pub fn Terms.needs_figure(self, number: Int) -> Bool {
-  @is_worked_out(number) or @is_worked_out(number + 1)
+// This is for a price that's worked out, since the start and an agreed price are built on nothing.
+// The price, its doubts and the figures that it waits for all go by this.
+pub fn Terms.footing(self, number: Int) -> Footing {
+  first = @last_agreed(number)
+  Footing { first, last: if @clause.builds_on_last() { number - 1 } else { first } }
 }

@@ -3,12 +3,13 @@ import extra/data_table
 import ../charts/lines
 import ../rules/amounts { Percent, show_change, show_percent }
 import ../rules/book { Audit, Entry }
+import ../rules/needs { missing_months }
 import ../rules/schedule { Anniversary }
 import ../selection
 import ../state { money }
 import ../words/hold_words
 import ../words/percentages { percentages }
-import ../words/working { list_months, missing_months }
+import ../words/working { list_months }
 import ./agreed_form { AgreedForm }
 import ./chart { Chart }
 import ./parts { Applied, Position, all_rows, heading }

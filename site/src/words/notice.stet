@@ -6,10 +6,11 @@ import ../rules/book { Audit, Book }
 import ../rules/contract { Contract, Party }
 import ../rules/hold
 import ../rules/month { Month }
+import ../rules/needs { missing_months }
 import ./clause_words { describe }
 import ./letter { Letter, Paragraph, Section }
 import ./reading_words { differences }
-import ./working { list_months, missing_months }
+import ./working { list_months }
 
 pub type Days = Int where 1 <= it <= 365, "must be from 1 to 365"
 

@@ -224,19 +224,6 @@ fn factor(rate: Percent) -> Text {
   amounts.without_last_zeros("{units / whole}.{(units % whole).zero_pad(8)}")
 }
 
-// The months whose missing figures keep these anniversaries' prices provisional, oldest first.
-pub fn missing_months(audit: Audit, numbers: [Int]) -> List<Month> {
-  used = Set.of(Set.of(numbers).keys().flat_map(number => figures_for(audit.terms, number)))
-  used.keys().sorted().map(n => audit.terms.index_month(n)).filter(it => not audit.index.has(it))
-}
-
-// The anniversaries whose figures a worked-out price rests on.
-fn figures_for(terms: Terms, number: Int) -> List<Int> {
-  first = terms.last_agreed(number)
-  if not terms.clause.builds_on_last() { return [first, number] }
-  List.filled_by(number + 1 - first, at => first + at)
-}
-
 // Such as "June 2025 and June 2026".
 pub fn list_months(months: [Month]) -> Text {
   match months.map(month => month.in_full()) {

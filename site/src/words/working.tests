@@ -1,4 +1,4 @@
-import ../fixtures/books { book_of, januaries, month, monthly, plain, small_book }
+import ../fixtures/books { month, plain, small_book }
 import ../rules/clause { Clause }
 
 fn lease_audit(change: fn(edit Clause)) -> Audit {
@@ -102,14 +102,6 @@ test "with nothing to stand in for the base figure, the index price is the start
     == "Index price: It is taken as £1,000.00 for now."
 }
 
-test "a provisional price waits for every missing figure before it" {
-  audit = lease_audit(_ => {})
-  expect missing_months(audit, [3]) == []
-  expect list_months(missing_months(audit, [5])) == "February 2025"
-  expect list_months(missing_months(audit, [6])) == "February 2025 and February 2027"
-  expect list_months(missing_months(audit, [7])) == "February 2025, February 2027 and 1 later month"
-}
-
 // The lease's price is agreed for April 2023.
 fn agreed_audit(change: fn(edit Clause)) -> Audit {
   var book = small_book()
@@ -140,16 +132,11 @@ test "from the starting price, the working goes from an agreed price" {
   ]
 }
 
-test "a price waits for no figure before an agreed one" {
-  (clause, expected): (Clause, List<Text>) = each(
-    (plain, ["Jan 2024", "Jan 2025", "Jan 2026"]),
-    (Clause { ..plain, method: :starting_price }, ["Jan 2024", "Jan 2026"]),
-    (Clause { ..plain, cap: 5, excess: :carried_until_used }, ["Jan 2024", "Jan 2025", "Jan 2026"]),
-  )
-
-  contract = monthly(years: 6, clause: clause, agreed: [(2023, 1000), (2024, 1000)])
-  book = book_of(januaries([]), [contract])
-  expect missing_months(book.entries()[0].audit, [5]).map(it => "{it}") == expected
+test "a list of months names the first two, and counts the rest" {
+  months = ["Feb 2025", "Feb 2027", "Feb 2028"].map(name => month(name))
+  expect list_months(months[..1]) == "February 2025"
+  expect list_months(months[..2]) == "February 2025 and February 2027"
+  expect list_months(months) == "February 2025, February 2027 and 1 later month"
 }
 
 expect factor(0) == "1" and factor(-2.5) == "0.975" and factor(0.000001) == "1.00000001"
