@@ -1,7 +1,9 @@
 // The proofs of what an agreed price leaves alone. None of this is part of the page.
+import ./anniversary { Anniversary }
 import ./billing { Invoices, owed }
 import ./index { Index }
-import ./schedule { Anniversary, basis, is_schedule }
+import ./schedule { basis }
+import ./schedule_spec { is_schedule }
 import ./terms { Terms }
 
 // Whether two sets of terms differ in nothing but prices that are agreed after anniversary `last`.

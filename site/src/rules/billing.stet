@@ -1,7 +1,8 @@
 // Compares what was billed with what was due.
 import ./amounts { Money, Price }
+import ./anniversary { Anniversary, Year }
 import ./month { Month }
-import ./schedule { Anniversary, Year }
+import ./schedule
 import ./terms { Terms }
 
 // What each invoice was for, by the month in which its period begins.

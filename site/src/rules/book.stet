@@ -1,13 +1,14 @@
 // Everything that a person has entered, and the audit that's worked out from it.
 import json { Json }
 import ./amounts { Currency }
+import ./anniversary { Anniversary, Year }
 import ./billing { Checked, Totals }
 import ./clause { Clause }
 import ./contract { Contract }
 import ./hold { Hold, is_held }
 import ./index { Index, Series }
 import ./month { Month }
-import ./schedule { Anniversary, Year }
+import ./schedule
 import ./terms { Terms }
 
 pub data Book {

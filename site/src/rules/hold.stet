@@ -1,10 +1,11 @@
 // When a reading is held: it keeps its prices, but no verdict or sum can be drawn from them.
+import ./anniversary { Anniversary }
 import ./billing { has_price }
 import ./clause { Clause }
 import ./contract { Contract }
 import ./index { Index }
 import ./month { Month }
-import ./schedule { Anniversary }
+import ./schedule
 import ./terms { Footing, Terms }
 
 // A reason to hold a reading. A link is named by the position of the base that it leads to.

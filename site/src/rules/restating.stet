@@ -2,12 +2,15 @@
 //
 // Each compares two schedules of one contract, which `schedule` has made from different indexes.
 import ./amounts { Price }
+import ./anniversary { Anniversary, Year }
 import ./index {
   Index, Series, is_correction, is_typed_in, new_base_keeps_figures, typing_keeps_figures,
 }
 import ./level
 import ./month { Month }
-import ./schedule { Anniversary, Year, basis, is_schedule, review, year }
+import ./review { change_between, price_between, review }
+import ./schedule { basis, year }
+import ./schedule_spec { is_schedule }
 import ./terms { Terms }
 
 // Whether `restated` has the figures and links of `index`, in exact proportion. Each of the two
@@ -167,10 +170,10 @@ proof fn same_change(
   price: Price,
 ) {
   require is_restatement(index, restated, times, per)
-  claim schedule.change_between(restated.look_up(from), restated.look_up(to), terms.clause)
-    == schedule.change_between(index.look_up(from), index.look_up(to), terms.clause)
-  claim schedule.price_between(restated.look_up(from), restated.look_up(to), price, terms.clause)
-    == schedule.price_between(index.look_up(from), index.look_up(to), price, terms.clause)
+  claim change_between(restated.look_up(from), restated.look_up(to), terms.clause)
+    == change_between(index.look_up(from), index.look_up(to), terms.clause)
+  claim price_between(restated.look_up(from), restated.look_up(to), price, terms.clause)
+    == price_between(index.look_up(from), index.look_up(to), price, terms.clause)
 
   same_lookup(index, restated, times, per, from)
   same_lookup(index, restated, times, per, to)

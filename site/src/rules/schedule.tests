@@ -1,6 +1,6 @@
 import ../fixtures/books { februaries, index_of, month, plain }
-import ./amounts { Figure }
-import ./clause { Excess }
+import ./amounts { Figure, Price }
+import ./clause { Clause, Excess }
 
 // It starts in April 2021 and reads the index two months back, so it goes by each February.
 fn lease(clause: Clause) -> Terms {

@@ -2,9 +2,9 @@
 import extra/data_table
 import ../charts/lines
 import ../rules/amounts { Percent, show_change, show_percent }
+import ../rules/anniversary { Anniversary }
 import ../rules/book { Audit, Entry }
 import ../rules/needs { missing_months }
-import ../rules/schedule { Anniversary }
 import ../selection
 import ../state { money }
 import ../words/hold_words

@@ -1,8 +1,8 @@
 // The percentages that are shown beside a price. No price is worked out from these.
 import ../rules/amounts { Money, Percent, Price }
+import ../rules/anniversary { Anniversary, Target }
 import ../rules/book { Audit }
 import ../rules/clause { Increase }
-import ../rules/schedule { Anniversary, Target }
 
 // Why a price isn't just what the index gave.
 pub type Cause = floor | cap | carry

@@ -2,11 +2,11 @@
 import ../rules/amounts {
   Currency, Money, Percent, Price, show_change, show_figure, show_percent, whole,
 }
+import ../rules/anniversary { Anniversary, Target }
 import ../rules/book { Audit }
 import ../rules/clause { Clause, Increase, raise }
 import ../rules/index { Index, Lookup }
 import ../rules/month { Month }
-import ../rules/schedule { Anniversary, Target }
 import ../rules/terms { Terms }
 import ./clause_words { fate, precision }
 import ./percentages
