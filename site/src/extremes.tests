@@ -51,7 +51,7 @@ test "any book can be saved, exported and drawn" (entered: Entered) {
   audit = made.audit(made.contracts[1], made.contracts[1].terms.clause)
   expect json.try_decode<Book>(json.encode(made)) == made
   expect spreadsheet.prices_csv(made).lines().size
-    == audit.anniversaries.count(it => it is not none) + 2
+    == audit.anniversaries.count(it => it is not none) + 1
   expect Frame.around(lines.due(audit) + lines.of_index(audit.index), 480, 220) is not none
 }
 

@@ -466,7 +466,7 @@ test "agreeing a price changes nothing earlier or elsewhere, and removing it und
   changed.contracts[2].agree(month, price)
   for at, entry in changed.entries() {
     was = made.audit(made.contracts[entry.id], entry.contract.terms.clause)
-    kept = if at == 1 { number - 1 } else { years - 1 }
+    kept = if at == 1 { number } else { years }
     expect entry.audit.anniversaries[..kept] == was.anniversaries[..kept]
     expect at == 1 or entry.audit.totals == was.totals
   }

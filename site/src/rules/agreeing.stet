@@ -21,9 +21,9 @@ pub proof fn agreeing_keeps_earlier_prices(
   now: [Anniversary?],
   last: Size,
 ) {
-  require match_up_to(terms, changed, last), last <= was.size
+  require match_up_to(terms, changed, last), last < was.size
   require is_schedule(terms, index, was), is_schedule(changed, index, now)
-  claim every at in 0..last { now[at] == was[at] }
+  claim every number in 0..=last { now[number] == was[number] }
 
   if last == 0 { return }
 
@@ -46,7 +46,7 @@ pub proof fn removing_puts_prices_back(
   claim now == was
   claim owed(changed, now, invoices) == owed(terms, was, invoices)
 
-  agreeing_keeps_earlier_prices(terms, changed, index, was, now, was.size)
+  agreeing_keeps_earlier_prices(terms, changed, index, was, now, was.size - 1)
 }
 
 // Whether two contracts have the same clause, and the same agreed prices and figures from
@@ -80,10 +80,10 @@ pub proof fn agreeing_settles_the_past(
   agreed: Size,
   last: Size,
 ) {
-  require terms.is_agreed(agreed), agreed <= last <= was.size
+  require terms.is_agreed(agreed), agreed <= last < was.size
   require match_from(terms, index, other, other_index, agreed)
   require is_schedule(terms, index, was), is_schedule(other, other_index, now)
-  claim every at in agreed - 1..last { now[at] == was[at] }
+  claim every number in agreed..=last { now[number] == was[number] }
 
   if last > agreed {
     agreeing_settles_the_past(terms, index, other, other_index, was, now, agreed, last - 1)

@@ -55,16 +55,15 @@ pub fn check(terms: Terms, anniversaries: [Anniversary?], month: Month, billed: 
 
 pub spec fn has_price(terms: Terms, anniversaries: [Anniversary?], month: Month) -> Bool {
   elapsed = month.count - terms.start.count
-  0 <= elapsed and (elapsed < 12 or anniversaries.get(elapsed / 12 - 1) is some(some(_)))
+  0 <= elapsed and anniversaries.get(elapsed / 12) is some(some(_))
 }
 
 // The price that's in force in a month, unless that's provisional or there isn't one.
 pub spec fn final_price(terms: Terms, anniversaries: [Anniversary?], month: Month) -> Price? {
   elapsed = month.count - terms.start.count
   if elapsed < 0 { return none }
-  if elapsed < 12 { return terms.price }
 
-  anniversary = try (try anniversaries.get(elapsed / 12 - 1))
+  anniversary = try (try anniversaries.get(elapsed / 12))
   if anniversary.is_provisional { none } else { anniversary.price }
 }
 

@@ -81,7 +81,7 @@ pub fn Book.index(self, id: Int) -> Index {
 pub data Audit {
   terms: Terms,
   index: Index,
-  // An anniversary that has no price is none.
+  // These are by number, from the start. One that has no price is none.
   anniversaries: List<Anniversary?>,
   invoices: List<Checked>,
   holds: List<Hold>,
@@ -137,16 +137,14 @@ pub fn Book.entries(self) -> List<Entry> {
 
 // The year that begins at an anniversary, or none if that has no price.
 pub fn Audit.year(self, number: Int) -> Year? {
-  claim (result is not none) == (number == 0 or @anniversaries.get(number - 1) is some(some(_)))
+  claim (result is not none) == (@anniversaries.get(number) is some(some(_)))
   claim if result is some(year) { year == schedule.year(@terms, @anniversaries, number) }
 
   schedule.year(@terms, @anniversaries, number)
 }
 
-// It's none for the start, and for an anniversary that has no price.
-pub fn Audit.anniversary(self, number: Int) -> read Anniversary? {
-  try @anniversaries.get(number - 1)
-}
+// It's none for one that has no price.
+pub fn Audit.anniversary(self, number: Int) -> read Anniversary? { try @anniversaries.get(number) }
 
 // What an anniversary is built on, or would be if its price weren't agreed.
 pub fn Audit.basis(self, number: Int) -> Year? { schedule.basis(@terms, @anniversaries, number) }

@@ -18,7 +18,7 @@ pub fn holds(
   index: Index,
   anniversaries: [Anniversary?],
 ) -> List<Hold> {
-  require anniversaries.size < contract.terms.years
+  require anniversaries.size <= contract.terms.years
 
   claim result.is_empty() == not is_held(contract, clause, index, anniversaries)
 
@@ -71,12 +71,12 @@ pub fn doubtful_links(
 
 // Whether a price is measured across the link that leads to a base, or is built on one that is.
 fn rests_on_link(terms: Terms, anniversaries: [Anniversary?], number: Int, base: Size) -> Bool {
-  some(some(priced)) = anniversaries.get(number - 1) else return false
-  if terms.is_agreed(number) { return false }
+  some(some(priced)) = anniversaries.get(number) else return false
+  if number == 0 or terms.is_agreed(number) { return false }
   if priced.crosses_link(base) { return true }
 
   Footing { first, last } = terms.footing(number)
-  anniversaries[first..last].any(it => it?.crosses_link(base) == true)
+  anniversaries[first + 1..last + 1].any(it => it?.crosses_link(base) == true)
 }
 
 fn is_priced(terms: Terms, anniversaries: [Anniversary?], month: Month) -> Bool {
@@ -95,9 +95,9 @@ pub spec fn is_held(
     elapsed = month.count - contract.terms.start.count
     elapsed % contract.period.months != 0
       or not has_price(contract.terms, anniversaries, month)
-      or any at in 0..elapsed / 12 {
-        is_built_on(contract.terms_on(clause), elapsed / 12, at + 1)
-          and is_across_doubtful_link(index, anniversaries[at])
+      or any earlier in 1..=elapsed / 12 {
+        is_built_on(contract.terms_on(clause), elapsed / 12, earlier)
+          and is_across_doubtful_link(index, anniversaries[earlier])
       }
   }
 }
@@ -109,8 +109,8 @@ pub spec fn is_doubtful(
   anniversaries: [Anniversary?],
   number: Int,
 ) -> Bool {
-  anniversaries.get(number - 1) is some(some(_)) and any at in 0..number {
-    is_built_on(terms, number, at + 1) and is_across_doubtful_link(index, anniversaries[at])
+  anniversaries.get(number) is some(some(_)) and any earlier in 1..=number {
+    is_built_on(terms, number, earlier) and is_across_doubtful_link(index, anniversaries[earlier])
   }
 }
 

@@ -39,11 +39,11 @@ pub proof fn restating_figures_keeps_every_price(
 ) {
   require is_in_proportion(index, worth, restated, new_worth)
   require is_schedule(terms, index, was), is_schedule(terms, restated, now)
-  claim every at in 0..was.size { has_same_outcome(was[at], now[at]) }
+  claim every number in 0..was.size { has_same_outcome(was[number], now[number]) }
 
   levels_are_in_proportion(index, worth, restated, new_worth)
-  prove every at in 0..was.size { has_same_outcome(was[at], now[at]) } by {
-    restating_keeps_every_price(terms, index, restated, worth[0], new_worth[0], was, now, at)
+  prove every number in 0..was.size { has_same_outcome(was[number], now[number]) } by {
+    restating_keeps_every_price(terms, index, restated, worth[0], new_worth[0], was, now, number)
   }
 }
 
@@ -114,20 +114,19 @@ pub proof fn restating_keeps_every_price(
   per: Int,
   was: [Anniversary?],
   now: [Anniversary?],
-  at: Size,
+  number: Size,
 ) {
   require is_restatement(index, restated, times, per)
-  require is_schedule(terms, index, was), is_schedule(terms, restated, now), at < was.size
-  claim every done in 0..=at { has_same_outcome(was[done], now[done]) }
+  require is_schedule(terms, index, was), is_schedule(terms, restated, now), number < was.size
+  claim every done in 0..=number { has_same_outcome(was[done], now[done]) }
 
-  if at > 0 {
-    restating_keeps_every_price(terms, index, restated, times, per, was, now, at - 1)
-  }
+  if number == 0 { return }
 
-  if not terms.has_late_base() and not terms.is_agreed(at + 1) {
-    prove basis(terms, now, at + 1) == basis(terms, was, at + 1)
-    if basis(terms, now, at + 1) is some(before) {
-      same_review(terms, index, restated, times, per, at + 1, before)
+  restating_keeps_every_price(terms, index, restated, times, per, was, now, number - 1)
+  if not terms.has_late_base() and not terms.is_agreed(number) {
+    prove basis(terms, now, number) == basis(terms, was, number)
+    if basis(terms, now, number) is some(before) {
+      same_review(terms, index, restated, times, per, number, before)
     }
   }
 }
@@ -211,11 +210,11 @@ pub proof fn new_base_keeps_final_prices(
   series: Series,
   was: [Anniversary?],
   now: [Anniversary?],
-  at: Size,
+  number: Size,
 ) {
   require is_schedule(terms, index, was), is_schedule(terms, index.with_series(series), now)
-  require at < was.size, was[at]?.is_provisional == false
-  claim now[at] == was[at]
+  require number < was.size, was[number]?.is_provisional == false
+  claim now[number] == was[number]
 
   restarted = index.with_series(series)
 
@@ -224,7 +223,7 @@ pub proof fn new_base_keeps_final_prices(
     if index.has(month) { new_base_keeps_figures(index, series, month) }
   }
 
-  same_final_prices(terms, index, restarted, was, now, at)
+  same_final_prices(terms, index, restarted, was, now, number)
 }
 
 // Nor does a figure that's typed afterward, whether it restates a month that an older base has, or
@@ -237,19 +236,19 @@ pub proof fn typing_keeps_final_prices(
   month: Month,
   was: [Anniversary?],
   now: [Anniversary?],
-  at: Size,
+  number: Size,
 ) {
   require is_typed_in(index, typed, base, month), not is_correction(index, base, month)
   require is_schedule(terms, index, was), is_schedule(terms, typed, now)
-  require at < was.size, was[at]?.is_provisional == false
-  claim now[at] == was[at]
+  require number < was.size, was[number]?.is_provisional == false
+  claim now[number] == was[number]
 
   // What's typed displaces no figure that a final price used.
   prove every kept: Month { keeps_figure(index, typed, kept) } by {
     if index.has(kept) { typing_keeps_figures(index, typed, base, month, kept) }
   }
 
-  same_final_prices(terms, index, typed, was, now, at)
+  same_final_prices(terms, index, typed, was, now, number)
 }
 
 spec fn keeps_figure(index: Index, changed: Index, month: Month) -> Bool {
@@ -268,22 +267,24 @@ proof fn same_final_prices(
   changed: Index,
   was: [Anniversary?],
   now: [Anniversary?],
-  at: Size,
+  number: Size,
 ) {
   require every month: Month { keeps_figure(index, changed, month) }
   require is_schedule(terms, index, was), is_schedule(terms, changed, now)
-  require at < was.size
-  claim every done in 0..=at {
+  require number < was.size
+  claim every done in 0..=number {
     if was[done]?.is_provisional == false { now[done] == was[done] }
   }
 
-  if at > 0 { same_final_prices(terms, index, changed, was, now, at - 1) }
-  if was[at]?.is_provisional != false { return }
+  if number == 0 { return }
 
-  if not terms.is_agreed(at + 1) and basis(terms, was, at + 1) is some(before) {
+  same_final_prices(terms, index, changed, was, now, number - 1)
+  if was[number]?.is_provisional != false { return }
+
+  if not terms.is_agreed(number) and basis(terms, was, number) is some(before) {
     prove not before.is_provisional
-    prove basis(terms, now, at + 1) == before
-    same_final_review(terms, index, changed, at + 1, before)
+    prove basis(terms, now, number) == before
+    same_final_review(terms, index, changed, number, before)
   }
 }
 

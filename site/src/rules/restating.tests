@@ -42,7 +42,7 @@ fn scaled_series(figures: [Tenths?], first: Int, last: Int, factor: Factor, link
 
 fn outcomes(terms: Terms, series: List<Series>) -> List<Year?> {
   found = schedule(terms, Index { name: "", series })
-  List.filled_by(found.size + 1, number => year(terms, found, number))
+  List.filled_by(found.size, number => year(terms, found, number))
 }
 
 test "an index that's restarted twice gives the prices that it would have on one base" (

@@ -20,18 +20,19 @@ pub fn review(terms: Terms, index: Index, number: Int, before: Year) -> Annivers
     found.number == number
       and found.from == index.look_up(earlier)
       and found.to == index.look_up(later)
-      and found.price_before == before.price
       and match found.route {
-        :from_last(increase) => terms.clause.method == :last_price
+        :from_last(built_on, increase) => terms.clause.method == :last_price
+          and built_on == before.price
           and increase.change.units == moved
           and increase == terms.clause.increase(increase.change, before.carried)
           and is_raised(before.price, increase.applied, found.price)
-        :from_start(target) => terms.clause.method == :starting_price
+        :from_start(built_on, target) => terms.clause.method == :starting_price
+          and built_on == before.price
           and target.anchor == before.anchor
           and target.change.units == moved
           and target.index_price.units == cents
           and is_limited(terms.clause, target.index_price, before.price, found.price)
-        :agreed => false
+        :start | :agreed => false
       }
   }
 
@@ -61,21 +62,14 @@ pub fn review(terms: Terms, index: Index, number: Int, before: Year) -> Annivers
     :starting_price => try from_start(terms.clause, from, to, change, before)
   }
 
-  Anniversary {
-    number,
-    from,
-    to,
-    price_before: before.price,
-    route,
-    price,
-    is_provisional: before.is_provisional or not (index.has(from_month) and index.has(to_month)),
-  }
+  is_provisional = before.is_provisional or not (index.has(from_month) and index.has(to_month))
+  Anniversary { number, from, to, route, price, is_provisional }
 }
 
 // The last price, raised by what the clause makes of the change and of what was carried over.
 fn from_last(clause: Clause, change: Change, before: Year) -> (Route, Price)? {
   increase = clause.increase(change, before.carried)
-  (:from_last(increase), try raise(before.price, increase.applied))
+  (:from_last(before.price, increase), try raise(before.price, increase.applied))
 }
 
 // The index price, kept between the floor and the cap.
@@ -88,7 +82,7 @@ fn from_start(
 ) -> (Route, Price)? {
   index_price = try price_between(from, to, before.anchor.price, clause)
   target = Target { anchor: before.anchor, change, index_price }
-  (:from_start(target), try clause.limit(index_price, before.price))
+  (:from_start(before.price, target), try clause.limit(index_price, before.price))
 }
 
 // With nothing to stand in for a missing figure, the index is taken not to have moved.
@@ -126,9 +120,9 @@ spec fn is_too_large(price: Price, rate: Int) -> Bool {
 }
 
 pub spec fn rises_only_with_index(clause: Clause, anniversary: Anniversary) -> Bool {
-  Anniversary { from, to, price_before, route, price, .. } = anniversary
-  if route is :from_start(target) and price > target.anchor.price {
+  Anniversary { from, to, route, price, .. } = anniversary
+  if route is :from_start(built_on, target) and price > target.anchor.price {
     (from is some(earlier) and to is some(later) and level.is_rise(earlier.level(), later.level()))
-      or (clause.floor is some(floor) and is_raised(price_before, floor, price))
+      or (clause.floor is some(floor) and is_raised(built_on, floor, price))
   }
 }

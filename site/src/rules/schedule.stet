@@ -1,5 +1,7 @@
 // The price at each of a contract's anniversaries.
-import ./anniversary { Anchor, Anniversary, Year }
+//
+// A schedule is a list that begins with the start, so each anniversary's position is its number.
+import ./anniversary { Anniversary, Year }
 import ./index { Index }
 import ./review { review, rises_only_with_index }
 import ./schedule_proofs {
@@ -13,12 +15,7 @@ import ./terms { Terms }
 
 // The year that begins at anniversary `number`, or none if that has no price.
 pub fn year(terms: Terms, anniversaries: [Anniversary?], number: Int) -> Year? {
-  claim if number == 0 {
-    result is some(first)
-      and first.price == terms.price
-      and first.carried == 0
-      and not first.is_provisional
-  } else if anniversaries.get(number - 1) is some(some(found)) {
+  claim if anniversaries.get(number) is some(some(found)) {
     result is some(begun)
       and begun.price == found.price
       and begun.is_provisional == found.is_provisional
@@ -26,22 +23,7 @@ pub fn year(terms: Terms, anniversaries: [Anniversary?], number: Int) -> Year? {
     result is none
   }
 
-  if number == 0 {
-    anchor = Anchor { number, price: terms.price }
-    return Year { price: terms.price, carried: 0, anchor, is_provisional: false }
-  }
-
-  Anniversary { price, route, is_provisional, .. } = try (try anniversaries.get(number - 1))
-  own = Anchor { number, price }
-  match route {
-    :from_last(increase) => Year { price, carried: increase.carried, anchor: own, is_provisional }
-    :from_start(target) => {
-      // To start afresh from a price that the cap has lowered is what loses the excess.
-      is_lost = terms.clause.excess == :lost and price < target.index_price
-      Year { price, carried: 0, anchor: if is_lost { own } else { target.anchor }, is_provisional }
-    }
-    :agreed => Year { price, carried: 0, anchor: own, is_provisional }
-  }
+  (try (try anniversaries.get(number))).year(terms.clause)
 }
 
 // What anniversary `number` is built on, or none if that has no price.
@@ -57,7 +39,7 @@ pub fn basis(terms: Terms, anniversaries: [Anniversary?], number: Int) -> Year? 
   }
 
   claim if number >= 1
-      and every earlier in 1..number { anniversaries.get(earlier - 1) is some(some(_)) } {
+      and every earlier in 0..number { anniversaries.get(earlier) is some(some(_)) } {
     result is not none
   }
 
@@ -66,21 +48,34 @@ pub fn basis(terms: Terms, anniversaries: [Anniversary?], number: Int) -> Year? 
 
 // The anniversary that follows those before it. One that's agreed needs none of them.
 fn next(terms: Terms, index: Index, earlier: [Anniversary?], number: Int) -> Anniversary? {
+  if number == 0 {
+    return Anniversary { number, route: :start, price: terms.price }
+  }
+
   if terms.has_late_base() { return none }
-  if terms.agreed_price(number) is some(price) { return Anniversary.agreed(number, price) }
+  if terms.agreed_price(number) is some(price) {
+    return Anniversary { number, route: :agreed, price }
+  }
+
   review(terms, index, number, try basis(terms, earlier, number))
 }
 
-// Every anniversary within the contract's term. One is none if `review` has no answer for it, or
-// for one that it's built on.
+// The start, and every anniversary within the contract's term. One is none if `review` has no
+// answer for it, or for one that it's built on.
 pub fn schedule(terms: Terms, index: Index) -> List<Anniversary?> {
   claim is_schedule(terms, index, result)
 
+  // The first year has the starting price, which is final, and hands on no excess.
+  claim year(terms, result, 0) is some(first)
+    and first.price == terms.price
+    and first.carried == 0
+    and not first.is_provisional
+
   // An agreed price is that year's price, and is final, whatever has become of the other years.
-  claim every at in 0..result.size {
-    if terms.agreed.get(terms.month_of(at + 1)) is some(price) and not terms.has_late_base() {
-      result[at] is some(anniversary)
-        and anniversary.number == at + 1
+  claim every number in 1..result.size {
+    if terms.agreed.get(terms.month_of(number)) is some(price) and not terms.has_late_base() {
+      result[number] is some(anniversary)
+        and anniversary.number == number
         and anniversary.is_agreed()
         and anniversary.price == price
         and not anniversary.is_provisional
@@ -88,56 +83,56 @@ pub fn schedule(terms: Terms, index: Index) -> List<Anniversary?> {
   }
 
   // Each other price is reached by the clause's method.
-  claim every at in 0..result.size { follows_method(terms, index, result, at) }
+  claim every number in 1..result.size { follows_method(terms, index, result, number) }
 
   // Unless it's agreed, no price rises by more than the cap, or by less than the floor, but for
   // half a cent.
-  claim every at in 0..result.size { is_within_limits(terms, result, at) }
+  claim every number in 1..result.size { is_within_limits(terms, result, number) }
 
   // If what's above the cap is lost, it can't come back through the price either: none rises by
   // more than that year's adjusted change, unless the floor says so.
-  claim every at in 0..result.size {
-    if result[at] is some(anniversary) { keeps_lost_excess_out(terms.clause, anniversary) }
+  claim every number in 1..result.size {
+    if result[number] is some(anniversary) { keeps_lost_excess_out(terms.clause, anniversary) }
   }
 
   // An agreed price settles whatever was carried over to it, so nothing is brought to the next.
-  claim every at in 0..result.size {
-    if terms.is_agreed(at) and result[at]?.route is some(:from_last(increase)) {
+  claim every number in 1..result.size {
+    if terms.is_agreed(number - 1) and result[number]?.route is some(:from_last(_, increase)) {
       increase.brought == 0
     }
   }
 
   // From the starting price, what was lost can't come back either: a price is above the one that
   // was last agreed or lowered by the cap only if the index has risen since, or the floor says so.
-  claim every at in 0..result.size {
-    if result[at] is some(anniversary) { rises_only_with_index(terms.clause, anniversary) }
+  claim every number in 1..result.size {
+    if result[number] is some(anniversary) { rises_only_with_index(terms.clause, anniversary) }
   }
 
   // The index is never measured backward, whatever has been typed or saved.
-  claim every at in 0..result.size { result[at] is none or not terms.has_late_base() }
+  claim every number in 1..result.size { result[number] is none or not terms.has_late_base() }
 
   // A price is provisional just when a figure is missing for it, or for any that it's built on.
-  claim every at in 0..result.size { is_rightly_marked(terms, index, result, at) }
+  claim every number in 1..result.size { is_rightly_marked(terms, index, result, number) }
 
   // No percentage point is charged twice. One that's carried is charged on a higher price, though.
   claim result.sum(charged) <= result.sum(earned)
 
   var found = List<Anniversary?>()
-  for number in 1..terms.years {
-    invariant found.size == number - 1 and follow_on(terms, index, found)
+  for number in 0..terms.years {
+    invariant found.size == number and follow_on(terms, index, found)
 
     found.push(next(terms, index, found, number))
   }
 
-  prove every at in 0..found.size { follows_method(terms, index, found, at) } by {
-    each_follows_method(terms, index, found, at)
+  prove every number in 1..found.size { follows_method(terms, index, found, number) } by {
+    each_follows_method(terms, index, found, number)
   }
 
-  prove every at in 0..found.size { is_within_limits(terms, found, at) } by {
-    each_is_within_limits(terms, index, found, at)
+  prove every number in 1..found.size { is_within_limits(terms, found, number) } by {
+    each_is_within_limits(terms, index, found, number)
   }
 
-  proof all_are_rightly_marked(terms, index, found, found.size)
-  proof nothing_is_charged_twice(terms, index, found, found.size)
+  proof all_are_rightly_marked(terms, index, found, found.size - 1)
+  proof nothing_is_charged_twice(terms, index, found, found.size - 1)
   found
 }

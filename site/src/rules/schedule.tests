@@ -7,12 +7,13 @@ fn lease(clause: Clause) -> Terms {
   Terms { start: month("Apr 2021"), years: 4, price: 1000, clause: Clause { ..clause, delay: 2 } }
 }
 
+// These two leave out the start.
 fn prices(terms: Terms, index: Index) -> List<Price> {
-  schedule(terms, index).filter_map(it => it?.price)
+  schedule(terms, index)[1..].filter_map(it => it?.price)
 }
 
 fn provisional(terms: Terms, index: Index) -> List<Bool> {
-  schedule(terms, index).filter_map(it => it?.is_provisional)
+  schedule(terms, index)[1..].filter_map(it => it?.is_provisional)
 }
 
 test "each price is built on the one before" {
@@ -83,7 +84,7 @@ test "from the starting price, only a floor or a cap builds a price on a provisi
 
 test "a price that's built on no other outlasts one that's too large" {
   index = februaries([100, 9_000_000, 112, 115])
-  expect schedule(lease(from_start), index).map(it => it?.price) == [none, 1120, 1150]
+  expect schedule(lease(from_start), index).map(it => it?.price) == [1000, none, 1120, 1150]
   expect prices(lease(Clause { ..from_start, floor: 0 }), index) == []
 }
 
@@ -161,8 +162,8 @@ test "the prices after an agreed one wait for its anniversary's figure" {
 
 test "an agreed price outlasts one that's too large, and so do those after it" {
   index = februaries([0.001, 110, 115.5, 117.81])
-  expect schedule(agreed(plain, 2, 1150), index).map(it => it?.price) == [none, 1150, 1173]
-  expect schedule(agreed(carrying, 2, 1150), index).map(it => it?.price) == [none, 1150, 1173]
+  expect schedule(agreed(plain, 2, 1150), index).map(it => it?.price) == [1000, none, 1150, 1173]
+  expect schedule(agreed(carrying, 2, 1150), index).map(it => it?.price) == [1000, none, 1150, 1173]
 }
 
 test "a base month that's too late gives no price, even where one is agreed" {

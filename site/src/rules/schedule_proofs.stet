@@ -3,82 +3,85 @@ import ./anniversary { Anniversary }
 import ./index { Index }
 import ./schedule { basis }
 import ./schedule_spec {
-  carried_to, charged, earned, follows_method, gives_next, is_anchor, is_rightly_marked,
+  carried_from, charged, earned, follows_method, gives_next, is_anchor, is_rightly_marked,
   is_schedule, is_within_limits,
 }
 import ./terms { Terms }
 
-pub proof fn each_follows_method(terms: Terms, index: Index, found: [Anniversary?], at: Size) {
-  require is_schedule(terms, index, found), at < found.size
-  claim follows_method(terms, index, found, at)
+pub proof fn each_follows_method(terms: Terms, index: Index, found: [Anniversary?], number: Size) {
+  require is_schedule(terms, index, found), 1 <= number < found.size
+  claim follows_method(terms, index, found, number)
 
-  prove gives_next(terms, index, found, at)
+  prove gives_next(terms, index, found, number)
 
-  if found[at] is none or terms.is_agreed(at + 1) { return }
+  if found[number] is none or terms.is_agreed(number) { return }
 
   if terms.clause.method == :starting_price {
-    hands_on_anchor(terms, index, found, at)
-  } else if at > 0 {
-    prove gives_next(terms, index, found, at - 1)
+    hands_on_anchor(terms, index, found, number)
+  } else {
+    prove gives_next(terms, index, found, number - 1)
   }
 }
 
-pub proof fn each_is_within_limits(terms: Terms, index: Index, found: [Anniversary?], at: Size) {
-  require at < found.size, follows_method(terms, index, found, at)
-  claim is_within_limits(terms, found, at)
-}
-
-proof fn hands_on_anchor(terms: Terms, index: Index, found: [Anniversary?], at: Size) {
-  require is_schedule(terms, index, found), at < found.size, terms.clause.method == :starting_price
-  claim if basis(terms, found, at + 1) is some(before) {
-    is_anchor(terms, found, at, before.anchor)
-  }
-
-  if at > 0 { hands_on_anchor(terms, index, found, at - 1) }
-}
-
-pub proof fn all_are_rightly_marked(
+pub proof fn each_is_within_limits(
   terms: Terms,
   index: Index,
   found: [Anniversary?],
-  count: Size,
+  number: Size,
 ) {
-  require is_schedule(terms, index, found), count <= found.size
-  claim every at in 0..count { is_rightly_marked(terms, index, found, at) }
-
-  if count == 0 { return }
-
-  all_are_rightly_marked(terms, index, found, count - 1)
-  next_is_rightly_marked(terms, index, found, count - 1)
+  require 1 <= number < found.size, follows_method(terms, index, found, number)
+  claim is_within_limits(terms, found, number)
 }
 
-proof fn next_is_rightly_marked(terms: Terms, index: Index, found: [Anniversary?], at: Size) {
-  require is_schedule(terms, index, found), at < found.size
-  require every earlier in 0..at { is_rightly_marked(terms, index, found, earlier) }
-  claim is_rightly_marked(terms, index, found, at)
+proof fn hands_on_anchor(terms: Terms, index: Index, found: [Anniversary?], number: Size) {
+  require is_schedule(terms, index, found), 1 <= number < found.size
+  require terms.clause.method == :starting_price
+  claim if basis(terms, found, number) is some(before) {
+    is_anchor(terms, found, number, before.anchor)
+  }
 
-  prove gives_next(terms, index, found, at)
+  if number > 1 { hands_on_anchor(terms, index, found, number - 1) }
+}
 
-  if found[at] is none or terms.is_agreed(at + 1) { return }
+pub proof fn all_are_rightly_marked(terms: Terms, index: Index, found: [Anniversary?], last: Size) {
+  require is_schedule(terms, index, found), last < found.size
+  claim every number in 1..=last { is_rightly_marked(terms, index, found, number) }
 
-  if terms.clause.builds_on_last() and at > 0 { prove gives_next(terms, index, found, at - 1) }
+  if last == 0 { return }
+
+  all_are_rightly_marked(terms, index, found, last - 1)
+  next_is_rightly_marked(terms, index, found, last)
+}
+
+proof fn next_is_rightly_marked(terms: Terms, index: Index, found: [Anniversary?], number: Size) {
+  require is_schedule(terms, index, found), 1 <= number < found.size
+  require every earlier in 1..number { is_rightly_marked(terms, index, found, earlier) }
+  claim is_rightly_marked(terms, index, found, number)
+
+  prove gives_next(terms, index, found, number)
+
+  if found[number] is none or terms.is_agreed(number) { return }
+
+  if terms.clause.builds_on_last() { prove gives_next(terms, index, found, number - 1) }
 }
 
 pub proof fn nothing_is_charged_twice(
   terms: Terms,
   index: Index,
   found: [Anniversary?],
-  count: Size,
+  last: Size,
 ) {
-  require is_schedule(terms, index, found), count <= found.size
-  claim found[..count].sum(charged) + carried_to(found, count).units <= found[..count].sum(earned)
-  claim carried_to(found, count) >= 0
+  require is_schedule(terms, index, found), last < found.size
 
-  if count == 0 { return }
+  spec so_far = found[..last + 1]
+  claim so_far.sum(charged) + carried_from(found[last]).units <= so_far.sum(earned)
+  claim carried_from(found[last]) >= 0
 
-  at = count - 1
-  nothing_is_charged_twice(terms, index, found, at)
-  prove gives_next(terms, index, found, at)
-  prove charged(found[at]) + carried_to(found, count).units
-    <= earned(found[at]) + carried_to(found, at).units
+  prove gives_next(terms, index, found, last)
+
+  if last == 0 { return }
+
+  nothing_is_charged_twice(terms, index, found, last - 1)
+  prove charged(found[last]) + carried_from(found[last]).units
+    <= earned(found[last]) + carried_from(found[last - 1]).units
 }

@@ -132,7 +132,7 @@ view YearCell(entry: Entry, number: Int) {
 
 view Caption(audit: Audit, number: Int, status: Status) {
   <small>
-    if audit.anniversary(number) is some(anniversary) {
+    if number > 0 and audit.anniversary(number) is some(anniversary) {
       if status == :final {
         <Applied shown={percentages(audit, anniversary)}/>
       } else {

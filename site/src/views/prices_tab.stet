@@ -29,7 +29,6 @@ pub view PricesTab(entry: Entry) {
   <div class="beside">
     <data_table.Table table={@table} label="Anniversaries" cards={false} class="anniversaries">
       view cell(row, field) {
-        anniversary: read Anniversary? = entry.audit.anniversary(row.at)
         if field == "month" {
           <button
             class="plain row-link"
@@ -38,12 +37,10 @@ pub view PricesTab(entry: Entry) {
           >
             "{entry.audit.terms.month_of(row.at)}"
           </button>
-        } else if anniversary is some(found) {
+        } else if entry.audit.anniversary(row.at) is some(found) {
           <span class.estimate={is_estimate(entry.audit, found, field)}>
             <Figure audit={entry.audit} anniversary={found} field={field}/>
           </span>
-        } else if field == "price" {
-          {money(entry.audit.terms.price)}
         }
       }
     </data_table.Table>
@@ -87,7 +84,9 @@ fn unless_zero(rate: Percent?) -> Text {
 view Working(audit: Audit, number: Int) {
   <aside class="margin working" id="working" aria-label="Working">
     <h3>"The price from {audit.terms.month_of(number).in_full()}"</h3>
-    if audit.anniversary(number) is some(anniversary) {
+    if number == 0 {
+      <p>"The contract sets it at {money(audit.terms.price)}, so the index plays no part."</p>
+    } else if audit.anniversary(number) is some(anniversary) {
       if anniversary.is_provisional {
         <p class="alert warning">
           "It's provisional until the index has {list_months(missing_months(audit, [number]))}."
@@ -100,8 +99,6 @@ view Working(audit: Audit, number: Int) {
           <dd>{step.text}</dd>
         }
       </dl>
-    } else if number == 0 {
-      <p>"The contract sets it at {money(audit.terms.price)}, so the index plays no part."</p>
     } else if audit.terms.has_late_base() {
       <p>"There's no price, even if one is agreed, until the base month is corrected."</p>
     } else {

@@ -157,8 +157,8 @@ fn Facts.clause(self) -> List<Text> {
 // Every final price up to the last that an invoice was checked against, since each may be built on
 // the one before. A doubtful one that no invoice rests on doesn't hold the notice, but is left out.
 fn Facts.prices(self) -> List<Paragraph> {
-  var found: List<Paragraph> = [Paragraph { text: @price_from(0, @audit.terms.price) }]
-  for number in 1..=(@settled().last()?.number else 0) {
+  var found = List<Paragraph>()
+  for number in 0..=(@settled().last()?.number else 0) {
     anniversary = @audit.anniversary(number) else continue
     if not @audit.status(number).is_final() { continue }
 

@@ -8,7 +8,7 @@ import ../rules/clause { Increase }
 pub type Cause = floor | cap | carry
 
 // From the starting price, all but `index` are percentages of the last price, and may be none. An
-// agreed price has no `index` or `applied`.
+// agreed price has no `index` or `applied`, and the start has none at all.
 pub data Percentages {
   index: Percent?,
   applied: Percent?,
@@ -19,15 +19,17 @@ pub data Percentages {
 
 pub fn percentages(audit: Audit, anniversary: Anniversary) -> Percentages {
   match anniversary.route {
-    :from_last(increase) => from_last(increase)
-    :from_start(target) => from_start(audit, anniversary, target)
+    :start => Percentages { index: none, applied: none, carried: none, lost: none, cause: none }
     :agreed => agreed(audit, anniversary.number)
+    :from_last(_, increase) => from_last(increase)
+    :from_start(_, target) => from_start(audit, anniversary, target)
   }
 }
 
 // An agreed price settles what the year before it shows as carried over.
 fn agreed(audit: Audit, number: Int) -> Percentages {
-  lost: Percent? = if audit.anniversary(number - 1) is some(before) and not before.is_agreed() {
+  lost: Percent? = if audit.anniversary(number - 1) is some(before)
+      and before.route is not :start | :agreed {
     percentages(audit, before).carried
   } else if audit.basis(number) is none {
     none
@@ -41,7 +43,7 @@ fn agreed(audit: Audit, number: Int) -> Percentages {
 // Whether the cap held anything back for an anniversary, even too little to show as a percentage.
 pub fn is_carried_to(audit: Audit, number: Int) -> Bool {
   before = audit.anniversary(number - 1) else return false
-  if before.route is :from_last(increase) { return increase.carried > 0 }
+  if before.route is :from_last(_, increase) { return increase.carried > 0 }
   audit.terms.clause.excess != :lost and held_back(before) > 0
 }
 
@@ -91,7 +93,7 @@ fn from_start(audit: Audit, anniversary: Anniversary, target: Target) -> Percent
 
 // How far the cap keeps a price below its index price.
 fn held_back(anniversary: Anniversary) -> Money {
-  :from_start(target) = anniversary.route else return 0
+  :from_start(_, target) = anniversary.route else return 0
   max(Money(target.index_price) - anniversary.price, 0)
 }
 

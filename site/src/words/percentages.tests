@@ -8,7 +8,7 @@ fn shown(price: Price, figures: [Figure?], clause: Clause) -> List<Percentages> 
   var book = book_of(januaries(figures), [monthly(clause: clause)])
   book.contracts[1].terms.price = price
   audit = book.entries()[0].audit
-  audit.anniversaries.filter_map(it => it.map(found => percentages(audit, found)))
+  audit.anniversaries[1..].filter_map(it => it.map(found => percentages(audit, found)))
 }
 
 test "Index is measured from the base figure in use, to 2 places whatever the rounding field has" {

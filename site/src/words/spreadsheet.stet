@@ -25,18 +25,18 @@ pub fn prices_csv(book: Book) -> Text {
 }
 
 fn row(name: Str, audit: Audit, number: Int) -> List<Text> {
-  year = audit.year(number) else panic("the number is an anniversary's")
+  anniversary = audit.anniversary(number) else panic("the number is an anniversary's")
   month = audit.terms.month_of(number)
   totals = audit.totals_in(number)
-  shown = audit.anniversary(number).map(anniversary => percentages(audit, anniversary))
+  shown = percentages(audit, anniversary)
 
   [
     name,
     "{month.year()}-{month.number().zero_pad(2)}",
-    plain(shown?.index),
-    plain(shown?.applied),
-    plain(shown?.carried),
-    "{year.price}",
+    plain(shown.index),
+    plain(shown.applied),
+    plain(shown.carried),
+    "{anniversary.price}",
     audit.status(number).label,
     totals.map(it => "{it.under}") else "",
     totals.map(it => "{it.over}") else "",

@@ -15,9 +15,11 @@ pub data Step { label: Text, text: Text }
 
 pub fn working(audit: Audit, anniversary: Anniversary, currency: Currency) -> List<Step> {
   match anniversary.route {
-    :from_last(increase) => from_last(audit, anniversary, increase, currency)
-    :from_start(target) => from_start(audit, anniversary, target, currency)
+    :start => []
     :agreed => agreed(audit, anniversary, currency)
+    :from_last(last, increase) => from_last(audit, anniversary, last, increase, currency)
+    :from_start(last, target) => from_start(audit, anniversary, target, currency)
+      + limits(audit.terms.clause, last, target.index_price, anniversary.price, currency)
   }
 }
 
@@ -36,6 +38,7 @@ fn agreed(audit: Audit, anniversary: Anniversary, currency: Currency) -> List<St
 fn from_last(
   audit: Audit,
   anniversary: Anniversary,
+  last: Price,
   increase: Increase,
   currency: Currency,
 ) -> List<Step> {
@@ -57,10 +60,11 @@ fn from_last(
 
   steps.extend(share_and_margin(audit.terms.clause, increase))
   steps.extend(adjustments(increase))
-  sum = raising(anniversary.price_before, increase.applied, anniversary.price, currency)
+  sum = raising(last, increase.applied, anniversary.price, currency)
   steps + [Step { label: "New price", text: "{sum}." }]
 }
 
+// The steps to an index price.
 fn from_start(
   audit: Audit,
   anniversary: Anniversary,
@@ -102,18 +106,17 @@ fn from_start(
     steps.push(Step { label: "Index price", text: "It is taken as {base_price} for now." })
   }
 
-  steps + limits(terms.clause, anniversary, target.index_price, currency)
+  steps
 }
 
 // The steps from an index price to the price. Both limits are shown, even if neither is reached.
 fn limits(
   clause: Clause,
-  anniversary: Anniversary,
+  last: Price,
   index_price: Price,
+  price: Price,
   currency: Currency,
 ) -> List<Step> {
-  (last, price) = (anniversary.price_before, anniversary.price)
-
   var steps = List<Step>()
   if clause.floor is some(floor) and raise(last, floor) is some(least) {
     steps.push(Step { label: "Floor", text: "At least {raising(last, floor, least, currency)}." })
