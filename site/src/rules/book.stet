@@ -146,9 +146,6 @@ pub fn Audit.year(self, number: Int) -> Year? {
 // It's none for one that has no price.
 pub fn Audit.anniversary(self, number: Int) -> read Anniversary? { try @anniversaries.get(number) }
 
-// What an anniversary is built on, or would be if its price weren't agreed.
-pub fn Audit.basis(self, number: Int) -> Year? { schedule.basis(@terms, @anniversaries, number) }
-
 // The numbers of the years that have a price.
 pub fn Audit.priced_years(self) -> List<Int> {
   List.filled_by(@terms.years, number => number).filter(number => @year(number) is not none)

@@ -22,29 +22,36 @@ pub fn percentages(audit: Audit, anniversary: Anniversary) -> Percentages {
     :start => Percentages { index: none, applied: none, carried: none, lost: none, cause: none }
     :agreed => agreed(audit, anniversary.number)
     :from_last(_, increase) => from_last(increase)
-    :from_start(_, target) => from_start(audit, anniversary, target)
+    :from_start(built_on, target) => from_start(audit, anniversary, built_on, target)
   }
 }
 
-// An agreed price settles what the year before it shows as carried over.
+// What the cap carries over from one year to the next. It can be too little to show as a
+// percentage, so `is_any` may be true while `percent` is 0.
+pub data Carry { is_any: Bool = false, percent: Percent? = 0 }
+
+pub fn carry_from(audit: Audit, number: Int) -> Carry {
+  clause = audit.terms.clause
+
+  // What a year with no price would have carried is unknown, unless nothing is ever built on it.
+  anniversary = audit.anniversary(number)
+    else return Carry { percent: if clause.builds_on_last() { none } else { 0 } }
+
+  match anniversary.route {
+    :start | :agreed => Carry {}
+    :from_last(_, increase) => Carry { is_any: increase.carried > 0, percent: increase.carried }
+    :from_start(_, _) if clause.excess == :lost => Carry {}
+    :from_start(last, target) => Carry {
+      is_any: anniversary.price < target.index_price,
+      percent: excess(last, target, anniversary.price),
+    }
+  }
+}
+
+// An agreed price settles what was carried over to it, so that is lost.
 fn agreed(audit: Audit, number: Int) -> Percentages {
-  lost: Percent? = if audit.anniversary(number - 1) is some(before)
-      and before.route is not :start | :agreed {
-    percentages(audit, before).carried
-  } else if audit.basis(number) is none {
-    none
-  } else {
-    0
-  }
-
+  lost = carry_from(audit, number - 1).percent
   Percentages { index: none, applied: none, carried: 0, lost, cause: none }
-}
-
-// Whether the cap held anything back for an anniversary, even too little to show as a percentage.
-pub fn is_carried_to(audit: Audit, number: Int) -> Bool {
-  before = audit.anniversary(number - 1) else return false
-  if before.route is :from_last(_, increase) { return increase.carried > 0 }
-  audit.terms.clause.excess != :lost and held_back(before) > 0
 }
 
 fn from_last(increase: Increase) -> Percentages {
@@ -62,47 +69,45 @@ fn from_last(increase: Increase) -> Percentages {
   Percentages { index: change, applied, carried, lost, cause }
 }
 
-fn from_start(audit: Audit, anniversary: Anniversary, target: Target) -> Percentages {
-  last = audit.year(anniversary.number - 1)?.price
-  excess = of_last(held_back(anniversary), last)
-  is_lost = audit.terms.clause.excess == :lost
-  cause: Cause? = if anniversary.price > target.index_price {
+fn from_start(
+  audit: Audit,
+  anniversary: Anniversary,
+  built_on: Price,
+  target: Target,
+) -> Percentages {
+  Anniversary { number, price, .. } = anniversary
+  cause: Cause? = if price > target.index_price {
     :floor
-  } else if anniversary.price < target.index_price {
+  } else if price < target.index_price {
     :cap
-  } else if not is_lost
-      and audit.anniversary(anniversary.number - 1) is some(before)
-      and held_back(before) > 0 {
+  } else if carry_from(audit, number - 1).is_any {
     :carry
   } else {
     none
   }
 
+  // With no floor or cap, the last price isn't the one that this is built on, and may be missing.
+  last = audit.year(number - 1)?.price
   Percentages {
     index: target.change,
-    applied: if last is some(price) {
-      of_last(Money(anniversary.price) - price, price)
-    } else {
-      none
-    },
-    carried: if is_lost { 0 } else { excess },
-    lost: if is_lost { excess } else { 0 },
+    applied: if last is some(known) { of_last(Money(price) - known, known) } else { none },
+    carried: carry_from(audit, number).percent,
+    lost: if audit.terms.clause.excess == :lost { excess(built_on, target, price) } else { 0 },
     cause,
   }
 }
 
-// How far the cap keeps a price below its index price.
-fn held_back(anniversary: Anniversary) -> Money {
-  :from_start(_, target) = anniversary.route else return 0
-  max(Money(target.index_price) - anniversary.price, 0)
+// How far the cap keeps a price below its index price, as a percentage of the last price.
+fn excess(last: Price, target: Target, price: Price) -> Percent? {
+  of_last(max(Money(target.index_price) - price, 0), last)
 }
 
 type Rounded = Decimal(2)
 
-// It's none if there's no last price, or it's too near zero to take a percentage of.
-fn of_last(amount: Money, last: Price?) -> Percent? {
+// It's none if the last price is too near zero to take a percentage of.
+fn of_last(amount: Money, last: Price) -> Percent? {
   if amount == 0 { return 0 }
 
-  rounded = try Rounded.from_ratio(amount.units * 100, (try last).units, :half_up)
+  rounded = try Rounded.from_ratio(amount.units * 100, last.units, :half_up)
   Percent.from_decimal(rounded, :half_up)
 }

@@ -26,7 +26,7 @@ pub fn working(audit: Audit, anniversary: Anniversary, currency: Currency) -> Li
 // It gives no figure for what was held back, since that may be less sure than the price.
 fn agreed(audit: Audit, anniversary: Anniversary, currency: Currency) -> List<Step> {
   var steps = List<Step>()
-  if percentages.is_carried_to(audit, anniversary.number) {
+  if percentages.carry_from(audit, anniversary.number - 1).is_any {
     text = "The agreed price settles what the cap held back, so that is lost."
     steps.push(Step { label: "Carried in", text })
   }
