@@ -82,6 +82,12 @@ pub fn Terms.last_agreed(self, number: Int) -> Int {
 
   var last = 0
   for month, _ in @agreed {
+    invariant every done, _ in @agreed {
+      if not _rest.has(done) and @month_of(@number_at(done)) == done {
+        not (last < @number_at(done) < number)
+      }
+    }
+
     earlier = @number_at(month)
     if last < earlier < number and @month_of(earlier) == month { last = earlier }
   }
