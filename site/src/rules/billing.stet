@@ -167,48 +167,52 @@ pub fn totals(invoices: [Checked]) -> Totals {
   sums
 }
 
-// Invoices in a row that were for the same amount, in the same year of the contract.
-pub data Run { first: Checked, last_month: Month, count: Int }
+// Invoices in a row that were for the same amount, and are in the same year of the contract or have
+// no price. `checked` is the first of them, or none if they have no price.
+pub data Run { first: Month, last: Month, count: Int, billed: Price, checked: Checked? }
 
-pub fn Run.shortfall(self) -> Money { @first.shortfall() * @count }
-
-pub fn runs(invoices: [Checked]) -> List<Run> {
+// Every invoice that has been recorded, oldest first. The Invoices tab and the notice both list
+// these.
+pub fn runs(terms: Terms, anniversaries: [Anniversary?], invoices: Invoices) -> List<Run> {
   claim result.sum(run => run.count) == invoices.size
-  claim result.sum(run => (run.first.due.units - run.first.billed.units) * run.count)
-    == invoices.sum(it => it.due.units - it.billed.units)
+
+  // The runs come to what their invoices do, both on all prices and on just the final ones.
+  claim result.sum(run => shortfall_of(run.checked) * run.count)
+    == invoices.keys().sum(it => shortfall_of(check(terms, anniversaries, it, invoices[it])))
+  claim result.sum(run => final_shortfall_of(run.checked) * run.count)
+    == owed(terms, anniversaries, invoices)
+
+  months = invoices.keys().sorted()
 
   var found = List<Run>()
-  for invoice in invoices {
-    if found.last() is some(run) and Checked { ..run.first, month: invoice.month } == invoice {
-      found[found.size - 1] = Run { ..run, last_month: invoice.month, count: run.count + 1 }
+  for at, month in months {
+    invariant if found.last() is some(run) {
+      identical(run.checked, check(terms, anniversaries, run.first, run.billed))
+    }
+
+    invariant found.sum(run => shortfall_of(run.checked) * run.count)
+      == months[..at].sum(it => shortfall_of(check(terms, anniversaries, it, invoices[it])))
+    invariant found.sum(run => final_shortfall_of(run.checked) * run.count)
+      == months[..at].sum(it => owed_on(terms, anniversaries, it, invoices[it]))
+
+    billed = invoices[month]
+    checked = check(terms, anniversaries, month, billed)
+    if found.last() is some(run)
+        and run.billed == billed
+        and run.checked?.number == checked?.number {
+      found[found.size - 1] = Run { ..run, last: month, count: run.count + 1 }
     } else {
-      found.push(Run { first: invoice, last_month: invoice.month, count: 1 })
+      found.push(Run { first: month, last: month, count: 1, billed, checked })
     }
   }
 
   found
 }
 
-// A line in the list of a contract's invoices. It's like a Run, but they may have no price, and
-// then `checked` is none. Otherwise that's the first of them.
-pub data Line { first: Month, last: Month, count: Int, billed: Price, checked: Checked? }
+spec fn shortfall_of(invoice: Checked?) -> Int {
+  if invoice is some(it) { it.due.units - it.billed.units } else { 0 }
+}
 
-// Every invoice that has been recorded, oldest first.
-pub fn lines(terms: Terms, anniversaries: [Anniversary?], invoices: Invoices) -> List<Line> {
-  claim result.sum(line => line.count) == invoices.size
-
-  var found = List<Line>()
-  for month in invoices.keys().sorted() {
-    billed = invoices[month]
-    checked = check(terms, anniversaries, month, billed)
-    if found.last() is some(line)
-        and line.billed == billed
-        and line.checked?.number == checked?.number {
-      found[found.size - 1] = Line { ..line, last: month, count: line.count + 1 }
-    } else {
-      found.push(Line { first: month, last: month, count: 1, billed, checked })
-    }
-  }
-
-  found
+spec fn final_shortfall_of(invoice: Checked?) -> Int {
+  if invoice is some(it) { final_shortfall(it) } else { 0 }
 }

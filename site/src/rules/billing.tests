@@ -2,10 +2,20 @@ import ../fixtures/books { index_of, month, plain }
 
 // The price is 1,000 from April 2021, 1,100 from April 2022, and provisionally 1,100 from April
 // 2023.
+fn lease() -> Terms {
+  Terms { start: month("Apr 2021"), years: 3, price: 1000, clause: plain }
+}
+
+fn prices() -> List<Anniversary?> {
+  schedule.schedule(lease(), index_of([("Apr 2021", 100), ("Apr 2022", 110)]))
+}
+
+fn by_month(invoices: [(Text, Price)]) -> Invoices {
+  Map.of(invoices, ((name, billed)) => (month(name), billed))
+}
+
 fn checked(invoices: [(Text, Price)]) -> List<Checked> {
-  terms = Terms { start: month("Apr 2021"), years: 3, price: 1000, clause: plain }
-  anniversaries = schedule.schedule(terms, index_of([("Apr 2021", 100), ("Apr 2022", 110)]))
-  check_all(terms, anniversaries, Map.of(invoices, ((name, billed)) => (month(name), billed)))
+  check_all(lease(), prices(), by_month(invoices))
 }
 
 test "a new price starts in the month of the anniversary" {
@@ -27,17 +37,20 @@ test "underbilling, overbilling and provisional differences are kept apart" {
 }
 
 test "a run ends at a new amount or at an anniversary" {
-  found = runs(checked([
+  invoices = by_month([
     ("Feb 2022", 1000), ("Mar 2022", 1000), ("Apr 2022", 1000), ("May 2022", 1000),
     ("Jun 2022", 1100),
-  ]))
+  ])
 
-  expect found.map(run => ("{run.first.month} to {run.last_month}", run.count, run.shortfall()))
-    == [
-      ("Feb 2022 to Mar 2022", 2, 0),
-      ("Apr 2022 to May 2022", 2, 200),
-      ("Jun 2022 to Jun 2022", 1, 0),
-    ]
+  found = runs(lease(), prices(), invoices).map(run => {
+    ("{run.first} to {run.last}", run.count, run.checked.map(it => it.shortfall() * run.count))
+  })
+
+  expect found == [
+    ("Feb 2022 to Mar 2022", 2, 0),
+    ("Apr 2022 to May 2022", 2, 200),
+    ("Jun 2022 to Jun 2022", 1, 0),
+  ]
 }
 
-expect totals([]) == Totals {} and runs([]) == []
+expect totals([]) == Totals {} and runs(lease(), prices(), Map()) == []

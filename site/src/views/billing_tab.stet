@@ -1,7 +1,7 @@
 // What was billed under a contract, against what was due.
 import icons { Icon }
 import extra/data_table
-import ../rules/billing { Line }
+import ../rules/billing { Run }
 import ../rules/book { Entry }
 import ../rules/contract { Contract }
 import ../state { money }
@@ -12,7 +12,7 @@ import ./invoice_form { InvoiceForm }
 import ./parts { Position, Difference, all_rows, heading, positions }
 
 pub view BillingTab(entry: Entry) {
-  live lines = billing.lines(entry.audit.terms, entry.audit.anniversaries, entry.contract.invoices)
+  live runs = billing.runs(entry.audit.terms, entry.audit.anniversaries, entry.contract.invoices)
   live columns = [
     heading("months", "Invoices", numeric: false),
     heading("count", "Number"),
@@ -22,14 +22,14 @@ pub view BillingTab(entry: Entry) {
     data_table.actions_column("Remove"),
   ]
   live table = data_table.table(
-    positions(@lines.size),
-    row => "{@lines.get(row.at)?.first.count else 0}",
+    positions(@runs.size),
+    row => "{@runs.get(row.at)?.first.count else 0}",
     @columns,
     all_rows,
   )
 
-  fn forget(line: Line) {
-    state.change_contract(entry.id, saved => saved.forget(line.first, line.last))
+  fn forget(run: Run) {
+    state.change_contract(entry.id, saved => saved.forget(run.first, run.last))
   }
 
   <div class="beside">
@@ -41,12 +41,12 @@ pub view BillingTab(entry: Entry) {
         class="invoices"
       >
         view cell(row, field) {
-          line = @lines.get(row.at) else return
+          run = @runs.get(row.at) else return
           match field {
-            "months" => "{span(line)}"
-            "count" => "{line.count}"
-            "billed" => "{money(line.billed)}"
-            "due" => if line.checked is some(invoice) {
+            "months" => "{span(run)}"
+            "count" => "{run.count}"
+            "billed" => "{money(run.billed)}"
+            "due" => if run.checked is some(invoice) {
               status = entry.audit.status(invoice.number)
               <span class.estimate={not status.is_final()}>
                 if status.is_doubtful { <span class="tag">{status.label}</span> }
@@ -55,9 +55,9 @@ pub view BillingTab(entry: Entry) {
             } else {
               "No price"
             }
-            "difference" => if line.checked is some(invoice) and not entry.audit.is_held() {
+            "difference" => if run.checked is some(invoice) and not entry.audit.is_held() {
               <Difference
-                shortfall={invoice.shortfall() * line.count}
+                shortfall={invoice.shortfall() * run.count}
                 is_provisional={invoice.is_provisional}
               />
             } else {
@@ -65,9 +65,9 @@ pub view BillingTab(entry: Entry) {
             }
             else => <button
               class="ghost icon small"
-              aria-label="Remove {span(line)}"
+              aria-label="Remove {span(run)}"
               data-tip="Remove"
-              on.click={forget(line)}
+              on.click={forget(run)}
             >
               <Icon name={icons.x}/>
             </button>
@@ -76,7 +76,7 @@ pub view BillingTab(entry: Entry) {
       </data_table.Table>
       if hold_words.reason(entry.audit) is some(why) {
         <p class="outcome">"No sum is given, since {why}."</p>
-      } else if entry.audit.totals is some(totals) and not @lines.is_empty() {
+      } else if entry.audit.totals is some(totals) and not @runs.is_empty() {
         <p class="outcome">{billing_words.outcome(totals, state.book.currency)}</p>
       }
       <Gaps id={entry.id} contract={entry.contract}/>

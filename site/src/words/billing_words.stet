@@ -1,10 +1,10 @@
 // What the invoices come to, in words.
 import ../rules/amounts { Currency, Money }
-import ../rules/billing { Line, Totals }
+import ../rules/billing { Run, Totals }
 
 // Such as "Apr 2022 to Jan 2023".
-pub fn span(line: Line) -> Text {
-  if line.count == 1 { "{line.first}" } else { "{line.first} to {line.last}" }
+pub fn span(run: Run) -> Text {
+  if run.count == 1 { "{run.first}" } else { "{run.first} to {run.last}" }
 }
 
 // Such as "£12.00 under".

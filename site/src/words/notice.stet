@@ -117,8 +117,6 @@ fn Facts.verdict(self, shortfall: Money) -> Text {
   "{@money(shortfall)} {if shortfall > 0 { "underbilled" } else { "overbilled" }}"
 }
 
-fn Facts.settled(self) -> List<Checked> { @audit.invoices.filter(it => not it.is_provisional) }
-
 // Such as "the 4 invoices from April 2022 to January 2023".
 fn invoices_between(first: Month, last: Month, count: Int) -> Text {
   if count == 1 { return "the invoice for {first.in_full()}" }
@@ -158,7 +156,7 @@ fn Facts.clause(self) -> List<Text> {
 // the one before. A doubtful one that no invoice rests on doesn't hold the notice, but is left out.
 fn Facts.prices(self) -> List<Paragraph> {
   var found = List<Paragraph>()
-  for number in 0..=(@settled().last()?.number else 0) {
+  for number in 0..=(@audit.invoices.last_where(it => not it.is_provisional)?.number else 0) {
     anniversary = @audit.anniversary(number) else continue
     if not @audit.status(number).is_final() { continue }
 
@@ -185,18 +183,23 @@ fn Facts.invoices(self) -> List<Text> {
     "That comes to {@verdict(balance)}."
   }
 
-  billing.runs(@settled()).map(run => @run(run)) + [sum]
+  runs = billing.runs(@audit.terms, @audit.anniversaries, @contract.invoices)
+  runs.filter_map(run => @run(run)) + [sum]
 }
 
-fn Facts.run(self, run: Run) -> Text {
-  Checked { month, billed, due, .. } = run.first
-  each_of = if run.count == 1 { "" } else { "each of " }
-  charged =
-    "On {each_of}{invoices_between(month, run.last_month, run.count)}, {@money(billed)} was billed"
-  if billed == due { return "{charged}, which is correct." }
+// It's none unless the run has a final price.
+fn Facts.run(self, run: Run) -> Text? {
+  invoice = try run.checked
+  if invoice.is_provisional { return none }
 
-  sum = "{run.count} × {@money(run.first.shortfall())} = {@verdict(run.shortfall())}"
-  "{charged} where {@money(due)} was due: {sum}."
+  each_of = if run.count == 1 { "" } else { "each of " }
+  which = invoices_between(run.first, run.last, run.count)
+  charged = "On {each_of}{which}, {@money(run.billed)} was billed"
+  if run.billed == invoice.due { return "{charged}, which is correct." }
+
+  short = invoice.shortfall()
+  sum = "{run.count} × {@money(short)} = {@verdict(short * run.count)}"
+  "{charged} where {@money(invoice.due)} was due: {sum}."
 }
 
 fn Facts.provisional(self) -> List<Text> {
