@@ -28,7 +28,10 @@ pub proof fn agreeing_keeps_earlier_prices(
   if last == 0 { return }
 
   agreeing_keeps_earlier_prices(terms, changed, index, was, now, last - 1)
-  prove basis(changed, now, last) == basis(terms, was, last)
+  if not terms.has_late_base() and not terms.is_agreed(last) {
+    prove changed.last_agreed(last) == terms.last_agreed(last)
+    prove basis(changed, now, last) == basis(terms, was, last)
+  }
 }
 
 // Once the agreed prices are as they were, so is every anniversary, and what's owed on any
@@ -85,7 +88,11 @@ pub proof fn agreeing_settles_the_past(
   require is_schedule(terms, index, was), is_schedule(other, other_index, now)
   claim every number in agreed..=last { now[number] == was[number] }
 
-  if last > agreed {
-    agreeing_settles_the_past(terms, index, other, other_index, was, now, agreed, last - 1)
+  if last == agreed { return }
+
+  agreeing_settles_the_past(terms, index, other, other_index, was, now, agreed, last - 1)
+  if not terms.has_late_base() and not terms.is_agreed(last) {
+    prove other.last_agreed(last) == terms.last_agreed(last)
+    prove basis(other, now, last) == basis(terms, was, last)
   }
 }
