@@ -10,7 +10,7 @@ fn money_value(amount: Money) -> F64 { F64(amount.units) / 100 }
 // The prices that are final, and then those that aren't.
 pub fn due(audit: Audit) -> List<Line> {
   [
-    prices(audit, "Due", :main, it => it.is_final()),
+    prices(audit, "Due", :main, it => it.is_sure()),
     prices(audit, "Provisional", :provisional, it => it == :provisional),
     prices(audit, "Doubtful", :doubtful, it => it.is_doubtful),
   ]
@@ -19,10 +19,10 @@ pub fn due(audit: Audit) -> List<Line> {
 // The same for each of two readings.
 pub fn readings(first: Audit, second: Audit) -> List<Line> {
   [
-    prices(first, "First reading", :main, it => it.is_final()),
+    prices(first, "First reading", :main, it => it.is_sure()),
     prices(first, "First reading, provisional", :provisional, it => it == :provisional),
     prices(first, "First reading, doubtful", :doubtful, it => it.is_doubtful),
-    prices(second, "Second reading", :other, it => it.is_final()),
+    prices(second, "Second reading", :other, it => it.is_sure()),
     prices(second, "Second reading, provisional", :faint, it => it == :provisional),
     prices(second, "Second reading, doubtful", :other_doubtful, it => it.is_doubtful),
   ]

@@ -167,7 +167,8 @@ pub table Status           | label: Str                 | is_provisional: Bool |
   provisional_and_doubtful | "provisional and doubtful" | true                 | true
 }
 
-pub fn Status.is_final(self) -> Bool {
+// Whether a price can be relied on, as it can if it's final or agreed.
+pub fn Status.is_sure(self) -> Bool {
   claim result == (self is :final | :agreed)
 
   not (@is_provisional or @is_doubtful)
@@ -184,6 +185,15 @@ pub fn Audit.status(self, number: Int) -> Status {
     (false, true) => :doubtful
     (false, false) => if @terms.is_agreed(number) { :agreed } else { :final }
   }
+}
+
+// Why a year within the term can have no price. A base month that's too late leaves every year
+// after the first without one.
+pub type NoPrice = late_base | too_large
+
+// That's for whichever of this reading's years have none.
+pub fn Audit.why_no_price(self) -> NoPrice {
+  if @terms.has_late_base() { :late_base } else { :too_large }
 }
 
 pub fn Audit.is_held(self) -> Bool { @totals is none }

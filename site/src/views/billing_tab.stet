@@ -9,7 +9,7 @@ import ../today
 import ../words/billing_words { span }
 import ../words/hold_words
 import ./invoice_form { InvoiceForm }
-import ./parts { Position, Difference, all_rows, heading, positions }
+import ./parts { Difference, MarkedPrice, Position, all_rows, heading, positions }
 
 pub view BillingTab(entry: Entry) {
   live runs = billing.runs(entry.audit.terms, entry.audit.anniversaries, entry.contract.invoices)
@@ -47,11 +47,11 @@ pub view BillingTab(entry: Entry) {
             "count" => "{run.count}"
             "billed" => "{money(run.billed)}"
             "due" => if run.checked is some(invoice) {
-              status = entry.audit.status(invoice.number)
-              <span class.estimate={not status.is_final()}>
-                if status.is_doubtful { <span class="tag">{status.label}</span> }
-                {money(invoice.due)}
-              </span>
+              <MarkedPrice
+                screen={:invoices}
+                status={entry.audit.status(invoice.number)}
+                price={invoice.due}
+              />
             } else {
               "No price"
             }

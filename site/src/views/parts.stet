@@ -1,13 +1,14 @@
 // Small pieces that several views draw.
 import fields
 import extra/data_table
-import ../rules/amounts { Money, show_change }
+import ../rules/amounts { Money, Price, show_change }
 import ../rules/billing { Totals }
-import ../rules/book { Audit }
+import ../rules/book { Audit, Status }
 import ../rules/hold { Hold }
 import ../rules/terms { max_years }
 import ../state
 import ../words/billing_words
+import ../words/marks { Screen, shows_status }
 import ../words/percentages { Percentages }
 
 // What a contract's invoices come to, against its final prices.
@@ -49,6 +50,14 @@ pub view Difference(shortfall: Money, is_provisional: Bool = false) {
   } else {
     <span class="verdict" class.under={shortfall > 0} class.over={shortfall < 0}>{words}</span>
   }
+}
+
+// A price in one of a contract's tables, which is set as an estimate unless it's sure.
+pub view MarkedPrice(screen: Screen, status: Status, price: Price) {
+  <span class.estimate={not status.is_sure()}>
+    if shows_status(screen, status) { <span class="tag">{status.label}</span> }
+    {state.money(price)}
+  </span>
 }
 
 // The percentage applied, with why it isn't just what the index gave, if it isn't.

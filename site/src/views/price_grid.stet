@@ -2,10 +2,12 @@
 import fields
 import extra/data_table
 import ../rules/amounts { Money }
+import ../rules/anniversary { Anniversary }
 import ../rules/book { Audit, Entry, Status }
 import ../selection
 import ../state { money }
 import ../today
+import ../words/marks { no_price, shows_status }
 import ../words/percentages { percentages }
 import ./parts { Applied, Balance }
 
@@ -100,7 +102,7 @@ fn rows_of(entries: [Entry]) -> List<Row> {
 view YearCell(entry: Entry, number: Int) {
   if not (0 <= number < entry.contract.terms.years) { return }
 
-  if entry.audit.year(number) is some(year) {
+  if entry.audit.anniversary(number) is some(anniversary) {
     status = entry.audit.status(number)
     totals = entry.audit.totals_in(number)
     is_under = totals is some(sums) and sums.under > 0
@@ -118,28 +120,25 @@ view YearCell(entry: Entry, number: Int) {
       class.provisional={status.is_provisional}
       class.doubtful={status.is_doubtful}
     >
-      <span class="amount">{money(year.price)}</span>
-      <Caption audit={entry.audit} number={number} status={status}/>
+      <span class="amount">{money(anniversary.price)}</span>
+      <Caption audit={entry.audit} anniversary={anniversary} status={status}/>
       if is_under { <span class="sr-only">"underbilled"</span> }
       if is_over { <span class="sr-only">"overbilled"</span> }
     </button>
-  } else if entry.contract.terms.has_late_base() {
-    <div class="price danger">"No price"<small>"Check the base month"</small></div>
   } else {
-    <div class="price danger">"Too large"<small>"Check the figures"</small></div>
+    words = no_price(entry.audit.why_no_price())
+    <div class="price danger">{words.label}<small>{words.advice}</small></div>
   }
 }
 
-view Caption(audit: Audit, number: Int, status: Status) {
+view Caption(audit: Audit, anniversary: Anniversary, status: Status) {
   <small>
-    if number > 0 and audit.anniversary(number) is some(anniversary) {
-      if status == :final {
-        <Applied shown={percentages(audit, anniversary)}/>
-      } else {
-        {status.label}
-      }
-    } else {
+    if anniversary.route is :start {
       "start"
+    } else if shows_status(:grid, status) {
+      {status.label}
+    } else {
+      <Applied shown={percentages(audit, anniversary)}/>
     }
   </small>
 }

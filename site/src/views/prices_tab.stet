@@ -8,11 +8,12 @@ import ../rules/needs { missing_months }
 import ../selection
 import ../state { money }
 import ../words/hold_words
-import ../words/percentages { percentages }
+import ../words/marks { no_price }
+import ../words/percentages { percentages, status_of_lost }
 import ../words/working { list_months }
 import ./agreed_form { AgreedForm }
 import ./chart { Chart }
-import ./parts { Applied, Position, all_rows, heading }
+import ./parts { Applied, MarkedPrice, Position, all_rows, heading }
 
 pub view PricesTab(entry: Entry) {
   live columns = [
@@ -38,9 +39,7 @@ pub view PricesTab(entry: Entry) {
             "{entry.audit.terms.month_of(row.at)}"
           </button>
         } else if entry.audit.anniversary(row.at) is some(found) {
-          <span class.estimate={is_estimate(entry.audit, found, field)}>
-            <Figure audit={entry.audit} anniversary={found} field={field}/>
-          </span>
+          <Figure audit={entry.audit} anniversary={found} field={field}/>
         }
       }
     </data_table.Table>
@@ -55,25 +54,20 @@ pub view PricesTab(entry: Entry) {
   </div>
 }
 
-// An agreed price is final, but what was carried over to it may not be.
-fn is_estimate(audit: Audit, anniversary: Anniversary, field: Str) -> Bool {
-  is_from_before = anniversary.is_agreed() and field == "lost"
-  not audit.status(anniversary.number - if is_from_before { 1 } else { 0 }).is_final()
-}
-
 view Figure(audit: Audit, anniversary: Anniversary, field: Str) {
   shown = percentages(audit, anniversary)
+  status = audit.status(anniversary.number)
 
   match field {
-    "change" => if shown.index is some(change) { {show_change(change)} }
-    "applied" => <Applied shown={shown}/>
-    "carried" => "{unless_zero(shown.carried)}"
-    "lost" => "{unless_zero(shown.lost)}"
-    else => {
-      status = audit.status(anniversary.number)
-      if status != :final { <span class="tag">{status.label}</span> }
-      {money(anniversary.price)}
-    }
+    "change" => <span class.estimate={not status.is_sure()}>
+      if shown.index is some(change) { {show_change(change)} }
+    </span>
+    "applied" => <span class.estimate={not status.is_sure()}><Applied shown={shown}/></span>
+    "carried" => <span class.estimate={not status.is_sure()}>{unless_zero(shown.carried)}</span>
+    "lost" => <span class.estimate={not status_of_lost(audit, anniversary).is_sure()}>
+      {unless_zero(shown.lost)}
+    </span>
+    else => <MarkedPrice screen={:prices} status={status} price={anniversary.price}/>
   }
 }
 
@@ -99,10 +93,8 @@ view Working(audit: Audit, number: Int) {
           <dd>{step.text}</dd>
         }
       </dl>
-    } else if audit.terms.has_late_base() {
-      <p>"There's no price, even if one is agreed, until the base month is corrected."</p>
     } else {
-      <p>"It's too large to work out. Check the figures."</p>
+      <p>{no_price(audit.why_no_price()).explanation}</p>
     }
   </aside>
 }

@@ -7,9 +7,10 @@ import ../rules/clause { Clause }
 import ../rules/readings { likely_readings, stake }
 import ../state { money }
 import ../words/hold_words
+import ../words/marks { no_price }
 import ../words/reading_words { differences, effect }
 import ./chart { Chart }
-import ./parts { Balance, all_rows, heading, positions }
+import ./parts { Balance, MarkedPrice, all_rows, heading, positions }
 import ./reading_form { ReadingForm }
 
 pub view ReadingsTab(entry: Entry) {
@@ -128,7 +129,7 @@ view Comparison(first: Audit, second: Audit) {
         else => if first.year(row.at) is some(a) and second.year(row.at) is some(b) {
           <span
             class.estimate={
-              not (first.status(row.at).is_final() and second.status(row.at).is_final())
+              not (first.status(row.at).is_sure() and second.status(row.at).is_sure())
             }
           >
             if a.price == b.price {
@@ -145,14 +146,8 @@ view Comparison(first: Audit, second: Audit) {
 
 view PriceOn(audit: Audit, number: Int) {
   if audit.year(number) is some(year) {
-    status = audit.status(number)
-    <span class.estimate={not status.is_final()}>
-      if not status.is_final() { <span class="tag">{status.label}</span> }
-      {money(year.price)}
-    </span>
-  } else if audit.terms.has_late_base() {
-    "No price"
+    <MarkedPrice screen={:readings} status={audit.status(number)} price={year.price}/>
   } else {
-    "Too large"
+    {no_price(audit.why_no_price()).label}
   }
 }

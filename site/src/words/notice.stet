@@ -158,7 +158,7 @@ fn Facts.prices(self) -> List<Paragraph> {
   var found = List<Paragraph>()
   for number in 0..=(@audit.invoices.last_where(it => not it.is_provisional)?.number else 0) {
     anniversary = @audit.anniversary(number) else continue
-    if not @audit.status(number).is_final() { continue }
+    if not @audit.status(number).is_sure() { continue }
 
     found.push(Paragraph {
       text: @price_from(number, anniversary.price),

@@ -1,7 +1,7 @@
 // The percentages that are shown beside a price. No price is worked out from these.
 import ../rules/amounts { Money, Percent, Price }
 import ../rules/anniversary { Anniversary, Target }
-import ../rules/book { Audit }
+import ../rules/book { Audit, Status }
 import ../rules/clause { Increase }
 
 // Why a price isn't just what the index gave.
@@ -52,6 +52,11 @@ pub fn carry_from(audit: Audit, number: Int) -> Carry {
 fn agreed(audit: Audit, number: Int) -> Percentages {
   lost = carry_from(audit, number - 1).percent
   Percentages { index: none, applied: none, carried: 0, lost, cause: none }
+}
+
+// An agreed price is sure, but what it loses is only as sure as the year that carried it over.
+pub fn status_of_lost(audit: Audit, anniversary: Anniversary) -> Status {
+  audit.status(if anniversary.is_agreed() { anniversary.number - 1 } else { anniversary.number })
 }
 
 fn from_last(increase: Increase) -> Percentages {
