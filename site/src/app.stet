@@ -9,8 +9,9 @@ import widgets/toasts
 import widgets/tooltips
 import ./state
 import ./views/contracts_screen { ContractsScreen }
-import ./views/file_tools { FileTools, Warnings }
+import ./views/file_tools { FileTools }
 import ./views/indexes_screen { IndexesScreen }
+import ./views/warnings { Warnings }
 
 const config = site.Config { base: "./" }
 

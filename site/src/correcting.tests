@@ -5,7 +5,7 @@ import ./fixtures/page { edit_terms, open_book, rows, saved_book }
 import ./rules/book { Book }
 import ./rules/clause { Clause }
 import ./rules/index { Index }
-import ./views/clause_fields { late_second_base }
+import ./words/refusal_words { late_second_base }
 
 with test_tabs
 

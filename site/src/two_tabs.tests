@@ -11,7 +11,7 @@ import ./fixtures/page {
 import ./rules/book { Book }
 import ./rules/clause { Clause }
 import ./rules/index { Series }
-import ./views/clause_fields { late_second_base }
+import ./words/refusal_words { late_second_base }
 
 with test_tabs
 

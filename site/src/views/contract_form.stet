@@ -8,8 +8,9 @@ import ../rules/correction { correct }
 import ../selection
 import ../state
 import ../words/clause_words
+import ../words/refusal_words { explain, late_base }
 import ../words/signs { without_currency }
-import ./clause_fields { ClauseFields, explain, late_base, shorten_percentages }
+import ./clause_fields { ClauseFields, shorten_percentages }
 
 // `id` and `contract` are none for a new contract.
 pub view ContractForm(id: Int?, contract: read Contract?, on.close) {

@@ -1,7 +1,7 @@
 import test_tabs { BrowserTab, css, open_tab }
 import ../fixtures/books { book_with_second_base, small_book }
 import ../fixtures/page { edit_terms, findings, open_book, prices, saved_book }
-import ./clause_fields { late_base, late_second_base }
+import ../words/refusal_words { late_base, late_second_base }
 
 with test_tabs
 

@@ -10,9 +10,8 @@ import ../example
 import ../rules/amounts { Currency }
 import ../rules/book { Book }
 import ../state
-import ../words/hold_words
+import ../words/refusal_words { late_base_warning }
 import ../words/spreadsheet
-import ./clause_fields { late_base }
 
 pub view FileTools() {
   <uploads.FileButton
@@ -53,50 +52,7 @@ pub view FileTools() {
   </menus.Menu>
 }
 
-// Says when what's shown isn't the person's own, or needs correcting.
-pub view Warnings() {
-  if state.is_unreadable {
-    <div class="alert danger unreadable" role="alert">
-      <p>
-        if state.book == example.book() {
-          "What was saved in this browser can't be read, so the example is shown in its place. "
-          "To keep a copy, download it before you change anything."
-        } else {
-          "What was saved in this browser can't be read, but the book that you had open is still shown. "
-          "A reload would lose that book, so save it to a file, or make a change to save it here again. "
-          "To keep a copy of what can't be read, download it before you change anything."
-        }
-      </p>
-      <button class="small" on.click={download_unreadable()}>"Download what was saved"</button>
-    </div>
-  }
-  if late_base_warning(state.book) is some(warning) {
-    <p class="alert danger" role="alert">{warning}</p>
-  }
-  for warning in hold_words.warnings(state.entries) {
-    <p class="alert warning held" role="alert">{warning}</p>
-  }
-  if example.is_in(state.book) {
-    <p class="example-note">
-      "The example's parties and index figures are made up. "
-      <button class="link" on.click={await replace_book(Book {})}>"Start with your own"</button>
-    </p>
-  }
-}
-
-fn late_base_warning(book: Book) -> Text? {
-  names = book.late_bases()
-  if names.is_empty() { return none }
-
-  "A reading of {names.join(", and of ")} has a base month that's too late, so it gives no price "
-    + "after the first year. {late_base}"
-}
-
-fn download(name: Str, text: Text) { Files.download(File([text], name)) }
-
-fn download_unreadable() {
-  download("price-index-grid-unreadable.json", state.saved_text() else return)
-}
+pub fn download(name: Str, text: Text) { Files.download(File([text], name)) }
 
 fn set_currency(currency: Currency) { state.change(book => book.currency = currency) }
 
@@ -133,7 +89,7 @@ fn may_open(book: Book) -> Bool {
 }
 
 // Undo doesn't outlast a reload, so this asks before any work of the person's own is replaced.
-fn replace_book(next: Book) {
+pub fn replace_book(next: Book) {
   if state.book != example.book() and state.book != Book {} {
     detail = "Your contracts and index figures will go. To keep them, first save them to a file."
     if not await dialog.confirm(

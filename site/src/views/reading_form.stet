@@ -5,7 +5,8 @@ import ../rules/clause { Clause }
 import ../rules/contract { Contract }
 import ../state
 import ../words/reading_words { differences }
-import ./clause_fields { ClauseFields, late_base, shorten_percentages }
+import ../words/refusal_words { late_base }
+import ./clause_fields { ClauseFields, shorten_percentages }
 import ./parts { OutOfDate }
 
 pub view ReadingForm(contract: Contract, on.save: Clause, on.close) {
