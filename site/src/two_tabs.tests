@@ -196,6 +196,16 @@ test "two tabs that agree different years keep both, and one that's typing the s
   expect prices(other, 1)[1] == "£1,042.00"
 }
 
+test "a price that another tab removes while it's being retyped is asked about at its field" {
+  tab = open_book(book_of(plain_index(), [monthly(agreed: [(2022, 1040)])]))
+  tab.type("Agreed price", "1041")
+  other = open_tab("/")
+  other.click("Remove it")
+  tab.click("Record it")
+  expect tab.has_text(css(".field-error"), "This changed while you were editing.")
+  expect prices(other, 1)[1] == "£1,100.00"
+}
+
 test "a new base doesn't replace one that another tab has added meanwhile" {
   tab = open_book(small_book(), screen: "Index figures")
   tab.click("Restart on a new base")

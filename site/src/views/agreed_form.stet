@@ -7,7 +7,7 @@ import ../rules/month { last_year }
 import ../rules/terms { Terms }
 import ../selection
 import ../state
-import ../words/signs { without_currency }
+import ./amount_input { plain_amount }
 
 // The table lists only the years that have a price, so the choice here reaches the others too.
 pub view AgreedForm(id: Int, terms: Terms, number: Int) {
@@ -34,6 +34,7 @@ pub view AgreedForm(id: Int, terms: Terms, number: Int) {
   </aside>
 }
 
+// Its draft is of a price that may be none, which AmountInput can't edit.
 view PriceField(id: Int, terms: Terms, number: Int) {
   var amount = Draft.of(terms.agreed_price(number))
 
@@ -65,10 +66,7 @@ view PriceField(id: Int, terms: Terms, number: Int) {
         required
         placeholder="0.00"
         value={edit @amount}
-        on.input={
-          plain = without_currency(value, state.book.currency) else return
-          editing.enter(edit @amount, plain, value)
-        }
+        on.input={editing.enter(edit @amount, plain_amount(value) else return, value)}
       />
     </label>
     <div class="row">

@@ -8,9 +8,23 @@ import ../state
 import ../words/clause_words
 import ../words/signs { without_percent }
 
+type PercentTerm = share | margin | floor | cap
+
 // `start` is the contract's first month, once that's known.
 pub view ClauseFields(edit clause: Draft<Clause>, start: Month?) {
   live usual_base = start.map(month => "{month.plus(-(@clause.delay.value() else 0))}")
+
+  // A percentage may be typed with its sign. These terms can't share a view as amounts do, since
+  // each has its own range, and a view can edit a draft of only one type.
+  fn enter_percent(term: PercentTerm, typed: Str) {
+    plain = without_percent(typed) else return
+    match term {
+      :share => editing.enter(edit @clause.share, plain, typed)
+      :margin => editing.enter(edit @clause.margin, plain, typed)
+      :floor => editing.enter(edit @clause.floor, plain, typed)
+      :cap => editing.enter(edit @clause.cap, plain, typed)
+    }
+  }
 
   <div class="fields">
     <label class="span-2">
@@ -45,16 +59,12 @@ pub view ClauseFields(edit clause: Draft<Clause>, start: Month?) {
         inputmode="numeric"
         required
         value={edit @clause.share}
-        on.input={editing.enter(edit @clause.share, without_percent(value) else return, value)}
+        on.input={enter_percent(:share, value)}
       />
     </label>
     <label>
       "Margin %"
-      <input
-        required
-        value={edit @clause.margin}
-        on.input={editing.enter(edit @clause.margin, without_percent(value) else return, value)}
-      />
+      <input required value={edit @clause.margin} on.input={enter_percent(:margin, value)}/>
     </label>
     <small class="span-4 muted">
       "“The starting rent × the current figure ÷ the base figure” goes from the starting price. "
@@ -62,11 +72,7 @@ pub view ClauseFields(edit clause: Draft<Clause>, start: Month?) {
     </small>
     <label>
       "Floor %"
-      <input
-        placeholder="None"
-        value={edit @clause.floor}
-        on.input={editing.enter(edit @clause.floor, without_percent(value) else return, value)}
-      />
+      <input placeholder="None" value={edit @clause.floor} on.input={enter_percent(:floor, value)}/>
     </label>
     <label>
       "Cap %"
@@ -74,7 +80,7 @@ pub view ClauseFields(edit clause: Draft<Clause>, start: Month?) {
         inputmode="decimal"
         placeholder="None"
         value={edit @clause.cap}
-        on.input={editing.enter(edit @clause.cap, without_percent(value) else return, value)}
+        on.input={enter_percent(:cap, value)}
       />
     </label>
     <label class="span-2">

@@ -9,7 +9,7 @@ import ../selection
 import ../state
 import ../words/clause_words
 import ../words/refusal_words { explain, late_base }
-import ../words/signs { without_currency }
+import ./amount_input { AmountInput }
 import ./clause_fields { ClauseFields, shorten_percentages }
 
 // `id` and `contract` are none for a new contract.
@@ -64,16 +64,7 @@ pub view ContractForm(id: Int?, contract: read Contract?, on.close) {
         </label>
         <label>
           "Starting price"
-          <input
-            inputmode="decimal"
-            required
-            placeholder="0.00"
-            value={edit @draft.terms.price}
-            on.input={
-              plain = without_currency(value, state.book.currency) else return
-              editing.enter(edit @draft.terms.price, plain, value)
-            }
-          />
+          <AmountInput draft={edit @draft.terms.price}/>
         </label>
       </div>
       <h3>"The index clause"</h3>

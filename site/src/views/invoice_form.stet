@@ -5,7 +5,7 @@ import ../rules/contract { Contract }
 import ../rules/month { Month }
 import ../state
 import ../today
-import ../words/signs { without_currency }
+import ./amount_input { AmountInput }
 
 pub view InvoiceForm(id: Int, contract: Contract) {
   var from = contract.unrecorded(today.month).first()
@@ -38,19 +38,7 @@ pub view InvoiceForm(id: Int, contract: Contract) {
         "From" <input required placeholder="{contract.terms.start}" value={edit @from}/>
       </label>
       <label class="span-2">"Up to" <input placeholder="Just one invoice" value={edit @to}/></label>
-      <label class="span-2">
-        "Each invoice was for"
-        <input
-          inputmode="decimal"
-          required
-          placeholder="0.00"
-          value={edit @amount}
-          on.input={
-            plain = without_currency(value, state.book.currency) else return
-            editing.enter(edit @amount, plain, value)
-          }
-        />
-      </label>
+      <label class="span-2">"Each invoice was for" <AmountInput draft={edit @amount}/></label>
     </div>
     if @from is not none {
       <p class="muted" role="status">{preview(contract, @months)}</p>
