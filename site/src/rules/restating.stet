@@ -218,8 +218,8 @@ pub proof fn new_base_keeps_final_prices(
 
   restarted = index.with_series(series)
 
-  // The older bases come first, so every figure that a final price used is still the one used.
   prove every month: Month { keeps_figure(index, restarted, month) } by {
+    // The older bases come first, so every figure that a final price used is still the one used.
     if index.has(month) { new_base_keeps_figures(index, series, month) }
   }
 
@@ -243,8 +243,8 @@ pub proof fn typing_keeps_final_prices(
   require number < was.size, was[number]?.is_provisional == false
   claim now[number] == was[number]
 
-  // What's typed displaces no figure that a final price used.
   prove every kept: Month { keeps_figure(index, typed, kept) } by {
+    // What's typed displaces no figure that a final price used.
     if index.has(kept) { typing_keeps_figures(index, typed, base, month, kept) }
   }
 
